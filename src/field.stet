@@ -1,0 +1,54 @@
+// A source field is a question that a clerk answers once, and that any form may then print.
+//
+// What kind of answer it takes is said here and not on each form, so a slip in one form's
+// definition can't get a name abbreviated.
+import json { Json }
+
+const name_letters = ascii_set("abcdefghijklmnopqrstuvwxyz0123456789_")
+
+// The name of a field, or of one part of a record.
+pub type Name = Text
+  where 1 <= it.size <= 32 and it.bytes.all(byte => name_letters.has(byte)),
+    "must be 1 to 32 of a-z, 0-9 and _"
+
+pub type Title = Text where 1 <= it.char_count() <= 200
+
+pub type Kind = name | document_number | text
+
+pub type Parts = Map<Name, Kind> where 1 <= it.size <= 20
+
+// A passport number is `one` answer, surnames are a `list`, and previous addresses are `records`.
+pub type Holds = one(Kind) | list(Kind) | records(Parts)
+
+pub data Field { title: Title, holds: Holds }
+pub Field is Json
+
+// Returns whether a field may be amended from `before` to `after`. Stored answers and forms have to
+// stay valid, so its shape is fixed and its parts stay. Text may turn out to be a name, but a name
+// or a document number never becomes text.
+pub fn may_amend(before: Holds, after: Holds) -> Bool {
+  match (before, after) {
+    (:one(was), :one(now)) | (:list(was), :list(now)) => keeps_protection(was, now)
+    (:records(was), :records(now)) =>
+      was.all((part, kind) => now.get(part) is some(new_kind) and keeps_protection(kind, new_kind))
+    else => false
+  }
+}
+
+fn keeps_protection(before: Kind, after: Kind) -> Bool { before is :text or after is not :text }
+
+test "text may become a name, but a name may not become text" {
+  expect may_amend(:one(:text), :one(:name))
+  expect may_amend(:list(:name), :list(:document_number))
+  expect not may_amend(:one(each(:name, :document_number)), :one(:text))
+  expect not may_amend(:list(:name), :list(:text))
+}
+
+test "a field keeps its shape and its parts" {
+  narrow = Holds.records(Map.of_pairs([("host", Kind.name)]))
+  wider = Holds.records(Map.of_pairs([("host", Kind.name), ("city", Kind.text)]))
+  expect may_amend(narrow, wider)
+  expect not may_amend(wider, narrow)
+  expect not may_amend(narrow, :records(Map.of_pairs([("host", Kind.text)])))
+  expect not may_amend(:one(:name), :list(:name))
+}

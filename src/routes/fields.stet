@@ -1,0 +1,28 @@
+// The catalog of source fields.
+import json { Json }
+import server/http { Request, Response, SignedIn, Staff }
+import server/verbs { Verbs }
+import /src/field { Field, Name }
+import /src/state { database }
+
+pub fn add_routes(edit router: http.Router<Text>) {
+  router.read("GET /fields", list)
+
+  // allow(mass-assignment): A supervisor sets all of a field.
+  router.write("PUT /fields/:name", define)
+}
+
+data Catalog is Json { fields: Map<Text, Field> }
+
+fn list(_: SignedIn<Text>, request: Request) -> Catalog {
+  database.read(request, state => Catalog { fields: Map.of_pairs(state.fields.all().to_list()) })
+}
+
+// `State.rules` refuses an amendment that isn't allowed, with 409.
+fn define(caller: Staff<Text>, request: Request, name: Name, field: Field) -> Response {
+  database.write(request, caller, (state, _) => {
+    status: u16 = if state.fields.has(name) { 200 } else { 201 }
+    state.fields.put(name, field)
+    http.json_of(status, field)
+  })
+}
