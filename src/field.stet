@@ -3,6 +3,7 @@
 // What kind of answer it takes is said here and not on each form, so a slip in one form's
 // definition can't get a name abbreviated.
 import json { Json }
+import server/store
 
 const name_letters = ascii_set("abcdefghijklmnopqrstuvwxyz0123456789_")
 
@@ -22,6 +23,9 @@ pub type Holds = one(Kind) | list(Kind) | records(Parts)
 
 pub data Field { title: Title, holds: Holds }
 pub Field is Json
+
+// Every field, by its name.
+pub type Catalog = store.Table<Text, Field>
 
 // Returns whether a field may be amended from `before` to `after`. Stored answers and forms have to
 // stay valid, so its shape is fixed and its parts stay. Text may turn out to be a name, but a name

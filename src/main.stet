@@ -10,12 +10,14 @@ import server/http
 import server/members
 import server/saved_state
 import ./routes/accounts
+import ./routes/applications
 import ./routes/fields
 import ./state { database, Role }
 
 fn add_routes(edit router: http.Router<Text>) {
   accounts.add_routes(edit router)
   fields.add_routes(edit router)
+  applications.add_routes(edit router)
   router.health("/healthz", () => true)
 }
 
@@ -29,7 +31,7 @@ fn main() {
   port = settings.port("PORT") else 8080
 
   http_config = http.Config {
-    max_body: 65_536,
+    max_body: 262_144,
     staff_role: Role.supervisor.rank,
     logged_params: ["id", "name"],
   }

@@ -1,6 +1,8 @@
 // These tests run the real server on a simulated network, disk and clock.
 import json
-import server/scenarios { TestClient, anonymous, as_user, kill, start }
+import tasks
+import server/scenarios { Reply, TestClient, anonymous, as_user, kill, start }
+import ./samples { application_json }
 
 fn with_server(scene: fn()) {
   scenarios.run(main, settings: ["ADMIN_NAME=head", "ADMIN_PASSWORD=head password"], scene)
@@ -66,5 +68,82 @@ test "a field is stored, and a name can't be turned into text" with scenarios {
     kill()
     start([])
     expect head.get("/fields").json_at("fields.surnames") == name
+  })
+}
+
+// Defines the sample fields, and returns a supervisor and a clerk.
+fn open_office() -> (TestClient, TestClient) {
+  (supervisor, clerk) = (hire("sofia", "supervisor"), hire("carlos", "clerk"))
+  for (name, definition) in samples.fields {
+    expect supervisor.put("/fields/{name}", definition).status() == 201
+  }
+
+  (supervisor, clerk)
+}
+
+test "an application is entered once, kept as typed, found and deleted" with scenarios {
+  with_server(() => {
+    (supervisor, clerk) = open_office()
+    answers = `{"surnames":["Muñoz"," de  la Peña"],"addresses":[{"street":"Calle 1"}]}`
+    id = clerk.post("/applications", application_json(answers)).text_at("id")
+    expect clerk.post("/applications", application_json(answers, "v-1")).status() == 409
+    expect clerk.post("/applications", application_json(answers, "W-1")).status() == 201
+    expect clerk.get("/applications/{id}").json_at("application.answers") == answers
+    expect anonymous().get("/applications/{id}").status() == 401
+
+    found = clerk.get("/applications?file_number=v-")
+    expect found.int_at("applications.size") == 1 and found.text_at("applications.0.id") == id
+    next = clerk.get("/applications?limit=1").text_at("next")
+    expect clerk.get("/applications?from={next}").text_at("applications.0.file_number") == "W-1"
+
+    expect clerk.delete("/applications/{id}").status() == 403
+    expect supervisor.delete("/applications/{id}").status() == 204
+    expect clerk.get("/applications/{id}").status() == 404
+  })
+}
+
+test "an answer that would be lost is refused" with scenarios {
+  with_server(() => {
+    (_, clerk) = open_office()
+    misspelled = clerk.post("/applications", application_json(`{"jbo":"a"}`))
+    expect misspelled.status() == 422 and misspelled.text_at("field") == "answers.jbo"
+    for twice in [`{"job":"a","job":"b"}`, `{"addresses":[{"host":"a","host":"b"}]}`] {
+      expect clerk.post("/applications", application_json(twice)).status() == 400
+    }
+  })
+}
+
+test "when two people correct an application at once, neither undoes the other" with scenarios {
+  with_server(() => {
+    (supervisor, clerk) = open_office()
+    id = clerk.post("/applications", application_json(`{}`)).text_at("id")
+    (people, answers) = ([supervisor, clerk], [`{"job":"a"}`, `{"job":"b"}`])
+    statuses = simulate(only: [], () => tasks.map_index(2, i => {
+      people[i].put("/applications/{id}?revision=1", application_json(answers[i])).status()
+    }))
+
+    expect statuses.sorted() == [200, 409]
+    winner = statuses.find(200) else panic("nobody won")
+    expect clerk.get("/applications/{id}").json_at("application.answers") == answers[winner]
+  })
+}
+
+fn enter(clerk: TestClient, number: Int) -> Reply {
+  application = application_json(`{"job":"a"}`, "V-{number}")
+  clerk.with_header("idempotency-key", "key-{number}").post("/applications", application)
+}
+
+test "whatever fails, an acknowledged application is kept, and a retry doesn't enter it twice"
+    with scenarios {
+  with_server(() => {
+    (_, clerk) = open_office()
+    replies = simulate(() => tasks.map_index(2, i => enter(clerk, i)))
+    saved = clerk.get("/applications")
+    for reply in replies {
+      if reply.end is :status(201) { expect saved.contains(reply.text_at("id")) }
+    }
+
+    expect tasks.map_index(2, i => enter(clerk, i)).all(reply => reply.status() == 201)
+    expect clerk.get("/applications").int_at("applications.size") == 2
   })
 }

@@ -1,7 +1,9 @@
 // The stored data, and the rules that every change to it follows. The whole visa section shares it.
 import server/saved_state { Tx }
 import server/store
-import ./field { Field }
+import ./application { Application }
+import ./field { Catalog }
+import ./refusal
 
 // A higher role includes the lower ones. The head of section is the account that the operator
 // makes, and outranks supervisors so as to be able to disable one.
@@ -13,7 +15,29 @@ pub table Role | rank: Int {
 
 const max_fields = 2_000
 
-pub type State { pub fields: store.Table<Text, Field> = store.Table() }
+// Something that staff can replace. Its revisions count from 1.
+pub data Revised<T> { revision: Int, content: T }
+
+// Returns the next revision, or fails with 409 if the replacement was made from another one.
+pub fn Revised.replaced<T: Copy>(self, made_from: Int, take content: T) -> Revised<T> {
+  if made_from != @revision { fail refusal.stale(@revision) }
+  Revised { revision: @revision + 1, content }
+}
+
+pub data ApplicationIndexes { file_number: store.Index<Text> }
+
+pub ApplicationIndexes is store.Indexes<Text, Revised<Application>> {
+  fn add_keys(edit self, _id: Text, stored: Revised<Application>) {
+    @file_number.add_unique(stored.content.file_number.upper_ascii())
+  }
+}
+
+pub type State {
+  pub fields: Catalog = store.Table(),
+  pub applications: store.Table<Text, Revised<Application>, store.InMemory, ApplicationIndexes> =
+    store.Table(),
+}
+
 pub State is store.Tables
 
 pub const database = saved_state.Database<State>.new()
@@ -22,12 +46,20 @@ pub State is saved_state.Stored {
   keeps_members = true
 
   fn rules(before: State, after: State, edit tx: Tx) {
-    State { fields } = after
+    State { fields, applications } = after
     is_supervisor = tx.role >= Role.supervisor.rank
 
     tx.guard_rule(
       "only supervisors define fields",
       fields.all_changes(before.fields, (_, _, _) => is_supervisor),
+    )
+
+    tx.guard_rule(
+      "only supervisors delete applications",
+      applications.all_changes(
+        before.applications,
+        (_, _, now) => now is not none or is_supervisor,
+      ),
     )
 
     fields_last = fields.all_changes(before.fields, (_, was, now) => match (was, now) {

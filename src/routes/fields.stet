@@ -12,10 +12,10 @@ pub fn add_routes(edit router: http.Router<Text>) {
   router.write("PUT /fields/:name", define)
 }
 
-data Catalog is Json { fields: Map<Text, Field> }
+data Fields is Json { fields: Map<Text, Field> }
 
-fn list(_: SignedIn<Text>, request: Request) -> Catalog {
-  database.read(request, state => Catalog { fields: Map.of_pairs(state.fields.all().to_list()) })
+fn list(_: SignedIn<Text>, request: Request) -> Fields {
+  database.read(request, state => Fields { fields: Map.of_pairs(state.fields.all().to_list()) })
 }
 
 // `State.rules` refuses an amendment that isn't allowed, with 409.

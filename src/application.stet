@@ -1,0 +1,55 @@
+// A visa application: the answers that a clerk enters once, kept exactly as they were typed.
+import json { Json }
+import unicode
+import ./field { Catalog, Holds, Name }
+import ./refusal
+
+// The consulate's file number, which heads each continuation sheet.
+pub type FileNumber = Text
+  where 1 <= it.size <= 40 and it.bytes.all(byte => byte is '!'..='~'),
+    "must be 1 to 40 ASCII characters, with no spaces"
+
+pub type Value = Text
+  where it.char_count() <= 2_000 and not unicode.trim(it).is_empty(),
+    "must be 1 to 2,000 characters, and not blank"
+
+pub type Record = Map<Name, Value> where it.size >= 1
+pub type Entry = value(Value) | record(Record)
+pub Entry is Json { tag = :untagged }
+
+pub type Entries = List<Entry> where it.size <= 200
+pub type Answer = one(Value) | list(Entries)
+pub Answer is Json { tag = :untagged }
+
+pub data Application { file_number: FileNumber, answers: Map<Name, Answer> }
+pub Application is Json
+
+// Fails with 422 unless each answer has a field and is of that field's shape. An answer under a
+// misspelled name would otherwise be accepted and never printed.
+pub fn Application.validate(self, catalog: Catalog) {
+  for name, answer in @answers {
+    path = "answers.{name}"
+    source = catalog.get(name) else fail refusal.invalid(path, "isn't a source field")
+    match (source.holds, answer) {
+      (:one(_), :one(_)) => {}
+      (:one(_), :list(_)) => fail refusal.invalid(path, "must be one text")
+      (_, :one(_)) => fail refusal.invalid(path, "must be a list")
+      (_, :list(entries)) => for index, entry in entries {
+        validate_entry(entry, source.holds, "{path}[{index}]")
+      }
+    }
+  }
+}
+
+fn validate_entry(entry: Entry, holds: Holds, path: Str) {
+  match (holds, entry) {
+    (:records(parts), :record(values)) => for part, _ in values {
+      if not parts.has(part) {
+        fail refusal.invalid("{path}.{part}", "isn't a part of this field")
+      }
+    }
+    (:records(_), :value(_)) => fail refusal.invalid(path, "must be a record")
+    (_, :record(_)) => fail refusal.invalid(path, "must be a text")
+    (_, :value(_)) => {}
+  }
+}

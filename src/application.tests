@@ -1,0 +1,25 @@
+import error
+import ./samples
+
+// Returns the path of the answer that's refused, if any is.
+fn fault(answers: Str) -> Text? {
+  application = json.decode<Application>(samples.application_json(answers))
+  catalog = samples.catalog()
+  application.validate(catalog) catch e { return error.field_of(e) }
+  none
+}
+
+test "answers have the shapes of their fields" {
+  expect fault(`{"job":"a","surnames":["b","b"],"countries":[],"addresses":[{"host":"c"}]}`) is none
+  expect fault(`{"jbo":"a"}`) == "answers.jbo"
+  expect fault(`{"job":["a"]}`) == "answers.job"
+  expect fault(`{"surnames":"a"}`) == "answers.surnames"
+  expect fault(`{"surnames":["a",{"host":"b"}]}`) == "answers.surnames[1]"
+  expect fault(`{"addresses":["a"]}`) == "answers.addresses[0]"
+  expect fault(`{"addresses":[{"stret":"a"}]}`) == "answers.addresses[0].stret"
+}
+
+test "a blank answer or entry can't be read" {
+  answers = each(`{"job":""}`, `{"job":" \u00a0"}`, `{"surnames":[" "]}`, `{"addresses":[{}]}`)
+  expect json.try_decode<Application>(samples.application_json(answers)) is none
+}

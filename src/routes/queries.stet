@@ -1,0 +1,8 @@
+// The query strings that forms and applications share.
+import server/http
+
+pub type PageSize = Int where 1 <= it <= 200
+
+// A replacement names the revision that it was made from.
+pub data Replacing { revision: Int }
+pub Replacing is http.Query
