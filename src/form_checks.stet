@@ -1,0 +1,129 @@
+// Checks a form when a supervisor saves it, so that a clerk is never stopped by a fault in the
+// form.
+import ./field { Catalog, Holds, Parts }
+import ./form { Column, Form, Item, Letters, Page }
+import ./grid { Area }
+import ./refusal { invalid }
+
+const max_items = 500
+const max_boxes = 5_000
+
+// Fails with 422, and the path of the first fault, unless any application can be laid out on
+// `form`.
+pub fn validate(form: Form, catalog: Catalog) {
+  if form.pages.sum(page => page.items.size) > max_items {
+    fail invalid("pages", "have more than {max_items} items")
+  }
+
+  if form.pages.sum(page => page.items.sum(item => box_count(item))) > max_boxes {
+    fail invalid("pages", "have more than {max_boxes} boxes")
+  }
+
+  var labels = Set<Text>(), lists = Set<Text>()
+  for page_index, page in form.pages {
+    for index, item in page.items {
+      path = "pages[{page_index}].items[{index}]"
+      if labels.has(item.label) { fail invalid("{path}.label", "is another item's label") }
+      labels.add(item.label)
+
+      source = catalog.get(item.source) else fail invalid("{path}.source", "isn't a source field")
+      if lists.has(item.source) {
+        fail invalid(
+          "{path}.source",
+          "is a list that's already on the form, and each entry may appear only once",
+        )
+      }
+
+      if source.holds is not :one(_) { lists.add(item.source) }
+      check_place(form, item, source.holds, path)
+      check_reference(form, item, path)
+    }
+
+    check_areas(form, page, "pages[{page_index}]")
+  }
+}
+
+fn box_count(item: Item) -> Int {
+  match item.place {
+    :box(_) => 1
+    :rows(rows) => rows.at.size * rows.columns.size
+  }
+}
+
+fn allows(letters: Letters, text: Str) -> Bool {
+  allowed = letters.char_list()
+  text.chars.all(letter => allowed.has(letter))
+}
+
+fn check_place(form: Form, item: Item, holds: Holds, path: Str) {
+  match (item.place, holds) {
+    (:box(_), :one(_)) => {}
+    (:box(box), :list(_)) => if box.separator.is_empty()
+        or not allows(box.letters else form.letters, box.separator) {
+      fail invalid("{path}.place.box.separator", "must be made of the box's letters")
+    }
+    (:box(_), :records(_)) => fail invalid("{path}.place", "must be rows, for a list of records")
+    (:rows(_), :one(_)) => fail invalid("{path}.place", "must be a box, for a single answer")
+    (:rows(rows), :list(_)) => if rows.columns.size > 1 or rows.columns[0].part is not none {
+      fail invalid("{path}.place.rows.columns", "must be one column with no part, for a plain list")
+    }
+    (:rows(rows), :records(parts)) => check_parts(rows.columns, parts, "{path}.place.rows.columns")
+  }
+}
+
+fn check_parts(columns: [Column], parts: Parts, path: Str) {
+  for index, column in columns {
+    if not (column.part is some(part) and parts.has(part)) {
+      fail invalid("{path}[{index}].part", "must be a part of the source field")
+    }
+
+    if columns[..index].any(earlier => earlier.part == column.part) {
+      fail invalid("{path}[{index}].part", "is already in another column")
+    }
+  }
+}
+
+// Any answer may overflow, so every item needs somewhere to say so.
+fn check_reference(form: Form, item: Item, path: Str) {
+  if item.reference_at is not none { return }
+  (capacity, letters) = match item.place {
+    :box(box) => (box.width * box.lines, box.letters)
+    :rows(rows) => (rows.columns[0].width * rows.columns[0].lines, rows.columns[0].letters)
+  }
+
+  reference = form.reference(item)
+  if reference.char_count() > capacity or not allows(letters else form.letters, reference) {
+    fail invalid(
+      "{path}.reference_at",
+      "is needed, since the box lacks the room or the letters for its marker and label",
+    )
+  }
+}
+
+fn areas_of(form: Form, item: Item) -> List<Area> {
+  var areas: List<Area> = match item.place {
+    :box(box) => [box.area()]
+    :rows(rows) => rows.at.flat_map(origin => rows.columns.map(column => column.area(origin)))
+  }
+
+  if form.margin(item) is some(margin) { areas.push(margin) }
+  areas
+}
+
+fn check_areas(form: Form, page: Page, path: Str) {
+  var areas = List<Area>(), owners = List<Int>()
+  for index, item in page.items {
+    for area in areas_of(form, item) {
+      if not area.is_within(page.rows, page.columns) {
+        fail invalid("{path}.items[{index}]", "runs off the page")
+      }
+
+      areas.push(area)
+      owners.push(index)
+    }
+  }
+
+  if grid.find_overlap(areas) is some((earlier, later)) {
+    fail invalid("{path}.items[{owners[later]}]", "shares a cell with items[{owners[earlier]}]")
+  }
+}

@@ -1,0 +1,54 @@
+import error
+import json
+import ./samples
+
+// Returns the path of the fault that this edit puts in the sample form, if it puts any.
+fn fault(piece: Str, replacement: Str) -> Text? {
+  (edited, catalog) = (samples.form_with(piece, replacement), samples.catalog())
+  validate(edited, catalog) catch e { return error.field_of(e) }
+  none
+}
+
+test "boxes and references stay on the page and apart" {
+  expect fault(`"width": 16`, `"width": 18`) is none
+  expect fault(`"width": 16`, `"width": 19`) == "pages[0].items[1]"
+  expect fault(`"column": 19`, `"column": 22`) == "pages[0].items[1]"
+  expect fault(`"lines": 2`, `"lines": 3`) == "pages[0].items[3]"
+  expect fault(`"row": 2, "column": 10`, `"row": 2, "column": 8`) == "pages[0].items[2]"
+  expect fault(`"row": 2, "column": 10`, `"row": 2, "column": 30`) == "pages[0].items[2]"
+  expect fault(`"across": 22`, `"across": 19`) == "pages[1].items[0]"
+  expect fault(`"width": 20`, `"width": 20, "down": 1`) == "pages[1].items[0]"
+}
+
+test "a list is on a form once, but a single answer may be repeated" {
+  expect fault(`"countries"`, `"surnames"`) == "pages[0].items[3].source"
+  expect fault(`"countries"`, `"passport"`) is none
+  expect fault(`"part": "host"`, `"part": "street"`)
+    == "pages[1].items[0].place.rows.columns[1].part"
+}
+
+test "an item's place suits its source" {
+  expect fault(`"countries"`, `"pets"`) == "pages[0].items[3].source"
+  expect fault(`"countries"`, `"addresses"`) == "pages[0].items[3].place"
+  expect fault(`"addresses"`, `"job"`) == "pages[1].items[0].place"
+  expect fault(`"part": "host",`, each("", `"part": "zip",`))
+    == "pages[1].items[0].place.rows.columns[1].part"
+}
+
+test "entries that share a box can be told apart" {
+  separator = each(`"separator": ""`, `"separator": ";"`)
+  expect fault(`"separator": "-"`, separator) == "pages[0].items[3].place.box.separator"
+}
+
+test "every item can print a reference of its own" {
+  expect fault(`"label": "2"`, `"label": "1"`) == "pages[0].items[1].label"
+  expect fault(`"width": 16`, `"width": 2`) is none
+  expect fault(`"width": 16`, `"width": 1`) == "pages[0].items[0].reference_at"
+  expect fault(`"width": 20`, `"width": 1`) == "pages[1].items[0].reference_at"
+  expect fault(`"label": "2"`, `"label": "2b"`) == "pages[0].items[1].reference_at"
+}
+
+test "a box's letters each fill a cell" {
+  letter = each(`\n`, `\u0301`, `\u200b`)
+  expect json.try_decode<Form>(samples.form_json.replace("AB01", "AB{letter}01")) is none
+}
