@@ -12,11 +12,13 @@ import server/saved_state
 import ./routes/accounts
 import ./routes/applications
 import ./routes/fields
+import ./routes/forms
 import ./state { database, Role }
 
 fn add_routes(edit router: http.Router<Text>) {
   accounts.add_routes(edit router)
   fields.add_routes(edit router)
+  forms.add_routes(edit router)
   applications.add_routes(edit router)
   router.health("/healthz", () => true)
 }

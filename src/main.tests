@@ -2,7 +2,7 @@
 import json
 import tasks
 import server/scenarios { Reply, TestClient, anonymous, as_user, kill, start }
-import ./samples { application_json }
+import ./samples { application_json, form_json }
 
 fn with_server(scene: fn()) {
   scenarios.run(main, settings: ["ADMIN_NAME=head", "ADMIN_PASSWORD=head password"], scene)
@@ -145,5 +145,28 @@ test "whatever fails, an acknowledged application is kept, and a retry doesn't e
 
     expect tasks.map_index(2, i => enter(clerk, i)).all(reply => reply.status() == 201)
     expect clerk.get("/applications").int_at("applications.size") == 2
+  })
+}
+
+test "supervisors define, revise and delete forms, which clerks can only read" with scenarios {
+  with_server(() => {
+    (supervisor, clerk) = open_office()
+    expect clerk.post("/forms", form_json).status() == 403
+    id = supervisor.post("/forms", form_json).text_at("id")
+
+    overlapping = supervisor.put("/forms/{id}?revision=1", form_json.replace("16", "19"))
+    expect overlapping.status() == 422 and overlapping.text_at("field") == "pages[0].items[1]"
+    revised = form_json.replace("DP-1", "DP-2")
+    expect clerk.put("/forms/{id}?revision=1", revised).status() == 403
+    expect supervisor.put("/forms/{id}?revision=1", revised).int_at("revision") == 2
+    expect supervisor.put("/forms/{id}?revision=1", form_json).status() == 409
+
+    kill()
+    start([])
+    expect clerk.get("/forms").text_at("forms.0.code") == "DP-2"
+    expect supervisor.post("/forms", clerk.get("/forms/{id}").json_at("form")).status() == 201
+    expect clerk.delete("/forms/{id}").status() == 403
+    expect supervisor.delete("/forms/{id}").status() == 204
+    expect clerk.get("/forms/{id}").status() == 404
   })
 }

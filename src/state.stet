@@ -3,6 +3,7 @@ import server/saved_state { Tx }
 import server/store
 import ./application { Application }
 import ./field { Catalog }
+import ./form { Form }
 import ./refusal
 
 // A higher role includes the lower ones. The head of section is the account that the operator
@@ -34,6 +35,7 @@ pub ApplicationIndexes is store.Indexes<Text, Revised<Application>> {
 
 pub type State {
   pub fields: Catalog = store.Table(),
+  pub forms: store.Table<Text, Revised<Form>> = store.Table(),
   pub applications: store.Table<Text, Revised<Application>, store.InMemory, ApplicationIndexes> =
     store.Table(),
 }
@@ -46,12 +48,17 @@ pub State is saved_state.Stored {
   keeps_members = true
 
   fn rules(before: State, after: State, edit tx: Tx) {
-    State { fields, applications } = after
+    State { fields, forms, applications } = after
     is_supervisor = tx.role >= Role.supervisor.rank
 
     tx.guard_rule(
       "only supervisors define fields",
       fields.all_changes(before.fields, (_, _, _) => is_supervisor),
+    )
+
+    tx.guard_rule(
+      "only supervisors define forms",
+      forms.all_changes(before.forms, (_, _, _) => is_supervisor),
     )
 
     tx.guard_rule(

@@ -1,6 +1,9 @@
 // These tests break the rules in `State.rules` that no route breaks, since nothing else would
 // notice if one were weakened.
 
+import json
+import ./samples
+
 const surnames = field.Field { title: "Apellidos", holds: :list(:name) }
 
 // Returns whether the rules let someone in this role make the edit.
@@ -18,6 +21,12 @@ fn is_allowed(role: Role, make_edit: fn(edit State)) -> Bool {
 test "only supervisors define fields" {
   expect is_allowed(:supervisor, state => state.fields.put("aliases", surnames))
   expect not is_allowed(:clerk, state => state.fields.put("aliases", surnames))
+}
+
+test "only supervisors define forms" {
+  stored = Revised { revision: 1, content: json.decode<Form>(samples.form_json) }
+  expect is_allowed(:supervisor, state => state.forms.put("f", stored))
+  expect not is_allowed(:clerk, state => state.forms.put("f", stored))
 }
 
 test "only supervisors delete applications" {

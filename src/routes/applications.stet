@@ -14,7 +14,7 @@ pub fn add_routes(edit router: http.Router<Text>) {
   // allow(mass-assignment): A clerk sets all of an application.
   router.write("POST /applications", create)
 
-  // allow(mass-assignment): The same.
+  // allow(mass-assignment): A clerk sets all of an application.
   router.write("PUT /applications/:id", correct)
   router.write("DELETE /applications/:id", delete)
 }
