@@ -4,6 +4,7 @@ import json { Json }
 import unicode
 import ./field { Name, Title }
 import ./grid { Area, Cells, Offset, Position }
+import ./spelling
 
 // Returns whether each character of `text` can be printed in a cell of its own.
 fn fills_cells(text: Str) -> Bool {
@@ -91,6 +92,11 @@ pub Form is Json
 
 // What's printed on the form when an item's answer moves, and again over the answer on the sheet.
 pub fn Form.reference(self, item: Item) -> Text { @continuation.marker + item.label }
+
+// Returns `text` in the case that the form is filled in.
+pub fn Form.cased(self, text: Str) -> Text {
+  if @capitals { spelling.in_capitals(text) } else { text }
+}
 
 pub fn Box.area(self) -> Area {
   Area { row: @row, column: @column, width: @width, lines: @lines }

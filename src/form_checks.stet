@@ -4,6 +4,7 @@ import ./field { Catalog, Holds, Parts }
 import ./form { Column, Form, Item, Letters, Page }
 import ./grid { Area }
 import ./refusal { invalid }
+import ./spelling
 
 const max_items = 500
 const max_boxes = 5_000
@@ -19,6 +20,7 @@ pub fn validate(form: Form, catalog: Catalog) {
     fail invalid("pages", "have more than {max_boxes} boxes")
   }
 
+  check_replacements(form)
   var labels = Set<Text>(), lists = Set<Text>()
   for page_index, page in form.pages {
     for index, item in page.items {
@@ -40,6 +42,23 @@ pub fn validate(form: Form, catalog: Catalog) {
     }
 
     check_areas(form, page, "pages[{page_index}]")
+  }
+}
+
+fn check_replacements(form: Form) {
+  var seen = Map<Text, Text>()
+  for from, to in form.replacements {
+    path = "replacements.{from}"
+    if to.is_blank() and not from.chars.all(letter => spelling.may_drop(letter)) {
+      fail invalid(
+        path,
+        "can't be blank, since that would cut a letter or a digit from a name or a number",
+      )
+    }
+
+    if seen.get_or_insert(form.cased(from), form.cased(to)) != form.cased(to) {
+      fail invalid(path, "disagrees with another replacement, once both are in capitals")
+    }
   }
 }
 

@@ -52,3 +52,10 @@ test "a box's letters each fill a cell" {
   letter = each(`\n`, `\u0301`, `\u200b`)
   expect json.try_decode<Form>(samples.form_json.replace("AB01", "AB{letter}01")) is none
 }
+
+test "a replacement can't cut a letter or a digit, or disagree with another" {
+  expect fault(`"ß": "SS"`, each(`"ß": ""`, `"ß": " "`)) == "replacements.ß"
+  expect fault(`"ß": "SS"`, `"0": ""`) == "replacements.0"
+  expect fault(`"ß": "SS"`, `"ñ": "n"`) is none
+  expect fault(`"ß": "SS"`, `"ñ": "ny"`) == "replacements.ñ"
+}

@@ -1,0 +1,65 @@
+// Spells text with the letters that a box allows.
+import unicode
+
+// Returns what was typed with each accent joined to its letter, so that the two take one cell, and
+// with single spaces between its words and none around them.
+pub fn tidied(typed: Str) -> Text { unicode.nfc(unicode.words(typed).join(" ")) }
+
+// Changes one letter at a time, so ß stays as it is, and needs a replacement like any other letter.
+pub fn in_capitals(text: Str) -> Text {
+  Text.from_chars(text.char_list().map(letter => unicode.upper_char(letter)))
+}
+
+// Returns whether a replacement may leave this character out. Punctuation and accents may go, and
+// so may the Cyrillic soft and hard signs, which passports drop. To leave out any other letter or a
+// digit would be to abbreviate a name or a number.
+pub fn may_drop(letter: Char) -> Bool {
+  if letter is 'Ь' | 'ь' | 'Ъ' | 'ъ' or unicode.category(letter) is :modifier_letter { return true }
+  not (unicode.is_letter(letter) or unicode.is_digit(letter))
+}
+
+// The letters that one box allows, and its form's approved replacements.
+pub data Alphabet { letters: Set<Char>, replacements: Frozen<Map<Char, List<Char>>> }
+
+// Returns what's printed for a letter, or none if it can't be. A replacement isn't replaced again.
+pub fn Alphabet.spell_letter(self, letter: Char) -> List<Char>? {
+  claim if result is some(spelled) {
+    if @letters.has(letter) {
+      spelled == [letter]
+    } else {
+      @replacements.get(letter) == some(spelled)
+    }
+  }
+
+  if @letters.has(letter) { return [letter] }
+  replacement = try @replacements.get(letter)
+  if replacement.all(other => @letters.has(other)) { replacement } else { none }
+}
+
+// Returns none if any letter can't be printed.
+pub fn Alphabet.spell(self, text: [Char]) -> List<Char>? {
+  claim if result is some(spelled) {
+    every letter in spelled { @letters.has(letter) }
+  }
+
+  claim if result is some(spelled) {
+    spelled == text.flat_map(letter => @spell_letter(letter) else [])
+  }
+
+  claim (result is not none) == every letter in text { @spell_letter(letter) is not none }
+  claim if every letter in text { @letters.has(letter) } { result is some(same) and same == text }
+
+  var spelled = List<Char>()
+  for letter in text { spelled.extend(try @spell_letter(letter)) }
+  spelled
+}
+
+// Returns the letters that stop `text` from being printed, each once. Replacements mustn't erase a
+// whole answer, so if they'd leave a blank, those are the letters that they'd erase.
+pub fn Alphabet.obstacles(self, text: [Char]) -> List<Char> {
+  distinct = Set.of(text).keys()
+  spelled = @spell(distinct) else return distinct.filter(letter => @spell_letter(letter) is none)
+  if is_blank(spelled) { distinct.filter(letter => letter != ' ') } else { [] }
+}
+
+pub fn is_blank(text: [Char]) -> Bool { text.all(letter => letter == ' ') }

@@ -1,0 +1,33 @@
+fn alphabet(letters: Str) -> Alphabet {
+  var replacements = Map<Char, List<Char>>()
+  for (from, to) in [('Ñ', "N"), ('ß', "SS"), ('.', ""), ('Ü', "UE"), ('Ǖ', "Ü")] {
+    replacements[from] = to.char_list()
+  }
+
+  Alphabet { letters: Set.of(letters.char_list()), replacements: Frozen.of(replacements) }
+}
+
+fn spelled(letters: Str, text: Str) -> Text? {
+  Text.from_chars(try alphabet(letters).spell(text.char_list()))
+}
+
+fn obstacles(letters: Str, text: Str) -> Text {
+  Text.from_chars(alphabet(letters).obstacles(text.char_list()))
+}
+
+test "a letter is replaced only where it isn't allowed" {
+  expect spelled("ANS", "Ñ.Aß") == "NASS"
+  expect spelled("AÑNS.", "Ñ.Aß") == "Ñ.ASS"
+}
+
+test "a letter is never guessed at or dropped" {
+  expect spelled("AE", "AÉ") is none
+  expect spelled("U", "Ü") is none and spelled("UE", "Ǖ") is none
+  expect obstacles("AN", "ÉÑA李É") == "É李"
+  expect obstacles("A ", ". .") == "."
+  expect obstacles("A", "A.") == ""
+}
+
+expect tidied(" Mun\u{303}oz\u{a0}\n Paz ") == "Muñoz Paz"
+expect in_capitals("Muñoz Weiß") == "MUÑOZ WEIß"
+expect may_drop(each('.', ' ', 'ʻ', 'Ь', '\u{300}')) and not may_drop(each('A', 'ñ', '7', '李'))
