@@ -3,6 +3,7 @@
 import ./field { Catalog, Holds, Parts }
 import ./form { Column, Form, Item, Letters, Page }
 import ./grid { Area }
+import ./phrasebook
 import ./refusal { invalid }
 import ./spelling
 
@@ -21,6 +22,7 @@ pub fn validate(form: Form, catalog: Catalog) {
   }
 
   check_replacements(form)
+  check_abbreviations(form)
   var labels = Set<Text>(), lists = Set<Text>()
   for page_index, page in form.pages {
     for index, item in page.items {
@@ -59,6 +61,19 @@ fn check_replacements(form: Form) {
     if seen.get_or_insert(form.cased(from), form.cased(to)) != form.cased(to) {
       fail invalid(path, "disagrees with another replacement, once both are in capitals")
     }
+  }
+}
+
+fn check_abbreviations(form: Form) {
+  var seen = Set<List<Char>>()
+  for phrase, short in form.abbreviations {
+    (path, key) = ("abbreviations.{phrase}", phrasebook.key_of(phrase))
+    if seen.has(key) { fail invalid(path, "already has an abbreviation") }
+    if phrasebook.key_of(short).size >= key.size {
+      fail invalid(path, "must be given a shorter wording")
+    }
+
+    seen.add(key)
   }
 }
 

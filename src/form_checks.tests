@@ -59,3 +59,8 @@ test "a replacement can't cut a letter or a digit, or disagree with another" {
   expect fault(`"ß": "SS"`, `"ñ": "n"`) is none
   expect fault(`"ß": "SS"`, `"ñ": "ny"`) == "replacements.ñ"
 }
+
+test "a phrase has one abbreviation, which is shorter" {
+  expect fault(`"apartamento"`, `"AVENIDA"`) == "abbreviations.AVENIDA"
+  expect fault(`"Av."`, `"Avenue."`) == "abbreviations.avenida"
+}

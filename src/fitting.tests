@@ -1,0 +1,53 @@
+const phrases: List<(Text, Text)> = [
+  ("avenida", "AV."),
+  ("norte", "N"),
+  ("calle", "CL"),
+  ("calle real", "CR"),
+  ("edificio", "É"),
+  ("sur", "."),
+]
+
+// Fits texts into a box that has no full stop and no accents.
+fn fitted(texts: [Str], room: Size, kind: Kind = :text) -> Text? {
+  var book = Phrasebook()
+  for (phrase, short) in phrases { book.add(phrase, short) }
+  alphabet = Alphabet {
+    letters: Set.of("ABCDEFGHIJKLMNOPQRSTUVWXYZ ".char_list()),
+    replacements: Frozen.of(Map.of_pairs([('.', List<Char>()), ('Ü', "UE".char_list())])),
+  }
+
+  wordings = texts.map(text => Wording {
+    plain: text.char_list(),
+    full: spelled(text.char_list(), alphabet),
+  })
+
+  all = try fit(wordings, room, Slot { kind, capacity: room, alphabet }, book)
+  all.map(each => Text.from_chars(each.text)).join("|")
+}
+
+test "text is shortened no more than it has to be" {
+  expect fitted(["NORTE AVENIDA"], 13) == "NORTE AVENIDA"
+  expect fitted(["NORTE AVENIDA"], each(8..=12)) == "NORTE AV"
+  expect fitted(["NORTE AVENIDA"], each(4..=7)) == "N AV"
+  expect fitted(["NORTE AVENIDA"], 3) is none
+}
+
+test "names and document numbers fit in full or not at all" {
+  kind = each(Kind.name, Kind.document_number)
+  expect fitted(["NORTE"], 5, kind) == "NORTE" and fitted(["NORTE"], 4, kind) is none
+}
+
+test "a tie goes to the first, and no word is abbreviated twice" {
+  expect fitted(["NORTE", "NORTE"], 9) == "N|NORTE"
+  expect fitted(["CALLE REAL CALLE"], 5) == "CR CL"
+}
+
+test "it's the printed size that counts" {
+  expect fitted(["NORTE Ü"], 7) == "N UE"
+  expect fitted(["NORTE A.."], 7) == "NORTE A"
+}
+
+test "an abbreviation isn't used if the box can't print it, or would print nothing" {
+  expect fitted(["EDIFICIO"], 7) is none
+  expect fitted(["A SUR"], 4) is none
+}

@@ -1,0 +1,66 @@
+// Finds where a form's approved abbreviations could be used in a text.
+import unicode
+import ./spelling
+
+pub type Phrasebook { shorts: Map<List<Char>, List<Char>> = Map(), longest: Size = 0 }
+
+// The letters from `start` up to `end` may be written as `short`.
+pub data Abbreviation { start: Size, end: Size, short: List<Char> }
+
+// Two phrases are the same if they differ only in their case or spacing.
+pub fn key_of(phrase: Str) -> List<Char> { folded(spelling.tidied(phrase).char_list()) }
+
+fn folded(text: [Char]) -> List<Char> { text.map(letter => unicode.fold_char(letter)) }
+
+pub fn Phrasebook.new() -> Phrasebook { Phrasebook {} }
+
+pub fn Phrasebook.add(edit self, phrase: Str, short: Str) {
+  key = key_of(phrase)
+  @longest = max(@longest, key.size)
+  @shorts[key] = spelling.tidied(short).char_list()
+}
+
+fn is_in_word(letter: Char) -> Bool {
+  unicode.is_letter(letter)
+    or unicode.is_digit(letter)
+    or unicode.category(letter) is :nonspacing_mark | :spacing_mark
+}
+
+// Returns every use of a phrase as whole words, from left to right. They may overlap.
+pub fn Phrasebook.find_in(self, text: [Char]) -> List<Abbreviation> {
+  (keys, in_word) = (folded(text), text.map(letter => is_in_word(letter)))
+  var found = List<Abbreviation>()
+  for start in 0..text.size {
+    if start > 0 and in_word[start - 1] { continue }
+    for end in start + 1..=min(start + @longest, text.size) {
+      if end < text.size and in_word[end] { continue }
+      if @shorts.get(keys[start..end]) is some(short) {
+        found.push(Abbreviation { start, end, short })
+      }
+    }
+  }
+
+  found
+}
+
+// The abbreviations have to be in order, and mustn't overlap.
+pub fn abbreviated(text: [Char], abbreviations: [Abbreviation]) -> List<Char> {
+  var shortened = List<Char>(), done: Size = 0
+  for abbreviation in abbreviations {
+    shortened.extend(text[done..abbreviation.start])
+    shortened.extend(abbreviation.short)
+    done = abbreviation.end
+  }
+
+  shortened.extend(text[done..])
+  shortened
+}
+
+test "a phrase is found only as whole words, in any case" {
+  var book = Phrasebook()
+  book.add("calle", "Cl.")
+  book.add(" Estados  Unidos", "EEUU")
+  text = "CALLE Callejón, bocacalle (calle) estados unidos".char_list()
+  expect Text.from_chars(abbreviated(text, book.find_in(text)))
+    == "Cl. Callejón, bocacalle (Cl.) EEUU"
+}
