@@ -1,0 +1,30 @@
+// Breaks text into lines of cells.
+
+// Breaks after a space where the rest still fits in the lines that are left, and otherwise runs on
+// from the last cell of one line to the first of the next. So a text fits whenever there are enough
+// cells for it. A space keeps its cell even at a break, or DE LA couldn't be told from DELA.
+pub fn wrap(text: [Char], width: Size, max_lines: Size) -> List<List<Char>> {
+  require width >= 1, text.size <= width * max_lines
+  claim result.flat_map(line => line) == text
+  claim result.size <= max_lines
+  claim every line in result { 1 <= line.size <= width }
+
+  var lines = List<List<Char>>(), done: Size = 0
+  while done < text.size {
+    invariant done <= text.size and lines.flat_map(line => line) == text[..done]
+    invariant lines.size <= max_lines and text.size - done <= width * (max_lines - lines.size)
+
+    size = first_line_size(text[done..], width, width * (max_lines - lines.size - 1))
+    lines.push(text[done..done + size])
+    done += size
+  }
+
+  lines
+}
+
+fn first_line_size(text: [Char], width: Size, cells_below: Int) -> Size {
+  if text.size <= width { return text.size }
+  if text[width] == ' ' { return width }
+  space = text[..width].find_last_where(letter => letter == ' ') else return width
+  if space > 0 and text.size - (space + 1) <= cells_below { space + 1 } else { width }
+}
