@@ -98,6 +98,26 @@ pub fn Form.cased(self, text: Str) -> Text {
   if @capitals { spelling.in_capitals(text) } else { text }
 }
 
+// Returns the boxes that one entry fills. A lone box is like a row with one column.
+pub fn Item.columns(self) -> List<Column> {
+  match @place {
+    :box(box) => [Column { width: box.width, lines: box.lines, letters: box.letters }]
+    :rows(rows) => rows.columns
+  }
+}
+
+// Returns where each of the item's rows begins.
+pub fn Item.origins(self) -> List<Position> {
+  match @place {
+    :box(box) => [Position { row: box.row, column: box.column }]
+    :rows(rows) => rows.at
+  }
+}
+
+pub fn Form.letters_in(self, column: Column) -> Letters { column.letters else @letters }
+
+pub fn Column.capacity(self) -> Size { @width * @lines }
+
 pub fn Box.area(self) -> Area {
   Area { row: @row, column: @column, width: @width, lines: @lines }
 }

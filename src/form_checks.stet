@@ -77,12 +77,7 @@ fn check_abbreviations(form: Form) {
   }
 }
 
-fn box_count(item: Item) -> Int {
-  match item.place {
-    :box(_) => 1
-    :rows(rows) => rows.at.size * rows.columns.size
-  }
-}
+fn box_count(item: Item) -> Int { item.origins().size * item.columns().size }
 
 fn allows(letters: Letters, text: Str) -> Bool {
   allowed = letters.char_list()
@@ -120,13 +115,8 @@ fn check_parts(columns: [Column], parts: Parts, path: Str) {
 // Any answer may overflow, so every item needs somewhere to say so.
 fn check_reference(form: Form, item: Item, path: Str) {
   if item.reference_at is not none { return }
-  (capacity, letters) = match item.place {
-    :box(box) => (box.width * box.lines, box.letters)
-    :rows(rows) => (rows.columns[0].width * rows.columns[0].lines, rows.columns[0].letters)
-  }
-
-  reference = form.reference(item)
-  if reference.char_count() > capacity or not allows(letters else form.letters, reference) {
+  (column, reference) = (item.columns()[0], form.reference(item))
+  if reference.char_count() > column.capacity() or not allows(form.letters_in(column), reference) {
     fail invalid(
       "{path}.reference_at",
       "is needed, since the box lacks the room or the letters for its marker and label",
@@ -135,11 +125,8 @@ fn check_reference(form: Form, item: Item, path: Str) {
 }
 
 fn areas_of(form: Form, item: Item) -> List<Area> {
-  var areas: List<Area> = match item.place {
-    :box(box) => [box.area()]
-    :rows(rows) => rows.at.flat_map(origin => rows.columns.map(column => column.area(origin)))
-  }
-
+  columns = item.columns()
+  var areas = item.origins().flat_map(origin => columns.map(column => column.area(origin)))
   if form.margin(item) is some(margin) { areas.push(margin) }
   areas
 }

@@ -1,5 +1,6 @@
 // A small visa section, which several modules' tests share.
 import json
+import ./application { Application }
 import ./field { Catalog, Field }
 import ./form { Form }
 
@@ -20,6 +21,10 @@ pub fn catalog() -> Catalog {
 
 pub fn application_json(answers: Str, file_number: Str = "V-1") -> Text {
   "\{\"file_number\":\"{file_number}\",\"answers\":{answers}}"
+}
+
+pub fn application(answers: Str) -> Application {
+  json.decode<Application>(application_json(answers))
 }
 
 pub const form_json = """
@@ -48,6 +53,8 @@ pub const form_json = """
     ]
   }
   """
+
+pub fn form() -> Form { json.decode<Form>(form_json) }
 
 // Returns the sample form, with one piece of its JSON replaced.
 pub fn form_with(piece: Str, replacement: Str) -> Form {
