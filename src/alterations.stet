@@ -1,0 +1,57 @@
+// Accounts for every difference between what the clerk typed and what's printed.
+import format
+import json { Json }
+import ./fitting { Fitted }
+import ./phrasebook
+import ./question { Origin }
+import ./spelling { Alphabet }
+
+pub data Rewrite { from: Text, to: Text }
+pub data Shortening { at: Int, from: Text, to: Text }
+pub data Move { sheet: Int }
+
+// Making an answer's changes in the order that they're listed gives what was printed.
+pub type Change =
+  | tidied(Rewrite)          // The whole answer, before and after.
+  | capitalized(Rewrite)     // The whole answer, before and after.
+  | abbreviated(Shortening)  // `at` counts characters from 0, in the answer before any of these.
+  | replaced(Rewrite)        // One letter, everywhere that it occurs.
+  | moved(Move)              // The sheet on which the entry begins.
+
+pub Change is Json { tag = :member("change") }
+
+pub data Alteration { origin: format.Flat<Origin>, change: format.Flat<Change> }
+pub Alteration is Json
+
+pub fn Alteration.new(take origin: Origin, take change: Change) -> Alteration {
+  Alteration { origin: format.Flat(origin), change: format.Flat(change) }
+}
+
+// Returns the changes that turned `typed` into `plain`, and that into `fitted`.
+pub fn changes(typed: Str, plain: [Char], fitted: Fitted, alphabet: Alphabet) -> List<Change> {
+  var made = List<Change>()
+  (tidied, cased) = (spelling.tidied(typed), Text.from_chars(plain))
+  if tidied != typed { made.push(:tidied(Rewrite { from: typed, to: tidied })) }
+  if cased != tidied { made.push(:capitalized(Rewrite { from: tidied, to: cased })) }
+
+  for abbreviation in fitted.abbreviations {
+    from = Text.from_chars(plain[abbreviation.start..abbreviation.end])
+    made.push(:abbreviated(Shortening {
+      at: abbreviation.start,
+      from,
+      to: Text.from_chars(abbreviation.short),
+    }))
+  }
+
+  for letter in Set.of(phrasebook.abbreviated(plain, fitted.abbreviations)) {
+    printed = alphabet.spell_letter(letter) else panic("every letter was printed")
+    if printed != [letter] {
+      made.push(:replaced(Rewrite {
+        from: Text.from_chars([letter]),
+        to: Text.from_chars(printed),
+      }))
+    }
+  }
+
+  made
+}
