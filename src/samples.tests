@@ -3,6 +3,7 @@ import json
 import ./application { Application }
 import ./field { Catalog, Field }
 import ./form { Form }
+import ./paper { Paper }
 
 pub const fields: List<(Text, Text)> = [
   ("surnames", `{"title":"Apellidos","holds":{"list":"name"}}`),
@@ -60,4 +61,20 @@ pub fn form() -> Form { json.decode<Form>(form_json) }
 pub fn form_with(piece: Str, replacement: Str) -> Form {
   expect form_json.count(piece) == 1
   json.decode<Form>(form_json.replace(piece, replacement))
+}
+
+// Returns a paper's rows as they'd be printed, without the blanks at their ends. It fails the test
+// if a cell is off the paper or is printed twice.
+pub fn printed(paper: Paper) -> Text {
+  var cells = List.filled(paper.rows, List<Char?>.filled(paper.columns, none))
+  for run in paper.runs {
+    for offset, letter in run.text.char_list() {
+      expect cells[run.row - 1][run.column - 1 + offset] is none
+      cells[run.row - 1][run.column - 1 + offset] = letter
+    }
+  }
+
+  lines: List<Text> =
+    cells.map(row => copy Text.from_chars(row.map(cell => cell else ' ')).trim_end())
+  lines.join("\n").trim_end()
 }
