@@ -25,11 +25,12 @@ pub data Question {
   wordings: List<List<Wording>>,
 }
 
+pub fn Question.whole(self) -> Origin { Origin { item: @item.label, source: @item.source } }
+
 // Takes indexes into `typed`.
 pub fn Question.origin(self, entry: Size, column: Size? = none) -> Origin {
   Origin {
-    item: @item.label,
-    source: @item.source,
+    ..@whole(),
     entry: if @is_list { entry + 1 } else { none },
     part: if column is some(index) { @parts[index] } else { none },
   }

@@ -28,32 +28,32 @@ pub fn application(answers: Str) -> Application {
   json.decode<Application>(application_json(answers))
 }
 
-pub const form_json = """
-  \{
+pub const form_json = `
+  {
     "code": "DP-1",
     "title": "Solicitud de visa",
     "letters": "ABCDEFGHIJKLMNOPQRSTUVWXYZ0123456789 *#-",
     "capitals": true,
-    "replacements": \{"Á": "A", "É": "E", "Í": "I", "Ó": "O", "Ñ": "N", "ß": "SS", ".": ""},
-    "abbreviations": \{"avenida": "Av.", "apartamento": "Apto.", "Estados Unidos": "EEUU", "María": "Ma."},
-    "continuation": \{"rows": 12, "columns": 50},
+    "replacements": {"Á": "A", "É": "E", "Í": "I", "Ó": "O", "Ñ": "N", "ß": "SS", ".": ""},
+    "abbreviations": {"avenida": "Av.", "apartamento": "Apto.", "Estados Unidos": "EEUU", "María": "Ma."},
+    "continuation": {"rows": 12, "columns": 50},
     "pages": [
-      \{"rows": 5, "columns": 30, "items": [
-        \{"label": "1", "source": "surnames", "place": \{"box": \{"row": 1, "column": 1, "width": 16}}},
-        \{"label": "2", "source": "given_names", "place": \{"box": \{"row": 1, "column": 19, "width": 10}}},
-        \{"label": "3", "source": "passport", "reference_at": \{"row": 2, "column": 10},
-          "place": \{"box": \{"row": 2, "column": 1, "width": 8, "letters": "AB0123456789"}}},
-        \{"label": "4", "source": "countries",
-          "place": \{"box": \{"row": 4, "column": 1, "width": 10, "lines": 2, "separator": "-"}}}
+      {"rows": 5, "columns": 30, "items": [
+        {"label": "1", "source": "surnames", "place": {"box": {"row": 1, "column": 1, "width": 16}}},
+        {"label": "2", "source": "given_names", "place": {"box": {"row": 1, "column": 19, "width": 10}}},
+        {"label": "3", "source": "passport", "reference_at": {"row": 2, "column": 10},
+          "place": {"box": {"row": 2, "column": 1, "width": 8, "letters": "AB0123456789"}}},
+        {"label": "4", "source": "countries",
+          "place": {"box": {"row": 4, "column": 1, "width": 10, "lines": 2, "separator": "-"}}}
       ]},
-      \{"rows": 2, "columns": 30, "items": [
-        \{"label": "5", "source": "addresses", "place": \{"rows": \{
-          "at": [\{"row": 1, "column": 1}, \{"row": 2, "column": 1}],
-          "columns": [\{"part": "street", "width": 20}, \{"part": "host", "across": 22, "width": 8}]}}}
+      {"rows": 2, "columns": 30, "items": [
+        {"label": "5", "source": "addresses", "place": {"rows": {
+          "at": [{"row": 1, "column": 1}, {"row": 2, "column": 1}],
+          "columns": [{"part": "street", "width": 20}, {"part": "host", "across": 22, "width": 8}]}}}
       ]}
     ]
   }
-  """
+  `
 
 pub fn form() -> Form { json.decode<Form>(form_json) }
 

@@ -1,0 +1,40 @@
+import ./samples { printed }
+
+fn laid_out(answers: Str) -> Layout {
+  lay_out(samples.form(), samples.application(answers), samples.catalog())
+}
+
+test "answers that fit are printed in full, with no sheet" {
+  layout = laid_out(`
+    {"surnames": ["Muñoz", "de la Peña"], "given_names": "María José", "passport": "AB1.234",
+     "countries": ["Estados Unidos"],
+     "addresses": [{"street": "Avenida 7", "host": "Ana"}, {"host": "Luz"}]}
+    `)
+  expect layout.sheets.is_empty()
+  expect printed(layout.pages[0]) == "MUNOZ DE LA PENA  MARIA JOSE\nAB1234\n\nESTADOS\nUNIDOS"
+  expect printed(layout.pages[1]) == "AVENIDA 7             ANA\n                      LUZ"
+}
+
+test "what doesn't fit is abbreviated if it's text, and otherwise moves" {
+  layout = laid_out(`
+    {"surnames": ["García", "Márquez", "Paz"], "given_names": "María Luisa",
+     "passport": "AB1234567", "countries": ["Estados Unidos", "Panamá"],
+     "addresses": [{"street": "Avenida 7 apartamento 4"}, {"street": "Calle 1"},
+                   {"street": "Avenida 9 apartamento 5"}]}
+    `)
+  expect printed(layout.pages[0]) == "GARCIA *1         *2\n         *3\n\nEEUU-PANAM\nA"
+  expect printed(layout.pages[1]) == "AVENIDA 7 APTO 4\n*5"
+  expect layout.sheets.map(sheet => printed(sheet).lines()[4..].join("|")) == [
+    "*1 (PÁG. 1) #2|  MARQUEZ|*1 (PÁG. 1) #3|  PAZ|*2 (PÁG. 1)|  MARIA LUISA|*3 (PÁG. 1)|  AB1234567",
+    "*5 (PÁG. 2) #2|  street: CALLE 1|*5 (PÁG. 2) #3|  street: AVENIDA 9 APARTAMENTO 5",
+  ]
+}
+
+test "an entry that moves for one part's sake isn't abbreviated in another" {
+  layout = laid_out(`{"addresses":[{"street":"AVENIDA 7 APARTAMENTO 4","host":"MARÍA LUZ"}]}`)
+  expect printed(layout.sheets[0]).ends_with("street: AVENIDA 7 APARTAMENTO 4\n  host:   MARIA LUZ")
+  expect layout.alterations.map(each => json.encode(each)) == [
+    `{"change":"replaced","item":"5","source":"addresses","entry":1,"part":"host","from":"Í","to":"I"}`,
+    `{"change":"moved","item":"5","source":"addresses","entry":1,"sheet":1}`,
+  ]
+}
