@@ -4,13 +4,21 @@ import ./alterations { Alteration, Move }
 import ./application { Application }
 import ./field { Catalog }
 import ./form { Box, Form, Rows }
+import ./omissions
 import ./paper { Paper, Piece }
 import ./phrasebook { Phrasebook }
 import ./placing { Fate }
-import ./question { Question }
+import ./question { Origin, Question }
 import ./sheets { Note, NoteValue }
 
-pub data Layout { pages: List<Paper>, sheets: List<Paper>, alterations: List<Alteration> }
+pub data Layout {
+  pages: List<Paper>,
+  sheets: List<Paper>,
+  alterations: List<Alteration>,
+  unanswered: List<Origin>,
+  not_asked: List<Text>,
+}
+
 pub Layout is Json
 
 // Fails with `question.CannotPrint` if an answer has a letter that its box can't take. The form and
@@ -41,6 +49,8 @@ pub fn lay_out(form: Form, application: Application, catalog: Catalog) -> Layout
     pages,
     sheets: continued.papers,
     alterations: list_alterations(questions, fates, continued.starts),
+    unanswered: omissions.unanswered(questions, application),
+    not_asked: omissions.not_asked(questions, application),
   }
 }
 
@@ -108,7 +118,7 @@ fn fill_in_rows(
         page.write(rows.columns[column].area(rows.at[entry]), [piece])
       }
       :moved => if reference is some(mark) {
-        page.write(rows.columns[0].area(rows.at[entry]), [mark])
+        page.write(rows.columns[0].area(rows.at[entry]), [copy mark])
       }
     }
   }

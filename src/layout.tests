@@ -38,3 +38,14 @@ test "an entry that moves for one part's sake isn't abbreviated in another" {
     `{"change":"moved","item":"5","source":"addresses","entry":1,"sheet":1}`,
   ]
 }
+
+test "what's unanswered and what isn't asked for are both listed" {
+  no_host = samples.form_with(`, {"part": "host", "across": 22, "width": 8}`, "")
+  answers = `{"surnames":["A"],"passport":"1","job":"a","countries":[],"addresses":[{"host":"b"}]}`
+  layout = lay_out(no_host, samples.application(answers), samples.catalog())
+  expect layout.not_asked == ["job", "addresses.host"]
+  expect layout.unanswered == [
+    Origin { item: "2", source: "given_names" },
+    Origin { item: "5", source: "addresses", entry: 1, part: "street" },
+  ]
+}

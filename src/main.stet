@@ -13,6 +13,7 @@ import ./routes/accounts
 import ./routes/applications
 import ./routes/fields
 import ./routes/forms
+import ./routes/layouts
 import ./state { database, Role }
 
 fn add_routes(edit router: http.Router<Text>) {
@@ -20,6 +21,7 @@ fn add_routes(edit router: http.Router<Text>) {
   fields.add_routes(edit router)
   forms.add_routes(edit router)
   applications.add_routes(edit router)
+  layouts.add_routes(edit router)
   router.health("/healthz", () => true)
 }
 

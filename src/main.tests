@@ -1,6 +1,8 @@
 // These tests run the real server on a simulated network, disk and clock.
 import json
 import tasks
+import server/access_test { Customer }
+import server/request_search
 import server/scenarios { Reply, TestClient, anonymous, as_user, kill, start }
 import ./samples { application_json, form_json }
 
@@ -169,4 +171,56 @@ test "supervisors define, revise and delete forms, which clerks can only read" w
     expect supervisor.delete("/forms/{id}").status() == 204
     expect clerk.get("/forms/{id}").status() == 404
   })
+}
+
+test "one application fills several forms, and follows each correction" with scenarios {
+  with_server(() => {
+    (supervisor, clerk) = open_office()
+    wide = supervisor.post("/forms", form_json).text_at("id")
+    narrow = supervisor.post("/forms", form_json.replace("16", "6")).text_at("id")
+    id = clerk.post("/applications", application_json(`{"surnames":["MUÑOZ","PAZ"]}`)).text_at("id")
+
+    on_wide = clerk.get("/applications/{id}/forms/{wide}")
+    expect on_wide.json_at("pages.0.runs.2")
+      == `{"row":1,"column":7,"text":"PAZ","purpose":"answer","of":{"item":"1","source":"surnames","entry":2}}`
+    expect on_wide.int_at("sheets.size") == 0 and on_wide.text_at("alterations.0.from") == "Ñ"
+    on_narrow = clerk.get("/applications/{id}/forms/{narrow}")
+    expect on_narrow.text_at("pages.0.runs.0.text") == "*1" and on_narrow.int_at("sheets.size") == 1
+    expect anonymous().get("/applications/{id}/forms/{wide}").status() == 401
+    expect clerk.get("/applications/{id}/forms/none").status() == 404
+
+    _ = clerk.put("/applications/{id}?revision=1", application_json(`{"surnames":["Wałęsa"]}`))
+    refused = clerk.get("/applications/{id}/forms/{wide}")
+    expect refused.status() == 422 and refused.text_at("answers.0.letters") == "ŁĘ"
+
+    _ = supervisor.put(
+      "/forms/{wide}?revision=1",
+      form_json.replace(`"ß": "SS"`, `"ł": "l", "ę": "e"`),
+    )
+    mended = clerk.get("/applications/{id}/forms/{wide}")
+    expect mended.text_at("pages.0.runs.0.text") == "WALESA"
+    expect mended.int_at("application_revision") == 2 and mended.int_at("form_revision") == 2
+  })
+}
+
+// The whole section shares its data, so each "customer" here is just another set of staff.
+fn set_up_staff(name: Str) -> Customer {
+  (supervisor, clerk) = (hire("{name}_supervisor", "supervisor"), hire("{name}_clerk", "clerk"))
+  for (field_name, definition) in samples.fields {
+    _ = supervisor.put("/fields/{field_name}", definition)
+  }
+
+  form_id = supervisor.post("/forms", form_json).text_at("id")
+  application = application_json(`{"surnames":["Paz"],"addresses":[{"street":"Avenida 1"}]}`, name)
+  id = clerk.post("/applications", application).text_at("id")
+  _ = supervisor.put("/forms/{form_id}?revision=1", form_json)
+  _ = clerk.put("/applications/{id}?revision=1", application)
+  _ = clerk.get("/applications/{id}/forms/{form_id}")
+  Customer { people: [supervisor, clerk] }
+}
+
+test "no sequence of requests breaks a rule, panics or gets a 500" (seed: request_search.Seed)
+    with scenarios {
+  set_time_limit(10m)
+  request_search.run(with_server, seed, set_up_staff)
 }

@@ -11,7 +11,8 @@ pub data Origin { item: Text, source: Text, entry: Int? = none, part: Text? = no
 pub Origin is Json
 
 // An answer with letters that its box doesn't allow, and that have no usable replacement.
-pub data Unprintable { origin: Origin, letters: Text }
+pub data Unprintable { of: Origin, letters: Text }
+pub Unprintable is Json
 
 // An item with its answers. `typed` and `wordings` have a row for each entry and a column for each
 // of `slots`. A part that the clerk left out is none in the first, and empty in the second.
@@ -111,7 +112,7 @@ fn Question.add(edit self, entry: Entry, form: Form, edit unprintable: List<Unpr
       wordings.push(Wording { plain, full })
     } else {
       letters = Text.from_chars(slot.alphabet.obstacles(plain))
-      unprintable.push(Unprintable { origin: @origin(@typed.size, column), letters })
+      unprintable.push(Unprintable { of: @origin(@typed.size, column), letters })
     }
   }
 

@@ -15,7 +15,7 @@ test "every answer that can't be printed is reported, with its letters" {
   answers = `{"given_names":"...","passport":"AB-1X","addresses":[{"host":"a"},{"host":"Łukasz"}]}`
   _ = questions(answers) catch CannotPrint(refused) {
     expect refused.answers.map(each => each.letters) == [".", "-X", "Ł"]
-    expect refused.answers[2].origin
+    expect refused.answers[2].of
       == Origin { item: "5", source: "addresses", entry: 2, part: "host" }
     return
   }

@@ -1,0 +1,38 @@
+// What to print for one application on one form. It's worked out on each request, and not stored.
+import error
+import format
+import json { Json }
+import server/http { Request, Response, SignedIn }
+import server/verbs { Verbs }
+import /src/layout { Layout }
+import /src/question { CannotPrint, Unprintable }
+import /src/state { database }
+
+pub fn add_routes(edit router: http.Router<Text>) {
+  router.read("GET /applications/:id/forms/:form_id", show)
+}
+
+data Filled is Json { application_revision: Int, form_revision: Int, layout: format.Flat<Layout> }
+data Refused is Json { error: Text, message: Text, answers: List<Unprintable> }
+
+fn show(_: SignedIn<Text>, request: Request, id: Str, form_id: Str) -> Response {
+  database.read(request, state => {
+    application = error.found(state.applications.get(id))
+    form = error.found(state.forms.get(form_id))
+    filled = layout.lay_out(form.content, application.content, state.fields) catch CannotPrint(e) {
+      message =
+        "some answers have letters that their boxes don't allow, with no approved replacement"
+      return http.json(422, json.encode(Refused {
+        error: "unprintable",
+        message,
+        answers: e.answers,
+      }))
+    }
+
+    http.json_of(200, Filled {
+      application_revision: application.revision,
+      form_revision: form.revision,
+      layout: format.Flat(filled),
+    })
+  })
+}
