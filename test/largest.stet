@@ -1,0 +1,132 @@
+// Runs the built server on the largest and costliest forms that its limits allow, and kills it to
+// see that they're really on the disk.
+import exec
+import json
+import settings
+import web
+
+const password = "a long password"
+
+// Starts the server, and waits until it says that it's ready.
+fn start() -> exec.Child {
+  program = settings.program("PROGRAM") else panic("PROGRAM isn't set")
+  options = exec.Start {
+    output: :pipe,
+    error: :inherit,
+    env: [
+      exec.Variable { name: "ADMIN_NAME", value: "head" },
+      exec.Variable { name: "ADMIN_PASSWORD", value: password },
+    ],
+    overrides: exec.any_environment(),
+  }
+
+  :started(server) = exec.start(program, options) else panic("the server didn't start")
+  if Exec.stream(server, :output)?.next() is none { panic("the server didn't start") }
+  server
+}
+
+fn call(api: web.Client, method: Str, path: Url, body: Str = "") -> json.Doc {
+  began = Clock.monotonic()
+  sent: web.Body = if body.is_empty() { :empty } else { :bytes("application/json", body) }
+  reply = api.request(path, web.Request { method, body: sent, max_body: 256 << 20, timeout: 60s })
+  took = Clock.monotonic() - began
+  if took > 50ms {
+    Console.print("{method}: sent {body.size} bytes, got {reply.body.size}, in {took}")
+  }
+
+  json.parse(reply.body)
+}
+
+fn list_of(count: Size, item: fn(Int) -> Text) -> Text {
+  "[{List.filled_by(count, item).join(",")}]"
+}
+
+fn han(index: Int) -> Char { Char.of(u32(0x4e00 + index)) else panic("it's a character") }
+
+// A form with the most replacements and abbreviations, and the smallest continuation sheets. Every
+// run of up to 30 of the word "A" has an abbreviation.
+fn form_with(items: Str) -> Text {
+  replacements = List.filled_by(1_000, i => "\"{han(i)}\":\"ABAB\"").join(",")
+  abbreviations = List
+    .filled_by(1_000, i => {
+      if i < 29 {
+        "\"A{" A".repeat(i + 1)}\":\"B\""
+      } else {
+        "\"{"B".repeat(56)}{i.zero_pad(4)}\":\"B\""
+      }
+    })
+    .join(",")
+
+  `{"code":"L","title":"L","letters":"AB *0123456789","continuation":{"rows":10,"columns":50},`
+    + "\"replacements\":\{{replacements}},\"abbreviations\":\{{abbreviations}},"
+    + "\"pages\":[\{\"rows\":300,\"columns\":300,\"items\":{items}}]}"
+}
+
+// 500 small boxes, which all ask for the same answer.
+fn most_items() -> Text {
+  list_of(500, i => {
+    box = json.object().put("row", 1 + i / 2).put("column", 1 + i % 2 * 10).put("width", 10)
+    json.object()
+      .put("label", "{i}")
+      .put("source", "story")
+      .object("place", json.object().object("box", box))
+      .finish()
+  })
+}
+
+// 25 lists of 200 rows each.
+fn most_boxes() -> Text {
+  list_of(25, i => {
+    at = list_of(200, row => json.object().put("row", row + 1).put("column", 1 + i * 12).finish())
+    "\{\"label\":\"{i}\",\"source\":\"list_{i}\",\"place\":\{\"rows\":\{\"at\":{at},\"columns\":[\{\"width\":12}]}}}"
+  })
+}
+
+fn create(api: web.Client, path: Url, body: Str) -> Text {
+  call(api, "POST", path, body).at("id").text()
+}
+
+fn enter(api: web.Client, file_number: Str, answers: Str) -> Text {
+  create(api, "/applications", "\{\"file_number\":\"{file_number}\",\"answers\":\{{answers}}}")
+}
+
+fn expect_printed(api: web.Client, application: Str, form: Str, papers: Str, characters: Int) {
+  layout = call(api, "GET", "/applications/{application}/forms/{form}")
+  var printed = 0
+  for paper in layout.at(papers).items() {
+    for run in paper.at("runs").items() {
+      if run.at("purpose").text() == "answer" { printed += run.at("text").text().char_count() }
+    }
+  }
+
+  if printed != characters {
+    panic("{printed} characters were printed, and not {characters}")
+  }
+}
+
+fn main() {
+  url = settings.url("URL") else panic("URL isn't set")
+  var api = web.Client { site: web.site(url) }, server = start()
+  login = json.object().put("name", "head").put("password", password).finish()
+  api.auth = web.bearer_from_secret(call(api, "POST", "/login", login).at("token").text(), url)
+  _ = call(api, "PUT", "/fields/story", `{"title":"A","holds":{"one":"text"}}`)
+  for i in 0..25 {
+    _ = call(api, "PUT", "/fields/list_{i}", `{"title":"A","holds":{"list":"text"}}`)
+  }
+
+  items = create(api, "/forms", form_with(most_items()))
+  boxes = create(api, "/forms", form_with(most_boxes()))
+  replaced =
+    enter(api, "1", "\"story\":\"{Text.from_chars(List.filled_by(2_000, i => han(i % 1_000)))}\"")
+  wordy = enter(api, "2", "\"story\":\"{"A ".repeat(999)}AB\"")
+  entries = list_of(200, _ => "\"{"A ".repeat(23)}A\"")
+  lists = enter(api, "3", List.filled_by(25, i => "\"list_{i}\":{entries}").join(","))
+
+  _ = exec.stop(server, :kill, 0s)
+  server = start()
+  expect_printed(api, lists, boxes, "pages", 5_000)
+  expect_printed(api, replaced, items, "sheets", 500 * 8_000)
+  expect_printed(api, wordy, items, "sheets", 500 * 2_000)
+
+  if exec.stop(server, :term, 10s) is not :exited(0) { panic("the server didn't stop cleanly") }
+}
