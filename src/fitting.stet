@@ -46,16 +46,27 @@ data Candidate { owner: Size, abbreviation: Abbreviation, saving: Int }
 fn candidates(wordings: [Wording], alphabet: Alphabet, book: Phrasebook) -> List<Candidate> {
   var found = List<Candidate>()
   for owner, wording in wordings {
+    starts = cells_before(wording.plain, alphabet)
     for abbreviation in book.find_in(wording.plain) {
       short = alphabet.spell(abbreviation.short) else continue
-      long = spelled(wording.plain[abbreviation.start..abbreviation.end], alphabet)
-      if short.size < long.size and not spelling.is_blank(short) {
-        found.push(Candidate { owner, abbreviation, saving: long.size - short.size })
+      saving = starts[abbreviation.end] - starts[abbreviation.start] - short.size
+      if saving > 0 and not spelling.is_blank(short) {
+        found.push(Candidate { owner, abbreviation, saving })
       }
     }
   }
 
   found
+}
+
+// Returns how many cells are printed before each letter of `text`, and then how many in all.
+fn cells_before(text: [Char], alphabet: Alphabet) -> List<Int> {
+  var counts: List<Int> = [0]
+  for index, letter in text {
+    counts.push(counts[index] + spelled([letter], alphabet).size)
+  }
+
+  counts
 }
 
 // Picks abbreviations for each wording until they save `excess` cells, or there are no more. The

@@ -9,7 +9,10 @@ import /src/question { CannotPrint, Unprintable }
 import /src/state { database }
 
 pub fn add_routes(edit router: http.Router<Text>) {
-  router.read("GET /applications/:id/forms/:form_id", show)
+  // The costliest form takes about a second, which is over a request's usual share of a core.
+  router.with(http.Options { slow: :finish }, group => {
+    group.read("GET /applications/:id/forms/:form_id", show)
+  })
 }
 
 data Filled is Json { application_revision: Int, form_revision: Int, layout: format.Flat<Layout> }
