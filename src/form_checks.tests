@@ -3,8 +3,10 @@ import json
 import ./samples
 
 // Returns the path of the fault that this edit puts in the sample form, if it puts any.
-fn fault(piece: Str, replacement: Str) -> Text? {
-  (edited, catalog) = (samples.form_with(piece, replacement), samples.catalog())
+fn fault(piece: Str, replacement: Str) -> Text? { fault_in(samples.form_with(piece, replacement)) }
+
+fn fault_in(edited: Form) -> Text? {
+  catalog = samples.catalog()
   validate(edited, catalog) catch e { return error.field_of(e) }
   none
 }
@@ -63,4 +65,23 @@ test "a replacement can't cut a letter or a digit, or disagree with another" {
 test "a phrase has one abbreviation, which is shorter" {
   expect fault(`"apartamento"`, `"AVENIDA"`) == "abbreviations.AVENIDA"
   expect fault(`"Av."`, `"Avenue."`) == "abbreviations.avenida"
+}
+
+test "a plain list's rows have one column, with no part" {
+  var edited = samples.form()
+  edited.pages[1].items[0].source = "countries"
+  edited.pages.remove_range(0, 1)
+  expect fault_in(edited) == "pages[0].items[0].place.rows.columns"
+}
+
+test "a form has at most 500 items and 5,000 boxes" {
+  var many_items = samples.form(), many_boxes = samples.form()
+  many_items.pages[0].items = List.filled(500, many_items.pages[0].items[1])
+  expect fault_in(many_items) == "pages"
+
+  at = List.filled(200, grid.Position { row: 1, column: 1 })
+  rows = form.Rows { at, columns: [Column { width: 2 }] }
+  many_boxes.pages[1].items =
+    List.filled(25, Item { label: "9", source: "job", place: :rows(rows) })
+  expect fault_in(many_boxes) == "pages"
 }
