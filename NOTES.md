@@ -13,3 +13,18 @@
 5. Every difference between what the clerk typed and what is printed is listed.
 6. A box holds only its allowed letters, and no cell is printed twice.
 7. Whatever moves to a sheet leaves a reference on the form, and the sheet refers back to it.
+
+## Other rules
+- Every character takes a cell, even a space at the end or the start of a line. Lines break between words if there's room for that, and otherwise in the middle of one.
+- Abbreviations match whole words in any case. The one that saves the most cells goes first, the leftmost on a tie, and they stop as soon as the text fits. One that the box's letters can't print isn't used.
+- If abbreviations aren't enough, none is kept. A sheet always has the full wording, spelled with its box's letters. A sheet's headings aren't limited to those letters.
+- Entries that share a box are abbreviated only if that keeps them all in it. Otherwise the first few stay in full, and the rest move.
+- An entry of repeating rows moves whole if any part doesn't fit, and later entries keep their own rows. Without `reference_at`, its row shows the reference, and if there are more entries than rows, the last row is given up for that.
+- An entry runs over two sheets only if it's longer than one, and then has its heading on each.
+- A letter is replaced only where it isn't allowed, and after it's been put in capitals. A replacement isn't replaced again. It may drop punctuation, accents and the Cyrillic soft and hard signs, but no other letter or digit, and never a whole answer.
+- A space is a letter like any other, so a box takes one only if its `letters` have it.
+- A form is refused if its boxes overlap or run off a page, two items have one label, or an abbreviation isn't shorter than its phrase.
+- A field is never deleted. It can get a new title and new parts, and text can become a name or a document number. It can't change its shape.
+- An application is refused if an answer is blank, has no field or has the wrong shape. No answer is required. File numbers are unique, ignoring case.
+- All staff see all applications. Only the latest revision of a form or an application is kept, and a layout is always of those.
+- Limits: 2,000 fields, of 20 parts. An application has 256 KiB, with 2,000 characters to an answer and 200 entries to a list. A form has 2 MiB, 50 pages of 300 by 300 cells, 500 items, 5,000 boxes and 500 letters, with 1,000 replacements of up to 4 characters and 1,000 abbreviations of up to 60.
