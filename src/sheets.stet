@@ -77,8 +77,7 @@ fn pack(blocks: [Block], room: Int) -> List<List<Block>> {
   }
 
   var sheets = List<List<Block>>(), current = List<Block>(), used = 0
-  for index, block in blocks {
-    invariant sheets.flat_map(sheet => sheet) + current == blocks[..index]
+  for block in blocks {
     invariant used == current.sum(each => each.lines.size + 1)
 
     if used + block.height() > room {

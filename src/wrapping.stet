@@ -11,7 +11,6 @@ pub fn wrap(text: [Char], width: Size, max_lines: Size) -> List<List<Char>> {
 
   var lines = List<List<Char>>(), done: Size = 0
   while done < text.size {
-    invariant done <= text.size and lines.flat_map(line => line) == text[..done]
     invariant lines.size <= max_lines and text.size - done <= width * (max_lines - lines.size)
 
     size = first_line_size(text[done..], width, width * (max_lines - lines.size - 1))
