@@ -219,7 +219,10 @@ fn set_up_staff(name: Str) -> Customer {
   Customer { people: [supervisor, clerk] }
 }
 
-test "no sequence of requests breaks a rule, panics or gets a 500" (seed: request_search.Seed)
+// Each search takes half a minute, however few requests it sends, so there are only 16.
+type SearchSeed = u8 where it < 16
+
+test "no sequence of requests breaks a rule, panics or gets a 500" (seed: SearchSeed)
     with scenarios {
   set_time_limit(10m)
   request_search.run(with_server, seed, set_up_staff)
