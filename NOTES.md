@@ -21,9 +21,9 @@
 - Entries that share a box are abbreviated only if that keeps them all in it. Otherwise the first few stay in full, and the rest move.
 - An entry of repeating rows moves whole if any part doesn't fit, and later entries keep their own rows. Without `reference_at`, its row shows the reference, and if there are more entries than rows, the last row is given up for that.
 - An entry runs over two sheets only if it's longer than one, and then has its heading on each.
-- A letter is replaced only where it isn't allowed, and after it's been put in capitals. A replacement isn't replaced again. It may drop punctuation, accents and the Cyrillic soft and hard signs, but no other letter or digit, and never a whole answer.
+- A letter is replaced only where it isn't allowed, and after it's been put in capitals. A replacement isn't replaced again. It may drop punctuation, spaces, accents and the Cyrillic soft and hard signs, but nothing else, such as `½`, `Ⅲ`, `€` or a vowel sign, and never a whole answer.
 - A space is a letter like any other, so a box takes one only if its `letters` have it.
-- A form is refused if its boxes overlap or run off a page, two items have one label, or an abbreviation isn't shorter than its phrase.
+- A form is refused if its boxes overlap or run off a page, two items have one label, or an abbreviation isn't shorter than its phrase. Labels count as one if they differ only in their spaces, or in Unicode's variants of a character, as `1` and `１` do.
 - A field is never deleted. It can get a new title and new parts, and text can become a name or a document number. It can't change its shape.
 - An application is refused if an answer is blank, has no field or has the wrong shape. No answer is required. File numbers are unique, ignoring case.
 - All staff see all applications. Only the latest revision of a form or an application is kept, and a layout is always of those.

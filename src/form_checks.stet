@@ -1,5 +1,6 @@
 // Checks a form when a supervisor saves it, so that a clerk is never stopped by a fault in the
 // form.
+import unicode
 import ./field { Catalog, Holds, Parts }
 import ./form { Column, Form, Item, Letters, Page }
 import ./grid { Area }
@@ -9,6 +10,7 @@ import ./spelling
 
 const max_items = 500
 const max_boxes = 5_000
+const braille_blank = '\u{2800}'
 
 // Fails with 422, and the path of the first fault, unless any application can be laid out on
 // `form`.
@@ -23,12 +25,13 @@ pub fn validate(form: Form, catalog: Catalog) {
 
   check_replacements(form)
   check_abbreviations(form)
-  var labels = Set<Text>(), lists = Set<Text>()
+  var labels = Set<List<Char>>(), lists = Set<Text>()
   for page_index, page in form.pages {
     for index, item in page.items {
       path = "pages[{page_index}].items[{index}]"
-      if labels.has(item.label) { fail invalid("{path}.label", "is another item's label") }
-      labels.add(item.label)
+      if not labels.add(appearance(item.label)) {
+        fail invalid("{path}.label", "can't be told from another item's label on paper")
+      }
 
       source = catalog.get(item.source) else fail invalid("{path}.source", "isn't a source field")
       if lists.has(item.source) {
@@ -47,15 +50,20 @@ pub fn validate(form: Form, catalog: Catalog) {
   }
 }
 
+// Returns what a reader can make out of a label. A blank cell can't be seen at either end of a
+// line, and a character such as the angstrom sign is only another code for a letter.
+fn appearance(label: Str) -> List<Char> {
+  unicode.nfkc(label).char_list().filter(letter => letter != ' ' and letter != braille_blank)
+}
+
 fn check_replacements(form: Form) {
   var seen = Map<Text, Text>()
   for from, to in form.replacements {
     path = "replacements.{from}"
-    if to.is_blank() and not from.chars.all(letter => spelling.may_drop(letter)) {
-      fail invalid(
-        path,
-        "can't be blank, since that would cut a letter or a digit from a name or a number",
-      )
+
+    // It's the capital that gets replaced, and one Greek accent has a letter for its capital.
+    if to.is_blank() and not form.cased(from).chars.all(letter => spelling.may_drop(letter)) {
+      fail invalid(path, "can't be blank, since only punctuation and accents may be left out")
     }
 
     if seen.get_or_insert(form.cased(from), form.cased(to)) != form.cased(to) {

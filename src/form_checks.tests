@@ -50,6 +50,22 @@ test "every item can print a reference of its own" {
   expect fault(`"label": "2"`, `"label": "2b"`) == "pages[0].items[1].reference_at"
 }
 
+fn fault_with_labels(first: Str, second: Str) -> Text? {
+  var edited = samples.form()
+  edited.letters = edited.letters + first + second
+  edited.pages[0].items[0].label = first
+  edited.pages[1].items[0].label = second
+  fault_in(edited)
+}
+
+test "no two references look the same on paper" {
+  refused = "pages[1].items[0].label"
+  expect fault_with_labels("1", each("1 ", " 1", "1\u{2800}", "１")) == refused
+  expect fault_with_labels("1 A", each("1A", "1  A")) == refused
+  expect fault_with_labels("Å", "\u{212b}") == refused
+  expect fault_with_labels("1 A", each("1", "1 B", "1 a", "1.A")) is none
+}
+
 test "a box's letters each fill a cell" {
   letter = each(`\n`, `\u0301`, `\u200b`)
   expect json.try_decode<Form>(samples.form_json.replace("AB01", "AB{letter}01")) is none
@@ -60,6 +76,24 @@ test "a replacement can't cut a letter or a digit, or disagree with another" {
   expect fault(`"ß": "SS"`, `"0": ""`) == "replacements.0"
   expect fault(`"ß": "SS"`, `"ñ": "n"`) is none
   expect fault(`"ß": "SS"`, `"ñ": "ny"`) == "replacements.ñ"
+}
+
+test "a replacement drops only punctuation, spaces, accents and two Cyrillic signs" {
+  blank = each("", " ")
+  for kept in ["½", "Ⅲ", "²", "①", "€", "+", "№", "ー", "々", "\u{93f}", "\u{941}", "\u{364}"] {
+    expect fault(`"ß": "SS"`, "\"{kept}\": \"{blank}\"") == "replacements.{kept}"
+  }
+
+  for dropped in ["-", "(", "’", "«", "_", " ", "´", "ʼ", "ˇ", "\u{303}", "ь", "Ъ"] {
+    expect fault(`"ß": "SS"`, "\"{dropped}\": \"{blank}\"") is none
+  }
+}
+
+test "dropping the iota subscript can't drop its capital, which is the letter iota" {
+  var edited = samples.form_with(`"ß": "SS"`, `"\u0345": ""`)
+  expect fault_in(edited) == "replacements.\u{345}"
+  edited.capitals = false
+  expect fault_in(edited) is none
 }
 
 test "a phrase has one abbreviation, which is shorter" {

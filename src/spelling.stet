@@ -10,12 +10,24 @@ pub fn in_capitals(text: Str) -> Text {
   Text.from_chars(text.char_list().map(letter => unicode.upper_char(letter)))
 }
 
-// Returns whether a replacement may leave this character out. Punctuation and accents may go, and
-// so may the Cyrillic soft and hard signs, which passports drop. To leave out any other letter or a
-// digit would be to abbreviate a name or a number.
+// Returns whether a replacement may leave this character out. Punctuation, spaces and accents may
+// go, and so may the Cyrillic soft and hard signs, which passports drop. Anything else, such as a
+// fraction or a vowel sign, is part of what the answer says.
 pub fn may_drop(letter: Char) -> Bool {
-  if letter is 'Ь' | 'ь' | 'Ъ' | 'ъ' or unicode.category(letter) is :modifier_letter { return true }
-  not (unicode.is_letter(letter) or unicode.is_digit(letter))
+  if letter is 'Ь' | 'ь' | 'Ъ' | 'ъ' { return true }
+  match unicode.category(letter) {
+    :connector_punctuation | :dash_punctuation | :open_punctuation | :close_punctuation => true
+    :initial_punctuation | :final_punctuation | :other_punctuation | :space_separator => true
+    :nonspacing_mark | :modifier_symbol => is_diacritic(letter)
+    // Unicode counts these apostrophes and accents as letters.
+    :modifier_letter => letter is '\u{2b9}'..='\u{2bf}' | '\u{2c6}'..='\u{2cf}' | '\u{2ee}'
+    else => false
+  }
+}
+
+fn is_diacritic(letter: Char) -> Bool {
+  ranges = unicode.property_ranges("Diacritic") else panic("Unicode has this property")
+  ranges.chunks(2).any(range => range[0] <= Int(letter) <= range[1])
 }
 
 // The letters that one box allows, and its form's approved replacements.
