@@ -82,7 +82,7 @@ An item's reference is the form's marker and the item's label, as in `*1`. It's 
 - `alterations`, each with its `change`: `tidied` (spacing and loose accents), `capitalized`, `abbreviated`, `replaced` (one letter) or `moved` (with its `sheet`). Making an answer's changes in order gives what was printed.
 - `unanswered`, the items and parts that were left blank, and `not_asked`, the answers that this form has no box for.
 
-If a letter is neither allowed nor has an approved replacement, the reply is 422 `unprintable`, with all the `answers` and `letters` at fault. NOTES.md has the finer rules and the limits.
+If a letter is neither allowed nor has an approved replacement, the reply is 422 `unprintable`, with all the `answers` and `letters` at fault. A stored form that today's checks would refuse gets 422 `invalid`, with its `field`, until a supervisor revises it. NOTES.md has the finer rules and the limits.
 
 ## What's proved, and what's tested
 

@@ -4,9 +4,10 @@ import format
 import json { Json }
 import server/http { Request, Response, SignedIn }
 import server/verbs { Verbs }
+import /src/form_checks
 import /src/layout { Layout }
 import /src/question { CannotPrint, Unprintable }
-import /src/state { database }
+import /src/state { database, State }
 
 pub fn add_routes(edit router: http.Router<Text>) {
   // The costliest form takes about a second, which is over a request's usual share of a core.
@@ -19,23 +20,26 @@ data Filled is Json { application_revision: Int, form_revision: Int, layout: for
 data Refused is Json { error: Text, message: Text, answers: List<Unprintable> }
 
 fn show(_: SignedIn<Text>, request: Request, id: Str, form_id: Str) -> Response {
-  database.read(request, state => {
-    application = error.found(state.applications.get(id))
-    form = error.found(state.forms.get(form_id))
-    filled = layout.lay_out(form.content, application.content, state.fields) catch CannotPrint(e) {
-      message =
-        "some answers have letters that their boxes don't allow, with no approved replacement"
-      return http.json(422, json.encode(Refused {
-        error: "unprintable",
-        message,
-        answers: e.answers,
-      }))
-    }
+  database.read(request, state => reply(state, id, form_id))
+}
 
-    http.json_of(200, Filled {
-      application_revision: application.revision,
-      form_revision: form.revision,
-      layout: format.Flat(filled),
-    })
+fn reply(state: State, id: Str, form_id: Str) -> Response {
+  application = error.found(state.applications.get(id))
+  form = error.found(state.forms.get(form_id))
+
+  // They were checked when they were saved, but perhaps by a version that was less strict.
+  form_checks.validate(form.content, state.fields)
+  application.content.validate(state.fields)
+
+  filled = layout.lay_out(form.content, application.content, state.fields) catch CannotPrint(e) {
+    message = "some answers have letters that their boxes don't allow, with no approved replacement"
+    refused = Refused { error: "unprintable", message, answers: e.answers }
+    return http.json(422, json.encode(refused))
+  }
+
+  http.json_of(200, Filled {
+    application_revision: application.revision,
+    form_revision: form.revision,
+    layout: format.Flat(filled),
   })
 }
