@@ -1,0 +1,113 @@
+// Tries the promise of the checks on a form: any application can be laid out on one that they
+// accept. Each form is drawn sound and then given a few slips, which may or may not be faults.
+import random { Rng }
+import ./form { Form, Item }
+import ./form_checks
+import ./grid { Position }
+import ./layout
+import ./question { CannotPrint }
+import ./samples
+import ./shapes { pick }
+
+fn nudged(edit rng: Rng, value: Int, least: Int = 1) -> Int {
+  max(value + pick(edit rng, [-9, -2, -1, 1, 2]), least)
+}
+
+fn slip_in_place(edit rng: Rng, edit item: Item) {
+  letters = pick<Text>(edit rng, ["A", "*1234567890", "- ABCDEFGHIJKLMNOPQRSTUVWXYZ"])
+  match edit item.place {
+    :box(box) => match rng.below(6) {
+      0 => box.row = nudged(edit rng, box.row)
+      1 => box.column = nudged(edit rng, box.column)
+      2 => box.width = nudged(edit rng, box.width)
+      3 => box.lines = nudged(edit rng, box.lines)
+      4 => box.letters = letters
+      else => box.separator = pick<Text>(edit rng, ["", ";", " ", "----"])
+    }
+    :rows(rows) => {
+      edit column = rows.columns[rng.below(rows.columns.size)]
+      match rng.below(7) {
+        0 => column.down = nudged(edit rng, column.down, least: 0)
+        1 => column.across = nudged(edit rng, column.across, least: 0)
+        2 => column.width = nudged(edit rng, column.width)
+        3 => column.lines = nudged(edit rng, column.lines)
+        4 => column.letters = letters
+        5 => column.part = pick<Text>(edit rng, ["street", "host", "number"])
+        else => column.part = none
+      }
+    }
+  }
+}
+
+fn slip(edit rng: Rng, edit form: Form) {
+  edit page = form.pages[rng.below(form.pages.size)]
+  if page.items.is_empty() { return }
+  index = rng.below(page.items.size)
+  cell = Position { row: rng.between(1, page.rows), column: rng.between(1, page.columns) }
+  match rng.below(12) {
+    0 => page.rows = nudged(edit rng, page.rows)
+    1 => page.columns = nudged(edit rng, page.columns)
+    2 => page.items[index].label = pick<Text>(edit rng, ["1", "2 ", " 3", "1 2", "1A", "9º"])
+    3 | 4 => page.items[index].source = pick<Text>(edit rng, ["job", "surnames", "visas", "pets"])
+    5 => page.items[index].reference_at = none
+    6 => page.items[index].reference_at = cell
+    else => slip_in_place(edit rng, edit page.items[index])
+  }
+}
+
+fn are_distinct<T: Key + Copy>(values: [T]) -> Bool { Set.of(values).size == values.size }
+
+fn suits_its_source(form: Form, item: Item) -> Bool {
+  row = shapes.boxes(form, item)[0]
+  match (shapes.holds(item.source), item.place) {
+    (some(:one(_)), :box(_)) => true
+    (some(:list(_)), :box(box)) =>
+      box.separator != "" and shapes.is_made_of(box.separator, row[0].letters)
+    (some(:list(_)), :rows(_)) => row.size == 1 and row[0].part is none
+    (some(:records(parts)), :rows(_)) => are_distinct(row.map(box => box.part))
+      and row.all(box => box.part is some(part) and parts.has(part))
+    else => false
+  }
+}
+
+// The rules on a form's shape, from README.md and NOTES.md, tested one cell at a time.
+fn is_sound(form: Form) -> Bool {
+  items = form.pages.flat_map(page => page.items)
+  lists = items.filter(item => shapes.holds(item.source) is not some(:one(_)))
+  are_distinct(items.map(item => item.label.replace(" ", "")))
+    and are_distinct(lists.map(item => item.source))
+    and items.all(item => suits_its_source(form, item))
+    and items.all(item => {
+      item.reference_at is not none
+        or shapes.boxes(form, item)[0][0].can_hold(form.continuation.marker + item.label)
+    })
+    and form.pages.all(page => {
+      cells = page.items.flat_map(item => shapes.cells_of(form, item))
+      are_distinct(cells)
+        and cells.all(((row, column)) => row <= page.rows and column <= page.columns)
+    })
+}
+
+fn is_accepted(form: Form) -> Bool {
+  catalog = shapes.catalog()
+  form_checks.validate(form, catalog) catch _ { return false }
+  true
+}
+
+test "a form is accepted just if it's sound, and then takes any application" (seed: u64) {
+  var rng = random.new(seed)
+  sound = shapes.draw_form(edit rng)
+  expect is_sound(sound) and is_accepted(sound)
+
+  for _ in 0..8 {
+    var form = copy sound
+    for _ in 0..rng.between(1, 2) { slip(edit rng, edit form) }
+    expect is_accepted(form) == is_sound(form)
+    if not is_sound(form) { continue }
+
+    (application, catalog) = (shapes.draw_application(edit rng), shapes.catalog())
+    application.validate(catalog)
+    result = layout.lay_out(form, application, catalog) catch CannotPrint(_) { continue }
+    for paper in result.pages + result.sheets { _ = samples.printed(paper) }
+  }
+}

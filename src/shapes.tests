@@ -1,0 +1,288 @@
+// Draws forms of many shapes, and applications for them, for the tests that need a great variety.
+import random { Rng }
+import ./application { Answer, Application, Entry, Value }
+import ./field { Catalog, Field, Holds, Kind, Name }
+import ./form {
+  Box, Column, Continuation, Form, Item, Letter, Letters, Page, Phrase, Rows, Snippet,
+}
+import ./grid { Position }
+import ./samples
+
+const longest_part = "a_part_with_a_name_of_32_letters"
+
+// The sample fields, and the two kinds of list that they lack.
+pub fn catalog() -> Catalog {
+  var all = samples.catalog(), parts = Map<Name, Kind>()
+  parts["number"] = :document_number
+  parts["reason"] = :text
+  parts[longest_part] = :text
+  all.put("visas", Field { title: "Visas", holds: :records(parts) })
+  all.put("old_passports", Field { title: "Pasaportes", holds: :list(:document_number) })
+  all
+}
+
+pub fn holds(source: Str) -> Holds? { catalog().get(source)?.holds }
+
+pub fn pick<T: Copy>(edit rng: Rng, choices: [T]) -> T { choices[rng.below(choices.size)] }
+
+const basic = "ABCDEFGHIJKLMNOPQRSTUVWXYZ0123456789*- "
+const small = "abcdefghijklmnopqrstuvwxyz"
+const labels: List<Text> = ["1", "2", "3", "12", "1 A", "4B", "5", "6", "7.1", "1234567890"]
+
+const replacements: List<(Text, Text)> = [
+  ("ñ", "ny"),
+  ("í", "i"),
+  ("ß", "ss"),
+  (".", ""),
+  (",", " "),
+  (" ", "-"),
+  ("½", "-1-2"),
+  ("é", "è"),
+]
+
+// Some overlap, one saves nothing once it's spelled, and some can't be printed in every box.
+const abbreviations: List<(Text, Text)> = [
+  ("avenida", "Av."),
+  ("Estados Unidos", "EEUU"),
+  ("unidos", "U"),
+  ("calle", "Cl"),
+  ("calle real", "C. R."),
+  ("María", "Ma."),
+  ("Muñoz", "Mñz"),
+  ("real", "ßß"),
+  ("Weiß", "."),
+  ("edificio", "é"),
+]
+
+const words: List<Text> = [
+  "A",
+  "Mun\u{303}oz",
+  "Weiß",
+  " 1.234 ",
+  "María",
+  "avenida",
+  "AVENIDA,",
+  "Estados\u{a0} Unidos",
+  "calle",
+  "Calle Real",
+  "bocacalle",
+  "edificio",
+  "5½",
+  "Avenidaparangaricutirí",
+  "Av.\n7",
+]
+
+fn draw_letters(edit rng: Rng, capitals: Bool) -> Letters {
+  letters = basic + if capitals { "" } else { small }
+  match rng.below(4) {
+    0 => letters + "ÑñÍí.,"
+    1 => letters.replace(" ", "")
+    else => letters
+  }
+}
+
+fn draw_column(edit rng: Rng, capitals: Bool) -> Column {
+  Column {
+    width: rng.between(1, pick(edit rng, [6, 24, 24])),
+    lines: rng.between(1, 3),
+    letters: if rng.chance(0.3) { some(draw_letters(edit rng, capitals)) } else { none },
+  }
+}
+
+// Each column is beside or below those before it, and the rows run down the page or across it.
+fn draw_rows(edit rng: Rng, capitals: Bool, source: Holds, corner: Position) -> Rows {
+  parts: List<Name?> = if source is :records(all) {
+    rng.sample(all.keys(), rng.between(1, all.size)).map(part => some(part))
+  } else {
+    [none]
+  }
+
+  var columns = List<Column>(), height = 0, width = 0
+  for part in parts {
+    var column = Column { ..draw_column(edit rng, capitals), part }
+    if rng.chance(0.5) { column.down = height } else { column.across = width }
+    height = max(height, column.down + column.lines)
+    width = max(width, column.across + column.width)
+    columns.push(column)
+  }
+
+  (down, across) = pick(edit rng, [(height, 0), (0, width)])
+  var at = List.filled_by(rng.between(1, 3), row => Position {
+    row: corner.row + row * down,
+    column: corner.column + row * across,
+  })
+
+  rng.shuffle(edit at)
+  rng.shuffle(edit columns)
+  Rows { at, columns }
+}
+
+fn draw_item(edit rng: Rng, form: Form, label: Str, source: Str, top: Int) -> Item {
+  shape = holds(source) else panic("it's in the catalog")
+  corner = Position { row: top + 1, column: rng.between(1, 4) }
+  column = draw_column(edit rng, form.capitals)
+  separators: List<Text> = ["-", "--", " ", " - ", ", ", "-**-"]
+  letters = column.letters else form.letters
+  var item = Item {
+    label,
+    source,
+    place: :box(Box {
+      row: corner.row,
+      column: corner.column,
+      width: column.width,
+      lines: column.lines,
+      letters: column.letters,
+      separator: pick(edit rng, separators.filter(each => is_made_of(each, letters))),
+    }),
+  }
+
+  if shape is :records(_) or shape is :list(_) and rng.chance(0.5) {
+    item.place = :rows(draw_rows(edit rng, form.capitals, shape, corner))
+  }
+
+  if rng.chance(0.3) or not boxes(form, item)[0][0].can_hold(form.continuation.marker + label) {
+    item.reference_at = Position { row: top, column: rng.between(1, 9) }
+  }
+
+  item
+}
+
+// Returns a form with no fault. Its boxes often touch each other and the edges of their pages.
+pub fn draw_form(edit rng: Rng) -> Form {
+  capitals = rng.chance(0.5)
+  var replaced = Map<Letter, Snippet>(), shortened = Map<Phrase, Phrase>()
+  for (from, to) in replacements {
+    if rng.chance(0.98) { replaced[from] = to }
+  }
+
+  for (phrase, short) in abbreviations {
+    if rng.chance(0.8) { shortened[phrase] = short }
+  }
+
+  var form = Form {
+    ..samples.form(),
+    letters: draw_letters(edit rng, capitals),
+    capitals,
+    replacements: replaced,
+    abbreviations: shortened,
+    continuation: Continuation {
+      rows: pick(edit rng, [10, 13, 60]),
+      columns: pick(edit rng, [50, 80]),
+      title: pick<Text>(edit rng, ["ANEXO", "A".repeat(30)]),
+      marker: pick<Text>(edit rng, ["*", "*", "VER ", "CONTINUA--"]),
+      page_word: pick<Text>(edit rng, ["P.", "EN LA PÁG."]),
+    },
+  }
+
+  var unused = rng.sample(labels, labels.size), pages = List<Page>()
+  var sources = catalog().all().to_list().map(((name, _)) => name) + ["job", "passport"]
+  rng.shuffle(edit sources)
+  for _ in 0..rng.between(1, 3) {
+    var page = Page { rows: 1, columns: 1, items: [] }
+    for _ in 0..min(rng.between(0, 5), unused.size) {
+      item = draw_item(edit rng, form, unused.remove(0), sources.remove(0), page.rows + 1)
+      for (row, column) in cells_of(form, item) {
+        page.rows = max(page.rows, row)
+        page.columns = max(page.columns, column)
+      }
+
+      page.items.push(item)
+    }
+
+    pages.push(page)
+  }
+
+  form.pages = pages
+  form
+}
+
+fn draw_value(edit rng: Rng) -> Value {
+  if rng.chance(0.004) { return pick<Text>(edit rng, ["...", "Łódź", "José"]) }
+  count = rng.between(1, pick(edit rng, [1, 2, 2, 3, 3, 3, 5, 60]))
+  List.filled_by(count, _ => pick(edit rng, words)).join(" ")
+}
+
+fn draw_entry(edit rng: Rng, source: Holds) -> Entry {
+  :records(parts) = source else return :value(draw_value(edit rng))
+  var values = Map<Name, Value>()
+  for part in rng.sample(parts.keys(), rng.between(1, parts.size)) {
+    values[part] = draw_value(edit rng)
+  }
+
+  :record(values)
+}
+
+// It may leave out a field or a record's part, and a list may be empty or repeat an entry.
+pub fn draw_application(edit rng: Rng) -> Application {
+  var answers = Map<Name, Answer>()
+  for (name, source) in catalog().all().to_list() {
+    if rng.chance(0.1) { continue }
+    answers[name] = if source.holds is :one(_) {
+      :one(draw_value(edit rng))
+    } else {
+      :list(List.filled_by(rng.between(0, 4), _ => draw_entry(edit rng, source.holds)))
+    }
+  }
+
+  Application { file_number: pick<Text>(edit rng, ["V-1", "9".repeat(40)]), answers }
+}
+
+// One box as the README describes it, worked out with none of the code's geometry.
+pub data PlainBox { top: Int, left: Int, width: Int, lines: Int, letters: Text, part: Text? }
+
+pub fn is_made_of(text: Str, letters: Str) -> Bool {
+  text.chars.all(letter => letters.contains("{letter}"))
+}
+
+pub fn PlainBox.can_hold(self, text: Str) -> Bool {
+  text.char_count() <= @width * @lines and is_made_of(text, @letters)
+}
+
+// Returns each cell's row and column, in reading order.
+pub fn PlainBox.cells(self) -> List<(Int, Int)> {
+  List.filled_by(@width * @lines, at => (@top + at / @width, @left + at % @width))
+}
+
+// Returns the boxes of each of an item's rows.
+pub fn boxes(form: Form, item: Item) -> List<List<PlainBox>> {
+  match item.place {
+    :box(box) => [
+      [
+        PlainBox {
+          top: box.row,
+          left: box.column,
+          width: box.width,
+          lines: box.lines,
+          letters: box.letters else form.letters,
+          part: none,
+        },
+      ],
+    ]
+    :rows(rows) => rows.at.map(at => rows.columns.map(column => PlainBox {
+      top: at.row + column.down,
+      left: at.column + column.across,
+      width: column.width,
+      lines: column.lines,
+      letters: column.letters else form.letters,
+      part: column.part,
+    }))
+  }
+}
+
+// Returns the cells at `reference_at`, as a box that takes the reference and nothing else.
+pub fn margin(form: Form, item: Item) -> PlainBox? {
+  (at, letters) = (try item.reference_at, form.continuation.marker + item.label)
+  PlainBox {
+    top: at.row,
+    left: at.column,
+    width: letters.char_count(),
+    lines: 1,
+    letters,
+    part: none,
+  }
+}
+
+pub fn cells_of(form: Form, item: Item) -> List<(Int, Int)> {
+  boxes(form, item).flat_map(row => row.flat_map(box => box.cells()))
+    + (margin(form, item)?.cells() else [])
+}
