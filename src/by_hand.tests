@@ -1,0 +1,173 @@
+// Fills in a form slowly, as a clerk would from NOTES.md. It uses none of the code that it's
+// compared with, and knows only the letters that shapes.tests draws.
+import ./application { Application, Entry }
+import ./form { Form, Item }
+import ./question { Origin }
+import ./shapes { is_made_of, PlainBox }
+
+fn in_capitals(text: Str) -> Text {
+  small = "abcdefghijklmnopqrstuvwxyzñíéèóź".char_list()
+  large = "ABCDEFGHIJKLMNOPQRSTUVWXYZÑÍÉÈÓŹ".char_list()
+  Text.from_chars(
+    text.char_list().map(letter => small.find(letter).map(at => large[at]) else letter)
+  )
+}
+
+pub fn cased(form: Form, text: Str) -> Text {
+  if form.capitals { in_capitals(text) } else { text }
+}
+
+// What the clerk typed for one box of one entry. `box` is that of the item's first row.
+pub data Given { origin: Origin, typed: Text, is_text: Bool, box: PlainBox }
+
+pub fn Given.plain(self, form: Form) -> Text {
+  spaced = @typed.replace("n\u{303}", "ñ").replace("\u{a0}", " ")
+  cased(form, spaced.words().list().join(" "))
+}
+
+pub fn spelled(form: Form, box: PlainBox, text: Str) -> Text? {
+  var printed = ""
+  for letter in text.chars {
+    if is_made_of("{letter}", box.letters) {
+      printed.push_char(letter)
+    } else {
+      approved = form.replacements.entry_list()
+      replacement = try approved.first_where(each => cased(form, each.key) == "{letter}")
+      printed.add(cased(form, replacement.value))
+    }
+  }
+
+  if is_made_of(printed, box.letters) { printed } else { none }
+}
+
+pub fn Given.full(self, form: Form) -> Text {
+  spelled(form, @box, @plain(form)) else panic("it can be printed")
+}
+
+// Returns the letters that stop an answer from being printed, which is usually none.
+pub fn Given.obstacles(self, form: Form) -> Text {
+  letters = Set.of(@plain(form).char_list()).keys()
+  Text.from_chars(match spelled(form, @box, @plain(form)) {
+    none => letters.filter(letter => spelled(form, @box, "{letter}") is none)
+    some(full) => letters.filter(letter => full.is_blank() and letter != ' ')
+  })
+}
+
+// Returns a row for each entry. A part that was left out is empty.
+pub fn answers_to(form: Form, item: Item, application: Application) -> List<List<Given>> {
+  holds = shapes.holds(item.source) else panic("the form is sound")
+  entries: List<Entry> = match application.answers.get(item.source) {
+    some(:list(all)) => all
+    some(:one(value)) => [:value(value)]
+    none => []
+  }
+
+  List.filled_by(entries.size, index => shapes.boxes(form, item)[0].map(box => Given {
+    origin: Origin {
+      item: item.label,
+      source: item.source,
+      entry: if holds is :one(_) { none } else { index + 1 },
+      part: box.part,
+    },
+    typed: match entries[index] {
+      :value(value) => value
+      :record(values) => if values.get(box.part else "") is some(value) { value } else { "" }
+    },
+    is_text: match holds {
+      :one(kind) | :list(kind) => kind is :text
+      :records(parts) => parts.get(box.part else "") is some(:text)
+    },
+    box,
+  }))
+}
+
+data Use { answer: Int, start: Int, end: Int, short: Text, saving: Int }
+
+// Returns each place where an approved abbreviation would save cells, from left to right.
+fn uses_in(form: Form, given: Given, answer: Int) -> List<Use> {
+  letters = given.plain(form).char_list()
+  var found = List<Use>()
+  for phrase, approved in form.abbreviations {
+    short = cased(form, approved)
+    printed = spelled(form, given.box, short) else continue
+    for start in 0..=letters.size - phrase.char_count() {
+      end = start + phrase.char_count()
+      if not [start - 1, end].all(at => letters.get(at) is none | some(' ' | ',' | '.')) {
+        continue
+      }
+
+      long = Text.from_chars(letters[start..end])
+      if in_capitals(long) != in_capitals(phrase) or printed.is_blank() { continue }
+      saving = Given { ..given, typed: long }.full(form).char_count() - printed.char_count()
+      if saving > 0 { found.push(Use { answer, start, end, short, saving }) }
+    }
+  }
+
+  found.sorted_by(use => (use.start, use.end))
+}
+
+fn Given.shortened(self, form: Form, made: [Use]) -> Text {
+  var letters = @plain(form).char_list()
+  for use in made.sorted_by(each => -each.start) {
+    letters = letters[..use.start] + use.short.char_list() + letters[use.end..]
+  }
+
+  spelled(form, @box, Text.from_chars(letters)) else panic("it can be printed")
+}
+
+// Abbreviates one phrase at a time, until the answers fit in `room` cells.
+fn fitted(form: Form, answers: [Given], room: Int) -> List<Text>? {
+  var left = List<Use>(), made = List.filled(answers.size, List<Use>())
+  for index, given in answers {
+    if given.is_text { left += uses_in(form, given, index) }
+  }
+
+  var texts = answers.map(given => given.full(form))
+  while texts.sum(text => text.char_count()) > room {
+    most = try left.map(use => use.saving).max()
+    best = copy try left.first_where(use => use.saving == most)
+    left.retain(use => use.answer != best.answer or use.end <= best.start or use.start >= best.end)
+    made[best.answer].push(best)
+    texts[best.answer] = answers[best.answer].shortened(form, made[best.answer])
+  }
+
+  texts
+}
+
+// Returns the texts of each entry that stays on the form, and none for each that moves.
+pub fn staying(form: Form, item: Item, entries: [List<Given>]) -> List<List<Text>?> {
+  match item.place {
+    :box(box) => {
+      (answers, room) = (entries.map(entry => entry[0]), box.width * box.lines)
+      kept = fitted(form, answers, room - box.separator.char_count() * (answers.size - 1))
+        else first_few(form, item, answers, box.separator, room)
+      List.filled_by(entries.size, index => if index < kept.size { [kept[index]] } else { none })
+    }
+    :rows(rows) => List.filled_by(entries.size, index => {
+      is_given_up =
+        item.reference_at is none and index == rows.at.size - 1 and entries.size > rows.at.size
+      if index >= rows.at.size or is_given_up { none } else { fitted_row(form, entries[index]) }
+    })
+  }
+}
+
+fn first_few(form: Form, item: Item, answers: [Given], separator: Str, room: Int) -> List<Text> {
+  ending: List<Text> = if item.reference_at is none {
+    [form.continuation.marker + item.label]
+  } else {
+    []
+  }
+
+  var kept = answers.map(given => given.full(form))
+  while (kept + ending).join(separator).char_count() > room { _ = kept.pop() }
+  kept
+}
+
+fn fitted_row(form: Form, entry: [Given]) -> List<Text>? {
+  var row = List<Text>()
+  for given in entry {
+    row += try fitted(form, [given], given.box.width * given.box.lines)
+  }
+
+  row
+}
