@@ -5,7 +5,7 @@ import ./form { Form, Item }
 import ./question { Origin }
 import ./shapes { is_made_of, PlainBox }
 
-fn in_capitals(text: Str) -> Text {
+pub fn in_capitals(text: Str) -> Text {
   small = "abcdefghijklmnopqrstuvwxyzñíéèóź".char_list()
   large = "ABCDEFGHIJKLMNOPQRSTUVWXYZÑÍÉÈÓŹ".char_list()
   Text.from_chars(

@@ -3,10 +3,11 @@
 import random
 import ./application { Application }
 import ./by_hand { Given }
-import ./form { Form, Item }
+import ./form { Continuation, Form, Item }
 import ./layout { Layout }
-import ./paper { Paper, Purpose }
+import ./paper { Paper, Purpose, Run }
 import ./question { CannotPrint, Origin, Unprintable }
+import ./read_back
 import ./samples
 import ./shapes { PlainBox }
 
@@ -67,7 +68,7 @@ fn check_item(edit cells: Cells, form: Form, expected: Expected) {
   Expected { item, entries, staying, .. } = expected
   whole = Origin { item: item.label, source: item.source }
   reference = written(form.continuation.marker + item.label, :reference, whole)
-  has_moved = staying.any(texts => texts is none)
+  has_moved = expected.has_moved()
   if shapes.margin(form, item) is some(margin) and has_moved {
     expect read_out(edit cells, margin) == reference
   }
@@ -113,6 +114,131 @@ fn check_pages(result: Layout, form: Form, all: [Expected]) {
   }
 }
 
+// What's under one heading on a sheet.
+data Section { sheet: Int, heading: Run, runs: List<Run> = [] }
+
+fn sections_of(result: Layout, form: Form, file_number: Str) -> List<Section> {
+  (style, count) = (form.continuation, result.sheets.size)
+  var sections = List<Section>()
+  for index, sheet in result.sheets {
+    expect (sheet.number, sheet.rows, sheet.columns) == (index + 1, style.rows, style.columns)
+    top = "{style.title} {sheet.number}/{count}\n{form.code}\n{file_number}\n\n{style.marker}"
+    expect samples.printed(sheet).starts_with(top)
+    for run in sheet.runs.sorted_by(each => (each.row, each.column))[3..] {
+      if run.purpose is :heading {
+        sections.push(Section { sheet: sheet.number, heading: run })
+      } else {
+        sections[sections.size - 1].runs.push(run)
+      }
+    }
+  }
+
+  sections
+}
+
+// The sheets have the entries that moved and no others, in order, in full and under their headings.
+fn check_sheets(sections: [Section], form: Form, all: [Expected]) {
+  var unread = sections.chunks_by(section => section.heading.text[..])
+  for expected in all {
+    for index, entry in expected.entries {
+      if expected.staying[index] is not none { continue }
+      (own, origin) = (unread.remove(0), Origin { ..entry[0].origin, part: none })
+      Continuation { marker, page_word, rows, .. } = form.continuation
+      number = if origin.entry is none { "" } else { " #{index + 1}" }
+      expect own[0].heading.text == "{marker}{origin.item} ({page_word} {expected.page}){number}"
+      expect own.all(section => section.heading.of == origin)
+
+      // An entry goes on to another sheet only after it has filled one.
+      for section in own[..own.size - 1] {
+        expect section.heading.row == 5 and section.runs.last()?.row == rows
+      }
+
+      for section in own { check_captions(section) }
+      answers = own.flat_map(section => section.runs.filter(run => run.purpose is not :caption))
+      expect answers.flat_map(run => written(run.text, run.purpose, run.of))
+        == entry.flat_map(given => written(given.full(form), :answer, given.origin))
+    }
+  }
+}
+
+fn check_captions(section: Section) {
+  for runs in section.runs.chunks_by(run => run.of) {
+    part = runs[0].of?.part
+    expect runs.count(run => run.purpose is :caption) == if part is none { 0 } else { 1 }
+    if part is some(name) {
+      expect runs[0].text == "{name}: " and runs[0].row == runs[1].row
+    }
+  }
+}
+
+// Each answer's listed changes turn what was typed into what was printed, and no others are listed.
+fn check_alterations(result: Layout, sections: [Section], form: Form, all: [Expected]) {
+  approved: List<(Text, Text)> = form.abbreviations.map(
+    (phrase, short) => (by_hand.in_capitals(phrase), by_hand.cased(form, short))
+  )
+  var explained = 0
+  for expected in all {
+    for index, entry in expected.entries {
+      for column, given in entry {
+        changes =
+          read_back.changes_of(result, given.origin).filter(change => change is not :moved(_))
+        printed = if expected.staying[index] is some(texts) {
+          texts[column]
+        } else {
+          given.full(form)
+        }
+
+        expect read_back.replayed(given.typed, changes, (from, to) => {
+          given.is_text and approved.has((by_hand.in_capitals(from), to))
+        }) == printed
+
+        explained += changes.size
+      }
+    }
+  }
+
+  starts =
+    sections.chunks_by(section => section.heading.of).map(own => (own[0].heading.of, own[0].sheet))
+  moves = result.alterations.filter_map(each => {
+    if each.change.value is :moved(to) { some((some(each.origin.value), to.sheet)) } else { none }
+  })
+
+  expect moves == starts
+  expect result.alterations.size == explained + moves.size
+}
+
+fn check_omissions(result: Layout, application: Application, all: [Expected]) {
+  var unanswered = List<Origin>(), not_asked = Set<Text>()
+  for expected in all {
+    whole = Origin { item: expected.item.label, source: expected.item.source }
+    if not application.answers.has(whole.source) { unanswered.push(whole) }
+    for entry in expected.entries {
+      for given in entry {
+        if given.typed == "" { unanswered.push(given.origin) }
+      }
+    }
+  }
+
+  for source, answer in application.answers {
+    asked = all.first_where(expected => expected.item.source == source) else {
+      not_asked.add(source)
+      continue
+    }
+
+    :list(entries) = answer else continue
+    for index, entry in entries {
+      :record(values) = entry else continue
+      for part, _ in values {
+        if asked.entries[index].all(given => given.origin.part != part) {
+          not_asked.add("{source}.{part}")
+        }
+      }
+    }
+  }
+
+  expect result.unanswered == unanswered and result.not_asked == not_asked.keys()
+}
+
 fn unprintable(form: Form, application: Application) -> List<Unprintable> {
   form.pages
     .flat_map(page => page.items)
@@ -133,10 +259,75 @@ fn proofread(form: Form, application: Application) {
 
   expect at_fault == []
   all = expectations(form, application)
+  sections = sections_of(result, form, application.file_number)
   check_pages(result, form, all)
+  check_sheets(sections, form, all)
+  check_alterations(result, sections, form, all)
+  check_omissions(result, application, all)
 }
 
 test "a layout is what a clerk would have written by hand" (seed: u64) {
   var rng = random.new(seed)
   proofread(shapes.draw_form(edit rng), shapes.draw_application(edit rng))
+}
+
+fn Expected.has_moved(self) -> Bool { @staying.any(texts => texts is none) }
+
+// Returns whether `holds` is true of any answer that stays on the form, and the text that it has.
+fn Expected.keeps(self, holds: fn(Given, Str) -> Bool) -> Bool {
+  for index, texts in @staying {
+    for column, text in texts else [] {
+      if holds(@entries[index][column], text) { return true }
+    }
+  }
+
+  false
+}
+
+// The test above would still pass if shapes.tests only drew easy forms, or unprintable answers.
+test "drawn layouts often reach each of the hard cases" {
+  var reached = Map<Text, Int>()
+  for seed in 0..500 {
+    var rng = random.new(u64(seed))
+    (form, application) = (shapes.draw_form(edit rng), shapes.draw_application(edit rng))
+    proofread(form, application)
+    is_refused = unprintable(form, application) != []
+    all: List<Expected> = if is_refused { [] } else { expectations(form, application) }
+    moving = all.filter(each => each.has_moved())
+    for (name, is_reached) in [
+      ("unprintable", is_refused),
+      ("several pages overflow", moving.any(each => each.page != moving[0].page)),
+      ("a reference in a margin", moving.any(each => each.item.reference_at is not none)),
+      (
+        "abbreviated in small letters",
+        not form.capitals
+          and all.any(each => each.keeps((given, text) => text != given.full(form))),
+      ),
+      (
+        "a box's own letters",
+        all.any(each => each.keeps((given, _) => given.box.letters != form.letters)),
+      ),
+      ("a part left out", all.any(each => each.keeps((given, _) => given.typed == ""))),
+      (
+        "a column with `down`",
+        all.any(
+          each => each.keeps(
+            (given, _) => each.item.place is :rows(rows) and given.box.top > rows.at[0].row
+          )
+        ),
+      ),
+      (
+        "a long separator",
+        moving.any(
+          each => each.item.place is :box(box)
+            and box.separator.size > 1
+            and each.staying[0] is not none
+        ),
+      ),
+    ] {
+      reached.get_or_insert(name, 0) += if is_reached { 1 } else { 0 }
+    }
+  }
+
+  expect reached.filter((_, count) => count < 25).keys() == []
 }

@@ -116,12 +116,12 @@ fn text_of(runs: [Run], origin: Origin) -> Text {
   runs.filter(run => run.purpose is :answer and run.of == origin).map(run => run.text).join("")
 }
 
-fn changes_of(layout: Layout, origin: Origin) -> List<Change> {
+pub fn changes_of(layout: Layout, origin: Origin) -> List<Change> {
   layout.alterations.filter(each => each.origin.value == origin).map(each => each.change.value)
 }
 
 // Makes the listed changes to what was typed.
-fn replayed(answer: Str, changes: [Change]) -> Text {
+pub fn replayed(answer: Str, changes: [Change], is_approved: fn(Text, Text) -> Bool) -> Text {
   var text = copy answer, removed = 0
   for change in changes {
     match change {
@@ -130,7 +130,7 @@ fn replayed(answer: Str, changes: [Change]) -> Text {
         text = rewrite.to
       }
       :abbreviated(short) => {
-        expect approved.has((short.from, short.to))
+        expect is_approved(short.from, short.to)
         (letters, start) = (text.char_list(), short.at - removed)
         end = start + short.from.char_count()
         expect Text.from_chars(letters[start..end]) == short.from
@@ -166,7 +166,11 @@ fn check_entry(case: Case, index: Int, result: Layout) {
     origin = Origin { ..entry, part }
     (here, there) = (text_of(on_page, origin), text_of(on_sheets, origin))
     if sheet is none { expect there == "" } else { expect here == "" and there == full(words) }
-    expect replayed(typed(words), changes_of(result, origin)) == here + there
+    expect replayed(
+      typed(words),
+      changes_of(result, origin),
+      (from, to) => approved.has((from, to)),
+    ) == here + there
 
     needed = if is_shared {
       case.entries().map(each => full(each)).join("-").size

@@ -64,6 +64,8 @@ const words: List<Text> = [
   "AVENIDA,",
   "Estados\u{a0} Unidos",
   "calle",
+  "Avenida estados unidos",
+  "calle real avenida",
   "Calle Real",
   "bocacalle",
   "edificio",
@@ -83,7 +85,7 @@ fn draw_letters(edit rng: Rng, capitals: Bool) -> Letters {
 
 fn draw_column(edit rng: Rng, capitals: Bool) -> Column {
   Column {
-    width: rng.between(1, pick(edit rng, [6, 24, 24])),
+    width: if rng.chance(0.15) { rng.between(1, 6) } else { rng.between(7, 24) },
     lines: rng.between(1, 3),
     letters: if rng.chance(0.3) { some(draw_letters(edit rng, capitals)) } else { none },
   }
