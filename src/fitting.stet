@@ -18,6 +18,21 @@ pub spec fn is_in_full(fitted: Fitted, wording: Wording) -> Bool {
   fitted.text == wording.full and fitted.abbreviations.size == 0
 }
 
+// The text is the whole of the wording, apart from the abbreviations that it lists, and each of
+// those is approved.
+pub spec fn is_whole(
+  fitted: Fitted,
+  wording: Wording,
+  alphabet: Alphabet,
+  book: Phrasebook,
+) -> Bool {
+  (plain, made) = (wording.plain, fitted.abbreviations)
+  is_in_full(fitted, wording)
+    or (every abbreviation in made { book.approves(abbreviation, plain) })
+      and phrasebook.are_in_order(made, plain.size)
+      and alphabet.spells(phrasebook.substituted(plain, made, plain.size), fitted.text)
+}
+
 // Returns what to print for each of `wordings`, so that together they take at most `room` cells, or
 // none if they can't be made to.
 pub fn fit(wordings: [Wording], room: Int, slot: Slot, book: Phrasebook) -> List<Fitted>? {
@@ -29,6 +44,10 @@ pub fn fit(wordings: [Wording], room: Int, slot: Slot, book: Phrasebook) -> List
 
   claim if result is some(fitted) and (fits_in_full or slot.kind is not :text) {
     every i in 0..wordings.size { is_in_full(fitted[i], wordings[i]) }
+  }
+
+  claim if result is some(fitted) {
+    every i in 0..wordings.size { is_whole(fitted[i], wordings[i], slot.alphabet, book) }
   }
 
   excess = wordings.sum(wording => wording.full.size) - room
@@ -44,6 +63,10 @@ data Candidate { owner: Size, abbreviation: Abbreviation, saving: Int }
 
 // Returns the abbreviations that this box can print, and that save it some cells.
 fn candidates(wordings: [Wording], alphabet: Alphabet, book: Phrasebook) -> List<Candidate> {
+  claim every each in result {
+    each.owner < wordings.size and book.approves(each.abbreviation, wordings[each.owner].plain)
+  }
+
   var found = List<Candidate>()
   for owner, wording in wordings {
     starts = cells_before(wording.plain, alphabet)
@@ -69,6 +92,18 @@ fn cells_before(text: [Char], alphabet: Alphabet) -> List<Int> {
   counts
 }
 
+spec fn are_apart(abbreviations: [Abbreviation]) -> Bool {
+  every i, one in abbreviations {
+    every j, other in abbreviations { i == j or one.end <= other.start or other.end <= one.start }
+  }
+}
+
+spec fn are_marked(abbreviations: [Abbreviation], is_taken: [Bool]) -> Bool {
+  every each in abbreviations {
+    each.start < each.end <= is_taken.size and every at in each.start..each.end { is_taken[at] }
+  }
+}
+
 // Picks abbreviations for each wording until they save `excess` cells, or there are no more. The
 // largest saving goes first, so none of those picked could be left out.
 fn choose(
@@ -77,22 +112,66 @@ fn choose(
   alphabet: Alphabet,
   book: Phrasebook,
 ) -> List<List<Abbreviation>> {
+  claim result.size == wordings.size
+  claim every i in 0..wordings.size {
+    every abbreviation in result[i] { book.approves(abbreviation, wordings[i].plain) }
+  }
+
+  claim every picked in result { are_apart(picked) }
+
   var chosen = List.filled(wordings.size, List<Abbreviation>()), saved = 0
   var is_taken = wordings.map(wording => List.filled(wording.plain.size, false))
   for candidate in candidates(wordings, alphabet, book).sorted_by(each => -each.saving) {
+    invariant chosen.size == wordings.size and is_taken.size == wordings.size
+    invariant every i in 0..wordings.size {
+      are_apart(chosen[i]) and are_marked(chosen[i], is_taken[i])
+    }
+
     if saved >= excess { break }
-    Abbreviation { start, end, .. } = candidate.abbreviation
-    if is_taken[candidate.owner][start..end].has(true) { continue }
-    for at in start..end { is_taken[candidate.owner][at] = true }
-    chosen[candidate.owner].push(candidate.abbreviation)
-    saved += candidate.saving
+    if pick(candidate.abbreviation, edit chosen[candidate.owner], edit is_taken[candidate.owner]) {
+      saved += candidate.saving
+    }
   }
 
   chosen
 }
 
+// Adds an abbreviation to those picked, unless one of its letters is already taken.
+fn pick(
+  abbreviation: Abbreviation,
+  edit picked: List<Abbreviation>,
+  edit is_taken: List<Bool>,
+) -> Bool {
+  proved require abbreviation.start < abbreviation.end
+  proved require are_apart(picked) and are_marked(picked, is_taken)
+  claim are_apart(picked) and are_marked(picked, is_taken)
+  claim picked == if result { old picked + [abbreviation] } else { old picked }
+
+  Abbreviation { start, end, .. } = abbreviation
+  if is_taken[start..end].has(true) { return false }
+  prove every each in picked { each.end <= start or end <= each.start } by {
+    prove if each.start < end and start < each.end {
+      is_taken[start..end][max(each.start - start, 0)]
+    }
+  }
+
+  for at in start..end { is_taken[at] = true }
+  picked.push(abbreviation)
+  true
+}
+
 fn shorten(wording: Wording, chosen: [Abbreviation], alphabet: Alphabet) -> Fitted {
+  proved require are_apart(chosen)
+  proved require every each in chosen { each.start < each.end <= wording.plain.size }
+  claim every each in result.abbreviations { chosen.has(each) }
+  claim phrasebook.are_in_order(result.abbreviations, wording.plain.size)
+    and alphabet.spells(
+      phrasebook.substituted(wording.plain, result.abbreviations, wording.plain.size),
+      result.text,
+    )
+
   abbreviations = chosen.sorted_by(abbreviation => abbreviation.start)
+  prove are_apart(abbreviations)
   Fitted {
     text: spelled(phrasebook.abbreviated(wording.plain, abbreviations), alphabet),
     abbreviations,

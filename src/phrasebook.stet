@@ -26,8 +26,19 @@ fn is_in_word(letter: Char) -> Bool {
     or unicode.category(letter) is :nonspacing_mark | :spacing_mark
 }
 
+// The abbreviation stands for whole words of `text`, and is the one that this book has for them.
+pub spec fn Phrasebook.approves(self, abbreviation: Abbreviation, text: [Char]) -> Bool {
+  Abbreviation { start, end, short } = abbreviation
+  start < end <= text.size
+    and (start == 0 or not is_in_word(text[start - 1]))
+    and (end == text.size or not is_in_word(text[end]))
+    and @shorts.get(text.map(letter => unicode.fold_char(letter))[start..end]) == some(short)
+}
+
 // Returns every use of a phrase as whole words, from left to right. They may overlap.
 pub fn Phrasebook.find_in(self, text: [Char]) -> List<Abbreviation> {
+  claim every abbreviation in result { @approves(abbreviation, text) }
+
   (keys, in_word) = (folded(text), text.map(letter => is_in_word(letter)))
   var found = List<Abbreviation>()
   for start in 0..text.size {
@@ -43,10 +54,35 @@ pub fn Phrasebook.find_in(self, text: [Char]) -> List<Abbreviation> {
   found
 }
 
-// The abbreviations have to be in order, and mustn't overlap.
+// Each abbreviation ends before the next begins, and by `end`.
+pub spec fn are_in_order(abbreviations: [Abbreviation], end: Int) -> Bool {
+  every i, each in abbreviations {
+    each.start < each.end <= end and every j in 0..i { abbreviations[j].end <= each.start }
+  }
+}
+
+// Returns `text` up to `end`, with each abbreviation in place of its phrase and all else kept.
+pub spec fn substituted(text: [Char], abbreviations: [Abbreviation], end: Int) -> [Char] {
+  require are_in_order(abbreviations, end), 0 <= end <= text.size
+
+  last = abbreviations.last() else return text[..end]
+  substituted(text, abbreviations[..abbreviations.size - 1], last.start)
+    + last.short
+    + text[last.end..end]
+}
+
 pub fn abbreviated(text: [Char], abbreviations: [Abbreviation]) -> List<Char> {
+  claim if are_in_order(abbreviations, text.size) {
+    result == substituted(text, abbreviations, text.size)
+  }
+
   var shortened = List<Char>(), done: Size = 0
-  for abbreviation in abbreviations {
+  for index, abbreviation in abbreviations {
+    invariant done == if index == 0 { 0 } else { abbreviations[index - 1].end }
+    invariant if are_in_order(abbreviations, text.size) {
+      shortened == substituted(text, abbreviations[..index], done)
+    }
+
     shortened.extend(text[done..abbreviation.start])
     shortened.extend(abbreviation.short)
     done = abbreviation.end

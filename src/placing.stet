@@ -1,6 +1,6 @@
 // Decides which of an item's entries stay on the form, and which move to a continuation sheet.
 // A single answer is treated as a list of one. An entry is never split between the two.
-import ./fitting { Fitted, is_in_full, Slot, Wording }
+import ./fitting { Fitted, is_in_full, is_whole, Slot, Wording }
 import ./phrasebook { Phrasebook }
 
 // What becomes of one entry. On the form, it has a text for each of its item's columns. A moved
@@ -22,6 +22,7 @@ pub fn fill_box(
     entries.sum(entry => entry.full.size) + separator * (entries.size - 1) <= slot.capacity
   claim result.size <= entries.size
   claim if fits_in_full { result.size == entries.size }
+  claim every i in 0..result.size { is_whole(result[i], entries[i], slot.alphabet, book) }
 
   // Nothing is abbreviated unless it's text, it has to be, and that keeps everything in the box.
   claim if fits_in_full or slot.kind is not :text or result.size < entries.size {
@@ -61,7 +62,7 @@ pub fn fill_box(
 // Returns what to print in each column of an entry's row, or none if any column is too small.
 fn fill_row(entry: [Wording], slots: [Slot], book: Phrasebook) -> List<Fitted>? {
   require entry.size == slots.size
-  claim if result is some(row) { is_faithful(row, entry, slots) }
+  claim if result is some(row) { is_faithful(row, entry, slots, book) }
   claim if fits_as_it_is(entry, slots) { result is not none }
 
   var row = List<Fitted>()
@@ -77,10 +78,11 @@ spec fn fits_as_it_is(entry: [Wording], slots: [Slot]) -> Bool {
   entry.size == slots.size and every i in 0..slots.size { entry[i].full.size <= slots[i].capacity }
 }
 
-// Each column's text fits, and is in full unless it's text whose full wording doesn't fit.
-spec fn is_faithful(row: [Fitted], entry: [Wording], slots: [Slot]) -> Bool {
+// Each column's text fits whole, and is in full unless it's text whose full wording doesn't fit.
+spec fn is_faithful(row: [Fitted], entry: [Wording], slots: [Slot], book: Phrasebook) -> Bool {
   row.size == slots.size and entry.size == slots.size and every i in 0..slots.size {
     row[i].text.size <= slots[i].capacity
+      and is_whole(row[i], entry[i], slots[i].alphabet, book)
       and (is_in_full(row[i], entry[i])
         or slots[i].kind is :text and entry[i].full.size > slots[i].capacity)
   }
@@ -99,7 +101,7 @@ pub fn fill_rows(
   require rows >= 1, every entry in entries { entry.size == slots.size }
   claim result.size == entries.size
   claim every i in 0..entries.size {
-    if result[i] is :on_form(row) { i < rows and is_faithful(row, entries[i], slots) }
+    if result[i] is :on_form(row) { i < rows and is_faithful(row, entries[i], slots, book) }
   }
 
   // An entry that fits stays, if it has a row.

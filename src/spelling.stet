@@ -48,6 +48,17 @@ pub fn Alphabet.spell_letter(self, letter: Char) -> List<Char>? {
   if replacement.all(other => @letters.has(other)) { replacement } else { none }
 }
 
+// `printed` is `text` with each letter kept if it's allowed, and otherwise replaced as approved.
+pub spec fn Alphabet.spells(self, text: [Char], printed: [Char]) -> Bool {
+  (every letter in text { @letters.has(letter) or @replacements.has(letter) })
+    and (every letter in printed { @letters.has(letter) })
+    and printed == text.flat_map(letter => if @letters.has(letter) {
+      [letter]
+    } else {
+      @replacements.get(letter) else []
+    })
+}
+
 // Returns none if any letter can't be printed.
 pub fn Alphabet.spell(self, text: [Char]) -> List<Char>? {
   claim if result is some(spelled) {
@@ -58,6 +69,7 @@ pub fn Alphabet.spell(self, text: [Char]) -> List<Char>? {
     spelled == text.flat_map(letter => @spell_letter(letter) else [])
   }
 
+  claim if result is some(spelled) { @spells(text, spelled) }
   claim (result is not none) == every letter in text { @spell_letter(letter) is not none }
   claim if every letter in text { @letters.has(letter) } { result is some(same) and same == text }
 
