@@ -90,6 +90,8 @@ pub data Form {
 
 pub Form is Json
 
+pub spec fn Form.items(self) -> [Item] { @pages.flat_map(page => page.items) }
+
 // What's printed on the form when an item's answer moves, and again over the answer on the sheet.
 pub fn Form.reference(self, item: Item) -> Text { @continuation.marker + item.label }
 

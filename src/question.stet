@@ -3,7 +3,7 @@ import json { Json }
 import ./application { Application, Entry }
 import ./field { Catalog, Holds, Kind }
 import ./fitting { Slot, Wording }
-import ./form { Form, Item }
+import ./form { Column, Form, Item }
 import ./spelling { Alphabet }
 
 // Which answer something is about, and in which item. Entries count from 1.
@@ -37,21 +37,140 @@ pub fn Question.origin(self, entry: Size, column: Size? = none) -> Origin {
   }
 }
 
+// The kind that the catalog gives to a field, or to one part of its records.
+pub spec fn kind_in(catalog: Catalog, source: Text, part: Text?) -> Kind? {
+  match (try catalog.get(source)).holds {
+    :one(kind) | :list(kind) => kind
+    :records(parts) => try parts.get(try part)
+  }
+}
+
+// A single answer counts as one entry.
+pub spec fn entry_count(application: Application, source: Text) -> Int {
+  match application.answers.get(source) {
+    none => 0
+    some(:one(_)) => 1
+    some(:list(entries)) => entries.size
+  }
+}
+
+// What the clerk typed for one entry, or for one part of it.
+pub spec fn typed_in(application: Application, source: Text, entry: Int, part: Text?) -> Text? {
+  match try application.answers.get(source) {
+    :one(value) => value
+    :list(entries) => part_of(try entries.get(entry), part)
+  }
+}
+
+spec fn part_of(entry: Entry, part: Text?) -> Text? {
+  match entry {
+    :value(value) => value
+    :record(values) => try values.get(try part)
+  }
+}
+
+spec fn are_approved(replacements: Map<Char, List<Char>>, form: Form) -> Bool {
+  opaque
+  every letter, replacement in replacements {
+    any from, to in form.replacements {
+      form.cased(from) returns _
+        and form.cased(from).char_list().first() == some(letter)
+        and form.cased(to) returns _
+        and form.cased(to).char_list() == replacement
+    }
+  }
+}
+
+// The slot has its box's size and letters, and the form's replacements.
+spec fn describes(slot: Slot, column: Column, form: Form) -> Bool {
+  slot.capacity == column.width * column.lines
+    and are_approved(slot.alphabet.replacements, form)
+    and every letter: Char {
+      slot.alphabet.letters.has(letter)
+        == (column.letters else form.letters).char_list().has(letter)
+    }
+}
+
+pub spec fn Question.is_on(self, form: Form) -> Bool {
+  1 <= @page <= form.pages.size and form.pages[@page - 1].items.has(@item)
+}
+
+// There's a slot for each of the item's columns, of the kind that the catalog says.
+pub spec fn Question.has_boxes_of(self, form: Form, catalog: Catalog) -> Bool {
+  opaque
+  columns = @item.columns()
+  @parts.size == columns.size
+    and @slots.size == columns.size
+    and (catalog.get(@item.source) is some(source) and @is_list == (source.holds is not :one(_)))
+    and every i, column in columns {
+      @parts[i] == column.part
+        and kind_in(catalog, @item.source, column.part) == some(@slots[i].kind)
+        and describes(@slots[i], column, form)
+    }
+}
+
+// The wording is what was typed, once it's been tidied, put in the form's case and spelled.
+pub spec fn is_wording_of(wording: Wording, typed: Text?, alphabet: Alphabet, form: Form) -> Bool {
+  opaque
+  plain_of(typed, form) returns _
+    and wording.plain == plain_of(typed, form)
+    and alphabet.spells(wording.plain, wording.full)
+    and (wording.plain.size == 0 or any letter in wording.full { letter != ' ' })
+}
+
+// There's a wording for each column of each entry that the application has.
+pub spec fn Question.has_answers_of(self, form: Form, application: Application) -> Bool {
+  opaque
+  @wordings.size == entry_count(application, @item.source)
+    and @has_first_answers_of(form, application)
+}
+
+spec fn Question.has_first_answers_of(self, form: Form, application: Application) -> Bool {
+  @parts.size == @slots.size and every entry, row in @wordings {
+    row.size == @slots.size and every i, wording in row {
+      is_wording_of(
+        wording,
+        typed_in(application, @item.source, entry, @parts[i]),
+        @slots[i].alphabet,
+        form,
+      )
+    }
+  }
+}
+
 pub data CannotPrint { answers: List<Unprintable> }
 
 // Returns the form's questions in order. It fails with every answer that can't be printed, so that
 // the clerk can mend them all at once. The form and the application have to have been validated.
 pub fn gather(form: Form, application: Application, catalog: Catalog) -> List<Question> {
+  claim if succeeds { result.map(asked => asked.item) == form.items() }
+  claim if succeeds {
+    every asked in result {
+      asked.is_on(form)
+        and asked.has_boxes_of(form, catalog)
+        and asked.has_answers_of(form, application)
+    }
+  }
+
   replacements = Frozen.of(replacements_of(form))
   var questions = List<Question>(), unprintable = List<Unprintable>()
   for index, page in form.pages {
-    for item in page.items {
-      source = catalog.get(item.source) else panic("a form's source fields are never removed")
-      var question = unanswered(form, item, index + 1, source.holds, replacements)
-      for entry in entries_of(application, item.source) {
-        question.add(entry, form, edit unprintable)
+    invariant questions.map(asked => asked.item) == form.pages[..index].flat_map(each => each.items)
+    invariant every asked in questions { asked.is_on(form) and asked.has_boxes_of(form, catalog) }
+    invariant if unprintable.size == 0 {
+      every asked in questions { asked.has_answers_of(form, application) }
+    }
+
+    for done, item in page.items {
+      invariant questions.map(asked => asked.item)
+        == form.pages[..index].flat_map(each => each.items) + page.items[..done]
+      invariant every asked in questions { asked.is_on(form) and asked.has_boxes_of(form, catalog) }
+      invariant if unprintable.size == 0 {
+        every asked in questions { asked.has_answers_of(form, application) }
       }
 
+      var question = unanswered(form, item, index + 1, catalog, replacements)
+      question.answer(application, form, edit unprintable)
       questions.push(question)
     }
   }
@@ -61,6 +180,8 @@ pub fn gather(form: Form, application: Application, catalog: Catalog) -> List<Qu
 }
 
 fn replacements_of(form: Form) -> Map<Char, List<Char>> {
+  claim are_approved(result, form)
+
   var replacements = Map<Char, List<Char>>()
   for from, to in form.replacements {
     replacements[form.cased(from).char_list()[0]] = form.cased(to).char_list()
@@ -73,11 +194,25 @@ fn unanswered(
   form: Form,
   item: Item,
   page: Int,
-  holds: Holds,
+  catalog: Catalog,
   replacements: Frozen<Map<Char, List<Char>>>,
 ) -> Question {
+  proved require are_approved(replacements, form)
+  claim result.item == item and result.page == page and result.wordings.size == 0
+  claim result.has_boxes_of(form, catalog)
+
+  holds = (catalog.get(item.source) else panic("a form's source fields are never removed")).holds
   var parts = List<Text?>(), slots = List<Slot>()
-  for column in item.columns() {
+  columns = item.columns()
+  for index, column in columns {
+    invariant parts.size == index and slots.size == index
+    invariant every i in 0..index { parts[i] == columns[i].part }
+    invariant every i in 0..index {
+      kind_in(catalog, item.source, columns[i].part) == some(slots[i].kind)
+    }
+
+    invariant every i in 0..index { describes(slots[i], columns[i], form) }
+
     alphabet = Alphabet { letters: Set.of(form.letters_in(column).char_list()), replacements }
     parts.push(column.part)
     slots.push(Slot { kind: kind_of(holds, column.part), capacity: column.capacity(), alphabet })
@@ -102,11 +237,48 @@ fn entries_of(application: Application, source: Str) -> List<Entry> {
   }
 }
 
+fn Question.answer(
+  edit self,
+  application: Application,
+  form: Form,
+  edit unprintable: List<Unprintable>,
+) {
+  proved require @wordings.size == 0 and @parts.size == @slots.size
+  claim identical(self, Question { ..old self, typed: @typed, wordings: @wordings })
+  claim if unprintable.size == 0 {
+    (old unprintable).size == 0 and @has_answers_of(form, application)
+  }
+
+  for index, entry in entries_of(application, @item.source) {
+    invariant @wordings.size == index
+    invariant if unprintable.size == 0 {
+      (old unprintable).size == 0 and @has_first_answers_of(form, application)
+    }
+
+    @add(entry, form, edit unprintable)
+    prove every part in @parts {
+      typed_in(application, @item.source, index, part) == part_of(entry, part)
+    }
+  }
+}
+
 fn Question.add(edit self, entry: Entry, form: Form, edit unprintable: List<Unprintable>) {
+  proved require @parts.size == @slots.size
+  claim @wordings.size == (old @wordings).size + 1
+    and @wordings[..@wordings.size - 1] == old @wordings
+  claim if unprintable.size == 0 {
+    (old unprintable).size == 0
+      and @wordings.last() is some(row)
+      and row.size == @slots.size
+      and every i, wording in row {
+        is_wording_of(wording, part_of(entry, @parts[i]), @slots[i].alphabet, form)
+      }
+  }
+
   typed: List<Text?> = @parts.map(part => value_in(entry, part))
   var wordings = List<Wording>()
   for column, slot in @slots {
-    plain = form.cased(spelling.tidied(typed[column] else "")).char_list()
+    plain = plain_of(typed[column], form)
     if slot.alphabet.spell(plain) is some(full)
         and (plain.is_empty() or not spelling.is_blank(full)) {
       wordings.push(Wording { plain, full })
@@ -120,7 +292,13 @@ fn Question.add(edit self, entry: Entry, form: Form, edit unprintable: List<Unpr
   @wordings.push(wordings)
 }
 
+fn plain_of(typed: Text?, form: Form) -> List<Char> {
+  form.cased(spelling.tidied(typed else "")).char_list()
+}
+
 fn value_in(entry: Entry, part: Text?) -> Text? {
+  claim result == part_of(entry, part)
+
   match entry {
     :value(value) => value
     :record(values) => try values.get(part else panic("a record's column has a part"))
