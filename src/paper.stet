@@ -1,4 +1,6 @@
 // What to print on a page or a sheet.
+part proofs/paper
+
 import json { Json }
 import ./grid { Area }
 import ./question { Origin }
@@ -10,31 +12,126 @@ pub type Purpose = answer | separator | reference | heading | caption
 // Characters to print one to a cell, from this position rightward. A space is a blank cell.
 pub data Run { row: Int, column: Int, text: Text, purpose: Purpose, of: Origin? = none }
 
+pub spec fn Run.is_inside(self, area: Area) -> Bool {
+  area.row <= @row < area.row + area.lines
+    and area.column <= @column
+    and @column + @text.char_list().size <= area.column + area.width
+}
+
 pub data Paper { number: Int, rows: Int, columns: Int, runs: List<Run> = [] }
 pub Paper is Json
 
 // Text that hasn't been given a position yet.
 pub data Piece { text: List<Char>, purpose: Purpose, of: Origin }
 
+// What a reader gets by joining the runs that have this purpose and origin.
+pub spec fn reading(runs: [Run], purpose: Purpose, of: Origin) -> [Char] {
+  runs.flat_map(run => if run.purpose == purpose and run.of == some(of) {
+    run.text.char_list()
+  } else {
+    []
+  })
+}
+
+pub spec fn text_in(pieces: [Piece], purpose: Purpose, of: Origin) -> [Char] {
+  pieces.flat_map(piece => if piece.purpose == purpose and piece.of == of {
+    piece.text
+  } else {
+    []
+  })
+}
+
 // Prints pieces one after another in `area`, which has to have enough cells for them.
 pub fn Paper.write(edit self, area: Area, pieces: [Piece]) {
-  var owners = List<Size>(), done = 0
-  for index, piece in pieces { owners.grow_by(piece.text.size, index) }
-  for down, line in wrapping.wrap(pieces.flat_map(piece => piece.text), area.width, area.lines) {
-    var across = 0
-    for stretch in owners[done..done + line.size].chunks_by(owner => owner) {
-      piece = pieces[stretch[0]]
-      @runs.push(Run {
-        row: area.row + down,
-        column: area.column + across,
-        text: Text.from_chars(line[across..across + stretch.size]),
-        purpose: piece.purpose,
-        of: piece.of,
-      })
+  claim every purpose: Purpose, of: Origin {
+    reading(@runs, purpose, of) == reading(old @runs, purpose, of) + text_in(pieces, purpose, of)
+  }
 
-      across += stretch.size
+  claim (old @runs).is_prefix_of(@runs)
+  claim every run in @runs[(old @runs).size..] { run.is_inside(area) }
+
+  var owners = List<Size>(), done = 0
+  for index, piece in pieces {
+    invariant owners == owners_of(pieces[..index])
+
+    owners.grow_by(piece.text.size, index)
+  }
+
+  text = pieces.flat_map(piece => piece.text)
+  lines = wrapping.wrap(text, area.width, area.lines)
+  for down, line in lines {
+    invariant done == lines[..down].flat_map(each => each).size
+    invariant every purpose: Purpose, of: Origin {
+      reading(@runs, purpose, of)
+        == reading(old @runs, purpose, of)
+          + picked(text[..done], owners[..done], pieces, purpose, of)
+    }
+
+    @runs.append(
+      runs_of(line, owners[done..done + line.size], pieces, area.row + down, area.column)
+    )
+    prove line == text[done..done + line.size] by {
+      flat_map_join(lines[..down + 1], lines[down + 1..], each => each)
+    }
+
+    prove every purpose: Purpose, of: Origin {
+      picked(text[..done + line.size], owners[..done + line.size], pieces, purpose, of)
+        == picked(text[..done], owners[..done], pieces, purpose, of)
+          + picked(line, owners[done..done + line.size], pieces, purpose, of)
+    } by {
+      picked_in_parts(text, owners, done, done + line.size, pieces, purpose, of)
     }
 
     done += line.size
   }
+
+  prove every purpose: Purpose, of: Origin {
+    picked(text, owners, pieces, purpose, of) == text_in(pieces, purpose, of)
+  } by {
+    picked_from_pieces(pieces, pieces.size, purpose, of)
+  }
+}
+
+// Cuts a line into runs. `owners` says which piece each of its letters is from.
+fn runs_of(line: [Char], owners: [Size], pieces: [Piece], row: Int, column: Int) -> List<Run> {
+  proved require owners.size == line.size
+  claim every purpose: Purpose, of: Origin {
+    reading(result, purpose, of) == picked(line, owners, pieces, purpose, of)
+  }
+
+  claim every run in result {
+    run.row == row
+      and column <= run.column
+      and run.column + run.text.char_list().size <= column + line.size
+  }
+
+  var runs = List<Run>(), start: Size = 0
+  while start < line.size {
+    invariant start <= line.size
+    invariant every purpose: Purpose, of: Origin {
+      reading(runs, purpose, of) == picked(line[..start], owners[..start], pieces, purpose, of)
+    }
+
+    var end = start + 1
+    while end < line.size and owners[end] == owners[start] { end += 1 }
+    (piece, text) = (pieces[owners[start]], text_of(line[start..end]))
+    runs.push(Run { row, column: column + start, text, purpose: piece.purpose, of: piece.of })
+    prove every purpose: Purpose, of: Origin {
+      reading(runs, purpose, of) == picked(line[..end], owners[..end], pieces, purpose, of)
+    } by {
+      picked_in_parts(line, owners, start, end, pieces, purpose, of)
+      picked_from_one(line[start..end], owners[start..end], owners[start], pieces, purpose, of)
+    }
+
+    start = end
+  }
+
+  runs
+}
+
+// The same as `Text.from_chars`, with the claim that a run's text needs.
+pub fn text_of(letters: [Char]) -> Text {
+  claim result.char_list() == letters by { reads_back(letters, result) }
+
+  Text.from_chars(letters)
 }
