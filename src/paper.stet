@@ -33,6 +33,8 @@ pub spec fn reading(runs: [Run], purpose: Purpose, of: Origin) -> [Char] {
   })
 }
 
+pub spec fn runs_on(papers: [Paper]) -> [Run] { papers.flat_map(paper => paper.runs) }
+
 pub spec fn text_in(pieces: [Piece], purpose: Purpose, of: Origin) -> [Char] {
   pieces.flat_map(piece => if piece.purpose == purpose and piece.of == of {
     piece.text

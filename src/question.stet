@@ -10,6 +10,10 @@ import ./spelling { Alphabet }
 pub data Origin { item: Text, source: Text, entry: Int? = none, part: Text? = none }
 pub Origin is Json
 
+pub spec fn Origin.is_part_of(self, whole: Origin, part: Text?) -> Bool {
+  @item == whole.item and @source == whole.source and @entry == whole.entry and @part == part
+}
+
 // An answer with letters that its box doesn't allow, and that have no usable replacement.
 pub data Unprintable { of: Origin, letters: Text }
 pub Unprintable is Json
