@@ -24,9 +24,18 @@ pub Answer is Json { tag = :untagged }
 pub data Application { file_number: FileNumber, answers: Map<Name, Answer> }
 pub Application is Json
 
+// Each answer has a field, and is a list just if its field is.
+pub spec fn Application.suits(self, catalog: Catalog) -> Bool {
+  every name, answer in @answers {
+    catalog.get(name) is some(source) and (answer is :one(_)) == (source.holds is :one(_))
+  }
+}
+
 // Fails with 422 unless each answer has a field and is of that field's shape. An answer under a
 // misspelled name would otherwise be accepted and never printed.
 pub fn Application.validate(self, catalog: Catalog) {
+  claim if succeeds { @suits(catalog) }
+
   for name, answer in @answers {
     path = "answers.{name}"
     source = catalog.get(name) else fail refusal.invalid(path, "isn't a source field")

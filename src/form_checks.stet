@@ -12,9 +12,44 @@ const max_items = 500
 const max_boxes = 5_000
 const braille_blank = '\u{2800}'
 
+// No two items have one label, and no two columns of an item have one part. So a label, an entry's
+// number and a part are enough to name one box.
+pub spec fn has_distinct_boxes(items: [Item]) -> Bool {
+  items.all_distinct(item => item.label)
+    and every item in items { item.columns().all_distinct(column => column.part) }
+}
+
+pub spec fn has_each_list_once(items: [Item], catalog: Catalog) -> Bool {
+  every i, item in items {
+    is_single(item, catalog) or every j in 0..i { items[j].source != item.source }
+  }
+}
+
+spec fn is_single(item: Item, catalog: Catalog) -> Bool {
+  catalog.get(item.source) is some(source) and source.holds is :one(_)
+}
+
+// What `validate` knows of the items that it has been through.
+spec fn are_checked(
+  items: [Item],
+  labels: Set<List<Char>>,
+  lists: Set<Text>,
+  catalog: Catalog,
+) -> Bool {
+  has_distinct_boxes(items) and has_each_list_once(items, catalog) and every item in items {
+    appearance(item.label) returns _
+      and labels.has(appearance(item.label))
+      and (is_single(item, catalog) or lists.has(item.source))
+  }
+}
+
 // Fails with 422, and the path of the first fault, unless any application can be laid out on
 // `form`.
 pub fn validate(form: Form, catalog: Catalog) {
+  claim if succeeds {
+    has_distinct_boxes(form.items()) and has_each_list_once(form.items(), catalog)
+  }
+
   if form.pages.sum(page => page.items.size) > max_items {
     fail invalid("pages", "have more than {max_items} items")
   }
@@ -27,7 +62,17 @@ pub fn validate(form: Form, catalog: Catalog) {
   check_abbreviations(form)
   var labels = Set<List<Char>>(), lists = Set<Text>()
   for page_index, page in form.pages {
+    invariant are_checked(
+      form.pages[..page_index].flat_map(each => each.items),
+      labels,
+      lists,
+      catalog,
+    )
+
+    spec earlier = form.pages[..page_index].flat_map(each => each.items)
     for index, item in page.items {
+      invariant are_checked(earlier + page.items[..index], labels, lists, catalog)
+
       path = "pages[{page_index}].items[{index}]"
       if not labels.add(appearance(item.label)) {
         fail invalid("{path}.label", "can't be told from another item's label on paper")
@@ -93,6 +138,8 @@ fn allows(letters: Letters, text: Str) -> Bool {
 }
 
 fn check_place(form: Form, item: Item, holds: Holds, path: Str) {
+  claim if succeeds { item.columns().all_distinct(column => column.part) }
+
   match (item.place, holds) {
     (:box(_), :one(_)) => {}
     (:box(box), :list(_)) => if box.separator.is_empty()
