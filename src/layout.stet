@@ -1,13 +1,21 @@
 // Fits one application onto one form.
+part proofs/layout
+
 import json { Json }
 import ./alterations { Alteration, Move }
 import ./application { Application }
 import ./field { Catalog }
+import ./fitting { Fitted }
 import ./form { Box, Form, Rows }
+import ./form_checks
 import ./omissions
-import ./paper { Paper, Piece }
+import ./paper { Paper, Piece, reading, Run, text_in }
 import ./phrasebook { Phrasebook }
 import ./placing { Fate }
+import ./promise {
+  are_fair, column_of, entry_of, full_text, has_reference, kept_text, moved_text, pages_show,
+  refers_back, sheets_show,
+}
 import ./question { Origin, Question }
 import ./sheets { Note, NoteValue }
 
@@ -21,30 +29,41 @@ pub data Layout {
 
 pub Layout is Json
 
-// Fails with `question.CannotPrint` if an answer has a letter that its box can't take. The form and
-// the application have to have been validated.
+// Fails with `question.CannotPrint` if an answer has a letter that its box can't take.
 pub fn lay_out(form: Form, application: Application, catalog: Catalog) -> Layout {
-  questions = question.gather(form, application, catalog)
-  var book = Phrasebook()
-  for phrase, short in form.abbreviations { book.add(phrase, form.cased(short)) }
+  proved require form_checks.has_distinct_boxes(form.items()) and application.suits(catalog)
+  claim if succeeds { result.pages.size == form.pages.size }
 
-  var pages = List.filled_by(form.pages.size, index => Paper {
-    number: index + 1,
-    rows: form.pages[index].rows,
-    columns: form.pages[index].columns,
-  })
-
-  var fates = List<List<Fate>>(), notes = List<Note>()
-  for asked in questions {
-    placed = fill_in(edit pages[asked.page - 1], form, asked, book)
-    for entry, fate in placed {
-      if fate is :moved { notes.push(note_for(form, asked, entry)) }
+  // Every entry that an item asks for is printed exactly once, on its page or on the sheets.
+  claim if succeeds {
+    every item in form.items() {
+      any asked: Question, fates: List<Fate> {
+        asked.item == item
+          and asked.is_from(form, application, catalog)
+          and are_fair(fates, asked, phrasebook_of(form))
+          and pages_show(result.pages, asked, fates, form)
+          and sheets_show(result.sheets, asked, fates, form)
+      }
     }
-
-    fates.push(placed)
   }
 
+  questions = question.gather(form, application, catalog)
+  prove every asked in questions { is_regular(asked) } by {
+    is_regular_if_checked(asked, form, application, catalog)
+  }
+
+  (pages, fates) = fill_in_pages(form, questions, phrasebook_of(form))
+  notes = all_notes(form, questions, fates)
   continued = sheets.lay_out(notes, form, application.file_number)
+  prove every i, asked in questions { sheets_show(continued.papers, asked, fates[i], form) }
+  prove every i, item in form.items() {
+    questions[i].item == item
+      and questions[i].is_from(form, application, catalog)
+      and are_fair(fates[i], questions[i], phrasebook_of(form))
+      and pages_show(pages, questions[i], fates[i], form)
+      and sheets_show(continued.papers, questions[i], fates[i], form)
+  }
+
   Layout {
     pages,
     sheets: continued.papers,
@@ -54,8 +73,61 @@ pub fn lay_out(form: Form, application: Application, catalog: Catalog) -> Layout
   }
 }
 
+fn phrasebook_of(form: Form) -> Phrasebook {
+  var book = Phrasebook()
+  for phrase, short in form.abbreviations { book.add(phrase, form.cased(short)) }
+  book
+}
+
+// Returns the form's pages, and the fates of each question's entries.
+fn fill_in_pages(
+  form: Form,
+  questions: [Question],
+  book: Phrasebook,
+) -> (List<Paper>, List<List<Fate>>) {
+  proved require are_regular(questions)
+  claim result.0.size == form.pages.size and result.1.size == questions.size
+  claim every i, asked in questions { are_fair(result.1[i], asked, book) }
+  claim every i, asked in questions { pages_show(result.0, asked, result.1[i], form) }
+
+  var pages = List.filled_by(form.pages.size, index => Paper {
+    number: index + 1,
+    rows: form.pages[index].rows,
+    columns: form.pages[index].columns,
+  })
+
+  var fates = List<List<Fate>>()
+  for done, asked in questions {
+    invariant pages.size == form.pages.size and fates.size == done
+    invariant every i in 0..done { are_fair(fates[i], questions[i], book) }
+    invariant every i in 0..done { pages_show(pages, questions[i], fates[i], form) }
+    invariant every i in done..questions.size { are_blank_for(pages, questions[i]) }
+
+    spec before = pages
+    fates.push(fill_in(edit pages[asked.page - 1], form, asked, book))
+    proof filling_shows(before, pages, asked, fates[done], form)
+    prove every i in 0..done { pages_show(pages, questions[i], fates[i], form) } by {
+      filling_leaves_others(before, pages, asked, fates[done], questions[i], fates[i], form)
+    }
+
+    prove every i in done + 1..questions.size { are_blank_for(pages, questions[i]) } by {
+      filling_leaves_others(before, pages, asked, fates[done], questions[i], [], form)
+    }
+  }
+
+  (pages, fates)
+}
+
 // Prints what stays on the form, with a reference if anything doesn't. Returns each entry's fate.
 fn fill_in(edit page: Paper, form: Form, asked: Question, book: Phrasebook) -> List<Fate> {
+  proved require is_regular(asked)
+  claim are_fair(result, asked, book)
+  claim gains(old page.runs, page.runs, asked, result, result.size)
+  claim keeps_other_references(old page.runs, page.runs, asked)
+  claim if result.any(fate => fate is :moved) {
+    has_reference(page.runs, form.reference(asked.item).char_list(), asked)
+  }
+
   reference = Piece {
     text: form.reference(asked.item).char_list(),
     purpose: :reference,
@@ -80,12 +152,38 @@ fn fill_in_box(
   reference: Piece?,
   book: Phrasebook,
 ) -> List<Fate> {
+  proved require is_regular(asked)
+    and asked.item.place == :box(box)
+    and is_reference_for(reference, asked)
+  claim are_fair(result, asked, book)
+  claim gains(old page.runs, page.runs, asked, result, result.size)
+  claim keeps_other_references(old page.runs, page.runs, asked)
+  claim if reference is some(mark) and result.any(fate => fate is :moved) {
+    has_reference(page.runs, mark.text, asked)
+  }
+
   separator = Piece { text: box.separator.char_list(), purpose: :separator, of: asked.whole() }
   entries = asked.wordings.map(entry => entry[0])
   kept = placing.fill_box(entries, asked.slots[0], separator.text.size, reference?.text.size, book)
+  fates = List.filled_by(entries.size, entry => if entry < kept.size {
+    Fate.on_form([kept[entry]])
+  } else {
+    :moved
+  })
+
+  prove entries.sum(entry => entry.full.size)
+    == asked.wordings.sum(entry => entry.first()?.full.size else 0)
+  prove are_fair(fates, asked, book)
 
   var pieces = List<Piece>()
   for entry, fitted in kept {
+    invariant every of: Origin {
+      text_in(pieces, :answer, of)
+        == if entry_of(of) < entry { kept_text(of, asked, fates) } else { [] }
+    }
+
+    invariant every of: Origin { text_in(pieces, :reference, of).size == 0 }
+
     if entry > 0 { pieces.push(separator) }
     pieces.push(Piece { text: fitted.text, purpose: :answer, of: asked.origin(entry) })
   }
@@ -96,11 +194,7 @@ fn fill_in_box(
   }
 
   page.write(asked.item.columns()[0].area(asked.item.origins()[0]), pieces)
-  List.filled_by(entries.size, entry => if entry < kept.size {
-    Fate.on_form([kept[entry]])
-  } else {
-    :moved
-  })
+  fates
 }
 
 fn fill_in_rows(
@@ -110,13 +204,26 @@ fn fill_in_rows(
   reference: Piece?,
   book: Phrasebook,
 ) -> List<Fate> {
+  proved require is_regular(asked)
+    and asked.item.place == :rows(rows)
+    and is_reference_for(reference, asked)
+  claim are_fair(result, asked, book)
+  claim gains(old page.runs, page.runs, asked, result, result.size)
+  claim keeps_other_references(old page.runs, page.runs, asked)
+  claim if reference is some(mark) and result.any(fate => fate is :moved) {
+    has_reference(page.runs, mark.text, asked)
+  }
+
   fates = placing.fill_rows(asked.wordings, asked.slots, rows.at.size, reference is none, book)
   for entry, fate in fates.first_items(rows.at.size) {
+    invariant gains(old page.runs, page.runs, asked, fates, entry)
+    invariant keeps_other_references(old page.runs, page.runs, asked)
+    invariant if reference is some(mark) and fates[..entry].any(each => each is :moved) {
+      has_reference(page.runs, mark.text, asked)
+    }
+
     match fate {
-      :on_form(row) => for column, fitted in row {
-        piece = Piece { text: fitted.text, purpose: :answer, of: asked.origin(entry, column) }
-        page.write(rows.columns[column].area(rows.at[entry]), [piece])
-      }
+      :on_form(row) => write_row(edit page, rows, asked, entry, row)
       :moved => if reference is some(mark) {
         page.write(rows.columns[0].area(rows.at[entry]), [copy mark])
       }
@@ -126,16 +233,104 @@ fn fill_in_rows(
   fates
 }
 
+fn write_row(edit page: Paper, rows: Rows, asked: Question, entry: Size, row: [Fitted]) {
+  proved require is_regular(asked) and entry < asked.wordings.size and row.size == asked.parts.size
+  claim gains_row(old page.runs, page.runs, asked, entry, row)
+
+  for column, fitted in row {
+    invariant gains_row(old page.runs, page.runs, asked, entry, row[..column])
+
+    piece = Piece { text: fitted.text, purpose: :answer, of: asked.origin(entry, column) }
+    prove every of: Origin {
+      (of == piece.of) == (entry_of(of) == entry and column_of(of, asked) == some(column))
+    }
+
+    page.write(rows.columns[column].area(rows.at[entry]), [piece])
+  }
+}
+
+fn all_notes(form: Form, questions: [Question], fates: [List<Fate>]) -> List<Note> {
+  proved require are_regular(questions) and fates.size == questions.size
+  proved require every i, asked in questions { fates[i].size == asked.wordings.size }
+  claim every i, asked in questions { notes_show(result, asked, fates[i], form) }
+
+  var notes = List<Note>()
+  for done, asked in questions {
+    invariant every i in 0..done { notes_show(notes, questions[i], fates[i], form) }
+    invariant every i in done..questions.size { notes_show(notes, questions[i], [], form) }
+
+    own = notes_for(form, asked, fates[done])
+    prove every i in 0..done { notes_show(notes + own, questions[i], fates[i], form) } by {
+      noting_leaves_others(notes, own, asked, questions[i], fates[i], form)
+    }
+
+    prove every i in done + 1..questions.size {
+      notes_show(notes + own, questions[i], [], form)
+    } by {
+      noting_leaves_others(notes, own, asked, questions[i], [], form)
+    }
+
+    prove notes_show(notes + own, asked, fates[done], form)
+    notes.append(own)
+  }
+
+  notes
+}
+
+fn notes_for(form: Form, asked: Question, fates: [Fate]) -> List<Note> {
+  proved require is_regular(asked) and fates.size == asked.wordings.size
+  claim notes_show(result, asked, fates, form) and are_only_for(result, asked)
+
+  var notes = List<Note>()
+  for entry, fate in fates {
+    invariant every of: Origin {
+      noted(notes, of) == if entry_of(of) < entry { moved_text(of, asked, fates) } else { [] }
+    }
+
+    invariant every earlier in 0..entry {
+      if fates[earlier] is :moved {
+        any note in notes { refers_back(note.heading, note.origin, asked, earlier, form) }
+      }
+    }
+
+    if fate is :moved { notes.push(note_for(form, asked, entry)) }
+  }
+
+  notes
+}
+
 fn note_for(form: Form, asked: Question, entry: Size) -> Note {
+  proved require is_regular(asked) and entry < asked.wordings.size
+  claim refers_back(result.heading, result.origin, asked, entry, form)
+  claim every of: Origin {
+    result.text_for(of) == if entry_of(of) == entry { full_text(of, asked) } else { [] }
+  }
+
   origin = asked.origin(entry)
   var heading = "{form.reference(asked.item)} ({form.continuation.page_word} {asked.page})"
   if origin.entry is some(number) { heading.add(" #{number}") }
-  values = List.filled_by(asked.parts.size, column => NoteValue {
-    part: asked.parts[column],
-    text: asked.wordings[entry][column].full,
-  })
+  var note = Note { origin, heading, values: [] }
+  for column, wording in asked.wordings[entry] {
+    invariant every of: Origin {
+      note.text_for(of)
+        == if entry_of(of) == entry and (column_of(of, asked) else 0) < column {
+          full_text(of, asked)
+        } else {
+          []
+        }
+    }
 
-  Note { origin, heading, values: values.filter(value => not value.text.is_empty()) }
+    prove every of: Origin {
+      of.is_part_of(note.origin, asked.parts[column])
+        == (entry_of(of) == entry and column_of(of, asked) == some(column))
+    }
+
+    if not wording.full.is_empty() {
+      note.values.push(NoteValue { part: asked.parts[column], text: wording.full })
+    }
+  }
+
+  note
 }
 
 // `starts` has a sheet's number for each entry that moved, in order.

@@ -142,6 +142,10 @@ spec fn Question.has_first_answers_of(self, form: Form, application: Application
   }
 }
 
+pub spec fn Question.is_from(self, form: Form, application: Application, catalog: Catalog) -> Bool {
+  @is_on(form) and @has_boxes_of(form, catalog) and @has_answers_of(form, application)
+}
+
 pub data CannotPrint { answers: List<Unprintable> }
 
 // Returns the form's questions in order. It fails with every answer that can't be printed, so that
@@ -149,11 +153,7 @@ pub data CannotPrint { answers: List<Unprintable> }
 pub fn gather(form: Form, application: Application, catalog: Catalog) -> List<Question> {
   claim if succeeds { result.map(asked => asked.item) == form.items() }
   claim if succeeds {
-    every asked in result {
-      asked.is_on(form)
-        and asked.has_boxes_of(form, catalog)
-        and asked.has_answers_of(form, application)
-    }
+    every asked in result { asked.is_from(form, application, catalog) }
   }
 
   replacements = Frozen.of(replacements_of(form))

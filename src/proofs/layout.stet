@@ -1,0 +1,145 @@
+// What holds while a form is only partly filled in.
+part of layout
+
+// Each of the question's answers has an origin of its own.
+spec fn is_regular(asked: Question) -> Bool {
+  asked.parts.size == asked.slots.size
+    and asked.parts.all_distinct(part => part)
+    and (asked.is_list or asked.wordings.size <= 1)
+    and (asked.item.place is :rows(_) or asked.parts.size == 1 and asked.parts[0] is none)
+    and every row in asked.wordings { row.size == asked.slots.size }
+}
+
+// The page has gained the answers that stay, of the first `count` entries, and no other answer.
+spec fn gains(before: [Run], after: [Run], asked: Question, fates: [Fate], count: Int) -> Bool {
+  every of: Origin {
+    reading(after, :answer, of)
+      == reading(before, :answer, of)
+        + if entry_of(of) < count { kept_text(of, asked, fates) } else { [] }
+  }
+}
+
+spec fn keeps_other_references(before: [Run], after: [Run], asked: Question) -> Bool {
+  every of: Origin {
+    of.item == asked.item.label or reading(after, :reference, of) == reading(before, :reference, of)
+  }
+}
+
+spec fn is_reference_for(piece: Piece?, asked: Question) -> Bool {
+  if piece is some(mark) { mark.purpose is :reference and mark.of == asked.whole() } else { true }
+}
+
+// The page has gained these columns of one entry, and no other answer or reference.
+spec fn gains_row(before: [Run], after: [Run], asked: Question, entry: Int, row: [Fitted]) -> Bool {
+  every of: Origin {
+    reading(after, :reference, of) == reading(before, :reference, of)
+      and reading(after, :answer, of)
+        == reading(before, :answer, of)
+          + if entry_of(of) == entry
+              and column_of(of, asked) is some(column)
+              and row.get(column) is some(fitted) {
+                fitted.text
+              } else {
+                []
+              }
+  }
+}
+
+spec fn are_regular(questions: [Question]) -> Bool {
+  questions.all_distinct(asked => asked.item.label)
+    and every asked in questions { is_regular(asked) }
+}
+
+proof fn is_regular_if_checked(
+  asked: Question,
+  form: Form,
+  application: Application,
+  catalog: Catalog,
+) {
+  require asked.is_from(form, application, catalog), application.suits(catalog)
+  require asked.item.columns().all_distinct(column => column.part)
+  claim is_regular(asked)
+}
+
+spec fn are_blank_for(pages: [Paper], asked: Question) -> Bool {
+  opaque
+  every page in pages {
+    every of: Origin {
+      if of.item == asked.item.label { reading(page.runs, :answer, of).size == 0 }
+    }
+  }
+}
+
+// One question was filled in on its own page, and the other pages were left alone.
+spec fn is_filling(before: [Paper], after: [Paper], asked: Question, fates: [Fate]) -> Bool {
+  own = asked.page - 1
+  0 <= own < before.size
+    and after.size == before.size
+    and gains(before[own].runs, after[own].runs, asked, fates, fates.size)
+    and keeps_other_references(before[own].runs, after[own].runs, asked)
+    and every i in 0..before.size { i == own or after[i].runs == before[i].runs }
+}
+
+proof fn filling_shows(
+  before: [Paper],
+  after: [Paper],
+  asked: Question,
+  fates: [Fate],
+  form: Form,
+) {
+  require is_filling(before, after, asked, fates), are_blank_for(before, asked)
+  require if fates.any(fate => fate is :moved) {
+    has_reference(after[asked.page - 1].runs, form.reference(asked.item).char_list(), asked)
+  }
+
+  claim pages_show(after, asked, fates, form)
+}
+
+proof fn filling_leaves_others(
+  before: [Paper],
+  after: [Paper],
+  asked: Question,
+  fates: [Fate],
+  other: Question,
+  other_fates: [Fate],
+  form: Form,
+) {
+  require is_filling(before, after, asked, fates), other.item.label != asked.item.label
+  claim if pages_show(before, other, other_fates, form) {
+    pages_show(after, other, other_fates, form)
+  }
+
+  claim if are_blank_for(before, other) { are_blank_for(after, other) }
+}
+
+spec fn noted(notes: [Note], of: Origin) -> [Char] { notes.flat_map(note => note.text_for(of)) }
+
+// The same as `sheets_show`, before the notes are drawn.
+spec fn notes_show(notes: [Note], asked: Question, fates: [Fate], form: Form) -> Bool {
+  has_answers = every of: Origin {
+    if of.item == asked.item.label { noted(notes, of) == moved_text(of, asked, fates) }
+  }
+
+  has_answers and every entry, fate in fates {
+    if fate is :moved {
+      any note in notes { refers_back(note.heading, note.origin, asked, entry, form) }
+    }
+  }
+}
+
+spec fn are_only_for(notes: [Note], asked: Question) -> Bool {
+  every of: Origin { of.item == asked.item.label or noted(notes, of).size == 0 }
+}
+
+proof fn noting_leaves_others(
+  notes: [Note],
+  added: [Note],
+  asked: Question,
+  other: Question,
+  other_fates: [Fate],
+  form: Form,
+) {
+  require are_only_for(added, asked), other.item.label != asked.item.label
+  require notes_show(notes, other, other_fates, form)
+  claim notes_show(notes + added, other, other_fates, form)
+}
