@@ -9,12 +9,12 @@ import ./fitting { Fitted }
 import ./form { Box, Form, Rows }
 import ./form_checks
 import ./omissions
-import ./paper { Paper, Piece, reading, Run, text_in }
+import ./paper { Paper, Piece, reading, Run, runs_on, text_in }
 import ./phrasebook { Phrasebook }
 import ./placing { Fate }
 import ./promise {
-  are_fair, column_of, entry_of, full_text, has_reference, kept_text, moved_text, pages_show,
-  refers_back, sheets_show,
+  are_fair, column_of, entry_of, full_text, has_exact_names, has_reference, is_approved_by,
+  kept_text, moved_text, pages_show, refers_back, sheets_show,
 }
 import ./question { Origin, Question }
 import ./sheets { Note, NoteValue }
@@ -47,6 +47,14 @@ pub fn lay_out(form: Form, application: Application, catalog: Catalog) -> Layout
     }
   }
 
+  // Whatever the form is like, nobody's name or number comes out changed, if its box has the
+  // letters.
+  claim if succeeds {
+    every item in form.items() {
+      has_exact_names(result.pages, result.sheets, item, form, application, catalog)
+    }
+  }
+
   questions = question.gather(form, application, catalog)
   prove every asked in questions { is_regular(asked) } by {
     is_regular_if_checked(asked, form, application, catalog)
@@ -64,6 +72,21 @@ pub fn lay_out(form: Form, application: Application, catalog: Catalog) -> Layout
       and sheets_show(continued.papers, questions[i], fates[i], form)
   }
 
+  prove every i, item in form.items() {
+    has_exact_names(pages, continued.papers, item, form, application, catalog)
+  } by {
+    names_are_exact(
+      pages,
+      continued.papers,
+      questions[i],
+      fates[i],
+      phrasebook_of(form),
+      form,
+      application,
+      catalog,
+    )
+  }
+
   Layout {
     pages,
     sheets: continued.papers,
@@ -74,6 +97,8 @@ pub fn lay_out(form: Form, application: Application, catalog: Catalog) -> Layout
 }
 
 fn phrasebook_of(form: Form) -> Phrasebook {
+  claim every key, shortened in result.shorts { is_approved_by(form, key, shortened) }
+
   var book = Phrasebook()
   for phrase, short in form.abbreviations { book.add(phrase, form.cased(short)) }
   book
@@ -207,6 +232,7 @@ fn fill_in_rows(
   proved require is_regular(asked)
     and asked.item.place == :rows(rows)
     and is_reference_for(reference, asked)
+  proved require (reference is none) == (asked.item.reference_at is not none)
   claim are_fair(result, asked, book)
   claim gains(old page.runs, page.runs, asked, result, result.size)
   claim keeps_other_references(old page.runs, page.runs, asked)

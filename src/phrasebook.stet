@@ -2,7 +2,7 @@
 import unicode
 import ./spelling
 
-pub type Phrasebook { shorts: Map<List<Char>, List<Char>> = Map(), longest: Size = 0 }
+pub type Phrasebook { pub readonly shorts: Map<List<Char>, List<Char>> = Map(), longest: Size = 0 }
 
 // The letters from `start` up to `end` may be written as `short`.
 pub data Abbreviation { start: Size, end: Size, short: List<Char> }

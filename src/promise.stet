@@ -1,32 +1,46 @@
 // The terms of the claims on `layout.lay_out`. Nothing here is run.
-import ./fitting { Fitted, is_in_full, is_whole }
+import ./application { Application }
+import ./field { Catalog }
+import ./fitting { Fitted, is_in_full, is_whole, Slot, Wording }
 import ./paper { Paper, reading, Run, runs_on }
 import ./phrasebook { Phrasebook }
 import ./placing { Fate }
 import ./question { Origin, Question }
+import ./spelling
 import ./form
 
-// Each entry has one fate. If it stays, it's whole, and is abbreviated only if it's text that
-// doesn't fit in full.
+// Each entry has one fate, and there's a reason for it.
 pub spec fn are_fair(fates: [Fate], asked: Question, book: Phrasebook) -> Bool {
-  fates.size == asked.wordings.size and every entry, fate in fates {
-    if fate is :on_form(row) {
-      row.size == asked.slots.size
-        and row.size == asked.wordings[entry].size
-        and every column, fitted in row {
-          is_in_full(fitted, asked.wordings[entry][column])
-            or asked.slots[column].kind is :text
-              and cells_needed(asked, asked.wordings[entry][column].full)
-                > asked.slots[column].capacity
-              and is_whole(
-                fitted,
-                asked.wordings[entry][column],
-                asked.slots[column].alphabet,
-                book,
-              )
-        }
+  fates.size == asked.wordings.size and every entry, wordings in asked.wordings {
+    wordings.size == asked.slots.size and match fates[entry] {
+      :on_form(row) => row.size == wordings.size and every column, fitted in row {
+        may_print(fitted, wordings[column], asked.slots[column], asked, book)
+      }
+      :moved => has_no_row(entry, asked) or any column, wording in wordings {
+        cells_needed(asked, wording.full) > asked.slots[column].capacity
+      }
     }
   }
+}
+
+// Only text that doesn't fit in full is shortened, and then only by approved abbreviations.
+spec fn may_print(
+  fitted: Fitted,
+  wording: Wording,
+  slot: Slot,
+  asked: Question,
+  book: Phrasebook,
+) -> Bool {
+  is_in_full(fitted, wording)
+    or slot.kind is :text
+      and cells_needed(asked, wording.full) > slot.capacity
+      and is_whole(fitted, wording, slot.alphabet, book)
+}
+
+spec fn has_no_row(entry: Int, asked: Question) -> Bool {
+  :rows(rows) = asked.item.place else return false
+  gives_up_last = asked.item.reference_at is none and asked.wordings.size > rows.at.size
+  entry >= rows.at.size or gives_up_last and entry == rows.at.size - 1
 }
 
 // A row's box takes one wording, and a lone box takes every entry, with separators between them.
@@ -126,4 +140,54 @@ pub spec fn refers_back(
 pub spec fn has_reference(runs: [Run], reference: [Char], asked: Question) -> Bool {
   shown = reading(runs, :reference, asked.whole())
   reference.size <= shown.size and shown[shown.size - reference.size..] == reference
+}
+
+// The form has this abbreviation, apart from case and spacing.
+pub spec fn is_approved_by(form: form.Form, key: [Char], shortened: [Char]) -> Bool {
+  any phrase, short in form.abbreviations {
+    phrasebook.key_of(phrase) returns _
+      and phrasebook.key_of(phrase) == key
+      and form.cased(short) returns _
+      and spelling.tidied(form.cased(short)) returns _
+      and spelling.tidied(form.cased(short)).char_list() == shortened
+  }
+}
+
+// Reading all the paper gives each of the item's names and document numbers once, letter for
+// letter. This goes straight from what staff sent to the runs, with no word of slots, fates or
+// fitting.
+pub spec fn has_exact_names(
+  pages: [Paper],
+  sheets: [Paper],
+  item: form.Item,
+  form: form.Form,
+  application: Application,
+  catalog: Catalog,
+) -> Bool {
+  opaque
+  every column in item.columns() {
+    every of: Origin {
+      if of.item == item.label
+          and of.source == item.source
+          and of.part == column.part
+          and is_an_entry(of, application)
+          and question.kind_in(catalog, of.source, of.part) is not some(:text) {
+        typed = question.typed_in(application, of.source, entry_of(of), of.part)
+        allowed = (column.letters else form.letters).char_list()
+        question.plain_of(typed, form) returns _
+          and if question.plain_of(typed, form).all(letter => allowed.has(letter)) {
+            reading(runs_on(pages), :answer, of) + reading(runs_on(sheets), :answer, of)
+              == question.plain_of(typed, form)
+          }
+      }
+    }
+  }
+}
+
+spec fn is_an_entry(of: Origin, application: Application) -> Bool {
+  match application.answers.get(of.source) {
+    none => false
+    some(:one(_)) => of.entry is none
+    some(:list(entries)) => of.entry is some(number) and 1 <= number <= entries.size
+  }
 }

@@ -296,7 +296,8 @@ fn Question.add(edit self, entry: Entry, form: Form, edit unprintable: List<Unpr
   @wordings.push(wordings)
 }
 
-fn plain_of(typed: Text?, form: Form) -> List<Char> {
+// Returns what was typed, tidied and in the case that the form is filled in.
+pub fn plain_of(typed: Text?, form: Form) -> List<Char> {
   form.cased(spelling.tidied(typed else "")).char_list()
 }
 

@@ -143,3 +143,52 @@ proof fn noting_leaves_others(
   require notes_show(notes, other, other_fates, form)
   claim notes_show(notes + added, other, other_fates, form)
 }
+
+proof fn reading_one_page(pages: [Paper], own: Int, of: Origin, text: [Char]) {
+  require every index, page in pages {
+    reading(page.runs, :answer, of) == if index == own { text } else { [] }
+  }
+
+  claim reading(runs_on(pages), :answer, of) == if 0 <= own < pages.size { text } else { [] }
+
+  if pages.size > 0 { reading_one_page(pages[..pages.size - 1], own, of, text) }
+}
+
+proof fn names_are_exact(
+  pages: [Paper],
+  continued: [Paper],
+  asked: Question,
+  fates: [Fate],
+  book: Phrasebook,
+  form: Form,
+  application: Application,
+  catalog: Catalog,
+) {
+  require asked.is_from(form, application, catalog), application.suits(catalog), is_regular(asked)
+  require are_fair(fates, asked, book), pages.size == form.pages.size
+  require pages_show(pages, asked, fates, form), sheets_show(continued, asked, fates, form)
+  claim has_exact_names(pages, continued, asked.item, form, application, catalog)
+
+  prove every of: Origin {
+    if of.item == asked.item.label {
+      reading(runs_on(pages), :answer, of) == kept_text(of, asked, fates)
+    }
+  } by {
+    reading_one_page(pages, asked.page - 1, of, kept_text(of, asked, fates))
+  }
+
+  prove every of: Origin {
+    if column_of(of, asked) is some(column) and asked.slots[column].kind is not :text {
+      reading(runs_on(pages), :answer, of) + reading(runs_on(continued), :answer, of)
+        == full_text(of, asked)
+    }
+  }
+
+  prove every row in asked.wordings {
+    every column, wording in row {
+      if every letter in wording.plain { asked.slots[column].alphabet.letters.has(letter) } {
+        wording.full == wording.plain
+      }
+    }
+  }
+}
