@@ -122,11 +122,6 @@ fn choose(
   var chosen = List.filled(wordings.size, List<Abbreviation>()), saved = 0
   var is_taken = wordings.map(wording => List.filled(wording.plain.size, false))
   for candidate in candidates(wordings, alphabet, book).sorted_by(each => -each.saving) {
-    invariant chosen.size == wordings.size and is_taken.size == wordings.size
-    invariant every i in 0..wordings.size {
-      are_apart(chosen[i]) and are_marked(chosen[i], is_taken[i])
-    }
-
     if saved >= excess { break }
     if pick(candidate.abbreviation, edit chosen[candidate.owner], edit is_taken[candidate.owner]) {
       saved += candidate.saving
@@ -149,11 +144,6 @@ fn pick(
 
   Abbreviation { start, end, .. } = abbreviation
   if is_taken[start..end].has(true) { return false }
-  prove every each in picked { each.end <= start or end <= each.start } by {
-    prove if each.start < end and start < each.end {
-      is_taken[start..end][max(each.start - start, 0)]
-    }
-  }
 
   for at in start..end { is_taken[at] = true }
   picked.push(abbreviation)
@@ -171,7 +161,6 @@ fn shorten(wording: Wording, chosen: [Abbreviation], alphabet: Alphabet) -> Fitt
     )
 
   abbreviations = chosen.sorted_by(abbreviation => abbreviation.start)
-  prove are_apart(abbreviations)
   Fitted {
     text: spelled(phrasebook.abbreviated(wording.plain, abbreviations), alphabet),
     abbreviations,

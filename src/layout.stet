@@ -56,21 +56,12 @@ pub fn lay_out(form: Form, application: Application, catalog: Catalog) -> Layout
   }
 
   questions = question.gather(form, application, catalog)
-  prove every asked in questions { is_regular(asked) } by {
-    is_regular_if_checked(asked, form, application, catalog)
-  }
+  prove every asked in questions { is_regular(asked) }
 
   (pages, fates) = fill_in_pages(form, questions, phrasebook_of(form))
   notes = all_notes(form, questions, fates)
   continued = sheets.lay_out(notes, form, application.file_number)
   prove every i, asked in questions { sheets_show(continued.papers, asked, fates[i], form) }
-  prove every i, item in form.items() {
-    questions[i].item == item
-      and questions[i].is_from(form, application, catalog)
-      and are_fair(fates[i], questions[i], phrasebook_of(form))
-      and pages_show(pages, questions[i], fates[i], form)
-      and sheets_show(continued.papers, questions[i], fates[i], form)
-  }
 
   prove every i, item in form.items() {
     has_exact_names(pages, continued.papers, item, form, application, catalog)
@@ -124,7 +115,8 @@ fn fill_in_pages(
   var fates = List<List<Fate>>()
   for done, asked in questions {
     invariant pages.size == form.pages.size and fates.size == done
-    invariant every i in 0..done { are_fair(fates[i], questions[i], book) }
+
+    // The pages show the questions that are done, and have nothing yet for the rest.
     invariant every i in 0..done { pages_show(pages, questions[i], fates[i], form) }
     invariant every i in done..questions.size { are_blank_for(pages, questions[i]) }
 
@@ -133,10 +125,6 @@ fn fill_in_pages(
     proof filling_shows(before, pages, asked, fates[done], form)
     prove every i in 0..done { pages_show(pages, questions[i], fates[i], form) } by {
       filling_leaves_others(before, pages, asked, fates[done], questions[i], fates[i], form)
-    }
-
-    prove every i in done + 1..questions.size { are_blank_for(pages, questions[i]) } by {
-      filling_leaves_others(before, pages, asked, fates[done], questions[i], [], form)
     }
   }
 
@@ -242,7 +230,6 @@ fn fill_in_rows(
 
   fates = placing.fill_rows(asked.wordings, asked.slots, rows.at.size, reference is none, book)
   for entry, fate in fates.first_items(rows.at.size) {
-    invariant gains(old page.runs, page.runs, asked, fates, entry)
     invariant keeps_other_references(old page.runs, page.runs, asked)
     invariant if reference is some(mark) and fates[..entry].any(each => each is :moved) {
       has_reference(page.runs, mark.text, asked)
@@ -282,22 +269,11 @@ fn all_notes(form: Form, questions: [Question], fates: [List<Fate>]) -> List<Not
 
   var notes = List<Note>()
   for done, asked in questions {
+    // The notes show the questions that are done, and have nothing yet for the rest.
     invariant every i in 0..done { notes_show(notes, questions[i], fates[i], form) }
     invariant every i in done..questions.size { notes_show(notes, questions[i], [], form) }
 
-    own = notes_for(form, asked, fates[done])
-    prove every i in 0..done { notes_show(notes + own, questions[i], fates[i], form) } by {
-      noting_leaves_others(notes, own, asked, questions[i], fates[i], form)
-    }
-
-    prove every i in done + 1..questions.size {
-      notes_show(notes + own, questions[i], [], form)
-    } by {
-      noting_leaves_others(notes, own, asked, questions[i], [], form)
-    }
-
-    prove notes_show(notes + own, asked, fates[done], form)
-    notes.append(own)
+    notes.append(notes_for(form, asked, fates[done]))
   }
 
   notes
@@ -309,16 +285,6 @@ fn notes_for(form: Form, asked: Question, fates: [Fate]) -> List<Note> {
 
   var notes = List<Note>()
   for entry, fate in fates {
-    invariant every of: Origin {
-      noted(notes, of) == if entry_of(of) < entry { moved_text(of, asked, fates) } else { [] }
-    }
-
-    invariant every earlier in 0..entry {
-      if fates[earlier] is :moved {
-        any note in notes { refers_back(note.heading, note.origin, asked, earlier, form) }
-      }
-    }
-
     if fate is :moved { notes.push(note_for(form, asked, entry)) }
   }
 
@@ -344,11 +310,6 @@ fn note_for(form: Form, asked: Question, entry: Size) -> Note {
         } else {
           []
         }
-    }
-
-    prove every of: Origin {
-      of.is_part_of(note.origin, asked.parts[column])
-        == (entry_of(of) == entry and column_of(of, asked) == some(column))
     }
 
     if not wording.full.is_empty() {

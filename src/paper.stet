@@ -109,14 +109,13 @@ fn runs_of(line: [Char], owners: [Size], pieces: [Piece], row: Int, column: Int)
 
   var runs = List<Run>(), start: Size = 0
   while start < line.size {
-    invariant start <= line.size
     invariant every purpose: Purpose, of: Origin {
       reading(runs, purpose, of) == picked(line[..start], owners[..start], pieces, purpose, of)
     }
 
     var end = start + 1
     while end < line.size and owners[end] == owners[start] { end += 1 }
-    (piece, text) = (pieces[owners[start]], text_of(line[start..end]))
+    (piece, text) = (pieces[owners[start]], Text.from_chars(line[start..end]))
     runs.push(Run { row, column: column + start, text, purpose: piece.purpose, of: piece.of })
     prove every purpose: Purpose, of: Origin {
       reading(runs, purpose, of) == picked(line[..end], owners[..end], pieces, purpose, of)
@@ -129,11 +128,4 @@ fn runs_of(line: [Char], owners: [Size], pieces: [Piece], row: Int, column: Int)
   }
 
   runs
-}
-
-// The same as `Text.from_chars`, with the claim that a run's text needs.
-pub fn text_of(letters: [Char]) -> Text {
-  claim result.char_list() == letters by { reads_back(letters, result) }
-
-  Text.from_chars(letters)
 }

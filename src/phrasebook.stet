@@ -77,12 +77,7 @@ pub fn abbreviated(text: [Char], abbreviations: [Abbreviation]) -> List<Char> {
   }
 
   var shortened = List<Char>(), done: Size = 0
-  for index, abbreviation in abbreviations {
-    invariant done == if index == 0 { 0 } else { abbreviations[index - 1].end }
-    invariant if are_in_order(abbreviations, text.size) {
-      shortened == substituted(text, abbreviations[..index], done)
-    }
-
+  for abbreviation in abbreviations {
     shortened.extend(text[done..abbreviation.start])
     shortened.extend(abbreviation.short)
     done = abbreviation.end

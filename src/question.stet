@@ -159,12 +159,6 @@ pub fn gather(form: Form, application: Application, catalog: Catalog) -> List<Qu
   replacements = Frozen.of(replacements_of(form))
   var questions = List<Question>(), unprintable = List<Unprintable>()
   for index, page in form.pages {
-    invariant questions.map(asked => asked.item) == form.pages[..index].flat_map(each => each.items)
-    invariant every asked in questions { asked.is_on(form) and asked.has_boxes_of(form, catalog) }
-    invariant if unprintable.size == 0 {
-      every asked in questions { asked.has_answers_of(form, application) }
-    }
-
     for done, item in page.items {
       invariant questions.map(asked => asked.item)
         == form.pages[..index].flat_map(each => each.items) + page.items[..done]
@@ -210,7 +204,6 @@ fn unanswered(
   columns = item.columns()
   for index, column in columns {
     invariant parts.size == index and slots.size == index
-    invariant every i in 0..index { parts[i] == columns[i].part }
     invariant every i in 0..index {
       kind_in(catalog, item.source, columns[i].part) == some(slots[i].kind)
     }

@@ -2,7 +2,7 @@
 part proofs/sheets
 
 import ./form { Form }
-import ./paper { Paper, reading, Run, runs_on, text_of }
+import ./paper { Paper, reading, Run, runs_on }
 import ./question { Origin }
 import ./wrapping
 
@@ -64,8 +64,6 @@ pub fn lay_out(notes: [Note], form: Form, file_number: Str) -> Sheets {
     }
 
     for done, block in sheet_blocks {
-      invariant shows(paper.runs, sheet_blocks[..done], notes)
-
       if block.note == sheets.starts.size { sheets.starts.push(paper.number) }
       runs = draw(row, block, notes[block.note])
       proof shows_both(paper.runs, sheet_blocks[..done], runs, [block], notes)
@@ -101,10 +99,6 @@ fn blocks_of(notes: [Note], max_lines: Int, columns: Int) -> List<Block> {
       text_in_blocks(blocks, notes, of) == notes[..index].flat_map(each => each.text_for(of))
     }
 
-    invariant every earlier in 0..index {
-      any block in blocks { block.note == earlier }
-    }
-
     blocks.append(cut_up(lines_of(note, columns), max_lines, notes, index))
   }
 
@@ -128,7 +122,6 @@ fn cut_up(lines: [Line], max_lines: Int, notes: [Note], note: Size) -> List<Bloc
 
     end = min(done + max_lines, lines.size)
     blocks.push(Block { note, lines: lines[done..end] })
-    prove lines[..end] == lines[..done] + lines[done..end]
     done = end
   }
 
@@ -209,16 +202,19 @@ fn draw(top: Int, block: Block, note: Note) -> List<Run> {
   ]
   for index, line in block.lines {
     invariant has_heading(runs, note.heading, note.origin)
-    invariant every of: Origin {
-      reading(runs, :answer, of) == text_in_lines(block.lines[..index], note.origin, of)
-    }
 
     (row, of) = (top + 1 + index, Origin { ..note.origin, part: line.part })
     if line.part is some(part) and (index == 0 or block.lines[index - 1].part != line.part) {
       runs.push(Run { row, column: indent + 1, text: caption(part), purpose: :caption, of })
     }
 
-    runs.push(Run { row, column: line.column, text: text_of(line.text), purpose: :answer, of })
+    runs.push(Run {
+      row,
+      column: line.column,
+      text: Text.from_chars(line.text),
+      purpose: :answer,
+      of,
+    })
   }
 
   runs

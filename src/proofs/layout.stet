@@ -50,17 +50,6 @@ spec fn are_regular(questions: [Question]) -> Bool {
     and every asked in questions { is_regular(asked) }
 }
 
-proof fn is_regular_if_checked(
-  asked: Question,
-  form: Form,
-  application: Application,
-  catalog: Catalog,
-) {
-  require asked.is_from(form, application, catalog), application.suits(catalog)
-  require asked.item.columns().all_distinct(column => column.part)
-  claim is_regular(asked)
-}
-
 spec fn are_blank_for(pages: [Paper], asked: Question) -> Bool {
   opaque
   every page in pages {
@@ -129,19 +118,6 @@ spec fn notes_show(notes: [Note], asked: Question, fates: [Fate], form: Form) ->
 
 spec fn are_only_for(notes: [Note], asked: Question) -> Bool {
   every of: Origin { of.item == asked.item.label or noted(notes, of).size == 0 }
-}
-
-proof fn noting_leaves_others(
-  notes: [Note],
-  added: [Note],
-  asked: Question,
-  other: Question,
-  other_fates: [Fate],
-  form: Form,
-) {
-  require are_only_for(added, asked), other.item.label != asked.item.label
-  require notes_show(notes, other, other_fates, form)
-  claim notes_show(notes + added, other, other_fates, form)
 }
 
 proof fn reading_one_page(pages: [Paper], own: Int, of: Origin, text: [Char]) {

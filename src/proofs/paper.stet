@@ -1,16 +1,6 @@
 // Why cutting pieces into lines, and lines into runs, leaves each letter with its own piece.
 part of paper
 
-proof fn reads_back(letters: [Char], text: Text) {
-  require utf8_chars(text) == letters.map(letter => Int(u32(letter)))
-  claim text.char_list() == letters
-
-  prove text.char_list().size == letters.size
-  prove every i in 0..letters.size {
-    Int(u32(text.char_list()[i])) == utf8_chars(text)[i] and text.char_list()[i] == letters[i]
-  }
-}
-
 // The index of the piece that each letter is from.
 spec fn owners_of(pieces: [Piece]) -> [Int] {
   claim result.size == pieces.flat_map(piece => piece.text).size
@@ -85,9 +75,6 @@ proof fn picked_from_pieces(pieces: [Piece], count: Int, purpose: Purpose, of: O
 
   if count > 0 {
     middle = owners_of(pieces[..count - 1]).size
-    prove text[..middle] == pieces[..count - 1].flat_map(piece => piece.text)
-      and text[middle..] == pieces[count - 1].text
-    prove owners[..middle] == owners_of(pieces[..count - 1])
     picked_from_pieces(pieces, count - 1, purpose, of)
     picked_in_parts(text, owners, middle, text.size, pieces, purpose, of)
     picked_from_one(text[middle..], owners[middle..], count - 1, pieces, purpose, of)
