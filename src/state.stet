@@ -51,23 +51,26 @@ pub State is saved_state.Stored {
     State { fields, forms, applications } = after
     is_supervisor = tx.role >= Role.supervisor.rank
 
-    tx.guard_rule(
+    kept_fields = tx.keeps_rule(
       "only supervisors define fields",
       fields.all_changes(before.fields, (_, _, _) => is_supervisor),
     )
+    proved require kept_fields
 
-    tx.guard_rule(
+    kept_forms = tx.keeps_rule(
       "only supervisors define forms",
       forms.all_changes(before.forms, (_, _, _) => is_supervisor),
     )
+    proved require kept_forms
 
-    tx.guard_rule(
+    kept_applications = tx.keeps_rule(
       "only supervisors delete applications",
       applications.all_changes(
         before.applications,
         (_, _, now) => now is not none or is_supervisor,
       ),
     )
+    proved require kept_applications
 
     fields_last = fields.all_changes(before.fields, (_, was, now) => match (was, now) {
       (none, _) => true
