@@ -95,3 +95,11 @@ test "a phrase is found only as whole words, in any case" {
   expect Text.from_chars(abbreviated(text, book.find_in(text)))
     == "Cl. Callejón, bocacalle (Cl.) EEUU"
 }
+
+// The claims share `is_in_word` with the code, so they wouldn't notice a slip in it.
+test "a letter, a digit or a mark joins a phrase to a longer word" {
+  var book = Phrasebook()
+  book.add("calle", "Cl.")
+  joined = each("ñ", "7", "\u{331}", "\u{93f}")
+  expect book.find_in("calle{joined} {joined}calle".char_list()).is_empty()
+}
