@@ -86,13 +86,27 @@ If a letter is neither allowed nor has an approved replacement, the reply is 422
 
 ## What's proved, and what's tested
 
-Proved, of the functions that make each decision:
-- The wording chosen for a box is never longer than the box. It's the full wording for a name or a document number, and for any text whose full wording fits.
-- Each entry of repeating rows gets exactly one fate: its own row or a sheet. In a shared box, what stays is the first few entries, and there's room left for the reference.
-- Spelling keeps each allowed letter, changes any other only to its approved replacement, and gives only allowed letters.
-- Breaking text into lines loses no character and stays inside the box. Sharing out blocks of lines among sheets loses none, repeats none and overfills no sheet.
-- The search for overlapping boxes misses no shared cell.
+**Proved of every layout that's returned.** The claims are on `layout.lay_out`, and src/promise.stet has their terms. They read an answer back by joining the runs that are marked as its own, in the order that they're listed.
+- Each answer or list entry that an item asks for is printed exactly once: on the item's own page, or in full on the sheets. A record's parts stay or move together.
+- A name or a document number, as the catalog defines it, is never abbreviated. If its box allows its letters, it comes out letter for letter, apart from tidying and capitals.
+- Other text is shortened only if its full wording doesn't fit, counting any entries that share its box. It then differs from the full wording only by abbreviations that the form approves, so it's never cut off.
+- An answer has only its box's letters. Each allowed letter is kept, and any other is changed only to a replacement that the form approves.
+- An entry moves only if its box is too small for the full wording, or it has no row. Its page then has the item's reference, and a sheet has a heading for it that begins with that reference.
 
-Only tested: capitals and spacing, that those functions are given the right kinds, sizes and letters, that their results are drawn in the right cells and on the sheets, the references, the choice of abbreviations, and the list of alterations. For these, generated layouts are read back and compared with what was typed. The other checks on forms and applications, sign-in, corrections that race, and recovery from crashes and disk faults are tested too, and a script runs the largest forms through the built server.
+**Proved of single steps:**
+- An accepted form has no label or list twice, and no part twice in one item.
+- Text stays inside the box that it's written in. Sharing out blocks of lines overfills no sheet, and the search for overlaps misses no cell that's shared by the boxes that it's given.
+- No route lets a clerk define a field or a form, or delete an application. That's also checked on every change.
 
-Checked on every change: only supervisors define fields and forms or delete applications, and a name or a document number never becomes text.
+The proofs say nothing about a layout that's refused, panics or runs out of memory. They trust Stet's store, and stop before the reply is written as JSON. They also share some helpers with the code, which are only tested: tidying, capitals, what counts as a whole word or as the same phrase, an item's list of columns, and a reference's wording and `of`.
+
+**Only tested:**
+- Which cells each answer, separator and reference is in, that no cell is printed twice, and that what's on a sheet is under the right heading.
+- Which abbreviations are chosen, how many entries stay in a shared box, the lists of alterations and omissions, and that a layout is refused as `unprintable` only for letters that can't be printed.
+- That a sound form is accepted, and that any application can be laid out on an accepted one.
+
+For those, the tests draw forms of many shapes, and compare each layout, cell by cell, with the same form filled in by a slow model. They also put slips in the forms, and compare the checks with a plain statement of the rules.
+
+Examples test that labels can be told apart on paper, what a replacement may drop, and the other checks on forms and applications. Sign-in, corrections that race, and recovery from crashes and disk faults are tested too, and a script runs the largest forms through the built server.
+
+**Checked at run time:** on every change, that a field keeps its shape, that a name or a document number never becomes text, and that there are at most 2,000 fields. Before every layout, the form and the application are checked again.
