@@ -216,7 +216,30 @@ fn set_up_staff(name: Str) -> Customer {
   _ = supervisor.put("/forms/{form_id}?revision=1", form_json)
   _ = clerk.put("/applications/{id}?revision=1", application)
   _ = clerk.get("/applications/{id}/forms/{form_id}")
-  Customer { people: [supervisor, clerk] }
+
+  spare_id = add_person("{name}_spare", "clerk")
+  password = "{name}_spare password"
+  _ = supervisor.post("/staff/{spare_id}/restore", json.object().put("password", password).finish())
+  change = json.object().put("old_password", password).put("password", "another password")
+  _ = log_in("{name}_spare").post("/password", change.finish())
+
+  (former_id, former) = (add_person("{name}_former", "supervisor"), log_in("{name}_former"))
+  expect log_in("head").post("/staff/{former_id}/disable", "").status() == 204
+  Customer {
+    people: [supervisor, clerk],
+    refused: [
+      (clerk, "/staff/*"),
+      (clerk, "POST PUT DELETE /fields/* /forms/*"),
+      (clerk, "DELETE /applications/:id"),
+      (former, "/* except /login /healthz"),
+    ],
+  }
+}
+
+test "each route refuses strangers, former staff, and clerks doing a supervisor's work"
+    with scenarios {
+  set_time_limit(10m)
+  access_test.run(with_server, set_up_staff, [:shared("/*")])
 }
 
 // Each search takes half a minute, however few requests it sends, so there are only 16.
