@@ -42,6 +42,13 @@ test "clerks can't manage staff or fields, and nobody can raise their own rank" 
   })
 }
 
+test "the head can't add another head" with scenarios {
+  with_server(() => {
+    person = `{"name":"eva","password":"eva password","role":"head"}`
+    expect log_in("head").post("/staff", person).status() == 403
+  })
+}
+
 test "a disabled clerk is shut out until restored, and can then choose a password" with scenarios {
   with_server(() => {
     id = add_person("carlos", "clerk")
