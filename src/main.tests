@@ -49,6 +49,23 @@ test "the head can't add another head" with scenarios {
   })
 }
 
+test "the head can shut out anyone who was added, whatever their role" with scenarios {
+  with_server(() => {
+    head = log_in("head")
+    for index, employer in [head, hire("sofia", "supervisor"), hire("carlos", "clerk")] {
+      for role in Role.all {
+        person = json.object().put("name", "{role.name}{index}").put("role", role.name)
+        _ = employer.post("/staff", person.put("password", "a long password").finish())
+      }
+    }
+
+    staff = head.get("/staff")
+    for index in 1..staff.int_at("staff.size") {
+      expect head.post("/staff/{staff.text_at("staff.{index}.id")}/disable", "").status() == 204
+    }
+  })
+}
+
 test "a disabled clerk is shut out until restored, and can then choose a password" with scenarios {
   with_server(() => {
     id = add_person("carlos", "clerk")
