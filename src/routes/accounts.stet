@@ -1,4 +1,5 @@
 // Staff accounts. Nobody signs up by themselves, since any account can read every application.
+import error
 import json { Json }
 import server/account { Password }
 import server/http { Anyone, Created, NoLimit, Reply, Request, Response, SignedIn, Staff }
@@ -54,6 +55,9 @@ fn list(_: Staff<Text>) -> People {
 data NewPerson is Json { name: Text, password: Text, role: Role }
 
 fn add(caller: Staff<Text>, request: Request, new: NewPerson) -> Response {
+  // Nobody outranks a head, so nobody could ever disable this account.
+  if new.role is :head { fail error.forbidden() }
+
   hash = members.hash_password(new.password, database)
   database.write(request, caller, (_, tx) => {
     member = members.add_account(edit tx, new.name, hash, database)
