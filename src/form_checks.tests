@@ -47,6 +47,8 @@ test "every item can print a reference of its own" {
   expect fault(`"width": 16`, `"width": 2`) is none
   expect fault(`"width": 16`, `"width": 1`) == "pages[0].items[0].reference_at"
   expect fault(`"width": 20`, `"width": 1`) == "pages[1].items[0].reference_at"
+  expect fault(`"width": 10, "lines": 2`, `"width": 1, "lines": 2`)
+    == "pages[0].items[3].reference_at"
   expect fault(`"label": "2"`, `"label": "2b"`) == "pages[0].items[1].reference_at"
 }
 

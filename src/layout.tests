@@ -49,3 +49,10 @@ test "what's unanswered and what isn't asked for are both listed" {
     Origin { item: "5", source: "addresses", entry: 1, part: "street" },
   ]
 }
+
+test "a reference isn't broken over two lines, where its start would read as another item's" {
+  relabeled = samples.form_with(`"label": "4"`, `"label": "12"`)
+  answers = samples.application(`{"countries":["Ecuador","Nueva Zelanda"]}`)
+  layout = lay_out(relabeled, answers, samples.catalog())
+  expect printed(layout.pages[0]).trim() == "ECUADOR-\n*12"
+}
