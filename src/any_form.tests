@@ -79,7 +79,7 @@ fn is_sound(form: Form) -> Bool {
     and items.all(item => suits_its_source(form, item))
     and items.all(item => {
       item.reference_at is not none
-        or shapes.boxes(form, item)[0][0].can_hold(form.continuation.marker + item.label)
+        or shapes.boxes(form, item)[0][0].has_a_line_for(form.continuation.marker + item.label)
     })
     and form.pages.all(page => {
       cells = page.items.flat_map(item => shapes.cells_of(form, item))

@@ -105,6 +105,12 @@ fn check_pages(result: Layout, form: Form, all: [Expected]) {
   for index, paper in result.pages {
     page = form.pages[index]
     expect (paper.number, paper.rows, paper.columns) == (index + 1, page.rows, page.columns)
+
+    // A run is on one line, and part of a reference may be the whole of another.
+    for run in paper.runs.filter(each => each.purpose is :reference) {
+      expect run.of is some(of) and run.text == form.continuation.marker + of.item
+    }
+
     var cells = cells_on(paper)
     for expected in all.filter(each => each.page == paper.number) {
       check_item(edit cells, form, expected)

@@ -142,7 +142,8 @@ fn draw_item(edit rng: Rng, form: Form, label: Str, source: Str, top: Int) -> It
     item.place = :rows(draw_rows(edit rng, form.capitals, shape, corner))
   }
 
-  if rng.chance(0.3) or not boxes(form, item)[0][0].can_hold(form.continuation.marker + label) {
+  if rng.chance(0.3)
+      or not boxes(form, item)[0][0].has_a_line_for(form.continuation.marker + label) {
     item.reference_at = Position { row: top, column: rng.between(1, 9) }
   }
 
@@ -236,8 +237,8 @@ pub fn is_made_of(text: Str, letters: Str) -> Bool {
   text.chars.all(letter => letters.contains("{letter}"))
 }
 
-pub fn PlainBox.can_hold(self, text: Str) -> Bool {
-  text.char_count() <= @width * @lines and is_made_of(text, @letters)
+pub fn PlainBox.has_a_line_for(self, text: Str) -> Bool {
+  text.char_count() <= @width and is_made_of(text, @letters)
 }
 
 // Returns each cell's row and column, in reading order.
