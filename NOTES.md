@@ -17,7 +17,7 @@
 7. Whatever moves to a sheet leaves a reference on the form, and the sheet refers back to it. Two items' references can be told apart on paper.
 
 ## Other rules
-- Every character takes a cell, even a space at the end or the start of a line. Lines break between words if there's room for that, and otherwise in the middle of one.
+- Every character takes a cell, even a space at the end or the start of a line. Lines break between words if there's room for that, and otherwise in the middle of one. A reference is never broken.
 - Abbreviations match whole words in any case. The one that saves the most cells goes first, the leftmost on a tie, and they stop as soon as the text fits. One that the box's letters can't print isn't used.
 - If abbreviations aren't enough, none is kept. A sheet always has the full wording, spelled with its box's letters. A sheet's headings aren't limited to those letters.
 - Entries that share a box are abbreviated only if that keeps them all in it. Otherwise the first few stay in full, and the rest move.

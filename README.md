@@ -75,7 +75,7 @@ A `PUT` replaces the whole, and gets 409 unless `N` is the current revision. Lis
 - A `box` has `row`, `column` and `width`. It may have several `lines`, its own `letters`, and a `separator` (a space) for the entries of a list.
 - `rows` has the position that each repeating row is `at`, and the `columns` that each has. A column has a `width`, and may have a `part`, `across`, `down`, `lines` and `letters`. Use rows for separate first and second surname boxes too.
 
-An item's reference is the form's marker and the item's label, as in `*1`. It's printed at `reference_at`, or else in the item's own box, which then has to have the room and the letters for it. The form's `continuation` may set the sheets' `rows` (60), `columns` (80), `title`, `marker` and `page_word`.
+An item's reference is the form's marker and the item's label, as in `*1`. It's printed at `reference_at`, or else in the item's own box, which then has to have the letters for it, and room for it on one line. The form's `continuation` may set the sheets' `rows` (60), `columns` (80), `title`, `marker` and `page_word`.
 
 **A layout** has:
 - `pages` and `sheets`, each with `runs` of `{row, column, text, purpose, of}`. Print the text one character to a cell, rightward from that position. `of` names the item, entry and part that it belongs to.

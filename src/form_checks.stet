@@ -171,10 +171,10 @@ fn check_parts(columns: [Column], parts: Parts, path: Str) {
 fn check_reference(form: Form, item: Item, path: Str) {
   if item.reference_at is not none { return }
   (column, reference) = (item.columns()[0], form.reference(item))
-  if reference.char_count() > column.capacity() or not allows(form.letters_in(column), reference) {
+  if reference.char_count() > column.width or not allows(form.letters_in(column), reference) {
     fail invalid(
       "{path}.reference_at",
-      "is needed, since the box lacks the room or the letters for its marker and label",
+      "is needed, since the box lacks the width or the letters for its marker and label",
     )
   }
 }

@@ -43,7 +43,8 @@ pub spec fn text_in(pieces: [Piece], purpose: Purpose, of: Origin) -> [Char] {
   })
 }
 
-// Prints pieces one after another in `area`, which has to have enough cells for them.
+// Prints pieces one after another in `area`, which has to have enough cells for them. A reference
+// comes last, and is kept on one line, since its start alone could be another item's.
 pub fn Paper.write(edit self, area: Area, pieces: [Piece]) {
   claim every purpose: Purpose, of: Origin {
     reading(@runs, purpose, of) == reading(old @runs, purpose, of) + text_in(pieces, purpose, of)
@@ -60,7 +61,13 @@ pub fn Paper.write(edit self, area: Area, pieces: [Piece]) {
   }
 
   text = pieces.flat_map(piece => piece.text)
-  lines = wrapping.wrap(text, area.width, area.lines)
+  unbroken = if pieces.last() is some(last) and last.purpose is :reference {
+    last.text.size
+  } else {
+    0
+  }
+
+  lines = wrapping.wrap(text, area.width, area.lines, unbroken)
   for down, line in lines {
     invariant done == lines[..down].flat_map(each => each).size
     invariant every purpose: Purpose, of: Origin {

@@ -3,8 +3,9 @@
 // Breaks after a space where the rest still fits in the lines that are left, and otherwise runs on
 // from the last cell of one line to the first of the next. So a text fits whenever there are enough
 // cells for it. A space keeps its cell even at a break, or DE LA couldn't be told from DELA.
-pub fn wrap(text: [Char], width: Size, max_lines: Size) -> List<List<Char>> {
-  require width >= 1, text.size <= width * max_lines
+// The last `unbroken` letters stay on one line.
+pub fn wrap(text: [Char], width: Size, max_lines: Size, unbroken: Size = 0) -> List<List<Char>> {
+  require width >= 1, text.size <= width * max_lines, unbroken <= width
   claim result.flat_map(line => line) == text
   claim result.size <= max_lines
   claim every line in result { 1 <= line.size <= width }
@@ -13,7 +14,9 @@ pub fn wrap(text: [Char], width: Size, max_lines: Size) -> List<List<Char>> {
   while done < text.size {
     invariant lines.size <= max_lines and text.size - done <= width * (max_lines - lines.size)
 
-    size = first_line_size(text[done..], width, width * (max_lines - lines.size - 1))
+    rest = text[done..]
+    var size = first_line_size(rest, width, width * (max_lines - lines.size - 1))
+    if rest.size > width { size = min(size, rest.size - unbroken) }
     lines.push(text[done..done + size])
     done += size
   }
