@@ -73,6 +73,13 @@ test "a box's letters each fill a cell" {
   expect json.try_decode<Form>(samples.form_json.replace("AB01", "AB{letter}01")) is none
 }
 
+test "a character that prints nothing can't stand for a letter, or be a reference" {
+  var erasing = samples.form_with(`"Ñ": "N"`, `"Ñ": "\u2800"`)
+  erasing.letters = erasing.letters + "\u{2800}"
+  expect fault_in(erasing) == "letters"
+  expect fault(`"label": "3"`, `"label": "\u2800"`) == "pages[0].items[2].label"
+}
+
 test "a replacement can't cut a letter or a digit, or disagree with another" {
   expect fault(`"ß": "SS"`, each(`"ß": ""`, `"ß": " "`)) == "replacements.ß"
   expect fault(`"ß": "SS"`, `"0": ""`) == "replacements.0"
