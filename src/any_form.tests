@@ -111,3 +111,46 @@ test "a form is accepted just if it's sound, and then takes any application" (se
     for paper in result.pages + result.sheets { _ = samples.printed(paper) }
   }
 }
+
+// Puts `blank` in some of the texts that a form prints, or lets some boxes print it for a letter.
+fn slip_in_blank(edit rng: Rng, edit form: Form, blank: Str) {
+  form.replacements["ñ"] = blank
+  form.abbreviations["avenida"] = blank
+  match rng.below(7) {
+    0 => form.letters = form.letters + blank
+    1 => form.code = blank
+    2 => form.continuation.title = blank
+    3 => form.continuation.page_word = blank
+    4 => {
+      form.continuation.marker = blank
+      for edit page in form.pages { page.items.retain(item => item.reference_at is not none) }
+    }
+    else => for edit item in form.pages[0].items {
+      if rng.chance(0.2) {
+        item.label = blank
+        return
+      }
+
+      match edit item.place {
+        :box(box) => box.letters = form.letters + blank
+        :rows(rows) => rows.columns[rng.below(rows.columns.size)].letters = form.letters + blank
+      }
+    }
+  }
+}
+
+test "an accepted form prints no blank but the space" {
+  blank = each("\u{2800}", "\u{1d159}", "\u{13441}", "\u{13442}")
+  for seed in 0..100 {
+    var rng = random.new(u64(seed))
+    var form = shapes.draw_form(edit rng)
+    slip_in_blank(edit rng, edit form, blank)
+    if not is_accepted(form) { continue }
+
+    (application, catalog) = (shapes.draw_application(edit rng), shapes.catalog())
+    result = layout.lay_out(form, application, catalog) catch CannotPrint(_) { continue }
+    for paper in result.pages + result.sheets {
+      expect paper.runs.all(run => not run.text.contains(blank))
+    }
+  }
+}
