@@ -10,7 +10,10 @@ import ./spelling
 
 const max_items = 500
 const max_boxes = 5_000
-const braille_blank = '\u{2800}'
+
+// The braille blank, the null notehead and two blank hieroglyphs print nothing, though Unicode
+// counts them as symbols and letters.
+const blanks = ['\u{2800}', '\u{1d159}', '\u{13441}', '\u{13442}']
 
 // No two items have one label, and no two columns of an item have one part. So a label, an entry's
 // number and a part are enough to name one box.
@@ -58,6 +61,7 @@ pub fn validate(form: Form, catalog: Catalog) {
     fail invalid("pages", "have more than {max_boxes} boxes")
   }
 
+  check_blanks(form)
   check_replacements(form)
   check_abbreviations(form)
   var labels = Set<List<Char>>(), lists = Set<Text>()
@@ -98,7 +102,33 @@ pub fn validate(form: Form, catalog: Catalog) {
 // Returns what a reader can make out of a label. A blank cell can't be seen at either end of a
 // line, and a character such as the angstrom sign is only another code for a letter.
 fn appearance(label: Str) -> List<Char> {
-  unicode.nfkc(label).char_list().filter(letter => letter != ' ' and letter != braille_blank)
+  unicode.nfkc(label).char_list().filter(letter => letter != ' ')
+}
+
+// Everything else takes the space to be the only character that leaves its cell empty. What's
+// printed in a box is made of its letters, so replacements and abbreviations need no check here.
+fn check_blanks(form: Form) {
+  for page_index, page in form.pages {
+    for index, item in page.items {
+      path = "pages[{page_index}].items[{index}]"
+      check_visible(item.label, "{path}.label")
+      for column in item.columns() {
+        if column.letters is some(letters) { check_visible(letters, "{path}.place") }
+      }
+    }
+  }
+
+  check_visible(form.code, "code")
+  check_visible(form.letters, "letters")
+  check_visible(form.continuation.title, "continuation.title")
+  check_visible(form.continuation.marker, "continuation.marker")
+  check_visible(form.continuation.page_word, "continuation.page_word")
+}
+
+fn check_visible(text: Str, path: Str) {
+  if text.chars.any(letter => blanks.has(letter)) {
+    fail invalid(path, "has a character that prints nothing, and isn't a space")
+  }
 }
 
 fn check_replacements(form: Form) {
