@@ -56,3 +56,9 @@ test "a reference isn't broken over two lines, where its start would read as ano
   layout = lay_out(relabeled, answers, samples.catalog())
   expect printed(layout.pages[0]).trim() == "ECUADOR-\n*12"
 }
+
+test "a phrase with a dotless i is abbreviated on a form in capitals" {
+  turkish = samples.form_with(`"apartamento": "Apto."`, `"Apartmanı": "Apt"`)
+  answers = samples.application(`{"addresses":[{"street":"Papatya Apartmanı No 12"}]}`)
+  expect printed(lay_out(turkish, answers, samples.catalog()).pages[1]) == "PAPATYA APT NO 12"
+}
