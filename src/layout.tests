@@ -1,3 +1,4 @@
+import unicode
 import ./samples { printed }
 
 fn laid_out(answers: Str) -> Layout {
@@ -61,4 +62,18 @@ test "a phrase with a dotless i is abbreviated on a form in capitals" {
   turkish = samples.form_with(`"apartamento": "Apto."`, `"Apartmanı": "Apt"`)
   answers = samples.application(`{"addresses":[{"street":"Papatya Apartmanı No 12"}]}`)
   expect printed(lay_out(turkish, answers, samples.catalog()).pages[1]) == "PAPATYA APT NO 12"
+}
+
+test "a phrase is found in an answer that's typed just like it, whatever its letters" {
+  var paper_form = Form { ..samples.form(), capitals: each(false, true) }
+  accent = each("", "\u{307}", "\u{30c}")
+  ranges = unicode.property_ranges("Cased") else panic("Unicode has this property")
+  for range in ranges.chunks(2) {
+    for code in range[0]..=range[1] {
+      phrase = "a{Char.of(u32(code)) else panic("it's a character")}{accent}"
+      paper_form.abbreviations = Map.of_pairs([(form.Phrase(phrase), form.Phrase("b"))])
+      typed = question.plain_of(phrase, paper_form)
+      expect (phrase, phrasebook_of(paper_form).find_in(typed).size) == (phrase, 1)
+    }
+  }
 }
