@@ -10,7 +10,7 @@ const phrases: List<(Text, Text)> = [
 // Fits texts into a box that has no full stop and no accents.
 fn fitted(texts: [Str], room: Size, kind: Kind = :text) -> Text? {
   var book = Phrasebook()
-  for (phrase, short) in phrases { book.add(phrase, short) }
+  for (phrase, short) in phrases { book.add(phrase.char_list(), short.char_list()) }
   alphabet = Alphabet {
     letters: Set.of("ABCDEFGHIJKLMNOPQRSTUVWXYZ ".char_list()),
     replacements: Frozen.of(Map.of_pairs([('.', List<Char>()), ('Ü', "UE".char_list())])),

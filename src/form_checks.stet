@@ -150,9 +150,9 @@ fn check_replacements(form: Form) {
 fn check_abbreviations(form: Form) {
   var seen = Set<List<Char>>()
   for phrase, short in form.abbreviations {
-    (path, key) = ("abbreviations.{phrase}", phrasebook.key_of(phrase))
+    (path, key) = ("abbreviations.{phrase}", phrasebook.key_of(form.plain(phrase)))
     if seen.has(key) { fail invalid(path, "already has an abbreviation") }
-    if phrasebook.key_of(short).size >= key.size {
+    if form.plain(short).size >= key.size {
       fail invalid(path, "must be given a shorter wording")
     }
 

@@ -91,7 +91,7 @@ fn phrasebook_of(form: Form) -> Phrasebook {
   claim every key, shortened in result.shorts { is_approved_by(form, key, shortened) }
 
   var book = Phrasebook()
-  for phrase, short in form.abbreviations { book.add(phrase, form.cased(short)) }
+  for phrase, short in form.abbreviations { book.add(form.plain(phrase), form.plain(short)) }
   book
 }
 

@@ -77,3 +77,9 @@ test "a phrase is found in an answer that's typed just like it, whatever its let
     }
   }
 }
+
+test "the spacing of a phrase and its abbreviation doesn't matter" {
+  spaced = samples.form_with(`"Estados Unidos": "EEUU"`, `" Estados  Unidos": "ee  uu "`)
+  answers = samples.application(`{"addresses":[{"street":"Ohio Estados Unidos 12"}]}`)
+  expect printed(lay_out(spaced, answers, samples.catalog()).pages[1]) == "OHIO EE UU 12"
+}

@@ -1,23 +1,20 @@
 // Finds where a form's approved abbreviations could be used in a text.
 import unicode
-import ./spelling
 
 pub type Phrasebook { pub readonly shorts: Map<List<Char>, List<Char>> = Map(), longest: Size = 0 }
 
 // The letters from `start` up to `end` may be written as `short`.
 pub data Abbreviation { start: Size, end: Size, short: List<Char> }
 
-// Two phrases are the same if they differ only in their case or spacing.
-pub fn key_of(phrase: Str) -> List<Char> { folded(spelling.tidied(phrase).char_list()) }
-
-fn folded(text: [Char]) -> List<Char> { text.map(letter => unicode.fold_char(letter)) }
+// Two phrases are the same if they differ only in their case.
+pub fn key_of(phrase: [Char]) -> List<Char> { phrase.map(letter => unicode.fold_char(letter)) }
 
 pub fn Phrasebook.new() -> Phrasebook { Phrasebook {} }
 
-pub fn Phrasebook.add(edit self, phrase: Str, short: Str) {
+pub fn Phrasebook.add(edit self, phrase: [Char], short: [Char]) {
   key = key_of(phrase)
   @longest = max(@longest, key.size)
-  @shorts[key] = spelling.tidied(short).char_list()
+  @shorts[key] = short
 }
 
 fn is_in_word(letter: Char) -> Bool {
@@ -39,7 +36,7 @@ pub spec fn Phrasebook.approves(self, abbreviation: Abbreviation, text: [Char]) 
 pub fn Phrasebook.find_in(self, text: [Char]) -> List<Abbreviation> {
   claim every abbreviation in result { @approves(abbreviation, text) }
 
-  (keys, in_word) = (folded(text), text.map(letter => is_in_word(letter)))
+  (keys, in_word) = (key_of(text), text.map(letter => is_in_word(letter)))
   var found = List<Abbreviation>()
   for start in 0..text.size {
     if start > 0 and in_word[start - 1] { continue }
@@ -89,8 +86,8 @@ pub fn abbreviated(text: [Char], abbreviations: [Abbreviation]) -> List<Char> {
 
 test "a phrase is found only as whole words, in any case" {
   var book = Phrasebook()
-  book.add("calle", "Cl.")
-  book.add(" Estados  Unidos", "EEUU")
+  book.add("calle".char_list(), "Cl.".char_list())
+  book.add("Estados Unidos".char_list(), "EEUU".char_list())
   text = "CALLE Callejón, bocacalle (calle) estados unidos".char_list()
   expect Text.from_chars(abbreviated(text, book.find_in(text)))
     == "Cl. Callejón, bocacalle (Cl.) EEUU"
@@ -99,7 +96,7 @@ test "a phrase is found only as whole words, in any case" {
 // The claims share `is_in_word` with the code, so they wouldn't notice a slip in it.
 test "a letter, a digit or a mark joins a phrase to a longer word" {
   var book = Phrasebook()
-  book.add("calle", "Cl.")
+  book.add("calle".char_list(), "Cl.".char_list())
   joined = each("ñ", "7", "\u{331}", "\u{93f}")
   expect book.find_in("calle{joined} {joined}calle".char_list()).is_empty()
 }

@@ -6,7 +6,6 @@ import ./paper { Paper, reading, Run, runs_on }
 import ./phrasebook { Phrasebook }
 import ./placing { Fate }
 import ./question { Origin, Question }
-import ./spelling
 import ./form
 
 // Each entry has one fate, and there's a reason for it.
@@ -145,11 +144,11 @@ pub spec fn has_reference(runs: [Run], reference: [Char], asked: Question) -> Bo
 // The form has this abbreviation, apart from case and spacing.
 pub spec fn is_approved_by(form: form.Form, key: [Char], shortened: [Char]) -> Bool {
   any phrase, short in form.abbreviations {
-    phrasebook.key_of(phrase) returns _
-      and phrasebook.key_of(phrase) == key
-      and form.cased(short) returns _
-      and spelling.tidied(form.cased(short)) returns _
-      and spelling.tidied(form.cased(short)).char_list() == shortened
+    form.plain(phrase) returns _
+      and phrasebook.key_of(form.plain(phrase)) returns _
+      and phrasebook.key_of(form.plain(phrase)) == key
+      and form.plain(short) returns _
+      and form.plain(short) == shortened
   }
 }
 

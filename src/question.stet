@@ -289,9 +289,9 @@ fn Question.add(edit self, entry: Entry, form: Form, edit unprintable: List<Unpr
   @wordings.push(wordings)
 }
 
-// Returns what was typed, tidied and in the case that the form is filled in.
+// A part that was left out is empty.
 pub fn plain_of(typed: Text?, form: Form) -> List<Char> {
-  form.cased(spelling.tidied(typed else "")).char_list()
+  form.plain(typed else "")
 }
 
 fn value_in(entry: Entry, part: Text?) -> Text? {
