@@ -100,7 +100,8 @@ pub fn Form.cased(self, text: Str) -> Text {
   if @capitals { spelling.in_capitals(text) } else { text }
 }
 
-// Returns what was typed, tidied and in the form's case. Answers and phrases are compared like this.
+// Returns what was typed, tidied and in the form's case. Answers and phrases are compared like
+// this.
 pub fn Form.plain(self, typed: Str) -> List<Char> { @cased(spelling.tidied(typed)).char_list() }
 
 // Returns the boxes that one entry fills. A lone box is like a row with one column.

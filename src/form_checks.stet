@@ -152,9 +152,7 @@ fn check_abbreviations(form: Form) {
   for phrase, short in form.abbreviations {
     (path, key) = ("abbreviations.{phrase}", phrasebook.key_of(form.plain(phrase)))
     if seen.has(key) { fail invalid(path, "already has an abbreviation") }
-    if form.plain(short).size >= key.size {
-      fail invalid(path, "must be given a shorter wording")
-    }
+    if form.plain(short).size >= key.size { fail invalid(path, "must be given a shorter wording") }
 
     seen.add(key)
   }

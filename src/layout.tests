@@ -83,3 +83,11 @@ test "the spacing of a phrase and its abbreviation doesn't matter" {
   answers = samples.application(`{"addresses":[{"street":"Ohio Estados Unidos 12"}]}`)
   expect printed(lay_out(spaced, answers, samples.catalog()).pages[1]) == "OHIO EE UU 12"
 }
+
+test "a soft hyphen doesn't let half a word be abbreviated" {
+  hyphenating = samples.form_with(`"ß": "SS"`, `"\u00ad": "-"`)
+  answers = samples.application(`{"addresses":[{"street":"Contra\u00adavenida Sur 120"}]}`)
+  layout = lay_out(hyphenating, answers, samples.catalog())
+  expect printed(layout.pages[1]) == "*5"
+  expect printed(layout.sheets[0]).ends_with("street: CONTRA-AVENIDA SUR 120")
+}

@@ -290,9 +290,7 @@ fn Question.add(edit self, entry: Entry, form: Form, edit unprintable: List<Unpr
 }
 
 // A part that was left out is empty.
-pub fn plain_of(typed: Text?, form: Form) -> List<Char> {
-  form.plain(typed else "")
-}
+pub fn plain_of(typed: Text?, form: Form) -> List<Char> { form.plain(typed else "") }
 
 fn value_in(entry: Entry, part: Text?) -> Text? {
   claim result == part_of(entry, part)
