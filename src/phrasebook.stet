@@ -94,9 +94,20 @@ test "a phrase is found only as whole words, in any case" {
 }
 
 // The claims share `is_in_word` with the code, so they wouldn't notice a slip in it.
-test "a letter, a digit or a mark joins a phrase to a longer word" {
+test "any letter, digit, mark or invisible character joins a phrase to a longer word" {
   var book = Phrasebook()
   book.add("calle".char_list(), "Cl.".char_list())
-  joined = each("ñ", "7", "\u{331}", "\u{93f}")
-  expect book.find_in("calle{joined} {joined}calle".char_list()).is_empty()
+  ranges = each(
+    unicode.category_ranges("L"),
+    unicode.category_ranges("Nd"),
+    unicode.category_ranges("M"),
+    unicode.property_ranges("Default_Ignorable_Code_Point"),
+  ) else panic("Unicode has these")
+
+  for range in ranges.chunks(2) {
+    for code in range[0]..=range[1] {
+      joined = Char.of(u32(code)) else panic("it's a character")
+      expect book.find_in("calle{joined} {joined}calle".char_list()).is_empty()
+    }
+  }
 }
