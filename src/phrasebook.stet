@@ -20,7 +20,8 @@ pub fn Phrasebook.add(edit self, phrase: [Char], short: [Char]) {
 fn is_in_word(letter: Char) -> Bool {
   unicode.is_letter(letter)
     or unicode.is_digit(letter)
-    or unicode.category(letter) is :nonspacing_mark | :spacing_mark
+    or unicode.category(letter) is :nonspacing_mark | :spacing_mark | :enclosing_mark
+    or unicode.is_default_ignorable(letter)
 }
 
 // The abbreviation stands for whole words of `text`, and is the one that this book has for them.
