@@ -6,6 +6,7 @@ import settings
 import web
 
 const password = "a long password"
+const story = "a_story_whose_name_is_32_letters"
 
 // Starts the server, and waits until it says that it's ready.
 fn start() -> exec.Child {
@@ -68,7 +69,7 @@ fn most_items() -> Text {
     box = json.object().put("row", 1 + i / 2).put("column", 1 + i % 2 * 10).put("width", 10)
     json.object()
       .put("label", "{i}")
-      .put("source", "story")
+      .put("source", story)
       .object("place", json.object().object("box", box))
       .finish()
   })
@@ -81,6 +82,18 @@ fn most_boxes() -> Text {
     "\{\"label\":\"{i}\",\"source\":\"list_{i}\",\"place\":\{\"rows\":\{\"at\":{at},\"columns\":[\{\"width\":12}]}}}"
   })
 }
+
+// It's tidied and has every replaced letter, and a line of a sheet takes only one of its words.
+fn ragged_story() -> Text {
+  List
+    .filled_by(
+      285,
+      word => " " + Text.from_chars(List.filled_by(6, i => han((word * 6 + i) % 1_000))),
+    )
+    .join("")
+}
+
+const ragged_cells = 285 * 25 - 1
 
 fn create(api: web.Client, path: Url, body: Str) -> Text {
   call(api, "POST", path, body).at("id").text()
@@ -109,7 +122,7 @@ fn main() {
   var api = web.Client { site: web.site(url) }, server = start()
   login = json.object().put("name", "head").put("password", password).finish()
   api.auth = web.bearer_from_secret(call(api, "POST", "/login", login).at("token").text(), url)
-  _ = call(api, "PUT", "/fields/story", `{"title":"A","holds":{"one":"text"}}`)
+  _ = call(api, "PUT", "/fields/{story}", `{"title":"A","holds":{"one":"text"}}`)
   for i in 0..25 {
     _ = call(api, "PUT", "/fields/list_{i}", `{"title":"A","holds":{"list":"text"}}`)
   }
@@ -117,8 +130,9 @@ fn main() {
   items = create(api, "/forms", form_with(most_items()))
   boxes = create(api, "/forms", form_with(most_boxes()))
   replaced =
-    enter(api, "1", "\"story\":\"{Text.from_chars(List.filled_by(2_000, i => han(i % 1_000)))}\"")
-  wordy = enter(api, "2", "\"story\":\"{"A ".repeat(999)}AB\"")
+    enter(api, "1", "\"{story}\":\"{Text.from_chars(List.filled_by(2_000, i => han(i % 1_000)))}\"")
+  ragged = enter(api, "4", "\"{story}\":\"{ragged_story()}\"")
+  wordy = enter(api, "2", "\"{story}\":\"{"A ".repeat(999)}AB\"")
   entries = list_of(200, _ => "\"{"A ".repeat(23)}A\"")
   lists = enter(api, "3", List.filled_by(25, i => "\"list_{i}\":{entries}").join(","))
 
@@ -126,6 +140,7 @@ fn main() {
   server = start()
   expect_printed(api, lists, boxes, "pages", 5_000)
   expect_printed(api, replaced, items, "sheets", 500 * 8_000)
+  expect_printed(api, ragged, items, "sheets", 500 * ragged_cells)
   expect_printed(api, wordy, items, "sheets", 500 * 2_000)
 
   if exec.stop(server, :term, 10s) is not :exited(0) { panic("the server didn't stop cleanly") }
