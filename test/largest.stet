@@ -42,7 +42,8 @@ fn list_of(count: Size, item: fn(Int) -> Text) -> Text {
   "[{List.filled_by(count, item).join(",")}]"
 }
 
-fn han(index: Int) -> Char { Char.of(u32(0x4e00 + index)) else panic("it's a character") }
+// Each of these takes four bytes.
+fn han(index: Int) -> Char { Char.of(u32(0x20000 + index)) else panic("it's a character") }
 
 // A form with the most replacements and abbreviations, and the smallest continuation sheets. Every
 // run of up to 30 of the word "A" has an abbreviation.
@@ -95,6 +96,72 @@ fn ragged_story() -> Text {
 
 const ragged_cells = 285 * 25 - 1
 
+// A layout grows with its texts' bytes, and with how many runs, alterations and omissions it lists.
+// An entry that leaves out 19 parts gives the most for its size, so those fill the application, and
+// the rest of the form's items have the story.
+const sparse_lists = 120
+
+fn sparse_list(index: Int) -> Text { "sparse_{index.zero_pad(25)}" }
+
+fn part(index: Int) -> Text {
+  if index == 0 { "a" } else { index.zero_pad(32) }
+}
+
+fn widest(index: Int, letters: Size) -> Text { "{han(1_000 + index)}".repeat(letters) }
+
+fn heaviest_item(index: Int) -> Text {
+  (row, column) = (1 + index / 2, 1 + index % 2 * 40)
+  at = "\"row\":{row},\"column\":{column}"
+  (source, place) = if index < sparse_lists {
+    columns =
+      list_of(20, i => json.object().put("part", part(i)).put("across", i).put("width", 1).finish())
+    (sparse_list(index), "\"rows\":\{\"at\":[\{{at}}],\"columns\":{columns}}")
+  } else {
+    ("{story}", "\"box\":\{{at},\"width\":20}")
+  }
+
+  "\{\"label\":\"{widest(index, 10)}\",\"source\":\"{source}\",\"place\":\{{place}},"
+    + "\"reference_at\":\{\"row\":{row},\"column\":{column + 20}}}"
+}
+
+fn heaviest_form() -> Text {
+  replacements = List.filled_by(1_000, i => "\"{han(i)}\":\"{widest(0, 4)}\"").join(",")
+  continuation = json.object()
+    .put("rows", 10)
+    .put("columns", 50)
+    .put("title", widest(0, 30))
+    .put("marker", widest(0, 10))
+    .put("page_word", widest(0, 10))
+
+  "\{\"code\":\"{widest(0, 30)}\",\"title\":\"L\",\"letters\":\"B {widest(0, 1)}\",\"capitals\":true,"
+    + "\"continuation\":{continuation.finish()},\"replacements\":\{{replacements}},"
+    + "\"pages\":[\{\"rows\":300,\"columns\":300,\"items\":{list_of(500, heaviest_item)}}]}"
+}
+
+fn try_heaviest(api: web.Client) {
+  parts = List.filled_by(20, i => "\"{part(i)}\":\"text\"").join(",")
+  entries = list_of(200, _ => `{"a":"b"}`)
+  var answers = "\"{story}\":\"{ragged_story()}\""
+  for i in 0..sparse_lists {
+    _ = call(
+      api,
+      "PUT",
+      "/fields/{sparse_list(i)}",
+      "\{\"title\":\"A\",\"holds\":\{\"records\":\{{parts}}}}",
+    )
+    answers.add(",\"{sparse_list(i)}\":{entries}")
+  }
+
+  (application, form) = (enter(api, "5", answers), create(api, "/forms", heaviest_form()))
+  expect_printed(
+    api,
+    application,
+    form,
+    "sheets",
+    (500 - sparse_lists) * ragged_cells + sparse_lists * 199,
+  )
+}
+
 fn create(api: web.Client, path: Url, body: Str) -> Text {
   call(api, "POST", path, body).at("id").text()
 }
@@ -142,6 +209,7 @@ fn main() {
   expect_printed(api, replaced, items, "sheets", 500 * 8_000)
   expect_printed(api, ragged, items, "sheets", 500 * ragged_cells)
   expect_printed(api, wordy, items, "sheets", 500 * 2_000)
+  try_heaviest(api)
 
   if exec.stop(server, :term, 10s) is not :exited(0) { panic("the server didn't stop cleanly") }
 }
