@@ -10,8 +10,9 @@ import /src/question { CannotPrint, Unprintable }
 import /src/state { database, State }
 
 pub fn add_routes(edit router: http.Router<Text>) {
-  // The costliest form takes about a second, which is over a request's usual share of a core.
-  router.with(http.Options { slow: :finish }, group => {
+  // The costliest layouts are over a request's usual share of a core, and of memory. The largest
+  // in test/largest.stet needs about 600 MB.
+  router.with(http.Options { slow: :finish, memory: 1 << 30 }, group => {
     group.read("GET /applications/:id/forms/:form_id", show)
   })
 }
