@@ -107,6 +107,9 @@ The proofs say nothing about a layout that's refused, panics or runs out of memo
 
 For those, the tests draw forms of many shapes, and compare each layout, cell by cell, with the same form filled in by a slow model. They also put slips in the forms, and compare the checks with a plain statement of the rules.
 
-Examples test that labels can be told apart on paper, what a replacement may drop, and the other checks on forms and applications. Sign-in, corrections that race, and recovery from crashes and disk faults are tested too, and a script runs the largest forms through the built server.
+Examples test that labels can be told apart on paper, what a replacement may drop, and the other checks on forms and applications. Sign-in, corrections that race, and recovery from crashes and disk faults are tested too, and a script runs the largest forms through the built server. The slowest has a script of its own, which the gate doesn't run:
+
+    stet build
+    PROGRAM=$PWD/tmp/main DATA=$(mktemp -d) PORT=8099 URL=http://127.0.0.1:8099 stet run slow/slowest.stet
 
 **Checked at run time:** on every change, that a field keeps its shape, that a name or a document number never becomes text, and that there are at most 2,000 fields. Before every layout, the form and the application are checked again.

@@ -6,10 +6,10 @@ import settings
 import web
 
 const password = "a long password"
-const story = "a_story_whose_name_is_32_letters"
+pub const story = "a_story_whose_name_is_32_letters"
 
 // Starts the server, and waits until it says that it's ready.
-fn start() -> exec.Child {
+pub fn start() -> exec.Child {
   program = settings.program("PROGRAM") else panic("PROGRAM isn't set")
   options = exec.Start {
     output: :pipe,
@@ -65,7 +65,7 @@ fn form_with(items: Str) -> Text {
 }
 
 // 500 small boxes, which all ask for the same answer.
-fn most_items() -> Text {
+pub fn most_items() -> Text {
   list_of(500, i => {
     box = json.object().put("row", 1 + i / 2).put("column", 1 + i % 2 * 10).put("width", 10)
     json.object()
@@ -162,15 +162,15 @@ fn try_heaviest(api: web.Client) {
   )
 }
 
-fn create(api: web.Client, path: Url, body: Str) -> Text {
+pub fn create(api: web.Client, path: Url, body: Str) -> Text {
   call(api, "POST", path, body).at("id").text()
 }
 
-fn enter(api: web.Client, file_number: Str, answers: Str) -> Text {
+pub fn enter(api: web.Client, file_number: Str, answers: Str) -> Text {
   create(api, "/applications", "\{\"file_number\":\"{file_number}\",\"answers\":\{{answers}}}")
 }
 
-fn expect_printed(api: web.Client, application: Str, form: Str, papers: Str, characters: Int) {
+pub fn expect_printed(api: web.Client, application: Str, form: Str, papers: Str, characters: Int) {
   layout = call(api, "GET", "/applications/{application}/forms/{form}")
   var printed = 0
   for paper in layout.at(papers).items() {
@@ -184,12 +184,19 @@ fn expect_printed(api: web.Client, application: Str, form: Str, papers: Str, cha
   }
 }
 
-fn main() {
+// Signs in to a server that has started, and defines the story's field.
+pub fn open_office() -> web.Client {
   url = settings.url("URL") else panic("URL isn't set")
-  var api = web.Client { site: web.site(url) }, server = start()
+  var api = web.Client { site: web.site(url) }
   login = json.object().put("name", "head").put("password", password).finish()
   api.auth = web.bearer_from_secret(call(api, "POST", "/login", login).at("token").text(), url)
   _ = call(api, "PUT", "/fields/{story}", `{"title":"A","holds":{"one":"text"}}`)
+  api
+}
+
+fn main() {
+  var server = start()
+  api = open_office()
   for i in 0..25 {
     _ = call(api, "PUT", "/fields/list_{i}", `{"title":"A","holds":{"list":"text"}}`)
   }
