@@ -67,19 +67,25 @@ fn candidates(wordings: [Wording], alphabet: Alphabet, book: Phrasebook) -> List
     each.owner < wordings.size and book.approves(each.abbreviation, wordings[each.owner].plain)
   }
 
-  var found = List<Candidate>()
+  // A phrase may be found thousands of times, so its short wording is only spelled the first.
+  var found = List<Candidate>(), sizes = Map<List<Char>, Size?>()
   for owner, wording in wordings {
     starts = cells_before(wording.plain, alphabet)
     for abbreviation in book.find_in(wording.plain) {
-      short = alphabet.spell(abbreviation.short) else continue
-      saving = starts[abbreviation.end] - starts[abbreviation.start] - short.size
-      if saving > 0 and not spelling.is_blank(short) {
-        found.push(Candidate { owner, abbreviation, saving })
-      }
+      short = abbreviation.short
+      size = sizes.get_or_insert_by(short, () => printed_size(short, alphabet)) else continue
+      saving = starts[abbreviation.end] - starts[abbreviation.start] - size
+      if saving > 0 { found.push(Candidate { owner, abbreviation, saving }) }
     }
   }
 
   found
+}
+
+// Returns none if `text` can't be printed, or would come out blank.
+fn printed_size(text: [Char], alphabet: Alphabet) -> Size? {
+  printed = try alphabet.spell(text)
+  if spelling.is_blank(printed) { none } else { printed.size }
 }
 
 // Returns how many cells are printed before each letter of `text`, and then how many in all.
