@@ -27,10 +27,22 @@ pub Field is Json
 // Every field, by its name.
 pub type Catalog = store.Table<Text, Field>
 
+// The field's answers, or this part of its records, are never abbreviated.
+spec fn protects(holds: Holds, part: Name) -> Bool {
+  match holds {
+    :one(kind) | :list(kind) => kind is :name | :document_number
+    :records(parts) => parts.get(part) is some(:name | :document_number)
+  }
+}
+
 // Returns whether a field may be amended from `before` to `after`. Stored answers and forms have to
 // stay valid, so its shape is fixed and its parts stay. Text may turn out to be a name, but a name
 // or a document number never becomes text.
 pub fn may_amend(before: Holds, after: Holds) -> Bool {
+  claim every part: Name {
+    if result and protects(before, part) { protects(after, part) }
+  }
+
   match (before, after) {
     (:one(was), :one(now)) | (:list(was), :list(now)) => keeps_protection(was, now)
     (:records(was), :records(now)) =>
