@@ -1,6 +1,12 @@
 # Notes
 
 ## Open questions
+- **May a replacement drop punctuation or a mark that has a meaning?** Here it may, and the change is listed. So a form that drops `-` and `/` prints `2-34` as `234` and `1/2` as `12`. It may drop `%`, `&` and `@` too, and the marks that Unicode counts as accents, which include Arabic, Hebrew and Thaana vowels. These could be refused, or kept between digits.
+- **Should the head of section be removable?** Here nobody can disable a head, not even a second one that the operator adds. One who leaves has to hand over the password, for a successor to change.
+- **Should a box be able to keep small letters on a form in capitals,** as for an e-mail address? Here the whole form is in capitals, so a box that allows only small letters is accepted, but can't print any.
+- **Should a record take a row if the form asks for none of the parts that it has?** Here it takes a blank row, or a heading with nothing under it, and is reported in `unanswered` and `not_asked`. It could be skipped, or printed on a sheet.
+- **Should an answer that looks like a reference be refused,** such as `*2`? Here it's printed, so the supervisor has to choose a marker that answers don't have.
+- **Should there be a limit on how much staff store?** Here there's none, and it's all held in memory, at up to 4 MB for an application. When that's full, writes get 507 until a supervisor deletes some.
 - **May one form ask for the same list twice,** as with surnames at the top of every page? SPEC.md says that each entry appears exactly once, so such a form is refused. A single answer may be asked for any number of times.
 - **Should the start of a long answer stay in its box?** Here the whole answer moves to the continuation sheet, so that half a name or address can never be taken for all of it.
 - **Should a letter with no approved replacement stop the form?** Here it does, and the clerk is told which letters are at fault. The service never guesses a spelling.
@@ -17,14 +23,14 @@
 7. Whatever moves to a sheet leaves a reference on the form, and the sheet refers back to it. Two items' references can be told apart on paper.
 
 ## Other rules
-- Every character takes a cell, even a space at the end or the start of a line. Lines break between words if there's room for that, and otherwise in the middle of one. A reference is never broken.
-- Abbreviations match whole words in any case. The one that saves the most cells goes first, the leftmost on a tie, and they stop as soon as the text fits. One that the box's letters can't print isn't used.
+- Every character takes a cell, even a space at the end or the start of a line. Lines break between words if there's room for that, and otherwise in the middle of one. A word as wide as its box is broken too, if a space begins its line. A reference is never broken.
+- Abbreviations match whole words in any case, though Turkish `İ` isn't taken for `i`. A hyphen or an apostrophe ends a word, and an invisible character doesn't. The one that saves the most cells goes first, the leftmost on a tie, and they stop as soon as the text fits. One that the box's letters can't print isn't used.
 - If abbreviations aren't enough, none is kept. A sheet always has the full wording, spelled with its box's letters. A sheet's headings aren't limited to those letters.
 - Entries that share a box are abbreviated only if that keeps them all in it. Otherwise the first few stay in full, and the rest move.
 - An entry of repeating rows moves whole if any part doesn't fit, and later entries keep their own rows. Without `reference_at`, its row shows the reference, and if there are more entries than rows, the last row is given up for that.
 - An entry runs over two sheets only if it's longer than one, and then has its heading on each.
-- A letter is replaced only where it isn't allowed, and after it's been put in capitals. A replacement isn't replaced again. It may drop punctuation, spaces, accents and the Cyrillic soft and hard signs, but nothing else, such as `½`, `Ⅲ`, `€` or a vowel sign, and never a whole answer.
-- A space is a letter like any other, so a box takes one only if its `letters` have it.
+- A letter is replaced only where it isn't allowed, and after it's been tidied and put in capitals. So a form's letters and replacements need Unicode's usual (NFC) codes. A replacement isn't replaced again. It may drop punctuation, spaces, accents and the Cyrillic soft and hard signs, but nothing else, such as `½`, `Ⅲ`, `€` or an Indic vowel sign, and never a whole answer.
+- A space is a letter like any other, so a box takes one only if its `letters` have it. No other blank character, such as the braille blank, may be in a form's letters, labels, marker or headings.
 - A form is refused if its boxes overlap or run off a page, two items have one label, or an abbreviation isn't shorter than its phrase. Labels count as one if they differ only in their spaces, or in Unicode's variants of a character, as `1` and `１` do.
 - A field is never deleted. It can get a new title and new parts, and text can become a name or a document number. It can't change its shape.
 - An application is refused if an answer is blank, has no field or has the wrong shape. No answer is required. File numbers are unique, ignoring case.

@@ -7,7 +7,7 @@ An HTTP service for a consulate's visa section. Supervisors describe the boxes o
     stet build
     ADMIN_NAME=head ADMIN_PASSWORD='a long password' tmp/main
 
-It listens on 127.0.0.1:8080 (`HOST`, `PORT`), and keeps its data in ./data (`DATA`). The two settings make the first account, the head of section.
+It listens on 127.0.0.1:8080 (`HOST`, `PORT`), and keeps its data in ./data (`DATA`). The two settings make the first account, the head of section. The largest layout that the limits allow needs about 600 MB, and the slowest takes about 13 s.
 
 ```sh
 TOKEN=$(curl -s 127.0.0.1:8080/login --json '{"name": "head", "password": "a long password"}' |
@@ -79,7 +79,7 @@ An item's reference is the form's marker and the item's label, as in `*1`. It's 
 
 **A layout** has:
 - `pages` and `sheets`, each with `runs` of `{row, column, text, purpose, of}`. Print the text one character to a cell, rightward from that position. `of` names the item, entry and part that it belongs to.
-- `alterations`, each with its `change`: `tidied` (spacing and loose accents), `capitalized`, `abbreviated`, `replaced` (one letter) or `moved` (with its `sheet`). Making an answer's changes in order gives what was printed.
+- `alterations`, each with its `change`: `tidied` (spacing, loose accents and Unicode's duplicate codes for a character), `capitalized`, `abbreviated`, `replaced` (one letter) or `moved` (with its `sheet`). Making an answer's changes in order gives what was printed. An abbreviation's `at` counts characters from 0, in the answer as it was before any abbreviation.
 - `unanswered`, the items and parts that were left blank, and `not_asked`, the answers that this form has no box for.
 
 If a letter is neither allowed nor has an approved replacement, the reply is 422 `unprintable`, with all the `answers` and `letters` at fault. A stored form that today's checks would refuse gets 422 `invalid`, with its `field`, until a supervisor revises it. NOTES.md has the finer rules and the limits.
@@ -87,27 +87,29 @@ If a letter is neither allowed nor has an approved replacement, the reply is 422
 ## What's proved, and what's tested
 
 **Proved of every layout that's returned.** The claims are on `layout.lay_out`, and src/promise.stet has their terms. They read an answer back by joining the runs that are marked as its own, in the order that they're listed.
-- Each answer or list entry that an item asks for is printed exactly once: on the item's own page, or in full on the sheets. A record's parts stay or move together.
+- Each answer or list entry that an item asks for is printed exactly once: on the item's own page, or in full on the sheets. A record's parts stay or move together, and one that has no column isn't printed.
 - A name or a document number, as the catalog defines it, is never abbreviated. If its box allows its letters, it comes out letter for letter, apart from tidying and capitals.
 - Other text is shortened only if its full wording doesn't fit, counting any entries that share its box. It then differs from the full wording only by abbreviations that the form approves, so it's never cut off.
 - An answer has only its box's letters. Each allowed letter is kept, and any other is changed only to a replacement that the form approves.
-- An entry moves only if its box is too small for the full wording, or it has no row. Its page then has the item's reference, and a sheet has a heading for it that begins with that reference.
+- An entry moves only if its box is too small for the full wording, counting any entries that share it, or it has no row, or its row is the last and is given up for the reference. Its page then has the item's reference, and a sheet has a heading for it that begins with that reference.
 
 **Proved of single steps:**
 - An accepted form has no label or list twice, and no part twice in one item.
 - Text stays inside the box that it's written in. Sharing out blocks of lines overfills no sheet, and the search for overlaps misses no cell that's shared by the boxes that it's given.
+- The check on amending a field never lets a name or a document number become text.
 - No route lets a clerk define a field or a form, or delete an application. That's also checked on every change.
 
 The proofs say nothing about a layout that's refused, panics or runs out of memory. They trust Stet's store, and stop before the reply is written as JSON. They also share some helpers with the code, which are only tested: tidying, capitals, what counts as a whole word or as the same phrase, an item's list of columns, and a reference's wording and `of`.
 
 **Only tested:**
 - Which cells each answer, separator and reference is in, that no cell is printed twice, and that what's on a sheet is under the right heading.
+- That a reference is on one line and is only printed if something moved, and that a heading has the right page and entry numbers.
 - Which abbreviations are chosen, how many entries stay in a shared box, the lists of alterations and omissions, and that a layout is refused as `unprintable` only for letters that can't be printed.
 - That a sound form is accepted, and that any application can be laid out on an accepted one.
 
 For those, the tests draw forms of many shapes, and compare each layout, cell by cell, with the same form filled in by a slow model. They also put slips in the forms, and compare the checks with a plain statement of the rules.
 
-Examples test that labels can be told apart on paper, what a replacement may drop, and the other checks on forms and applications. Sign-in, corrections that race, and recovery from crashes and disk faults are tested too, and a script runs the largest forms through the built server. The slowest has a script of its own, which the gate doesn't run:
+Examples test that labels can be told apart on paper, what a replacement may drop, and the other checks on forms and applications. Every route is tried as a stranger, a clerk and someone who has left. Sign-in, corrections that race, and recovery from crashes and disk faults are tested too, and a script runs the largest forms through the built server. The slowest has a script of its own, which the gate doesn't run:
 
     stet build
     PROGRAM=$PWD/tmp/main DATA=$(mktemp -d) PORT=8099 URL=http://127.0.0.1:8099 stet run slow/slowest.stet

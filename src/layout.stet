@@ -47,8 +47,8 @@ pub fn lay_out(form: Form, application: Application, catalog: Catalog) -> Layout
     }
   }
 
-  // Whatever the form is like, nobody's name or number comes out changed, if its box has the
-  // letters.
+  // Whatever the form is like, a name or a number is only tidied and put in capitals, if its box
+  // has the letters.
   claim if succeeds {
     every item in form.items() {
       has_exact_names(result.pages, result.sheets, item, form, application, catalog)
