@@ -1,18 +1,5 @@
 # Notes
 
-## Open questions
-- **May a replacement drop punctuation or a mark that has a meaning?** Here it may, and the change is listed. So a form that drops `-` and `/` prints `2-34` as `234` and `1/2` as `12`. It may drop `%`, `&` and `@` too, and the marks that Unicode counts as accents, which include Arabic, Hebrew and Thaana vowels. These could be refused, or kept between digits.
-- **Should the head of section be removable?** Here nobody can disable a head, not even a second one that the operator adds. One who leaves has to hand over the password, for a successor to change.
-- **Should a box be able to keep small letters on a form in capitals,** as for an e-mail address? Here the whole form is in capitals, so a box that allows only small letters is accepted, but can't print any.
-- **Should a record take a row if the form asks for none of the parts that it has?** Here it takes a blank row, or a heading with nothing under it, and is reported in `unanswered` and `not_asked`. It could be skipped, or printed on a sheet.
-- **Should an answer that looks like a reference be refused,** such as `*2`? Here it's printed, so the supervisor has to choose a marker that answers don't have.
-- **Should there be a limit on how much staff store?** Here there's none, and it's all held in memory, at up to 4 MB for an application. When that's full, writes get 507 until a supervisor deletes some.
-- **May one form ask for the same list twice,** as with surnames at the top of every page? SPEC.md says that each entry appears exactly once, so such a form is refused. A single answer may be asked for any number of times.
-- **Should the start of a long answer stay in its box?** Here the whole answer moves to the continuation sheet, so that half a name or address can never be taken for all of it.
-- **Should a letter with no approved replacement stop the form?** Here it does, and the clerk is told which letters are at fault. The service never guesses a spelling.
-- **May a replacement drop a sign such as `°` or `№`, or an invisible character such as a soft hyphen?** Here it may not, since they aren't punctuation or accents. The form has to replace them with something, or the clerk has to retype the answer.
-- **Should labels that only resemble each other be refused,** such as `O` and `0`, or a Latin and a Cyrillic `A`? That depends on the typeface, so it's left to the supervisor.
-
 ## Rules that must always hold
 1. Nothing is silently cut off. An answer is printed whole in its box or on a continuation sheet, or the clerk is told why not.
 2. Every list entry appears exactly once, on the form or on a continuation sheet.
@@ -25,14 +12,21 @@
 ## Other rules
 - Every character takes a cell, even a space at the end or the start of a line. Lines break between words if there's room for that, and otherwise in the middle of one. A word as wide as its box is broken too, if a space begins its line. A reference is never broken.
 - Abbreviations match whole words in any case, though Turkish `İ` isn't taken for `i`. A hyphen or an apostrophe ends a word, and an invisible character doesn't. The one that saves the most cells goes first, the leftmost on a tie, and they stop as soon as the text fits. One that the box's letters can't print isn't used.
-- If abbreviations aren't enough, none is kept. A sheet always has the full wording, spelled with its box's letters. A sheet's headings aren't limited to those letters.
+- If abbreviations aren't enough, none is kept, and the answer moves whole. A sheet always has the full wording, spelled with its box's letters. A sheet's headings aren't limited to those letters.
 - Entries that share a box are abbreviated only if that keeps them all in it. Otherwise the first few stay in full, and the rest move.
 - An entry of repeating rows moves whole if any part doesn't fit, and later entries keep their own rows. Without `reference_at`, its row shows the reference, and if there are more entries than rows, the last row is given up for that.
+- A record takes its row even if the form asks for none of its parts.
 - An entry runs over two sheets only if it's longer than one, and then has its heading on each.
-- A letter is replaced only where it isn't allowed, and after it's been tidied and put in capitals. So a form's letters and replacements need Unicode's usual (NFC) codes. A replacement isn't replaced again. It may drop punctuation, spaces, accents and the Cyrillic soft and hard signs, but nothing else, such as `½`, `Ⅲ`, `€` or an Indic vowel sign, and never a whole answer.
+- A letter is replaced only where it isn't allowed, and after it's been tidied and put in capitals. So a form's letters and replacements need Unicode's usual (NFC) codes. A replacement isn't replaced again. It may drop punctuation, spaces, accents and the Cyrillic soft and hard signs, but nothing else, such as `½`, `Ⅲ`, `€` or an Indic vowel sign, and never a whole answer. Which of those to drop is the supervisor's choice.
+- A letter with no approved replacement stops the layout.
+- Capitals apply to the whole form, even in a box that allows only small letters.
 - A space is a letter like any other, so a box takes one only if its `letters` have it. No other blank character, such as the braille blank, may be in a form's letters, labels, marker or headings.
 - A form is refused if its boxes overlap or run off a page, two items have one label, or an abbreviation isn't shorter than its phrase. Labels count as one if they differ only in their spaces, or in Unicode's variants of a character, as `1` and `１` do.
+- It's for the supervisor to choose a marker that answers don't have, and labels that don't resemble each other, as `O` and `0` do.
+- A form asks for a list once. It may ask for a single answer any number of times.
 - A field is never deleted. It can get a new title and new parts, and text can become a name or a document number. It can't change its shape.
 - An application is refused if an answer is blank, has no field or has the wrong shape. No answer is required. File numbers are unique, ignoring case.
 - All staff see all applications. Only the latest revision of a form or an application is kept, and a layout is always of those.
+- Nobody can disable a head of section. A successor takes over the account and changes its password.
+- There's no limit on storage but memory. When that's full, writes get 507 until a supervisor deletes something.
 - Limits: 2,000 fields, of 20 parts. An application has 256 KiB, with 2,000 characters to an answer and 200 entries to a list. A form has 2 MiB, 50 pages of 300 by 300 cells, 500 items, 5,000 boxes and 500 letters, with 1,000 replacements of up to 4 characters and 1,000 abbreviations of up to 60.
