@@ -1,10 +1,12 @@
 // Lays out addresses and numbers on a form that drops their punctuation.
 import json
-import ./form { Box, Form, Item, Letters, Page }
+import random
+import ./form { Box, Form, Item, Page }
 import ./form_checks
 import ./layout { Layout }
-import ./paper { Paper }
+import ./question { CannotPrint }
 import ./samples
+import ./shapes { pick }
 
 const letters = "ABCDEFGHIJKLMNOPQRSTUVWXYZ0123456789 *"
 
@@ -30,12 +32,35 @@ fn in_box(typed: Str, paper_form: Form) -> Text {
   laid_out(typed, paper_form).pages[0].runs.map(run => run.text).join("")
 }
 
-fn answer_on(papers: [Paper]) -> Text {
-  runs = papers.flat_map(paper => paper.runs)
-  runs.filter(run => run.purpose is :answer).map(run => run.text).join("")
-}
-
 test "two houses don't get the same address" {
   expect in_box("Calle 10 #2-34", form_of(20)) == "CALLE 10 2 34"
   expect in_box("Calle 10 #23-4", form_of(20)) == "CALLE 10 23 4"
+}
+
+fn numbers_in(text: Str) -> List<Text> {
+  groups = text.char_list().split_where(letter => not letter.is_digit()).map(Text.from_chars)
+  groups.filter(digits => digits != "")
+}
+
+const signs: List<Text> = ["#", ".", "/", ",", " ", "(", "’", "–", "´", "\u{332}", "Ь"]
+
+test "a text is printed with the numbers that were typed, wherever it goes" (seed: u64) {
+  var rng = random.new(seed)
+  var paper_form = shapes.draw_form(edit rng)
+  for sign in signs { paper_form.replacements[sign] = "" }
+
+  pieces = signs + ["0", "1", "23", "456", "78", "9", "B", " calle "]
+  typed = "1" + List.filled_by(rng.between(1, 12), _ => pick(edit rng, pieces)).join("")
+  answers = `{"job":?,"countries":[?,?],"addresses":[{"street":?}],"visas":[{"reason":?}]}`
+  application = samples.application(answers.replace("?", json.quote(typed)))
+  result = layout.lay_out(paper_form, application, shapes.catalog()) catch CannotPrint(_) {
+    columns = paper_form.pages.flat_map(page => page.items).flat_map(item => item.columns())
+    expect columns.any(column => not paper_form.letters_in(column).contains(" "))
+    return
+  }
+
+  runs = (result.pages + result.sheets).flat_map(paper => paper.runs)
+  for _, own in runs.filter(run => run.purpose is :answer).group_by(run => run.of) {
+    expect numbers_in(own.map(run => run.text).join("")) == numbers_in(typed)
+  }
 }
