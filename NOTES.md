@@ -5,20 +5,22 @@
 2. Every list entry appears exactly once, on the form or on a continuation sheet.
 3. Names and document numbers are never abbreviated.
 4. Other text is shortened only when its full wording doesn't fit its box, and only by approved abbreviations.
-5. Every difference between what the clerk typed and what is printed is listed.
+5. Every difference between what the clerk typed and what is printed is listed. Making an answer's listed changes in order gives exactly what was printed.
 6. A box holds only its allowed letters, and no cell is printed twice.
 7. Whatever moves to a sheet leaves a reference on the form, and the sheet refers back to it. Two items' references can be told apart on paper.
+8. Dropping a character never joins two numbers that the clerk could see were apart in a text answer, on a page or on a sheet.
 
 ## Other rules
 - Every character takes a cell, even a space at the end or the start of a line. Lines break between words if there's room for that, and otherwise in the middle of one. A word as wide as its box is broken too, if a space begins its line. A reference is never broken.
-- Abbreviations match whole words in any case, though Turkish `İ` isn't taken for `i`. A hyphen or an apostrophe ends a word, and an invisible character doesn't. The one that saves the most cells goes first, the leftmost on a tie, and they stop as soon as the text fits. One that the box's letters can't print isn't used.
+- Abbreviations match whole words in any case, though Turkish `İ` isn't taken for `i`. A hyphen or an apostrophe ends a word, and an invisible character doesn't. The one that saves the most cells goes first, the leftmost on a tie, and they stop as soon as the text fits.
+- An abbreviation is ranked by what it alone would save, as the text would be spaced. It isn't used if, alone or beside those already made, it saves nothing or needs a letter or a space that the box doesn't allow.
 - If abbreviations aren't enough, none is kept, and the answer moves whole. A sheet always has the full wording, spelled with its box's letters. A sheet's headings aren't limited to those letters.
 - Entries that share a box are abbreviated only if that keeps them all in it. Otherwise the first few stay in full, and the rest move.
 - An entry of repeating rows moves whole if any part doesn't fit, and later entries keep their own rows. Without `reference_at`, its row shows the reference, and if there are more entries than rows, the last row is given up for that.
 - A record takes its row even if the form asks for none of its parts.
 - An entry runs over two sheets only if it's longer than one, and then has its heading on each.
 - A letter is replaced only where it isn't allowed, and after it's been tidied and put in capitals. So a form's letters and replacements need Unicode's usual (NFC) codes. A replacement isn't replaced again. It may drop punctuation, spaces, accents and the Cyrillic soft and hard signs, but nothing else, such as `½`, `Ⅲ`, `€` or an Indic vowel sign, and never a whole answer. Which of those to drop is the supervisor's choice.
-- A letter with no approved replacement stops the layout.
+- A letter with no approved replacement stops the layout. So does a space that the full wording needs and the box doesn't allow, even if the text would be abbreviated or moved.
 - Capitals apply to the whole form, even in a box that allows only small letters.
 - A space is a letter like any other, so a box takes one only if its `letters` have it. No other blank character, such as the braille blank, may be in a form's letters, labels, marker or headings.
 - A form is refused if its boxes overlap or run off a page, two items have one label, or an abbreviation isn't shorter than its phrase. Labels count as one if they differ only in their spaces, or in Unicode's variants of a character, as `1` and `１` do.

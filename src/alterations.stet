@@ -16,6 +16,7 @@ pub type Change =
   | capitalized(Rewrite)     // The whole answer, before and after.
   | abbreviated(Shortening)  // `at` counts characters from 0, in the answer before any of these.
   | replaced(Rewrite)        // One letter, everywhere that it occurs.
+  | respaced(Rewrite)        // The whole text, before and after.
   | moved(Move)              // The sheet on which the entry begins.
 
 pub Change is Json { tag = :member("change") }
@@ -43,7 +44,8 @@ pub fn changes(typed: Str, plain: [Char], fitted: Fitted, alphabet: Alphabet) ->
     }))
   }
 
-  for letter in Set.of(phrasebook.abbreviated(plain, fitted.abbreviations)) {
+  shortened = phrasebook.abbreviated(plain, fitted.abbreviations)
+  for letter in Set.of(shortened) {
     printed = alphabet.spell_letter(letter) else panic("every letter was printed")
     if printed != [letter] {
       made.push(:replaced(Rewrite {
@@ -51,6 +53,14 @@ pub fn changes(typed: Str, plain: [Char], fitted: Fitted, alphabet: Alphabet) ->
         to: Text.from_chars(printed),
       }))
     }
+  }
+
+  spelled = alphabet.spell(shortened) else panic("every letter was printed")
+  if spelled != fitted.text {
+    made.push(:respaced(Rewrite {
+      from: Text.from_chars(spelled),
+      to: Text.from_chars(fitted.text),
+    }))
   }
 
   made

@@ -40,17 +40,48 @@ pub fn spelled(form: Form, box: PlainBox, text: Str) -> Text? {
   if is_made_of(printed, box.letters) { printed } else { none }
 }
 
+// Returns what each letter is spelled as, with "?" for one that can't be printed.
+fn Given.pieces(self, form: Form, letters: [Char]) -> List<Text> {
+  letters.map(letter => spelled(form, @box, "{letter}") else "?")
+}
+
+fn is_dropped_between_digits(pieces: [Text], at: Size) -> Bool {
+  pieces[at] == ""
+    and pieces[..at].join("").bytes.last() is some('0'..='9')
+    and pieces[at..].join("").bytes.first() is some('0'..='9')
+}
+
+// Returns none if the box can't print it.
+fn Given.printed(self, form: Form, letters: [Char]) -> Text? {
+  pieces = @pieces(form, letters)
+  var text = ""
+  for at, piece in pieces {
+    text.add(piece)
+    if @is_text and is_dropped_between_digits(pieces, at) and pieces[at - 1] != "" { text.add(" ") }
+  }
+
+  if is_made_of(text, @box.letters) { text } else { none }
+}
+
 pub fn Given.full(self, form: Form) -> Text {
-  spelled(form, @box, @plain(form)) else panic("it can be printed")
+  @printed(form, @plain(form).char_list()) else panic("it can be printed")
 }
 
 // Returns the letters that stop an answer from being printed, which is usually none.
 pub fn Given.obstacles(self, form: Form) -> Text {
-  letters = Set.of(@plain(form).char_list()).keys()
-  Text.from_chars(match spelled(form, @box, @plain(form)) {
-    none => letters.filter(letter => spelled(form, @box, "{letter}") is none)
-    some(full) => letters.filter(letter => full.is_blank() and letter != ' ')
-  })
+  letters = @plain(form).char_list()
+  pieces = @pieces(form, letters)
+  (is_erased, lacks_space) = (pieces.join("").is_blank(), @is_text and not @box.letters.has(' '))
+  var at_fault = Set<Char>()
+  for at, letter in letters {
+    if pieces[at] == "?"
+        or is_erased and letter != ' '
+        or lacks_space and is_dropped_between_digits(pieces, at) {
+      at_fault.add(letter)
+    }
+  }
+
+  Text.from_chars(Set.of(letters).keys().filter(letter => at_fault.has(letter)))
 }
 
 // Returns a row for each entry. A part that was left out is empty.
@@ -85,34 +116,38 @@ data Use { answer: Int, start: Int, end: Int, short: Text, saving: Int }
 
 // Returns each place where an approved abbreviation would save cells, from left to right.
 fn uses_in(form: Form, given: Given, answer: Int) -> List<Use> {
-  letters = given.plain(form).char_list()
+  (letters, full) = (given.plain(form).char_list(), given.full(form))
   var found = List<Use>()
   for phrase, approved in form.abbreviations {
     short = cased(form, approved)
     printed = spelled(form, given.box, short) else continue
     for start in 0..=letters.size - phrase.char_count() {
       end = start + phrase.char_count()
-      if not [start - 1, end].all(at => letters.get(at) is none | some(' ' | ',' | '.')) {
+      if not [start - 1, end].all(
+        at => letters.get(at) is none | some(' ' | ',' | '.' | '/' | '²')
+      ) {
         continue
       }
 
       long = Text.from_chars(letters[start..end])
       if in_capitals(long) != in_capitals(phrase) or printed.is_blank() { continue }
-      saving = Given { ..given, typed: long }.full(form).char_count() - printed.char_count()
-      if saving > 0 { found.push(Use { answer, start, end, short, saving }) }
+      use = Use { answer, start, end, short, saving: 0 }
+      alone = given.shortened(form, [copy use]) else continue
+      saving = full.char_count() - alone.char_count()
+      if saving > 0 { found.push(Use { ..use, saving }) }
     }
   }
 
   found.sorted_by(use => (use.start, use.end))
 }
 
-fn Given.shortened(self, form: Form, made: [Use]) -> Text {
+fn Given.shortened(self, form: Form, made: [Use]) -> Text? {
   var letters = @plain(form).char_list()
   for use in made.sorted_by(each => -each.start) {
     letters = letters[..use.start] + use.short.char_list() + letters[use.end..]
   }
 
-  spelled(form, @box, Text.from_chars(letters)) else panic("it can be printed")
+  @printed(form, letters)
 }
 
 // Abbreviates one phrase at a time, until the answers fit in `room` cells.
@@ -125,10 +160,13 @@ fn fitted(form: Form, answers: [Given], room: Int) -> List<Text>? {
   var texts = answers.map(given => given.full(form))
   while texts.sum(text => text.char_count()) > room {
     most = try left.map(use => use.saving).max()
-    best = copy try left.first_where(use => use.saving == most)
+    best = left.remove(try left.find_where(use => use.saving == most))
+    shorter = answers[best.answer].shortened(form, made[best.answer] + [best]) else continue
+    if shorter.char_count() >= texts[best.answer].char_count() { continue }
+
     left.retain(use => use.answer != best.answer or use.end <= best.start or use.start >= best.end)
     made[best.answer].push(best)
-    texts[best.answer] = answers[best.answer].shortened(form, made[best.answer])
+    texts[best.answer] = shorter
   }
 
   texts

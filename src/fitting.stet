@@ -1,9 +1,11 @@
 // Decides the wording that goes in one box. This is the only place where anything is abbreviated.
 import ./field { Kind }
 import ./phrasebook { Abbreviation, Phrasebook }
+import ./ruler { Ruler, Span }
+import ./spacing { Mark }
 import ./spelling { Alphabet }
 
-// An answer in full, before and after its letters were replaced.
+// An answer in full, before and after it was spelled and spaced for its box.
 pub data Wording { plain: List<Char>, full: List<Char> }
 
 // What's printed for an answer, and the abbreviations that were made in its plain wording.
@@ -11,6 +13,38 @@ pub data Fitted { text: List<Char>, abbreviations: List<Abbreviation> }
 
 // What one box takes.
 pub data Slot { kind: Kind, capacity: Size, alphabet: Alphabet }
+
+// `printed` is `text` as it's spelled, and then spaced if the box is for text.
+pub spec fn Slot.prints(self, text: [Char], printed: [Char]) -> Bool {
+  if @kind is :text {
+    spacing.is_spacing_of(printed, text, @alphabet)
+  } else {
+    @alphabet.spells(text, printed)
+  }
+}
+
+// Returns none if the box can't print one of the letters, or a space that's needed.
+pub fn Slot.print(self, text: [Char]) -> List<Char>? {
+  claim if result is some(printed) { @prints(text, printed) }
+
+  if @kind is not :text { return @alphabet.spell(text) }
+  printed = spacing.spaced(try spacing.marks_of(text, @alphabet))
+  if @allows_space() or not printed.has(' ') { printed } else { none }
+}
+
+fn Slot.allows_space(self) -> Bool { @alphabet.letters.has(' ') }
+
+// Returns the letters that stop `text` from being printed, each once.
+pub fn Slot.obstacles(self, text: [Char]) -> List<Char> {
+  var at_fault = Set.of(@alphabet.obstacles(text))
+  if @kind is :text and not @allows_space() {
+    for piece in text.split_where(letter => @alphabet.spell_letter(letter) is none) {
+      at_fault.extend(spacing.dropped_for_spaces(marks_of(piece, @alphabet)))
+    }
+  }
+
+  Set.of(text).keys().filter(letter => at_fault.has(letter))
+}
 
 pub fn Wording.in_full(self) -> Fitted { Fitted { text: @full, abbreviations: [] } }
 
@@ -20,17 +54,12 @@ pub spec fn is_in_full(fitted: Fitted, wording: Wording) -> Bool {
 
 // The text is the whole of the wording, apart from the abbreviations that it lists, and each of
 // those is approved.
-pub spec fn is_whole(
-  fitted: Fitted,
-  wording: Wording,
-  alphabet: Alphabet,
-  book: Phrasebook,
-) -> Bool {
+pub spec fn is_whole(fitted: Fitted, wording: Wording, slot: Slot, book: Phrasebook) -> Bool {
   (plain, made) = (wording.plain, fitted.abbreviations)
   is_in_full(fitted, wording)
     or (every abbreviation in made { book.approves(abbreviation, plain) })
       and phrasebook.are_in_order(made, plain.size)
-      and alphabet.spells(phrasebook.substituted(plain, made, plain.size), fitted.text)
+      and slot.prints(phrasebook.substituted(plain, made, plain.size), fitted.text)
 }
 
 // Returns what to print for each of `wordings`, so that together they take at most `room` cells, or
@@ -47,55 +76,54 @@ pub fn fit(wordings: [Wording], room: Int, slot: Slot, book: Phrasebook) -> List
   }
 
   claim if result is some(fitted) {
-    every i in 0..wordings.size { is_whole(fitted[i], wordings[i], slot.alphabet, book) }
+    every i in 0..wordings.size { is_whole(fitted[i], wordings[i], slot, book) }
   }
 
   excess = wordings.sum(wording => wording.full.size) - room
   if excess <= 0 { return wordings.map(wording => wording.in_full()) }
   if slot.kind is not :text { return none }
 
-  chosen = choose(wordings, excess, slot.alphabet, book)
-  fitted = List.filled_by(wordings.size, i => shorten(wordings[i], chosen[i], slot.alphabet))
+  chosen = choose(wordings, excess, slot, book)
+  fitted = List.filled_by(wordings.size, i => shorten(wordings[i], chosen[i], slot))
   if fitted.sum(each => each.text.size) <= room { fitted } else { none }
 }
 
-data Candidate { owner: Size, abbreviation: Abbreviation, saving: Int }
+data Candidate { owner: Size, abbreviation: Abbreviation, span: Span, saving: Int }
 
-// Returns the abbreviations that this box can print, and that save it some cells.
-fn candidates(wordings: [Wording], alphabet: Alphabet, book: Phrasebook) -> List<Candidate> {
+// Returns the abbreviations that this box can print, and that would each save it some cells.
+fn candidates(
+  wordings: [Wording],
+  rulers: [Ruler],
+  slot: Slot,
+  book: Phrasebook,
+) -> List<Candidate> {
   claim every each in result {
     each.owner < wordings.size and book.approves(each.abbreviation, wordings[each.owner].plain)
   }
 
   // A phrase may be found thousands of times, so its short wording is only spelled the first.
-  var found = List<Candidate>(), sizes = Map<List<Char>, Size?>()
+  var found = List<Candidate>(), spans = Map<List<Char>, Span?>()
   for owner, wording in wordings {
-    starts = cells_before(wording.plain, alphabet)
     for abbreviation in book.find_in(wording.plain) {
-      short = abbreviation.short
-      size = sizes.get_or_insert_by(short, () => printed_size(short, alphabet)) else continue
-      saving = starts[abbreviation.end] - starts[abbreviation.start] - size
-      if saving > 0 { found.push(Candidate { owner, abbreviation, saving }) }
+      Abbreviation { start, end, short } = abbreviation
+      span = spans.get_or_insert_by(short, () => span_of(short, slot)) else continue
+      saving = rulers[owner].saving(start, end, span) else continue
+      found.push(Candidate { owner, abbreviation, span, saving })
     }
   }
 
   found
 }
 
-// Returns none if `text` can't be printed, or would come out blank.
-fn printed_size(text: [Char], alphabet: Alphabet) -> Size? {
-  printed = try alphabet.spell(text)
-  if spelling.is_blank(printed) { none } else { printed.size }
+// Returns none if `short` can't be printed, or would come out blank.
+fn span_of(short: [Char], slot: Slot) -> Span? {
+  if spelling.is_blank(try slot.print(short)) { return none }
+  Span.of(marks_of(short, slot.alphabet))
 }
 
-// Returns how many cells are printed before each letter of `text`, and then how many in all.
-fn cells_before(text: [Char], alphabet: Alphabet) -> List<Int> {
-  var counts: List<Int> = [0]
-  for index, letter in text {
-    counts.push(counts[index] + spelled([letter], alphabet).size)
-  }
-
-  counts
+fn ruler_for(wording: Wording, slot: Slot) -> Ruler {
+  letters = wording.plain.map(letter => Span.of(marks_of([letter], slot.alphabet)))
+  Ruler(letters, slot.allows_space())
 }
 
 spec fn are_apart(abbreviations: [Abbreviation]) -> Bool {
@@ -111,11 +139,12 @@ spec fn are_marked(abbreviations: [Abbreviation], is_taken: [Bool]) -> Bool {
 }
 
 // Picks abbreviations for each wording until they save `excess` cells, or there are no more. The
-// largest saving goes first, so none of those picked could be left out.
+// largest saving goes first. Each is measured again in its turn, since its neighbors may have
+// changed.
 fn choose(
   wordings: [Wording],
   excess: Int,
-  alphabet: Alphabet,
+  slot: Slot,
   book: Phrasebook,
 ) -> List<List<Abbreviation>> {
   claim result.size == wordings.size
@@ -127,10 +156,14 @@ fn choose(
 
   var chosen = List.filled(wordings.size, List<Abbreviation>()), saved = 0
   var is_taken = wordings.map(wording => List.filled(wording.plain.size, false))
-  for candidate in candidates(wordings, alphabet, book).sorted_by(each => -each.saving) {
+  var rulers = wordings.map(wording => ruler_for(wording, slot))
+  for candidate in candidates(wordings, rulers, slot, book).sorted_by(each => -each.saving) {
     if saved >= excess { break }
-    if pick(candidate.abbreviation, edit chosen[candidate.owner], edit is_taken[candidate.owner]) {
-      saved += candidate.saving
+    Candidate { owner, abbreviation, span, .. } = candidate
+    saving = rulers[owner].saving(abbreviation.start, abbreviation.end, span) else continue
+    if pick(abbreviation, edit chosen[owner], edit is_taken[owner]) {
+      rulers[owner].shorten(abbreviation.start, abbreviation.end, span)
+      saved += saving
     }
   }
 
@@ -156,23 +189,22 @@ fn pick(
   true
 }
 
-fn shorten(wording: Wording, chosen: [Abbreviation], alphabet: Alphabet) -> Fitted {
+fn shorten(wording: Wording, chosen: [Abbreviation], slot: Slot) -> Fitted {
   proved require are_apart(chosen)
   proved require every each in chosen { each.start < each.end <= wording.plain.size }
   claim every each in result.abbreviations { chosen.has(each) }
   claim phrasebook.are_in_order(result.abbreviations, wording.plain.size)
-    and alphabet.spells(
+    and slot.prints(
       phrasebook.substituted(wording.plain, result.abbreviations, wording.plain.size),
       result.text,
     )
 
   abbreviations = chosen.sorted_by(abbreviation => abbreviation.start)
-  Fitted {
-    text: spelled(phrasebook.abbreviated(wording.plain, abbreviations), alphabet),
-    abbreviations,
-  }
+  text = slot.print(phrasebook.abbreviated(wording.plain, abbreviations))
+    else panic("only abbreviations that can be printed are chosen")
+  Fitted { text, abbreviations }
 }
 
-fn spelled(text: [Char], alphabet: Alphabet) -> List<Char> {
-  alphabet.spell(text) else panic("an answer and its abbreviations are known to be printable")
+fn marks_of(text: [Char], alphabet: Alphabet) -> List<Mark> {
+  spacing.marks_of(text, alphabet) else panic("each of these letters is known to be printable")
 }

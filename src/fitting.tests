@@ -16,12 +16,13 @@ fn fitted(texts: [Str], room: Size, kind: Kind = :text) -> Text? {
     replacements: Frozen.of(Map.of_pairs([('.', List<Char>()), ('Ü', "UE".char_list())])),
   }
 
+  slot = Slot { kind, capacity: room, alphabet }
   wordings = texts.map(text => Wording {
     plain: text.char_list(),
-    full: spelled(text.char_list(), alphabet),
+    full: slot.print(text.char_list()) else panic("it can be printed"),
   })
 
-  all = try fit(wordings, room, Slot { kind, capacity: room, alphabet }, book)
+  all = try fit(wordings, room, slot, book)
   all.map(each => Text.from_chars(each.text)).join("|")
 }
 

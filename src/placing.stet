@@ -22,7 +22,7 @@ pub fn fill_box(
     entries.sum(entry => entry.full.size) + separator * (entries.size - 1) <= slot.capacity
   claim result.size <= entries.size
   claim if fits_in_full { result.size == entries.size }
-  claim every i in 0..result.size { is_whole(result[i], entries[i], slot.alphabet, book) }
+  claim every i in 0..result.size { is_whole(result[i], entries[i], slot, book) }
 
   // Nothing is abbreviated unless it's text, it has to be, and that keeps everything in the box.
   claim if fits_in_full or slot.kind is not :text or result.size < entries.size {
@@ -82,7 +82,7 @@ spec fn fits_as_it_is(entry: [Wording], slots: [Slot]) -> Bool {
 spec fn is_faithful(row: [Fitted], entry: [Wording], slots: [Slot], book: Phrasebook) -> Bool {
   row.size == slots.size and entry.size == slots.size and every i in 0..slots.size {
     row[i].text.size <= slots[i].capacity
-      and is_whole(row[i], entry[i], slots[i].alphabet, book)
+      and is_whole(row[i], entry[i], slots[i], book)
       and (is_in_full(row[i], entry[i])
         or slots[i].kind is :text and entry[i].full.size > slots[i].capacity)
   }

@@ -33,7 +33,7 @@ spec fn may_print(
   is_in_full(fitted, wording)
     or slot.kind is :text
       and cells_needed(asked, wording.full) > slot.capacity
-      and is_whole(fitted, wording, slot.alphabet, book)
+      and is_whole(fitted, wording, slot, book)
 }
 
 spec fn has_no_row(entry: Int, asked: Question) -> Bool {

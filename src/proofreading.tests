@@ -277,6 +277,14 @@ test "a layout is what a clerk would have written by hand" (seed: u64) {
   proofread(shapes.draw_form(edit rng), shapes.draw_application(edit rng))
 }
 
+test "a tight box is spaced and abbreviated as it would be by hand" (seed: u64) {
+  var rng = random.new(seed)
+  for _ in 0..20 {
+    (form, application) = shapes.draw_tight_fit(edit rng)
+    proofread(form, application)
+  }
+}
+
 fn Expected.has_moved(self) -> Bool { @staying.any(texts => texts is none) }
 
 // Returns whether `holds` is true of any answer that stays on the form, and the text that it has.
@@ -293,7 +301,7 @@ fn Expected.keeps(self, holds: fn(Given, Str) -> Bool) -> Bool {
 // The test above would still pass if shapes.tests only drew easy forms, or unprintable answers.
 test "drawn layouts often reach each of the hard cases" {
   var reached = Map<Text, Int>()
-  for seed in 0..500 {
+  for seed in 0..600 {
     var rng = random.new(u64(seed))
     (form, application) = (shapes.draw_form(edit rng), shapes.draw_application(edit rng))
     proofread(form, application)

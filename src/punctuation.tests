@@ -37,6 +37,50 @@ test "two houses don't get the same address" {
   expect in_box("Calle 10 #23-4", form_of(20)) == "CALLE 10 23 4"
 }
 
+fn changes(typed: Str, paper_form: Form) -> List<Text> {
+  laid_out(typed, paper_form).alterations.map(each => json.encode(each.change.value))
+}
+
+fn is_respaced(typed: Str, paper_form: Form) -> Bool {
+  changes(typed, paper_form).any(change => change.contains("respaced"))
+}
+
+test "only digits are kept apart, and only in a text" {
+  exact = form_of(20, each("passport", "given_names"))
+  expect in_box("1.234.567-8", exact) == "12345678" and not is_respaced("1.234.567-8", exact)
+  expect in_box("Apto. 4-B", form_of(20)) == "APTO 4B" and not is_respaced("Apto. 4-B", form_of(20))
+}
+
+// Returns the letters that the layout is refused for.
+fn obstacles(typed: Str, paper_form: Form) -> Text? {
+  _ = laid_out(typed, paper_form) catch CannotPrint(refused) { return refused.answers[0].letters }
+  none
+}
+
+test "a box with no space refuses numbers that it can't keep apart" {
+  digits = Form { ..form_of(20), letters: "0123456789*" }
+  expect obstacles("1/2.", digits) == "/"
+  expect obstacles("1/-2.B#3", digits) == "/-B"
+  expect in_box("12.", digits) == "12"
+}
+
+fn with_numerals(width: Int, allowed: Str = letters) -> Form {
+  abbreviations = json.decode<form.Abbreviations>(`{"cinco": "5", "seis": "6", "sur": "S"}`)
+  Form { ..form_of(width), letters: allowed, abbreviations }
+}
+
+test "the space that an abbreviation needs takes a cell" {
+  expect in_box("cinco-seis-sur", with_numerals(6)) == "5 6SUR"
+  expect in_box("cinco-seis-sur", with_numerals(5)) == "5 6S"
+}
+
+test "an abbreviation isn't used if it needs a space that the box lacks" {
+  no_space = letters.replace(" ", "")
+  expect in_box("4-cinco-sur", with_numerals(7, no_space)) == "4CINCOS"
+  expect in_box("cinco-seis-sur", with_numerals(6, no_space)) == "5SEISS"
+  expect in_box("cinco-seis-sur", with_numerals(5, no_space)) == "*1"
+}
+
 fn numbers_in(text: Str) -> List<Text> {
   groups = text.char_list().split_where(letter => not letter.is_digit()).map(Text.from_chars)
   groups.filter(digits => digits != "")

@@ -14,7 +14,8 @@ pub spec fn Origin.is_part_of(self, whole: Origin, part: Text?) -> Bool {
   @item == whole.item and @source == whole.source and @entry == whole.entry and @part == part
 }
 
-// An answer with letters that its box doesn't allow, and that have no usable replacement.
+// An answer with letters that its box doesn't allow, and that have no usable replacement. Dropping
+// one isn't usable between two digits of a text, if the box has no space to keep them apart.
 pub data Unprintable { of: Origin, letters: Text }
 pub Unprintable is Json
 
@@ -113,12 +114,12 @@ pub spec fn Question.has_boxes_of(self, form: Form, catalog: Catalog) -> Bool {
     }
 }
 
-// The wording is what was typed, once it's been tidied, put in the form's case and spelled.
-pub spec fn is_wording_of(wording: Wording, typed: Text?, alphabet: Alphabet, form: Form) -> Bool {
+// The wording is what was typed, once it's been tidied, put in the form's case and printed.
+pub spec fn is_wording_of(wording: Wording, typed: Text?, slot: Slot, form: Form) -> Bool {
   opaque
   plain_of(typed, form) returns _
     and wording.plain == plain_of(typed, form)
-    and alphabet.spells(wording.plain, wording.full)
+    and slot.prints(wording.plain, wording.full)
     and (wording.plain.size == 0 or any letter in wording.full { letter != ' ' })
 }
 
@@ -132,12 +133,7 @@ pub spec fn Question.has_answers_of(self, form: Form, application: Application) 
 spec fn Question.has_first_answers_of(self, form: Form, application: Application) -> Bool {
   @parts.size == @slots.size and every entry, row in @wordings {
     row.size == @slots.size and every i, wording in row {
-      is_wording_of(
-        wording,
-        typed_in(application, @item.source, entry, @parts[i]),
-        @slots[i].alphabet,
-        form,
-      )
+      is_wording_of(wording, typed_in(application, @item.source, entry, @parts[i]), @slots[i], form)
     }
   }
 }
@@ -268,7 +264,7 @@ fn Question.add(edit self, entry: Entry, form: Form, edit unprintable: List<Unpr
       and @wordings.last() is some(row)
       and row.size == @slots.size
       and every i, wording in row {
-        is_wording_of(wording, part_of(entry, @parts[i]), @slots[i].alphabet, form)
+        is_wording_of(wording, part_of(entry, @parts[i]), @slots[i], form)
       }
   }
 
@@ -276,11 +272,10 @@ fn Question.add(edit self, entry: Entry, form: Form, edit unprintable: List<Unpr
   var wordings = List<Wording>()
   for column, slot in @slots {
     plain = plain_of(typed[column], form)
-    if slot.alphabet.spell(plain) is some(full)
-        and (plain.is_empty() or not spelling.is_blank(full)) {
+    if slot.print(plain) is some(full) and (plain.is_empty() or not spelling.is_blank(full)) {
       wordings.push(Wording { plain, full })
     } else {
-      letters = Text.from_chars(slot.alphabet.obstacles(plain))
+      letters = Text.from_chars(slot.obstacles(plain))
       unprintable.push(Unprintable { of: @origin(@typed.size, column), letters })
     }
   }

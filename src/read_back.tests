@@ -96,7 +96,11 @@ fn Case.form(self) -> Form {
 }
 
 fn typed(words: Words) -> Text { words.map(word => word.typed).join(" ") }
-fn full(words: Words) -> Text { words.map(word => word.full).join(" ") }
+
+// Only a text keeps the digits apart.
+fn full(words: Words, is_text: Bool) -> Text {
+  words.map(word => if word is :narrowing and is_text { "1 234" } else { word.full }).join(" ")
+}
 
 fn Case.application(self) -> Application {
   entries = @entries().map(words => {
@@ -125,7 +129,7 @@ pub fn replayed(answer: Str, changes: [Change], is_approved: fn(Text, Text) -> B
   var text = copy answer, removed = 0
   for change in changes {
     match change {
-      :tidied(rewrite) | :capitalized(rewrite) => {
+      :tidied(rewrite) | :capitalized(rewrite) | :respaced(rewrite) => {
         expect rewrite.from == text and rewrite.to != text
         text = rewrite.to
       }
@@ -163,9 +167,14 @@ fn check_entry(case: Case, index: Int, result: Layout) {
   expect moves.size <= 1 and moves.first() == sheet
 
   for part in case.parts() {
-    origin = Origin { ..entry, part }
+    (origin, is_text) = (Origin { ..entry, part }, case.source.is_text and part != "host")
     (here, there) = (text_of(on_page, origin), text_of(on_sheets, origin))
-    if sheet is none { expect there == "" } else { expect here == "" and there == full(words) }
+    if sheet is none {
+      expect there == ""
+    } else {
+      expect here == "" and there == full(words, is_text)
+    }
+
     expect replayed(
       typed(words),
       changes_of(result, origin),
@@ -173,13 +182,13 @@ fn check_entry(case: Case, index: Int, result: Layout) {
     ) == here + there
 
     needed = if is_shared {
-      case.entries().map(each => full(each)).join("-").size
+      case.entries().map(each => full(each, is_text)).join("-").size
     } else {
-      full(words).size
+      full(words, is_text).size
     }
 
-    if needed <= case.width_of(part) * case.lines or not case.source.is_text or part == "host" {
-      expect here + there == full(words)
+    if needed <= case.width_of(part) * case.lines or not is_text {
+      expect here + there == full(words, is_text)
     }
 
     // What's on the page is inside its own box.

@@ -230,6 +230,49 @@ pub fn draw_application(edit rng: Rng) -> Application {
   Application { file_number: pick<Text>(edit rng, ["V-1", "9".repeat(40)]), answers }
 }
 
+const short_words: List<Text> = ["1", "23", "A", "BCD", "4E", "FG5", "6H7"]
+const gaps: List<Text> = [".", "/", "./", " ", " / ", ". ", ",", "²", ".²/"]
+
+// Returns short words and numbers, with a gap before each.
+fn draw_pieces(edit rng: Rng) -> List<Text> {
+  usual = rng.sample(gaps, rng.between(1, 4))
+  List.filled_by(
+    rng.between(2, 13),
+    at => pick(edit rng, if at % 2 == 0 { usual } else { short_words }),
+  )
+}
+
+// Returns a form with one box that's a little too small for its answers. They're thick with digits
+// and dropped signs, and so are the abbreviations, whose phrases are cut from the answers.
+pub fn draw_tight_fit(edit rng: Rng) -> (Form, Application) {
+  entries = List.filled_by(rng.between(1, 2), _ => draw_pieces(edit rng))
+  var shortened = Map<Phrase, Phrase>()
+  for _ in 0..12 {
+    pieces = pick(edit rng, entries)
+    phrase = copy pieces[rng.below(pieces.size)..].first_items(rng.between(1, 4)).join("").trim()
+    short =
+      copy rng.sample(gaps + ["8", "9", "0", "8", "9", "X"], rng.between(1, 3)).join("").trim()
+    if 0 < short.char_count() < phrase.char_count() { shortened[phrase] = short }
+  }
+
+  typed = entries.map(pieces => pieces.join(""))
+  width = max(typed.sum(text => text.char_count()) - rng.below(14), 2)
+  source = pick<Text>(edit rng, ["countries", "countries", "countries", "old_passports"])
+  item = Item { label: "1", source, place: :box(Box { row: 1, column: 1, width, separator: "-" }) }
+  var form = Form {
+    ..samples.form(),
+    letters: if rng.chance(0.6) { basic } else { basic.replace(" ", "") },
+    abbreviations: shortened,
+    pages: [Page { rows: 1, columns: width, items: [item] }],
+  }
+
+  for sign in ["/", " "] { form.replacements[sign] = "" }
+  form.replacements[","] = pick<Text>(edit rng, ["", " ", "  ", " - ", "-"])
+  form.replacements["²"] = pick<Text>(edit rng, ["2", "2", " 2", "2 ", "2  2"])
+  answer = Answer.list(typed.map(text => Entry.value(text)))
+  (form, Application { file_number: "V-1", answers: Map.of_pairs([(Name(source), answer)]) })
+}
+
 // One box as the README describes it, worked out with none of the code's geometry.
 pub data PlainBox { top: Int, left: Int, width: Int, lines: Int, letters: Text, part: Text? }
 

@@ -52,11 +52,11 @@ pub fn Alphabet.spell_letter(self, letter: Char) -> List<Char>? {
 pub spec fn Alphabet.spells(self, text: [Char], printed: [Char]) -> Bool {
   (every letter in text { @letters.has(letter) or @replacements.has(letter) })
     and (every letter in printed { @letters.has(letter) })
-    and printed == text.flat_map(letter => if @letters.has(letter) {
-      [letter]
-    } else {
-      @replacements.get(letter) else []
-    })
+    and printed == text.flat_map(letter => @spelling_of(letter))
+}
+
+pub spec fn Alphabet.spelling_of(self, letter: Char) -> [Char] {
+  if @letters.has(letter) { [letter] } else { @replacements.get(letter) else [] }
 }
 
 // Returns none if any letter can't be printed.

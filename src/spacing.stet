@@ -1,0 +1,99 @@
+// Decides where a text has spaces, once its letters have been replaced. Names and document numbers
+// don't come here.
+import ./spelling { Alphabet }
+
+// A character that's printed, or the place of one that was dropped.
+pub type Mark = ink(Char) | dropped(Char)
+
+// `printed` has the ink of `text` as it's spelled, with a space just where `is_spaced` says.
+pub spec fn is_spacing_of(printed: [Char], text: [Char], alphabet: Alphabet) -> Bool {
+  (every letter in text {
+    alphabet.letters.has(letter) or alphabet.replacements.has(letter)
+  })
+    and (every letter in printed { alphabet.letters.has(letter) })
+    and printed == on_paper(marked(text, alphabet))
+}
+
+spec fn marked(text: [Char], alphabet: Alphabet) -> [Mark] {
+  text.flat_map(letter => marks_for(letter, alphabet))
+}
+
+spec fn marks_for(letter: Char, alphabet: Alphabet) -> [Mark] {
+  spelled = alphabet.spelling_of(letter)
+  if spelled.size == 0 { return [Mark.dropped(letter)] }
+  spelled.map(printed => Mark.ink(printed))
+}
+
+spec fn on_paper(marks: [Mark]) -> [Char] {
+  last = marks.last() else return []
+  earlier = marks[..marks.size - 1]
+  :ink(letter) = last else return on_paper(earlier)
+  on_paper(earlier)
+    + if on_paper(earlier).last() is some(previous) and is_spaced(previous, earlier, letter) {
+      [' ', letter]
+    } else {
+      [letter]
+    }
+}
+
+// Whether a space goes between `previous`, which is the last ink of `marks`, and the `next`.
+spec fn is_spaced(previous: Char, marks: [Mark], next: Char) -> Bool {
+  marks.last() is some(:dropped(_)) and previous.is_digit() and next.is_digit()
+}
+
+// Returns none if any letter can't be printed.
+pub fn marks_of(text: [Char], alphabet: Alphabet) -> List<Mark>? {
+  var marks = List<Mark>()
+  for letter in text {
+    spelled = try alphabet.spell_letter(letter)
+    if spelled.is_empty() { marks.push(:dropped(letter)) }
+    for printed in spelled { marks.push(:ink(printed)) }
+  }
+
+  marks
+}
+
+// What's seen on looking one way from a point in a text: the nearest ink, and what comes before it.
+pub data Edge { ink: Char? = none, has_drop: Bool = false }
+
+pub fn Edge.of(mark: Mark) -> Edge {
+  match mark {
+    :ink(letter) => Edge { ink: letter }
+    :dropped(_) => Edge { has_drop: true }
+  }
+}
+
+// Returns what's seen if `farther` lies beyond this.
+pub fn Edge.then(self, farther: Edge) -> Edge {
+  if @ink is not none { return self }
+  Edge { ink: farther.ink, has_drop: @has_drop or farther.has_drop }
+}
+
+// Returns whether a space is printed between the ink on the two sides of a point.
+pub fn are_parted(left: Edge, right: Edge) -> Bool {
+  (some(before), some(after)) = (left.ink, right.ink) else return false
+  (left.has_drop or right.has_drop) and before.is_digit() and after.is_digit()
+}
+
+pub fn spaced(marks: [Mark]) -> List<Char> {
+  var printed = List<Char>(), behind = Edge {}
+  for mark in marks {
+    if are_parted(behind, Edge.of(mark)) { printed.push(' ') }
+    if mark is :ink(letter) { printed.push(letter) }
+    behind = Edge.of(mark).then(behind)
+  }
+
+  printed
+}
+
+// Returns the dropped characters that a space is printed in place of.
+pub fn dropped_for_spaces(marks: [Mark]) -> List<Char> {
+  var found = List<Char>(), since_ink = List<Char>(), behind = Edge {}
+  for mark in marks {
+    if are_parted(behind, Edge.of(mark)) { found.extend(since_ink) }
+    if mark is :dropped(letter) { since_ink.push(letter) } else { since_ink.clear() }
+    behind = Edge.of(mark).then(behind)
+  }
+
+  found
+}
