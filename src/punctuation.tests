@@ -37,6 +37,10 @@ test "two houses don't get the same address" {
   expect in_box("Calle 10 #23-4", form_of(20)) == "CALLE 10 23 4"
 }
 
+test "an address that fits once its sign is dropped isn't abbreviated" {
+  expect in_box("Calle 10 # 2", form_of(10)) == "CALLE 10 2"
+}
+
 fn changes(typed: Str, paper_form: Form) -> List<Text> {
   laid_out(typed, paper_form).alterations.map(each => json.encode(each.change.value))
 }
