@@ -112,3 +112,23 @@ test "a text is printed with the numbers that were typed, wherever it goes" (see
     expect numbers_in(own.map(run => run.text).join("")) == numbers_in(typed)
   }
 }
+
+test "words that fit with one space between them are printed just so" (seed: u64) {
+  var rng = random.new(seed)
+  words = List.filled_by(rng.between(1, 5), _ => pick<Text>(edit rng, ["CALLE", "10", "4B", "SUR"]))
+  full = words.join(" ")
+  var paper_form = form_of(full.size)
+  for sign in signs { paper_form.replacements[sign] = " ".repeat(rng.below(3)) }
+
+  var typed = copy words
+  for _ in 0..rng.between(1, 6) {
+    typed.insert(rng.between(0, typed.size), pick(edit rng, signs))
+  }
+
+  expect in_box(typed.join(" "), paper_form) == full
+
+  // This is longer by more than abbreviations can save.
+  ending = " " + "A".repeat(16)
+  runs = laid_out(typed.join(" ") + ending, paper_form).sheets[0].runs
+  expect runs.filter(run => run.purpose is :answer).map(run => run.text).join("") == full + ending
+}
