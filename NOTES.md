@@ -4,7 +4,7 @@
 1. Nothing is silently cut off. An answer is printed whole in its box or on a continuation sheet, or the clerk is told why not.
 2. Every list entry appears exactly once, on the form or on a continuation sheet.
 3. Names and document numbers are never abbreviated.
-4. Other text is shortened only when its full wording doesn't fit its box, and only by approved abbreviations.
+4. Other text is shortened only when its full wording, spaced as it would be printed, doesn't fit its box, and only by approved abbreviations.
 5. Every difference between what the clerk typed and what is printed is listed. Making an answer's listed changes in order gives exactly what was printed.
 6. A box holds only its allowed letters, and no cell is printed twice.
 7. Whatever moves to a sheet leaves a reference on the form, and the sheet refers back to it. Two items' references can be told apart on paper.
@@ -15,7 +15,7 @@
 - Abbreviations match whole words in any case, though Turkish `İ` isn't taken for `i`. A hyphen or an apostrophe ends a word, and an invisible character doesn't. The one that saves the most cells goes first, the leftmost on a tie, and they stop as soon as the text fits.
 - An abbreviation is ranked by what it alone would save, as the text would be spaced. It isn't used if, alone or beside those already made, it saves nothing or needs a letter or a space that the box doesn't allow.
 - If abbreviations aren't enough, none is kept, and the answer moves whole. A sheet always has the full wording, spelled with its box's letters. A sheet's headings aren't limited to those letters.
-- Entries that share a box are abbreviated only if that keeps them all in it. Otherwise the first few stay in full, and the rest move.
+- Entries that share a box are abbreviated only if that keeps them all in it. Otherwise the first few stay in full, and the rest move. Each is respaced by itself, and the separator is printed as the form gives it.
 - An entry of repeating rows moves whole if any part doesn't fit, and later entries keep their own rows. Without `reference_at`, its row shows the reference, and if there are more entries than rows, the last row is given up for that.
 - A record takes its row even if the form asks for none of its parts.
 - An entry runs over two sheets only if it's longer than one, and then has its heading on each.

@@ -71,7 +71,7 @@ A `PUT` replaces the whole, and gets 409 unless `N` is the current revision. Lis
 
 **A field** `holds` `{"one": KIND}`, `{"list": KIND}` or `{"records": {PART: KIND}}`. A kind is `name`, `document_number` or `text`, and only text is ever abbreviated or respaced.
 
-**Text is respaced** after its abbreviations and replacements, in a box or on a sheet, and whether it fits is judged on that spacing. Where dropped characters would leave two digits (0 to 9) side by side, one space is printed between them, so `2-34` becomes `2 34`.
+**Text is respaced** after its abbreviations and replacements, in a box or on a sheet, and whether it fits is judged on that spacing. Where dropped characters would leave two digits (0 to 9) side by side, one space is printed between them, so `2-34` becomes `2 34`. Spaces that end up side by side print as one, even those that replacements make, and none is printed at either end.
 
 Names and document numbers aren't respaced, so `1.234.567-8` becomes `12345678`. To have digits joined, as in a telephone number, make the field a `document_number`.
 

@@ -57,9 +57,10 @@ fn Given.printed(self, form: Form, letters: [Char]) -> Text? {
   var text = ""
   for at, piece in pieces {
     text.add(piece)
-    if @is_text and is_dropped_between_digits(pieces, at) and pieces[at - 1] != "" { text.add(" ") }
+    if @is_text and is_dropped_between_digits(pieces, at) { text.add(" ") }
   }
 
+  if @is_text { text = text.words().list().join(" ") }
   if is_made_of(text, @box.letters) { text } else { none }
 }
 

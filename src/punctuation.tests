@@ -35,14 +35,41 @@ fn in_box(typed: Str, paper_form: Form) -> Text {
 test "two houses don't get the same address" {
   expect in_box("Calle 10 #2-34", form_of(20)) == "CALLE 10 2 34"
   expect in_box("Calle 10 #23-4", form_of(20)) == "CALLE 10 23 4"
+  expect in_box("Calle 10 # 23-4", form_of(20)) == "CALLE 10 23 4"
 }
 
 test "an address that fits once its sign is dropped isn't abbreviated" {
   expect in_box("Calle 10 # 2", form_of(10)) == "CALLE 10 2"
+  expect in_box("# 5 Sur -", form_of(5)) == "5 SUR"
+}
+
+test "the spaces that replacements make are printed as one, but not in a name or a number" {
+  var text = form_of(5), exact = form_of(9, each("given_names", "passport"))
+  text.replacements["-"] = " "
+  exact.replacements["-"] = " "
+  expect in_box("23 - 45", text) == "23 45"
+  expect in_box("23 - 45 #", exact) == "23   45 "
+}
+
+test "an address is abbreviated or moved only if it's too long as it's spaced" {
+  address = "Calle 10 # 2-34"
+  expect in_box(address, form_of(13)) == "CALLE 10 2 34"
+  expect in_box(address, form_of(each(10..=12))) == "CL 10 2 34"
+  expect in_box(address, form_of(9)) == "*1"
+  expect samples.printed(laid_out(address, form_of(9)).sheets[0]).ends_with("\n  CALLE 10 2 34")
 }
 
 fn changes(typed: Str, paper_form: Form) -> List<Text> {
   laid_out(typed, paper_form).alterations.map(each => json.encode(each.change.value))
+}
+
+test "respacing is listed after the replacements" {
+  expect changes("Calle 10 # 2-34", form_of(13)) == [
+    `{"change":"capitalized","from":"Calle 10 # 2-34","to":"CALLE 10 # 2-34"}`,
+    `{"change":"replaced","from":"#","to":""}`,
+    `{"change":"replaced","from":"-","to":""}`,
+    `{"change":"respaced","from":"CALLE 10  234","to":"CALLE 10 2 34"}`,
+  ]
 }
 
 fn is_respaced(typed: Str, paper_form: Form) -> Bool {

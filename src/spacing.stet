@@ -2,8 +2,8 @@
 // don't come here.
 import ./spelling { Alphabet }
 
-// A character that's printed, or the place of one that was dropped.
-pub type Mark = ink(Char) | dropped(Char)
+// What spelling leaves in a text. Ink is always printed, and the rest only decide where spaces go.
+pub type Mark = ink(Char) | space | dropped(Char)
 
 // `printed` has the ink of `text` as it's spelled, with a space just where `is_spaced` says.
 pub spec fn is_spacing_of(printed: [Char], text: [Char], alphabet: Alphabet) -> Bool {
@@ -21,7 +21,7 @@ spec fn marked(text: [Char], alphabet: Alphabet) -> [Mark] {
 spec fn marks_for(letter: Char, alphabet: Alphabet) -> [Mark] {
   spelled = alphabet.spelling_of(letter)
   if spelled.size == 0 { return [Mark.dropped(letter)] }
-  spelled.map(printed => Mark.ink(printed))
+  spelled.map(printed => if printed == ' ' { Mark.space } else { Mark.ink(printed) })
 }
 
 spec fn on_paper(marks: [Mark]) -> [Char] {
@@ -38,7 +38,13 @@ spec fn on_paper(marks: [Mark]) -> [Char] {
 
 // Whether a space goes between `previous`, which is the last ink of `marks`, and the `next`.
 spec fn is_spaced(previous: Char, marks: [Mark], next: Char) -> Bool {
-  marks.last() is some(:dropped(_)) and previous.is_digit() and next.is_digit()
+  gap = since_ink(marks)
+  gap.has(:space) or gap.size > 0 and previous.is_digit() and next.is_digit()
+}
+
+spec fn since_ink(marks: [Mark]) -> [Mark] {
+  last = marks.last() else return []
+  if last is :ink(_) { [] } else { since_ink(marks[..marks.size - 1]) + [last] }
 }
 
 // Returns none if any letter can't be printed.
@@ -47,18 +53,21 @@ pub fn marks_of(text: [Char], alphabet: Alphabet) -> List<Mark>? {
   for letter in text {
     spelled = try alphabet.spell_letter(letter)
     if spelled.is_empty() { marks.push(:dropped(letter)) }
-    for printed in spelled { marks.push(:ink(printed)) }
+    for printed in spelled {
+      marks.push(if printed == ' ' { :space } else { :ink(printed) })
+    }
   }
 
   marks
 }
 
 // What's seen on looking one way from a point in a text: the nearest ink, and what comes before it.
-pub data Edge { ink: Char? = none, has_drop: Bool = false }
+pub data Edge { ink: Char? = none, has_space: Bool = false, has_drop: Bool = false }
 
 pub fn Edge.of(mark: Mark) -> Edge {
   match mark {
     :ink(letter) => Edge { ink: letter }
+    :space => Edge { has_space: true }
     :dropped(_) => Edge { has_drop: true }
   }
 }
@@ -66,12 +75,17 @@ pub fn Edge.of(mark: Mark) -> Edge {
 // Returns what's seen if `farther` lies beyond this.
 pub fn Edge.then(self, farther: Edge) -> Edge {
   if @ink is not none { return self }
-  Edge { ink: farther.ink, has_drop: @has_drop or farther.has_drop }
+  Edge {
+    ink: farther.ink,
+    has_space: @has_space or farther.has_space,
+    has_drop: @has_drop or farther.has_drop,
+  }
 }
 
 // Returns whether a space is printed between the ink on the two sides of a point.
 pub fn are_parted(left: Edge, right: Edge) -> Bool {
   (some(before), some(after)) = (left.ink, right.ink) else return false
+  if left.has_space or right.has_space { return true }
   (left.has_drop or right.has_drop) and before.is_digit() and after.is_digit()
 }
 
@@ -88,10 +102,15 @@ pub fn spaced(marks: [Mark]) -> List<Char> {
 
 // Returns the dropped characters that a space is printed in place of.
 pub fn dropped_for_spaces(marks: [Mark]) -> List<Char> {
-  var found = List<Char>(), since_ink = List<Char>(), behind = Edge {}
+  var found = List<Char>(), gap = List<Char>(), behind = Edge {}
   for mark in marks {
-    if are_parted(behind, Edge.of(mark)) { found.extend(since_ink) }
-    if mark is :dropped(letter) { since_ink.push(letter) } else { since_ink.clear() }
+    if are_parted(behind, Edge.of(mark)) { found.extend(gap) }
+    match mark {
+      :ink(_) => gap.clear()
+      :space => {}
+      :dropped(letter) => gap.push(letter)
+    }
+
     behind = Edge.of(mark).then(behind)
   }
 
