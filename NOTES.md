@@ -19,8 +19,9 @@
 - An entry of repeating rows moves whole if any part doesn't fit, and later entries keep their own rows. Without `reference_at`, its row shows the reference, and if there are more entries than rows, the last row is given up for that.
 - A record takes its row even if the form asks for none of its parts.
 - An entry runs over two sheets only if it's longer than one, and then has its heading on each.
-- A letter is replaced only where it isn't allowed, and after it's been tidied and put in capitals. So a form's letters and replacements need Unicode's usual (NFC) codes. A replacement isn't replaced again. It may drop punctuation, spaces, accents and the Cyrillic soft and hard signs, but nothing else, such as `½`, `Ⅲ`, `€` or an Indic vowel sign, and never a whole answer. Which of those to drop is the supervisor's choice.
+- A letter is replaced only where it isn't allowed, and after it's been tidied and put in capitals. So a form's letters and replacements need Unicode's usual (NFC) codes. A replacement isn't replaced again. It may drop punctuation, spaces, accents, invisible characters, `°` and the Cyrillic soft and hard signs, but nothing else, such as `№`, `º`, `½`, `Ⅲ`, `€` or an Indic vowel sign, and never a whole answer. Which of those to drop is the supervisor's choice.
 - A letter with no approved replacement stops the layout. So does a space that the full wording needs and the box doesn't allow, even if the text would be abbreviated or moved.
+- An invisible character is one that Unicode calls default ignorable, such as a soft hyphen or a zero-width space.
 - Capitals apply to the whole form, even in a box that allows only small letters.
 - A space is a letter like any other, so a box takes one only if its `letters` have it. No other blank character, such as the braille blank, may be in a form's letters, labels, marker or headings.
 - A form is refused if its boxes overlap or run off a page, two items have one label, or an abbreviation isn't shorter than its phrase. Labels count as one if they differ only in their spaces, or in Unicode's variants of a character, as `1` and `１` do.

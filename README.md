@@ -71,7 +71,7 @@ A `PUT` replaces the whole, and gets 409 unless `N` is the current revision. Lis
 
 **A field** `holds` `{"one": KIND}`, `{"list": KIND}` or `{"records": {PART: KIND}}`. A kind is `name`, `document_number` or `text`, and only text is ever abbreviated or respaced.
 
-**Text is respaced** after its abbreviations and replacements, in a box or on a sheet, and whether it fits is judged on that spacing. Where dropped characters would leave two digits (0 to 9) side by side, one space is printed between them, so `2-34` becomes `2 34`. Spaces that end up side by side print as one, even those that replacements make, and none is printed at either end.
+**Text is respaced** after its abbreviations and replacements, in a box or on a sheet, and whether it fits is judged on that spacing. Where dropped characters would leave two digits (0 to 9) side by side, one space is printed between them, so `2-34` becomes `2 34`. The exception is where all that was dropped is invisible, such as a zero-width space. Spaces that end up side by side print as one, even those that replacements make, and none is printed at either end.
 
 Names and document numbers aren't respaced, so `1.234.567-8` becomes `12345678`. To have digits joined, as in a telephone number, make the field a `document_number`.
 
@@ -86,7 +86,7 @@ An item's reference is the form's marker and the item's label, as in `*1`. It's 
 - `alterations`, each with its `change`: `tidied` (spacing, loose accents and Unicode's duplicate codes for a character), `capitalized`, `abbreviated`, `replaced` (one letter), `respaced` (the whole text, `from` and `to`) or `moved` (with its `sheet`). Making an answer's changes in order gives what was printed. An abbreviation's `at` counts characters from 0, in the answer as it was before any abbreviation.
 - `unanswered`, the items and parts that were left blank, and `not_asked`, the answers that this form has no box for.
 
-If a letter is neither allowed nor has an approved replacement, the reply is 422 `unprintable`, with all the `answers` and `letters` at fault. So it is if two digits need a space and their box allows none, and then the `letters` are those dropped between them. A stored form that today's checks would refuse gets 422 `invalid`, with its `field`, until a supervisor revises it. NOTES.md has the finer rules and the limits.
+If a letter is neither allowed nor has an approved replacement, the reply is 422 `unprintable`, with all the `answers` and `letters` at fault. So it is if two digits need a space and their box allows none, and then the `letters` are the visible characters and spaces that were dropped between them. A stored form that today's checks would refuse gets 422 `invalid`, with its `field`, until a supervisor revises it. NOTES.md has the finer rules and the limits.
 
 ## What's proved, and what's tested
 

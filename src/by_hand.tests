@@ -45,8 +45,10 @@ fn Given.pieces(self, form: Form, letters: [Char]) -> List<Text> {
   letters.map(letter => spelled(form, @box, "{letter}") else "?")
 }
 
-fn is_dropped_between_digits(pieces: [Text], at: Size) -> Bool {
+// Returns whether a visible letter was dropped here, from between two digits.
+fn parts_digits(letters: [Char], pieces: [Text], at: Size) -> Bool {
   pieces[at] == ""
+    and letters[at] is not ('\u{ad}' | '\u{200b}')
     and pieces[..at].join("").bytes.last() is some('0'..='9')
     and pieces[at..].join("").bytes.first() is some('0'..='9')
 }
@@ -57,7 +59,7 @@ fn Given.printed(self, form: Form, letters: [Char]) -> Text? {
   var text = ""
   for at, piece in pieces {
     text.add(piece)
-    if @is_text and is_dropped_between_digits(pieces, at) { text.add(" ") }
+    if @is_text and parts_digits(letters, pieces, at) { text.add(" ") }
   }
 
   if @is_text { text = text.words().list().join(" ") }
@@ -77,7 +79,7 @@ pub fn Given.obstacles(self, form: Form) -> Text {
   for at, letter in letters {
     if pieces[at] == "?"
         or is_erased and letter != ' '
-        or lacks_space and is_dropped_between_digits(pieces, at) {
+        or lacks_space and parts_digits(letters, pieces, at) {
       at_fault.add(letter)
     }
   }

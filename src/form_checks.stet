@@ -138,7 +138,10 @@ fn check_replacements(form: Form) {
 
     // It's the capital that gets replaced, and one Greek accent has a letter for its capital.
     if to.is_blank() and not form.cased(from).chars.all(letter => spelling.may_drop(letter)) {
-      fail invalid(path, "can't be blank, since only punctuation and accents may be left out")
+      fail invalid(
+        path,
+        "can't be blank, since only punctuation, accents, ° and invisible characters may be left out",
+      )
     }
 
     if seen.get_or_insert(form.cased(from), form.cased(to)) != form.cased(to) {

@@ -87,13 +87,27 @@ test "a replacement can't cut a letter or a digit, or disagree with another" {
   expect fault(`"ß": "SS"`, `"ñ": "ny"`) == "replacements.ñ"
 }
 
-test "a replacement drops only punctuation, spaces, accents and two Cyrillic signs" {
+test "a replacement drops only punctuation, spaces, accents, what's invisible and three signs" {
   blank = each("", " ")
-  for kept in ["½", "Ⅲ", "²", "①", "€", "+", "№", "ー", "々", "\u{93f}", "\u{941}", "\u{364}"] {
+  for kept in [
+    "½",
+    "Ⅲ",
+    "²",
+    "①",
+    "€",
+    "+",
+    "№",
+    "º",
+    "ー",
+    "々",
+    "\u{93f}",
+    "\u{941}",
+    "\u{364}",
+  ] {
     expect fault(`"ß": "SS"`, "\"{kept}\": \"{blank}\"") == "replacements.{kept}"
   }
 
-  for dropped in ["-", "(", "’", "«", "_", " ", "´", "ʼ", "ˇ", "\u{303}", "ь", "Ъ"] {
+  for dropped in ["-", "(", "’", "«", "_", " ", "´", "ʼ", "ˇ", "\u{303}", "ь", "Ъ", "°", "\u{ad}"] {
     expect fault(`"ß": "SS"`, "\"{dropped}\": \"{blank}\"") is none
   }
 }

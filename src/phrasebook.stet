@@ -1,5 +1,6 @@
 // Finds where a form's approved abbreviations could be used in a text.
 import unicode
+import ./spelling
 
 pub type Phrasebook { pub readonly shorts: Map<List<Char>, List<Char>> = Map(), longest: Size = 0 }
 
@@ -21,7 +22,7 @@ fn is_in_word(letter: Char) -> Bool {
   unicode.is_letter(letter)
     or unicode.is_digit(letter)
     or unicode.category(letter) is :nonspacing_mark | :spacing_mark | :enclosing_mark
-    or unicode.is_default_ignorable(letter)
+    or spelling.is_invisible(letter)
 }
 
 // The abbreviation stands for whole words of `text`, and is the one that this book has for them.

@@ -1,6 +1,7 @@
 // Lays out addresses and numbers on a form that drops their punctuation.
 import json
 import random
+import unicode
 import ./form { Box, Form, Item, Page }
 import ./form_checks
 import ./layout { Layout }
@@ -112,12 +113,43 @@ test "an abbreviation isn't used if it needs a space that the box lacks" {
   expect in_box("cinco-seis-sur", with_numerals(5, no_space)) == "*1"
 }
 
+fn also_dropping(dropped: Str, source: Str = "job") -> Form {
+  var paper_form = form_of(20, source)
+  for letter in dropped.chars { paper_form.replacements["{letter}"] = "" }
+  paper_form
+}
+
+test "a degree sign or an invisible character is dropped, if the form approves" {
+  more = "°\u{ad}\u{200b}"
+  expect in_box("Calle 5 N° 12-30", also_dropping(more)) == "CALLE 5 N 12 30"
+  expect in_box("Ale\u{ad}jandra", also_dropping(more, "given_names")) == "ALEJANDRA"
+  expect changes("ALE\u{ad}JANDRA", also_dropping(more, "given_names"))
+    == ["\{\"change\":\"replaced\",\"from\":{json.quote("\u{ad}")},\"to\":\"\"}"]
+  expect obstacles("N{more}", form_of(20)) == more
+}
+
+test "no invisible character parts a number, or hides a sign that does" {
+  ranges = unicode.property_ranges("Default_Ignorable_Code_Point") else panic("Unicode has it")
+  for range in ranges.chunks(2) {
+    for code in range[0]..=range[1] {
+      unseen = Char.of(u32(code)) else panic("it's a character")
+      expect in_box("12{unseen}34{unseen}-{unseen}5", also_dropping("{unseen}")) == "1234 5"
+    }
+  }
+}
+
+test "a refusal names a dropped space, but nothing invisible" {
+  digits = Form { ..also_dropping(" \u{200b}"), letters: "0123456789*" }
+  expect obstacles("1\u{200b}/ 2", digits) == "/ "
+  expect in_box("1\u{200b}2", digits) == "12"
+}
+
 fn numbers_in(text: Str) -> List<Text> {
   groups = text.char_list().split_where(letter => not letter.is_digit()).map(Text.from_chars)
   groups.filter(digits => digits != "")
 }
 
-const signs: List<Text> = ["#", ".", "/", ",", " ", "(", "’", "–", "´", "\u{332}", "Ь"]
+const signs: List<Text> = ["#", ".", "/", ",", " ", "(", "’", "–", "´", "\u{332}", "Ь", "°"]
 
 test "a text is printed with the numbers that were typed, wherever it goes" (seed: u64) {
   var rng = random.new(seed)

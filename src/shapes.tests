@@ -231,7 +231,21 @@ pub fn draw_application(edit rng: Rng) -> Application {
 }
 
 const short_words: List<Text> = ["1", "23", "A", "BCD", "4E", "FG5", "6H7"]
-const gaps: List<Text> = [".", "/", "./", " ", " / ", ". ", ",", "²", ".²/"]
+
+const gaps: List<Text> = [
+  ".",
+  "/",
+  "./",
+  " ",
+  " / ",
+  ". ",
+  ",",
+  "²",
+  ".²/",
+  "\u{ad}",
+  "²\u{200b}²",
+  ".\u{200b}/",
+]
 
 // Returns short words and numbers, with a gap before each.
 fn draw_pieces(edit rng: Rng) -> List<Text> {
@@ -266,7 +280,7 @@ pub fn draw_tight_fit(edit rng: Rng) -> (Form, Application) {
     pages: [Page { rows: 1, columns: width, items: [item] }],
   }
 
-  for sign in ["/", " "] { form.replacements[sign] = "" }
+  for sign in ["/", " ", "\u{ad}", "\u{200b}"] { form.replacements[sign] = "" }
   form.replacements[","] = pick<Text>(edit rng, ["", " ", "  ", " - ", "-"])
   form.replacements["²"] = pick<Text>(edit rng, ["2", "2", " 2", "2 ", "2  2"])
   answer = Answer.list(typed.map(text => Entry.value(text)))

@@ -1,8 +1,10 @@
 // Decides where a text has spaces, once its letters have been replaced. Names and document numbers
 // don't come here.
+import unicode
 import ./spelling { Alphabet }
 
 // What spelling leaves in a text. Ink is always printed, and the rest only decide where spaces go.
+// An invisible character that's dropped leaves no mark, since the clerk saw nothing there.
 pub type Mark = ink(Char) | space | dropped(Char)
 
 // `printed` has the ink of `text` as it's spelled, with a space just where `is_spaced` says.
@@ -20,7 +22,10 @@ spec fn marked(text: [Char], alphabet: Alphabet) -> [Mark] {
 
 spec fn marks_for(letter: Char, alphabet: Alphabet) -> [Mark] {
   spelled = alphabet.spelling_of(letter)
-  if spelled.size == 0 { return [Mark.dropped(letter)] }
+  if spelled.size == 0 and not unicode.is_default_ignorable(letter) {
+    return [Mark.dropped(letter)]
+  }
+
   spelled.map(printed => if printed == ' ' { Mark.space } else { Mark.ink(printed) })
 }
 
@@ -52,7 +57,7 @@ pub fn marks_of(text: [Char], alphabet: Alphabet) -> List<Mark>? {
   var marks = List<Mark>()
   for letter in text {
     spelled = try alphabet.spell_letter(letter)
-    if spelled.is_empty() { marks.push(:dropped(letter)) }
+    if spelled.is_empty() and not spelling.is_invisible(letter) { marks.push(:dropped(letter)) }
     for printed in spelled {
       marks.push(if printed == ' ' { :space } else { :ink(printed) })
     }

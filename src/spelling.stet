@@ -10,11 +10,15 @@ pub fn in_capitals(text: Str) -> Text {
   Text.from_chars(text.char_list().map(letter => unicode.upper_char(letter)))
 }
 
-// Returns whether a replacement may leave this character out. Punctuation, spaces and accents may
-// go, and so may the Cyrillic soft and hard signs, which passports drop. Anything else, such as a
-// fraction or a vowel sign, is part of what the answer says.
+// Returns whether a clerk can't see this character, as with a soft hyphen or a zero-width space.
+pub fn is_invisible(letter: Char) -> Bool { unicode.is_default_ignorable(letter) }
+
+// Returns whether a replacement may leave this character out. Punctuation, spaces, accents and
+// invisible characters may go. So may the degree sign, as in "N° 12", and the Cyrillic soft and
+// hard signs, which passports drop. Anything else, such as a fraction or a vowel sign, is part of
+// what the answer says.
 pub fn may_drop(letter: Char) -> Bool {
-  if letter is 'Ь' | 'ь' | 'Ъ' | 'ъ' { return true }
+  if letter is '°' | 'Ь' | 'ь' | 'Ъ' | 'ъ' or is_invisible(letter) { return true }
   match unicode.category(letter) {
     :connector_punctuation | :dash_punctuation | :open_punctuation | :close_punctuation => true
     :initial_punctuation | :final_punctuation | :other_punctuation | :space_separator => true

@@ -32,11 +32,11 @@ expect tidied(" Mun\u{303}oz\u{a0}\n Paz ") == "Muñoz Paz"
 expect in_capitals("Muñoz Weiß") == "MUÑOZ WEIß"
 expect may_drop(each('.', ' ', 'ʻ', 'Ь', '\u{300}')) and not may_drop(each('A', 'ñ', '7', '李'))
 
-test "no number or sign in all of Unicode may be dropped" {
+test "no number or sign in all of Unicode may be dropped, but the degree sign" {
   ranges = unicode.category_ranges(each("N", "Sm", "Sc", "So")) else panic("it's a category")
   for range in ranges.chunks(2) {
     for code in range[0]..=range[1] {
-      expect Char.of(u32(code)) is some(letter) and not may_drop(letter)
+      expect Char.of(u32(code)) is some(letter) and may_drop(letter) == (letter == '°')
     }
   }
 }
