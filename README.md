@@ -93,8 +93,9 @@ If a letter is neither allowed nor has an approved replacement, the reply is 422
 **Proved of every layout that's returned.** The claims are on `layout.lay_out`, and src/promise.stet has their terms. They read an answer back by joining the runs that are marked as its own, in the order that they're listed.
 - Each answer or list entry that an item asks for is printed exactly once: on the item's own page, or in full on the sheets. A record's parts stay or move together, and one that has no column isn't printed.
 - A name or a document number, as the catalog defines it, is never abbreviated. If its box allows its letters, it comes out letter for letter, apart from tidying and capitals.
-- Other text is shortened only if its full wording doesn't fit, counting any entries that share its box. It then differs from the full wording only by abbreviations that the form approves, so it's never cut off.
-- An answer has only its box's letters. Each allowed letter is kept, and any other is changed only to a replacement that the form approves.
+- Other text is shortened only if its full wording, spaced as it would be printed, doesn't fit, counting any entries that share its box. It then differs from the full wording only by abbreviations that the form approves and their spacing, so it's never cut off.
+- An answer has only its box's letters. Apart from a text's spacing, each allowed letter is kept, and any other is changed only to a replacement that the form approves.
+- A text has a space just where the rule on respacing says, on a page or on a sheet. So dropping something visible never joins two digits, and it has no two spaces together and none at either end. src/proofs/spacing.stet draws those conclusions.
 - An entry moves only if its box is too small for the full wording, counting any entries that share it, or it has no row, or its row is the last and is given up for the reference. Its page then has the item's reference, and a sheet has a heading for it that begins with that reference.
 
 **Proved of single steps:**
@@ -108,7 +109,8 @@ The proofs say nothing about a layout that's refused, panics or runs out of memo
 **Only tested:**
 - Which cells each answer, separator and reference is in, that no cell is printed twice, and that what's on a sheet is under the right heading.
 - That a reference is on one line and is only printed if something moved, and that a heading has the right page and entry numbers.
-- Which abbreviations are chosen, how many entries stay in a shared box, the lists of alterations and omissions, and that a layout is refused as `unprintable` only for letters that can't be printed.
+- Which abbreviations are chosen, how many entries stay in a shared box, and the lists of alterations and omissions, including that an answer's changes give what was printed.
+- That a layout is refused as `unprintable` only for letters or a space that can't be printed, and which letters it names.
 - That a sound form is accepted, and that any application can be laid out on an accepted one.
 
 For those, the tests draw forms of many shapes, and compare each layout, cell by cell, with the same form filled in by a slow model. They also put slips in the forms, and compare the checks with a plain statement of the rules.

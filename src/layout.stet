@@ -18,6 +18,7 @@ import ./promise {
 }
 import ./question { Origin, Question }
 import ./sheets { Note, NoteValue }
+import ./spelling { Alphabet }
 
 pub data Layout {
   pages: List<Paper>,

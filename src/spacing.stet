@@ -1,5 +1,7 @@
 // Decides where a text has spaces, once its letters have been replaced. Names and document numbers
 // don't come here.
+part proofs/spacing
+
 import unicode
 import ./spelling { Alphabet }
 
@@ -9,6 +11,7 @@ pub type Mark = ink(Char) | space | dropped(Char)
 
 // `printed` has the ink of `text` as it's spelled, with a space just where `is_spaced` says.
 pub spec fn is_spacing_of(printed: [Char], text: [Char], alphabet: Alphabet) -> Bool {
+  opaque
   (every letter in text {
     alphabet.letters.has(letter) or alphabet.replacements.has(letter)
   })
@@ -26,6 +29,10 @@ spec fn marks_for(letter: Char, alphabet: Alphabet) -> [Mark] {
     return [Mark.dropped(letter)]
   }
 
+  as_marks(spelled)
+}
+
+spec fn as_marks(spelled: [Char]) -> [Mark] {
   spelled.map(printed => if printed == ' ' { Mark.space } else { Mark.ink(printed) })
 }
 
@@ -33,17 +40,12 @@ spec fn on_paper(marks: [Mark]) -> [Char] {
   last = marks.last() else return []
   earlier = marks[..marks.size - 1]
   :ink(letter) = last else return on_paper(earlier)
+  previous = on_paper(earlier).last() else return [letter]
   on_paper(earlier)
-    + if on_paper(earlier).last() is some(previous) and is_spaced(previous, earlier, letter) {
-      [' ', letter]
-    } else {
-      [letter]
-    }
+    + if is_spaced(previous, since_ink(earlier), letter) { [' ', letter] } else { [letter] }
 }
 
-// Whether a space goes between `previous`, which is the last ink of `marks`, and the `next`.
-spec fn is_spaced(previous: Char, marks: [Mark], next: Char) -> Bool {
-  gap = since_ink(marks)
+spec fn is_spaced(previous: Char, gap: [Mark], next: Char) -> Bool {
   gap.has(:space) or gap.size > 0 and previous.is_digit() and next.is_digit()
 }
 
@@ -54,6 +56,14 @@ spec fn since_ink(marks: [Mark]) -> [Mark] {
 
 // Returns none if any letter can't be printed.
 pub fn marks_of(text: [Char], alphabet: Alphabet) -> List<Mark>? {
+  claim if result is some(found) { found == marked(text, alphabet) }
+  claim (result is not none) == every letter in text { alphabet.spell_letter(letter) is not none }
+  claim if result is some(found) {
+    every mark in found {
+      if mark is :ink(letter) { alphabet.letters.has(letter) }
+    }
+  }
+
   var marks = List<Mark>()
   for letter in text {
     spelled = try alphabet.spell_letter(letter)
@@ -95,8 +105,15 @@ pub fn are_parted(left: Edge, right: Edge) -> Bool {
 }
 
 pub fn spaced(marks: [Mark]) -> List<Char> {
+  claim result == on_paper(marks)
+  claim every letter in result { letter == ' ' or marks.has(:ink(letter)) }
+
   var printed = List<Char>(), behind = Edge {}
-  for mark in marks {
+  for at, mark in marks {
+    invariant printed == on_paper(marks[..at]) and behind.ink == printed.last()
+    invariant behind.has_space == since_ink(marks[..at]).has(:space)
+    invariant (behind.has_space or behind.has_drop) == (since_ink(marks[..at]).size > 0)
+
     if are_parted(behind, Edge.of(mark)) { printed.push(' ') }
     if mark is :ink(letter) { printed.push(letter) }
     behind = Edge.of(mark).then(behind)

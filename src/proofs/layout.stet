@@ -130,6 +130,14 @@ proof fn reading_one_page(pages: [Paper], own: Int, of: Origin, text: [Char]) {
   if pages.size > 0 { reading_one_page(pages[..pages.size - 1], own, of, text) }
 }
 
+proof fn allowed_letters_are_kept(text: [Char], alphabet: Alphabet) {
+  claim if every letter in text { alphabet.letters.has(letter) } {
+    text.flat_map(letter => alphabet.spelling_of(letter)) == text
+  }
+
+  if text.size > 0 { allowed_letters_are_kept(text[..text.size - 1], alphabet) }
+}
+
 proof fn names_are_exact(
   pages: [Paper],
   continued: [Paper],
@@ -162,9 +170,12 @@ proof fn names_are_exact(
 
   prove every row in asked.wordings {
     every column, wording in row {
-      if every letter in wording.plain { asked.slots[column].alphabet.letters.has(letter) } {
+      if asked.slots[column].kind is not :text
+          and every letter in wording.plain { asked.slots[column].alphabet.letters.has(letter) } {
         wording.full == wording.plain
       }
     }
+  } by {
+    allowed_letters_are_kept(wording.plain, asked.slots[column].alphabet)
   }
 }
