@@ -231,6 +231,7 @@ fn fill_in_rows(
 
   fates = placing.fill_rows(asked.wordings, asked.slots, rows.at.size, reference is none, book)
   for entry, fate in fates.first_items(rows.at.size) {
+    // The page gains this item's reference if an entry has moved, and no other item's.
     invariant keeps_other_references(old page.runs, page.runs, asked)
     invariant if reference is some(mark) and fates[..entry].any(each => each is :moved) {
       has_reference(page.runs, mark.text, asked)

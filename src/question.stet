@@ -200,6 +200,8 @@ fn unanswered(
   columns = item.columns()
   for index, column in columns {
     invariant parts.size == index and slots.size == index
+
+    // Each slot has the catalog's kind, which decides whether it may be abbreviated or respaced.
     invariant every i in 0..index {
       kind_in(catalog, item.source, columns[i].part) == some(slots[i].kind)
     }
@@ -249,9 +251,6 @@ fn Question.answer(
     }
 
     @add(entry, form, edit unprintable)
-    prove every part in @parts {
-      typed_in(application, @item.source, index, part) == part_of(entry, part)
-    }
   }
 }
 

@@ -201,6 +201,7 @@ fn draw(top: Int, block: Block, note: Note) -> List<Run> {
     Run { row: top, column: 1, text: note.heading, purpose: :heading, of: note.origin },
   ]
   for index, line in block.lines {
+    // Lines are only added, so the heading stays.
     invariant has_heading(runs, note.heading, note.origin)
 
     (row, of) = (top + 1 + index, Origin { ..note.origin, part: line.part })

@@ -57,7 +57,6 @@ proof fn ink_is_spelled(text: [Char], alphabet: Alphabet) {
   if text.last() is some(last) {
     ink_is_spelled(text[..text.size - 1], alphabet)
     ink_is_marked(alphabet.spelling_of(last))
-    prove ink_of(marks_for(last, alphabet)) == without_spaces(alphabet.spelling_of(last))
   }
 }
 
