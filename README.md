@@ -7,7 +7,7 @@ An HTTP service for a consulate's visa section. Supervisors describe the boxes o
     stet build
     ADMIN_NAME=head ADMIN_PASSWORD='a long password' tmp/main
 
-It listens on 127.0.0.1:8080 (`HOST`, `PORT`), and keeps its data in ./data (`DATA`). The two settings make the first account, the head of section. The largest layout that the limits allow needs about 600 MB, and the slowest takes about 13 s.
+It listens on 127.0.0.1:8080 (`HOST`, `PORT`), and keeps its data in ./data (`DATA`). The two settings make the first account, the head of section. The largest layout that the limits allow needs about 650 MB, and the slowest takes about 13 s.
 
 ```sh
 TOKEN=$(curl -s 127.0.0.1:8080/login --json '{"name": "head", "password": "a long password"}' |

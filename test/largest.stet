@@ -124,8 +124,13 @@ fn heaviest_item(index: Int) -> Text {
     + "\"reference_at\":\{\"row\":{row},\"column\":{column + 20}}}"
 }
 
+// The story then starts with a space, so it's respaced, which lists all of it twice more.
+fn heaviest_replacement(index: Int) -> Text {
+  if index == 0 { " {widest(0, 3)}" } else { widest(0, 4) }
+}
+
 fn heaviest_form() -> Text {
-  replacements = List.filled_by(1_000, i => "\"{han(i)}\":\"{widest(0, 4)}\"").join(",")
+  replacements = List.filled_by(1_000, i => "\"{han(i)}\":\"{heaviest_replacement(i)}\"").join(",")
   continuation = json.object()
     .put("rows", 10)
     .put("columns", 50)
@@ -158,7 +163,7 @@ fn try_heaviest(api: web.Client) {
     application,
     form,
     "sheets",
-    (500 - sparse_lists) * ragged_cells + sparse_lists * 199,
+    (500 - sparse_lists) * (ragged_cells - 1) + sparse_lists * 199,
   )
 }
 

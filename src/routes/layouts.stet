@@ -11,7 +11,7 @@ import /src/state { database, State }
 
 pub fn add_routes(edit router: http.Router<Text>) {
   // The costliest layouts are over a request's usual share of a core, and of memory. The largest
-  // in test/largest.stet needs about 600 MB.
+  // in test/largest.stet needs about 650 MB.
   router.with(http.Options { slow: :finish, memory: 1 << 30 }, group => {
     group.read("GET /applications/:id/forms/:form_id", show)
   })
