@@ -17,13 +17,15 @@ pub fn cased(form: Form, text: Str) -> Text {
   if form.capitals { in_capitals(text) } else { text }
 }
 
+pub fn plain(form: Form, typed: Str) -> Text {
+  spaced = typed.replace("n\u{303}", "ñ").replace("\u{a0}", " ")
+  cased(form, spaced.words().list().join(" "))
+}
+
 // What the clerk typed for one box of one entry. `box` is that of the item's first row.
 pub data Given { origin: Origin, typed: Text, is_text: Bool, box: PlainBox }
 
-pub fn Given.plain(self, form: Form) -> Text {
-  spaced = @typed.replace("n\u{303}", "ñ").replace("\u{a0}", " ")
-  cased(form, spaced.words().list().join(" "))
-}
+pub fn Given.plain(self, form: Form) -> Text { plain(form, @typed) }
 
 pub fn spelled(form: Form, box: PlainBox, text: Str) -> Text? {
   var printed = ""
@@ -122,7 +124,7 @@ fn uses_in(form: Form, given: Given, answer: Int) -> List<Use> {
   (letters, full) = (given.plain(form).char_list(), given.full(form))
   var found = List<Use>()
   for phrase, approved in form.abbreviations {
-    short = cased(form, approved)
+    short = plain(form, approved)
     printed = spelled(form, given.box, short) else continue
     for start in 0..=letters.size - phrase.char_count() {
       end = start + phrase.char_count()

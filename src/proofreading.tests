@@ -180,7 +180,7 @@ fn check_captions(section: Section) {
 // Each answer's listed changes turn what was typed into what was printed, and no others are listed.
 fn check_alterations(result: Layout, sections: [Section], form: Form, all: [Expected]) {
   approved: List<(Text, Text)> = form.abbreviations.map(
-    (phrase, short) => (by_hand.in_capitals(phrase), by_hand.cased(form, short))
+    (phrase, short) => (by_hand.in_capitals(phrase), by_hand.plain(form, short))
   )
   var explained = 0
   for expected in all {

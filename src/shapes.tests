@@ -256,16 +256,28 @@ fn draw_pieces(edit rng: Rng) -> List<Text> {
   )
 }
 
+fn draw_short(edit rng: Rng, pieces: Size) -> Text {
+  letters: List<Text> = ["8", "9", "X"]
+  List
+    .filled_by(pieces, _ => {
+      choices = if rng.chance(0.7) { letters } else { gaps }
+      pick(edit rng, choices)
+    })
+    .join("")
+    .trim()
+}
+
 // Returns a form with one box that's a little too small for its answers. They're thick with digits
 // and dropped signs, and so are the abbreviations, whose phrases are cut from the answers.
 pub fn draw_tight_fit(edit rng: Rng) -> (Form, Application) {
   entries = List.filled_by(rng.between(1, 2), _ => draw_pieces(edit rng))
   var shortened = Map<Phrase, Phrase>()
+  longest = pick(edit rng, [1, 1, 2, 4])  // Short phrases give abbreviations that are neighbors.
   for _ in 0..12 {
     pieces = pick(edit rng, entries)
-    phrase = copy pieces[rng.below(pieces.size)..].first_items(rng.between(1, 4)).join("").trim()
-    short =
-      copy rng.sample(gaps + ["8", "9", "0", "8", "9", "X"], rng.between(1, 3)).join("").trim()
+    phrase =
+      copy pieces[rng.below(pieces.size)..].first_items(rng.between(1, longest)).join("").trim()
+    short = draw_short(edit rng, rng.between(1, longest))
     if 0 < short.char_count() < phrase.char_count() { shortened[phrase] = short }
   }
 
