@@ -86,7 +86,7 @@ An item's reference is the form's marker and the item's label, as in `*1`. It's 
 - `alterations`, each with its `change`: `tidied` (spacing, loose accents and Unicode's duplicate codes for a character), `capitalized`, `abbreviated`, `replaced` (one letter), `respaced` (the whole text, `from` and `to`) or `moved` (with its `sheet`). Making an answer's changes in order gives what was printed. An abbreviation's `at` counts characters from 0, in the answer as it was before any abbreviation.
 - `unanswered`, the items and parts that were left blank, and `not_asked`, the answers that this form has no box for.
 
-If a letter is neither allowed nor has an approved replacement, the reply is 422 `unprintable`, with all the `answers` and `letters` at fault. So it is if two digits need a space and their box allows none, and then the `letters` are the visible characters and spaces that were dropped between them. A stored form that today's checks would refuse gets 422 `invalid`, with its `field`, until a supervisor revises it. NOTES.md has the finer rules and the limits.
+If a letter is neither allowed nor has an approved replacement, the reply is 422 `unprintable`, with all the `answers` and `letters` at fault. The same goes if two digits need a space and their box allows none, and then the `letters` are the visible characters and spaces that were dropped between them. A stored form that today's checks would refuse gets 422 `invalid`, with its `field`, until a supervisor revises it. NOTES.md has the finer rules and the limits.
 
 ## What's proved, and what's tested
 
@@ -113,7 +113,7 @@ The proofs say nothing about a layout that's refused, panics or runs out of memo
 - That a layout is refused as `unprintable` only for letters or a space that can't be printed, and which letters it names.
 - That a sound form is accepted, and that any application can be laid out on an accepted one.
 
-For those, the tests draw forms of many shapes, and compare each layout, cell by cell, with the same form filled in by a slow model. They also put slips in the forms, and compare the checks with a plain statement of the rules.
+For those, the tests draw forms of many shapes, and compare each layout, cell by cell, with the same form filled in by a slow model. Some are tight boxes, where each space decides what fits. The tests also put slips in the forms, and compare the checks with a plain statement of the rules.
 
 Examples test that labels can be told apart on paper, what a replacement may drop, and the other checks on forms and applications. Every route is tried as a stranger, a clerk and someone who has left. Sign-in, corrections that race, and recovery from crashes and disk faults are tested too, and a script runs the largest forms through the built server. The slowest has a script of its own, which the gate doesn't run:
 

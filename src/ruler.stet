@@ -52,14 +52,18 @@ pub fn Ruler.new(take letters: List<Span>, allows_space: Bool) -> Ruler {
   Ruler { letters, points, allows_space }
 }
 
-// Returns the cells that are saved by printing `short` for the letters from `start` up to `end`,
-// if they're still in full. It's none if that saves nothing, or needs a space that isn't allowed.
+// Returns the cells that are saved by printing `short`, which has some ink, for the letters from
+// `start` up to `end`, if they're still in full. It's none if that saves nothing, or needs a space
+// that isn't allowed.
 pub fn Ruler.saving(self, start: Size, end: Size, short: Span) -> Int? {
   (first, last) = (@points[start], @points[end])
+  cells = last.to_last - first.to_next
+  if cells <= 0 { return none }  // The phrase has no ink, so it takes a space at most.
+
   spaces = spaces_between(first.behind, short.opening) + spaces_between(short.closing, last.ahead)
   if spaces > 0 and not @allows_space { return none }
 
-  in_full = first.spaces() + (last.to_last - first.to_next) + last.spaces()
+  in_full = first.spaces() + cells + last.spaces()
   saving = in_full - (short.cells + spaces)
   if saving > 0 { saving } else { none }
 }
