@@ -1,5 +1,9 @@
 # Notes
 
+## Open questions
+- Should a date stay on one line in a box that it shares? The ticket has its pattern fit the box's width, but also has it share a box as a document number does. For now it does just that, so it may be broken at the end of a line.
+- Should the box of a single date, which can never move, be let off having somewhere for its reference? For now it isn't, so one that allows only digits needs `reference_at`.
+
 ## Rules that must always hold
 1. Nothing is silently cut off. An answer is printed whole in its box or on a continuation sheet, or the clerk is told why not.
 2. Every list entry appears exactly once, on the form or on a continuation sheet.
@@ -9,6 +13,9 @@
 6. A box holds only its allowed letters, and no cell is printed twice.
 7. Whatever moves to a sheet leaves a reference on the form, and the sheet refers back to it. Two items' references can be told apart on paper.
 8. Dropping a character never joins two numbers that the clerk could see were apart in a text answer, on a page or on a sheet.
+9. Every chosen option that an item asks for is ticked, printed or on a sheet, exactly once. No box is ticked for an option that wasn't chosen, and `other` only if something moved.
+10. Read by its pattern, a printed date has the day, month and year that were entered. Whatever it leaves out is listed.
+11. No amendment of a field makes a stored application or form invalid.
 
 ## Other rules
 - Every character takes a cell, even a space at the end or the start of a line. Lines break between words if there's room for that, and otherwise in the middle of one. A word as wide as its box is broken too, if a space begins its line. A reference is never broken.
@@ -27,9 +34,14 @@
 - A form is refused if its boxes overlap or run off a page, two items have one label, or an abbreviation isn't shorter than its phrase. Labels count as one if they differ only in their spaces, or in Unicode's variants of a character, as `1` and `１` do.
 - It's for the supervisor to choose a marker that answers don't have, and labels that don't resemble each other, as `O` and `0` do.
 - A form asks for a list once. It may ask for a single answer any number of times.
-- A field is never deleted. It can get a new title and new parts, and text can become a name or a document number. It can't change its shape.
+- A field is never deleted. It can get a new title and new parts, text can become a name or a document number, and a choice can gain options or reorder them. It can't change its shape or lose an option, and no kind changes to or from a date or a choice.
+- A date and a choice are taken exactly as they're typed, so one with a space around it is refused. Two records of a list may have the same choice.
+- A pattern's `DD`, `MM` and year are in capitals, and the letters and digits that it can't have are those of any script. Its other characters aren't tidied or put in capitals.
+- A date is listed as `formatted` even if it prints just as it was typed. A pattern with no year leaves out `year`, and not `century` too.
+- Options are compared one letter at a time, once tidied and ignoring case, so `ß` isn't taken for `ss`. A bad list of them gets 422 `invalid`, even if it also loses an option.
+- A form is accepted even if it can't print some of a choice's options. A layout is refused only if one of those is chosen, and has no tick box.
 - An application is refused if an answer is blank, has no field or has the wrong shape. No answer is required. File numbers are unique, ignoring case.
 - All staff see all applications. Only the latest revision of a form or an application is kept, and a layout is always of those.
 - Nobody can disable a head of section. A successor takes over the account and changes its password.
 - There's no limit on storage but memory. When that's full, writes get 507 until a supervisor deletes something.
-- Limits: 2,000 fields, of 20 parts. An application has 256 KiB, with 2,000 characters to an answer and 200 entries to a list. A form has 2 MiB, 50 pages of 300 by 300 cells, 500 items, 5,000 boxes and 500 letters, with 1,000 replacements of up to 4 characters and 1,000 abbreviations of up to 60.
+- Limits: 2,000 fields, of 20 parts and 100 options to a choice. An application has 256 KiB, with 2,000 characters to an answer and 200 entries to a list. A form has 2 MiB, 50 pages of 300 by 300 cells, 500 items, 5,000 boxes (counting tick boxes and each `other`) and 500 letters, with 1,000 replacements of up to 4 characters and 1,000 abbreviations of up to 60.
