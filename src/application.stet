@@ -1,7 +1,8 @@
 // A visa application: the answers that a clerk enters once, kept exactly as they were typed.
 import json { Json }
 import unicode
-import ./field { Catalog, Holds, Name }
+import ./dates
+import ./field { Catalog, Holds, Kind, Name }
 import ./refusal
 
 // The consulate's file number, which heads each continuation sheet.
@@ -31,8 +32,8 @@ pub spec fn Application.suits(self, catalog: Catalog) -> Bool {
   }
 }
 
-// Fails with 422 unless each answer has a field and is of that field's shape. An answer under a
-// misspelled name would otherwise be accepted and never printed.
+// Fails with 422 unless each answer has a field and is of that field's shape and kind. An answer
+// under a misspelled name would otherwise be accepted and never printed.
 pub fn Application.validate(self, catalog: Catalog) {
   claim if succeeds { @suits(catalog) }
 
@@ -40,7 +41,7 @@ pub fn Application.validate(self, catalog: Catalog) {
     path = "answers.{name}"
     source = catalog.get(name) else fail refusal.invalid(path, "isn't a source field")
     match (source.holds, answer) {
-      (:one(_), :one(_)) => {}
+      (:one(kind), :one(value)) => validate_value(value, kind, path)
       (:one(_), :list(_)) => fail refusal.invalid(path, "must be one text")
       (_, :one(_)) => fail refusal.invalid(path, "must be a list")
       (_, :list(entries)) => for index, entry in entries {
@@ -52,13 +53,25 @@ pub fn Application.validate(self, catalog: Catalog) {
 
 fn validate_entry(entry: Entry, holds: Holds, path: Str) {
   match (holds, entry) {
-    (:records(parts), :record(values)) => for part, _ in values {
-      if not parts.has(part) {
-        fail refusal.invalid("{path}.{part}", "isn't a part of this field")
-      }
+    (:records(parts), :record(values)) => for part, value in values {
+      kind =
+        parts.get(part) else fail refusal.invalid("{path}.{part}", "isn't a part of this field")
+      validate_value(value, kind, "{path}.{part}")
     }
     (:records(_), :value(_)) => fail refusal.invalid(path, "must be a record")
     (_, :record(_)) => fail refusal.invalid(path, "must be a text")
-    (_, :value(_)) => {}
+    (:one(kind) | :list(kind), :value(value)) => validate_value(value, kind, path)
+  }
+}
+
+fn validate_value(value: Value, kind: Kind, path: Str) {
+  match kind {
+    :name | :document_number | :text => {}
+    :date => if not dates.is_date(value) {
+      fail refusal.invalid(
+        path,
+        "must be a real date from 1800 to 2199, as in 1990-03-07, 1990-03 or 1990",
+      )
+    }
   }
 }

@@ -19,6 +19,14 @@ test "answers have the shapes of their fields" {
   expect fault(`{"addresses":[{"stret":"a"}]}`) == "answers.addresses[0].stret"
 }
 
+test "a date is real, wherever it is" {
+  expect fault("\{\"nacimiento\":\"{each("2000-02-29", "1990-03", "1990")}\"}") is none
+  wrong = each("1900-02-29", "1990-3-7", "07/03/1990", "1990-00-00", "1799")
+  expect fault("\{\"nacimiento\":\"{wrong}\"}") == "answers.nacimiento"
+  expect fault(`{"viajes":["2020","2020","2021-02-31"]}`) == "answers.viajes[2]"
+  expect fault(`{"domicilios":[{"calle":"1","desde":"1"}]}`) == "answers.domicilios[0].desde"
+}
+
 test "a blank answer or entry can't be read" {
   answers = each(`{"job":""}`, `{"job":" \u00a0"}`, `{"surnames":[" "]}`, `{"addresses":[{}]}`)
   expect json.try_decode<Application>(samples.application_json(answers)) is none

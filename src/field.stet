@@ -14,7 +14,7 @@ pub type Name = Text
 
 pub type Title = Text where 1 <= it.char_count() <= 200
 
-pub type Kind = name | document_number | text
+pub type Kind = name | document_number | text | date
 
 pub type Parts = Map<Name, Kind> where 1 <= it.size <= 20
 
@@ -37,27 +37,40 @@ spec fn protects(holds: Holds, part: Name) -> Bool {
 
 // Returns whether a field may be amended from `before` to `after`. Stored answers and forms have to
 // stay valid, so its shape is fixed and its parts stay. Text may turn out to be a name, but a name
-// or a document number never becomes text.
+// or a document number never becomes text, and nothing becomes a date or stops being one.
 pub fn may_amend(before: Holds, after: Holds) -> Bool {
   claim every part: Name {
     if result and protects(before, part) { protects(after, part) }
   }
 
   match (before, after) {
-    (:one(was), :one(now)) | (:list(was), :list(now)) => keeps_protection(was, now)
+    (:one(was), :one(now)) | (:list(was), :list(now)) => may_become(was, now)
     (:records(was), :records(now)) =>
-      was.all((part, kind) => now.get(part) is some(new_kind) and keeps_protection(kind, new_kind))
+      was.all((part, kind) => now.get(part) is some(new_kind) and may_become(kind, new_kind))
     else => false
   }
 }
 
-fn keeps_protection(before: Kind, after: Kind) -> Bool { before is :text or after is not :text }
+fn may_become(before: Kind, after: Kind) -> Bool {
+  match before {
+    :name | :document_number => after is :name | :document_number
+    :text => after is :name | :document_number | :text
+    :date => after is :date
+  }
+}
 
 test "text may become a name, but a name may not become text" {
   expect may_amend(:one(:text), :one(:name))
   expect may_amend(:list(:name), :list(:document_number))
   expect not may_amend(:one(each(:name, :document_number)), :one(:text))
   expect not may_amend(:list(:name), :list(:text))
+}
+
+test "nothing becomes a date, or stops being one" {
+  other = each(Kind.name, Kind.document_number, Kind.text)
+  expect may_amend(:one(:date), :one(:date))
+  expect not may_amend(:one(other), :one(:date))
+  expect not may_amend(:list(:date), :list(other))
 }
 
 test "a field keeps its shape and its parts" {

@@ -12,6 +12,9 @@ pub const fields: List<(Text, Text)> = [
   ("job", `{"title":"Ocupación","holds":{"one":"text"}}`),
   ("countries", `{"title":"Países visitados","holds":{"list":"text"}}`),
   ("addresses", `{"title":"Direcciones","holds":{"records":{"street":"text","host":"name"}}}`),
+  ("nacimiento", `{"title":"Nacimiento","holds":{"one":"date"}}`),
+  ("viajes", `{"title":"Viajes anteriores","holds":{"list":"date"}}`),
+  ("domicilios", `{"title":"Domicilios","holds":{"records":{"calle":"text","desde":"date"}}}`),
 ]
 
 pub fn catalog() -> Catalog {

@@ -23,11 +23,21 @@ pub fn catalog() -> Catalog {
 
 pub fn holds(source: Str) -> Holds? { catalog().get(source)?.holds }
 
+pub fn kind_of(source: Holds, part: Text?) -> Kind {
+  match source {
+    :one(kind) | :list(kind) => kind
+    :records(parts) => parts.get(part else "") else panic("the field has this part")
+  }
+}
+
 pub fn pick<T: Copy>(edit rng: Rng, choices: [T]) -> T { choices[rng.below(choices.size)] }
 
 const basic = "ABCDEFGHIJKLMNOPQRSTUVWXYZ0123456789*- "
 const small = "abcdefghijklmnopqrstuvwxyz"
-const labels: List<Text> = ["1", "2", "3", "12", "1 A", "4B", "5", "6", "7.1", "1234567890"]
+
+const labels: List<Text> = [
+  "1", "2", "3", "12", "1 A", "4B", "5", "6", "7.1", "8", "9", "10", "1234567890",
+]
 
 const replacements: List<(Text, Text)> = [
   ("ñ", "ny"),
@@ -182,7 +192,7 @@ pub fn draw_form(edit rng: Rng) -> Form {
   rng.shuffle(edit sources)
   for _ in 0..rng.between(1, 3) {
     var page = Page { rows: 1, columns: 1, items: [] }
-    for _ in 0..min(rng.between(0, 5), unused.size) {
+    for _ in 0..min(rng.between(0, 7), unused.size) {
       item = draw_item(edit rng, form, unused.remove(0), sources.remove(0), page.rows + 1)
       for (row, column) in cells_of(form, item) {
         page.rows = max(page.rows, row)
@@ -199,17 +209,20 @@ pub fn draw_form(edit rng: Rng) -> Form {
   form
 }
 
-fn draw_value(edit rng: Rng) -> Value {
+const dates: List<Text> = ["1990-03-07", "2018-12-31", "1800-01-20", "2199-11", "2004-05", "1876"]
+
+fn draw_value(edit rng: Rng, kind: Kind) -> Value {
+  if kind is :date { return pick(edit rng, dates) }
   if rng.chance(0.004) { return pick<Text>(edit rng, ["...", "Łódź", "José"]) }
   count = rng.between(1, pick(edit rng, [1, 2, 2, 3, 3, 3, 5, 60]))
   List.filled_by(count, _ => pick(edit rng, words)).join(" ")
 }
 
 fn draw_entry(edit rng: Rng, source: Holds) -> Entry {
-  :records(parts) = source else return :value(draw_value(edit rng))
+  :records(parts) = source else return :value(draw_value(edit rng, kind_of(source, none)))
   var values = Map<Name, Value>()
   for part in rng.sample(parts.keys(), rng.between(1, parts.size)) {
-    values[part] = draw_value(edit rng)
+    values[part] = draw_value(edit rng, kind_of(source, part))
   }
 
   :record(values)
@@ -220,8 +233,8 @@ pub fn draw_application(edit rng: Rng) -> Application {
   var answers = Map<Name, Answer>()
   for (name, source) in catalog().all().to_list() {
     if rng.chance(0.1) { continue }
-    answers[name] = if source.holds is :one(_) {
-      :one(draw_value(edit rng))
+    answers[name] = if source.holds is :one(kind) {
+      :one(draw_value(edit rng, kind))
     } else {
       :list(List.filled_by(rng.between(0, 4), _ => draw_entry(edit rng, source.holds)))
     }
