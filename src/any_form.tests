@@ -1,13 +1,14 @@
 // Tries the promise of the checks on a form: any application can be laid out on one that they
 // accept. Each form is drawn sound and then given a few slips, which may or may not be faults.
 import random { Rng }
+import ./field { Holds }
 import ./form { Form, Item }
 import ./form_checks
 import ./grid { Position }
 import ./layout
 import ./question { CannotPrint }
 import ./samples
-import ./shapes { pick }
+import ./shapes { pick, PlainBox }
 
 fn nudged(edit rng: Rng, value: Int, least: Int = 1) -> Int {
   max(value + pick(edit rng, [-9, -2, -1, 1, 2]), least)
@@ -15,24 +16,27 @@ fn nudged(edit rng: Rng, value: Int, least: Int = 1) -> Int {
 
 fn slip_in_place(edit rng: Rng, edit item: Item) {
   letters = pick<Text>(edit rng, ["A", "*1234567890", "- ABCDEFGHIJKLMNOPQRSTUVWXYZ"])
+  pattern = pick<Text?>(edit rng, [none, "YY-YY", pick(edit rng, shapes.patterns)])
   match edit item.place {
-    :box(box) => match rng.below(6) {
+    :box(box) => match rng.below(7) {
       0 => box.row = nudged(edit rng, box.row)
       1 => box.column = nudged(edit rng, box.column)
       2 => box.width = nudged(edit rng, box.width)
       3 => box.lines = nudged(edit rng, box.lines)
       4 => box.letters = letters
+      5 => box.pattern = pattern
       else => box.separator = pick<Text>(edit rng, ["", ";", " ", "----"])
     }
     :rows(rows) => {
       edit column = rows.columns[rng.below(rows.columns.size)]
-      match rng.below(7) {
+      match rng.below(8) {
         0 => column.down = nudged(edit rng, column.down, least: 0)
         1 => column.across = nudged(edit rng, column.across, least: 0)
         2 => column.width = nudged(edit rng, column.width)
         3 => column.lines = nudged(edit rng, column.lines)
         4 => column.letters = letters
         5 => column.part = pick<Text>(edit rng, ["street", "host", "number"])
+        6 => column.pattern = pattern
         else => column.part = none
       }
     }
@@ -48,7 +52,8 @@ fn slip(edit rng: Rng, edit form: Form) {
     0 => page.rows = nudged(edit rng, page.rows)
     1 => page.columns = nudged(edit rng, page.columns)
     2 => page.items[index].label = pick<Text>(edit rng, ["1", "2 ", " 3", "1 2", "1A", "9º"])
-    3 | 4 => page.items[index].source = pick<Text>(edit rng, ["job", "surnames", "visas", "pets"])
+    3 | 4 => page.items[index].source =
+      pick<Text>(edit rng, ["job", "surnames", "visas", "viajes", "pets"])
     5 => page.items[index].reference_at = none
     6 => page.items[index].reference_at = cell
     else => slip_in_place(edit rng, edit page.items[index])
@@ -59,15 +64,27 @@ fn are_distinct<T: Key + Copy>(values: [T]) -> Bool { Set.of(values).size == val
 
 fn suits_its_source(form: Form, item: Item) -> Bool {
   row = shapes.boxes(form, item)[0]
-  match (shapes.holds(item.source), item.place) {
-    (some(:one(_)), :box(_)) => true
-    (some(:list(_)), :box(box)) =>
+  source = shapes.holds(item.source) else return false
+  has_its_shape = match (source, item.place) {
+    (:one(_), :box(_)) => true
+    (:list(_), :box(box)) =>
       box.separator != "" and shapes.is_made_of(box.separator, row[0].letters)
-    (some(:list(_)), :rows(_)) => row.size == 1 and row[0].part is none
-    (some(:records(parts)), :rows(_)) => are_distinct(row.map(box => box.part))
+    (:list(_), :rows(_)) => row.size == 1 and row[0].part is none
+    (:records(parts), :rows(_)) => are_distinct(row.map(box => box.part))
       and row.all(box => box.part is some(part) and parts.has(part))
     else => false
   }
+
+  has_its_shape and row.all(box => has_its_pattern(box, source))
+}
+
+fn has_its_pattern(box: PlainBox, source: Holds) -> Bool {
+  is_date = shapes.kind_of(source, box.part) is :date
+  pattern = box.pattern else return not is_date
+  is_date
+    and shapes.patterns.has(pattern)
+    and pattern.size <= box.width
+    and shapes.is_made_of("0123456789" + pattern, box.letters + "DMY")
 }
 
 // The rules on a form's shape, from README.md and NOTES.md, tested one cell at a time.

@@ -1,5 +1,6 @@
-// Dates, as a clerk enters them.
+// Dates, as a clerk enters them and as a form's patterns have them.
 import time
+import unicode
 
 pub type Date = Text where is_date(it)
 
@@ -13,4 +14,28 @@ pub fn is_date(typed: Str) -> Bool {
   // A year or a month is real if its first day is.
   whole = (letters + "-01-01".char_list())[..10]
   time.Date.parse(Text.from_chars(whole)) is some(day) and 1800 <= day.year <= 2199
+}
+
+pub type Pattern = List<Char> where is_pattern(it)
+
+// Returns whether this character of a pattern stands for a digit. The rest print as they are.
+pub fn is_placeholder(sign: Char) -> Bool { sign is 'D' | 'M' | 'Y' }
+
+// A pattern has one or more of DD, MM and YYYY or YY, each at most once, and no other letters or
+// digits.
+pub fn is_pattern(signs: [Char]) -> Bool {
+  signs.any(sign => is_placeholder(sign))
+    and signs.all(
+      sign => is_placeholder(sign) or not (unicode.is_letter(sign) or unicode.is_digit(sign))
+    )
+    and run_of('D', signs) is some(0 | 2)
+    and run_of('M', signs) is some(0 | 2)
+    and run_of('Y', signs) is some(0 | 2 | 4)
+}
+
+// Returns how many of `letter` there are, or none if they aren't all side by side.
+fn run_of(letter: Char, signs: [Char]) -> Int? {
+  first = signs.find(letter) else return 0
+  last = signs.find_last_where(sign => sign == letter) else panic("there's a first")
+  if signs[first..=last].all(sign => sign == letter) { last + 1 - first } else { none }
 }

@@ -37,3 +37,36 @@ test "a date has just one spelling" {
     for size in at + 1..=10 { expect not is_date(Text.from_chars(typed[..size])) }
   }
 }
+
+// Takes out each code once, and sees what's left.
+fn is_pattern_by_hand(text: Str) -> Bool {
+  var rest = copy text
+  for code in ["DD", "MM", if text.contains("YYYY") { "YYYY" } else { "YY" }] {
+    if rest.cut_text(code) is (before, some(after)) { rest = "{before}/{after}" }
+  }
+
+  rest != text and rest.replace("/", "") == ""
+}
+
+// Returns every text of up to 9 of D, M, Y and /.
+fn short_texts() -> List<Text> {
+  var all: List<Text> = [""], longest: List<Text> = [""]
+  for _ in 0..9 {
+    longest = longest.flat_map(text => ["D", "M", "Y", "/"].map(sign => text + sign))
+    all += longest
+  }
+
+  all
+}
+
+test "a pattern has a day, a month or a year, each at most once" {
+  expect short_texts().filter(text => is_pattern(text.char_list()) != is_pattern_by_hand(text))
+    == []
+}
+
+test "a pattern has no other letters or digits, of any script" {
+  expect not is_pattern(
+    each("DD/MM/AAAA", "dd/MM", "DD de MM", "20YY", "YYYY年", "٢٠YY").char_list()
+  )
+  expect is_pattern(each("DD.MM.YYYY", " (YY) ", "MM·YY", "DD°").char_list())
+}

@@ -21,6 +21,15 @@ pub type Parts = Map<Name, Kind> where 1 <= it.size <= 20
 // A passport number is `one` answer, surnames are a `list`, and previous addresses are `records`.
 pub type Holds = one(Kind) | list(Kind) | records(Parts)
 
+// Returns the kind of the answers, or of one part of the records, which has to be there.
+pub fn Holds.kind_of(self, part: Text?) -> read Kind {
+  match self {
+    :one(kind) | :list(kind) => kind
+    :records(parts) => parts.get(part else panic("a record's column has a part"))
+      else panic("a field's parts are never removed")
+  }
+}
+
 pub data Field { title: Title, holds: Holds }
 pub Field is Json
 

@@ -31,6 +31,7 @@ pub data Box {
   lines: Cells = 1,
   letters: Letters? = none,  // In place of the form's.
   separator: Snippet = " ",
+  pattern: Text? = none,  // How a date is printed, such as "DD/MM/YYYY".
 }
 
 // A box that every repeating row has, placed from the row's own position.
@@ -41,6 +42,7 @@ pub data Column {
   width: Cells,
   lines: Cells = 1,
   letters: Letters? = none,
+  pattern: Text? = none,
 }
 
 // Repeating rows, each of which takes one entry of a list.
@@ -107,7 +109,9 @@ pub fn Form.plain(self, typed: Str) -> List<Char> { @cased(spelling.tidied(typed
 // Returns the boxes that one entry fills. A lone box is like a row with one column.
 pub fn Item.columns(self) -> List<Column> {
   match @place {
-    :box(box) => [Column { width: box.width, lines: box.lines, letters: box.letters }]
+    :box(box) => [
+      Column { width: box.width, lines: box.lines, letters: box.letters, pattern: box.pattern },
+    ]
     :rows(rows) => rows.columns
   }
 }

@@ -1,7 +1,8 @@
 // Checks a form when a supervisor saves it, so that a clerk is never stopped by a fault in the
 // form.
 import unicode
-import ./field { Catalog, Holds, Parts }
+import ./dates
+import ./field { Catalog, Holds, Kind, Parts }
 import ./form { Column, Form, Item, Letters, Page }
 import ./grid { Area }
 import ./phrasebook
@@ -92,6 +93,7 @@ pub fn validate(form: Form, catalog: Catalog) {
 
       if source.holds is not :one(_) { lists.add(item.source) }
       check_place(form, item, source.holds, path)
+      check_patterns(form, item, source.holds, path)
       check_reference(form, item, path)
     }
 
@@ -195,6 +197,34 @@ fn check_parts(columns: [Column], parts: Parts, path: Str) {
     if columns[..index].any(earlier => earlier.part == column.part) {
       fail invalid("{path}[{index}].part", "is already in another column")
     }
+  }
+}
+
+fn check_patterns(form: Form, item: Item, holds: Holds, path: Str) {
+  for index, column in item.columns() {
+    place = if item.place is :rows(_) { "rows.columns[{index}]" } else { "box" }
+    check_pattern(form, column, holds.kind_of(column.part), "{path}.place.{place}.pattern")
+  }
+}
+
+fn check_pattern(form: Form, column: Column, kind: Kind, path: Str) {
+  if kind is not :date {
+    if column.pattern is not none { fail invalid(path, "is only for a date") }
+    return
+  }
+
+  signs = (column.pattern else fail invalid(path, "is needed for a date")).char_list()
+  if signs.size > column.width { fail invalid(path, "is longer than the box is wide") }
+  if not dates.is_pattern(signs) {
+    fail invalid(
+      path,
+      "must have one or more of DD, MM and YYYY or YY, each at most once, and no other letters or digits",
+    )
+  }
+
+  others = Text.from_chars(signs.filter(sign => not dates.is_placeholder(sign)))
+  if not allows(form.letters_in(column), "0123456789" + others) {
+    fail invalid(path, "needs a box that allows all ten digits, and its other characters")
   }
 }
 

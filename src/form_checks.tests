@@ -142,3 +142,36 @@ test "a form has at most 500 items and 5,000 boxes" {
     List.filled(25, Item { label: "9", source: "job", place: :rows(rows) })
   expect fault_in(many_boxes) == "pages"
 }
+
+fn fault_in_box(source: Str, members: Str) -> Text? {
+  fault_in(samples.one_page([samples.box_item(1, source, members)]))
+}
+
+test "a date's box has a pattern that it can print on one line, and no other box has one" {
+  (source, refused) = (each("nacimiento", "viajes"), "pages[0].items[0].place.box.pattern")
+  expect fault_in_box(source, `"width": 10, "pattern": "DD/MM/YYYY"`) is none
+  expect fault_in_box(source, `"width": 4, "pattern": "YY·", "letters": "0123456789·* "`) is none
+  for members in [
+    `"width": 10`,
+    `"width": 10, "pattern": ""`,
+    `"width": 10, "pattern": "DD/MM/AAAA"`,
+    `"width": 10, "pattern": "YY/YYYY"`,
+    `"width": 10, "pattern": "DD-MM-YYYY"`,
+    `"width": 10, "pattern": "DD\nMM"`,
+    `"width": 8, "lines": 2, "pattern": "DD/MM/YYYY"`,
+    `"width": 10, "pattern": "MM", "letters": "012345678* "`,
+  ] {
+    expect fault_in_box(source, members) == refused
+  }
+
+  expect fault_in_box("given_names", `"width": 10, "pattern": "DD/MM/YYYY"`) == refused
+}
+
+test "a column has a pattern just if its part is a date" {
+  (item, columns) = (samples.homes_item, "pages[0].items[0].place.rows.columns")
+  expect fault_in(samples.one_page([item])) is none
+  expect fault_in(samples.one_page([item.replace(`, "pattern": "MM/YYYY"`, "")]))
+    == "{columns}[1].pattern"
+  expect fault_in(samples.one_page([item.replace(`"width": 10`, `"width": 10, "pattern": "YY"`)]))
+    == "{columns}[0].pattern"
+}

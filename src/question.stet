@@ -1,7 +1,7 @@
 // Gathers the answers that each item of a form asks for, and spells them for its boxes.
 import json { Json }
 import ./application { Application, Entry }
-import ./field { Catalog, Holds, Kind }
+import ./field { Catalog, Kind }
 import ./fitting { Slot, Wording }
 import ./form { Column, Form, Item }
 import ./spelling { Alphabet }
@@ -210,18 +210,10 @@ fn unanswered(
 
     alphabet = Alphabet { letters: Set.of(form.letters_in(column).char_list()), replacements }
     parts.push(column.part)
-    slots.push(Slot { kind: kind_of(holds, column.part), capacity: column.capacity(), alphabet })
+    slots.push(Slot { kind: holds.kind_of(column.part), capacity: column.capacity(), alphabet })
   }
 
   Question { item, page, is_list: holds is not :one(_), parts, slots, typed: [], wordings: [] }
-}
-
-fn kind_of(holds: Holds, part: Text?) -> Kind {
-  match holds {
-    :one(kind) | :list(kind) => kind
-    :records(parts) => parts.get(part else panic("a record's column has a part"))
-      else panic("a field's parts are never removed")
-  }
 }
 
 fn entries_of(application: Application, source: Str) -> List<Entry> {

@@ -66,6 +66,29 @@ pub fn form_with(piece: Str, replacement: Str) -> Form {
   json.decode<Form>(form_json.replace(piece, replacement))
 }
 
+// Returns a form in capitals with one page, which has these items.
+pub fn one_page_json(items: [Text]) -> Text {
+  `{"code": "DP-2", "title": "Solicitud", "capitals": true,`
+    + `"letters": "ABCDEFGHIJKLMNOPQRSTUVWXYZ0123456789 */", "replacements": {"Ó": "O", "-": " "},`
+    + "\"pages\": [\{\"rows\": 5, \"columns\": 30, \"items\": [{items.join(",")}]}]}"
+}
+
+pub fn one_page(items: [Text]) -> Form { json.decode<Form>(one_page_json(items)) }
+
+// Returns an item with a box at the start of a row, whose number is its label. `members` are the
+// rest of the box's.
+pub fn box_item(row: Int, source: Str, members: Str) -> Text {
+  "\{\"label\": \"{row}\", \"source\": \"{source}\","
+    + "\"place\": \{\"box\": \{\"row\": {row}, \"column\": 1, {members}}}}"
+}
+
+pub const homes_item = `
+  {"label": "2", "source": "domicilios", "reference_at": {"row": 3, "column": 1}, "place": {"rows": {
+    "at": [{"row": 1, "column": 1}, {"row": 2, "column": 1}],
+    "columns": [{"part": "calle", "width": 10},
+      {"part": "desde", "across": 11, "width": 7, "pattern": "MM/YYYY"}]}}}
+  `
+
 // Returns a paper's rows as they'd be printed, without the blanks at their ends. It fails the test
 // if a cell is off the paper or is printed twice.
 pub fn printed(paper: Paper) -> Text {

@@ -3,7 +3,7 @@ import random { Rng }
 import ./application { Answer, Application, Entry, Value }
 import ./field { Catalog, Field, Holds, Kind, Name }
 import ./form {
-  Box, Column, Continuation, Form, Item, Letter, Letters, Page, Phrase, Rows, Snippet,
+  Box, Column, Continuation, Form, Item, Letter, Letters, Page, Phrase, Place, Rows, Snippet,
 }
 import ./grid { Position }
 import ./samples
@@ -93,16 +93,29 @@ fn draw_letters(edit rng: Rng, capitals: Bool) -> Letters {
   }
 }
 
-fn draw_column(edit rng: Rng, capitals: Bool) -> Column {
-  Column {
+pub const patterns: List<Text> = [
+  "DD-MM-YYYY", "YYYY  MM  DD", "MMYY", " YY*DD ", "MM-YYYY", "DDMM",
+]
+
+fn draw_column(edit rng: Rng, form: Form, kind: Kind) -> Column {
+  var column = Column {
     width: if rng.chance(0.15) { rng.between(1, 6) } else { rng.between(7, 24) },
     lines: rng.between(1, 3),
-    letters: if rng.chance(0.3) { some(draw_letters(edit rng, capitals)) } else { none },
+    letters: if rng.chance(0.3) { some(draw_letters(edit rng, form.capitals)) } else { none },
   }
+
+  if kind is :date {
+    pattern =
+      pick(edit rng, patterns.filter(each => is_made_of(each, column.letters else form.letters)))
+    column.width = max(column.width, pattern.size)
+    column.pattern = pattern
+  }
+
+  column
 }
 
 // Each column is beside or below those before it, and the rows run down the page or across it.
-fn draw_rows(edit rng: Rng, capitals: Bool, source: Holds, corner: Position) -> Rows {
+fn draw_rows(edit rng: Rng, form: Form, source: Holds, corner: Position) -> Rows {
   parts: List<Name?> = if source is :records(all) {
     rng.sample(all.keys(), rng.between(1, all.size)).map(part => some(part))
   } else {
@@ -111,7 +124,7 @@ fn draw_rows(edit rng: Rng, capitals: Bool, source: Holds, corner: Position) -> 
 
   var columns = List<Column>(), height = 0, width = 0
   for part in parts {
-    var column = Column { ..draw_column(edit rng, capitals), part }
+    var column = Column { ..draw_column(edit rng, form, kind_of(source, part)), part }
     if rng.chance(0.5) { column.down = height } else { column.across = width }
     height = max(height, column.down + column.lines)
     width = max(width, column.across + column.width)
@@ -129,29 +142,29 @@ fn draw_rows(edit rng: Rng, capitals: Bool, source: Holds, corner: Position) -> 
   Rows { at, columns }
 }
 
+fn draw_place(edit rng: Rng, form: Form, source: Holds, corner: Position) -> Place {
+  if source is :records(_) or source is :list(_) and rng.chance(0.5) {
+    return :rows(draw_rows(edit rng, form, source, corner))
+  }
+
+  column = draw_column(edit rng, form, kind_of(source, none))
+  separators: List<Text> = ["-", "--", " ", " - ", ", ", "-**-"]
+  letters = column.letters else form.letters
+  :box(Box {
+    row: corner.row,
+    column: corner.column,
+    width: column.width,
+    lines: column.lines,
+    letters: column.letters,
+    separator: pick(edit rng, separators.filter(each => is_made_of(each, letters))),
+    pattern: column.pattern,
+  })
+}
+
 fn draw_item(edit rng: Rng, form: Form, label: Str, source: Str, top: Int) -> Item {
   shape = holds(source) else panic("it's in the catalog")
   corner = Position { row: top + 1, column: rng.between(1, 4) }
-  column = draw_column(edit rng, form.capitals)
-  separators: List<Text> = ["-", "--", " ", " - ", ", ", "-**-"]
-  letters = column.letters else form.letters
-  var item = Item {
-    label,
-    source,
-    place: :box(Box {
-      row: corner.row,
-      column: corner.column,
-      width: column.width,
-      lines: column.lines,
-      letters: column.letters,
-      separator: pick(edit rng, separators.filter(each => is_made_of(each, letters))),
-    }),
-  }
-
-  if shape is :records(_) or shape is :list(_) and rng.chance(0.5) {
-    item.place = :rows(draw_rows(edit rng, form.capitals, shape, corner))
-  }
-
+  var item = Item { label, source, place: draw_place(edit rng, form, shape, corner) }
   if rng.chance(0.3)
       or not boxes(form, item)[0][0].has_a_line_for(form.continuation.marker + label) {
     item.reference_at = Position { row: top, column: rng.between(1, 9) }
@@ -313,7 +326,15 @@ pub fn draw_tight_fit(edit rng: Rng) -> (Form, Application) {
 }
 
 // One box as the README describes it, worked out with none of the code's geometry.
-pub data PlainBox { top: Int, left: Int, width: Int, lines: Int, letters: Text, part: Text? }
+pub data PlainBox {
+  top: Int,
+  left: Int,
+  width: Int,
+  lines: Int,
+  letters: Text,
+  part: Text? = none,
+  pattern: Text? = none,
+}
 
 pub fn is_made_of(text: Str, letters: Str) -> Bool {
   text.chars.all(letter => letters.contains("{letter}"))
@@ -339,7 +360,7 @@ pub fn boxes(form: Form, item: Item) -> List<List<PlainBox>> {
           width: box.width,
           lines: box.lines,
           letters: box.letters else form.letters,
-          part: none,
+          pattern: box.pattern,
         },
       ],
     ]
@@ -350,6 +371,7 @@ pub fn boxes(form: Form, item: Item) -> List<List<PlainBox>> {
       lines: column.lines,
       letters: column.letters else form.letters,
       part: column.part,
+      pattern: column.pattern,
     }))
   }
 }
@@ -357,14 +379,7 @@ pub fn boxes(form: Form, item: Item) -> List<List<PlainBox>> {
 // Returns the cells at `reference_at`, as a box that takes the reference and nothing else.
 pub fn margin(form: Form, item: Item) -> PlainBox? {
   (at, letters) = (try item.reference_at, form.continuation.marker + item.label)
-  PlainBox {
-    top: at.row,
-    left: at.column,
-    width: letters.char_count(),
-    lines: 1,
-    letters,
-    part: none,
-  }
+  PlainBox { top: at.row, left: at.column, width: letters.char_count(), lines: 1, letters }
 }
 
 pub fn cells_of(form: Form, item: Item) -> List<(Int, Int)> {
