@@ -1,6 +1,7 @@
 // Accounts for every difference between what the clerk typed and what's printed.
 import format
 import json { Json }
+import ./dates { Date, Pattern, Unit }
 import ./fitting { Fitted }
 import ./phrasebook
 import ./question { Origin }
@@ -8,6 +9,7 @@ import ./spelling { Alphabet }
 
 pub data Rewrite { from: Text, to: Text }
 pub data Shortening { at: Int, from: Text, to: Text }
+pub data Formatting { from: Text, to: Text, left_out: List<Unit> }
 pub data Move { sheet: Int }
 
 // Making an answer's changes in the order that they're listed gives what was printed.
@@ -17,6 +19,7 @@ pub type Change =
   | abbreviated(Shortening)  // `at` counts characters from 0, in the answer before any of these.
   | replaced(Rewrite)        // One letter, everywhere that it occurs.
   | respaced(Rewrite)        // The whole text, before and after.
+  | formatted(Formatting)    // A date, which has no other change to its wording.
   | moved(Move)              // The sheet on which the entry begins.
 
 pub Change is Json { tag = :member("change") }
@@ -64,4 +67,9 @@ pub fn changes(typed: Str, plain: [Char], fitted: Fitted, alphabet: Alphabet) ->
   }
 
   made
+}
+
+pub fn formatting(typed: Text, pattern: Pattern, printed: [Char]) -> Change {
+  left_out = dates.left_out(Date.of(typed) else panic("the date was checked"), pattern)
+  :formatted(Formatting { from: typed, to: Text.from_chars(printed), left_out })
 }

@@ -25,7 +25,30 @@ pub fn plain(form: Form, typed: Str) -> Text {
 // What the clerk typed for one box of one entry. `box` is that of the item's first row.
 pub data Given { origin: Origin, typed: Text, is_text: Bool, box: PlainBox }
 
-pub fn Given.plain(self, form: Form) -> Text { plain(form, @typed) }
+pub fn Given.plain(self, form: Form) -> Text {
+  if @typed != "" and @box.pattern is some(pattern) { return dated(@typed, pattern) }
+  plain(form, @typed)
+}
+
+pub fn dated(typed: Str, pattern: Str) -> Text {
+  numbers = typed.split('-').list()
+  pattern
+    .replace("YYYY", numbers[0])
+    .replace("YY", numbers[0][2..])
+    .replace("MM", numbers.get(1) else "00")
+    .replace("DD", numbers.get(2) else "00")
+}
+
+pub fn left_out(typed: Str, pattern: Str) -> List<Text> {
+  var lost = List<Text>()
+  if not pattern.contains("YYYY") {
+    lost.push(if pattern.contains("YY") { "century" } else { "year" })
+  }
+
+  if typed.count("-") >= 1 and not pattern.contains("MM") { lost.push("month") }
+  if typed.count("-") == 2 and not pattern.contains("DD") { lost.push("day") }
+  lost
+}
 
 pub fn spelled(form: Form, box: PlainBox, text: Str) -> Text? {
   var printed = ""

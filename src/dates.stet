@@ -39,3 +39,32 @@ fn run_of(letter: Char, signs: [Char]) -> Int? {
   last = signs.find_last_where(sign => sign == letter) else panic("there's a first")
   if signs[first..=last].all(sign => sign == letter) { last + 1 - first } else { none }
 }
+
+pub fn formatted(date: Date, pattern: Pattern) -> List<Char> {
+  digits = date.char_list() + "-00-00".char_list()
+  List.filled_by(pattern.size, at => match pattern[at] {
+    'Y' => digits[4 - left_in_run(pattern, at)]
+    'M' => digits[7 - left_in_run(pattern, at)]
+    'D' => digits[10 - left_in_run(pattern, at)]
+    else => pattern[at]
+  })
+}
+
+// Counts the placeholders from this one to the last of its kind. YY then has a year's last digits.
+fn left_in_run(pattern: [Char], at: Size) -> Int {
+  last = pattern.find_last_where(sign => sign == pattern[at]) else panic("there's one at `at`")
+  last + 1 - at
+}
+
+pub type Unit = year | century | month | day
+
+// Returns what the date gives and the pattern omits.
+pub fn left_out(date: Date, pattern: Pattern) -> List<Unit> {
+  given = date.char_list().size
+  Unit.all.filter(unit => match unit {
+    :year => not pattern.has('Y')
+    :century => run_of('Y', pattern) == 2
+    :month => given >= 7 and not pattern.has('M')
+    :day => given == 10 and not pattern.has('D')
+  })
+}

@@ -1,3 +1,9 @@
+import json
+import ./by_hand
+import ./form { Form }
+import ./layout { Layout }
+import ./samples { box_item, laid_out, one_page, printed }
+
 fn days_in(year: Int, month: Int) -> Int {
   is_leap = year % 4 == 0 and year is not (1800 | 1900 | 2100)
   [0, 31, if is_leap { 29 } else { 28 }, 31, 30, 31, 30, 31, 31, 30, 31, 30, 31, 0][month]
@@ -69,4 +75,79 @@ test "a pattern has no other letters or digits, of any script" {
     each("DD/MM/AAAA", "dd/MM", "DD de MM", "20YY", "YYYY年", "٢٠YY").char_list()
   )
   expect is_pattern(each("DD.MM.YYYY", " (YY) ", "MM·YY", "DD°").char_list())
+}
+
+test "every short pattern prints a date as it would be by hand" {
+  for text in short_texts() {
+    pattern = Pattern.of(text.char_list()) else continue
+    for date in [Date("1987-03-25"), Date("2104-12"), Date("1876")] {
+      expect Text.from_chars(formatted(date, pattern)) == by_hand.dated(date, text)
+      expect left_out(date, pattern).map(unit => unit.name).join(",")
+        == by_hand.left_out(date, text).join(",")
+    }
+  }
+}
+
+fn changes(result: Layout) -> List<Text> {
+  result.alterations.map(each => json.encode(each.change.value))
+}
+
+fn on_births(patterns: [Str]) -> Form {
+  one_page(List.filled_by(patterns.size, index => {
+    box_item(index + 1, "nacimiento", "\"width\": 12, \"pattern\": \"{patterns[index]}\"")
+  }))
+}
+
+test "each box prints the same date by its own pattern" {
+  result =
+    laid_out(on_births(["DD/MM/YYYY", "YYYY  MM  DD", "MMYY"]), `{"nacimiento":"1990-03-07"}`)
+  expect printed(result.pages[0]) == "07/03/1990\n1990  03  07\n0390"
+  expect changes(result) == [
+    `{"change":"formatted","from":"1990-03-07","to":"07/03/1990","left_out":[]}`,
+    `{"change":"formatted","from":"1990-03-07","to":"1990  03  07","left_out":[]}`,
+    `{"change":"formatted","from":"1990-03-07","to":"0390","left_out":["century","day"]}`,
+  ]
+}
+
+test "what isn't known prints as 00, and isn't left out" {
+  expect changes(laid_out(on_births(["DD/MM/YYYY", "YYYY"]), `{"nacimiento":"1990"}`)) == [
+    `{"change":"formatted","from":"1990","to":"00/00/1990","left_out":[]}`,
+    `{"change":"formatted","from":"1990","to":"1990","left_out":[]}`,
+  ]
+  expect changes(laid_out(on_births(["MM/YYYY", "DD"]), `{"nacimiento":"1990-03"}`)) == [
+    `{"change":"formatted","from":"1990-03","to":"03/1990","left_out":[]}`,
+    `{"change":"formatted","from":"1990-03","to":"00","left_out":["year","month"]}`,
+  ]
+}
+
+test "a record's date moves with it, and keeps its pattern" {
+  result = laid_out(one_page([samples.homes_item]), `
+    {"domicilios": [{"calle": "Calle 1", "desde": "2015-06"},
+      {"calle": "Avenida Circunvalar", "desde": "2018-01-31"}, {"calle": "Calle 3", "desde": "2021"}]}
+    `)
+  expect printed(result.pages[0]) == "CALLE 1    06/2015\n\n*2"
+  expect printed(result.sheets[0]).lines()[4..] == [
+    "*2 (PÁG. 1) #2",
+    "  calle: AVENIDA CIRCUNVALAR",
+    "  desde: 01/2018",
+    "*2 (PÁG. 1) #3",
+    "  calle: CALLE 3",
+    "  desde: 00/2021",
+  ]
+  expect changes(result)
+    .has(`{"change":"formatted","from":"2018-01-31","to":"01/2018","left_out":["day"]}`)
+}
+
+test "dates that share a box move before they'd be abbreviated" {
+  var paper_form = one_page([box_item(1, "viajes", `"width": 14, "pattern": "MM/YYYY"`)])
+  paper_form.abbreviations["2020"] = "20"
+  result = laid_out(paper_form, `{"viajes":["2020-01","2020-02"]}`)
+  expect printed(result.pages[0]) == "01/2020 *1"
+  expect printed(result.sheets[0]).ends_with("#2\n  02/2020")
+}
+
+test "a pattern's other characters aren't put in capitals or tidied" {
+  var paper_form = on_births([" ⓐYY "])
+  paper_form.letters = paper_form.letters + "ⓐ"
+  expect laid_out(paper_form, `{"nacimiento":"1990"}`).pages[0].runs[0].text == " ⓐ90 "
 }

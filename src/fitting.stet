@@ -1,5 +1,5 @@
 // Decides the wording that goes in one box. This is the only place where anything is abbreviated.
-import ./field { Kind }
+import ./dates { Pattern }
 import ./phrasebook { Abbreviation, Phrasebook }
 import ./ruler { Ruler, Span }
 import ./spacing { Mark }
@@ -11,12 +11,15 @@ pub data Wording { plain: List<Char>, full: List<Char> }
 // What's printed for an answer, and the abbreviations that were made in its plain wording.
 pub data Fitted { text: List<Char>, abbreviations: List<Abbreviation> }
 
+// How a box prints its answers. Only text is abbreviated or respaced.
+pub type Style = exact | text | date(Pattern)
+
 // What one box takes.
-pub data Slot { kind: Kind, capacity: Size, alphabet: Alphabet }
+pub data Slot { style: Style, capacity: Size, alphabet: Alphabet }
 
 // `printed` is `text` as it's spelled, and then spaced if the box is for text.
 pub spec fn Slot.prints(self, text: [Char], printed: [Char]) -> Bool {
-  if @kind is :text {
+  if @style is :text {
     spacing.is_spacing_of(printed, text, @alphabet)
   } else {
     @alphabet.spells(text, printed)
@@ -27,7 +30,7 @@ pub spec fn Slot.prints(self, text: [Char], printed: [Char]) -> Bool {
 pub fn Slot.print(self, text: [Char]) -> List<Char>? {
   claim if result is some(printed) { @prints(text, printed) }
 
-  if @kind is not :text { return @alphabet.spell(text) }
+  if @style is not :text { return @alphabet.spell(text) }
   printed = spacing.spaced(try spacing.marks_of(text, @alphabet))
   if @allows_space() or not printed.has(' ') { printed } else { none }
 }
@@ -37,7 +40,7 @@ fn Slot.allows_space(self) -> Bool { @alphabet.letters.has(' ') }
 // Returns the letters that stop `text` from being printed, each once.
 pub fn Slot.obstacles(self, text: [Char]) -> List<Char> {
   var at_fault = Set.of(@alphabet.obstacles(text))
-  if @kind is :text and not @allows_space() {
+  if @style is :text and not @allows_space() {
     for piece in text.split_where(letter => @alphabet.spell_letter(letter) is none) {
       at_fault.extend(spacing.dropped_for_spaces(marks_of(piece, @alphabet)))
     }
@@ -71,7 +74,7 @@ pub fn fit(wordings: [Wording], room: Int, slot: Slot, book: Phrasebook) -> List
     fitted.size == wordings.size and fitted.sum(each => each.text.size) <= room
   }
 
-  claim if result is some(fitted) and (fits_in_full or slot.kind is not :text) {
+  claim if result is some(fitted) and (fits_in_full or slot.style is not :text) {
     every i in 0..wordings.size { is_in_full(fitted[i], wordings[i]) }
   }
 
@@ -81,7 +84,7 @@ pub fn fit(wordings: [Wording], room: Int, slot: Slot, book: Phrasebook) -> List
 
   excess = wordings.sum(wording => wording.full.size) - room
   if excess <= 0 { return wordings.map(wording => wording.in_full()) }
-  if slot.kind is not :text { return none }
+  if slot.style is not :text { return none }
 
   chosen = choose(wordings, excess, slot, book)
   fitted = List.filled_by(wordings.size, i => shorten(wordings[i], chosen[i], slot))

@@ -8,7 +8,7 @@ const phrases: List<(Text, Text)> = [
 ]
 
 // Fits texts into a box that has no full stop and no accents.
-fn fitted(texts: [Str], room: Size, kind: Kind = :text) -> Text? {
+fn fitted(texts: [Str], room: Size, style: Style = :text) -> Text? {
   var book = Phrasebook()
   for (phrase, short) in phrases { book.add(phrase.char_list(), short.char_list()) }
   alphabet = Alphabet {
@@ -16,7 +16,7 @@ fn fitted(texts: [Str], room: Size, kind: Kind = :text) -> Text? {
     replacements: Frozen.of(Map.of_pairs([('.', List<Char>()), ('Ü', "UE".char_list())])),
   }
 
-  slot = Slot { kind, capacity: room, alphabet }
+  slot = Slot { style, capacity: room, alphabet }
   wordings = texts.map(text => Wording {
     plain: text.char_list(),
     full: slot.print(text.char_list()) else panic("it can be printed"),
@@ -33,9 +33,9 @@ test "text is shortened no more than it has to be" {
   expect fitted(["NORTE AVENIDA"], 3) is none
 }
 
-test "names and document numbers fit in full or not at all" {
-  kind = each(Kind.name, Kind.document_number)
-  expect fitted(["NORTE"], 5, kind) == "NORTE" and fitted(["NORTE"], 4, kind) is none
+test "names, document numbers and dates fit in full or not at all" {
+  style = each(Style.exact, Style.date("YYYY".char_list()))
+  expect fitted(["NORTE"], 5, style) == "NORTE" and fitted(["NORTE"], 4, style) is none
 }
 
 test "a tie goes to the first, and no word is abbreviated twice" {

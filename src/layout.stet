@@ -2,7 +2,7 @@
 part proofs/layout
 
 import json { Json }
-import ./alterations { Alteration, Move }
+import ./alterations { Alteration, Change, Move }
 import ./application { Application }
 import ./field { Catalog }
 import ./fitting { Fitted }
@@ -330,14 +330,13 @@ fn list_alterations(questions: [Question], fates: [List<Fate>], starts: [Int]) -
       for column, wording in asked.wordings[entry] {
         typed = asked.typed[entry][column] else continue
         fitted = if fate is :on_form(row) { row[column] } else { wording.in_full() }
-        for change in alterations.changes(
-          typed,
-          wording.plain,
-          fitted,
-          asked.slots[column].alphabet,
-        ) {
-          listed.push(Alteration(asked.origin(entry, column), change))
+        slot = asked.slots[column]
+        changes: List<Change> = match slot.style {
+          :date(pattern) => [alterations.formatting(typed, pattern, fitted.text)]
+          :exact | :text => alterations.changes(typed, wording.plain, fitted, slot.alphabet)
         }
+
+        for change in changes { listed.push(Alteration(asked.origin(entry, column), change)) }
       }
 
       if fate is :moved {

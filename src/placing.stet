@@ -25,7 +25,7 @@ pub fn fill_box(
   claim every i in 0..result.size { is_whole(result[i], entries[i], slot, book) }
 
   // Nothing is abbreviated unless it's text, it has to be, and that keeps everything in the box.
-  claim if fits_in_full or slot.kind is not :text or result.size < entries.size {
+  claim if fits_in_full or slot.style is not :text or result.size < entries.size {
     every i in 0..result.size { is_in_full(result[i], entries[i]) }
   }
 
@@ -84,7 +84,7 @@ spec fn is_faithful(row: [Fitted], entry: [Wording], slots: [Slot], book: Phrase
     row[i].text.size <= slots[i].capacity
       and is_whole(row[i], entry[i], slots[i], book)
       and (is_in_full(row[i], entry[i])
-        or slots[i].kind is :text and entry[i].full.size > slots[i].capacity)
+        or slots[i].style is :text and entry[i].full.size > slots[i].capacity)
   }
 }
 

@@ -4,7 +4,7 @@ fn name(text: Str) -> Wording { Wording { plain: text.char_list(), full: text.ch
 
 fn slot(capacity: Size) -> Slot {
   alphabet = Alphabet { letters: Set(), replacements: Frozen.of(Map<Char, List<Char>>()) }
-  Slot { kind: :name, capacity, alphabet }
+  Slot { style: :exact, capacity, alphabet }
 }
 
 fn kept_in_box(capacity: Size, reference: Size?) -> Int {

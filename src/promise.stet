@@ -31,7 +31,7 @@ spec fn may_print(
   book: Phrasebook,
 ) -> Bool {
   is_in_full(fitted, wording)
-    or slot.kind is :text
+    or slot.style is :text
       and cells_needed(asked, wording.full) > slot.capacity
       and is_whole(fitted, wording, slot, book)
 }
@@ -170,7 +170,7 @@ pub spec fn has_exact_names(
           and of.source == item.source
           and of.part == column.part
           and is_an_entry(of, application)
-          and question.kind_in(catalog, of.source, of.part) is not some(:text) {
+          and question.kind_in(catalog, of.source, of.part) is some(:name | :document_number) {
         typed = question.typed_in(application, of.source, entry_of(of), of.part)
         allowed = (column.letters else form.letters).char_list()
         question.plain_of(typed, form) returns _

@@ -1,6 +1,7 @@
 // Lays out drawn applications on drawn forms, and compares every cell with the same form filled in
 // by hand.
 import random
+import ./alterations { Change }
 import ./application { Application }
 import ./by_hand { Given }
 import ./form { Continuation, Form, Item }
@@ -198,6 +199,7 @@ fn check_alterations(result: Layout, sections: [Section], form: Form, all: [Expe
           given.is_text and approved.has((by_hand.in_capitals(from), to))
         }) == printed
 
+        check_formatting(given, changes)
         explained += changes.size
       }
     }
@@ -211,6 +213,17 @@ fn check_alterations(result: Layout, sections: [Section], form: Form, all: [Expe
 
   expect moves == starts
   expect result.alterations.size == explained + moves.size
+}
+
+// A date has just the one change, which says what's left out, and nothing else has that change.
+fn check_formatting(given: Given, changes: [Change]) {
+  if given.typed != "" and given.box.pattern is some(pattern) {
+    expect changes is [:formatted(date)]
+      and date.left_out.map(unit => unit.name).join(",")
+        == by_hand.left_out(given.typed, pattern).join(",")
+  } else {
+    expect changes.all(change => change is not :formatted(_))
+  }
 }
 
 fn check_omissions(result: Layout, application: Application, all: [Expected]) {
@@ -321,6 +334,11 @@ test "drawn layouts often reach each of the hard cases" {
         "a box's own letters",
         all.any(each => each.keeps((given, _) => given.box.letters != form.letters)),
       ),
+      (
+        "a date that stays",
+        all.any(each => each.keeps((given, _) => given.box.pattern is not none)),
+      ),
+      ("a date that moves", moving.any(each => each.entries[0][0].box.pattern is not none)),
       ("a part left out", all.any(each => each.keeps((given, _) => given.typed == ""))),
       (
         "a column with `down`",

@@ -1,8 +1,9 @@
 // Gathers the answers that each item of a form asks for, and spells them for its boxes.
 import json { Json }
 import ./application { Application, Entry }
+import ./dates { Date, Pattern }
 import ./field { Catalog, Kind }
-import ./fitting { Slot, Wording }
+import ./fitting { Slot, Style, Wording }
 import ./form { Column, Form, Item }
 import ./spelling { Alphabet }
 
@@ -96,6 +97,15 @@ spec fn describes(slot: Slot, column: Column, form: Form) -> Bool {
     }
 }
 
+spec fn is_style_of(style: Style, kind: Kind?, column: Column) -> Bool {
+  match style {
+    :exact => kind is some(:name | :document_number)
+    :text => kind is some(:text)
+    :date(signs) =>
+      kind is some(:date) and column.pattern is some(pattern) and pattern.char_list() == signs
+  }
+}
+
 pub spec fn Question.is_on(self, form: Form) -> Bool {
   1 <= @page <= form.pages.size and form.pages[@page - 1].items.has(@item)
 }
@@ -109,16 +119,16 @@ pub spec fn Question.has_boxes_of(self, form: Form, catalog: Catalog) -> Bool {
     and (catalog.get(@item.source) is some(source) and @is_list == (source.holds is not :one(_)))
     and every i, column in columns {
       @parts[i] == column.part
-        and kind_in(catalog, @item.source, column.part) == some(@slots[i].kind)
+        and is_style_of(@slots[i].style, kind_in(catalog, @item.source, column.part), column)
         and describes(@slots[i], column, form)
     }
 }
 
-// The wording is what was typed, once it's been tidied, put in the form's case and printed.
+// The wording is what was typed, once it's been made plain and printed.
 pub spec fn is_wording_of(wording: Wording, typed: Text?, slot: Slot, form: Form) -> Bool {
   opaque
-  plain_of(typed, form) returns _
-    and wording.plain == plain_of(typed, form)
+  plain_in(slot.style, typed, form) returns _
+    and wording.plain == plain_in(slot.style, typed, form)
     and slot.prints(wording.plain, wording.full)
     and (wording.plain.size == 0 or any letter in wording.full { letter != ' ' })
 }
@@ -203,17 +213,29 @@ fn unanswered(
 
     // Each slot has the catalog's kind, which decides whether it may be abbreviated or respaced.
     invariant every i in 0..index {
-      kind_in(catalog, item.source, columns[i].part) == some(slots[i].kind)
+      is_style_of(slots[i].style, kind_in(catalog, item.source, columns[i].part), columns[i])
     }
 
     invariant every i in 0..index { describes(slots[i], columns[i], form) }
 
     alphabet = Alphabet { letters: Set.of(form.letters_in(column).char_list()), replacements }
+    style = style_of(holds.kind_of(column.part), column)
     parts.push(column.part)
-    slots.push(Slot { kind: holds.kind_of(column.part), capacity: column.capacity(), alphabet })
+    slots.push(Slot { style, capacity: column.capacity(), alphabet })
   }
 
   Question { item, page, is_list: holds is not :one(_), parts, slots, typed: [], wordings: [] }
+}
+
+fn style_of(kind: Kind, column: Column) -> Style {
+  match kind {
+    :name | :document_number => :exact
+    :text => :text
+    :date => {
+      signs = (column.pattern else panic("a date's box has a pattern")).char_list()
+      :date(Pattern.of(signs) else panic("the pattern was checked"))
+    }
+  }
 }
 
 fn entries_of(application: Application, source: Str) -> List<Entry> {
@@ -262,7 +284,7 @@ fn Question.add(edit self, entry: Entry, form: Form, edit unprintable: List<Unpr
   typed: List<Text?> = @parts.map(part => value_in(entry, part))
   var wordings = List<Wording>()
   for column, slot in @slots {
-    plain = plain_of(typed[column], form)
+    plain = plain_in(slot.style, typed[column], form)
     if slot.print(plain) is some(full) and (plain.is_empty() or not spelling.is_blank(full)) {
       wordings.push(Wording { plain, full })
     } else {
@@ -273,6 +295,12 @@ fn Question.add(edit self, entry: Entry, form: Form, edit unprintable: List<Unpr
 
   @typed.push(typed)
   @wordings.push(wordings)
+}
+
+// A date is put in its pattern, and any other answer is tidied and put in the form's case.
+pub fn plain_in(style: Style, typed: Text?, form: Form) -> List<Char> {
+  (:date(pattern), some(answer)) = (style, typed) else return plain_of(typed, form)
+  dates.formatted(Date.of(answer) else panic("the date was checked"), pattern)
 }
 
 // A part that was left out is empty.

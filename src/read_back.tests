@@ -133,6 +133,10 @@ pub fn replayed(answer: Str, changes: [Change], is_approved: fn(Text, Text) -> B
         expect rewrite.from == text and rewrite.to != text
         text = rewrite.to
       }
+      :formatted(date) => {
+        expect date.from == text
+        text = date.to
+      }
       :abbreviated(short) => {
         expect is_approved(short.from, short.to)
         (letters, start) = (text.char_list(), short.at - removed)

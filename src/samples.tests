@@ -3,6 +3,8 @@ import json
 import ./application { Application }
 import ./field { Catalog, Field }
 import ./form { Form }
+import ./form_checks
+import ./layout { Layout }
 import ./paper { Paper }
 
 pub const fields: List<(Text, Text)> = [
@@ -88,6 +90,14 @@ pub const homes_item = `
     "columns": [{"part": "calle", "width": 10},
       {"part": "desde", "across": 11, "width": 7, "pattern": "MM/YYYY"}]}}}
   `
+
+// Checks the form and the answers first, as the route does.
+pub fn laid_out(paper_form: Form, answers: Str) -> Layout {
+  (entered, all) = (application(answers), catalog())
+  form_checks.validate(paper_form, all)
+  entered.validate(all)
+  layout.lay_out(paper_form, entered, all)
+}
 
 // Returns a paper's rows as they'd be printed, without the blanks at their ends. It fails the test
 // if a cell is off the paper or is printed twice.

@@ -162,7 +162,7 @@ proof fn names_are_exact(
   }
 
   prove every of: Origin {
-    if column_of(of, asked) is some(column) and asked.slots[column].kind is not :text {
+    if column_of(of, asked) is some(column) and asked.slots[column].style is :exact {
       reading(runs_on(pages), :answer, of) + reading(runs_on(continued), :answer, of)
         == full_text(of, asked)
     }
@@ -170,7 +170,7 @@ proof fn names_are_exact(
 
   prove every row in asked.wordings {
     every column, wording in row {
-      if asked.slots[column].kind is not :text
+      if asked.slots[column].style is not :text
           and every letter in wording.plain { asked.slots[column].alphabet.letters.has(letter) } {
         wording.full == wording.plain
       }
