@@ -46,6 +46,9 @@ pub fn Application.validate(self, catalog: Catalog) {
       (_, :one(_)) => fail refusal.invalid(path, "must be a list")
       (_, :list(entries)) => for index, entry in entries {
         validate_entry(entry, source.holds, "{path}[{index}]")
+        if source.holds is :list(:choice(_)) and entries[..index].has(entry) {
+          fail refusal.invalid("{path}[{index}]", "is already in the list")
+        }
       }
     }
   }
@@ -67,6 +70,9 @@ fn validate_entry(entry: Entry, holds: Holds, path: Str) {
 fn validate_value(value: Value, kind: Kind, path: Str) {
   match kind {
     :name | :document_number | :text => {}
+    :choice(options) => if not options.has(value) {
+      fail refusal.invalid(path, "must be exactly one of the field's options")
+    }
     :date => if not dates.is_date(value) {
       fail refusal.invalid(
         path,

@@ -27,6 +27,15 @@ test "a date is real, wherever it is" {
   expect fault(`{"domicilios":[{"calle":"1","desde":"1"}]}`) == "answers.domicilios[0].desde"
 }
 
+test "a choice is exactly one of the options, and a list of them doesn't repeat one" {
+  expect fault(`{"civil":"Unión libre","motivos":["Salud","Turismo"]}`) is none
+  expect fault(each(`{"civil":"casado"}`, `{"civil":"Casado "}`, `{"civil":"Unio\u0301n libre"}`))
+    == "answers.civil"
+  expect fault(`{"motivos":["Turismo","Casado"]}`) == "answers.motivos[1]"
+  expect fault(`{"motivos":["Turismo","Salud","Turismo"]}`) == "answers.motivos[2]"
+  expect fault(`{"hijos":[{"sexo":"F"},{"sexo":"F"},{"sexo":"f"}]}`) == "answers.hijos[2].sexo"
+}
+
 test "a blank answer or entry can't be read" {
   answers = each(`{"job":""}`, `{"job":" \u00a0"}`, `{"surnames":[" "]}`, `{"addresses":[{}]}`)
   expect json.try_decode<Application>(samples.application_json(answers)) is none

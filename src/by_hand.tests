@@ -132,7 +132,7 @@ pub fn answers_to(form: Form, item: Item, application: Application) -> List<List
       :value(value) => value
       :record(values) => if values.get(box.part else "") is some(value) { value } else { "" }
     },
-    is_text: shapes.kind_of(holds, box.part) is :text,
+    is_text: shapes.kind_of(holds, box.part) is :text | :choice(_),
     box,
   }))
 }

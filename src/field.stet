@@ -3,7 +3,11 @@
 // What kind of answer it takes is said here and not on each form, so a slip in one form's
 // definition can't get a name abbreviated.
 import json { Json }
+import unicode
 import server/store
+import ./phrasebook
+import ./refusal { invalid }
+import ./spelling
 
 const name_letters = ascii_set("abcdefghijklmnopqrstuvwxyz0123456789_")
 
@@ -14,7 +18,7 @@ pub type Name = Text
 
 pub type Title = Text where 1 <= it.char_count() <= 200
 
-pub type Kind = name | document_number | text | date
+pub type Kind = name | document_number | text | date | choice(List<Text>)
 
 pub type Parts = Map<Name, Kind> where 1 <= it.size <= 20
 
@@ -33,6 +37,38 @@ pub fn Holds.kind_of(self, part: Text?) -> read Kind {
 pub data Field { title: Title, holds: Holds }
 pub Field is Json
 
+const max_options = 100
+const max_option_size = 60
+
+// Fails with 422 if one of the field's choices has a bad list of options.
+pub fn Field.validate(self) {
+  match @holds {
+    :one(kind) => check_options(kind, "holds.one")
+    :list(kind) => check_options(kind, "holds.list")
+    :records(parts) => for part, kind in parts { check_options(kind, "holds.records.{part}") }
+  }
+}
+
+fn check_options(kind: Kind, kind_path: Str) {
+  :choice(options) = kind else return
+  if not 1 <= options.size <= max_options {
+    fail invalid("{kind_path}.choice", "must have 1 to {max_options} options")
+  }
+
+  var seen = Set<List<Char>>()
+  for index, option in options {
+    path = "{kind_path}.choice[{index}]"
+    if option.char_count() > max_option_size or unicode.trim(option).is_empty() {
+      fail invalid(path, "must be 1 to {max_option_size} characters, and not blank")
+    }
+
+    // Capitals come first, since ı and i are different letters that have the same one.
+    if not seen.add(phrasebook.key_of(spelling.in_capitals(spelling.tidied(option)).char_list())) {
+      fail invalid(path, "is the same as another option, apart from case and tidying")
+    }
+  }
+}
+
 // Every field, by its name.
 pub type Catalog = store.Table<Text, Field>
 
@@ -46,7 +82,8 @@ spec fn protects(holds: Holds, part: Name) -> Bool {
 
 // Returns whether a field may be amended from `before` to `after`. Stored answers and forms have to
 // stay valid, so its shape is fixed and its parts stay. Text may turn out to be a name, but a name
-// or a document number never becomes text, and nothing becomes a date or stops being one.
+// or a document number never becomes text. Nothing becomes a date or a choice or stops being one,
+// and a choice keeps its options.
 pub fn may_amend(before: Holds, after: Holds) -> Bool {
   claim every part: Name {
     if result and protects(before, part) { protects(after, part) }
@@ -65,6 +102,7 @@ fn may_become(before: Kind, after: Kind) -> Bool {
     :name | :document_number => after is :name | :document_number
     :text => after is :name | :document_number | :text
     :date => after is :date
+    :choice(was) => after is :choice(now) and was.all(option => now.has(option))
   }
 }
 
@@ -75,11 +113,17 @@ test "text may become a name, but a name may not become text" {
   expect not may_amend(:list(:name), :list(:text))
 }
 
-test "nothing becomes a date, or stops being one" {
-  other = each(Kind.name, Kind.document_number, Kind.text)
-  expect may_amend(:one(:date), :one(:date))
-  expect not may_amend(:one(other), :one(:date))
-  expect not may_amend(:list(:date), :list(other))
+test "nothing becomes a date or a choice, or stops being one" {
+  fixed = each(Kind.date, Kind.choice(["a"]))
+  other = each(Kind.name, Kind.document_number, Kind.text, Kind.date, Kind.choice(["a"]))
+  expect may_amend(:one(other), :one(fixed)) == (other == fixed)
+  expect may_amend(:list(fixed), :list(other)) == (other == fixed)
+}
+
+test "a choice may gain options or reorder them, but not lose or reword one" {
+  was = Holds.one(:choice(["a", "b"]))
+  expect may_amend(was, :one(:choice(["c", "b", "a"])))
+  expect not may_amend(was, :one(:choice(["a", each("c", "B", "b ")])))
 }
 
 test "a field keeps its shape and its parts" {

@@ -11,7 +11,7 @@ pub data Wording { plain: List<Char>, full: List<Char> }
 // What's printed for an answer, and the abbreviations that were made in its plain wording.
 pub data Fitted { text: List<Char>, abbreviations: List<Abbreviation> }
 
-// How a box prints its answers. Only text is abbreviated or respaced.
+// How a box prints its answers. Only text, which includes a choice, is abbreviated or respaced.
 pub type Style = exact | text | date(Pattern)
 
 // What one box takes.

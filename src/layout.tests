@@ -91,3 +91,11 @@ test "a soft hyphen doesn't let half a word be abbreviated" {
   expect printed(layout.pages[1]) == "*5"
   expect printed(layout.sheets[0]).ends_with("street: CONTRA-AVENIDA SUR 120")
 }
+
+test "a choice in an ordinary box prints as text does" {
+  for (width, expected) in [(11, "UNION LIBRE"), (5, "UL")] {
+    var paper_form = samples.one_page([samples.box_item(1, "civil", "\"width\": {width}")])
+    paper_form.abbreviations["Unión libre"] = "UL"
+    expect printed(samples.laid_out(paper_form, `{"civil":"Unión libre"}`).pages[0]) == expected
+  }
+}

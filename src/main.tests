@@ -107,6 +107,27 @@ fn open_office() -> (TestClient, TestClient) {
   (supervisor, clerk)
 }
 
+test "a choice gains options, but keeps those that it has, and text can't become a date"
+    with scenarios {
+  with_server(() => {
+    (supervisor, clerk) = open_office()
+    civil = clerk.get("/fields").json_at("fields.civil")
+    wider = civil.replace(`"Soltero"`, `"Separado","Soltero"`)
+    expect supervisor.put("/fields/civil", wider).status() == 200
+    expect supervisor.put("/fields/civil", wider.replace(`,"Viudo"`, "")).status() == 409
+    expect supervisor.put("/fields/job", `{"title":"A","holds":{"one":"date"}}`).status() == 409
+
+    repeated = supervisor.put("/fields/civil", wider.replace(`"Viudo"`, `"Viudo","VIUDO"`))
+    expect repeated.status() == 422 and repeated.text_at("error") == "invalid"
+    expect repeated.text_at("field") == "holds.one.choice[5]"
+
+    kill()
+    start([])
+    expect clerk.get("/fields").json_at("fields.civil") == wider
+    expect clerk.get("/fields").json_at("fields.nacimiento.holds") == `{"one":"date"}`
+  })
+}
+
 test "an application is entered once, kept as typed, found and deleted" with scenarios {
   with_server(() => {
     (supervisor, clerk) = open_office()

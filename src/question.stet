@@ -100,7 +100,7 @@ spec fn describes(slot: Slot, column: Column, form: Form) -> Bool {
 spec fn is_style_of(style: Style, kind: Kind?, column: Column) -> Bool {
   match style {
     :exact => kind is some(:name | :document_number)
-    :text => kind is some(:text)
+    :text => kind is some(:text | :choice(_))
     :date(signs) =>
       kind is some(:date) and column.pattern is some(pattern) and pattern.char_list() == signs
   }
@@ -230,7 +230,7 @@ fn unanswered(
 fn style_of(kind: Kind, column: Column) -> Style {
   match kind {
     :name | :document_number => :exact
-    :text => :text
+    :text | :choice(_) => :text
     :date => {
       signs = (column.pattern else panic("a date's box has a pattern")).char_list()
       :date(Pattern.of(signs) else panic("the pattern was checked"))

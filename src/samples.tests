@@ -17,6 +17,15 @@ pub const fields: List<(Text, Text)> = [
   ("nacimiento", `{"title":"Nacimiento","holds":{"one":"date"}}`),
   ("viajes", `{"title":"Viajes anteriores","holds":{"list":"date"}}`),
   ("domicilios", `{"title":"Domicilios","holds":{"records":{"calle":"text","desde":"date"}}}`),
+  (
+    "civil",
+    `{"title":"Estado civil","holds":{"one":{"choice":["Soltero","Casado","Unión libre","Viudo"]}}}`,
+  ),
+  (
+    "motivos",
+    `{"title":"Motivos","holds":{"list":{"choice":["Turismo","Negocios","Estudio","Salud"]}}}`,
+  ),
+  ("hijos", `{"title":"Hijos","holds":{"records":{"nombre":"name","sexo":{"choice":["F","M"]}}}}`),
 ]
 
 pub fn catalog() -> Catalog {

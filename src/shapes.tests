@@ -10,7 +10,7 @@ import ./samples
 
 const longest_part = "a_part_with_a_name_of_32_letters"
 
-// The sample fields, and the two kinds of list that they lack.
+// The sample fields, the two kinds of list that they lack, and options that are hard to print.
 pub fn catalog() -> Catalog {
   var all = samples.catalog(), parts = Map<Name, Kind>()
   parts["number"] = :document_number
@@ -18,6 +18,9 @@ pub fn catalog() -> Catalog {
   parts[longest_part] = :text
   all.put("visas", Field { title: "Visas", holds: :records(parts) })
   all.put("old_passports", Field { title: "Pasaportes", holds: :list(:document_number) })
+  places = Kind.choice(["Calle Real", " avenida  7.1", "Mun\u{303}oz", "A", "5½", "Weiß", "Łódź"])
+  all.put("place", Field { title: "Lugar", holds: :one(places) })
+  all.put("places", Field { title: "Lugares", holds: :list(places) })
   all
 }
 
@@ -36,7 +39,7 @@ const basic = "ABCDEFGHIJKLMNOPQRSTUVWXYZ0123456789*- "
 const small = "abcdefghijklmnopqrstuvwxyz"
 
 const labels: List<Text> = [
-  "1", "2", "3", "12", "1 A", "4B", "5", "6", "7.1", "8", "9", "10", "1234567890",
+  "1", "2", "3", "12", "1 A", "4B", "5", "6", "7.1", "8", "9", "10", "11", "13", "14", "1234567890",
 ]
 
 const replacements: List<(Text, Text)> = [
@@ -205,7 +208,7 @@ pub fn draw_form(edit rng: Rng) -> Form {
   rng.shuffle(edit sources)
   for _ in 0..rng.between(1, 3) {
     var page = Page { rows: 1, columns: 1, items: [] }
-    for _ in 0..min(rng.between(0, 7), unused.size) {
+    for _ in 0..min(rng.between(0, 9), unused.size) {
       item = draw_item(edit rng, form, unused.remove(0), sources.remove(0), page.rows + 1)
       for (row, column) in cells_of(form, item) {
         page.rows = max(page.rows, row)
@@ -224,8 +227,15 @@ pub fn draw_form(edit rng: Rng) -> Form {
 
 const dates: List<Text> = ["1990-03-07", "2018-12-31", "1800-01-20", "2199-11", "2004-05", "1876"]
 
+// No drawn form can print these letters.
+fn is_usual(option: Str) -> Bool { not option.contains("ó") }
+
 fn draw_value(edit rng: Rng, kind: Kind) -> Value {
   if kind is :date { return pick(edit rng, dates) }
+  if kind is :choice(options) {
+    return pick(edit rng, options.filter(option => is_usual(option) or rng.chance(0.1)))
+  }
+
   if rng.chance(0.004) { return pick<Text>(edit rng, ["...", "Łódź", "José"]) }
   count = rng.between(1, pick(edit rng, [1, 2, 2, 3, 3, 3, 5, 60]))
   List.filled_by(count, _ => pick(edit rng, words)).join(" ")
@@ -241,6 +251,16 @@ fn draw_entry(edit rng: Rng, source: Holds) -> Entry {
   :record(values)
 }
 
+fn draw_entries(edit rng: Rng, source: Holds) -> List<Entry> {
+  var entries = List<Entry>()
+  for _ in 0..rng.between(0, 4) {
+    entry = draw_entry(edit rng, source)
+    if source is :list(:choice(_)) { _ = entries.push_unique(entry) } else { entries.push(entry) }
+  }
+
+  entries
+}
+
 // It may leave out a field or a record's part, and a list may be empty or repeat an entry.
 pub fn draw_application(edit rng: Rng) -> Application {
   var answers = Map<Name, Answer>()
@@ -249,7 +269,7 @@ pub fn draw_application(edit rng: Rng) -> Application {
     answers[name] = if source.holds is :one(kind) {
       :one(draw_value(edit rng, kind))
     } else {
-      :list(List.filled_by(rng.between(0, 4), _ => draw_entry(edit rng, source.holds)))
+      :list(draw_entries(edit rng, source.holds))
     }
   }
 

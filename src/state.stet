@@ -81,7 +81,7 @@ pub State is saved_state.Stored {
     tx.guard_rule(
       "a field keeps its shape and its protection",
       fields_last,
-      message: "A field keeps its shape and its parts, a name or a document number can't become text, and no kind can change to or from a date.",
+      message: "A field keeps its shape, its parts and its options, a name or a document number can't become text, and no kind can change to or from a date or a choice.",
     )
 
     tx.guard_rule(

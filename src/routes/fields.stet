@@ -8,8 +8,11 @@ import /src/state { database }
 pub fn add_routes(edit router: http.Router<Text>) {
   router.read("GET /fields", list)
 
-  // allow(mass-assignment): A supervisor sets all of a field.
-  router.write("PUT /fields/:name", define)
+  // Twenty parts with the most options take 1.4 MB, if JSON's escapes are used for every letter.
+  router.with(http.Options { max_body: 2 << 20 }, group => {
+    // allow(mass-assignment): A supervisor sets all of a field.
+    group.write("PUT /fields/:name", define)
+  })
 }
 
 data Fields is Json { fields: Map<Text, Field> }
@@ -20,6 +23,7 @@ fn list(_: SignedIn<Text>, request: Request) -> Fields {
 
 // `State.rules` refuses an amendment that isn't allowed, with 409.
 fn define(caller: Staff<Text>, request: Request, name: Name, field: Field) -> Response {
+  field.validate()
   database.write(request, caller, (state, _) => {
     status: u16 = if state.fields.has(name) { 200 } else { 201 }
     state.fields.put(name, field)
