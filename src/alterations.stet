@@ -3,6 +3,7 @@ import format
 import json { Json }
 import ./dates { Date, Pattern, Unit }
 import ./fitting { Fitted }
+import ./paper
 import ./phrasebook
 import ./question { Origin }
 import ./spelling { Alphabet }
@@ -20,6 +21,7 @@ pub type Change =
   | replaced(Rewrite)        // One letter, everywhere that it occurs.
   | respaced(Rewrite)        // The whole text, before and after.
   | formatted(Formatting)    // A date, which has no other change to its wording.
+  | ticked(Rewrite)          // From an option to its tick, with no other change.
   | moved(Move)              // The sheet on which the entry begins.
 
 pub Change is Json { tag = :member("change") }
@@ -73,3 +75,5 @@ pub fn formatting(typed: Text, pattern: Pattern, printed: [Char]) -> Change {
   left_out = dates.left_out(Date.of(typed) else panic("the date was checked"), pattern)
   :formatted(Formatting { from: typed, to: Text.from_chars(printed), left_out })
 }
+
+pub fn ticking(option: Text) -> Change { :ticked(Rewrite { from: option, to: paper.tick_mark }) }

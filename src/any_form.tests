@@ -40,6 +40,7 @@ fn slip_in_place(edit rng: Rng, edit item: Item) {
         else => column.part = none
       }
     }
+    :ticks(_) => {}
   }
 }
 
@@ -151,6 +152,7 @@ fn slip_in_blank(edit rng: Rng, edit form: Form, blank: Str) {
       match edit item.place {
         :box(box) => box.letters = form.letters + blank
         :rows(rows) => rows.columns[rng.below(rows.columns.size)].letters = form.letters + blank
+        :ticks(_) => {}
       }
     }
   }

@@ -23,7 +23,7 @@ pub fn plain(form: Form, typed: Str) -> Text {
 }
 
 // What the clerk typed for one box of one entry. `box` is that of the item's first row.
-pub data Given { origin: Origin, typed: Text, is_text: Bool, box: PlainBox }
+pub data Given { origin: Origin, typed: Text, is_text: Bool, is_ticked: Bool, box: PlainBox }
 
 pub fn Given.plain(self, form: Form) -> Text {
   if @typed != "" and @box.pattern is some(pattern) { return dated(@typed, pattern) }
@@ -97,6 +97,7 @@ pub fn Given.full(self, form: Form) -> Text {
 
 // Returns the letters that stop an answer from being printed, which is usually none.
 pub fn Given.obstacles(self, form: Form) -> Text {
+  if @is_ticked { return "" }
   letters = @plain(form).char_list()
   pieces = @pieces(form, letters)
   (is_erased, lacks_space) = (pieces.join("").is_blank(), @is_text and not @box.letters.has(' '))
@@ -133,7 +134,11 @@ pub fn answers_to(form: Form, item: Item, application: Application) -> List<List
       :record(values) => if values.get(box.part else "") is some(value) { value } else { "" }
     },
     is_text: shapes.kind_of(holds, box.part) is :text | :choice(_),
-    box,
+    is_ticked: item.place is :ticks(ticks)
+      and entries[index] is :value(option)
+      and ticks.at.has(option),
+    // An option that isn't ticked is written in the form's letters.
+    box: if item.place is :ticks(_) { PlainBox { ..box, letters: form.letters } } else { box },
   }))
 }
 
@@ -211,6 +216,7 @@ pub fn staying(form: Form, item: Item, entries: [List<Given>]) -> List<List<Text
         item.reference_at is none and index == rows.at.size - 1 and entries.size > rows.at.size
       if index >= rows.at.size or is_given_up { none } else { fitted_row(form, entries[index]) }
     })
+    :ticks(_) => entries.map(entry => if entry[0].is_ticked { ["X"] } else { none })
   }
 }
 

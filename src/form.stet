@@ -50,7 +50,10 @@ pub data Rows { at: Positions, columns: Columns }
 pub type Positions = List<Position> where 1 <= it.size <= 200
 pub type Columns = List<Column> where 1 <= it.size <= 20
 
-pub type Place = box(Box) | rows(Rows)
+// Tick boxes of one cell, for some of a choice's options. `other` is ticked if any option moves.
+pub data Ticks { at: Map<Text, Position>, other: Position? = none }
+
+pub type Place = box(Box) | rows(Rows) | ticks(Ticks)
 
 // One question on the form.
 pub data Item {
@@ -106,13 +109,15 @@ pub fn Form.cased(self, text: Str) -> Text {
 // this.
 pub fn Form.plain(self, typed: Str) -> List<Char> { @cased(spelling.tidied(typed)).char_list() }
 
-// Returns the boxes that one entry fills. A lone box is like a row with one column.
+// Returns the boxes that one entry fills. A lone box is like a row with one column. So is a tick
+// box, and an option that has none is spelled in that column's letters, which are the form's.
 pub fn Item.columns(self) -> List<Column> {
   match @place {
     :box(box) => [
       Column { width: box.width, lines: box.lines, letters: box.letters, pattern: box.pattern },
     ]
     :rows(rows) => rows.columns
+    :ticks(_) => [Column { width: 1 }]
   }
 }
 
@@ -121,7 +126,14 @@ pub fn Item.origins(self) -> List<Position> {
   match @place {
     :box(box) => [Position { row: box.row, column: box.column }]
     :rows(rows) => rows.at
+    :ticks(ticks) => ticks.at.values() + if ticks.other is some(other) { [other] } else { [] }
   }
+}
+
+// Returns where this answer is ticked, or none if it has to be written out.
+pub fn Item.tick_box(self, answer: Text?) -> Position? {
+  :ticks(ticks) = @place else return none
+  try ticks.at.get(try answer)
 }
 
 pub fn Form.letters_in(self, column: Column) -> Letters { column.letters else @letters }

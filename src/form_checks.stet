@@ -3,7 +3,7 @@
 import unicode
 import ./dates
 import ./field { Catalog, Holds, Kind, Parts }
-import ./form { Column, Form, Item, Letters, Page }
+import ./form { Column, Form, Item, Letters, Page, Ticks }
 import ./grid { Area }
 import ./phrasebook
 import ./refusal { invalid }
@@ -185,6 +185,22 @@ fn check_place(form: Form, item: Item, holds: Holds, path: Str) {
       fail invalid("{path}.place.rows.columns", "must be one column with no part, for a plain list")
     }
     (:rows(rows), :records(parts)) => check_parts(rows.columns, parts, "{path}.place.rows.columns")
+    (:ticks(ticks), :one(:choice(options)) | :list(:choice(options))) =>
+      check_ticks(ticks, options, "{path}.place.ticks.at")
+    (:ticks(_), _) =>
+      fail invalid("{path}.place", "may be ticks only for a choice, or a list of them")
+  }
+}
+
+fn check_ticks(ticks: Ticks, options: [Text], path: Str) {
+  if ticks.at.is_empty() {
+    fail invalid(path, "must have a tick box for one or more options")
+  }
+
+  for option, _ in ticks.at {
+    if not options.has(option) {
+      fail invalid("{path}.{option}", "isn't one of the field's options")
+    }
   }
 }
 
@@ -231,6 +247,10 @@ fn check_pattern(form: Form, column: Column, kind: Kind, path: Str) {
 // Any answer may overflow, so every item needs somewhere to say so.
 fn check_reference(form: Form, item: Item, path: Str) {
   if item.reference_at is not none { return }
+  if item.place is :ticks(_) {
+    fail invalid("{path}.reference_at", "is needed for tick boxes")
+  }
+
   (column, reference) = (item.columns()[0], form.reference(item))
   if reference.char_count() > column.width or not allows(form.letters_in(column), reference) {
     fail invalid(

@@ -175,3 +175,46 @@ test "a column has a pattern just if its part is a date" {
   expect fault_in(samples.one_page([item.replace(`"width": 10`, `"width": 10, "pattern": "YY"`)]))
     == "{columns}[0].pattern"
 }
+
+fn fault_in_ticks(piece: Str, replacement: Str) -> Text? {
+  expect samples.civil_item.count(piece) == 1
+  fault_in(samples.one_page([samples.civil_item.replace(piece, replacement)]))
+}
+
+test "tick boxes are for some of a choice's options, and need a place for the reference" {
+  item = "pages[0].items[0]"
+  expect fault_in_ticks("Casado", "Unión libre") is none
+  expect fault_in_ticks(`"reference_at": {"row": 1, "column": 25},`, "") == "{item}.reference_at"
+  for option in ["Divorciado", "casado"] {
+    expect fault_in_ticks("Casado", option) == "{item}.place.ticks.at.{option}"
+  }
+
+  expect fault_in_ticks("civil", each("job", "countries", "nacimiento", "hijos")) == "{item}.place"
+  expect fault_in_ticks(
+    `"Soltero": {"row": 1, "column": 1}, "Casado": {"row": 1, "column": 10}`,
+    "",
+  ) == "{item}.place.ticks.at"
+}
+
+test "a tick box has a cell to itself, on the page" {
+  box = each(`"column": 10`, `"column": 20`)
+  expect fault_in_ticks(box, "\"column\": {each(2, 24, 27, 30)}") is none
+  expect fault_in_ticks(box, "\"column\": {each(1, 25, 26, 31)}") == "pages[0].items[0]"
+}
+
+test "each tick box counts toward the 5,000, and so does `other`" {
+  var many = samples.one_page([samples.civil_item])
+  cell = grid.Position { row: 1, column: 1 }
+  many.pages[0].items = List.filled(499, many.pages[0].items[0])
+  for (boxes, refused) in [(3_503, "pages[0].items[1].label"), (3_504, "pages")] {
+    var edited = copy many
+    cells = Map.of(List.filled_by(boxes, i => i), i => ("{i}", cell))
+    edited.pages[0].items.push(Item {
+      label: "9",
+      source: "civil",
+      place: :ticks(Ticks { at: cells }),
+    })
+
+    expect fault_in(edited) == refused
+  }
+}

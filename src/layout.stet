@@ -6,7 +6,7 @@ import ./alterations { Alteration, Change, Move }
 import ./application { Application }
 import ./field { Catalog }
 import ./fitting { Fitted }
-import ./form { Box, Form, Rows }
+import ./form { Box, Form, Rows, Ticks }
 import ./form_checks
 import ./omissions
 import ./paper { Paper, Piece, reading, Run, runs_on, text_in }
@@ -153,6 +153,7 @@ fn fill_in(edit page: Paper, form: Form, asked: Question, book: Phrasebook) -> L
   fates = match asked.item.place {
     :box(box) => fill_in_box(edit page, box, asked, in_box, book)
     :rows(rows) => fill_in_rows(edit page, rows, asked, in_box, book)
+    :ticks(ticks) => fill_in_ticks(edit page, ticks, asked)
   }
 
   if margin is some(area) and fates.any(fate => fate is :moved) { page.write(area, [reference]) }
@@ -239,6 +240,7 @@ fn fill_in_rows(
 
     match fate {
       :on_form(row) => write_row(edit page, rows, asked, entry, row)
+      :ticked => panic("a row has no tick box")
       :moved => if reference is some(mark) {
         page.write(rows.columns[0].area(rows.at[entry]), [copy mark])
       }
@@ -262,6 +264,21 @@ fn write_row(edit page: Paper, rows: Rows, asked: Question, entry: Size, row: [F
 
     page.write(rows.columns[column].area(rows.at[entry]), [piece])
   }
+}
+
+fn fill_in_ticks(edit page: Paper, ticks: Ticks, asked: Question) -> List<Fate> {
+  var fates = List<Fate>()
+  for entry, typed in asked.typed {
+    if asked.item.tick_box(typed[0]) is some(at) {
+      page.tick(at, asked.origin(entry))
+      fates.push(:ticked)
+    } else {
+      fates.push(:moved)
+    }
+  }
+
+  if ticks.other is some(at) and fates.any(fate => fate is :moved) { page.tick(at, asked.whole()) }
+  fates
 }
 
 fn all_notes(form: Form, questions: [Question], fates: [List<Fate>]) -> List<Note> {
@@ -332,6 +349,7 @@ fn list_alterations(questions: [Question], fates: [List<Fate>], starts: [Int]) -
         fitted = if fate is :on_form(row) { row[column] } else { wording.in_full() }
         slot = asked.slots[column]
         changes: List<Change> = match slot.style {
+          _ if fate is :ticked => [alterations.ticking(typed)]
           :date(pattern) => [alterations.formatting(typed, pattern, fitted.text)]
           :exact | :text => alterations.changes(typed, wording.plain, fitted, slot.alphabet)
         }

@@ -248,6 +248,33 @@ test "one application fills several forms, and follows each correction" with sce
   })
 }
 
+test "a stored form goes on working when its choice gains an option" with scenarios {
+  with_server(() => {
+    (supervisor, clerk) = open_office()
+    born = samples.box_item(2, "nacimiento", `"width": 10, "pattern": "DD/MM/YYYY"`)
+    form_id =
+      supervisor.post("/forms", samples.one_page_json([samples.civil_item, born])).text_at("id")
+    application = application_json(`{"civil":"Separado","nacimiento":"1990-03"}`)
+    refused = clerk.post("/applications", application)
+    expect refused.status() == 422 and refused.text_at("field") == "answers.civil"
+
+    civil = clerk.get("/fields").json_at("fields.civil")
+    expect supervisor.put("/fields/civil", civil.replace(`"Soltero"`, `"Separado","Soltero"`))
+        .status()
+      == 200
+    id = clerk.post("/applications", application).text_at("id")
+
+    kill()
+    start([])
+    filled = clerk.get("/applications/{id}/forms/{form_id}")
+    expect List.filled_by(3, i => filled.text_at("pages.0.runs.{i}.text"))
+      == ["X", "*3", "00/03/1990"]
+    expect filled.int_at("pages.0.runs.0.column") == 20
+    expect filled.text_at("sheets.0.runs.4.text") == "SEPARADO"
+    expect supervisor.post("/forms", clerk.get("/forms/{form_id}").json_at("form")).status() == 201
+  })
+}
+
 // The whole section shares its data, so each "customer" here is just another set of staff.
 fn set_up_staff(name: Str) -> Customer {
   (supervisor, clerk) = (hire("{name}_supervisor", "supervisor"), hire("{name}_clerk", "clerk"))

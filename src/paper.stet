@@ -2,12 +2,12 @@
 part proofs/paper
 
 import json { Json }
-import ./grid { Area }
+import ./grid { Area, Position }
 import ./question { Origin }
 import ./wrapping
 
 // A `heading` or a `caption` is only on a sheet, where a caption names one part of a record.
-pub type Purpose = answer | separator | reference | heading | caption
+pub type Purpose = answer | tick | separator | reference | heading | caption
 
 // Characters to print one to a cell, from this position rightward. A space is a blank cell.
 pub data Run { row: Int, column: Int, text: Text, purpose: Purpose, of: Origin? = none }
@@ -41,6 +41,12 @@ pub spec fn text_in(pieces: [Piece], purpose: Purpose, of: Origin) -> [Char] {
   } else {
     []
   })
+}
+
+pub const tick_mark = "X"
+
+pub fn Paper.tick(edit self, at: Position, take of: Origin) {
+  @runs.push(Run { row: at.row, column: at.column, text: tick_mark, purpose: :tick, of })
 }
 
 // Prints pieces one after another in `area`, which has to have enough cells for them. A reference

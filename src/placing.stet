@@ -5,7 +5,7 @@ import ./phrasebook { Phrasebook }
 
 // What becomes of one entry. On the form, it has a text for each of its item's columns. A moved
 // entry holds nothing, since the sheet always has its full wording.
-pub type Fate = on_form(List<Fitted>) | moved
+pub type Fate = on_form(List<Fitted>) | ticked | moved
 
 // Returns what to print for the entries that stay in a shared box, which are the first few. The
 // rest move. `separator` and `reference` are sizes, and `reference` is none if it's printed

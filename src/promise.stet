@@ -15,6 +15,7 @@ pub spec fn are_fair(fates: [Fate], asked: Question, book: Phrasebook) -> Bool {
       :on_form(row) => row.size == wordings.size and every column, fitted in row {
         may_print(fitted, wordings[column], asked.slots[column], asked, book)
       }
+      :ticked => asked.item.place is :ticks(_)
       :moved => has_no_row(entry, asked) or any column, wording in wordings {
         cells_needed(asked, wording.full) > asked.slots[column].capacity
       }

@@ -5,6 +5,7 @@ import ./alterations { Change }
 import ./application { Application }
 import ./by_hand { Given }
 import ./form { Continuation, Form, Item }
+import ./grid { Position }
 import ./layout { Layout }
 import ./paper { Paper, Purpose, Run }
 import ./question { CannotPrint, Origin, Unprintable }
@@ -98,7 +99,18 @@ fn check_item(edit cells: Cells, form: Form, expected: Expected) {
         expect read_out(edit cells, row[0]) == reference
       }
     }
+    :ticks(ticks) => {
+      for given in entries.map(entry => entry[0]) {
+        if ticks.at.get(given.typed) is some(at) { check_tick(edit cells, at, given.origin) }
+      }
+
+      if has_moved and ticks.other is some(at) { check_tick(edit cells, at, whole) }
+    }
   }
+}
+
+fn check_tick(edit cells: Cells, at: Position, of: Origin) {
+  expect cells.swap_remove((at.row, at.column)) == Cell { letter: 'X', purpose: :tick, of }
 }
 
 fn check_pages(result: Layout, form: Form, all: [Expected]) {
@@ -199,7 +211,7 @@ fn check_alterations(result: Layout, sections: [Section], form: Form, all: [Expe
           given.is_text and approved.has((by_hand.in_capitals(from), to))
         }) == printed
 
-        check_formatting(given, changes)
+        check_sole_change(given, changes)
         explained += changes.size
       }
     }
@@ -215,14 +227,17 @@ fn check_alterations(result: Layout, sections: [Section], form: Form, all: [Expe
   expect result.alterations.size == explained + moves.size
 }
 
-// A date has just the one change, which says what's left out, and nothing else has that change.
-fn check_formatting(given: Given, changes: [Change]) {
-  if given.typed != "" and given.box.pattern is some(pattern) {
+// A tick and a date each have just one change, which nothing else has. A date's says what's left
+// out.
+fn check_sole_change(given: Given, changes: [Change]) {
+  if given.is_ticked {
+    expect changes is [:ticked(_)]
+  } else if given.typed != "" and given.box.pattern is some(pattern) {
     expect changes is [:formatted(date)]
       and date.left_out.map(unit => unit.name).join(",")
         == by_hand.left_out(given.typed, pattern).join(",")
   } else {
-    expect changes.all(change => change is not :formatted(_))
+    expect changes.all(change => change is not (:formatted(_) | :ticked(_)))
   }
 }
 

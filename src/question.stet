@@ -21,7 +21,8 @@ pub data Unprintable { of: Origin, letters: Text }
 pub Unprintable is Json
 
 // An item with its answers. `typed` and `wordings` have a row for each entry and a column for each
-// of `slots`. A part that the clerk left out is none in the first, and empty in the second.
+// of `slots`. A part that the clerk left out is none in the first, and empty in the second. An
+// option that has a tick box is empty in the second too.
 pub data Question {
   item: Item,
   page: Int,
@@ -143,7 +144,8 @@ pub spec fn Question.has_answers_of(self, form: Form, application: Application) 
 spec fn Question.has_first_answers_of(self, form: Form, application: Application) -> Bool {
   @parts.size == @slots.size and every entry, row in @wordings {
     row.size == @slots.size and every i, wording in row {
-      is_wording_of(wording, typed_in(application, @item.source, entry, @parts[i]), @slots[i], form)
+      typed = typed_in(application, @item.source, entry, @parts[i])
+      is_wording_of(wording, to_write(typed, @item), @slots[i], form)
     }
   }
 }
@@ -277,14 +279,14 @@ fn Question.add(edit self, entry: Entry, form: Form, edit unprintable: List<Unpr
       and @wordings.last() is some(row)
       and row.size == @slots.size
       and every i, wording in row {
-        is_wording_of(wording, part_of(entry, @parts[i]), @slots[i], form)
+        is_wording_of(wording, to_write(part_of(entry, @parts[i]), @item), @slots[i], form)
       }
   }
 
   typed: List<Text?> = @parts.map(part => value_in(entry, part))
   var wordings = List<Wording>()
   for column, slot in @slots {
-    plain = plain_in(slot.style, typed[column], form)
+    plain = plain_in(slot.style, to_write(typed[column], @item), form)
     if slot.print(plain) is some(full) and (plain.is_empty() or not spelling.is_blank(full)) {
       wordings.push(Wording { plain, full })
     } else {
@@ -295,6 +297,11 @@ fn Question.add(edit self, entry: Entry, form: Form, edit unprintable: List<Unpr
 
   @typed.push(typed)
   @wordings.push(wordings)
+}
+
+// An option that's ticked isn't written, so it needn't be printable.
+fn to_write(typed: Text?, item: Item) -> Text? {
+  if item.tick_box(typed) is none { typed } else { none }
 }
 
 // A date is put in its pattern, and any other answer is tidied and put in the form's case.

@@ -129,7 +129,7 @@ pub fn replayed(answer: Str, changes: [Change], is_approved: fn(Text, Text) -> B
   var text = copy answer, removed = 0
   for change in changes {
     match change {
-      :tidied(rewrite) | :capitalized(rewrite) | :respaced(rewrite) => {
+      :tidied(rewrite) | :capitalized(rewrite) | :respaced(rewrite) | :ticked(rewrite) => {
         expect rewrite.from == text and rewrite.to != text
         text = rewrite.to
       }

@@ -100,6 +100,12 @@ pub const homes_item = `
       {"part": "desde", "across": 11, "width": 7, "pattern": "MM/YYYY"}]}}}
   `
 
+pub const civil_item = `
+  {"label": "3", "source": "civil", "reference_at": {"row": 1, "column": 25}, "place": {"ticks": {
+    "at": {"Soltero": {"row": 1, "column": 1}, "Casado": {"row": 1, "column": 10}},
+    "other": {"row": 1, "column": 20}}}}
+  `
+
 // Checks the form and the answers first, as the route does.
 pub fn laid_out(paper_form: Form, answers: Str) -> Layout {
   (entered, all) = (application(answers), catalog())

@@ -369,7 +369,7 @@ pub fn PlainBox.cells(self) -> List<(Int, Int)> {
   List.filled_by(@width * @lines, at => (@top + at / @width, @left + at % @width))
 }
 
-// Returns the boxes of each of an item's rows.
+// Returns the boxes of each of an item's rows. A tick box is a row to itself.
 pub fn boxes(form: Form, item: Item) -> List<List<PlainBox>> {
   match item.place {
     :box(box) => [
@@ -393,6 +393,9 @@ pub fn boxes(form: Form, item: Item) -> List<List<PlainBox>> {
       part: column.part,
       pattern: column.pattern,
     }))
+    :ticks(ticks) => (ticks.at.values() + [ticks.other].filter_map(at => at)).map(at => [
+      PlainBox { top: at.row, left: at.column, width: 1, lines: 1, letters: "X" },
+    ])
   }
 }
 
