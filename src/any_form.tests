@@ -1,7 +1,7 @@
 // Tries the promise of the checks on a form: any application can be laid out on one that they
 // accept. Each form is drawn sound and then given a few slips, which may or may not be faults.
 import random { Rng }
-import ./field { Holds }
+import ./field { Field, Holds, Kind }
 import ./form { Form, Item }
 import ./form_checks
 import ./grid { Position }
@@ -40,7 +40,17 @@ fn slip_in_place(edit rng: Rng, edit item: Item) {
         else => column.part = none
       }
     }
-    :ticks(_) => {}
+    :ticks(ticks) => {
+      option = pick<Text>(edit rng, ["Viudo", "Salud", "A", "a"])
+      near = ticks.at.values().first() else return
+      cell = Position { row: nudged(edit rng, near.row), column: nudged(edit rng, near.column) }
+      match rng.below(4) {
+        0 => ticks.at[option] = cell
+        1 => ticks.at.retain((_, at) => at != near)
+        2 => ticks.other = near
+        else => ticks.other = cell
+      }
+    }
   }
 }
 
@@ -54,7 +64,7 @@ fn slip(edit rng: Rng, edit form: Form) {
     1 => page.columns = nudged(edit rng, page.columns)
     2 => page.items[index].label = pick<Text>(edit rng, ["1", "2 ", " 3", "1 2", "1A", "9º"])
     3 | 4 => page.items[index].source =
-      pick<Text>(edit rng, ["job", "surnames", "visas", "viajes", "pets"])
+      pick<Text>(edit rng, ["job", "surnames", "visas", "viajes", "civil", "hijos", "pets"])
     5 => page.items[index].reference_at = none
     6 => page.items[index].reference_at = cell
     else => slip_in_place(edit rng, edit page.items[index])
@@ -64,7 +74,7 @@ fn slip(edit rng: Rng, edit form: Form) {
 fn are_distinct<T: Key + Copy>(values: [T]) -> Bool { Set.of(values).size == values.size }
 
 fn suits_its_source(form: Form, item: Item) -> Bool {
-  row = shapes.boxes(form, item)[0]
+  row = shapes.boxes(form, item).first() else return false
   source = shapes.holds(item.source) else return false
   has_its_shape = match (source, item.place) {
     (:one(_), :box(_)) => true
@@ -73,6 +83,10 @@ fn suits_its_source(form: Form, item: Item) -> Bool {
     (:list(_), :rows(_)) => row.size == 1 and row[0].part is none
     (:records(parts), :rows(_)) => are_distinct(row.map(box => box.part))
       and row.all(box => box.part is some(part) and parts.has(part))
+    (:one(:choice(options)) | :list(:choice(options)), :ticks(ticks)) => item.reference_at
+        is not none
+      and ticks.at.size > 0
+      and Set.of(options).has_all(Set.of(ticks.at.keys()))
     else => false
   }
 
@@ -127,6 +141,46 @@ test "a form is accepted just if it's sound, and then takes any application" (se
     application.validate(catalog)
     result = layout.lay_out(form, application, catalog) catch CannotPrint(_) { continue }
     for paper in result.pages + result.sheets { _ = samples.printed(paper) }
+  }
+}
+
+fn changed_kind(edit rng: Rng, kind: Kind) -> Kind {
+  if kind is :choice(options) and rng.chance(0.8) {
+    wider = options + ["Otro"]
+    return :choice(rng.sample(wider, rng.between(options.size, wider.size)))
+  }
+
+  pick(edit rng, [kind, Kind.name, Kind.document_number, Kind.text, Kind.date, Kind.choice(["A"])])
+}
+
+// It's often not allowed.
+fn changed(edit rng: Rng, source: Holds) -> Holds {
+  match source {
+    :one(kind) | :list(kind) => {
+      now = changed_kind(edit rng, kind)
+      if (source is :one(_)) == rng.chance(0.9) { :one(now) } else { :list(now) }
+    }
+    :records(parts) => {
+      var now = copy parts
+      part = pick(edit rng, parts.keys() + ["added"])
+      now[part] = changed_kind(edit rng, parts.get(part) else :date)
+      :records(now)
+    }
+  }
+}
+
+test "no amendment that's allowed makes a form or an application invalid" (seed: u64) {
+  var rng = random.new(seed), catalog = shapes.catalog()
+  (form, application) = (shapes.draw_form(edit rng), shapes.draw_application(edit rng))
+  for _ in 0..3 {
+    for (name, was) in catalog.all().to_list() {
+      holds = changed(edit rng, was.holds)
+      if field.may_amend(was.holds, holds) { catalog.put(name, Field { ..was, holds }) }
+    }
+
+    form_checks.validate(form, catalog)
+    application.validate(catalog)
+    _ = layout.lay_out(form, application, catalog) catch CannotPrint(_) { continue }
   }
 }
 

@@ -354,6 +354,18 @@ test "drawn layouts often reach each of the hard cases" {
         all.any(each => each.keeps((given, _) => given.box.pattern is not none)),
       ),
       ("a date that moves", moving.any(each => each.entries[0][0].box.pattern is not none)),
+      (
+        "ticks beside `other`",
+        moving.any(each => {
+          each.item.place is :ticks(ticks)
+            and ticks.other is not none
+            and each.keeps((_, _) => true)
+        }),
+      ),
+      (
+        "a move with no `other`",
+        moving.any(each => each.item.place is :ticks(ticks) and ticks.other is none),
+      ),
       ("a part left out", all.any(each => each.keeps((given, _) => given.typed == ""))),
       (
         "a column with `down`",

@@ -3,7 +3,7 @@ import random { Rng }
 import ./application { Answer, Application, Entry, Value }
 import ./field { Catalog, Field, Holds, Kind, Name }
 import ./form {
-  Box, Column, Continuation, Form, Item, Letter, Letters, Page, Phrase, Place, Rows, Snippet,
+  Box, Column, Continuation, Form, Item, Letter, Letters, Page, Phrase, Place, Rows, Snippet, Ticks,
 }
 import ./grid { Position }
 import ./samples
@@ -145,7 +145,20 @@ fn draw_rows(edit rng: Rng, form: Form, source: Holds, corner: Position) -> Rows
   Rows { at, columns }
 }
 
+// The boxes are in no order, and often touch.
+fn draw_ticks(edit rng: Rng, options: [Text], corner: Position) -> Ticks {
+  cells =
+    List.filled_by(12, at => Position { row: corner.row + at / 4, column: corner.column + at % 4 })
+  var unused = rng.sample(cells, cells.size), at = Map<Text, Position>()
+  for option in rng.sample(options, rng.between(1, options.size)) { at[option] = unused.remove(0) }
+  Ticks { at, other: if rng.chance(0.7) { unused[0] } else { none } }
+}
+
 fn draw_place(edit rng: Rng, form: Form, source: Holds, corner: Position) -> Place {
+  if source is :one(:choice(options)) | :list(:choice(options)) and rng.chance(0.6) {
+    return :ticks(draw_ticks(edit rng, options, corner))
+  }
+
   if source is :records(_) or source is :list(_) and rng.chance(0.5) {
     return :rows(draw_rows(edit rng, form, source, corner))
   }
@@ -169,6 +182,7 @@ fn draw_item(edit rng: Rng, form: Form, label: Str, source: Str, top: Int) -> It
   corner = Position { row: top + 1, column: rng.between(1, 4) }
   var item = Item { label, source, place: draw_place(edit rng, form, shape, corner) }
   if rng.chance(0.3)
+      or item.place is :ticks(_)
       or not boxes(form, item)[0][0].has_a_line_for(form.continuation.marker + label) {
     item.reference_at = Position { row: top, column: rng.between(1, 9) }
   }
