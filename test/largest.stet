@@ -29,7 +29,7 @@ pub fn start() -> exec.Child {
 fn call(api: web.Client, method: Str, path: Url, body: Str = "") -> json.Doc {
   began = Clock.monotonic()
   sent: web.Body = if body.is_empty() { :empty } else { :bytes("application/json", body) }
-  reply = api.request(path, web.Request { method, body: sent, max_body: 256 << 20, timeout: 60s })
+  reply = api.request(path, web.Request { method, body: sent, max_body: 1 << 30, timeout: 60s })
   took = Clock.monotonic() - began
   if took > 50ms {
     Console.print("{method}: sent {body.size} bytes, got {reply.body.size}, in {took}")
@@ -129,7 +129,8 @@ fn heaviest_replacement(index: Int) -> Text {
   if index == 0 { " {widest(0, 3)}" } else { widest(0, 4) }
 }
 
-fn heaviest_form() -> Text {
+// It has the sign that `ragged_pattern` needs, and the digits.
+fn heaviest_form(items: Str) -> Text {
   replacements = List.filled_by(1_000, i => "\"{han(i)}\":\"{heaviest_replacement(i)}\"").join(",")
   continuation = json.object()
     .put("rows", 10)
@@ -138,9 +139,9 @@ fn heaviest_form() -> Text {
     .put("marker", widest(0, 10))
     .put("page_word", widest(0, 10))
 
-  "\{\"code\":\"{widest(0, 30)}\",\"title\":\"L\",\"letters\":\"B {widest(0, 1)}\",\"capitals\":true,"
+  "\{\"code\":\"{widest(0, 30)}\",\"title\":\"L\",\"letters\":\"B 0123456789{sign}{widest(0, 1)}\",\"capitals\":true,"
     + "\"continuation\":{continuation.finish()},\"replacements\":\{{replacements}},"
-    + "\"pages\":[\{\"rows\":300,\"columns\":300,\"items\":{list_of(500, heaviest_item)}}]}"
+    + "\"pages\":[\{\"rows\":300,\"columns\":300,\"items\":{items}}]}"
 }
 
 fn try_heaviest(api: web.Client) {
@@ -157,7 +158,8 @@ fn try_heaviest(api: web.Client) {
     answers.add(",\"{sparse_list(i)}\":{entries}")
   }
 
-  (application, form) = (enter(api, "5", answers), create(api, "/forms", heaviest_form()))
+  (application, form) =
+    (enter(api, "5", answers), create(api, "/forms", heaviest_form(list_of(500, heaviest_item))))
   expect_printed(
     api,
     application,
@@ -165,6 +167,104 @@ fn try_heaviest(api: web.Client) {
     "sheets",
     (500 - sparse_lists) * (ragged_cells - 1) + sparse_lists * 199,
   )
+}
+
+// A date of 4 characters can print as 300, which makes the largest layout of all. One part of each
+// record has a long name, so that its caption leaves little of a sheet's width.
+const dated_lists = 5
+const sign = "\u{1d100}"
+
+fn dated_part(index: Int) -> Text {
+  if index == 0 { story } else { "abcdefghijklmnopqrst"[index..index + 1] }
+}
+
+// It takes 38 lines of a sheet, and each sign takes four bytes.
+fn ragged_pattern() -> Text { "{sign.repeat(7)} ".repeat(37) + "YY" }
+
+fn dated_item(index: Int) -> Text {
+  row = 1 + index * 21
+  columns = list_of(20, i => {
+    json.object()
+      .put("part", dated_part(i))
+      .put("down", i)
+      .put("width", 300)
+      .put("pattern", ragged_pattern())
+      .finish()
+  })
+
+  "\{\"label\":\"{widest(index, 10)}\",\"source\":\"dated_{index.zero_pad(26)}\","
+    + "\"place\":\{\"rows\":\{\"at\":[\{\"row\":{row},\"column\":1}],\"columns\":{columns}}},"
+    + "\"reference_at\":\{\"row\":{row + 20},\"column\":1}}"
+}
+
+fn story_below_dates(index: Int) -> Text {
+  (row, column) = (110 + index / 5, 1 + index % 5 * 40)
+  box = json.object().put("row", row).put("column", column).put("width", 20)
+  json.object()
+    .put("label", widest(index, 10))
+    .put("source", story)
+    .object("place", json.object().object("box", box))
+    .object("reference_at", json.object().put("row", row).put("column", column + 20))
+    .finish()
+}
+
+fn try_dates(api: web.Client) {
+  parts = List.filled_by(20, i => "\"{dated_part(i)}\":\"date\"").join(",")
+  entries = list_of(200, _ => "\{{parts.replace(`"date"`, `"1990"`)}}")
+  var answers = "\"{story}\":\"{ragged_story()}\""
+  for i in 0..dated_lists {
+    name = "dated_{i.zero_pad(26)}"
+    _ = call(api, "PUT", "/fields/{name}", "\{\"title\":\"A\",\"holds\":\{\"records\":\{{parts}}}}")
+    answers.add(",\"{name}\":{entries}")
+  }
+
+  items = list_of(500, i => if i < dated_lists { dated_item(i) } else { story_below_dates(i) })
+  (application, form) = (enter(api, "7", answers), create(api, "/forms", heaviest_form(items)))
+  dates = dated_lists * 199 * 20 * ragged_pattern().char_count()
+  expect_printed(api, application, form, "sheets", (500 - dated_lists) * (ragged_cells - 1) + dates)
+}
+
+// Each letter is sent as two escapes, which is the most bytes that it can take.
+fn option(index: Int) -> Text { "\"{`\ud840\udc00`.repeat(59)}\\ud840\\udc{index.hex(2)}\"" }
+
+// Defines the largest field, and then fills a form of 5,000 tick boxes. Each of its items has 9
+// options and `other`.
+fn try_choices(api: web.Client) {
+  choice = "\{\"choice\":{list_of(100, option)}}"
+  parts = List.filled_by(20, i => "\"{part(i)}\":{choice}").join(",")
+  _ = call(
+    api,
+    "PUT",
+    "/fields/most_options",
+    "\{\"title\":\"A\",\"holds\":\{\"records\":\{{parts}}}}",
+  )
+
+  options = list_of(100, i => "\"{i}\"")
+  var answers = List<Text>()
+  for i in 0..500 {
+    _ = call(
+      api,
+      "PUT",
+      "/fields/c{i}",
+      "\{\"title\":\"A\",\"holds\":\{\"list\":\{\"choice\":{options}}}}",
+    )
+    answers.push("\"c{i}\":{options}")
+  }
+
+  items = list_of(500, i => {
+    cells = List.filled_by(
+      11,
+      at => json.object().put("row", 1 + i / 2).put("column", 1 + i % 2 * 20 + at).finish(),
+    )
+    at = List.filled_by(9, index => "\"{index}\":{cells[index]}").join(",")
+    "\{\"label\":\"{i}\",\"source\":\"c{i}\",\"reference_at\":{cells[10]},"
+      + "\"place\":\{\"ticks\":\{\"at\":\{{at}},\"other\":{cells[9]}}}}"
+  })
+
+  // Option 9 and the 90 of two digits move.
+  (application, form) =
+    (enter(api, "8", answers.join(",")), create(api, "/forms", form_with(items)))
+  expect_printed(api, application, form, "sheets", 500 * (1 + 90 * 2))
 }
 
 pub fn create(api: web.Client, path: Url, body: Str) -> Text {
@@ -222,6 +322,8 @@ fn main() {
   expect_printed(api, ragged, items, "sheets", 500 * ragged_cells)
   expect_printed(api, wordy, items, "sheets", 500 * 2_000)
   try_heaviest(api)
+  try_dates(api)
+  try_choices(api)
 
   if exec.stop(server, :term, 10s) is not :exited(0) { panic("the server didn't stop cleanly") }
 }

@@ -6,7 +6,10 @@ import /src/field { Field, Name }
 import /src/state { database }
 
 pub fn add_routes(edit router: http.Router<Text>) {
-  router.read("GET /fields", list)
+  // The largest catalog, with the most options in every part, is a reply of nearly 1 GB.
+  router.with(http.Options { slow: :finish, memory: 3 << 30 }, group => {
+    group.read("GET /fields", list)
+  })
 
   // Twenty parts with the most options take 1.4 MB, if JSON's escapes are used for every letter.
   router.with(http.Options { max_body: 2 << 20 }, group => {
@@ -17,8 +20,10 @@ pub fn add_routes(edit router: http.Router<Text>) {
 
 data Fields is Json { fields: Map<Text, Field> }
 
-fn list(_: SignedIn<Text>, request: Request) -> Fields {
-  database.read(request, state => Fields { fields: Map.of_pairs(state.fields.all().to_list()) })
+fn list(_: SignedIn<Text>, request: Request) -> Response {
+  database.read(request, state => {
+    http.json_of(200, Fields { fields: Map.of_pairs(state.fields.all().to_list()) })
+  })
 }
 
 // `State.rules` refuses an amendment that isn't allowed, with 409.

@@ -11,8 +11,8 @@ import /src/state { database, State }
 
 pub fn add_routes(edit router: http.Router<Text>) {
   // The costliest layouts are over a request's usual share of a core, and of memory. The largest
-  // in test/largest.stet needs about 650 MB.
-  router.with(http.Options { slow: :finish, memory: 1 << 30 }, group => {
+  // in test/largest.stet needs about 1.5 GB.
+  router.with(http.Options { slow: :finish, memory: 2 << 30 }, group => {
     group.read("GET /applications/:id/forms/:form_id", show)
   })
 }
