@@ -32,10 +32,49 @@ pub spec fn Application.suits(self, catalog: Catalog) -> Bool {
   }
 }
 
+spec fn is_answer_for(answer: Answer, holds: Holds) -> Bool {
+  match (answer, holds) {
+    (:one(value), :one(kind)) => is_value_for(value, kind)
+    (:list(entries), :list(_) | :records(_)) => every index, entry in entries {
+      is_entry_for(entry, holds)
+        and not (holds is :list(:choice(_)) and entries[..index].has(entry))
+    }
+    else => false
+  }
+}
+
+spec fn is_entry_for(entry: Entry, holds: Holds) -> Bool {
+  match (entry, holds) {
+    (:value(value), :one(kind) | :list(kind)) => is_value_for(value, kind)
+    (:record(values), :records(parts)) => every part, value in values {
+      parts.get(part) is some(kind) and is_value_for(value, kind)
+    }
+    else => false
+  }
+}
+
+spec fn is_value_for(value: Value, kind: Kind) -> Bool {
+  match kind {
+    :name | :document_number | :text => true
+    :date => dates.is_date(value)
+    :choice(options) => options.has(value)
+  }
+}
+
+// `validate` asks nothing else of a field, so a stored application stays valid.
+pub proof fn amending_keeps_answers(answer: Answer, before: Holds, after: Holds) {
+  claim if field.may_amend(before, after) and is_answer_for(answer, before) {
+    is_answer_for(answer, after)
+  }
+}
+
 // Fails with 422 unless each answer has a field and is of that field's shape and kind. An answer
 // under a misspelled name would otherwise be accepted and never printed.
 pub fn Application.validate(self, catalog: Catalog) {
   claim if succeeds { @suits(catalog) }
+  claim succeeds == every name, answer in @answers {
+    catalog.get(name) is some(source) and is_answer_for(answer, source.holds)
+  }
 
   for name, answer in @answers {
     path = "answers.{name}"
@@ -55,6 +94,8 @@ pub fn Application.validate(self, catalog: Catalog) {
 }
 
 fn validate_entry(entry: Entry, holds: Holds, path: Str) {
+  claim succeeds == is_entry_for(entry, holds)
+
   match (holds, entry) {
     (:records(parts), :record(values)) => for part, value in values {
       kind =

@@ -80,6 +80,13 @@ spec fn protects(holds: Holds, part: Name) -> Bool {
   }
 }
 
+pub spec fn kind_in(holds: Holds, part: Text?) -> Kind? {
+  match holds {
+    :one(kind) | :list(kind) => kind
+    :records(parts) => try parts.get(try part)
+  }
+}
+
 // Returns whether a field may be amended from `before` to `after`. Stored answers and forms have to
 // stay valid, so its shape is fixed and its parts stay. Text may turn out to be a name, but a name
 // or a document number never becomes text. Nothing becomes a date or a choice or stops being one,

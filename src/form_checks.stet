@@ -33,17 +33,62 @@ spec fn is_single(item: Item, catalog: Catalog) -> Bool {
   catalog.get(item.source) is some(source) and source.holds is :one(_)
 }
 
+// All that the checks ask of an item's field.
+pub spec fn suits(item: Item, holds: Holds, form: Form) -> Bool {
+  has_place_for(item, holds, form) and every column in item.columns() {
+    field.kind_in(holds, column.part) is some(kind) and has_pattern_for(column, kind, form)
+  }
+}
+
+spec fn has_place_for(item: Item, holds: Holds, form: Form) -> Bool {
+  match (item.place, holds) {
+    (:box(_), :one(_)) => true
+    (:box(box), :list(_)) => box.separator.size > 0
+      and box.separator.char_list()
+        .all(letter => (box.letters else form.letters).char_list().has(letter))
+    (:rows(rows), :list(_)) => rows.columns.size == 1 and rows.columns[0].part is none
+    (:rows(rows), :records(parts)) => rows.columns.all_distinct(column => column.part)
+      and every column in rows.columns { column.part is some(part) and parts.has(part) }
+    (:ticks(ticks), :one(:choice(options)) | :list(:choice(options))) => ticks.at.size > 0
+      and every option, _ in ticks.at { options.has(option) }
+    else => false
+  }
+}
+
+spec fn has_pattern_for(column: Column, kind: Kind, form: Form) -> Bool {
+  pattern = column.pattern else return kind is not :date
+  (signs, allowed) = (pattern.char_list(), (column.letters else form.letters).char_list())
+  kind is :date
+    and signs.size <= column.width
+    and dates.is_pattern(signs)
+    and (every sign in signs { sign is 'D' | 'M' | 'Y' or allowed.has(sign) })
+    and every digit in "0123456789".char_list() { allowed.has(digit) }
+}
+
+pub proof fn amending_keeps_items(item: Item, form: Form, before: Holds, after: Holds) {
+  claim if field.may_amend(before, after) and suits(item, before, form) {
+    suits(item, after, form) and (after is :one(_)) == (before is :one(_))
+  }
+}
+
+pub spec fn suits_its_field(item: Item, form: Form, catalog: Catalog) -> Bool {
+  opaque
+  catalog.get(item.source) is some(source) and suits(item, source.holds, form)
+}
+
 // What `validate` knows of the items that it has been through.
 spec fn are_checked(
   items: [Item],
   labels: Set<List<Char>>,
   lists: Set<Text>,
+  form: Form,
   catalog: Catalog,
 ) -> Bool {
   has_distinct_boxes(items) and has_each_list_once(items, catalog) and every item in items {
     appearance(item.label) returns _
       and labels.has(appearance(item.label))
       and (is_single(item, catalog) or lists.has(item.source))
+      and suits_its_field(item, form, catalog)
   }
 }
 
@@ -52,6 +97,10 @@ spec fn are_checked(
 pub fn validate(form: Form, catalog: Catalog) {
   claim if succeeds {
     has_distinct_boxes(form.items()) and has_each_list_once(form.items(), catalog)
+  }
+
+  claim if succeeds {
+    every item in form.items() { suits_its_field(item, form, catalog) }
   }
 
   if form.pages.sum(page => page.items.size) > max_items {
@@ -71,12 +120,13 @@ pub fn validate(form: Form, catalog: Catalog) {
       form.pages[..page_index].flat_map(each => each.items),
       labels,
       lists,
+      form,
       catalog,
     )
 
     spec earlier = form.pages[..page_index].flat_map(each => each.items)
     for index, item in page.items {
-      invariant are_checked(earlier + page.items[..index], labels, lists, catalog)
+      invariant are_checked(earlier + page.items[..index], labels, lists, form, catalog)
 
       path = "pages[{page_index}].items[{index}]"
       if not labels.add(appearance(item.label)) {
@@ -92,8 +142,7 @@ pub fn validate(form: Form, catalog: Catalog) {
       }
 
       if source.holds is not :one(_) { lists.add(item.source) }
-      check_place(form, item, source.holds, path)
-      check_patterns(form, item, source.holds, path)
+      check_source(form, item, source.holds, path)
       check_reference(form, item, path)
     }
 
@@ -170,7 +219,19 @@ fn allows(letters: Letters, text: Str) -> Bool {
   text.chars.all(letter => allowed.has(letter))
 }
 
+fn check_source(form: Form, item: Item, holds: Holds, path: Str) {
+  claim succeeds == suits(item, holds, form)
+  claim if succeeds { item.columns().all_distinct(column => column.part) }
+
+  check_place(form, item, holds, path)
+  for index, column in item.columns() {
+    place = if item.place is :rows(_) { "rows.columns[{index}]" } else { "box" }
+    check_pattern(form, column, holds.kind_of(column.part), "{path}.place.{place}.pattern")
+  }
+}
+
 fn check_place(form: Form, item: Item, holds: Holds, path: Str) {
+  claim succeeds == has_place_for(item, holds, form)
   claim if succeeds { item.columns().all_distinct(column => column.part) }
 
   match (item.place, holds) {
@@ -216,14 +277,9 @@ fn check_parts(columns: [Column], parts: Parts, path: Str) {
   }
 }
 
-fn check_patterns(form: Form, item: Item, holds: Holds, path: Str) {
-  for index, column in item.columns() {
-    place = if item.place is :rows(_) { "rows.columns[{index}]" } else { "box" }
-    check_pattern(form, column, holds.kind_of(column.part), "{path}.place.{place}.pattern")
-  }
-}
-
 fn check_pattern(form: Form, column: Column, kind: Kind, path: Str) {
+  claim succeeds == has_pattern_for(column, kind, form)
+
   if kind is not :date {
     if column.pattern is not none { fail invalid(path, "is only for a date") }
     return
@@ -238,8 +294,9 @@ fn check_pattern(form: Form, column: Column, kind: Kind, path: Str) {
     )
   }
 
-  others = Text.from_chars(signs.filter(sign => not dates.is_placeholder(sign)))
-  if not allows(form.letters_in(column), "0123456789" + others) {
+  allowed = form.letters_in(column).char_list()
+  needed = signs.filter(sign => not dates.is_placeholder(sign)) + "0123456789".char_list()
+  if not needed.all(letter => allowed.has(letter)) {
     fail invalid(path, "needs a box that allows all ten digits, and its other characters")
   }
 }

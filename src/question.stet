@@ -46,10 +46,7 @@ pub fn Question.origin(self, entry: Size, column: Size? = none) -> Origin {
 
 // The kind that the catalog gives to a field, or to one part of its records.
 pub spec fn kind_in(catalog: Catalog, source: Text, part: Text?) -> Kind? {
-  match (try catalog.get(source)).holds {
-    :one(kind) | :list(kind) => kind
-    :records(parts) => try parts.get(try part)
-  }
+  field.kind_in((try catalog.get(source)).holds, part)
 }
 
 // A single answer counts as one entry.
