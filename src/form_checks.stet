@@ -76,6 +76,10 @@ pub spec fn suits_its_field(item: Item, form: Form, catalog: Catalog) -> Bool {
   catalog.get(item.source) is some(source) and suits(item, source.holds, form)
 }
 
+pub spec fn has_margin_for_ticks(item: Item) -> Bool {
+  item.place is not :ticks(_) or item.reference_at is not none
+}
+
 // What `validate` knows of the items that it has been through.
 spec fn are_checked(
   items: [Item],
@@ -89,6 +93,7 @@ spec fn are_checked(
       and labels.has(appearance(item.label))
       and (is_single(item, catalog) or lists.has(item.source))
       and suits_its_field(item, form, catalog)
+      and has_margin_for_ticks(item)
   }
 }
 
@@ -100,7 +105,9 @@ pub fn validate(form: Form, catalog: Catalog) {
   }
 
   claim if succeeds {
-    every item in form.items() { suits_its_field(item, form, catalog) }
+    every item in form.items() {
+      suits_its_field(item, form, catalog) and has_margin_for_ticks(item)
+    }
   }
 
   if form.pages.sum(page => page.items.size) > max_items {

@@ -4,17 +4,19 @@ part proofs/layout
 import json { Json }
 import ./alterations { Alteration, Change, Move }
 import ./application { Application }
+import ./dates
 import ./field { Catalog }
-import ./fitting { Fitted }
+import ./fitting { Fitted, Slot, Wording }
 import ./form { Box, Form, Rows, Ticks }
 import ./form_checks
 import ./omissions
-import ./paper { Paper, Piece, reading, Run, runs_on, text_in }
+import ./paper { Paper, Piece, reading, Run, runs_on, text_in, ticks_for, ticks_in }
 import ./phrasebook { Phrasebook }
 import ./placing { Fate }
 import ./promise {
-  are_fair, column_of, entry_of, full_text, has_exact_names, has_reference, is_approved_by,
-  kept_text, moved_text, pages_show, refers_back, sheets_show,
+  are_fair, column_of, due_ticks, entry_of, full_text, has_exact_names, has_reference,
+  has_true_dates, is_approved_by, kept_text, moved_text, own_tick, pages_show, pages_tick,
+  refers_back, sheets_show, tick_box_of,
 }
 import ./question { Origin, Question }
 import ./sheets { Note, NoteValue }
@@ -33,26 +35,37 @@ pub Layout is Json
 // Fails with `question.CannotPrint` if an answer has a letter that its box can't take.
 pub fn lay_out(form: Form, application: Application, catalog: Catalog) -> Layout {
   proved require form_checks.has_distinct_boxes(form.items()) and application.suits(catalog)
+  proved require every item in form.items() {
+    form_checks.suits_its_field(item, form, catalog) and form_checks.has_margin_for_ticks(item)
+  }
+
   claim if succeeds { result.pages.size == form.pages.size }
 
-  // Every entry that an item asks for is printed exactly once, on its page or on the sheets.
+  // Every entry that an item asks for is ticked or printed exactly once, on its page or on the
+  // sheets.
   claim if succeeds {
     every item in form.items() {
       any asked: Question, fates: List<Fate> {
-        asked.item == item
+        identical(asked.item, item)
           and asked.is_from(form, application, catalog)
           and are_fair(fates, asked, phrasebook_of(form))
           and pages_show(result.pages, asked, fates, form)
+          and pages_tick(result.pages, asked, fates)
           and sheets_show(result.sheets, asked, fates, form)
       }
     }
   }
 
-  // Whatever the form is like, a name or a number is only tidied and put in capitals, if its box
-  // has the letters.
+  // A name or a number is only tidied and put in capitals, if its box has the letters.
   claim if succeeds {
     every item in form.items() {
       has_exact_names(result.pages, result.sheets, item, form, application, catalog)
+    }
+  }
+
+  claim if succeeds {
+    every item in form.items() {
+      has_true_dates(result.pages, result.sheets, item, application, catalog)
     }
   }
 
@@ -66,8 +79,9 @@ pub fn lay_out(form: Form, application: Application, catalog: Catalog) -> Layout
 
   prove every i, item in form.items() {
     has_exact_names(pages, continued.papers, item, form, application, catalog)
+      and has_true_dates(pages, continued.papers, item, application, catalog)
   } by {
-    names_are_exact(
+    names_and_dates_are_exact(
       pages,
       continued.papers,
       questions[i],
@@ -106,6 +120,7 @@ fn fill_in_pages(
   claim result.0.size == form.pages.size and result.1.size == questions.size
   claim every i, asked in questions { are_fair(result.1[i], asked, book) }
   claim every i, asked in questions { pages_show(result.0, asked, result.1[i], form) }
+  claim every i, asked in questions { pages_tick(result.0, asked, result.1[i]) }
 
   var pages = List.filled_by(form.pages.size, index => Paper {
     number: index + 1,
@@ -119,12 +134,15 @@ fn fill_in_pages(
 
     // The pages show the questions that are done, and have nothing yet for the rest.
     invariant every i in 0..done { pages_show(pages, questions[i], fates[i], form) }
+    invariant every i in 0..done { pages_tick(pages, questions[i], fates[i]) }
     invariant every i in done..questions.size { are_blank_for(pages, questions[i]) }
 
     spec before = pages
     fates.push(fill_in(edit pages[asked.page - 1], form, asked, book))
     proof filling_shows(before, pages, asked, fates[done], form)
-    prove every i in 0..done { pages_show(pages, questions[i], fates[i], form) } by {
+    prove every i in 0..done {
+      pages_show(pages, questions[i], fates[i], form) and pages_tick(pages, questions[i], fates[i])
+    } by {
       filling_leaves_others(before, pages, asked, fates[done], questions[i], fates[i], form)
     }
   }
@@ -138,6 +156,7 @@ fn fill_in(edit page: Paper, form: Form, asked: Question, book: Phrasebook) -> L
   claim are_fair(result, asked, book)
   claim gains(old page.runs, page.runs, asked, result, result.size)
   claim keeps_other_references(old page.runs, page.runs, asked)
+  claim gains_ticks(old page.runs, page.runs, asked, result)
   claim if result.any(fate => fate is :moved) {
     has_reference(page.runs, form.reference(asked.item).char_list(), asked)
   }
@@ -170,6 +189,7 @@ fn fill_in_box(
   proved require is_regular(asked)
     and asked.item.place == :box(box)
     and is_reference_for(reference, asked)
+  claim ticks_in(page.runs) == ticks_in(old page.runs)
   claim are_fair(result, asked, book)
   claim gains(old page.runs, page.runs, asked, result, result.size)
   claim keeps_other_references(old page.runs, page.runs, asked)
@@ -223,6 +243,7 @@ fn fill_in_rows(
     and asked.item.place == :rows(rows)
     and is_reference_for(reference, asked)
   proved require (reference is none) == (asked.item.reference_at is not none)
+  claim ticks_in(page.runs) == ticks_in(old page.runs)
   claim are_fair(result, asked, book)
   claim gains(old page.runs, page.runs, asked, result, result.size)
   claim keeps_other_references(old page.runs, page.runs, asked)
@@ -253,6 +274,7 @@ fn fill_in_rows(
 fn write_row(edit page: Paper, rows: Rows, asked: Question, entry: Size, row: [Fitted]) {
   proved require is_regular(asked) and entry < asked.wordings.size and row.size == asked.parts.size
   claim gains_row(old page.runs, page.runs, asked, entry, row)
+  claim ticks_in(page.runs) == ticks_in(old page.runs)
 
   for column, fitted in row {
     invariant gains_row(old page.runs, page.runs, asked, entry, row[..column])
@@ -267,8 +289,21 @@ fn write_row(edit page: Paper, rows: Rows, asked: Question, entry: Size, row: [F
 }
 
 fn fill_in_ticks(edit page: Paper, ticks: Ticks, asked: Question) -> List<Fate> {
+  proved require is_regular(asked) and asked.item.place == :ticks(ticks)
+  claim are_ticked_or_moved(result, asked) and result.size == asked.typed.size
+  claim gains_ticks(old page.runs, page.runs, asked, result)
+  claim keeps_text(old page.runs, page.runs)
+
   var fates = List<Fate>()
   for entry, typed in asked.typed {
+    invariant fates.size == entry and are_ticked_or_moved(fates, asked)
+    invariant keeps_text(old page.runs, page.runs)
+    invariant every of: Origin {
+      ticks_for(page.runs, of)
+        == ticks_for(old page.runs, of)
+          + if entry_of(of) < entry { own_tick(of, asked) } else { [] }
+    }
+
     if asked.item.tick_box(typed[0]) is some(at) {
       page.tick(at, asked.origin(entry))
       fates.push(:ticked)

@@ -35,6 +35,14 @@ pub spec fn reading(runs: [Run], purpose: Purpose, of: Origin) -> [Char] {
 
 pub spec fn runs_on(papers: [Paper]) -> [Run] { papers.flat_map(paper => paper.runs) }
 
+pub spec fn ticks_in(runs: [Run]) -> [Run] { runs.filter(run => run.purpose is :tick) }
+
+// The row, column and text of each tick that has this origin.
+pub spec fn ticks_for(runs: [Run], of: Origin) -> [(Int, Int, Text)] {
+  ticks_in(runs)
+    .flat_map(run => if run.of == some(of) { [(run.row, run.column, run.text)] } else { [] })
+}
+
 pub spec fn text_in(pieces: [Piece], purpose: Purpose, of: Origin) -> [Char] {
   pieces.flat_map(piece => if piece.purpose == purpose and piece.of == of {
     piece.text
@@ -52,6 +60,8 @@ pub fn Paper.tick(edit self, at: Position, take of: Origin) {
 // Prints pieces one after another in `area`, which has to have enough cells for them. A reference
 // comes last, and is kept on one line, since its start alone could be another item's.
 pub fn Paper.write(edit self, area: Area, pieces: [Piece]) {
+  proved require every piece in pieces { piece.purpose is not :tick }
+  claim ticks_in(@runs) == ticks_in(old @runs)
   claim every purpose: Purpose, of: Origin {
     reading(@runs, purpose, of) == reading(old @runs, purpose, of) + text_in(pieces, purpose, of)
   }
@@ -75,6 +85,7 @@ pub fn Paper.write(edit self, area: Area, pieces: [Piece]) {
 
   lines = wrapping.wrap(text, area.width, area.lines, unbroken)
   for down, line in lines {
+    invariant ticks_in(@runs) == ticks_in(old @runs)
     invariant done == lines[..down].flat_map(each => each).size
     invariant every purpose: Purpose, of: Origin {
       reading(@runs, purpose, of)
@@ -110,6 +121,8 @@ pub fn Paper.write(edit self, area: Area, pieces: [Piece]) {
 // Cuts a line into runs. `owners` says which piece each of its letters is from.
 fn runs_of(line: [Char], owners: [Size], pieces: [Piece], row: Int, column: Int) -> List<Run> {
   proved require owners.size == line.size
+  proved require every piece in pieces { piece.purpose is not :tick }
+  claim ticks_in(result).size == 0
   claim every purpose: Purpose, of: Origin {
     reading(result, purpose, of) == picked(line, owners, pieces, purpose, of)
   }

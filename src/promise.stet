@@ -1,8 +1,10 @@
 // The terms of the claims on `layout.lay_out`. Nothing here is run.
 import ./application { Application }
+import ./dates
 import ./field { Catalog }
 import ./fitting { Fitted, is_in_full, is_whole, Slot, Wording }
-import ./paper { Paper, reading, Run, runs_on }
+import ./grid { Position }
+import ./paper { Paper, reading, Run, runs_on, ticks_for }
 import ./phrasebook { Phrasebook }
 import ./placing { Fate }
 import ./question { Origin, Question }
@@ -12,10 +14,13 @@ import ./form
 pub spec fn are_fair(fates: [Fate], asked: Question, book: Phrasebook) -> Bool {
   fates.size == asked.wordings.size and every entry, wordings in asked.wordings {
     wordings.size == asked.slots.size and match fates[entry] {
-      :on_form(row) => row.size == wordings.size and every column, fitted in row {
-        may_print(fitted, wordings[column], asked.slots[column], asked, book)
-      }
-      :ticked => asked.item.place is :ticks(_)
+      :on_form(row) => asked.item.place is not :ticks(_)
+        and row.size == wordings.size
+        and every column, fitted in row {
+          may_print(fitted, wordings[column], asked.slots[column], asked, book)
+        }
+      :ticked => tick_box_of(entry, asked) is not none
+      :moved if asked.item.place is :ticks(_) => tick_box_of(entry, asked) is none
       :moved => has_no_row(entry, asked) or any column, wording in wordings {
         cells_needed(asked, wording.full) > asked.slots[column].capacity
       }
@@ -35,6 +40,10 @@ spec fn may_print(
     or slot.style is :text
       and cells_needed(asked, wording.full) > slot.capacity
       and is_whole(fitted, wording, slot, book)
+}
+
+pub spec fn tick_box_of(entry: Int, asked: Question) -> Position? {
+  question.box_for(try (try asked.typed.get(entry)).first(), asked.item)
 }
 
 spec fn has_no_row(entry: Int, asked: Question) -> Bool {
@@ -70,6 +79,21 @@ pub spec fn kept_text(of: Origin, asked: Question, fates: [Fate]) -> [Char] {
   }
 }
 
+// The ticks that the form should have for an origin: its option's, and `other` if anything moved.
+pub spec fn due_ticks(of: Origin, asked: Question, fates: [Fate]) -> [(Int, Int, Text)] {
+  :ticks(ticks) = asked.item.place else return []
+  has_moved = of == asked.whole() and fates.any(fate => fate is :moved)
+  own_tick(of, asked) + if has_moved { tick_at(ticks.other) } else { [] }
+}
+
+pub spec fn own_tick(of: Origin, asked: Question) -> [(Int, Int, Text)] {
+  if column_of(of, asked) is none { [] } else { tick_at(tick_box_of(entry_of(of), asked)) }
+}
+
+spec fn tick_at(box: Position?) -> [(Int, Int, Text)] {
+  if box is some(at) { [(at.row, at.column, "X")] } else { [] }
+}
+
 // What the sheets should have for an origin. It's nothing if that entry stayed, or doesn't exist.
 pub spec fn moved_text(of: Origin, asked: Question, fates: [Fate]) -> [Char] {
   if fates.get(entry_of(of)) is some(:moved) { full_text(of, asked) } else { [] }
@@ -100,6 +124,19 @@ pub spec fn pages_show(pages: [Paper], asked: Question, fates: [Fate], form: for
       and if is_own and fates.any(fate => fate is :moved) {
         has_reference(page.runs, form.reference(asked.item).char_list(), asked)
       }
+  }
+}
+
+// The item's own page has the ticks that are due, once each, and no page has any other of its.
+pub spec fn pages_tick(pages: [Paper], asked: Question, fates: [Fate]) -> Bool {
+  opaque
+  every index, page in pages {
+    every of: Origin {
+      if of.item == asked.item.label {
+        ticks_for(page.runs, of)
+          == if index + 1 == asked.page { due_ticks(of, asked, fates) } else { [] }
+      }
+    }
   }
 }
 
@@ -179,6 +216,32 @@ pub spec fn has_exact_names(
             reading(runs_on(pages), :answer, of) + reading(runs_on(sheets), :answer, of)
               == question.plain_of(typed, form)
           }
+      }
+    }
+  }
+}
+
+// Reading all the paper gives each of the item's dates once, and its pattern reads it as it was
+// entered. This too goes straight from what staff sent.
+pub spec fn has_true_dates(
+  pages: [Paper],
+  sheets: [Paper],
+  item: form.Item,
+  application: Application,
+  catalog: Catalog,
+) -> Bool {
+  opaque
+  every column in item.columns() {
+    every of: Origin {
+      if of.item == item.label
+          and of.source == item.source
+          and of.part == column.part
+          and is_an_entry(of, application)
+          and question.kind_in(catalog, of.source, of.part) is some(:date)
+          and question.typed_in(application, of.source, entry_of(of), of.part) is some(date) {
+        printed = reading(runs_on(pages), :answer, of) + reading(runs_on(sheets), :answer, of)
+        column.pattern is some(pattern)
+          and dates.reads_as(printed, pattern.char_list(), date.char_list())
       }
     }
   }

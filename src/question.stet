@@ -5,6 +5,7 @@ import ./dates { Date, Pattern }
 import ./field { Catalog, Kind }
 import ./fitting { Slot, Style, Wording }
 import ./form { Column, Form, Item }
+import ./grid { Position }
 import ./spelling { Alphabet }
 
 // Which answer something is about, and in which item. Entries count from 1.
@@ -122,11 +123,31 @@ pub spec fn Question.has_boxes_of(self, form: Form, catalog: Catalog) -> Bool {
     }
 }
 
+spec fn is_plain_of(plain: [Char], typed: Text?, style: Style, form: Form) -> Bool {
+  if style is :date(pattern) and typed is some(date) {
+    dates.reads_as(plain, pattern, date.char_list())
+  } else {
+    plain_of(typed, form) returns _ and plain == plain_of(typed, form)
+  }
+}
+
+// Where the item has a tick box for what was typed.
+pub spec fn box_for(typed: Text?, item: Item) -> Position? {
+  if item.place is :ticks(ticks) and typed is some(option) and ticks.at.get(option) is some(at) {
+    at
+  } else {
+    none
+  }
+}
+
+spec fn unless_ticked(typed: Text?, item: Item) -> Text? {
+  if box_for(typed, item) is none { typed } else { none }
+}
+
 // The wording is what was typed, once it's been made plain and printed.
 pub spec fn is_wording_of(wording: Wording, typed: Text?, slot: Slot, form: Form) -> Bool {
   opaque
-  plain_in(slot.style, typed, form) returns _
-    and wording.plain == plain_in(slot.style, typed, form)
+  is_plain_of(wording.plain, typed, slot.style, form)
     and slot.prints(wording.plain, wording.full)
     and (wording.plain.size == 0 or any letter in wording.full { letter != ' ' })
 }
@@ -139,10 +160,11 @@ pub spec fn Question.has_answers_of(self, form: Form, application: Application) 
 }
 
 spec fn Question.has_first_answers_of(self, form: Form, application: Application) -> Bool {
-  @parts.size == @slots.size and every entry, row in @wordings {
-    row.size == @slots.size and every i, wording in row {
+  @parts.size == @slots.size and @typed.size == @wordings.size and every entry, row in @wordings {
+    row.size == @slots.size and @typed[entry].size == row.size and every i, wording in row {
       typed = typed_in(application, @item.source, entry, @parts[i])
-      is_wording_of(wording, to_write(typed, @item), @slots[i], form)
+      @typed[entry][i] == typed
+        and is_wording_of(wording, unless_ticked(typed, @item), @slots[i], form)
     }
   }
 }
@@ -156,7 +178,7 @@ pub data CannotPrint { answers: List<Unprintable> }
 // Returns the form's questions in order. It fails with every answer that can't be printed, so that
 // the clerk can mend them all at once. The form and the application have to have been validated.
 pub fn gather(form: Form, application: Application, catalog: Catalog) -> List<Question> {
-  claim if succeeds { result.map(asked => asked.item) == form.items() }
+  claim if succeeds { identical(result.map(asked => asked.item), form.items()) }
   claim if succeeds {
     every asked in result { asked.is_from(form, application, catalog) }
   }
@@ -165,8 +187,10 @@ pub fn gather(form: Form, application: Application, catalog: Catalog) -> List<Qu
   var questions = List<Question>(), unprintable = List<Unprintable>()
   for index, page in form.pages {
     for done, item in page.items {
-      invariant questions.map(asked => asked.item)
-        == form.pages[..index].flat_map(each => each.items) + page.items[..done]
+      invariant identical(
+        questions.map(asked => asked.item),
+        form.pages[..index].flat_map(each => each.items) + page.items[..done],
+      )
       invariant every asked in questions { asked.is_on(form) and asked.has_boxes_of(form, catalog) }
       invariant if unprintable.size == 0 {
         every asked in questions { asked.has_answers_of(form, application) }
@@ -201,7 +225,8 @@ fn unanswered(
   replacements: Frozen<Map<Char, List<Char>>>,
 ) -> Question {
   proved require are_approved(replacements, form)
-  claim result.item == item and result.page == page and result.wordings.size == 0
+  claim identical(result.item, item) and result.page == page and result.wordings.size == 0
+  claim result.typed.size == 0
   claim result.has_boxes_of(form, catalog)
 
   holds = (catalog.get(item.source) else panic("a form's source fields are never removed")).holds
@@ -251,7 +276,7 @@ fn Question.answer(
   form: Form,
   edit unprintable: List<Unprintable>,
 ) {
-  proved require @wordings.size == 0 and @parts.size == @slots.size
+  proved require @typed.size == 0 and @wordings.size == 0 and @parts.size == @slots.size
   claim identical(self, Question { ..old self, typed: @typed, wordings: @wordings })
   claim if unprintable.size == 0 {
     (old unprintable).size == 0 and @has_answers_of(form, application)
@@ -271,12 +296,13 @@ fn Question.add(edit self, entry: Entry, form: Form, edit unprintable: List<Unpr
   proved require @parts.size == @slots.size
   claim @wordings.size == (old @wordings).size + 1
     and @wordings[..@wordings.size - 1] == old @wordings
+  claim @typed == old @typed + [@parts.map(part => part_of(entry, part))]
   claim if unprintable.size == 0 {
     (old unprintable).size == 0
       and @wordings.last() is some(row)
       and row.size == @slots.size
       and every i, wording in row {
-        is_wording_of(wording, to_write(part_of(entry, @parts[i]), @item), @slots[i], form)
+        is_wording_of(wording, unless_ticked(part_of(entry, @parts[i]), @item), @slots[i], form)
       }
   }
 
@@ -302,7 +328,9 @@ fn to_write(typed: Text?, item: Item) -> Text? {
 }
 
 // A date is put in its pattern, and any other answer is tidied and put in the form's case.
-pub fn plain_in(style: Style, typed: Text?, form: Form) -> List<Char> {
+fn plain_in(style: Style, typed: Text?, form: Form) -> List<Char> {
+  claim is_plain_of(result, typed, style, form)
+
   (:date(pattern), some(answer)) = (style, typed) else return plain_of(typed, form)
   dates.formatted(Date.of(answer) else panic("the date was checked"), pattern)
 }

@@ -7,7 +7,10 @@ spec fn is_regular(asked: Question) -> Bool {
     and asked.parts.all_distinct(part => part)
     and (asked.is_list or asked.wordings.size <= 1)
     and (asked.item.place is :rows(_) or asked.parts.size == 1 and asked.parts[0] is none)
-    and every row in asked.wordings { row.size == asked.slots.size }
+    and (every row in asked.wordings { row.size == asked.slots.size })
+    and form_checks.has_margin_for_ticks(asked.item)
+    and asked.typed.size == asked.wordings.size
+    and every row in asked.typed { row.size == asked.slots.size }
 }
 
 // The page has gained the answers that stay, of the first `count` entries, and no other answer.
@@ -16,6 +19,25 @@ spec fn gains(before: [Run], after: [Run], asked: Question, fates: [Fate], count
     reading(after, :answer, of)
       == reading(before, :answer, of)
         + if entry_of(of) < count { kept_text(of, asked, fates) } else { [] }
+  }
+}
+
+spec fn gains_ticks(before: [Run], after: [Run], asked: Question, fates: [Fate]) -> Bool {
+  every of: Origin {
+    ticks_for(after, of) == ticks_for(before, of) + due_ticks(of, asked, fates)
+  }
+}
+
+spec fn are_ticked_or_moved(fates: [Fate], asked: Question) -> Bool {
+  every entry, fate in fates {
+    if tick_box_of(entry, asked) is none { fate is :moved } else { fate is :ticked }
+  }
+}
+
+spec fn keeps_text(before: [Run], after: [Run]) -> Bool {
+  every of: Origin {
+    reading(after, :answer, of) == reading(before, :answer, of)
+      and reading(after, :reference, of) == reading(before, :reference, of)
   }
 }
 
@@ -54,7 +76,9 @@ spec fn are_blank_for(pages: [Paper], asked: Question) -> Bool {
   opaque
   every page in pages {
     every of: Origin {
-      if of.item == asked.item.label { reading(page.runs, :answer, of).size == 0 }
+      if of.item == asked.item.label {
+        reading(page.runs, :answer, of).size == 0 and ticks_for(page.runs, of).size == 0
+      }
     }
   }
 }
@@ -65,6 +89,7 @@ spec fn is_filling(before: [Paper], after: [Paper], asked: Question, fates: [Fat
   0 <= own < before.size
     and after.size == before.size
     and gains(before[own].runs, after[own].runs, asked, fates, fates.size)
+    and gains_ticks(before[own].runs, after[own].runs, asked, fates)
     and keeps_other_references(before[own].runs, after[own].runs, asked)
     and every i in 0..before.size { i == own or after[i].runs == before[i].runs }
 }
@@ -82,6 +107,7 @@ proof fn filling_shows(
   }
 
   claim pages_show(after, asked, fates, form)
+  claim pages_tick(after, asked, fates)
 }
 
 proof fn filling_leaves_others(
@@ -98,6 +124,7 @@ proof fn filling_leaves_others(
     pages_show(after, other, other_fates, form)
   }
 
+  claim if pages_tick(before, other, other_fates) { pages_tick(after, other, other_fates) }
   claim if are_blank_for(before, other) { are_blank_for(after, other) }
 }
 
@@ -138,7 +165,111 @@ proof fn allowed_letters_are_kept(text: [Char], alphabet: Alphabet) {
   if text.size > 0 { allowed_letters_are_kept(text[..text.size - 1], alphabet) }
 }
 
+// The pages and the sheets together have the full wording of each answer that isn't text.
+spec fn are_unshortened(pages: [Paper], continued: [Paper], asked: Question) -> Bool {
+  every of: Origin {
+    if column_of(of, asked) is some(column) and asked.slots.get(column)?.style is not some(:text) {
+      reading(runs_on(pages), :answer, of) + reading(runs_on(continued), :answer, of)
+        == full_text(of, asked)
+    }
+  }
+}
+
+proof fn only_text_is_shortened(
+  pages: [Paper],
+  continued: [Paper],
+  asked: Question,
+  fates: [Fate],
+  book: Phrasebook,
+  form: Form,
+) {
+  require is_regular(asked), asked.item.place is not :ticks(_), 1 <= asked.page <= pages.size
+  require are_fair(fates, asked, book)
+  require pages_show(pages, asked, fates, form), sheets_show(continued, asked, fates, form)
+  claim are_unshortened(pages, continued, asked)
+
+  prove every of: Origin {
+    if of.item == asked.item.label {
+      reading(runs_on(pages), :answer, of) == kept_text(of, asked, fates)
+    }
+  } by {
+    reading_one_page(pages, asked.page - 1, of, kept_text(of, asked, fates))
+  }
+}
+
 proof fn names_are_exact(
+  pages: [Paper],
+  continued: [Paper],
+  asked: Question,
+  form: Form,
+  application: Application,
+  catalog: Catalog,
+) {
+  require asked.is_from(form, application, catalog), application.suits(catalog), is_regular(asked)
+  require asked.item.place is not :ticks(_), are_unshortened(pages, continued, asked)
+  claim has_exact_names(pages, continued, asked.item, form, application, catalog)
+
+  prove every row in asked.wordings {
+    every column, wording in row {
+      if asked.slots[column].style is :exact
+          and every letter in wording.plain { asked.slots[column].alphabet.letters.has(letter) } {
+        wording.full == wording.plain
+      }
+    }
+  } by {
+    allowed_letters_are_kept(wording.plain, asked.slots[column].alphabet)
+  }
+}
+
+// A date's box allows all that its pattern prints.
+spec fn takes_its_dates(slot: Slot) -> Bool {
+  :date(pattern) = slot.style else return true
+  (every sign in pattern { sign is 'D' | 'M' | 'Y' or slot.alphabet.letters.has(sign) })
+    and every digit: Char {
+      if digit is '0'..='9' { slot.alphabet.letters.has(digit) }
+    }
+}
+
+proof fn boxes_take_their_dates(asked: Question, form: Form, catalog: Catalog) {
+  require asked.has_boxes_of(form, catalog), form_checks.suits_its_field(asked.item, form, catalog)
+  claim every slot in asked.slots { takes_its_dates(slot) }
+}
+
+proof fn no_digit_is_replaced(wording: Wording, typed: Text?, slot: Slot, form: Form) {
+  require takes_its_dates(slot), question.is_wording_of(wording, typed, slot, form)
+  claim if slot.style is :date(pattern) and typed is some(date) {
+    dates.reads_as(wording.full, pattern, date.char_list())
+  }
+
+  allowed_letters_are_kept(wording.plain, slot.alphabet)
+}
+
+proof fn dates_are_true(
+  pages: [Paper],
+  continued: [Paper],
+  asked: Question,
+  form: Form,
+  application: Application,
+  catalog: Catalog,
+) {
+  require asked.is_from(form, application, catalog), application.suits(catalog), is_regular(asked)
+  require asked.item.place is not :ticks(_), are_unshortened(pages, continued, asked)
+  require form_checks.suits_its_field(asked.item, form, catalog)
+  claim has_true_dates(pages, continued, asked.item, application, catalog)
+
+  boxes_take_their_dates(asked, form, catalog)
+  prove every entry, row in asked.wordings {
+    every column, wording in row {
+      if asked.slots[column].style is :date(pattern) and asked.typed[entry][column] is some(date) {
+        dates.reads_as(wording.full, pattern, date.char_list())
+      }
+    }
+  } by {
+    no_digit_is_replaced(wording, asked.typed[entry][column], asked.slots[column], form)
+  }
+}
+
+proof fn names_and_dates_are_exact(
   pages: [Paper],
   continued: [Paper],
   asked: Question,
@@ -151,31 +282,13 @@ proof fn names_are_exact(
   require asked.is_from(form, application, catalog), application.suits(catalog), is_regular(asked)
   require are_fair(fates, asked, book), pages.size == form.pages.size
   require pages_show(pages, asked, fates, form), sheets_show(continued, asked, fates, form)
+  require form_checks.suits_its_field(asked.item, form, catalog)
   claim has_exact_names(pages, continued, asked.item, form, application, catalog)
+  claim has_true_dates(pages, continued, asked.item, application, catalog)
 
-  prove every of: Origin {
-    if of.item == asked.item.label {
-      reading(runs_on(pages), :answer, of) == kept_text(of, asked, fates)
-    }
-  } by {
-    reading_one_page(pages, asked.page - 1, of, kept_text(of, asked, fates))
-  }
-
-  prove every of: Origin {
-    if column_of(of, asked) is some(column) and asked.slots[column].style is :exact {
-      reading(runs_on(pages), :answer, of) + reading(runs_on(continued), :answer, of)
-        == full_text(of, asked)
-    }
-  }
-
-  prove every row in asked.wordings {
-    every column, wording in row {
-      if asked.slots[column].style is not :text
-          and every letter in wording.plain { asked.slots[column].alphabet.letters.has(letter) } {
-        wording.full == wording.plain
-      }
-    }
-  } by {
-    allowed_letters_are_kept(wording.plain, asked.slots[column].alphabet)
-  }
+  // Only a choice has tick boxes.
+  if asked.item.place is :ticks(_) { return }
+  only_text_is_shortened(pages, continued, asked, fates, book, form)
+  names_are_exact(pages, continued, asked, form, application, catalog)
+  dates_are_true(pages, continued, asked, form, application, catalog)
 }
