@@ -161,6 +161,7 @@ fn choose(
   var is_taken = wordings.map(wording => List.filled(wording.plain.size, false))
   var rulers = wordings.map(wording => ruler_for(wording, slot))
   for candidate in candidates(wordings, rulers, slot, book).sorted_by(each => -each.saving) {
+    // Each wording has its own marks, which cover the abbreviations that were picked for it.
     invariant chosen.size == is_taken.size
     invariant every i, picked in chosen { are_apart(picked) and are_marked(picked, is_taken[i]) }
 

@@ -134,8 +134,10 @@ fn fill_in_pages(
 
     // The pages show the questions that are done, and have nothing yet for the rest.
     invariant every i in 0..done { pages_show(pages, questions[i], fates[i], form) }
-    invariant every i in 0..done { pages_tick(pages, questions[i], fates[i]) }
     invariant every i in done..questions.size { are_blank_for(pages, questions[i]) }
+
+    // A later question leaves their ticks alone too.
+    invariant every i in 0..done { pages_tick(pages, questions[i], fates[i]) }
 
     spec before = pages
     fates.push(fill_in(edit pages[asked.page - 1], form, asked, book))
