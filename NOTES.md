@@ -44,4 +44,4 @@
 - All staff see all applications. Only the latest revision of a form or an application is kept, and a layout is always of those.
 - Nobody can disable a head of section. A successor takes over the account and changes its password.
 - There's no limit on storage but memory. When that's full, writes get 507 until a supervisor deletes something.
-- Limits: 2,000 fields, of 20 parts and 100 options to a choice. An application has 256 KiB, with 2,000 characters to an answer and 200 entries to a list. A form has 2 MiB, 50 pages of 300 by 300 cells, 500 items, 5,000 boxes (counting tick boxes and each `other`) and 500 letters, with 1,000 replacements of up to 4 characters and 1,000 abbreviations of up to 60.
+- Limits: 2,000 fields, of 20 parts and 2 MiB. An application has 256 KiB, with 2,000 characters to an answer and 200 entries to a list. A form has 2 MiB, 50 pages of 300 by 300 cells, 500 items, 5,000 boxes (counting tick boxes and each `other`) and 500 letters, with 1,000 replacements of up to 4 characters and 1,000 abbreviations of up to 60.

@@ -7,7 +7,7 @@ An HTTP service for a consulate's visa section. Supervisors describe the boxes o
     stet build
     ADMIN_NAME=head ADMIN_PASSWORD='a long password' tmp/main
 
-It listens on 127.0.0.1:8080 (`HOST`, `PORT`), and keeps its data in ./data (`DATA`). The two settings make the first account, the head of section. The largest layout that the limits allow needs about 650 MB, and the slowest takes about 13 s.
+It listens on 127.0.0.1:8080 (`HOST`, `PORT`), and keeps its data in ./data (`DATA`). The two settings make the first account, the head of section. The largest layout that the limits allow needs about 1.5 GB, and the slowest takes about 13 s. Listing the largest catalog of fields, with every option that the limits allow, takes the server to about 4 GB.
 
 ```sh
 TOKEN=$(curl -s 127.0.0.1:8080/login --json '{"name": "head", "password": "a long password"}' |
@@ -69,21 +69,28 @@ Printed, the reply's page and sheet are:
 
 A `PUT` replaces the whole, and gets 409 unless `N` is the current revision. Lists of forms and applications take `limit`, and `from` with the last reply's `next`. An error is `{error, message}`, with the path of the `field` at fault if there is one.
 
-**A field** `holds` `{"one": KIND}`, `{"list": KIND}` or `{"records": {PART: KIND}}`. A kind is `name`, `document_number` or `text`, and only text is ever abbreviated or respaced.
+**A field** `holds` `{"one": KIND}`, `{"list": KIND}` or `{"records": {PART: KIND}}`. A kind is `name`, `document_number`, `text`, `date` or `{"choice": [OPTIONS]}`. Only text and choices are ever abbreviated or respaced.
+
+**A date** is entered as `1990-03-07`, or as `1990-03` or `1990` if the rest isn't known. It has to be a real date from 1800 to 2199. Its box or column needs a `pattern`, such as `DD/MM/YYYY`, and no other may have one. A pattern has one or more of `DD`, `MM` and `YYYY` or `YY`, each at most once, and no other letters or digits. It has to fit the box's width, and the box has to allow all ten digits and the pattern's other characters, which print as they are. An unknown day or month prints as `00`. A date shares a box and moves as a document number does, and keeps its pattern on a sheet.
+
+**A choice** has 1 to 100 options of up to 60 characters. None is blank, and no two differ only by case or tidying. An answer is exactly one of them, and a list of choices can't repeat one. In a box or a column it prints just as text does. A field may gain options or reorder them, but losing one gets 409, as does changing a kind to or from a date or a choice.
+
+An answer, a form or a list of options that breaks those rules gets 422 `invalid`.
 
 **Text is respaced** after its abbreviations and replacements, in a box or on a sheet, and whether it fits is judged on that spacing. Where dropped characters would leave two digits (0 to 9) side by side, one space is printed between them, so `2-34` becomes `2 34`. The exception is where all that was dropped is invisible, such as a zero-width space. Spaces that end up side by side print as one, even those that replacements make, and none is printed at either end.
 
 Names and document numbers aren't respaced, so `1.234.567-8` becomes `12345678`. To have digits joined, as in a telephone number, make the field a `document_number`.
 
 **A form's** rows and columns count from 1. Each item has a `label`, a `source` field and a `place`:
-- A `box` has `row`, `column` and `width`. It may have several `lines`, its own `letters`, and a `separator` (a space) for the entries of a list.
-- `rows` has the position that each repeating row is `at`, and the `columns` that each has. A column has a `width`, and may have a `part`, `across`, `down`, `lines` and `letters`. Use rows for separate first and second surname boxes too.
+- A `box` has `row`, `column` and `width`. It may have several `lines`, its own `letters`, a `separator` (a space) for the entries of a list, and a date's `pattern`.
+- `rows` has the position that each repeating row is `at`, and the `columns` that each has. A column has a `width`, and may have a `part`, `across`, `down`, `lines`, `letters` and `pattern`. Use rows for separate first and second surname boxes too.
+- `ticks`, for a choice or a list of choices, has the position that each of one or more options is ticked `at`, and may have one for `other`: `{"at": {"Soltero": {"row": 1, "column": 1}}, "other": {"row": 1, "column": 20}}`. A tick box is one cell, and takes `X` whatever the form's letters. A chosen option that has none moves to a sheet, as text in the form's letters, and `other` is then ticked once. So the item needs `reference_at`.
 
 An item's reference is the form's marker and the item's label, as in `*1`. It's printed at `reference_at`, or else in the item's own box, which then has to have the letters for it, and room for it on one line. The form's `continuation` may set the sheets' `rows` (60), `columns` (80), `title`, `marker` and `page_word`.
 
 **A layout** has:
-- `pages` and `sheets`, each with `runs` of `{row, column, text, purpose, of}`. Print the text one character to a cell, rightward from that position. `of` names the item, entry and part that it belongs to.
-- `alterations`, each with its `change`: `tidied` (spacing, loose accents and Unicode's duplicate codes for a character), `capitalized`, `abbreviated`, `replaced` (one letter), `respaced` (the whole text, `from` and `to`) or `moved` (with its `sheet`). Making an answer's changes in order gives what was printed. An abbreviation's `at` counts characters from 0, in the answer as it was before any abbreviation.
+- `pages` and `sheets`, each with `runs` of `{row, column, text, purpose, of}`. Print the text one character to a cell, rightward from that position. `of` names the item, entry and part that it belongs to. A tick's `purpose` is `tick`, and the `of` for `other` names the whole item.
+- `alterations`, each with its `change`: `tidied` (spacing, loose accents and Unicode's duplicate codes for a character), `capitalized`, `abbreviated`, `replaced` (one letter), `respaced` (the whole text, `from` and `to`), `formatted` (a date, with any of its `year`, `century`, `month` and `day` that the pattern has `left_out`), `ticked` (from an option to `X`) or `moved` (with its `sheet`). Making an answer's changes in order gives what was printed. An abbreviation's `at` counts characters from 0, in the answer as it was before any abbreviation.
 - `unanswered`, the items and parts that were left blank, and `not_asked`, the answers that this form has no box for.
 
 If a letter is neither allowed nor has an approved replacement, the reply is 422 `unprintable`, with all the `answers` and `letters` at fault. The same goes if two digits need a space and their box allows none, and then the `letters` are the visible characters and spaces that were dropped between them. A stored form that today's checks would refuse gets 422 `invalid`, with its `field`, until a supervisor revises it. NOTES.md has the finer rules and the limits.
@@ -91,33 +98,38 @@ If a letter is neither allowed nor has an approved replacement, the reply is 422
 ## What's proved, and what's tested
 
 **Proved of every layout that's returned.** The claims are on `layout.lay_out`, and src/promise.stet has their terms. They read an answer back by joining the runs that are marked as its own, in the order that they're listed.
-- Each answer or list entry that an item asks for is printed exactly once: on the item's own page, or in full on the sheets. A record's parts stay or move together, and one that has no column isn't printed.
+- Each answer or list entry that an item asks for is ticked or printed exactly once: on the item's own page, or in full on the sheets. A record's parts stay or move together, and one that has no column isn't printed.
 - A name or a document number, as the catalog defines it, is never abbreviated. If its box allows its letters, it comes out letter for letter, apart from tidying and capitals.
-- Other text is shortened only if its full wording, spaced as it would be printed, doesn't fit, counting any entries that share its box. It then differs from the full wording only by abbreviations that the form approves and their spacing, so it's never cut off.
-- An answer has only its box's letters. Apart from a text's spacing, each allowed letter is kept, and any other is changed only to a replacement that the form approves.
+- A date, read by its box's pattern, has the day, month and year that were entered, as far as the pattern has them, on a page or on a sheet. What isn't known is `00`, and the pattern's other characters are unchanged.
+- An item's ticks are just these, on its own page: one `X` in the tick box of each chosen option that has one, and one in any `other` if something moved. A chosen option that has no tick box is on the sheets in full.
+- Other text, or a choice, is shortened only if its full wording, spaced as it would be printed, doesn't fit, counting any entries that share its box. It then differs from the full wording only by abbreviations that the form approves and their spacing, so it's never cut off.
+- An answer that's written out has only its box's letters. Apart from a text's spacing, each allowed letter is kept, and any other is changed only to a replacement that the form approves.
 - A text has a space just where the rule on respacing says, on a page or on a sheet. So dropping something visible never joins two digits, and it has no two spaces together and none at either end. src/proofs/spacing.stet draws those conclusions.
-- An entry moves only if its box is too small for the full wording, counting any entries that share it, or it has no row, or its row is the last and is given up for the reference. Its page then has the item's reference, and a sheet has a heading for it that begins with that reference.
+- An entry moves only if its box is too small for the full wording, counting any entries that share it, or it has no row or tick box, or its row is the last and is given up for the reference. Its page then has the item's reference, and a sheet has a heading for it that begins with that reference.
 
 **Proved of single steps:**
 - An accepted form has no label or list twice, and no part twice in one item.
 - Text stays inside the box that it's written in. Sharing out blocks of lines overfills no sheet, and the search for overlaps misses no cell that's shared by the boxes that it's given.
 - The check on amending a field never lets a name or a document number become text.
+- An application passes the checks against its fields just if each answer suits its own, and an item passes them just if its place and patterns suit it. No amendment that the check allows makes either unsuitable.
+- What's worked out as a date's `left_out` is just what the date gives and its pattern omits.
 - No route lets a clerk define a field or a form, or delete an application. That's also checked on every change.
 
-The proofs say nothing about a layout that's refused, panics or runs out of memory. They trust Stet's store, and stop before the reply is written as JSON. They also share some helpers with the code, which are only tested: tidying, capitals, what counts as a whole word or as the same phrase, an item's list of columns, and a reference's wording and `of`.
+The proofs say nothing about a layout that's refused, panics or runs out of memory. They trust Stet's store, and stop before the reply is written as JSON. They also share some helpers with the code, which are only tested: tidying, capitals, what counts as a whole word or as the same phrase, which dates are real, which patterns are well formed, an item's list of columns, and a reference's wording and `of`.
 
 **Only tested:**
 - Which cells each answer, separator and reference is in, that no cell is printed twice, and that what's on a sheet is under the right heading.
 - That a reference is on one line and is only printed if something moved, and that a heading has the right page and entry numbers.
-- Which abbreviations are chosen, how many entries stay in a shared box, and the lists of alterations and omissions, including that an answer's changes give what was printed.
+- Which abbreviations are chosen, how many entries stay in a shared box, and the lists of alterations and omissions, including that an answer's changes give what was printed, and that each date's `left_out` is listed.
 - That a layout is refused as `unprintable` only for letters or a space that can't be printed, and which letters it names.
+- That every tick belongs to an item, and that a form's other checks don't depend on what an amendment may change.
 - That a sound form is accepted, and that any application can be laid out on an accepted one.
 
 For those, the tests draw forms of many shapes, and compare each layout, cell by cell, with the same form filled in by a slow model. Some are tight boxes, where each space decides what fits. The tests also put slips in the forms, and compare the checks with a plain statement of the rules.
 
-Examples test that labels can be told apart on paper, what a replacement may drop, and the other checks on forms and applications. Every route is tried as a stranger, a clerk and someone who has left. Sign-in, corrections that race, and recovery from crashes and disk faults are tested too, and a script runs the largest forms through the built server. The slowest has a script of its own, which the gate doesn't run:
+Examples test that labels can be told apart on paper, what a replacement may drop, and the other checks on fields, forms and applications. Every date in range, and every short pattern, is tried. Every route is tried as a stranger, a clerk and someone who has left. Sign-in, corrections that race, and recovery from crashes and disk faults are tested too, and a script runs the largest forms through the built server. The slowest has a script of its own, which the gate doesn't run:
 
     stet build
     PROGRAM=$PWD/tmp/main DATA=$(mktemp -d) PORT=8099 URL=http://127.0.0.1:8099 stet run slow/slowest.stet
 
-**Checked at run time:** on every change, that a field keeps its shape, that a name or a document number never becomes text, and that there are at most 2,000 fields. Before every layout, the form and the application are checked again.
+**Checked at run time:** on every change, that a field keeps its shape and its options, that a name or a document number never becomes text, that no kind changes to or from a date or a choice, and that there are at most 2,000 fields. Before every layout, the form and the application are checked again.
