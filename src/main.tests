@@ -289,6 +289,14 @@ fn set_up_staff(name: Str) -> Customer {
   _ = clerk.put("/applications/{id}?revision=1", application)
   _ = clerk.get("/applications/{id}/forms/{form_id}")
 
+  born = samples.box_item(2, "nacimiento", `"width": 10, "pattern": "DD/MM/YYYY"`)
+  ticked_form = samples.one_page_json([samples.civil_item, born])
+  ticked_id = supervisor.post("/forms", ticked_form).text_at("id")
+  chosen = application_json(`{"civil":"Viudo","nacimiento":"1990-03-07"}`, "{name}-2")
+  chosen_id = clerk.post("/applications", chosen).text_at("id")
+  _ = supervisor.put("/forms/{ticked_id}?revision=1", ticked_form)
+  _ = clerk.get("/applications/{chosen_id}/forms/{ticked_id}")
+
   spare_id = add_person("{name}_spare", "clerk")
   password = "{name}_spare password"
   _ = supervisor.post("/staff/{spare_id}/restore", json.object().put("password", password).finish())
