@@ -1,8 +1,8 @@
 # Notes
 
 ## Open questions
-- Should a date stay on one line in a box that it shares? The ticket has its pattern fit the box's width, but also has it share a box as a document number does. For now it does just that, so it may be broken at the end of a line.
-- Should the box of a single date, which can never move, be let off having somewhere for its reference? For now it isn't, so one that allows only digits needs `reference_at`.
+- What should happen if a box's `letters` lack the form's filler? Printing it there would break rule 6, and leaving the box open would break rule 12. For now the form is refused, so a box for digits alone has to list the filler too, and answers in it may then have that character.
+- May two labels differ only by the filler at their ends, as `1` and `1-` do? In a box both references would read `*1---`, which breaks rule 7. For now the form is refused, unless both items have `reference_at`.
 
 ## Rules that must always hold
 1. Nothing is silently cut off. An answer is printed whole in its box or on a continuation sheet, or the clerk is told why not.
@@ -16,6 +16,8 @@
 9. Every chosen option that an item asks for is ticked, printed or on a sheet, exactly once. No box is ticked for an option that wasn't chosen, and `other` only if something moved.
 10. Read by its pattern, a printed date has the day, month and year that were entered. Whatever it leaves out is listed.
 11. No amendment of a field makes a stored application or form invalid.
+12. With a filler, no cell of a box or a column is left open, apart from the spaces in what's printed there.
+13. Take away the filler's runs, and the layout is just what it would be with no filler.
 
 ## Other rules
 - Every character takes a cell, even a space at the end or the start of a line. Lines break between words if there's room for that, and otherwise in the middle of one. A word as wide as its box is broken too, if a space begins its line. A reference is never broken.
@@ -30,13 +32,15 @@
 - A letter with no approved replacement stops the layout. So does a space that the full wording needs and the box doesn't allow, even if the text would be abbreviated or moved.
 - An invisible character is one that Unicode calls default ignorable, such as a soft hyphen or a zero-width space.
 - Capitals apply to the whole form, even in a box that allows only small letters.
-- A space is a letter like any other, so a box takes one only if its `letters` have it. No other blank character, such as the braille blank, may be in a form's letters, labels, marker or headings.
+- A space is a letter like any other, so a box takes one only if its `letters` have it. No other blank character, such as the braille blank, may be in a form's letters, labels, marker, headings or filler.
 - A form is refused if its boxes overlap or run off a page, two items have one label, or an abbreviation isn't shorter than its phrase. Labels count as one if they differ only in their spaces, or in Unicode's variants of a character, as `1` and `１` do.
-- It's for the supervisor to choose a marker that answers don't have, and labels that don't resemble each other, as `O` and `0` do.
+- It's for the supervisor to choose a marker that answers don't have, and labels that don't resemble each other, as `O` and `0` do. So is choosing a filler that won't be taken for a separator, the marker or the end of an answer.
+- A filler is one character that Unicode calls punctuation or a symbol, and isn't tidied, put in capitals or replaced. A reference that's nothing but the filler needs `reference_at`. Whatever is wrong with a filler, the `field` at fault is `filler`.
 - A form asks for a list once. It may ask for a single answer any number of times.
 - A field is never deleted. It can get a new title and new parts, text can become a name or a document number, and a choice can gain options or reorder them. It can't change its shape or lose an option, and no kind changes to or from a date or a choice.
 - A date and a choice are taken exactly as they're typed, so one with a space around it is refused. Two records of a list may have the same choice.
 - A pattern's `DD`, `MM` and year are in capitals, and the letters and digits that it can't have are those of any script. Its other characters aren't tidied or put in capitals.
+- A single date never moves, so its item needs no `reference_at`. A date in a shared box may be broken at the end of a line, and repeating rows keep each date whole.
 - A date is listed as `formatted` even if it prints just as it was typed. A pattern with no year leaves out `year`, and not `century` too.
 - Options are compared one letter at a time, once tidied and ignoring case, so `ß` isn't taken for `ss`. A bad list of them gets 422 `invalid`, even if it also loses an option.
 - A form is accepted even if it can't print some of a choice's options. A layout is refused only if one of those is chosen, and has no tick box.
