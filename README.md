@@ -71,7 +71,7 @@ A `PUT` replaces the whole, and gets 409 unless `N` is the current revision. Lis
 
 **A field** `holds` `{"one": KIND}`, `{"list": KIND}` or `{"records": {PART: KIND}}`. A kind is `name`, `document_number`, `text`, `date` or `{"choice": [OPTIONS]}`. Only text and choices are ever abbreviated or respaced.
 
-**A date** is entered as `1990-03-07`, or as `1990-03` or `1990` if the rest isn't known. It has to be a real date from 1800 to 2199. Its box or column needs a `pattern`, such as `DD/MM/YYYY`, and no other may have one. A pattern has one or more of `DD`, `MM` and `YYYY` or `YY`, each at most once, and no other letters or digits. It has to fit the box's width, and the box has to allow all ten digits and the pattern's other characters, which print as they are. An unknown day or month prints as `00`. A date shares a box and moves as a document number does, and keeps its pattern on a sheet.
+**A date** is entered as `1990-03-07`, or as `1990-03` or `1990` if the rest isn't known. It has to be a real date from 1800 to 2199. Its box or column needs a `pattern`, such as `DD/MM/YYYY`, and no other may have one. A pattern has one or more of `DD`, `MM` and `YYYY` or `YY`, each at most once, and no other letters or digits. It has to fit the box's width, and the box has to allow all ten digits and the pattern's other characters, which print as they are. An unknown day or month prints as `00`. A date shares a box and moves as a document number does, and keeps its pattern on a sheet. So in a shared box it may be broken at the end of a line. Repeating rows keep each date whole.
 
 **A choice** has 1 to 100 options of up to 60 characters. None is blank, and no two differ only by case or tidying. An answer is exactly one of them, and a list of choices can't repeat one. In a box or a column it prints just as text does. A field may gain options or reorder them, but losing one gets 409, as does changing a kind to or from a date or a choice.
 
@@ -86,7 +86,7 @@ Names and document numbers aren't respaced, so `1.234.567-8` becomes `12345678`.
 - `rows` has the position that each repeating row is `at`, and the `columns` that each has. A column has a `width`, and may have a `part`, `across`, `down`, `lines`, `letters` and `pattern`. Use rows for separate first and second surname boxes too.
 - `ticks`, for a choice or a list of choices, has the position that each of one or more options is ticked `at`, and may have one for `other`: `{"at": {"Soltero": {"row": 1, "column": 1}}, "other": {"row": 1, "column": 20}}`. A tick box is one cell, and takes `X` whatever the form's letters. A chosen option that has none moves to a sheet, as text in the form's letters, and `other` is then ticked once. So the item needs `reference_at`.
 
-An item's reference is the form's marker and the item's label, as in `*1`. It's printed at `reference_at`, or else in the item's own box, which then has to have the letters for it, and room for it on one line. The form's `continuation` may set the sheets' `rows` (60), `columns` (80), `title`, `marker` and `page_word`.
+An item's reference is the form's marker and the item's label, as in `*1`. It's printed at `reference_at`, or else in the item's own box, which then has to have the letters for it, and room for it on one line. A single date can never move, so its item needs no `reference_at`, whatever its box. A list of dates is like any other list. The form's `continuation` may set the sheets' `rows` (60), `columns` (80), `title`, `marker` and `page_word`.
 
 **A layout** has:
 - `pages` and `sheets`, each with `runs` of `{row, column, text, purpose, of}`. Print the text one character to a cell, rightward from that position. `of` names the item, entry and part that it belongs to. A tick's `purpose` is `tick`, and the `of` for `other` names the whole item.

@@ -109,10 +109,7 @@ fn is_sound(form: Form) -> Bool {
   are_distinct(items.map(item => item.label.replace(" ", "")))
     and are_distinct(lists.map(item => item.source))
     and items.all(item => suits_its_source(form, item))
-    and items.all(item => {
-      item.reference_at is not none
-        or shapes.boxes(form, item)[0][0].has_a_line_for(form.continuation.marker + item.label)
-    })
+    and items.all(item => item.reference_at is not none or not shapes.needs_margin(form, item))
     and form.pages.all(page => {
       cells = page.items.flat_map(item => shapes.cells_of(form, item))
       are_distinct(cells)

@@ -120,6 +120,27 @@ test "what isn't known prints as 00, and isn't left out" {
   ]
 }
 
+test "a single date is printed in a box that's too small for its reference" {
+  var paper_form = one_page([box_item(1, "nacimiento", `"width": 2, "pattern": "DD"`)])
+  paper_form.pages[0].items[0].label = "12A"
+  result = laid_out(paper_form, `{"nacimiento":"1990-03-07"}`)
+  expect printed(result.pages[0]) == "07" and result.sheets.is_empty()
+  expect laid_out(paper_form, `{}`).pages[0].runs == []
+}
+
+test "a shared box may break a date at the end of a line, but repeating rows keep it whole" {
+  (column, trips) =
+    (`"width": 12, "lines": 2, "pattern": "DD/MM/YYYY"`, `{"viajes":["2020","2021"]}`)
+  shared_box = box_item(1, "viajes", column + `, "separator": "*"`)
+  expect printed(laid_out(one_page([shared_box]), trips).pages[0]) == "00/00/2020*0\n0/00/2021"
+
+  rows = `{"label": "1", "source": "viajes", "place": {"rows": {`
+    + `"at": [{"row": 1, "column": 1}, {"row": 3, "column": 1}], "columns": [{`
+    + column
+    + `}]}}}`
+  expect printed(laid_out(one_page([rows]), trips).pages[0]) == "00/00/2020\n\n00/00/2021"
+}
+
 test "a record's date moves with it, and keeps its pattern" {
   result = laid_out(one_page([samples.homes_item]), `
     {"domicilios": [{"calle": "Calle 1", "desde": "2015-06"},

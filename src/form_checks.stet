@@ -150,7 +150,7 @@ pub fn validate(form: Form, catalog: Catalog) {
 
       if source.holds is not :one(_) { lists.add(item.source) }
       check_source(form, item, source.holds, path)
-      check_reference(form, item, path)
+      check_reference(form, item, source.holds, path)
     }
 
     check_areas(form, page, "pages[{page_index}]")
@@ -308,9 +308,10 @@ fn check_pattern(form: Form, column: Column, kind: Kind, path: Str) {
   }
 }
 
-// Any answer may overflow, so every item needs somewhere to say so.
-fn check_reference(form: Form, item: Item, path: Str) {
-  if item.reference_at is not none { return }
+// An item needs somewhere to say that its answer has moved. A single date never does, since its
+// pattern fits its box.
+fn check_reference(form: Form, item: Item, holds: Holds, path: Str) {
+  if item.reference_at is not none or holds is :one(:date) { return }
   if item.place is :ticks(_) {
     fail invalid("{path}.reference_at", "is needed for tick boxes")
   }

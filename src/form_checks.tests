@@ -167,6 +167,19 @@ test "a date's box has a pattern that it can print on one line, and no other box
   expect fault_in_box("given_names", `"width": 10, "pattern": "DD/MM/YYYY"`) == refused
 }
 
+test "a single date needs nowhere for a reference, but a list of dates does" {
+  members =
+    each(`"width": 2, "pattern": "DD"`, `"width": 10, "pattern": "DD", "letters": "0123456789 "`)
+  for (source, refused) in [
+    ("nacimiento", none),
+    ("viajes", some("pages[0].items[0].reference_at")),
+  ] {
+    var edited = samples.one_page([samples.box_item(1, source, members)])
+    edited.pages[0].items[0].label = "12A"
+    expect fault_in(edited) == refused
+  }
+}
+
 test "a column has a pattern just if its part is a date" {
   (item, columns) = (samples.homes_item, "pages[0].items[0].place.rows.columns")
   expect fault_in(samples.one_page([item])) is none

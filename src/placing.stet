@@ -17,7 +17,9 @@ pub fn fill_box(
   reference: Size?,
   book: Phrasebook,
 ) -> List<Fitted> {
+  // A box needs no room for the reference if its only entry fits, as a single date does.
   require (reference else 0) <= slot.capacity
+    or entries.size <= 1 and entries.all(entry => entry.full.size <= slot.capacity)
   spec fits_in_full =
     entries.sum(entry => entry.full.size) + separator * (entries.size - 1) <= slot.capacity
   claim result.size <= entries.size

@@ -181,9 +181,7 @@ fn draw_item(edit rng: Rng, form: Form, label: Str, source: Str, top: Int) -> It
   shape = holds(source) else panic("it's in the catalog")
   corner = Position { row: top + 1, column: rng.between(1, 4) }
   var item = Item { label, source, place: draw_place(edit rng, form, shape, corner) }
-  if rng.chance(0.3)
-      or item.place is :ticks(_)
-      or not boxes(form, item)[0][0].has_a_line_for(form.continuation.marker + label) {
+  if rng.chance(0.3) or item.place is :ticks(_) or needs_margin(form, item) {
     item.reference_at = Position { row: top, column: rng.between(1, 9) }
   }
 
@@ -411,6 +409,12 @@ pub fn boxes(form: Form, item: Item) -> List<List<PlainBox>> {
       PlainBox { top: at.row, left: at.column, width: 1, lines: 1, letters: "X" },
     ])
   }
+}
+
+// Returns whether the item's answer could move, and its first box can't take the reference.
+pub fn needs_margin(form: Form, item: Item) -> Bool {
+  holds(item.source) is not some(:one(:date))
+    and not boxes(form, item)[0][0].has_a_line_for(form.continuation.marker + item.label)
 }
 
 // Returns the cells at `reference_at`, as a box that takes the reference and nothing else.
