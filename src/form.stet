@@ -91,6 +91,7 @@ pub data Form {
   abbreviations: Abbreviations = Map(),
   continuation: Continuation = Continuation {},
   pages: Pages,
+  filler: Text? = none,  // What the unused cells of boxes are struck out with, such as "-".
 }
 
 pub Form is Json

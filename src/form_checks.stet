@@ -155,6 +155,8 @@ pub fn validate(form: Form, catalog: Catalog) {
 
     check_areas(form, page, "pages[{page_index}]")
   }
+
+  if form.filler is some(filler) { check_filler(form, filler) }
 }
 
 // Returns what a reader can make out of a label. A blank cell can't be seen at either end of a
@@ -324,6 +326,25 @@ fn check_reference(form: Form, item: Item, holds: Holds, path: Str) {
     )
   }
 }
+
+// A box holds only its own letters, and none may be left open, so each has to allow the filler.
+fn check_filler(form: Form, filler: Str) {
+  if not (filler.char_list() is [sign] and is_punctuation_or_symbol(sign)) {
+    fail invalid("filler", "must be one punctuation mark or symbol")
+  }
+
+  check_visible(filler, "filler")
+  for page_index, page in form.pages {
+    for index, item in page.items {
+      if item.place is :ticks(_) { continue }
+      if not item.columns().all(column => allows(form.letters_in(column), filler)) {
+        fail invalid("filler", "isn't among the letters of pages[{page_index}].items[{index}]")
+      }
+    }
+  }
+}
+
+fn is_punctuation_or_symbol(sign: Char) -> Bool { unicode.category(sign).label[0] is 'P' | 'S' }
 
 fn areas_of(form: Form, item: Item) -> List<Area> {
   columns = item.columns()

@@ -231,3 +231,43 @@ test "each tick box counts toward the 5,000, and so does `other`" {
     expect fault_in(edited) == refused
   }
 }
+
+fn fault_with_filler(filler: Str, letters: Str, items: [Text]) -> Text? {
+  var edited = samples.one_page(items)
+  edited.letters = edited.letters + letters
+  edited.filler = filler
+  fault_in(edited)
+}
+
+test "a filler is one punctuation mark or symbol that can be seen" {
+  // With no boxes, it doesn't matter what the form's letters are.
+  for filler in ["-", "*", "/", "_", "«", "—", "=", "€", "^", "■", "\u{1d100}"] {
+    expect fault_with_filler(filler, "", []) is none
+  }
+
+  for filler in ["", " ", "--", "A", "0", "ñ", "º", "½", "- ", "-\u{301}", "\u{301}", "\n"] {
+    expect fault_with_filler(filler, "", []) == "filler"
+  }
+
+  for blank in ["\u{a0}", "\u{ad}", "\u{2800}", "\u{1d159}"] {
+    expect fault_with_filler(blank, "", []) == "filler"
+  }
+}
+
+test "every box and column allows the filler, and a tick box needn't" {
+  plain_box = samples.box_item(1, "passport", `"width": 9`)
+  expect fault_with_filler("-", "-", [plain_box]) is none
+  expect fault_with_filler("-", "", [plain_box]) == "filler"
+  expect fault_with_filler("-", "", [samples.civil_item]) is none
+
+  item = each(plain_box.replace("9", "7"), copy samples.homes_item)
+  (with_it, without_it) =
+    (`"width": 7, "letters": "0123456789/*-"`, `"width": 7, "letters": "0123456789/*"`)
+  expect fault_with_filler("-", "-", [item.replace(`"width": 7`, with_it)]) is none
+  expect fault_with_filler("-", "-", [item.replace(`"width": 7`, without_it)]) == "filler"
+}
+
+test "the form's own letters needn't have the filler if every box has its own" {
+  own_letters = samples.box_item(1, "passport", `"width": 9, "letters": "0123456789*-"`)
+  expect fault_with_filler("-", "", [own_letters]) is none
+}
