@@ -131,6 +131,12 @@ pub fn Item.origins(self) -> List<Position> {
   }
 }
 
+// Returns each box of each of the item's rows.
+pub fn Item.areas(self) -> List<Area> {
+  columns = @columns()
+  @origins().flat_map(origin => columns.map(column => column.area(origin)))
+}
+
 // Returns where this answer is ticked, or none if it has to be written out.
 pub fn Item.tick_box(self, answer: Text?) -> Position? {
   :ticks(ticks) = @place else return none

@@ -347,8 +347,7 @@ fn check_filler(form: Form, filler: Str) {
 fn is_punctuation_or_symbol(sign: Char) -> Bool { unicode.category(sign).label[0] is 'P' | 'S' }
 
 fn areas_of(form: Form, item: Item) -> List<Area> {
-  columns = item.columns()
-  var areas = item.origins().flat_map(origin => columns.map(column => column.area(origin)))
+  var areas = item.areas()
   if form.margin(item) is some(margin) { areas.push(margin) }
   areas
 }

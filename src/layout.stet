@@ -6,6 +6,7 @@ import ./alterations { Alteration, Change, Move }
 import ./application { Application }
 import ./dates
 import ./field { Catalog }
+import ./filler
 import ./fitting { Fitted, Slot, Wording }
 import ./form { Box, Form, Rows, Ticks }
 import ./form_checks
@@ -72,7 +73,8 @@ pub fn lay_out(form: Form, application: Application, catalog: Catalog) -> Layout
   questions = question.gather(form, application, catalog)
   prove every asked in questions { is_regular(asked) }
 
-  (pages, fates) = fill_in_pages(form, questions, phrasebook_of(form))
+  (written, fates) = fill_in_pages(form, questions, phrasebook_of(form))
+  pages = filler.strike_out(written, form)
   notes = all_notes(form, questions, fates)
   continued = sheets.lay_out(notes, form, application.file_number)
   prove every i, asked in questions { sheets_show(continued.papers, asked, fates[i], form) }

@@ -275,6 +275,38 @@ test "a stored form goes on working when its choice gains an option" with scenar
   })
 }
 
+fn with_filler(form: Str, filler: Str) -> Text {
+  form.replace(`"pages"`, "\"filler\": \"{filler}\", \"pages\"")
+}
+
+test "a form keeps its filler until it's revised to have none" with scenarios {
+  with_server(() => {
+    (supervisor, clerk) = open_office()
+    plain = samples.one_page_json([samples.box_item(1, "given_names", `"width": 10`)])
+      .replace("*/", "*/-")
+    for filler in ["", " ", "--", "A", "0"] {
+      refused = supervisor.post("/forms", with_filler(plain, filler))
+      expect refused.status() == 422 and refused.text_at("error") == "invalid"
+      expect refused.text_at("field") == "filler"
+    }
+
+    form_id = supervisor.post("/forms", with_filler(plain, "-")).text_at("id")
+    id = clerk.post("/applications", application_json(`{"given_names":"Ana Luz"}`)).text_at("id")
+    expect clerk.get("/forms/{form_id}").text_at("form.filler") == "-"
+
+    kill()
+    start([])
+    expect clerk.get("/forms/{form_id}").text_at("form.filler") == "-"
+    expect clerk.get("/applications/{id}/forms/{form_id}").text_at("pages.0.runs.1.text") == "---"
+
+    expect supervisor.put("/forms/{form_id}?revision=1", plain).status() == 200
+    filled = clerk.get("/applications/{id}/forms/{form_id}")
+    expect filled.int_at("pages.0.runs.size") == 1
+      and filled.text_at("pages.0.runs.0.text") == "ANA LUZ"
+    expect not clerk.get("/forms/{form_id}").contains("filler")
+  })
+}
+
 // The whole section shares its data, so each "customer" here is just another set of staff.
 fn set_up_staff(name: Str) -> Customer {
   (supervisor, clerk) = (hire("{name}_supervisor", "supervisor"), hire("{name}_clerk", "clerk"))
@@ -290,7 +322,7 @@ fn set_up_staff(name: Str) -> Customer {
   _ = clerk.get("/applications/{id}/forms/{form_id}")
 
   born = samples.box_item(2, "nacimiento", `"width": 10, "pattern": "DD/MM/YYYY"`)
-  ticked_form = samples.one_page_json([samples.civil_item, born])
+  ticked_form = with_filler(samples.one_page_json([samples.civil_item, born]), "/")
   ticked_id = supervisor.post("/forms", ticked_form).text_at("id")
   chosen = application_json(`{"civil":"Viudo","nacimiento":"1990-03-07"}`, "{name}-2")
   chosen_id = clerk.post("/applications", chosen).text_at("id")

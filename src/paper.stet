@@ -7,7 +7,7 @@ import ./question { Origin }
 import ./wrapping
 
 // A `heading` or a `caption` is only on a sheet, where a caption names one part of a record.
-pub type Purpose = answer | tick | separator | reference | heading | caption
+pub type Purpose = answer | tick | separator | reference | filler | heading | caption
 
 // Characters to print one to a cell, from this position rightward. A space is a blank cell.
 pub data Run { row: Int, column: Int, text: Text, purpose: Purpose, of: Origin? = none }
