@@ -59,7 +59,7 @@ fn slip(edit rng: Rng, edit form: Form) {
   if page.items.is_empty() { return }
   index = rng.below(page.items.size)
   cell = Position { row: rng.between(1, page.rows), column: rng.between(1, page.columns) }
-  match rng.below(12) {
+  match rng.below(13) {
     0 => page.rows = nudged(edit rng, page.rows)
     1 => page.columns = nudged(edit rng, page.columns)
     2 => page.items[index].label = pick<Text>(edit rng, ["1", "2 ", " 3", "1 2", "1A", "9º"])
@@ -67,6 +67,7 @@ fn slip(edit rng: Rng, edit form: Form) {
       pick<Text>(edit rng, ["job", "surnames", "visas", "viajes", "civil", "hijos", "pets"])
     5 => page.items[index].reference_at = none
     6 => page.items[index].reference_at = cell
+    7 => form.filler = pick<Text>(edit rng, ["-", "*", ".", "A", " ", "--"])
     else => slip_in_place(edit rng, edit page.items[index])
   }
 }
@@ -102,6 +103,13 @@ fn has_its_pattern(box: PlainBox, source: Holds) -> Bool {
     and shapes.is_made_of("0123456789" + pattern, box.letters + "DMY")
 }
 
+fn suits_the_filler(form: Form, items: [Item]) -> Bool {
+  filler = form.filler else return true
+  filler is "-" | "*" | "." and items.all(item => {
+    item.place is :ticks(_) or shapes.boxes(form, item)[0].all(box => box.letters.contains(filler))
+  })
+}
+
 // The rules on a form's shape, from README.md and NOTES.md, tested one cell at a time.
 fn is_sound(form: Form) -> Bool {
   items = form.pages.flat_map(page => page.items)
@@ -110,6 +118,7 @@ fn is_sound(form: Form) -> Bool {
     and are_distinct(lists.map(item => item.source))
     and items.all(item => suits_its_source(form, item))
     and items.all(item => item.reference_at is not none or not shapes.needs_margin(form, item))
+    and suits_the_filler(form, items)
     and form.pages.all(page => {
       cells = page.items.flat_map(item => shapes.cells_of(form, item))
       are_distinct(cells)

@@ -1,5 +1,6 @@
 // Lays out drawn applications on drawn forms, and compares every cell with the same form filled in
 // by hand.
+import json
 import random
 import ./alterations { Change }
 import ./application { Application }
@@ -66,6 +67,27 @@ fn read_out(edit cells: Cells, box: PlainBox) -> List<Cell> {
   found
 }
 
+// Rubs out the filler at the end of each line of an item's boxes, which can have no open cell.
+// Returns how many lines had any.
+fn rub_out_filler(edit cells: Cells, form: Form, item: Item) -> Int {
+  if item.place is :ticks(_) { return 0 }
+  whole = Origin { item: item.label, source: item.source }
+  struck = written(form.filler else return 0, :filler, whole)[0]
+  var lines = 0
+  for box in shapes.boxes(form, item).flat_map(row => row) {
+    expect box.cells().all(at => cells.has(at)) and box.letters.contains("{struck.letter}")
+    for line in box.cells().chunks(box.width) {
+      if cells.get(line[box.width - 1]) == struck { lines += 1 }
+      for at in reverse line {
+        if cells.get(at) != struck { break }
+        _ = cells.swap_remove(at)
+      }
+    }
+  }
+
+  lines
+}
+
 fn check_item(edit cells: Cells, form: Form, expected: Expected) {
   Expected { item, entries, staying, .. } = expected
   whole = Origin { item: item.label, source: item.source }
@@ -124,12 +146,14 @@ fn check_pages(result: Layout, form: Form, all: [Expected]) {
       expect run.of is some(of) and run.text == form.continuation.marker + of.item
     }
 
-    var cells = cells_on(paper)
+    var cells = cells_on(paper), struck_lines = 0
     for expected in all.filter(each => each.page == paper.number) {
+      struck_lines += rub_out_filler(edit cells, form, expected.item)
       check_item(edit cells, form, expected)
     }
 
     expect cells.keys() == []
+    expect paper.runs.count(run => run.purpose is :filler) == struck_lines
   }
 }
 
@@ -305,6 +329,19 @@ test "a layout is what a clerk would have written by hand" (seed: u64) {
   proofread(shapes.draw_form(edit rng), shapes.draw_application(edit rng))
 }
 
+test "without the filler's runs, a layout is what it would be with no filler" (seed: u64) {
+  var rng = random.new(seed)
+  (form, application) = (shapes.draw_form(edit rng), shapes.draw_application(edit rng))
+  (struck, plain) = (Form { ..form, filler: each("-", "*") }, Form { ..form, filler: none })
+  var result = layout.lay_out(struck, application, shapes.catalog()) catch CannotPrint(refused) {
+    expect refused.answers == unprintable(plain, application)
+    return
+  }
+
+  for edit page in result.pages { page.runs.retain(run => run.purpose is not :filler) }
+  expect json.encode(result) == json.encode(layout.lay_out(plain, application, shapes.catalog()))
+}
+
 test "a tight box is spaced and abbreviated as it would be by hand" (seed: u64) {
   var rng = random.new(seed)
   for _ in 0..20 {
@@ -343,7 +380,9 @@ test "drawn layouts often reach each of the hard cases" {
       (
         "abbreviated in small letters",
         not form.capitals
-          and all.any(each => each.keeps((given, text) => text != given.full(form))),
+          and all.any(
+            each => each.keeps((given, text) => not given.is_ticked and text != given.full(form))
+          ),
       ),
       (
         "a box's own letters",
@@ -365,6 +404,25 @@ test "drawn layouts often reach each of the hard cases" {
       (
         "a move with no `other`",
         moving.any(each => each.item.place is :ticks(ticks) and ticks.other is none),
+      ),
+      (
+        "a filler after a reference",
+        form.filler is not none and moving.any(each => each.item.reference_at is none),
+      ),
+      (
+        "a filler in an unused row",
+        form.filler is not none
+          and all.any(each => each.item.place is :rows(rows) and each.entries.size < rows.at.size),
+      ),
+      (
+        "a single date with nowhere for a reference",
+        all.any(
+          each => each.entries.size > 0
+            and each.item.reference_at is none
+            and not each.entries[0][0].box.has_a_line_for(
+              form.continuation.marker + each.item.label
+            )
+        ),
       ),
       ("a part left out", all.any(each => each.keeps((given, _) => given.typed == ""))),
       (

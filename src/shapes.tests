@@ -110,7 +110,7 @@ fn draw_column(edit rng: Rng, form: Form, kind: Kind) -> Column {
   if kind is :date {
     pattern =
       pick(edit rng, patterns.filter(each => is_made_of(each, column.letters else form.letters)))
-    column.width = max(column.width, pattern.size)
+    if column.width < pattern.size or rng.chance(0.3) { column.width = pattern.size }
     column.pattern = pattern
   }
 
@@ -234,6 +234,7 @@ pub fn draw_form(edit rng: Rng) -> Form {
   }
 
   form.pages = pages
+  form.filler = pick<Text?>(edit rng, [none, none, "-", "*"])
   form
 }
 
