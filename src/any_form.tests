@@ -62,7 +62,8 @@ fn slip(edit rng: Rng, edit form: Form) {
   match rng.below(13) {
     0 => page.rows = nudged(edit rng, page.rows)
     1 => page.columns = nudged(edit rng, page.columns)
-    2 => page.items[index].label = pick<Text>(edit rng, ["1", "2 ", " 3", "1 2", "1A", "9º"])
+    2 => page.items[index].label =
+      pick<Text>(edit rng, ["1", "2 ", " 3", "1 2", "1A", "9º", "1-", "2**", "*"])
     3 | 4 => page.items[index].source =
       pick<Text>(edit rng, ["job", "surnames", "visas", "viajes", "civil", "hijos", "pets"])
     5 => page.items[index].reference_at = none
@@ -105,8 +106,28 @@ fn has_its_pattern(box: PlainBox, source: Holds) -> Bool {
 
 fn suits_the_filler(form: Form, items: [Item]) -> Bool {
   filler = form.filler else return true
-  filler is "-" | "*" | "." and items.all(item => {
-    item.place is :ticks(_) or shapes.boxes(form, item)[0].all(box => box.letters.contains(filler))
+  filler is "-" | "*" | "."
+    and items.all(item => {
+      item.place is :ticks(_)
+        or shapes.boxes(form, item)[0].all(box => box.letters.contains(filler))
+    })
+    and are_told_apart(form, items, filler)
+}
+
+// Wherever the filler can follow a reference, enough of it doesn't give another's, or a struck-out
+// box.
+fn are_told_apart(form: Form, items: [Item], filler: Str) -> Bool {
+  movable = items.filter(item => shapes.holds(item.source) is not some(:one(:date)))
+  readings = movable.map(item => {
+    (form.continuation.marker + item.label).replace(" ", "").pad_end(30, filler[0])
+  })
+
+  movable.all(item => {
+    reference = form.continuation.marker + item.label
+    reading = reference.replace(" ", "").pad_end(30, filler[0])
+    item.reference_at is not none
+      or reference.char_count() == shapes.boxes(form, item)[0][0].width
+      or readings.count(each => each == reading) == 1 and reading != filler.repeat(30)
   })
 }
 

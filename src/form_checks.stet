@@ -156,7 +156,10 @@ pub fn validate(form: Form, catalog: Catalog) {
     check_areas(form, page, "pages[{page_index}]")
   }
 
-  if form.filler is some(filler) { check_filler(form, filler) }
+  if form.filler is some(filler) {
+    check_filler(form, filler)
+    check_references_with_filler(form, filler, catalog)
+  }
 }
 
 // Returns what a reader can make out of a label. A blank cell can't be seen at either end of a
@@ -310,10 +313,12 @@ fn check_pattern(form: Form, column: Column, kind: Kind, path: Str) {
   }
 }
 
-// An item needs somewhere to say that its answer has moved. A single date never does, since its
-// pattern fits its box.
+// A single date can't, since its pattern fits its box.
+fn can_move(holds: Holds) -> Bool { holds is not :one(:date) }
+
+// An item whose answer can move needs somewhere to say so.
 fn check_reference(form: Form, item: Item, holds: Holds, path: Str) {
-  if item.reference_at is not none or holds is :one(:date) { return }
+  if item.reference_at is not none or not can_move(holds) { return }
   if item.place is :ticks(_) {
     fail invalid("{path}.reference_at", "is needed for tick boxes")
   }
@@ -345,6 +350,37 @@ fn check_filler(form: Form, filler: Str) {
 }
 
 fn is_punctuation_or_symbol(sign: Char) -> Bool { unicode.category(sign).label[0] is 'P' | 'S' }
+
+// With the filler after them, *1 and *1- would both read *1---. A reference that's nothing but the
+// filler would pass for an empty box.
+fn check_references_with_filler(form: Form, filler: Str, catalog: Catalog) {
+  // Each stem so far, and whether the filler can follow its reference.
+  var seen = Map.of_pairs([(List<Char>(), false)])
+  for page_index, page in form.pages {
+    for index, item in page.items {
+      if not can_move((catalog.get(item.source) else panic("it was checked")).holds) { continue }
+      reference = form.reference(item)
+      stem = without_trailing(appearance(reference), appearance(filler))
+      is_followed = item.reference_at is none and reference.char_count() < item.columns()[0].width
+      if seen.get(stem) is some(was_followed) and (was_followed or is_followed) {
+        fail invalid(
+          "filler",
+          "would make the reference of pages[{page_index}].items[{index}] look like another's, or like none",
+        )
+      }
+
+      seen[stem] = is_followed
+    }
+  }
+}
+
+fn without_trailing(text: [Char], ending: [Char]) -> List<Char> {
+  require ending.size > 0
+
+  var size = text.size
+  while text[..size].last_items(ending.size) == ending { size -= ending.size }
+  text[..size]
+}
 
 fn areas_of(form: Form, item: Item) -> List<Area> {
   var areas = item.areas()

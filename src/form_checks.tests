@@ -271,3 +271,46 @@ test "the form's own letters needn't have the filler if every box has its own" {
   own_letters = samples.box_item(1, "passport", `"width": 9, "letters": "0123456789*-"`)
   expect fault_with_filler("-", "", [own_letters]) is none
 }
+
+// Returns an item in a row of its own. Its box is 9 cells wide.
+fn labeled(row: Int, label: Str, has_margin: Bool = false) -> Text {
+  margin = if has_margin { ", \"reference_at\": \{\"row\": {row}, \"column\": 20}" } else { "" }
+  samples.box_item(row, "job", `"width": 9`)
+    .replace("\"label\": \"{row}\"", "\"label\": \"{label}\"{margin}")
+}
+
+test "the filler can't make one reference look like another" {
+  (first, second) = each(("1", "1-"), ("1-", "1"), ("1--", "1- "), ("1", "1 －"))
+  (first_margin, second_margin) = (each(false, true), each(false, true))
+  items = [labeled(1, first, first_margin), labeled(2, second, second_margin)]
+  expect fault_with_filler("-", "-－", items)
+    == if first_margin and second_margin { none } else { some("filler") }
+  expect fault_with_filler("/", "-－", items) is none
+}
+
+test "a label may have the filler in it, if its reference is still its own" {
+  expect fault_with_filler("-", "-", [labeled(1, "1"), labeled(2, each("2-", "1-A", "-1", "-"))])
+    is none
+
+  // A single date has no reference, and no filler follows one that's as wide as its box.
+  born = samples.box_item(1, "nacimiento", `"width": 9, "pattern": "YYYY"`)
+  expect fault_with_filler("-", "-", [born, labeled(2, "1-")]) is none
+  narrow = samples.box_item(1, "job", `"width": 2`)
+  expect fault_with_filler("-", "-", [narrow, labeled(2, "1-", has_margin: true)]) is none
+}
+
+test "a reference in a box isn't all filler, though the marker may be the filler" {
+  expect fault_with_filler("*", "", [labeled(1, "*")]) == "filler"
+  expect fault_with_filler("*", "", [labeled(1, "*", has_margin: true), labeled(2, "2")]) is none
+}
+
+test "no punctuation mark or symbol is invisible, or a variant of the space" {
+  for code in 0..=0x10ffff {
+    sign = Char.of(u32(code)) else continue
+    if is_punctuation_or_symbol(sign) {
+      expect appearance("{sign}") != []
+        and unicode.is_printable(sign)
+        and not spelling.is_invisible(sign)
+    }
+  }
+}
