@@ -222,6 +222,61 @@ fn try_dates(api: web.Client) {
   (application, form) = (enter(api, "7", answers), create(api, "/forms", heaviest_form(items)))
   dates = dated_lists * 199 * 20 * ragged_pattern().char_count()
   expect_printed(api, application, form, "sheets", (500 - dated_lists) * (ragged_cells - 1) + dates)
+  try_filler(api, application)
+}
+
+// A filler has a run for each line of each box, so it adds most if the boxes are tall and thin. An
+// item is on one page, so it takes 15 unanswered lists to come near the 5,000 boxes.
+const tall_lists = 15
+const tall_stories = 480
+
+fn tall_list(index: Int) -> Text {
+  at = list_of(
+    if index == 0 { 11 } else { 15 },
+    i => json.object().put("row", 1).put("column", 1 + i * 20).finish(),
+  )
+  columns = list_of(
+    20,
+    i => json.object()
+      .put("part", part(i))
+      .put("across", i)
+      .put("width", 1)
+      .put("lines", 299)
+      .finish(),
+  )
+  "\{\"label\":\"{widest(500 + index, 10)}\",\"source\":\"{sparse_list(index)}\","
+    + "\"place\":\{\"rows\":\{\"at\":{at},\"columns\":{columns}}},"
+    + `"reference_at":{"row":300,"column":1}}`
+}
+
+fn tall_story(index: Int) -> Text {
+  on_page = 1 + index % 240
+  box = json.object().put("row", 1).put("column", on_page).put("width", 1).put("lines", 300)
+  json.object()
+    .put("label", widest(dated_lists + index, 10))
+    .put("source", story)
+    .object("place", json.object().object("box", box))
+    .object("reference_at", json.object().put("row", on_page).put("column", 250))
+    .finish()
+}
+
+// Has nearly all of the largest layout of dates, and nearly the most runs of filler too.
+fn try_filler(api: web.Client, application: Str) {
+  stories = List.filled_by(2, page => list_of(tall_stories / 2, i => tall_story(page * 240 + i)))
+  pages = [list_of(dated_lists, dated_item)]
+    + stories
+    + List.filled_by(tall_lists, i => "[{tall_list(i)}]")
+  items = pages.join(`},{"rows":300,"columns":300,"items":`)
+  form = create(
+    api,
+    "/forms",
+    heaviest_form(items).replace(`"pages"`, "\"filler\":\"{sign}\",\"pages\""),
+  )
+
+  cells = dated_lists * 20 * (300 - ragged_pattern().char_count())
+    + tall_stories * 300
+    + (tall_lists * 15 - 4) * 20 * 299
+  expect_printed(api, application, form, "pages", cells, purpose: "filler")
 }
 
 // Each letter is sent as two escapes, which is the most bytes that it can take.
@@ -275,12 +330,19 @@ pub fn enter(api: web.Client, file_number: Str, answers: Str) -> Text {
   create(api, "/applications", "\{\"file_number\":\"{file_number}\",\"answers\":\{{answers}}}")
 }
 
-pub fn expect_printed(api: web.Client, application: Str, form: Str, papers: Str, characters: Int) {
+pub fn expect_printed(
+  api: web.Client,
+  application: Str,
+  form: Str,
+  papers: Str,
+  characters: Int,
+  purpose: Str = "answer",
+) {
   layout = call(api, "GET", "/applications/{application}/forms/{form}")
   var printed = 0
   for paper in layout.at(papers).items() {
     for run in paper.at("runs").items() {
-      if run.at("purpose").text() == "answer" { printed += run.at("text").text().char_count() }
+      if run.at("purpose").text() == purpose { printed += run.at("text").text().char_count() }
     }
   }
 

@@ -11,7 +11,8 @@ import /src/state { database, State }
 
 pub fn add_routes(edit router: http.Router<Text>) {
   // The costliest layouts are over a request's usual share of a core, and of memory. The largest
-  // in test/largest.stet needs about 1.5 GB.
+  // in test/largest.stet takes the whole server to about 2 GB, and passes with a limit of 1,900
+  // MiB.
   router.with(http.Options { slow: :finish, memory: 2 << 30 }, group => {
     group.read("GET /applications/:id/forms/:form_id", show)
   })
