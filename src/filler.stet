@@ -1,8 +1,11 @@
 // Strikes out the cells of a page's boxes that nothing was printed in, so that nothing can be
 // written there afterwards. It comes last, so it has no say in where anything else goes.
+part proofs/filler
+
 import ./form { Form, Item }
 import ./grid { Area }
-import ./paper { Paper, Run }
+import ./paper { is_printed, Paper, Purpose, reading, Run, ticks_in }
+import ./promise { has_no_open_cell }
 import ./question { Origin }
 
 // The row and column of each cell that's in a run. A space in a run counts, and so stays blank.
@@ -10,33 +13,91 @@ type Used = Set<(Int, Int)>
 
 // Returns the form's filled-in pages with its filler added, if it has one.
 pub fn strike_out(take pages: List<Paper>, form: Form) -> List<Paper> {
-  filler = form.filler else return pages
+  proved require pages.size == form.pages.size
+  claim result.size == form.pages.size
+  claim if form.filler is none { result == old pages }
+  claim every index, page in old pages { reads_the_same(page.runs, result[index].runs) }
+  claim if form.filler is some(filler) {
+    every index, page in form.pages {
+      has_no_open_cell(result[index].runs, page.items)
+        and only_adds_filler((old pages)[index], result[index], page.items, filler.char_list()[0])
+    }
+  }
+
+  sign = (form.filler else return pages).char_list()[0]
   for index, page in form.pages {
-    pages[index].runs.append(runs_on_page(page.items, filler, cells_used(pages[index].runs)))
+    invariant pages.size == form.pages.size
+    invariant every i in index..pages.size { pages[i] == (old pages)[i] }
+    invariant every i in 0..index {
+      reads_the_same((old pages)[i].runs, pages[i].runs)
+        and has_no_open_cell(pages[i].runs, form.pages[i].items)
+        and only_adds_filler((old pages)[i], pages[i], form.pages[i].items, sign)
+    }
+
+    strike_out_page(edit pages[index], page.items, sign)
   }
 
   pages
 }
 
+fn strike_out_page(edit page: Paper, items: [Item], sign: Char) {
+  claim reads_the_same(old page.runs, page.runs)
+  claim has_no_open_cell(page.runs, items)
+  claim only_adds_filler(old page, page, items, sign)
+
+  used = cells_used(page.runs)
+  var added = List<Run>()
+  for done, item in items {
+    invariant every run in added {
+      any each in items { is_filler_of(run, each, sign) }
+    }
+
+    invariant every run in added { avoids(run, used) }
+    invariant every each in items[..done] {
+      each.place is :ticks(_) or every area in each.areas() { closes(added, area, used) }
+    }
+
+    if item.place is not :ticks(_) { added.append(runs_for_item(item, sign, used)) }
+  }
+
+  proof filler_is_not_read(page.runs, added)
+  page.runs.append(added)
+}
+
 fn cells_used(runs: [Run]) -> Used {
+  claim every row: Int, column: Int { result.has((row, column)) == is_printed(runs, row, column) }
+
   var used = Used()
-  for run in runs {
-    for column in run.column..run.column + run.text.char_count() { used.add((run.row, column)) }
+  for done, run in runs {
+    invariant every row: Int, column: Int {
+      used.has((row, column)) == is_printed(runs[..done], row, column)
+    }
+
+    for at in run.column..run.column + run.text.char_list().size {
+      invariant every row: Int, column: Int {
+        used.has((row, column))
+          == (is_printed(runs[..done], row, column) or row == run.row and run.column <= column < at)
+      }
+
+      used.add((run.row, at))
+    }
   }
 
   used
 }
 
-fn runs_on_page(items: [Item], filler: Str, used: Used) -> List<Run> {
+fn runs_for_item(item: Item, sign: Char, used: Used) -> List<Run> {
+  proved require item.place is not :ticks(_)
+  claim every run in result { is_filler_of(run, item, sign) and avoids(run, used) }
+  claim every area in item.areas() { closes(result, area, used) }
+
+  (whole, areas) = (Origin { item: item.label, source: item.source }, item.areas())
   var runs = List<Run>()
-  for item in items {
-    if item.place is :ticks(_) { continue }
-    whole = Origin { item: item.label, source: item.source }
-    for area in item.areas() {
-      for row in area.row..area.row + area.lines {
-        runs.append(runs_on_line(area, row, filler, whole, used))
-      }
-    }
+  for done, area in areas {
+    invariant every run in runs { is_filler_of(run, item, sign) and avoids(run, used) }
+    invariant every each in areas[..done] { closes(runs, each, used) }
+
+    runs.append(runs_in(area, sign, whole, used))
   }
 
   runs
@@ -44,17 +105,45 @@ fn runs_on_page(items: [Item], filler: Str, used: Used) -> List<Run> {
 
 // Returns a run for each stretch of unused cells. A line is written from its first cell with no
 // gaps, so it has one at most.
-fn runs_on_line(area: Area, row: Int, filler: Str, of: Origin, used: Used) -> List<Run> {
-  var runs = List<Run>(), start: Int = area.column
+fn runs_in(area: Area, sign: Char, of: Origin, used: Used) -> List<Run> {
+  claim every run in result {
+    is_filler_in(run, area, sign) and run.of == some(of) and avoids(run, used)
+  }
+
+  claim closes(result, area, used)
+
   edge = area.column + area.width
-  while start < edge {
-    var end = start
-    while end < edge and not used.has((row, end)) { end += 1 }
-    if end > start {
-      runs.push(Run { row, column: start, text: filler.repeat(end - start), purpose: :filler, of })
+  var runs = List<Run>()
+  for row in area.row..area.row + area.lines {
+    invariant every run in runs {
+      is_filler_in(run, area, sign) and run.of == some(of) and avoids(run, used)
     }
 
-    start = end + 1
+    invariant closes_before(runs, area, used, row, area.column)
+
+    var start: Int = area.column
+    while start < edge {
+      invariant start >= area.column
+      invariant every run in runs {
+        is_filler_in(run, area, sign) and run.of == some(of) and avoids(run, used)
+      }
+
+      invariant closes_before(runs, area, used, row, start)
+
+      var end = start
+      while end < edge and not used.has((row, end)) {
+        invariant start <= end <= edge and every at in start..end { not used.has((row, at)) }
+
+        end += 1
+      }
+
+      if end > start {
+        text = Text.from_chars(List.filled(end - start, sign))
+        runs.push(Run { row, column: start, text, purpose: :filler, of })
+      }
+
+      start = end + 1
+    }
   }
 
   runs

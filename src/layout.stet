@@ -15,9 +15,9 @@ import ./paper { Paper, Piece, reading, Run, runs_on, text_in, ticks_for, ticks_
 import ./phrasebook { Phrasebook }
 import ./placing { Fate }
 import ./promise {
-  are_fair, column_of, due_ticks, entry_of, full_text, has_exact_names, has_reference,
-  has_true_dates, is_approved_by, kept_text, moved_text, own_tick, pages_show, pages_tick,
-  refers_back, sheets_show, tick_box_of,
+  are_fair, column_of, due_ticks, entry_of, full_text, has_exact_names, has_no_open_cell,
+  has_reference, has_true_dates, is_approved_by, kept_text, moved_text, own_tick, pages_show,
+  pages_tick, refers_back, sheets_show, tick_box_of,
 }
 import ./question { Origin, Question }
 import ./sheets { Note, NoteValue }
@@ -70,11 +70,22 @@ pub fn lay_out(form: Form, application: Application, catalog: Catalog) -> Layout
     }
   }
 
+  claim if succeeds and form.filler is not none {
+    every index, page in form.pages { has_no_open_cell(result.pages[index].runs, page.items) }
+  }
+
   questions = question.gather(form, application, catalog)
   prove every asked in questions { is_regular(asked) }
 
   (written, fates) = fill_in_pages(form, questions, phrasebook_of(form))
+  spec before = written
   pages = filler.strike_out(written, form)
+  prove every i, asked in questions {
+    pages_show(pages, asked, fates[i], form) and pages_tick(pages, asked, fates[i])
+  } by {
+    striking_keeps_answers(before, pages, asked, fates[i], form)
+  }
+
   notes = all_notes(form, questions, fates)
   continued = sheets.lay_out(notes, form, application.file_number)
   prove every i, asked in questions { sheets_show(continued.papers, asked, fates[i], form) }

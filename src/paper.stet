@@ -18,6 +18,15 @@ pub spec fn Run.is_inside(self, area: Area) -> Bool {
     and @column + @text.char_list().size <= area.column + area.width
 }
 
+pub spec fn Run.covers(self, row: Int, column: Int) -> Bool {
+  @row == row and @column <= column < @column + @text.char_list().size
+}
+
+// The cell is in one of the runs, even if only as a space.
+pub spec fn is_printed(runs: [Run], row: Int, column: Int) -> Bool {
+  any run in runs { run.covers(row, column) }
+}
+
 pub data Paper { number: Int, rows: Int, columns: Int, runs: List<Run> = [] }
 pub Paper is Json
 

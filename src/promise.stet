@@ -4,7 +4,7 @@ import ./dates
 import ./field { Catalog }
 import ./fitting { Fitted, is_in_full, is_whole, Slot, Wording }
 import ./grid { Position }
-import ./paper { Paper, reading, Run, runs_on, ticks_for }
+import ./paper { is_printed, Paper, reading, Run, runs_on, ticks_for }
 import ./phrasebook { Phrasebook }
 import ./placing { Fate }
 import ./question { Origin, Question }
@@ -242,6 +242,18 @@ pub spec fn has_true_dates(
         printed = reading(runs_on(pages), :answer, of) + reading(runs_on(sheets), :answer, of)
         column.pattern is some(pattern)
           and dates.reads_as(printed, pattern.char_list(), date.char_list())
+      }
+    }
+  }
+}
+
+// Every cell of these items' boxes and columns is in a run.
+pub spec fn has_no_open_cell(runs: [Run], items: [form.Item]) -> Bool {
+  opaque
+  every item in items {
+    item.place is :ticks(_) or every area in item.areas() {
+      every row: Int, column: Int {
+        if area.covers(row, column) { is_printed(runs, row, column) }
       }
     }
   }

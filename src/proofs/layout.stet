@@ -128,6 +128,19 @@ proof fn filling_leaves_others(
   claim if are_blank_for(before, other) { are_blank_for(after, other) }
 }
 
+proof fn striking_keeps_answers(
+  before: [Paper],
+  after: [Paper],
+  asked: Question,
+  fates: [Fate],
+  form: Form,
+) {
+  require after.size == before.size
+  require every index, page in before { filler.reads_the_same(page.runs, after[index].runs) }
+  claim if pages_show(before, asked, fates, form) { pages_show(after, asked, fates, form) }
+  claim if pages_tick(before, asked, fates) { pages_tick(after, asked, fates) }
+}
+
 spec fn noted(notes: [Note], of: Origin) -> [Char] { notes.flat_map(note => note.text_for(of)) }
 
 // The same as `sheets_show`, before the notes are drawn.
