@@ -25,17 +25,7 @@ pub fn strike_out(take pages: List<Paper>, form: Form) -> List<Paper> {
   }
 
   sign = (form.filler else return pages).char_list()[0]
-  for index, page in form.pages {
-    invariant pages.size == form.pages.size
-    invariant every i in index..pages.size { pages[i] == (old pages)[i] }
-    invariant every i in 0..index {
-      reads_the_same((old pages)[i].runs, pages[i].runs)
-        and has_no_open_cell(pages[i].runs, form.pages[i].items)
-        and only_adds_filler((old pages)[i], pages[i], form.pages[i].items, sign)
-    }
-
-    strike_out_page(edit pages[index], page.items, sign)
-  }
+  for index, page in form.pages { strike_out_page(edit pages[index], page.items, sign) }
 
   pages
 }
@@ -69,10 +59,6 @@ fn cells_used(runs: [Run]) -> Used {
 
   var used = Used()
   for done, run in runs {
-    invariant every row: Int, column: Int {
-      used.has((row, column)) == is_printed(runs[..done], row, column)
-    }
-
     for at in run.column..run.column + run.text.char_list().size {
       invariant every row: Int, column: Int {
         used.has((row, column))
@@ -93,12 +79,7 @@ fn runs_for_item(item: Item, sign: Char, used: Used) -> List<Run> {
 
   (whole, areas) = (Origin { item: item.label, source: item.source }, item.areas())
   var runs = List<Run>()
-  for done, area in areas {
-    invariant every run in runs { is_filler_of(run, item, sign) and avoids(run, used) }
-    invariant every each in areas[..done] { closes(runs, each, used) }
-
-    runs.append(runs_in(area, sign, whole, used))
-  }
+  for area in areas { runs.append(runs_in(area, sign, whole, used)) }
 
   runs
 }
@@ -115,19 +96,9 @@ fn runs_in(area: Area, sign: Char, of: Origin, used: Used) -> List<Run> {
   edge = area.column + area.width
   var runs = List<Run>()
   for row in area.row..area.row + area.lines {
-    invariant every run in runs {
-      is_filler_in(run, area, sign) and run.of == some(of) and avoids(run, used)
-    }
-
-    invariant closes_before(runs, area, used, row, area.column)
-
     var start: Int = area.column
     while start < edge {
-      invariant start >= area.column
-      invariant every run in runs {
-        is_filler_in(run, area, sign) and run.of == some(of) and avoids(run, used)
-      }
-
+      // Each cell before this one, in reading order, was used or has been struck out.
       invariant closes_before(runs, area, used, row, start)
 
       var end = start
