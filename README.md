@@ -7,7 +7,7 @@ An HTTP service for a consulate's visa section. Supervisors describe the boxes o
     stet build
     ADMIN_NAME=head ADMIN_PASSWORD='a long password' tmp/main
 
-It listens on 127.0.0.1:8080 (`HOST`, `PORT`), and keeps its data in ./data (`DATA`). The two settings make the first account, the head of section. The largest layout that the limits allow needs about 1.5 GB, and the slowest takes about 13 s. Listing the largest catalog of fields, with every option that the limits allow, takes the server to about 4 GB.
+It listens on 127.0.0.1:8080 (`HOST`, `PORT`), and keeps its data in ./data (`DATA`). The two settings make the first account, the head of section. The largest layout that the limits allow needs about 2 GB, and the slowest takes about 13 s. Listing the largest catalog of fields, with every option that the limits allow, takes the server to about 4 GB.
 
 ```sh
 TOKEN=$(curl -s 127.0.0.1:8080/login --json '{"name": "head", "password": "a long password"}' |
@@ -88,8 +88,12 @@ Names and document numbers aren't respaced, so `1.234.567-8` becomes `12345678`.
 
 An item's reference is the form's marker and the item's label, as in `*1`. It's printed at `reference_at`, or else in the item's own box, which then has to have the letters for it, and room for it on one line. A single date can never move, so its item needs no `reference_at`, whatever its box. A list of dates is like any other list. The form's `continuation` may set the sheets' `rows` (60), `columns` (80), `title`, `marker` and `page_word`.
 
+**A form's `filler`,** such as `"filler": "-"`, strikes out what's unused, so that nothing can be written in afterwards. It's printed in every cell of a box or a column that has no answer, separator or reference in it: the rest of each line, unused lines and rows, and the boxes of what's unanswered. A space in an answer or a separator stays blank, so "Ana Luz" prints as `ANA LUZ---`. Tick boxes, the cells at `reference_at`, the cells between boxes and continuation sheets get none, and nor does a form with no `filler`.
+
+It has to be one punctuation mark or symbol, which the letters of every box and column allow. It can't make two references look alike, as `-` would in the boxes of items `1` and `1-`. Otherwise the form gets 422 `invalid`, with the field `filler`.
+
 **A layout** has:
-- `pages` and `sheets`, each with `runs` of `{row, column, text, purpose, of}`. Print the text one character to a cell, rightward from that position. `of` names the item, entry and part that it belongs to. A tick's `purpose` is `tick`, and the `of` for `other` names the whole item.
+- `pages` and `sheets`, each with `runs` of `{row, column, text, purpose, of}`. Print the text one character to a cell, rightward from that position. `of` names the item, entry and part that it belongs to. A tick's `purpose` is `tick`, and the `of` for `other` names the whole item. So does the `of` of a run whose `purpose` is `filler`. Each line of a box has at most one of those, and it isn't an alteration.
 - `alterations`, each with its `change`: `tidied` (spacing, loose accents and Unicode's duplicate codes for a character), `capitalized`, `abbreviated`, `replaced` (one letter), `respaced` (the whole text, `from` and `to`), `formatted` (a date, with any of its `year`, `century`, `month` and `day` that the pattern has `left_out`), `ticked` (from an option to `X`) or `moved` (with its `sheet`). Making an answer's changes in order gives what was printed. An abbreviation's `at` counts characters from 0, in the answer as it was before any abbreviation.
 - `unanswered`, the items and parts that were left blank, and `not_asked`, the answers that this form has no box for.
 
@@ -106,8 +110,10 @@ If a letter is neither allowed nor has an approved replacement, the reply is 422
 - An answer that's written out has only its box's letters. Apart from a text's spacing, each allowed letter is kept, and any other is changed only to a replacement that the form approves.
 - A text has a space just where the rule on respacing says, on a page or on a sheet. So dropping something visible never joins two digits, and it has no two spaces together and none at either end. src/proofs/spacing.stet draws those conclusions.
 - An entry moves only if its box is too small for the full wording, counting any entries that share it, or it has no row or tick box, or its row is the last and is given up for the reference. Its page then has the item's reference, and a sheet has a heading for it that begins with that reference.
+- With a filler, every cell of each box and column is in a run, if only as a space.
 
 **Proved of single steps:**
+- Striking out only adds runs to the pages. Each is made of the filler, is inside a box or a column of the item that it names, and is in no cell that was already printed. With no filler, it changes nothing.
 - An accepted form has no label or list twice, and no part twice in one item.
 - Text stays inside the box that it's written in. Sharing out blocks of lines overfills no sheet, and the search for overlaps misses no cell that's shared by the boxes that it's given.
 - The check on amending a field never lets a name or a document number become text.
@@ -115,13 +121,15 @@ If a letter is neither allowed nor has an approved replacement, the reply is 422
 - What's worked out as a date's `left_out` is just what the date gives and its pattern omits.
 - No route lets a clerk define a field or a form, or delete an application. That's also checked on every change.
 
-The proofs say nothing about a layout that's refused, panics or runs out of memory. They trust Stet's store, and stop before the reply is written as JSON. They also share some helpers with the code, which are only tested: tidying, capitals, what counts as a whole word or as the same phrase, which dates are real, which patterns are well formed, an item's list of columns, and a reference's wording and `of`.
+The proofs say nothing about a layout that's refused, panics or runs out of memory. They trust Stet's store, and stop before the reply is written as JSON. They also share some helpers with the code, which are only tested: tidying, capitals, what counts as a whole word or as the same phrase, which dates are real, which patterns are well formed, an item's lists of columns and boxes, and a reference's wording and `of`.
 
 **Only tested:**
 - Which cells each answer, separator and reference is in, that no cell is printed twice, and that what's on a sheet is under the right heading.
 - That a reference is on one line and is only printed if something moved, and that a heading has the right page and entry numbers.
 - Which abbreviations are chosen, how many entries stay in a shared box, and the lists of alterations and omissions, including that an answer's changes give what was printed, and that each date's `left_out` is listed.
 - That a layout is refused as `unprintable` only for letters or a space that can't be printed, and which letters it names.
+- That a line has at most one run of filler, that no other step of a layout depends on the filler, and the checks on a filler, including that it isn't a space.
+- That a single date never moves.
 - That every tick belongs to an item, and that a form's other checks don't depend on what an amendment may change.
 - That a sound form is accepted, and that any application can be laid out on an accepted one.
 
