@@ -101,36 +101,42 @@ If a letter is neither allowed nor has an approved replacement, the reply is 422
 
 ## What's proved, and what's tested
 
-**Proved of every layout that's returned.** The claims are on `layout.lay_out`, and src/promise.stet has their terms. They read an answer back by joining the runs that are marked as its own, in the order that they're listed.
-- Each answer or list entry that an item asks for is ticked or printed exactly once: on the item's own page, or in full on the sheets. A record's parts stay or move together, and one that has no column isn't printed.
-- A name or a document number, as the catalog defines it, is never abbreviated. If its box allows its letters, it comes out letter for letter, apart from tidying and capitals.
-- A date, read by its box's pattern, has the day, month and year that were entered, as far as the pattern has them, on a page or on a sheet. What isn't known is `00`, and the pattern's other characters are unchanged.
-- An item's ticks are just these, on its own page: one `X` in the tick box of each chosen option that has one, and one in any `other` if something moved. A chosen option that has no tick box is on the sheets in full.
-- Other text, or a choice, is shortened only if its full wording, spaced as it would be printed, doesn't fit, counting any entries that share its box. It then differs from the full wording only by abbreviations that the form approves and their spacing, so it's never cut off.
-- An answer that's written out has only its box's letters. Apart from a text's spacing, each allowed letter is kept, and any other is changed only to a replacement that the form approves.
-- A text has a space just where the rule on respacing says, on a page or on a sheet. So dropping something visible never joins two digits, and it has no two spaces together and none at either end. src/proofs/spacing.stet draws those conclusions.
-- An entry moves only if its box is too small for the full wording, counting any entries that share it, or it has no row or tick box, or its row is the last and is given up for the reference. Its page then has the item's reference, and a sheet has a heading for it that begins with that reference.
-- With a filler, every cell of each box and column is in a run, if only as a space.
+**Proved of every layout that's returned.** These rules are about the wording that's printed for each answer, read from its runs in the order that they're listed. Which cells that wording is in is only tested. The claims are on `layout.lay_out`, and src/promise.stet has their terms.
+- Each answer or list entry that an item asks for is ticked or printed exactly once: on the item's own page, or in full on the sheets. A record's parts stay or move together. A part that has no column isn't printed, even on a sheet.
+- A name or a document number is never abbreviated. It's the field's kind that makes an answer one of those. If its box allows its letters, it comes out letter for letter, apart from tidying and capitals.
+- A date has the day, month and year that were entered, as far as its pattern shows them. An unknown day or month is `00`, and the pattern's other characters are unchanged.
+- An item has one `X` in the tick box of each chosen option, one in its `other` box if something moved, and no other ticks. A chosen option that has no tick box is on the sheets in full.
+- A text or a choice is shortened only if its full wording, spaced as it would be printed, doesn't fit, counting any entries that share its box. It's then shortened only by abbreviations that the form approves, so it's never cut off.
+- An answer that's written out has only its box's letters. Apart from abbreviations and a text's spacing, each allowed letter is kept, and any other is replaced or dropped only as the form approves.
+- A text is spaced as "Text is respaced" says above. So dropping something visible from it never joins two of the digits 0 to 9, and it has no two spaces together and none at either end (src/proofs/spacing.stet). A letter can still be joined to a digit, so `2A-34` may print as `2A34`.
+- An entry moves only if its full wording doesn't fit, counting any entries that share its box, or it has no row or tick box, or its row is the last and is given up for the reference. Its page then has the item's reference, and a sheet has a heading for it that begins with that reference.
+- With a filler, no cell of a box or a column is left open. What's proved is that each cell is given a character, which may be a space. That the only spaces are those of answers, separators and references is only tested.
 
-**Proved of single steps:**
-- Striking out only adds runs to the pages. Each is made of the filler, is inside a box or a column of the item that it names, and is in no cell that was already printed. With no filler, it changes nothing.
-- An accepted form has no label or list twice, and no part twice in one item.
-- Text stays inside the box that it's written in. Sharing out blocks of lines overfills no sheet, and the search for overlaps misses no cell that's shared by the boxes that it's given.
+**Proved of single steps.** How the service uses each step is only tested.
+- Striking out only adds filler, inside the boxes and columns of the item that each run names, and never over anything that's printed. With no filler, it changes nothing.
+- A form that passes the checks has no label or list twice, and no part twice in one item.
+- The step that writes in a box stays inside the cells that it's given.
+- The step that shares out lines among sheets gives none more lines than it's told there's room for.
+- The search for overlaps misses none among the boxes that it's given.
 - The check on amending a field never lets a name or a document number become text.
-- An application passes the checks against its fields just if each answer suits its own, and an item passes them just if its place and patterns suit it. No amendment that the check allows makes either unsuitable.
-- What's worked out as a date's `left_out` is just what the date gives and its pattern omits.
-- No route lets a clerk define a field or a form, or delete an application. That's also checked on every change.
+- An application passes the check against its fields if, and only if, each answer has its field's shape, each date is real, and each choice is one of the options and isn't repeated in a list of choices. An item passes the check against its field if, and only if, its place and patterns suit that field. Both still pass after any amendment that's allowed.
+- A date's `left_out` is just what the date gives and its pattern omits.
+
+**Proved of the routes.** No route lets a clerk define a field or a form, or delete an application. That's also checked on every change. A clerk can still replace an application with an empty one. Signing in, and who may give someone a role, are only tested.
 
 The proofs say nothing about a layout that's refused, panics or runs out of memory. They trust Stet's store, and stop before the reply is written as JSON. They also share some helpers with the code, which are only tested: tidying, capitals, what counts as a whole word or as the same phrase, which dates are real, which patterns are well formed, an item's lists of columns and boxes, and a reference's wording and `of`.
 
 **Only tested:**
-- Which cells each answer, separator and reference is in, that no cell is printed twice, and that what's on a sheet is under the right heading.
+- That each answer, separator and reference is in the right cells, that nothing runs off a page or a sheet, that no cell is printed twice, and that what's on a sheet is under the right heading.
+- That nothing stray is printed, such as a tick or an answer that belongs to no item.
 - That a reference is on one line and is only printed if something moved, and that a heading has the right page and entry numbers.
-- Which abbreviations are chosen, how many entries stay in a shared box, and the lists of alterations and omissions, including that an answer's changes give what was printed, and that each date's `left_out` is listed.
+- That abbreviations are tried before an answer moves, which ones are chosen, and how many entries stay in a shared box.
+- That every alteration and omission is listed, including each date's `left_out`, and that an answer's changes give what was printed.
 - That a layout is refused as `unprintable` only for letters or a space that can't be printed, and which letters it names.
-- That a line has at most one run of filler, that no other step of a layout depends on the filler, and the checks on a filler, including that it isn't a space.
+- That a layout without its filler's runs is just what it would be with no filler, and that a line has at most one such run.
+- The checks on a filler, including that it isn't a space.
 - That a single date never moves.
-- That every tick belongs to an item, and that a form's other checks don't depend on what an amendment may change.
+- That amending a field can't make a form fail its other checks, such as the one for a place for each reference.
 - That a sound form is accepted, and that any application can be laid out on an accepted one.
 
 For those, the tests draw forms of many shapes, and compare each layout, cell by cell, with the same form filled in by a slow model. Some are tight boxes, where each space decides what fits. The tests also put slips in the forms, and compare the checks with a plain statement of the rules.
