@@ -218,6 +218,30 @@ test "supervisors define, revise and delete forms, which clerks can only read" w
   })
 }
 
+// Returns the path of a new form or application, and a body that it can be replaced with.
+fn add_one(supervisor: TestClient, collection: Str) -> (Text, Text) {
+  body = if collection == "forms" { copy form_json } else { application_json(`{}`) }
+  ("/{collection}/{supervisor.post("/{collection}", body).text_at("id")}", body)
+}
+
+test "a deletion that names an earlier revision deletes nothing" with scenarios {
+  collection = each("applications", "forms")
+  with_server(() => {
+    (supervisor, clerk) = open_office()
+    (path, body) = add_one(supervisor, collection)
+    expect supervisor.put("{path}?revision=1", body).int_at("revision") == 2
+
+    stale = supervisor.delete("{path}?revision=1")
+    expect stale.status() == 409 and stale.text_at("error") == "stale_revision"
+    expect supervisor.delete("{path}?revision=x").status() == 400
+    expect clerk.delete("{path}?revision=2").status() == 403
+    expect clerk.get(path).int_at("revision") == 2
+
+    expect supervisor.delete("{path}?revision=2").status() == 204
+    expect clerk.get(path).status() == 404
+  })
+}
+
 test "one application fills several forms, and follows each correction" with scenarios {
   with_server(() => {
     (supervisor, clerk) = open_office()
