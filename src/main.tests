@@ -242,6 +242,65 @@ test "a deletion that names an earlier revision deletes nothing" with scenarios 
   })
 }
 
+// What a write says of the revision. The query ends with the current one plus `offset`, if any.
+table Naming | offset: Int? | query: Str {
+  current    | 0            | "?revision="
+  earlier    | -1           | "?revision="
+  later      | 1            | "?revision="
+  nothing    | none         | ""
+  empty      | none         | "?revision="
+  word       | none         | "?revision=x"
+  twice      | 0            | "?revision=0&revision="
+}
+
+data Write { is_deletion: Bool, naming: Naming }
+type Writes = List<Write> where it.size <= 8
+
+fn Write.status(self, revision: Int?) -> Int {
+  match @naming {
+    :nothing if not @is_deletion => 400
+    :empty | :word | :twice => 400
+    _ if revision is none => 404
+    :earlier | :later => 409
+    :current | :nothing => if @is_deletion { 204 } else { 200 }
+  }
+}
+
+test "a write changes nothing if the revision that it names isn't the current one" (writes: Writes)
+    with scenarios {
+  collection = each("applications", "forms")
+  with_server(() => {
+    (supervisor, _) = open_office()
+    (path, body) = add_one(supervisor, collection)
+    var revision: Int? = 1
+    for write in writes {
+      number = write.naming.offset.map(offset => "{(revision else 1) + offset}") else ""
+      url = "{path}{write.naming.query}{number}"
+      reply = if write.is_deletion { supervisor.delete(url) } else { supervisor.put(url, body) }
+      expect reply.status() == write.status(revision)
+      if reply.status() == 200 { revision = revision.map(was => was + 1) }
+      if reply.status() == 204 { revision = none }
+
+      stored = supervisor.get(path)
+      expect revision == if stored.status() == 404 { none } else { some(stored.int_at("revision")) }
+    }
+  })
+}
+
+test "of a correction and a deletion that name one revision, only one is made" with scenarios {
+  collection = each("applications", "forms")
+  with_server(() => {
+    (supervisor, _) = open_office()
+    (path, body) = add_one(supervisor, collection)
+    (head, url) = (log_in("head"), "{path}?revision=1")
+    statuses = simulate(only: [], () => tasks.map_index(2, i => {
+      if i == 0 { supervisor.put(url, body).status() } else { head.delete(url).status() }
+    }))
+
+    expect statuses + [head.get(path).status()] is [200, 409, 200] | [404, 204, 404]
+  })
+}
+
 test "one application fills several forms, and follows each correction" with scenarios {
   with_server(() => {
     (supervisor, clerk) = open_office()
