@@ -18,6 +18,7 @@
 11. No amendment of a field makes a stored application or form invalid.
 12. With a filler, no cell of a box or a column is left open, apart from the spaces in what's printed there.
 13. Take away the filler's runs, and the layout is just what it would be with no filler.
+14. Correcting or deleting a form or an application changes nothing if the revision that's named isn't the current one.
 
 ## Other rules
 - Every character takes a cell, even a space at the end or the start of a line. Lines break between words if there's room for that, and otherwise in the middle of one. A word as wide as its box is broken too, if a space begins its line. A reference is never broken.

@@ -60,14 +60,14 @@ Printed, the reply's page and sheet are:
 | `POST /staff/:id/disable`, `/restore` | a higher role | Shut someone out, or let them back in with a new `{password}` |
 | `GET /fields`, `/forms`, `/forms/:id` | all staff | |
 | `PUT /fields/:name` | supervisors | Define or amend a source field |
-| `POST /forms`, `PUT /forms/:id?revision=N`, `DELETE /forms/:id` | supervisors | |
+| `POST /forms`, `PUT /forms/:id?revision=N`, `DELETE /forms/:id?revision=N` | supervisors | |
 | `GET /applications?file_number=PREFIX`, `/applications/:id` | all staff | |
 | `POST /applications`, `PUT /applications/:id?revision=N` | all staff | |
-| `DELETE /applications/:id` | supervisors | |
+| `DELETE /applications/:id?revision=N` | supervisors | |
 | `GET /applications/:id/forms/:form_id` | all staff | The layout |
 | `GET /healthz` | anyone | |
 
-A `PUT` replaces the whole, and gets 409 unless `N` is the current revision. Lists of forms and applications take `limit`, and `from` with the last reply's `next`. An error is `{error, message}`, with the path of the `field` at fault if there is one.
+A `PUT` replaces the whole, and gets 409 unless `N` is the current revision. A `DELETE` is checked in the same way if it gives a `revision`, and otherwise deletes whichever is current. Lists of forms and applications take `limit`, and `from` with the last reply's `next`. An error is `{error, message}`, with the path of the `field` at fault if there is one.
 
 **A field** `holds` `{"one": KIND}`, `{"list": KIND}` or `{"records": {PART: KIND}}`. A kind is `name`, `document_number`, `text`, `date` or `{"choice": [OPTIONS]}`. Only text and choices are ever abbreviated or respaced.
 
@@ -141,7 +141,7 @@ The proofs say nothing about a layout that's refused, panics or runs out of memo
 
 For those, the tests draw forms of many shapes, and compare each layout, cell by cell, with the same form filled in by a slow model. Some are tight boxes, where each space decides what fits. The tests also put slips in the forms, and compare the checks with a plain statement of the rules.
 
-Examples test that labels can be told apart on paper, what a replacement may drop, and the other checks on fields, forms and applications. Every date in range, and every short pattern, is tried. Every route is tried as a stranger, a clerk and someone who has left. Sign-in, corrections that race, and recovery from crashes and disk faults are tested too, and a script runs the largest forms through the built server. The slowest has a script of its own, which the gate doesn't run:
+Examples test that labels can be told apart on paper, what a replacement may drop, and the other checks on fields, forms and applications. Every date in range, and every short pattern, is tried. Every route is tried as a stranger, a clerk and someone who has left. Sign-in, drawn series of writes that name revisions, corrections and deletions that race, and recovery from crashes and disk faults are tested too, and a script runs the largest forms through the built server. The slowest has a script of its own, which the gate doesn't run:
 
     stet build
     PROGRAM=$PWD/tmp/main DATA=$(mktemp -d) PORT=8099 URL=http://127.0.0.1:8099 stet run slow/slowest.stet

@@ -19,9 +19,14 @@ const max_fields = 2_000
 // Something that staff can replace. Its revisions count from 1.
 pub data Revised<T> { revision: Int, content: T }
 
+// Fails with 409 unless this is the revision that the caller saw.
+pub fn Revised.check_seen<T: Copy>(self, seen: Int) {
+  if seen != @revision { fail refusal.stale(@revision) }
+}
+
 // Returns the next revision, or fails with 409 if the replacement was made from another one.
 pub fn Revised.replaced<T: Copy>(self, made_from: Int, take content: T) -> Revised<T> {
-  if made_from != @revision { fail refusal.stale(@revision) }
+  @check_seen(made_from)
   Revised { revision: @revision + 1, content }
 }
 

@@ -5,7 +5,7 @@ import server/http { Request, Response, SignedIn, Staff }
 import server/verbs { Verbs }
 import /src/application { Application }
 import /src/state { database, Revised, State }
-import ./queries { PageSize, Replacing }
+import ./queries { Deleting, PageSize, Replacing }
 
 pub fn add_routes(edit router: http.Router<Text>) {
   router.read("GET /applications", list)
@@ -74,9 +74,10 @@ fn save(edit state: State, id: Str, revised: Revised<Application>) -> Summary {
   summary(id, revised)
 }
 
-fn delete(caller: Staff<Text>, request: Request, id: Str) -> Response {
+fn delete(caller: Staff<Text>, request: Request, id: Str, deleting: Deleting) -> Response {
   database.write(request, caller, (state, _) => {
-    if not state.applications.has(id) { fail error.not_found() }
+    stored = error.found(state.applications.get(id))
+    if deleting.revision is some(seen) { stored.check_seen(seen) }
     state.applications.remove(id)
     http.empty(204)
   })

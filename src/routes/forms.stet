@@ -6,7 +6,7 @@ import server/verbs { Verbs }
 import /src/form { Form }
 import /src/form_checks
 import /src/state { database, Revised, State }
-import ./queries { PageSize, Replacing }
+import ./queries { Deleting, PageSize, Replacing }
 
 pub fn add_routes(edit router: http.Router<Text>) {
   router.read("GET /forms", list)
@@ -69,9 +69,10 @@ fn save(edit state: State, id: Str, revised: Revised<Form>) -> Summary {
   summary(id, revised)
 }
 
-fn delete(caller: Staff<Text>, request: Request, id: Str) -> Response {
+fn delete(caller: Staff<Text>, request: Request, id: Str, deleting: Deleting) -> Response {
   database.write(request, caller, (state, _) => {
-    if not state.forms.has(id) { fail error.not_found() }
+    stored = error.found(state.forms.get(id))
+    if deleting.revision is some(seen) { stored.check_seen(seen) }
     state.forms.remove(id)
     http.empty(204)
   })
