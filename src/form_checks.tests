@@ -288,6 +288,34 @@ test "the filler can't make one reference look like another" {
   expect fault_with_filler("/", "-－", items) is none
 }
 
+// Returns an item with one repeating row of 10 cells, of which the first column has `width`.
+fn one_row(row: Int, label: Str, source: Str, parts: [Str], width: Int) -> Text {
+  first = json.object().put("part", parts[0]).put("width", width)
+  second = json.object().put("part", parts[1]).put("across", width).put("width", 10 - width)
+  "\{\"label\": \"{label}\", \"source\": \"{source}\", \"place\": \{\"rows\": \{"
+    + "\"at\": [\{\"row\": {row}, \"column\": 1}], \"columns\": [{first.finish()}, {second.finish()}]}}}"
+}
+
+test "references can't differ only by the filler, though they fill their columns or are in margins" {
+  for (label, refused) in [("1-", some("filler")), ("1-A", none)] {
+    reference = "*{label}"
+    in_rows: List<Text> = [
+      one_row(1, "1", "addresses", ["street", "host"], 2),
+      one_row(2, label, "hijos", ["nombre", "sexo"], reference.size),
+    ]
+    in_margins = [labeled(1, "1", has_margin: true), labeled(2, label, has_margin: true)].map(
+      item => item.replace("job", "given_names")
+    )
+
+    for items in [in_rows, in_margins] {
+      expect fault_with_filler("-", "-", items) == refused
+      var unstruck = samples.one_page(items)
+      unstruck.letters = unstruck.letters + "-"
+      expect fault_in(unstruck) is none
+    }
+  }
+}
+
 test "a label may have the filler in it, if its reference is still its own" {
   expect fault_with_filler("-", "-", [labeled(1, "1"), labeled(2, each("2-", "1-A", "-1", "-"))])
     is none
