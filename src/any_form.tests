@@ -2,7 +2,7 @@
 // accept. Each form is drawn sound and then given a few slips, which may or may not be faults.
 import random { Rng }
 import ./field { Field, Holds, Kind }
-import ./form { Form, Item }
+import ./form { Box, Form, Item, Ticks }
 import ./form_checks
 import ./grid { Position }
 import ./layout
@@ -114,20 +114,15 @@ fn suits_the_filler(form: Form, items: [Item]) -> Bool {
     and are_told_apart(form, items, filler)
 }
 
-// Wherever the filler can follow a reference, enough of it doesn't give another's, or a struck-out
-// box.
+// Any reference may have struck-out cells on both sides, whichever box they're in. Among those,
+// each has to be found only where it's printed, and not in another's place or in an empty box.
 fn are_told_apart(form: Form, items: [Item], filler: Str) -> Bool {
-  movable = items.filter(item => shapes.holds(item.source) is not some(:one(:date)))
-  readings = movable.map(item => {
-    (form.continuation.marker + item.label).replace(" ", "").pad_end(30, filler[0])
-  })
-
-  movable.all(item => {
-    reference = form.continuation.marker + item.label
-    reading = reference.replace(" ", "").pad_end(30, filler[0])
-    item.reference_at is not none
-      or reference.char_count() == shapes.boxes(form, item)[0][0].width
-      or readings.count(each => each == reading) == 1 and reading != filler.repeat(30)
+  references: List<Text> = items
+    .filter(item => shapes.holds(item.source) is not some(:one(:date)))
+    .map(item => (form.continuation.marker + item.label).replace(" ", ""))
+  (near, far) = (filler.repeat(20), filler.repeat(40))
+  references.all(sought => {
+    (references + [""]).count(printed => (far + printed + far).contains(near + sought + near)) == 1
   })
 }
 
@@ -168,6 +163,36 @@ test "a form is accepted just if it's sound, and then takes any application" (se
     application.validate(catalog)
     result = layout.lay_out(form, application, catalog) catch CannotPrint(_) { continue }
     for paper in result.pages + result.sheets { _ = samples.printed(paper) }
+  }
+}
+
+// Returns an item on its own row. Its reference may be anywhere that one can be, or nowhere.
+fn draw_labeled(edit rng: Rng, marker: Str, row: Int) -> Item {
+  label = List.filled_by(rng.between(1, 3), _ => pick<Text>(edit rng, ["1", "-", "*"])).join("")
+  (corner, margin) = (Position { row, column: 1 }, Position { row, column: 20 })
+  box = Box { row, column: 1, width: marker.size + label.size + rng.below(2) }
+  match rng.below(4) {
+    0 => Item { label, source: "job", place: :box(box) }
+    1 => Item { label, source: "job", place: :box(box), reference_at: margin }
+    2 => Item { label, source: "nacimiento", place: :box(Box { ..box, width: 4, pattern: "MMYY" }) }
+    else => {
+      ticks = Ticks { at: Map.of_pairs([("Viudo", corner)]) }
+      Item { label, source: "civil", place: :ticks(ticks), reference_at: margin }
+    }
+  }
+}
+
+test "a form is accepted just if its filler makes no two references read alike" (seed: u64) {
+  var rng = random.new(seed), form = samples.form()
+  for _ in 0..20 {
+    marker = pick<Text>(edit rng, ["*", "-", "-*", "- 1"])
+    form.continuation.marker = marker
+    form.filler = pick<Text?>(edit rng, [none, "-", "-", "*"])
+    for edit page in form.pages {
+      page.items = List.filled_by(rng.between(1, 2), row => draw_labeled(edit rng, marker, row + 1))
+    }
+
+    expect is_accepted(form) == is_sound(form)
   }
 }
 
