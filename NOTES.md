@@ -2,7 +2,6 @@
 
 ## Open questions
 - What should happen if a box's `letters` lack the form's filler? Printing it there would break rule 6, and leaving the box open would break rule 12. For now the form is refused, so a box for digits alone has to list the filler too, and answers in it may then have that character.
-- May two labels differ only by the filler at their ends, as `1` and `1-` do? In a box both references would read `*1---`, which breaks rule 7. For now the form is refused, unless the filler can follow neither, as when both items have `reference_at`.
 
 ## Rules that must always hold
 1. Nothing is silently cut off. An answer is printed whole in its box or on a continuation sheet, or the clerk is told why not.
@@ -19,6 +18,7 @@
 12. With a filler, no cell of a box or a column is left open, apart from the spaces in what's printed there.
 13. Take away the filler's runs, and the layout is just what it would be with no filler.
 14. Correcting or deleting a form or an application changes nothing if the revision that's named isn't the current one.
+15. The filler never makes two items' references read alike.
 
 ## Other rules
 - Every character takes a cell, even a space at the end or the start of a line. Lines break between words if there's room for that, and otherwise in the middle of one. A word as wide as its box is broken too, if a space begins its line. A reference is never broken.
@@ -36,7 +36,7 @@
 - A space is a letter like any other, so a box takes one only if its `letters` have it. No other blank character, such as the braille blank, may be in a form's letters, labels, marker, headings or filler.
 - A form is refused if its boxes overlap or run off a page, two items have one label, or an abbreviation isn't shorter than its phrase. Labels count as one if they differ only in their spaces, or in Unicode's variants of a character, as `1` and `１` do.
 - It's for the supervisor to choose a marker that answers don't have, and labels that don't resemble each other, as `O` and `0` do. So is choosing a filler that won't be taken for a separator, the marker or the end of an answer.
-- A filler is one character that Unicode calls punctuation or a symbol, and isn't tidied, put in capitals or replaced. It may not follow a reference that's nothing but the filler. Whatever is wrong with a filler, the `field` at fault is `filler`.
+- A filler is one character that Unicode calls punctuation or a symbol, and isn't tidied, put in capitals or replaced. Whatever is wrong with a filler, the `field` at fault is `filler`.
 - A form asks for a list once. It may ask for a single answer any number of times.
 - A field is never deleted. It can get a new title and new parts, text can become a name or a document number, and a choice can gain options or reorder them. It can't change its shape or lose an option, and no kind changes to or from a date or a choice.
 - A date and a choice are taken exactly as they're typed, so one with a space around it is refused. Two records of a list may have the same choice.

@@ -90,7 +90,7 @@ An item's reference is the form's marker and the item's label, as in `*1`. It's 
 
 **A form's `filler`,** such as `"filler": "-"`, strikes out what's unused, so that nothing can be written in afterwards. It's printed in every cell of a box or a column that has no answer, separator or reference in it: the rest of each line, unused lines and rows, and the boxes of what's unanswered. A space in an answer or a separator stays blank, so "Ana Luz" prints as `ANA LUZ---`. Tick boxes, the cells at `reference_at`, the cells between boxes and continuation sheets get none, and nor does a form with no `filler`.
 
-It has to be one punctuation mark or symbol, which the letters of every box and column allow. It can't make two references look alike, as `-` would in the boxes of items `1` and `1-`. Otherwise the form gets 422 `invalid`, with the field `filler`.
+It has to be one punctuation mark or symbol, which the letters of every box and column allow. Wherever they're printed, no two references may differ only by the filler at either end, as `*1` and `*1-` do by `-`, and none may be nothing but the filler. A single date has no reference. Otherwise the form gets 422 `invalid`, with the field `filler`.
 
 **A layout** has:
 - `pages` and `sheets`, each with `runs` of `{row, column, text, purpose, of}`. Print the text one character to a cell, rightward from that position. `of` names the item, entry and part that it belongs to. A tick's `purpose` is `tick`, and the `of` for `other` names the whole item. So does the `of` of a run whose `purpose` is `filler`. Each line of a box has at most one of those, and it isn't an alteration.
@@ -134,7 +134,7 @@ The proofs say nothing about a layout that's refused, panics or runs out of memo
 - That every alteration and omission is listed, including each date's `left_out`, and that an answer's changes give what was printed.
 - That a layout is refused as `unprintable` only for letters or a space that can't be printed, and which letters it names.
 - That a layout without its filler's runs is just what it would be with no filler, and that a line has at most one such run.
-- The checks on a filler, including that it isn't a space.
+- The checks on a filler, including that it isn't a space and makes no two references read alike.
 - That a single date never moves.
 - That amending a field can't make a form fail its other checks, such as the one for a place for each reference.
 - That a sound form is accepted, and that any application can be laid out on an accepted one.

@@ -351,35 +351,32 @@ fn check_filler(form: Form, filler: Str) {
 
 fn is_punctuation_or_symbol(sign: Char) -> Bool { unicode.category(sign).label[0] is 'P' | 'S' }
 
-// With the filler after them, *1 and *1- would both read *1---. A reference that's nothing but the
-// filler would pass for an empty box.
+// Among struck-out cells, *1 and *1- would both read *1---, and a reference that's nothing but the
+// filler would pass for an empty box. Those cells may be a neighbor's, so this goes for any place.
 fn check_references_with_filler(form: Form, filler: Str, catalog: Catalog) {
-  // Each stem so far, and whether the filler can follow its reference.
-  var seen = Map.of_pairs([(List<Char>(), false)])
+  var seen = Set<List<Char>>()
   for page_index, page in form.pages {
     for index, item in page.items {
       if not can_move((catalog.get(item.source) else panic("it was checked")).holds) { continue }
-      reference = form.reference(item)
-      stem = without_trailing(appearance(reference), appearance(filler))
-      is_followed = item.reference_at is none and reference.char_count() < item.columns()[0].width
-      if seen.get(stem) is some(was_followed) and (was_followed or is_followed) {
+      stem = trimmed(appearance(form.reference(item)), appearance(filler))
+      if stem.is_empty() or not seen.add(stem) {
         fail invalid(
           "filler",
           "would make the reference of pages[{page_index}].items[{index}] look like another's, or like none",
         )
       }
-
-      seen[stem] = is_followed
     }
   }
 }
 
-fn without_trailing(text: [Char], ending: [Char]) -> List<Char> {
-  require ending.size > 0
+// Returns `text` without any copies of `padding` at either end.
+fn trimmed(text: [Char], padding: [Char]) -> List<Char> {
+  require padding.size > 0
 
-  var size = text.size
-  while text[..size].last_items(ending.size) == ending { size -= ending.size }
-  text[..size]
+  var rest = text
+  while rest.first_items(padding.size) == padding { rest = rest[padding.size..] }
+  while rest.last_items(padding.size) == padding { rest = rest[..rest.size - padding.size] }
+  rest
 }
 
 fn areas_of(form: Form, item: Item) -> List<Area> {

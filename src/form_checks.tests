@@ -283,8 +283,7 @@ test "the filler can't make one reference look like another" {
   (first, second) = each(("1", "1-"), ("1-", "1"), ("1--", "1- "), ("1", "1 －"))
   (first_margin, second_margin) = (each(false, true), each(false, true))
   items = [labeled(1, first, first_margin), labeled(2, second, second_margin)]
-  expect fault_with_filler("-", "-－", items)
-    == if first_margin and second_margin { none } else { some("filler") }
+  expect fault_with_filler("-", "-－", items) == "filler"
   expect fault_with_filler("/", "-－", items) is none
 }
 
@@ -320,16 +319,21 @@ test "a label may have the filler in it, if its reference is still its own" {
   expect fault_with_filler("-", "-", [labeled(1, "1"), labeled(2, each("2-", "1-A", "-1", "-"))])
     is none
 
-  // A single date has no reference, and no filler follows one that's as wide as its box.
+  // A single date has no reference.
   born = samples.box_item(1, "nacimiento", `"width": 9, "pattern": "YYYY"`)
   expect fault_with_filler("-", "-", [born, labeled(2, "1-")]) is none
-  narrow = samples.box_item(1, "job", `"width": 2`)
-  expect fault_with_filler("-", "-", [narrow, labeled(2, "1-", has_margin: true)]) is none
 }
 
-test "a reference in a box isn't all filler, though the marker may be the filler" {
-  expect fault_with_filler("*", "", [labeled(1, "*")]) == "filler"
-  expect fault_with_filler("*", "", [labeled(1, "*", has_margin: true), labeled(2, "2")]) is none
+test "the filler counts at the start of a reference too, and after one that's as wide as its box" {
+  expect fault_with_filler("*", "", [labeled(1, "1"), labeled(2, "*1")]) == "filler"
+  narrow = samples.box_item(1, "job", `"width": 2`)
+  expect fault_with_filler("-", "-", [narrow, labeled(2, "1-", has_margin: true)]) == "filler"
+}
+
+test "a reference isn't all filler, though the marker may be the filler" {
+  has_margin = each(false, true)
+  expect fault_with_filler("*", "", [labeled(1, "*", has_margin)]) == "filler"
+  expect fault_with_filler("*", "", [labeled(1, "1", has_margin), labeled(2, "2")]) is none
 }
 
 test "no punctuation mark or symbol is invisible, or a variant of the space" {
