@@ -54,17 +54,42 @@ fn cells_on(paper: Paper) -> Cells {
 }
 
 // Reads a box, and rubs it out. Each line is read from its first cell up to the first that's empty.
-fn read_out(edit cells: Cells, box: PlainBox) -> List<Cell> {
-  var found = List<Cell>()
+fn read_out(edit cells: Cells, box: PlainBox, separator: Str = " ") -> List<Cell> {
+  var lines = List<List<Cell>>()
   for row in box.top..box.top + box.lines {
     if not cells.has((row, box.left)) { break }
+    var line = List<Cell>()
     for column in box.left..box.left + box.width {
-      found.push(cells.swap_remove((row, column)) else break)
+      line.push(cells.swap_remove((row, column)) else break)
     }
+
+    lines.push(line)
   }
 
+  check_line_ends(lines, box, separator)
+  found = lines.flat_map(line => line)
   expect shapes.is_made_of(Text.from_chars(found.map(cell => cell.letter)), box.letters)
   found
+}
+
+// No word is broken that could have begun the next line, and none goes down that would have fitted.
+fn check_line_ends(lines: [List<Cell>], box: PlainBox, separator: Str) {
+  for index in 0..lines.size - 1 {
+    (size, rest) = (lines[index].size, lines[index..].flat_map(line => line))
+    expect rest.size > box.width
+    if rest[size].purpose is :reference { continue }
+
+    parts_words =
+      rest.map(cell => cell.letter == ' ' or cell.purpose is :separator and not separator.has(' '))
+    if size < box.width {
+      expect parts_words[size - 1] and not parts_words[size..box.width + 1].has(true)
+    } else if not parts_words[size - 1..size + 1].has(true) {
+      cells_below = (box.lines - index - 1) * box.width
+      for at in 1..size {
+        expect not parts_words[at] or rest[at + 1..].size > cells_below
+      }
+    }
+  }
 }
 
 // Rubs out the filler at the end of each line of an item's boxes, which can have no open cell.
@@ -108,7 +133,7 @@ fn check_item(edit cells: Cells, form: Form, expected: Expected) {
       }
 
       if has_moved and refers_in_box { pieces.push(reference) }
-      expect read_out(edit cells, boxes[0][0])
+      expect read_out(edit cells, boxes[0][0], box.separator)
         == pieces.join(written(box.separator, :separator, whole))
     }
     :rows(_) => for index, row in boxes.first_items(entries.size) {
@@ -431,6 +456,15 @@ test "drawn layouts often reach each of the hard cases" {
           each => each.keeps(
             (given, _) => each.item.place is :rows(rows) and given.box.top > rows.at[0].row
           )
+        ),
+      ),
+      (
+        "a separator with no space, in a box of several lines",
+        all.any(
+          each => each.item.place is :box(box)
+            and not box.separator.has(' ')
+            and each.staying.count(texts => texts is not none) > 1
+            and each.staying.sum(texts => texts.map(row => row[0].size) else 0) > box.width
         ),
       ),
       (
