@@ -22,6 +22,7 @@
 
 ## Other rules
 - Every character takes a cell, even a space at the end or the start of a line. Lines break between words if there's room for that, and otherwise in the middle of one. A word as wide as its box is broken too, if a space begins its line. A reference is never broken.
+- For breaking lines, each character of a separator that has no space counts as a space does. So one may begin a line, or be split over two, if the entry before it ends at or near the box's edge.
 - Abbreviations match whole words in any case, though Turkish `İ` isn't taken for `i`. A hyphen or an apostrophe ends a word, and an invisible character doesn't. The one that saves the most cells goes first, the leftmost on a tie, and they stop as soon as the text fits.
 - An abbreviation is ranked by what it alone would save, as the text would be spaced. It isn't used if, alone or beside those already made, it saves nothing or needs a letter or a space that the box doesn't allow.
 - If abbreviations aren't enough, none is kept, and the answer moves whole. A sheet always has the full wording, spelled with its box's letters. A sheet's headings aren't limited to those letters.

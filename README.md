@@ -82,7 +82,7 @@ An answer, a form or a list of options that breaks those rules gets 422 `invalid
 Names and document numbers aren't respaced, so `1.234.567-8` becomes `12345678`. To have digits joined, as in a telephone number, make the field a `document_number`.
 
 **A form's** rows and columns count from 1. Each item has a `label`, a `source` field and a `place`:
-- A `box` has `row`, `column` and `width`. It may have several `lines`, its own `letters`, a `separator` (a space) for the entries of a list, and a date's `pattern`.
+- A `box` has `row`, `column` and `width`. It may have several `lines`, its own `letters`, a `separator` (a space) for the entries of a list, and a date's `pattern`. A line ends after a space, or after a separator that has none, if the rest still fits below. The same characters inside an answer don't count.
 - `rows` has the position that each repeating row is `at`, and the `columns` that each has. A column has a `width`, and may have a `part`, `across`, `down`, `lines`, `letters` and `pattern`. Use rows for separate first and second surname boxes too.
 - `ticks`, for a choice or a list of choices, has the position that each of one or more options is ticked `at`, and may have one for `other`: `{"at": {"Soltero": {"row": 1, "column": 1}}, "other": {"row": 1, "column": 20}}`. A tick box is one cell, and takes `X` whatever the form's letters. A chosen option that has none moves to a sheet, as text in the form's letters, and `other` is then ticked once. So the item needs `reference_at`.
 
@@ -127,7 +127,7 @@ If a letter is neither allowed nor has an approved replacement, the reply is 422
 The proofs say nothing about a layout that's refused, panics or runs out of memory. They trust Stet's store, and stop before the reply is written as JSON. They also share some helpers with the code, which are only tested: tidying, capitals, what counts as a whole word or as the same phrase, which dates are real, which patterns are well formed, an item's lists of columns and boxes, and a reference's wording and `of`.
 
 **Only tested:**
-- That each answer, separator and reference is in the right cells, that nothing runs off a page or a sheet, that no cell is printed twice, and that what's on a sheet is under the right heading.
+- That each answer, separator and reference is in the right cells, where a box's lines end, that nothing runs off a page or a sheet, that no cell is printed twice, and that what's on a sheet is under the right heading.
 - That nothing stray is printed, such as a tick or an answer that belongs to no item.
 - That a reference is on one line and is only printed if something moved, and that a heading has the right page and entry numbers.
 - That abbreviations are tried before an answer moves, which ones are chosen, and how many entries stay in a shared box.

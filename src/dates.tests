@@ -132,7 +132,10 @@ test "a shared box may break a date at the end of a line, but repeating rows kee
   (column, trips) =
     (`"width": 12, "lines": 2, "pattern": "DD/MM/YYYY"`, `{"viajes":["2020","2021"]}`)
   shared_box = box_item(1, "viajes", column + `, "separator": "*"`)
-  expect printed(laid_out(one_page([shared_box]), trips).pages[0]) == "00/00/2020*0\n0/00/2021"
+  expect printed(laid_out(one_page([shared_box]), trips).pages[0]) == "00/00/2020*\n00/00/2021"
+  (crowded, more) = (shared_box.replace("12", "16"), trips.replace(`"2021"`, `"2021","2022"`))
+  expect printed(laid_out(one_page([crowded]), more).pages[0])
+    == "00/00/2020*00/00\n/2021*00/00/2022"
 
   rows = `{"label": "1", "source": "viajes", "place": {"rows": {`
     + `"at": [{"row": 1, "column": 1}, {"row": 3, "column": 1}], "columns": [{`

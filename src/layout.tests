@@ -23,7 +23,7 @@ test "what doesn't fit is abbreviated if it's text, and otherwise moves" {
      "addresses": [{"street": "Avenida 7 apartamento 4"}, {"street": "Calle 1"},
                    {"street": "Avenida 9 apartamento 5"}]}
     `)
-  expect printed(layout.pages[0]) == "GARCIA *1         *2\n         *3\n\nEEUU-PANAM\nA"
+  expect printed(layout.pages[0]) == "GARCIA *1         *2\n         *3\n\nEEUU-\nPANAMA"
   expect printed(layout.pages[1]) == "AVENIDA 7 APTO 4\n*5"
   expect layout.sheets.map(sheet => printed(sheet).lines()[4..].join("|")) == [
     "*1 (PÁG. 1) #2|  MARQUEZ|*1 (PÁG. 1) #3|  PAZ|*2 (PÁG. 1)|  MARIA LUISA|*3 (PÁG. 1)|  AB1234567",

@@ -33,6 +33,12 @@ pub Paper is Json
 // Text that hasn't been given a position yet.
 pub data Piece { text: List<Char>, purpose: Purpose, of: Origin }
 
+// Returns which of its letters stand between words. All of a separator does, if it has no space.
+fn Piece.gaps(self) -> List<Bool> {
+  if @purpose is :separator and not @text.has(' ') { return List.filled(@text.size, true) }
+  wrapping.spaces_in(@text)
+}
+
 // What a reader gets by joining the runs that have this purpose and origin.
 pub spec fn reading(runs: [Run], purpose: Purpose, of: Origin) -> [Char] {
   runs.flat_map(run => if run.purpose == purpose and run.of == some(of) {
@@ -92,7 +98,8 @@ pub fn Paper.write(edit self, area: Area, pieces: [Piece]) {
     0
   }
 
-  lines = wrapping.wrap(text, area.width, area.lines, unbroken)
+  is_gap = pieces.flat_map(piece => piece.gaps())
+  lines = wrapping.wrap(text, is_gap, area.width, area.lines, unbroken)
   for down, line in lines {
     invariant ticks_in(@runs) == ticks_in(old @runs)
     invariant done == lines[..down].flat_map(each => each).size

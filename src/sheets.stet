@@ -147,7 +147,8 @@ fn lines_of(note: Note, columns: Int) -> List<Line> {
     }
 
     spec before = lines
-    wrapped = wrapping.wrap(value.text, columns - margin, max_lines: value.text.size)
+    is_gap = wrapping.spaces_in(value.text)
+    wrapped = wrapping.wrap(value.text, is_gap, columns - margin, max_lines: value.text.size)
     for done, text in wrapped {
       invariant every of: Origin {
         text_in_lines(lines, note.origin, of)

@@ -1,5 +1,6 @@
 fn wrapped(text: Str, width: Size, max_lines: Size) -> Text {
-  wrap(text.char_list(), width, max_lines).map(line => Text.from_chars(line)).join("|")
+  letters = text.char_list()
+  wrap(letters, spaces_in(letters), width, max_lines).map(line => Text.from_chars(line)).join("|")
 }
 
 test "words stay whole if there's room for that" {
