@@ -38,7 +38,7 @@ fn call(api: web.Client, method: Str, path: Url, body: Str = "") -> json.Doc {
   json.parse(reply.body)
 }
 
-fn list_of(count: Size, item: fn(Int) -> Text) -> Text {
+pub fn list_of(count: Size, item: fn(Int) -> Text) -> Text {
   "[{List.filled_by(count, item).join(",")}]"
 }
 
@@ -64,17 +64,17 @@ fn form_with(items: Str) -> Text {
     + "\"pages\":[\{\"rows\":300,\"columns\":300,\"items\":{items}}]}"
 }
 
-// 500 small boxes, which all ask for the same answer.
-pub fn most_items() -> Text {
-  list_of(500, i => {
-    box = json.object().put("row", 1 + i / 2).put("column", 1 + i % 2 * 10).put("width", 10)
-    json.object()
-      .put("label", "{i}")
-      .put("source", story)
-      .object("place", json.object().object("box", box))
-      .finish()
-  })
+pub fn story_item(index: Int) -> Text {
+  box = json.object().put("row", 1 + index / 2).put("column", 1 + index % 2 * 10).put("width", 10)
+  json.object()
+    .put("label", "{index + 1}")
+    .put("source", story)
+    .object("place", json.object().object("box", box))
+    .finish()
 }
+
+// 500 small boxes, which all ask for the same answer.
+pub fn most_items() -> Text { list_of(500, story_item) }
 
 // 25 lists of 200 rows each.
 fn most_boxes() -> Text {
@@ -320,6 +320,10 @@ fn try_choices(api: web.Client) {
   (application, form) =
     (enter(api, "8", answers.join(",")), create(api, "/forms", form_with(items)))
   expect_printed(api, application, form, "sheets", 500 * (1 + 90 * 2))
+}
+
+pub fn define(api: web.Client, name: Str, holds: Str) {
+  _ = call(api, "PUT", "/fields/{name}", "\{\"title\":\"A\",\"holds\":{holds}}")
 }
 
 pub fn create(api: web.Client, path: Url, body: Str) -> Text {

@@ -1,0 +1,47 @@
+// Runs the built server on forms that take the most work to abbreviate. Each star is a word, and
+// every run of them has an abbreviation. So there's a phrase of every length at every position,
+// which no form and answer can exceed.
+import exec
+import json
+import web
+import ./largest { create, enter, expect_printed, list_of, story }
+
+// `size_for` gives the size of the abbreviation for a run of stars.
+pub fn starry_form(items: Str, size_for: fn(Int) -> Int) -> Text {
+  abbreviations =
+    List.filled_by(59, i => "\"{"*".repeat(i + 2)}\":\"{"B".repeat(size_for(i + 2))}\"")
+  `{"code":"L","title":"L","capitals":true,"letters":"ABCDEFGHIJKLMNOPQRSTUVWXYZ0123456789 */-",`
+    + "\"abbreviations\":\{{abbreviations.join(",")}},"
+    + "\"pages\":[\{\"rows\":300,\"columns\":300,\"items\":{items}}]}"
+}
+
+fn stars() -> Text { json.quote("*".repeat(2_000)) }
+
+fn try_shared_box(api: web.Client) {
+  items = `[{"label":"1","source":"stories","place":{"box":{"row":1,"column":1,"width":20}}}]`
+  form = create(api, "/forms", starry_form(items, run => run - 1))
+  application = enter(api, "1", "\"stories\":{list_of(90, _ => stars())}")
+  expect_printed(api, application, form, "sheets", 90 * 2_000)
+  expect_printed(api, application, form, "pages", "*1".size, purpose: "reference")
+}
+
+// It has the most text that a form can ask for, and an application can hold.
+fn try_most_text(api: web.Client) {
+  at = list_of(200, row => json.object().put("row", row + 1).put("column", 100).finish())
+  rows =
+    `{"label":"500","source":"stories","place":{"rows":{"columns":[{"width":10}],"at":` + "{at}}}}"
+  items = list_of(500, i => if i < 499 { largest.story_item(i) } else { rows })
+  form = create(api, "/forms", starry_form(items, run => max(1, run - 1 - run % 7)))
+  application = enter(api, "2", "\"{story}\":{stars()},\"stories\":{list_of(129, _ => stars())}")
+  expect_printed(api, application, form, "sheets", (499 + 129) * 2_000)
+}
+
+fn main() {
+  server = largest.start()
+  api = largest.open_office()
+  largest.define(api, "stories", `{"list":"text"}`)
+  try_shared_box(api)
+  try_most_text(api)
+
+  if exec.stop(server, :term, 10s) is not :exited(0) { panic("the server didn't stop cleanly") }
+}
