@@ -1,20 +1,39 @@
-// Lays out the form that takes longest to abbreviate, which has to be done within a request's 30 s.
-// The build that the gate's scripts get is too slow for that, so README.md says how to run this.
+// Times the layouts that take longest to abbreviate. Each has to leave half of a request's 30 s to
+// spare. The build that the gate's scripts get is too slow for that, so README.md says how to run
+// this.
 import exec
-import /test/largest { create, enter, expect_printed, most_items, story }
+import random
+import /test/costliest
+import /test/largest
 
-// Each sign is a word, and every run of them has an abbreviation that's as long as it can be. So
-// there's a phrase of every length at every position, which no form and answer can exceed.
+const time_allowed = 15s
+
+// What the abbreviations save decides how hard they are to rank, and how many are made.
+type Shortening = by_one | by_half | to_one | at_random
+
+fn Shortening.size_for(self, run: Int) -> Int {
+  var rng = random.new(u64(run))
+  match self {
+    :by_one => run - 1
+    :by_half => run / 2
+    :to_one => 1
+    :at_random => rng.between(1, run - 1)
+  }
+}
+
 fn main() {
   server = largest.start()
   api = largest.open_office()
-  abbreviations =
-    List.filled_by(59, i => "\"{"*".repeat(i + 2)}\":\"{"B".repeat(i + 1)}\"").join(",")
-  form = `{"code":"L","title":"L","letters":"B*0123456789",`
-    + "\"abbreviations\":\{{abbreviations}},"
-    + "\"pages\":[\{\"rows\":300,\"columns\":300,\"items\":{most_items()}}]}"
-  application = enter(api, "6", "\"{story}\":\"{"*".repeat(2_000)}\"")
-  expect_printed(api, application, create(api, "/forms", form), "sheets", 500 * 2_000)
+  largest.define(api, "stories", `{"list":"text"}`)
+  application = costliest.enter_most_text(api)
+  for place in [costliest.most_rows(), `{"box":{"row":1,"column":100,"width":20}}`] {
+    for way in Shortening.all {
+      began = Clock.monotonic()
+      costliest.try_most_text(api, application, place, run => way.size_for(run))
+      took = Clock.monotonic() - began
+      if took > time_allowed { panic("abbreviating {way.name} took {took}") }
+    }
+  }
 
   if exec.stop(server, :term, 10s) is not :exited(0) { panic("the server didn't stop cleanly") }
 }

@@ -1,5 +1,9 @@
+import random
+import tasks
 import unicode
 import ./samples { printed }
+import ./shapes
+import ./grid
 
 fn laid_out(answers: Str) -> Layout {
   lay_out(samples.form(), samples.application(answers), samples.catalog())
@@ -98,4 +102,36 @@ test "a choice in an ordinary box prints as text does" {
     paper_form.abbreviations["Unión libre"] = "UL"
     expect printed(samples.laid_out(paper_form, `{"civil":"Unión libre"}`).pages[0]) == expected
   }
+}
+
+type FewSeeds = u8 where it < 8
+
+// Each star is a word, and each run of them is a phrase, so these 80 KB of answers could be
+// abbreviated in four million places.
+test "a layout's memory doesn't grow with the places where its answers could be abbreviated" (
+  seed: FewSeeds,
+) {
+  set_time_limit(120s)
+  var rng = random.new(u64(seed)), paper_form = samples.form()
+  for run in 2..=60 {
+    paper_form.abbreviations["*".repeat(run)] = "B".repeat(rng.between(1, run - 1))
+  }
+
+  (width, lines) = (rng.between(2, 300), shapes.pick(edit rng, [1, 7]))
+  at = List.filled_by(40, row => grid.Position { row: 1 + row * lines, column: 1 })
+  place: form.Place = if rng.chance(0.5) {
+    :box(Box { row: 1, column: 1, width, lines: lines * 40 })
+  } else {
+    :rows(Rows { at, columns: [form.Column { width, lines }] })
+  }
+
+  item = form.Item { label: "1", source: "countries", place }
+  paper_form.pages = [form.Page { rows: 300, columns: 300, items: [item] }]
+  entries = List.filled(40, json.quote("*".repeat(2_000))).join(",")
+  answers = samples.application("\{\"countries\": [{entries}]}")
+  result = tasks.isolated(limits: tasks.Limits { memory: 64 << 20 }, () => {
+    lay_out(paper_form, answers, samples.catalog())
+  })
+
+  expect result.pages[0].runs != []
 }

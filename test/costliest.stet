@@ -25,15 +25,22 @@ fn try_shared_box(api: web.Client) {
   expect_printed(api, application, form, "pages", "*1".size, purpose: "reference")
 }
 
-// It has the most text that a form can ask for, and an application can hold.
-fn try_most_text(api: web.Client) {
-  at = list_of(200, row => json.object().put("row", row + 1).put("column", 100).finish())
-  rows =
-    `{"label":"500","source":"stories","place":{"rows":{"columns":[{"width":10}],"at":` + "{at}}}}"
-  items = list_of(500, i => if i < 499 { largest.story_item(i) } else { rows })
-  form = create(api, "/forms", starry_form(items, run => max(1, run - 1 - run % 7)))
-  application = enter(api, "2", "\"{story}\":{stars()},\"stories\":{list_of(129, _ => stars())}")
+// Returns an application with the most text that one can hold.
+pub fn enter_most_text(api: web.Client) -> Text {
+  enter(api, "2", "\"{story}\":{stars()},\"stories\":{list_of(129, _ => stars())}")
+}
+
+// Lays that out on a form that asks for its single answer 499 times, and has its list at `place`.
+pub fn try_most_text(api: web.Client, application: Str, place: Str, size_for: fn(Int) -> Int) {
+  list = "\{\"label\":\"500\",\"source\":\"stories\",\"place\":{place}}"
+  items = list_of(500, i => if i < 499 { largest.story_item(i) } else { list })
+  form = create(api, "/forms", starry_form(items, size_for))
   expect_printed(api, application, form, "sheets", (499 + 129) * 2_000)
+}
+
+pub fn most_rows() -> Text {
+  at = list_of(200, row => json.object().put("row", row + 1).put("column", 100).finish())
+  "\{\"rows\":\{\"at\":{at},\"columns\":[\{\"width\":10}]}}"
 }
 
 fn main() {
@@ -41,7 +48,7 @@ fn main() {
   api = largest.open_office()
   largest.define(api, "stories", `{"list":"text"}`)
   try_shared_box(api)
-  try_most_text(api)
+  try_most_text(api, enter_most_text(api), most_rows(), run => max(1, run - 1 - run % 7))
 
   if exec.stop(server, :term, 10s) is not :exited(0) { panic("the server didn't stop cleanly") }
 }
