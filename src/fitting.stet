@@ -1,6 +1,6 @@
 // Decides the wording that goes in one box. This is the only place where anything is abbreviated.
 import ./dates { Pattern }
-import ./phrasebook { Abbreviation, Phrasebook }
+import ./phrasebook { Abbreviation, Match, Phrasebook }
 import ./ruler { Ruler, Span }
 import ./spacing { Mark }
 import ./spelling { Alphabet }
@@ -91,31 +91,38 @@ pub fn fit(wordings: [Wording], room: Int, slot: Slot, book: Phrasebook) -> List
   if fitted.sum(each => each.text.size) <= room { fitted } else { none }
 }
 
-data Candidate { owner: Size, abbreviation: Abbreviation, span: Span, saving: Int }
+// The span of each phrase's short wording. A phrase may be found thousands of times, so that's only
+// spelled the first.
+type Spans = Map<Size, Span?>
 
-// Returns the abbreviations that this box can print, and that would each save it some cells.
+fn span_for(found: Match, text: [Char], edit spans: Spans, slot: Slot, book: Phrasebook) -> Span? {
+  spans.get_or_insert_by(found.phrase, () => span_of(book.abbreviation(found, text).short, slot))
+}
+
+data Candidate { found: Match, saving: Int }
+
+// Returns the phrases whose abbreviations this box can print, and that would each save it some
+// cells. The largest saving comes first, and the leftmost on a tie.
 fn candidates(
-  wordings: [Wording],
-  rulers: [Ruler],
+  text: [Char],
+  measured: Ruler,
+  edit spans: Spans,
   slot: Slot,
   book: Phrasebook,
 ) -> List<Candidate> {
   claim every each in result {
-    each.owner < wordings.size and book.approves(each.abbreviation, wordings[each.owner].plain)
+    phrasebook.are_whole_words(text, each.found.start, each.found.end)
   }
 
-  // A phrase may be found thousands of times, so its short wording is only spelled the first.
-  var found = List<Candidate>(), spans = Map<List<Char>, Span?>()
-  for owner, wording in wordings {
-    for abbreviation in book.find_in(wording.plain) {
-      Abbreviation { start, end, short } = abbreviation
-      span = spans.get_or_insert_by(short, () => span_of(short, slot)) else continue
-      saving = rulers[owner].saving(start, end, span) else continue
-      found.push(Candidate { owner, abbreviation, span, saving })
-    }
+  var useful = List<Candidate>()
+  for found in book.find_in(text) {
+    span = span_for(found, text, edit spans, slot, book) else continue
+    saving = measured.saving(found.start, found.end, span) else continue
+    useful.push(Candidate { found, saving })
   }
 
-  found
+  useful.sort_by_int(each => -each.saving)
+  useful
 }
 
 // Returns none if `short` can't be printed, or would come out blank.
@@ -141,9 +148,15 @@ spec fn are_marked(abbreviations: [Abbreviation], is_taken: [Bool]) -> Bool {
   }
 }
 
+// What an abbreviation would save by itself, and what it does save after those before it.
+data Saving { alone: Int, in_turn: Int }
+
+// The abbreviations for one wording, in the order that they're made, and what each saves.
+data Plan { picked: List<Abbreviation>, savings: List<Saving> }
+
 // Picks abbreviations for each wording until they save `excess` cells, or there are no more. The
-// largest saving goes first. Each is measured again in its turn, since its neighbors may have
-// changed.
+// largest saving goes first. No wording affects another, so each is planned by itself, and only one
+// has its candidates in memory at a time.
 fn choose(
   wordings: [Wording],
   excess: Int,
@@ -157,43 +170,66 @@ fn choose(
 
   claim every picked in result { are_apart(picked) }
 
-  var chosen = List.filled(wordings.size, List<Abbreviation>()), saved = 0
-  var is_taken = wordings.map(wording => List.filled(wording.plain.size, false))
-  var rulers = wordings.map(wording => ruler_for(wording, slot))
-  for candidate in candidates(wordings, rulers, slot, book).sorted_by(each => -each.saving) {
-    // Each wording has its own marks, which cover the abbreviations that were picked for it.
-    invariant chosen.size == is_taken.size
-    invariant every i, picked in chosen { are_apart(picked) and are_marked(picked, is_taken[i]) }
-
-    if saved >= excess { break }
-    Candidate { owner, abbreviation, span, .. } = candidate
-    saving = rulers[owner].saving(abbreviation.start, abbreviation.end, span) else continue
-    if pick(abbreviation, edit chosen[owner], edit is_taken[owner]) {
-      rulers[owner].shorten(abbreviation.start, abbreviation.end, span)
-      saved += saving
-    }
-  }
-
-  chosen
+  plans = wordings.map(wording => plan(wording, excess, slot, book))
+  counts = counts_needed(plans, excess)
+  List.filled_by(plans.size, i => copy plans[i].picked[..counts[i]])
 }
 
-// Adds an abbreviation to those picked, unless one of its letters is already taken.
-fn pick(
-  abbreviation: Abbreviation,
-  edit picked: List<Abbreviation>,
-  edit is_taken: List<Bool>,
-) -> Bool {
-  proved require abbreviation.start < abbreviation.end
+// Returns how many abbreviations are made from each plan, if the largest saving of all goes first.
+fn counts_needed(plans: [Plan], excess: Int) -> List<Size> {
+  var turns = List<(Size, Saving)>()
+  for owner, each in plans {
+    for saving in each.savings { turns.push((owner, saving)) }
+  }
+
+  var counts = List<Size>.filled(plans.size, 0), saved = 0
+  for (owner, saving) in turns.sorted_by(((_, saving)) => -saving.alone) {
+    if saved >= excess { break }
+    counts[owner] += 1
+    saved += saving.in_turn
+  }
+
+  counts
+}
+
+// Stops once it saves `excess` cells. Each candidate is measured again in its turn, since its
+// neighbors may have changed.
+fn plan(wording: Wording, excess: Int, slot: Slot, book: Phrasebook) -> Plan {
+  claim every abbreviation in result.picked { book.approves(abbreviation, wording.plain) }
+  claim are_apart(result.picked)
+
+  text = wording.plain
+  var picked = List<Abbreviation>(), is_taken = List.filled(text.size, false)
+  var savings = List<Saving>(), saved = 0
+  var measured = ruler_for(wording, slot), spans = Spans()
+  for candidate in candidates(text, measured, edit spans, slot, book) {
+    invariant are_apart(picked) and are_marked(picked, is_taken)
+
+    if saved >= excess { break }
+    Match { start, end, .. } = candidate.found
+    if is_taken[start..end].has(true) { continue }
+    span = span_for(candidate.found, text, edit spans, slot, book) else panic("it has a saving")
+    saving = measured.saving(start, end, span) else continue
+
+    pick(book.abbreviation(candidate.found, text), edit picked, edit is_taken)
+    measured.shorten(start, end, span)
+    savings.push(Saving { alone: candidate.saving, in_turn: saving })
+    saved += saving
+  }
+
+  Plan { picked, savings }
+}
+
+// Adds an abbreviation to those picked. None of its letters may be taken yet.
+fn pick(abbreviation: Abbreviation, edit picked: List<Abbreviation>, edit is_taken: List<Bool>) {
+  proved require abbreviation.start < abbreviation.end <= is_taken.size
+  proved require not is_taken[abbreviation.start..abbreviation.end].has(true)
   proved require are_apart(picked) and are_marked(picked, is_taken)
   claim are_apart(picked) and are_marked(picked, is_taken)
-  claim picked == if result { old picked + [abbreviation] } else { old picked }
+  claim picked == old picked + [abbreviation]
 
-  Abbreviation { start, end, .. } = abbreviation
-  if is_taken[start..end].has(true) { return false }
-
-  for at in start..end { is_taken[at] = true }
+  for at in abbreviation.start..abbreviation.end { is_taken[at] = true }
   picked.push(abbreviation)
-  true
 }
 
 fn shorten(wording: Wording, chosen: [Abbreviation], slot: Slot) -> Fitted {

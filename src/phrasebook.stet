@@ -2,7 +2,19 @@
 import unicode
 import ./spelling
 
-pub type Phrasebook { pub readonly shorts: Map<List<Char>, List<Char>> = Map(), longest: Size = 0 }
+// `shorts` has each phrase's key. `nodes` is a tree of those keys, whose root comes first, so that
+// one pass finds all that begin at some point in a text.
+pub type Phrasebook {
+  pub readonly shorts: Map<List<Char>, List<Char>> = Map(),
+  nodes: List<Node> = [Node {}],
+}
+
+// The first few letters of one or more keys, and the node that each next letter leads to.
+data Node { is_phrase: Bool = false, next: Map<Char, Size> = Map() }
+
+// The letters from `start` up to `end` are a phrase. `phrase` is the same number wherever it's
+// found.
+pub data Match { start: Size, end: Size, phrase: Size }
 
 // The letters from `start` up to `end` may be written as `short`.
 pub data Abbreviation { start: Size, end: Size, short: List<Char> }
@@ -14,7 +26,14 @@ pub fn Phrasebook.new() -> Phrasebook { Phrasebook {} }
 
 pub fn Phrasebook.add(edit self, phrase: [Char], short: [Char]) {
   key = key_of(phrase)
-  @longest = max(@longest, key.size)
+  var node: Size = 0
+  for letter in key {
+    unused = @nodes.size
+    node = @nodes[node].next.get_or_insert(letter, unused)
+    if node == unused { @nodes.push(Node {}) }
+  }
+
+  @nodes[node].is_phrase = true
   @shorts[key] = short
 }
 
@@ -25,32 +44,48 @@ fn is_in_word(letter: Char) -> Bool {
     or spelling.is_invisible(letter)
 }
 
+pub spec fn are_whole_words(text: [Char], start: Int, end: Int) -> Bool {
+  0 <= start < end <= text.size
+    and (start == 0 or not is_in_word(text[start - 1]))
+    and (end == text.size or not is_in_word(text[end]))
+}
+
 // The abbreviation stands for whole words of `text`, and is the one that this book has for them.
 pub spec fn Phrasebook.approves(self, abbreviation: Abbreviation, text: [Char]) -> Bool {
   Abbreviation { start, end, short } = abbreviation
-  start < end <= text.size
-    and (start == 0 or not is_in_word(text[start - 1]))
-    and (end == text.size or not is_in_word(text[end]))
-    and @shorts.get(text.map(letter => unicode.fold_char(letter))[start..end]) == some(short)
+  are_whole_words(text, start, end)
+    and @shorts.get(text[start..end].map(letter => unicode.fold_char(letter))) == some(short)
 }
 
-// Returns every use of a phrase as whole words, from left to right. They may overlap.
-pub fn Phrasebook.find_in(self, text: [Char]) -> List<Abbreviation> {
-  claim every abbreviation in result { @approves(abbreviation, text) }
+// Returns every use of a phrase as whole words, from left to right. They may overlap, and a text
+// may have 100,000.
+pub fn Phrasebook.find_in(self, text: [Char]) -> List<Match> {
+  claim every each in result { are_whole_words(text, each.start, each.end) }
 
   (keys, in_word) = (key_of(text), text.map(letter => is_in_word(letter)))
-  var found = List<Abbreviation>()
+  var found = List<Match>()
   for start in 0..text.size {
     if start > 0 and in_word[start - 1] { continue }
-    for end in start + 1..=min(start + @longest, text.size) {
-      if end < text.size and in_word[end] { continue }
-      if @shorts.get(keys[start..end]) is some(short) {
-        found.push(Abbreviation { start, end, short })
+    var node: Size = 0
+    for end in start + 1..=text.size {
+      node = @nodes[node].next.get(keys[end - 1]) else break
+      if @nodes[node].is_phrase and (end == text.size or not in_word[end]) {
+        found.push(Match { start, end, phrase: node })
       }
     }
   }
 
   found
+}
+
+// Returns the abbreviation for a phrase that was found in `text`.
+pub fn Phrasebook.abbreviation(self, found: Match, text: [Char]) -> Abbreviation {
+  claim result.start == found.start and result.end == found.end
+  claim if are_whole_words(text, found.start, found.end) { @approves(result, text) }
+
+  Match { start, end, .. } = found
+  short = @shorts.get(key_of(text[start..end])) else panic("each phrase has a short wording")
+  Abbreviation { start, end, short }
 }
 
 // Each abbreviation ends before the next begins, and by `end`.
@@ -91,8 +126,8 @@ test "a phrase is found only as whole words, in any case" {
   book.add("calle".char_list(), "Cl.".char_list())
   book.add("Estados Unidos".char_list(), "EEUU".char_list())
   text = "CALLE Callejón, bocacalle (calle) estados unidos".char_list()
-  expect Text.from_chars(abbreviated(text, book.find_in(text)))
-    == "Cl. Callejón, bocacalle (Cl.) EEUU"
+  abbreviations = book.find_in(text).map(found => book.abbreviation(found, text))
+  expect Text.from_chars(abbreviated(text, abbreviations)) == "Cl. Callejón, bocacalle (Cl.) EEUU"
 }
 
 // The claims share `is_in_word` with the code, so they wouldn't notice a slip in it.
