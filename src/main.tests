@@ -358,6 +358,24 @@ test "a stored form goes on working when its choice gains an option" with scenar
   })
 }
 
+test "an option stops being abbreviated when its field gains one that would read the same"
+    with scenarios {
+  with_server(() => {
+    (supervisor, clerk) = open_office()
+    narrow = samples.one_page_json([samples.box_item(1, "civil", `"width": 2`)])
+      .replace(`"pages"`, `"abbreviations": {"soltero": "S", "separado": "S"}, "pages"`)
+    form_id = supervisor.post("/forms", narrow).text_at("id")
+    id = clerk.post("/applications", application_json(`{"civil":"Soltero"}`)).text_at("id")
+    path = "/applications/{id}/forms/{form_id}"
+    expect clerk.get(path).text_at("pages.0.runs.0.text") == "S"
+
+    wider = clerk.get("/fields").json_at("fields.civil").replace(`"Viudo"`, `"Viudo","Separado"`)
+    expect supervisor.put("/fields/civil", wider).status() == 200
+    expect clerk.get(path).text_at("pages.0.runs.0.text") == "*1"
+    expect supervisor.post("/forms", narrow).status() == 201
+  })
+}
+
 fn with_filler(form: Str, filler: Str) -> Text {
   form.replace(`"pages"`, "\"filler\": \"{filler}\", \"pages\"")
 }
