@@ -1,6 +1,7 @@
 // Fills in a form slowly, as a clerk would from NOTES.md. It uses none of the code that it's
 // compared with, and knows only the letters that shapes.tests draws.
 import ./application { Application, Entry }
+import ./field { Catalog }
 import ./form { Form, Item }
 import ./question { Origin }
 import ./shapes { is_made_of, PlainBox }
@@ -23,7 +24,14 @@ pub fn plain(form: Form, typed: Str) -> Text {
 }
 
 // What the clerk typed for one box of one entry. `box` is that of the item's first row.
-pub data Given { origin: Origin, typed: Text, is_text: Bool, is_ticked: Bool, box: PlainBox }
+pub data Given {
+  origin: Origin,
+  typed: Text,
+  options: List<Text>,  // Those of its field, if it's a choice.
+  is_text: Bool,
+  is_ticked: Bool,
+  box: PlainBox,
+}
 
 pub fn Given.plain(self, form: Form) -> Text {
   if @typed != "" and @box.pattern is some(pattern) { return dated(@typed, pattern) }
@@ -95,15 +103,35 @@ pub fn Given.full(self, form: Form) -> Text {
   @printed(form, @plain(form).char_list()) else panic("it can be printed")
 }
 
+// Returns the answers that the clerk might have chosen instead, and that the box can print.
+fn Given.rivals(self, form: Form) -> List<Given> {
+  @options
+    .filter(option => option != @typed)
+    .map(option => Given { ..self, typed: option })
+    .filter(rival => (rival.shortened(form, []) else "") != "")
+}
+
+// Returns what an answer could read as: in full, and with each set of its phrases abbreviated.
+fn Given.readings(self, form: Form) -> List<Text> {
+  var sets: List<List<Use>> = [[]]
+  for use in phrases_in(form, self, 0) {
+    sets += sets.filter(made => made.all(other => are_apart(other, use))).map(made => made + [use])
+  }
+
+  sets.filter_map(made => @shortened(form, made))
+}
+
 // Returns the letters that stop an answer from being printed, which is usually none.
 pub fn Given.obstacles(self, form: Form) -> Text {
   if @is_ticked { return "" }
   letters = @plain(form).char_list()
   pieces = @pieces(form, letters)
   (is_erased, lacks_space) = (pieces.join("").is_blank(), @is_text and not @box.letters.has(' '))
+  is_a_rival = @rivals(form).any(rival => rival.full(form) == @printed(form, letters))
   var at_fault = Set<Char>()
   for at, letter in letters {
     if pieces[at] == "?"
+        or is_a_rival and pieces[at] != "{letter}"
         or is_erased and letter != ' '
         or lacks_space and parts_digits(letters, pieces, at) {
       at_fault.add(letter)
@@ -114,8 +142,8 @@ pub fn Given.obstacles(self, form: Form) -> Text {
 }
 
 // Returns a row for each entry. A part that was left out is empty.
-pub fn answers_to(form: Form, item: Item, application: Application) -> List<List<Given>> {
-  holds = shapes.holds(item.source) else panic("the form is sound")
+pub fn answers_to(form: Form, item: Item, application: Application, catalog: Catalog) -> List<List<Given>> {
+  holds = catalog.get(item.source)?.holds else panic("the form is sound")
   entries: List<Entry> = match application.answers.get(item.source) {
     some(:list(all)) => all
     some(:one(value)) => [:value(value)]
@@ -133,6 +161,7 @@ pub fn answers_to(form: Form, item: Item, application: Application) -> List<List
       :value(value) => value
       :record(values) => if values.get(box.part else "") is some(value) { value } else { "" }
     },
+    options: if shapes.kind_of(holds, box.part) is :choice(options) { options } else { [] },
     is_text: shapes.kind_of(holds, box.part) is :text | :choice(_),
     is_ticked: item.place is :ticks(ticks)
       and entries[index] is :value(option)
@@ -144,13 +173,13 @@ pub fn answers_to(form: Form, item: Item, application: Application) -> List<List
 
 data Use { answer: Int, start: Int, end: Int, short: Text, saving: Int }
 
-// Returns each place where an approved abbreviation would save cells, from left to right.
-fn uses_in(form: Form, given: Given, answer: Int) -> List<Use> {
-  (letters, full) = (given.plain(form).char_list(), given.full(form))
+fn are_apart(one: Use, other: Use) -> Bool { one.end <= other.start or other.end <= one.start }
+
+// Returns each place where a phrase has an approved abbreviation, from left to right.
+fn phrases_in(form: Form, given: Given, answer: Int) -> List<Use> {
+  letters = given.plain(form).char_list()
   var found = List<Use>()
   for phrase, approved in form.abbreviations {
-    short = plain(form, approved)
-    printed = spelled(form, given.box, short) else continue
     for start in 0..=letters.size - phrase.char_count() {
       end = start + phrase.char_count()
       if not [start - 1, end].all(
@@ -159,16 +188,26 @@ fn uses_in(form: Form, given: Given, answer: Int) -> List<Use> {
         continue
       }
 
-      long = Text.from_chars(letters[start..end])
-      if in_capitals(long) != in_capitals(phrase) or printed.is_blank() { continue }
-      use = Use { answer, start, end, short, saving: 0 }
-      alone = given.shortened(form, [copy use]) else continue
-      saving = full.char_count() - alone.char_count()
-      if saving > 0 { found.push(Use { ..use, saving }) }
+      if in_capitals(Text.from_chars(letters[start..end])) == in_capitals(phrase) {
+        found.push(Use { answer, start, end, short: plain(form, approved), saving: 0 })
+      }
     }
   }
 
   found.sorted_by(use => (use.start, use.end))
+}
+
+// Returns those that would save cells.
+fn uses_in(form: Form, given: Given, answer: Int) -> List<Use> {
+  var found = List<Use>()
+  for use in phrases_in(form, given, answer) {
+    if (spelled(form, given.box, use.short) else continue).is_blank() { continue }
+    alone = given.shortened(form, [copy use]) else continue
+    saving = given.full(form).char_count() - alone.char_count()
+    if saving > 0 { found.push(Use { ..use, saving }) }
+  }
+
+  found
 }
 
 fn Given.shortened(self, form: Form, made: [Use]) -> Text? {
@@ -194,9 +233,14 @@ fn fitted(form: Form, answers: [Given], room: Int) -> List<Text>? {
     shorter = answers[best.answer].shortened(form, made[best.answer] + [best]) else continue
     if shorter.char_count() >= texts[best.answer].char_count() { continue }
 
-    left.retain(use => use.answer != best.answer or use.end <= best.start or use.start >= best.end)
+    left.retain(use => use.answer != best.answer or are_apart(use, best))
     made[best.answer].push(best)
     texts[best.answer] = shorter
+  }
+
+  for index, given in answers {
+    if made[index].is_empty() { continue }
+    if given.rivals(form).any(rival => rival.readings(form).has(texts[index])) { return none }
   }
 
   texts

@@ -1,10 +1,12 @@
 // Lays out choices whose options could be taken for each other.
 import json
+import random
 import ./field { Field, Holds, Kind }
 import ./form { Form }
 import ./layout { Layout }
 import ./question { CannotPrint }
 import ./samples { box_item, civil_item, printed }
+import ./shapes
 
 const statuses = Kind.choice(["Soltero", "Separado", "Casado"])
 const visas = Kind.choice(["M-1", "M1", "V-2"])
@@ -91,4 +93,26 @@ test "a record's option is compared with those of its own part" {
   parts = Holds.records(Map.of_pairs([("now", statuses), ("was", Kind.choice(["Soltero"]))]))
   expect printed(laid_out(item, parts, `[{"now": "Casado", "was": "Soltero"}]`).pages[0]) == "C  S"
   expect printed(laid_out(item, parts, `[{"now": "Soltero", "was": "Soltero"}]`).pages[0]) == "*1"
+}
+
+// This asks nothing of how options are compared, only of what ends up on paper.
+test "no two options ever print alike, in boxes of any sizes or on a sheet" (seed: u64) {
+  var rng = random.new(seed), meanings = Map<Text, Text>()
+  close = shapes.draw_close_options(edit rng)
+  for width in 2..=24 {
+    var paper_form = copy close.form
+    paper_form.pages[0].columns = width
+    if edit paper_form.pages[0].items[0].place is :box(own) { own.width = width }
+
+    for option in close.options {
+      application = shapes.choosing([option])
+      result = layout.lay_out(paper_form, application, close.catalog) catch CannotPrint(_) {
+        continue
+      }
+
+      runs = (result.pages + result.sheets).flat_map(paper => paper.runs)
+      wording = runs.filter(run => run.purpose is :answer).map(run => run.text).join("")
+      expect meanings.get_or_insert(wording, option) == option
+    }
+  }
 }

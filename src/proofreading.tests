@@ -5,6 +5,7 @@ import random
 import ./alterations { Change }
 import ./application { Application }
 import ./by_hand { Given }
+import ./field { Catalog }
 import ./form { Continuation, Form, Item }
 import ./grid { Position }
 import ./layout { Layout }
@@ -17,11 +18,15 @@ import ./shapes { PlainBox }
 // An item, and what should become of each of its entries.
 data Expected { item: Item, page: Int, entries: List<List<Given>>, staying: List<List<Text>?> }
 
-fn expectations(form: Form, application: Application) -> List<Expected> {
+fn expectations(
+  form: Form,
+  application: Application,
+  catalog: Catalog = shapes.catalog(),
+) -> List<Expected> {
   var all = List<Expected>()
   for index, page in form.pages {
     for item in page.items {
-      entries = by_hand.answers_to(form, item, application)
+      entries = by_hand.answers_to(form, item, application, catalog)
       all.push(Expected {
         item,
         page: index + 1,
@@ -322,10 +327,14 @@ fn check_omissions(result: Layout, application: Application, all: [Expected]) {
   expect result.unanswered == unanswered and result.not_asked == not_asked.keys()
 }
 
-fn unprintable(form: Form, application: Application) -> List<Unprintable> {
+fn unprintable(
+  form: Form,
+  application: Application,
+  catalog: Catalog = shapes.catalog(),
+) -> List<Unprintable> {
   form.pages
     .flat_map(page => page.items)
-    .flat_map(item => by_hand.answers_to(form, item, application))
+    .flat_map(item => by_hand.answers_to(form, item, application, catalog))
     .flat_map(entry => entry.map(given => Unprintable {
       of: given.origin,
       letters: given.obstacles(form),
@@ -333,15 +342,15 @@ fn unprintable(form: Form, application: Application) -> List<Unprintable> {
     .filter(answer => answer.letters != "")
 }
 
-fn proofread(form: Form, application: Application) {
-  (catalog, at_fault) = (shapes.catalog(), unprintable(form, application))
+fn proofread(form: Form, application: Application, catalog: Catalog = shapes.catalog()) {
+  at_fault = unprintable(form, application, catalog)
   result = layout.lay_out(form, application, catalog) catch CannotPrint(refused) {
     expect refused.answers == at_fault and at_fault != []
     return
   }
 
   expect at_fault == []
-  all = expectations(form, application)
+  all = expectations(form, application, catalog)
   sections = sections_of(result, form, application.file_number)
   check_pages(result, form, all)
   check_sheets(sections, form, all)
@@ -372,6 +381,17 @@ test "a tight box is spaced and abbreviated as it would be by hand" (seed: u64) 
   for _ in 0..20 {
     (form, application) = shapes.draw_tight_fit(edit rng)
     proofread(form, application)
+  }
+}
+
+test "options that are close are abbreviated, moved or refused as they would be by hand" (
+  seed: u64,
+) {
+  var rng = random.new(seed)
+  for _ in 0..20 {
+    close = shapes.draw_close_options(edit rng)
+    chosen = rng.sample(close.options, min(rng.between(1, 3), close.options.size))
+    proofread(close.form, shapes.choosing(chosen), close.catalog)
   }
 }
 

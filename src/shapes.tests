@@ -343,6 +343,13 @@ pub fn draw_tight_fit(edit rng: Rng) -> (Form, Application) {
   typed = entries.map(pieces => pieces.join(""))
   width = max(typed.sum(text => text.char_count()) - rng.below(14), 2)
   source = pick<Text>(edit rng, ["countries", "countries", "countries", "old_passports"])
+  form = draw_one_box(edit rng, source, width, shortened)
+  answer = Answer.list(typed.map(text => Entry.value(text)))
+  (form, Application { file_number: "V-1", answers: Map.of_pairs([(Name(source), answer)]) })
+}
+
+// Returns a form that drops or replaces each of the signs in `gaps`.
+fn draw_one_box(edit rng: Rng, source: Str, width: Int, shortened: Map<Phrase, Phrase>) -> Form {
   item = Item { label: "1", source, place: :box(Box { row: 1, column: 1, width, separator: "-" }) }
   var form = Form {
     ..samples.form(),
@@ -354,8 +361,39 @@ pub fn draw_tight_fit(edit rng: Rng) -> (Form, Application) {
   for sign in ["/", " ", "\u{ad}", "\u{200b}"] { form.replacements[sign] = "" }
   form.replacements[","] = pick<Text>(edit rng, ["", " ", "  ", " - ", "-"])
   form.replacements["²"] = pick<Text>(edit rng, ["2", "2", " 2", "2 ", "2  2"])
-  answer = Answer.list(typed.map(text => Entry.value(text)))
-  (form, Application { file_number: "V-1", answers: Map.of_pairs([(Name(source), answer)]) })
+  form
+}
+
+// A form with one box for a list of choices, its field's options, and a catalog that has the field.
+pub data CloseOptions { form: Form, options: List<Text>, catalog: Catalog }
+
+// The options and their abbreviations are made of a few words and gaps, so they often print alike.
+pub fn draw_close_options(edit rng: Rng) -> CloseOptions {
+  few_words = rng.sample(short_words, 3) + ["8"]
+  few_gaps = rng.sample(gaps, 3)
+  var options = List<Text>(), shortened = Map<Phrase, Phrase>()
+  for _ in 0..rng.between(2, 8) {
+    pieces = List.filled_by(
+      rng.between(1, 5),
+      at => pick(edit rng, if at % 2 == 0 { few_words } else { few_gaps }),
+    )
+    _ = options.push_unique(pieces.join("").trim())
+    for _ in 0..3 {
+      phrase = copy pieces[rng.below(pieces.size)..].first_items(rng.between(1, 3)).join("").trim()
+      short = if rng.chance(0.5) { "8" } else { draw_short(edit rng, rng.between(1, 3)) }
+      if 0 < short.char_count() < phrase.char_count() { shortened[phrase] = short }
+    }
+  }
+
+  var fields = Catalog()
+  fields.put("chosen", Field { title: "A", holds: :list(:choice(options)) })
+  form = draw_one_box(edit rng, "chosen", rng.between(2, 12), shortened)
+  CloseOptions { form, options, catalog: fields }
+}
+
+pub fn choosing(options: [Text]) -> Application {
+  answer = Answer.list(options.map(option => Entry.value(option)))
+  Application { file_number: "V-1", answers: Map.of_pairs([(Name("chosen"), answer)]) }
 }
 
 // One box as the README describes it, worked out with none of the code's geometry.
