@@ -1,7 +1,7 @@
 # Notes
 
 ## Open questions
-- What should happen if a box's `letters` lack the form's filler? Printing it there would break rule 6, and leaving the box open would break rule 12. For now the form is refused, so a box for digits alone has to list the filler too, and answers in it may then have that character.
+- Which abbreviations count in what another option "could read as"? For now, any of the approved ones do, and not just those that the service would pick for it, since a reader can't know which those are. So "Trabajador independiente" moves instead of printing `TRABAJADOR IND`, if "industrial" is `IND` too, even though "Trabajador industrial" would always have its first word abbreviated first.
 
 ## Rules that must always hold
 1. Nothing is silently cut off. An answer is printed whole in its box or on a continuation sheet, or the clerk is told why not.
@@ -19,6 +19,7 @@
 13. Take away the filler's runs, and the layout is just what it would be with no filler.
 14. Correcting or deleting a form or an application changes nothing if the revision that's named isn't the current one.
 15. The filler never makes two items' references read alike.
+16. An option is never abbreviated or respelled into what another option of its field would read as.
 
 ## Other rules
 - Every character takes a cell, even a space at the end or the start of a line. Lines break between words if there's room for that, and otherwise in the middle of one. A word as wide as its box is broken too, if a space begins its line. A reference is never broken.
@@ -46,6 +47,7 @@
 - A date is listed as `formatted` even if it prints just as it was typed. A pattern with no year leaves out `year`, and not `century` too.
 - Options are compared one letter at a time, once tidied and ignoring case, so `ß` isn't taken for `ss`. A bad list of them gets 422 `invalid`, even if it also loses an option.
 - A form is accepted even if it can't print some of a choice's options. A layout is refused only if one of those is chosen, and has no tick box.
+- What an option prints is compared with the others cell by cell, so case and spaces count. An option that has a tick box is among those others, and one whose full wording the box can't print isn't. If an option is refused for being respelled as another, the `letters` are all that it has replaced or dropped.
 - An application is refused if an answer is blank, has no field or has the wrong shape. No answer is required. File numbers are unique, ignoring case.
 - All staff see all applications. Only the latest revision of a form or an application is kept, and a layout is always of those.
 - Nobody can disable a head of section. A successor takes over the account and changes its password.

@@ -73,7 +73,11 @@ A `PUT` replaces the whole, and gets 409 unless `N` is the current revision. A `
 
 **A date** is entered as `1990-03-07`, or as `1990-03` or `1990` if the rest isn't known. It has to be a real date from 1800 to 2199. Its box or column needs a `pattern`, such as `DD/MM/YYYY`, and no other may have one. A pattern has one or more of `DD`, `MM` and `YYYY` or `YY`, each at most once, and no other letters or digits. It has to fit the box's width, and the box has to allow all ten digits and the pattern's other characters, which print as they are. An unknown day or month prints as `00`. A date shares a box and moves as a document number does, and keeps its pattern on a sheet. So in a shared box it may be broken at the end of a line. Repeating rows keep each date whole.
 
-**A choice** has 1 to 100 options of up to 60 characters. None is blank, and no two differ only by case or tidying. An answer is exactly one of them, and a list of choices can't repeat one. In a box or a column it prints just as text does. A field may gain options or reorder them, but losing one gets 409, as does changing a kind to or from a date or a choice.
+**A choice** has 1 to 100 options of up to 60 characters. None is blank, and no two differ only by case or tidying. An answer is exactly one of them, and a list of choices can't repeat one. A field may gain options or reorder them, but losing one gets 409, as does changing a kind to or from a date or a choice.
+
+In a box, a column or a sheet, an option prints as text does, unless it could be taken for another. It's compared with the others that its field has now, in its box's letters, whatever the box's size:
+- If abbreviating it gives what another could read as, in full or abbreviated, then abbreviations aren't enough, and the usual rules for moving apply. So if "Soltero" and "Separado" are both abbreviated to `S`, neither prints as that.
+- If replaced or dropped letters make its full wording the same as another's, as with "M-1" and "M1", the layout gets 422 `unprintable`, with those `letters`. An option that needs no replacement still prints, and a tick box is still ticked. The form is accepted either way.
 
 An answer, a form or a list of options that breaks those rules gets 422 `invalid`.
 
@@ -130,16 +134,17 @@ The proofs say nothing about a layout that's refused, panics or runs out of memo
 - That each answer, separator and reference is in the right cells, where a box's lines end, that nothing runs off a page or a sheet, that no cell is printed twice, and that what's on a sheet is under the right heading.
 - That nothing stray is printed, such as a tick or an answer that belongs to no item.
 - That a reference is on one line and is only printed if something moved, and that a heading has the right page and entry numbers.
+- That no option is abbreviated or respelled into what another would read as, and that none is moved or refused for that needlessly.
 - That abbreviations are tried before an answer moves, which ones are chosen, and how many entries stay in a shared box.
 - That every alteration and omission is listed, including each date's `left_out`, and that an answer's changes give what was printed.
-- That a layout is refused as `unprintable` only for letters or a space that can't be printed, and which letters it names.
+- That a layout is refused as `unprintable` only for letters or a space that can't be printed, or an option that would read as another, and which letters it names.
 - That a layout without its filler's runs is just what it would be with no filler, and that a line has at most one such run.
 - The checks on a filler, including that it isn't a space and makes no two references read alike.
 - That a single date never moves.
 - That amending a field can't make a form fail its other checks, such as the one for a place for each reference.
 - That a sound form is accepted, and that any application can be laid out on an accepted one.
 
-For those, the tests draw forms of many shapes, and compare each layout, cell by cell, with the same form filled in by a slow model. Some are tight boxes, where each space decides what fits. The tests also put slips in the forms, and compare the checks with a plain statement of the rules.
+For those, the tests draw forms of many shapes, and compare each layout, cell by cell, with the same form filled in by a slow model. Some are tight boxes, where each space decides what fits, and some have options that nearly print alike. The tests also put slips in the forms, and compare the checks with a plain statement of the rules.
 
 Examples test that labels can be told apart on paper, what a replacement may drop, and the other checks on fields, forms and applications. Every date in range, and every short pattern, is tried. Every route is tried as a stranger, a clerk and someone who has left. Sign-in, drawn series of writes that name revisions, corrections and deletions that race, and recovery from crashes and disk faults are tested too, and a script runs the largest forms through the built server. The slowest has a script of its own, which the gate doesn't run:
 

@@ -142,7 +142,12 @@ pub fn Given.obstacles(self, form: Form) -> Text {
 }
 
 // Returns a row for each entry. A part that was left out is empty.
-pub fn answers_to(form: Form, item: Item, application: Application, catalog: Catalog) -> List<List<Given>> {
+pub fn answers_to(
+  form: Form,
+  item: Item,
+  application: Application,
+  catalog: Catalog,
+) -> List<List<Given>> {
   holds = catalog.get(item.source)?.holds else panic("the form is sound")
   entries: List<Entry> = match application.answers.get(item.source) {
     some(:list(all)) => all

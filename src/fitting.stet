@@ -1,5 +1,6 @@
 // Decides the wording that goes in one box. This is the only place where anything is abbreviated.
 import ./dates { Pattern }
+import ./lookalikes { Options }
 import ./phrasebook { Abbreviation, Match, Phrasebook }
 import ./ruler { Ruler, Span }
 import ./spacing { Mark }
@@ -15,7 +16,7 @@ pub data Fitted { text: List<Char>, abbreviations: List<Abbreviation> }
 pub type Style = exact | text | date(Pattern)
 
 // What one box takes.
-pub data Slot { style: Style, capacity: Size, alphabet: Alphabet }
+pub data Slot { style: Style, capacity: Size, alphabet: Alphabet, options: Options = Options {} }
 
 // `printed` is `text` as it's spelled, and then spaced if the box is for text.
 pub spec fn Slot.prints(self, text: [Char], printed: [Char]) -> Bool {
@@ -44,6 +45,10 @@ pub fn Slot.obstacles(self, text: [Char]) -> List<Char> {
     for piece in text.split_where(letter => @alphabet.spell_letter(letter) is none) {
       at_fault.extend(spacing.dropped_for_spaces(marks_of(piece, @alphabet)))
     }
+  }
+
+  if @options.respelled_alike.has(text) {
+    at_fault.extend(text.filter(letter => not @alphabet.letters.has(letter)))
   }
 
   Set.of(text).keys().filter(letter => at_fault.has(letter))
@@ -88,7 +93,8 @@ pub fn fit(wordings: [Wording], room: Int, slot: Slot, book: Phrasebook) -> List
 
   chosen = choose(wordings, excess, slot, book)
   fitted = List.filled_by(wordings.size, i => shorten(wordings[i], chosen[i], slot))
-  if fitted.sum(each => each.text.size) <= room { fitted } else { none }
+  if fitted.sum(each => each.text.size) > room { return none }
+  if lookalikes.are_mistakable(wordings, fitted, slot, book) { none } else { fitted }
 }
 
 // The span of each phrase's short wording. A phrase may be found thousands of times, so that's only
@@ -170,7 +176,8 @@ fn choose(
 
   claim every picked in result { are_apart(picked) }
 
-  plans = wordings.map(wording => plan(wording, excess, slot, book))
+  var spans = Spans()
+  plans = wordings.map(wording => plan(wording, excess, edit spans, slot, book))
   counts = counts_needed(plans, excess)
   List.filled_by(plans.size, i => copy plans[i].picked[..counts[i]])
 }
@@ -194,14 +201,14 @@ fn counts_needed(plans: [Plan], excess: Int) -> List<Size> {
 
 // Stops once it saves `excess` cells. Each candidate is measured again in its turn, since its
 // neighbors may have changed.
-fn plan(wording: Wording, excess: Int, slot: Slot, book: Phrasebook) -> Plan {
+fn plan(wording: Wording, excess: Int, edit spans: Spans, slot: Slot, book: Phrasebook) -> Plan {
   claim every abbreviation in result.picked { book.approves(abbreviation, wording.plain) }
   claim are_apart(result.picked)
 
   text = wording.plain
   var picked = List<Abbreviation>(), is_taken = List.filled(text.size, false)
   var savings = List<Saving>(), saved = 0
-  var measured = ruler_for(wording, slot), spans = Spans()
+  var measured = ruler_for(wording, slot)
   for candidate in candidates(text, measured, edit spans, slot, book) {
     invariant are_apart(picked) and are_marked(picked, is_taken)
 

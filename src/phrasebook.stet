@@ -10,10 +10,9 @@ pub type Phrasebook {
 }
 
 // The first few letters of one or more keys, and the node that each next letter leads to.
-data Node { is_phrase: Bool = false, next: Map<Char, Size> = Map() }
+data Node { phrase: Size? = none, next: Map<Char, Size> = Map() }
 
-// The letters from `start` up to `end` are a phrase. `phrase` is the same number wherever it's
-// found.
+// The letters from `start` up to `end` are a phrase, which has this position among `shorts`.
 pub data Match { start: Size, end: Size, phrase: Size }
 
 // The letters from `start` up to `end` may be written as `short`.
@@ -33,7 +32,7 @@ pub fn Phrasebook.add(edit self, phrase: [Char], short: [Char]) {
     if node == unused { @nodes.push(Node {}) }
   }
 
-  @nodes[node].is_phrase = true
+  if @nodes[node].phrase is none { @nodes[node].phrase = @shorts.size }
   @shorts[key] = short
 }
 
@@ -69,8 +68,8 @@ pub fn Phrasebook.find_in(self, text: [Char]) -> List<Match> {
     var node: Size = 0
     for end in start + 1..=text.size {
       node = @nodes[node].next.get(keys[end - 1]) else break
-      if @nodes[node].is_phrase and (end == text.size or not in_word[end]) {
-        found.push(Match { start, end, phrase: node })
+      if @nodes[node].phrase is some(phrase) and (end == text.size or not in_word[end]) {
+        found.push(Match { start, end, phrase })
       }
     }
   }

@@ -6,6 +6,7 @@ import ./field { Catalog, Kind }
 import ./fitting { Slot, Style, Wording }
 import ./form { Column, Form, Item }
 import ./grid { Position }
+import ./lookalikes { Options }
 import ./spelling { Alphabet }
 
 // Which answer something is about, and in which item. Entries count from 1.
@@ -17,7 +18,8 @@ pub spec fn Origin.is_part_of(self, whole: Origin, part: Text?) -> Bool {
 }
 
 // An answer with letters that its box doesn't allow, and that have no usable replacement. Dropping
-// one isn't usable between two digits of a text, if the box has no space to keep them apart.
+// one isn't usable between two digits of a text, if the box has no space to keep them apart. Nor
+// are those that turn an option into another.
 pub data Unprintable { of: Origin, letters: Text }
 pub Unprintable is Json
 
@@ -243,9 +245,14 @@ fn unanswered(
     invariant every i in 0..index { describes(slots[i], columns[i], form) }
 
     alphabet = Alphabet { letters: Set.of(form.letters_in(column).char_list()), replacements }
-    style = style_of(holds.kind_of(column.part), column)
+    kind = holds.kind_of(column.part)
+    var slot = Slot { style: style_of(kind, column), capacity: column.capacity(), alphabet }
+    if kind is :choice(options) {
+      slot.options = Options(options.map(option => form.plain(option)), slot)
+    }
+
     parts.push(column.part)
-    slots.push(Slot { style, capacity: column.capacity(), alphabet })
+    slots.push(slot)
   }
 
   Question { item, page, is_list: holds is not :one(_), parts, slots, typed: [], wordings: [] }
@@ -310,7 +317,9 @@ fn Question.add(edit self, entry: Entry, form: Form, edit unprintable: List<Unpr
   var wordings = List<Wording>()
   for column, slot in @slots {
     plain = plain_in(slot.style, to_write(typed[column], @item), form)
-    if slot.print(plain) is some(full) and (plain.is_empty() or not spelling.is_blank(full)) {
+    if slot.print(plain) is some(full)
+        and (plain.is_empty() or not spelling.is_blank(full))
+        and not slot.options.respelled_alike.has(plain) {
       wordings.push(Wording { plain, full })
     } else {
       letters = Text.from_chars(slot.obstacles(plain))

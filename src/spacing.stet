@@ -122,6 +122,29 @@ pub fn spaced(marks: [Mark]) -> List<Char> {
   printed
 }
 
+// Returns where `marks` end in a text that's been spaced, if they begin after its first `start`
+// cells, or none if they can't have been there.
+pub fn end_of(marks: [Mark], printed: [Char], start: Size) -> Size? {
+  var done = start
+  for mark in marks { done = try end_of_mark(mark, printed, done) }
+  done
+}
+
+// A space's cell goes to the first mark that calls for it.
+fn end_of_mark(mark: Mark, printed: [Char], done: Size) -> Size? {
+  next = printed.get(done)
+  if mark is :ink(letter) {
+    return if next == letter { done + 1 } else { none }
+  }
+
+  if done == 0 or printed[done - 1] == ' ' { return done }
+
+  behind = Edge.of(mark).then(Edge { ink: printed[done - 1] })
+  ahead = Edge { ink: if next == ' ' { printed[done + 1] } else { next } }
+  if not are_parted(behind, ahead) { return done }
+  if next == ' ' { done + 1 } else { none }
+}
+
 // Returns the dropped characters that a space is printed in place of.
 pub fn dropped_for_spaces(marks: [Mark]) -> List<Char> {
   var found = List<Char>(), gap = List<Char>(), behind = Edge {}
