@@ -1,6 +1,6 @@
-// Times the layouts that take longest to abbreviate. Each has to leave half of a request's 30 s to
-// spare. The build that the gate's scripts get is too slow for that, so README.md says how to run
-// this.
+// Times the layouts that take longest to abbreviate. Those of text have to leave half of a
+// request's 30 s to spare. The build that the gate's scripts get is too slow for that, so README.md
+// says how to run this.
 import exec
 import random
 import /test/costliest
@@ -34,6 +34,8 @@ fn main() {
       if took > time_allowed { panic("abbreviating {way.name} took {took}") }
     }
   }
+
+  costliest.try_options(api, 25)
 
   if exec.stop(server, :term, 10s) is not :exited(0) { panic("the server didn't stop cleanly") }
 }

@@ -74,7 +74,7 @@ pub fn story_item(index: Int) -> Text {
 }
 
 // 500 small boxes, which all ask for the same answer.
-pub fn most_items() -> Text { list_of(500, story_item) }
+fn most_items() -> Text { list_of(500, story_item) }
 
 // 25 lists of 200 rows each.
 fn most_boxes() -> Text {
