@@ -7,7 +7,7 @@ An HTTP service for a consulate's visa section. Supervisors describe the boxes o
     stet build
     ADMIN_NAME=head ADMIN_PASSWORD='a long password' tmp/main
 
-It listens on 127.0.0.1:8080 (`HOST`, `PORT`), and keeps its data in ./data (`DATA`). The two settings make the first account, the head of section. The largest layout that the limits allow needs about 2 GB, and the slowest takes about 13 s. Listing the largest catalog of fields, with every option that the limits allow, takes the server to about 4 GB.
+It listens on 127.0.0.1:8080 (`HOST`, `PORT`), and keeps its data in ./data (`DATA`). The two settings make the first account, the head of section.
 
 ```sh
 TOKEN=$(curl -s 127.0.0.1:8080/login --json '{"name": "head", "password": "a long password"}' |
@@ -51,6 +51,20 @@ Printed, the reply's page and sheet are:
                                               calle:  AVENIDA 3
                                               ciudad: MEDELLIN
 
+## Time and memory
+
+These are the worst cases that are known, as measured with one caller on a machine of four cores. They aren't bounds, and times varied by half from run to run.
+
+| Request | Time | The server's memory |
+|-|-|-|
+| The largest layouts, whose replies are 710 to 790 MB | 3 to 4 s | 1.9 to 2.2 GB |
+| The most text that a form can ask for, with a phrase of every length at every position | 2 to 6 s | under 200 MB |
+| 5,000 boxes with options like that text, each abbreviated and compared with 99 others | 9 to 14 s | under 300 MB |
+| 5,000 such boxes, with 870 long phrases among 59 options, and letters that are each replaced by four | 15 to 17 s | under 200 MB |
+| Listing the largest catalog of fields, with every option that the limits allow | | about 4 GB |
+
+A layout may take 30 s and 2 GiB, or less memory if the server is near its own limit. If it runs out of time, the caller gets 504 `unavailable`, and if it runs out of memory, 507 `over_memory`. No part of it is returned, nothing stored is changed, and the server carries on. If many long layouts are already running, another may get 429.
+
 ## Routes
 
 | Route | Who | What |
@@ -79,7 +93,7 @@ In a box, a column or a sheet, an option prints as text does, unless it could be
 - If abbreviating it gives what another could read as, in full or abbreviated, then abbreviations aren't enough, and the usual rules for moving apply. So if "Soltero" and "Separado" are both abbreviated to `S`, neither prints as that.
 - If replaced or dropped letters make its full wording the same as another's, as with "M-1" and "M1", the layout gets 422 `unprintable`, with those `letters`. An option that needs no replacement still prints, and a tick box is still ticked. The form is accepted either way.
 
-An answer, a form or a list of options that breaks those rules gets 422 `invalid`.
+An answer, a form or a list of options that breaks those rules gets 422 `invalid`. But a blank answer of any kind, even a date or a choice, gets 400 `bad_request`.
 
 **Text is respaced** after its abbreviations and replacements, in a box or on a sheet, and whether it fits is judged on that spacing. Where dropped characters would leave two digits (0 to 9) side by side, one space is printed between them, so `2-34` becomes `2 34`. The exception is where all that was dropped is invisible, such as a zero-width space. Spaces that end up side by side print as one, even those that replacements make, and none is printed at either end.
 
@@ -95,6 +109,8 @@ An item's reference is the form's marker and the item's label, as in `*1`. It's 
 **A form's `filler`,** such as `"filler": "-"`, strikes out what's unused, so that nothing can be written in afterwards. It's printed in every cell of a box or a column that has no answer, separator or reference in it: the rest of each line, unused lines and rows, and the boxes of what's unanswered. A space in an answer or a separator stays blank, so "Ana Luz" prints as `ANA LUZ---`. Tick boxes, the cells at `reference_at`, the cells between boxes and continuation sheets get none, and nor does a form with no `filler`.
 
 It has to be one punctuation mark or symbol, which the letters of every box and column allow. Wherever they're printed, no two references may differ only by the filler at either end, as `*1` and `*1-` do by `-`, and none may be nothing but the filler. A single date has no reference. Otherwise the form gets 422 `invalid`, with the field `filler`.
+
+Allowing the filler has a cost, since a letter that a box allows is never replaced or dropped. A box of digits that lists `-` keeps it in answers, so `1.234.567-8` prints as `1234567-8` and needs another cell. A filler that no answer has is the better choice.
 
 **A layout** has:
 - `pages` and `sheets`, each with `runs` of `{row, column, text, purpose, of}`. Print the text one character to a cell, rightward from that position. `of` names the item, entry and part that it belongs to. A tick's `purpose` is `tick`, and the `of` for `other` names the whole item. So does the `of` of a run whose `purpose` is `filler`. Each line of a box has at most one of those, and it isn't an alteration.
@@ -146,7 +162,7 @@ The proofs say nothing about a layout that's refused, panics or runs out of memo
 
 For those, the tests draw forms of many shapes, and compare each layout, cell by cell, with the same form filled in by a slow model. Some are tight boxes, where each space decides what fits, and some have options that nearly print alike. The tests also put slips in the forms, and compare the checks with a plain statement of the rules.
 
-Examples test that labels can be told apart on paper, what a replacement may drop, and the other checks on fields, forms and applications. Every date in range, and every short pattern, is tried. Every route is tried as a stranger, a clerk and someone who has left. Sign-in, drawn series of writes that name revisions, corrections and deletions that race, and recovery from crashes and disk faults are tested too, and a script runs the largest forms through the built server. The slowest has a script of its own, which the gate doesn't run:
+Examples test that labels can be told apart on paper, what a replacement may drop, and the other checks on fields, forms and applications. Every date in range, and every short pattern, is tried. Every route is tried as a stranger, a clerk and someone who has left. Sign-in, drawn series of writes that name revisions, corrections and deletions that race, and recovery from crashes and disk faults are tested too, and scripts run the largest and the costliest forms through the built server. Drawn tables of abbreviations are laid out under a limit on memory. The slowest forms are timed by a script of their own, which the gate doesn't run:
 
     stet build
     PROGRAM=$PWD/tmp/main DATA=$(mktemp -d) PORT=8099 URL=http://127.0.0.1:8099 stet run slow/slowest.stet

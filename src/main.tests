@@ -154,6 +154,11 @@ test "an answer that would be lost is refused" with scenarios {
     (_, clerk) = open_office()
     misspelled = clerk.post("/applications", application_json(`{"jbo":"a"}`))
     expect misspelled.status() == 422 and misspelled.text_at("field") == "answers.jbo"
+    for blank in [`{"job":" "}`, `{"nacimiento":""}`, `{"civil":""}`, `{"surnames":[""]}`] {
+      refused = clerk.post("/applications", application_json(blank))
+      expect refused.status() == 400 and refused.text_at("error") == "bad_request"
+    }
+
     for twice in [`{"job":"a","job":"b"}`, `{"addresses":[{"host":"a","host":"b"}]}`] {
       expect clerk.post("/applications", application_json(twice)).status() == 400
     }
