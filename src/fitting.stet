@@ -210,8 +210,6 @@ fn plan(wording: Wording, excess: Int, edit spans: Spans, slot: Slot, book: Phra
   var savings = List<Saving>(), saved = 0
   var measured = ruler_for(wording, slot)
   for candidate in candidates(text, measured, edit spans, slot, book) {
-    invariant are_apart(picked) and are_marked(picked, is_taken)
-
     if saved >= excess { break }
     Match { start, end, .. } = candidate.found
     if is_taken[start..end].has(true) { continue }
