@@ -3,6 +3,7 @@ import json
 import random
 import ./field { Field, Holds, Kind }
 import ./form { Form }
+import ./form_checks
 import ./layout { Layout }
 import ./question { CannotPrint }
 import ./samples { box_item, civil_item, printed }
@@ -22,10 +23,14 @@ fn form_of(item: Text) -> Form {
   paper_form
 }
 
+// Checks the form and the answer first, as the route does.
 fn laid_out(item: Text, holds: Holds, answer: Str) -> Layout {
   var catalog = samples.catalog()
   catalog.put("civil", Field { title: "Estado civil", holds })
-  layout.lay_out(form_of(item), samples.application("\{\"civil\": {answer}}"), catalog)
+  (paper_form, application) = (form_of(item), samples.application("\{\"civil\": {answer}}"))
+  form_checks.validate(paper_form, catalog)
+  application.validate(catalog)
+  layout.lay_out(paper_form, application, catalog)
 }
 
 fn box(width: Int) -> Text { box_item(1, "civil", "\"width\": {width}") }
