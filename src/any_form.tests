@@ -64,8 +64,9 @@ fn slip(edit rng: Rng, edit form: Form) {
     1 => page.columns = nudged(edit rng, page.columns)
     2 => page.items[index].label =
       pick<Text>(edit rng, ["1", "2 ", " 3", "1 2", "1A", "9º", "1-", "2**", "*"])
-    3 | 4 => page.items[index].source =
-      pick<Text>(edit rng, ["job", "surnames", "visas", "viajes", "civil", "hijos", "pets"])
+    3 | 4 => page.items[index].source = pick<Text>(edit rng, [
+      "job", "surnames", "visas", "trips", "marital_status", "children", "pets",
+    ])
     5 => page.items[index].reference_at = none
     6 => page.items[index].reference_at = cell
     7 => form.filler = pick<Text>(edit rng, ["-", "*", ".", "A", " ", "--"])
@@ -174,10 +175,10 @@ fn draw_labeled(edit rng: Rng, marker: Str, row: Int) -> Item {
   match rng.below(4) {
     0 => Item { label, source: "job", place: :box(box) }
     1 => Item { label, source: "job", place: :box(box), reference_at: margin }
-    2 => Item { label, source: "nacimiento", place: :box(Box { ..box, width: 4, pattern: "MMYY" }) }
+    2 => Item { label, source: "birth_date", place: :box(Box { ..box, width: 4, pattern: "MMYY" }) }
     else => {
       ticks = Ticks { at: Map.of_pairs([("Viudo", corner)]) }
-      Item { label, source: "civil", place: :ticks(ticks), reference_at: margin }
+      Item { label, source: "marital_status", place: :ticks(ticks), reference_at: margin }
     }
   }
 }

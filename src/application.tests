@@ -20,20 +20,25 @@ test "answers have the shapes of their fields" {
 }
 
 test "a date is real, wherever it is" {
-  expect fault("\{\"nacimiento\":\"{each("2000-02-29", "1990-03", "1990")}\"}") is none
+  expect fault("\{\"birth_date\":\"{each("2000-02-29", "1990-03", "1990")}\"}") is none
   wrong = each("1900-02-29", "1990-3-7", "07/03/1990", "1990-00-00", "1799")
-  expect fault("\{\"nacimiento\":\"{wrong}\"}") == "answers.nacimiento"
-  expect fault(`{"viajes":["2020","2020","2021-02-31"]}`) == "answers.viajes[2]"
-  expect fault(`{"domicilios":[{"calle":"1","desde":"1"}]}`) == "answers.domicilios[0].desde"
+  expect fault("\{\"birth_date\":\"{wrong}\"}") == "answers.birth_date"
+  expect fault(`{"trips":["2020","2020","2021-02-31"]}`) == "answers.trips[2]"
+  expect fault(`{"homes":[{"street":"1","since":"1"}]}`) == "answers.homes[0].since"
 }
 
 test "a choice is exactly one of the options, and a list of them doesn't repeat one" {
-  expect fault(`{"civil":"Unión libre","motivos":["Salud","Turismo"]}`) is none
-  expect fault(each(`{"civil":"casado"}`, `{"civil":"Casado "}`, `{"civil":"Unio\u0301n libre"}`))
-    == "answers.civil"
-  expect fault(`{"motivos":["Turismo","Casado"]}`) == "answers.motivos[1]"
-  expect fault(`{"motivos":["Turismo","Salud","Turismo"]}`) == "answers.motivos[2]"
-  expect fault(`{"hijos":[{"sexo":"F"},{"sexo":"F"},{"sexo":"f"}]}`) == "answers.hijos[2].sexo"
+  expect fault(`{"marital_status":"Unión libre","purposes":["Salud","Turismo"]}`) is none
+  expect fault(
+    each(
+      `{"marital_status":"casado"}`,
+      `{"marital_status":"Casado "}`,
+      `{"marital_status":"Unio\u0301n libre"}`,
+    )
+  ) == "answers.marital_status"
+  expect fault(`{"purposes":["Turismo","Casado"]}`) == "answers.purposes[1]"
+  expect fault(`{"purposes":["Turismo","Salud","Turismo"]}`) == "answers.purposes[2]"
+  expect fault(`{"children":[{"sex":"F"},{"sex":"F"},{"sex":"f"}]}`) == "answers.children[2].sex"
 }
 
 test "a blank answer or entry can't be read" {

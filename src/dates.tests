@@ -94,13 +94,13 @@ fn changes(result: Layout) -> List<Text> {
 
 fn on_births(patterns: [Str]) -> Form {
   one_page(List.filled_by(patterns.size, index => {
-    box_item(index + 1, "nacimiento", "\"width\": 12, \"pattern\": \"{patterns[index]}\"")
+    box_item(index + 1, "birth_date", "\"width\": 12, \"pattern\": \"{patterns[index]}\"")
   }))
 }
 
 test "each box prints the same date by its own pattern" {
   result =
-    laid_out(on_births(["DD/MM/YYYY", "YYYY  MM  DD", "MMYY"]), `{"nacimiento":"1990-03-07"}`)
+    laid_out(on_births(["DD/MM/YYYY", "YYYY  MM  DD", "MMYY"]), `{"birth_date":"1990-03-07"}`)
   expect printed(result.pages[0]) == "07/03/1990\n1990  03  07\n0390"
   expect changes(result) == [
     `{"change":"formatted","from":"1990-03-07","to":"07/03/1990","left_out":[]}`,
@@ -110,34 +110,34 @@ test "each box prints the same date by its own pattern" {
 }
 
 test "what isn't known prints as 00, and isn't left out" {
-  expect changes(laid_out(on_births(["DD/MM/YYYY", "YYYY"]), `{"nacimiento":"1990"}`)) == [
+  expect changes(laid_out(on_births(["DD/MM/YYYY", "YYYY"]), `{"birth_date":"1990"}`)) == [
     `{"change":"formatted","from":"1990","to":"00/00/1990","left_out":[]}`,
     `{"change":"formatted","from":"1990","to":"1990","left_out":[]}`,
   ]
-  expect changes(laid_out(on_births(["MM/YYYY", "DD"]), `{"nacimiento":"1990-03"}`)) == [
+  expect changes(laid_out(on_births(["MM/YYYY", "DD"]), `{"birth_date":"1990-03"}`)) == [
     `{"change":"formatted","from":"1990-03","to":"03/1990","left_out":[]}`,
     `{"change":"formatted","from":"1990-03","to":"00","left_out":["year","month"]}`,
   ]
 }
 
 test "a single date is printed in a box that's too small for its reference" {
-  var paper_form = one_page([box_item(1, "nacimiento", `"width": 2, "pattern": "DD"`)])
+  var paper_form = one_page([box_item(1, "birth_date", `"width": 2, "pattern": "DD"`)])
   paper_form.pages[0].items[0].label = "12A"
-  result = laid_out(paper_form, `{"nacimiento":"1990-03-07"}`)
+  result = laid_out(paper_form, `{"birth_date":"1990-03-07"}`)
   expect printed(result.pages[0]) == "07" and result.sheets.is_empty()
   expect laid_out(paper_form, `{}`).pages[0].runs == []
 }
 
 test "a shared box may break a date at the end of a line, but repeating rows keep it whole" {
   (column, trips) =
-    (`"width": 12, "lines": 2, "pattern": "DD/MM/YYYY"`, `{"viajes":["2020","2021"]}`)
-  shared_box = box_item(1, "viajes", column + `, "separator": "*"`)
+    (`"width": 12, "lines": 2, "pattern": "DD/MM/YYYY"`, `{"trips":["2020","2021"]}`)
+  shared_box = box_item(1, "trips", column + `, "separator": "*"`)
   expect printed(laid_out(one_page([shared_box]), trips).pages[0]) == "00/00/2020*\n00/00/2021"
   (crowded, more) = (shared_box.replace("12", "16"), trips.replace(`"2021"`, `"2021","2022"`))
   expect printed(laid_out(one_page([crowded]), more).pages[0])
     == "00/00/2020*00/00\n/2021*00/00/2022"
 
-  rows = `{"label": "1", "source": "viajes", "place": {"rows": {`
+  rows = `{"label": "1", "source": "trips", "place": {"rows": {`
     + `"at": [{"row": 1, "column": 1}, {"row": 3, "column": 1}], "columns": [{`
     + column
     + `}]}}}`
@@ -146,26 +146,26 @@ test "a shared box may break a date at the end of a line, but repeating rows kee
 
 test "a record's date moves with it, and keeps its pattern" {
   result = laid_out(one_page([samples.homes_item]), `
-    {"domicilios": [{"calle": "Calle 1", "desde": "2015-06"},
-      {"calle": "Avenida Circunvalar", "desde": "2018-01-31"}, {"calle": "Calle 3", "desde": "2021"}]}
+    {"homes": [{"street": "Calle 1", "since": "2015-06"},
+      {"street": "Avenida Circunvalar", "since": "2018-01-31"}, {"street": "Calle 3", "since": "2021"}]}
     `)
   expect printed(result.pages[0]) == "CALLE 1    06/2015\n\n*2"
   expect printed(result.sheets[0]).lines()[4..] == [
     "*2 (PÁG. 1) #2",
-    "  calle: AVENIDA CIRCUNVALAR",
-    "  desde: 01/2018",
+    "  street: AVENIDA CIRCUNVALAR",
+    "  since:  01/2018",
     "*2 (PÁG. 1) #3",
-    "  calle: CALLE 3",
-    "  desde: 00/2021",
+    "  street: CALLE 3",
+    "  since:  00/2021",
   ]
   expect changes(result)
     .has(`{"change":"formatted","from":"2018-01-31","to":"01/2018","left_out":["day"]}`)
 }
 
 test "dates that share a box move before they'd be abbreviated" {
-  var paper_form = one_page([box_item(1, "viajes", `"width": 14, "pattern": "MM/YYYY"`)])
+  var paper_form = one_page([box_item(1, "trips", `"width": 14, "pattern": "MM/YYYY"`)])
   paper_form.abbreviations["2020"] = "20"
-  result = laid_out(paper_form, `{"viajes":["2020-01","2020-02"]}`)
+  result = laid_out(paper_form, `{"trips":["2020-01","2020-02"]}`)
   expect printed(result.pages[0]) == "01/2020 *1"
   expect printed(result.sheets[0]).ends_with("#2\n  02/2020")
 }
@@ -173,5 +173,5 @@ test "dates that share a box move before they'd be abbreviated" {
 test "a pattern's other characters aren't put in capitals or tidied" {
   var paper_form = on_births([" ⓐYY "])
   paper_form.letters = paper_form.letters + "ⓐ"
-  expect laid_out(paper_form, `{"nacimiento":"1990"}`).pages[0].runs[0].text == " ⓐ90 "
+  expect laid_out(paper_form, `{"birth_date":"1990"}`).pages[0].runs[0].text == " ⓐ90 "
 }

@@ -51,26 +51,26 @@ test "the filler follows a reference in a box, and isn't in a margin or on a she
 }
 
 const homes_item = `
-  {"label": "2", "source": "domicilios", "place": {"rows": {
+  {"label": "2", "source": "homes", "place": {"rows": {
     "at": [{"row": 1, "column": 1}, {"row": 2, "column": 1}, {"row": 3, "column": 1}],
-    "columns": [{"part": "calle", "width": 10},
-      {"part": "desde", "across": 11, "width": 7, "pattern": "MM/YYYY"}]}}}
+    "columns": [{"part": "street", "width": 10},
+      {"part": "since", "across": 11, "width": 7, "pattern": "MM/YYYY"}]}}}
   `
 
 test "unused rows and unanswered parts are struck out, but not the gaps between columns" {
   result = laid_out(
     struck_form([homes_item]),
-    `{"domicilios":[{"calle":"Calle 1","desde":"2015-06"},{"calle":"Calle 3"}]}`,
+    `{"homes":[{"street":"Calle 1","since":"2015-06"},{"street":"Calle 3"}]}`,
   )
-  whole = Origin { item: "2", source: "domicilios" }
+  whole = Origin { item: "2", source: "homes" }
   expect printed(result.pages[0]) == "CALLE 1--- 06/2015\nCALLE 3--- -------\n---------- -------"
   expect result.pages[0].runs.all(run => run.purpose is not :filler or run.of == whole)
-  expect result.unanswered == [Origin { ..whole, entry: 2, part: "desde" }]
+  expect result.unanswered == [Origin { ..whole, entry: 2, part: "since" }]
 }
 
 test "the row of an entry that moved is struck out, apart from any reference" {
   var paper_form = struck_form([homes_item])
-  long = `{"domicilios":[{"calle":"Avenida Circunvalar","desde":"2015"}]}`
+  long = `{"homes":[{"street":"Avenida Circunvalar","since":"2015"}]}`
   expect printed(laid_out(paper_form, long).pages[0]).lines()[0] == "*2-------- -------"
 
   paper_form.pages[0].items[0].reference_at = grid.Position { row: 1, column: 20 }
@@ -80,9 +80,9 @@ test "the row of an entry that moved is struck out, apart from any reference" {
 test "an unanswered box is struck out, and a tick box isn't" {
   items = [
     box_item(1, "given_names", `"width": 5`),
-    samples.civil_item.replace(`"row": 1`, `"row": 2`),
+    samples.status_item.replace(`"row": 1`, `"row": 2`),
   ]
-  result = laid_out(struck_form(items), `{"civil":"Casado"}`)
+  result = laid_out(struck_form(items), `{"marital_status":"Casado"}`)
   expect printed(result.pages[0]) == "-----\n         X"
   expect result.unanswered == [Origin { item: "1", source: "given_names" }]
 }

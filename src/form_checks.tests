@@ -148,7 +148,7 @@ fn fault_in_box(source: Str, members: Str) -> Text? {
 }
 
 test "a date's box has a pattern that it can print on one line, and no other box has one" {
-  (source, refused) = (each("nacimiento", "viajes"), "pages[0].items[0].place.box.pattern")
+  (source, refused) = (each("birth_date", "trips"), "pages[0].items[0].place.box.pattern")
   expect fault_in_box(source, `"width": 10, "pattern": "DD/MM/YYYY"`) is none
   expect fault_in_box(source, `"width": 4, "pattern": "YY·", "letters": "0123456789·* "`) is none
   for members in [
@@ -171,8 +171,8 @@ test "a single date needs nowhere for a reference, but a list of dates does" {
   members =
     each(`"width": 2, "pattern": "DD"`, `"width": 10, "pattern": "DD", "letters": "0123456789 "`)
   for (source, refused) in [
-    ("nacimiento", none),
-    ("viajes", some("pages[0].items[0].reference_at")),
+    ("birth_date", none),
+    ("trips", some("pages[0].items[0].reference_at")),
   ] {
     var edited = samples.one_page([samples.box_item(1, source, members)])
     edited.pages[0].items[0].label = "12A"
@@ -190,8 +190,8 @@ test "a column has a pattern just if its part is a date" {
 }
 
 fn fault_in_ticks(piece: Str, replacement: Str) -> Text? {
-  expect samples.civil_item.count(piece) == 1
-  fault_in(samples.one_page([samples.civil_item.replace(piece, replacement)]))
+  expect samples.status_item.count(piece) == 1
+  fault_in(samples.one_page([samples.status_item.replace(piece, replacement)]))
 }
 
 test "tick boxes are for some of a choice's options, and need a place for the reference" {
@@ -202,7 +202,8 @@ test "tick boxes are for some of a choice's options, and need a place for the re
     expect fault_in_ticks("Casado", option) == "{item}.place.ticks.at.{option}"
   }
 
-  expect fault_in_ticks("civil", each("job", "countries", "nacimiento", "hijos")) == "{item}.place"
+  expect fault_in_ticks("marital_status", each("job", "countries", "birth_date", "children"))
+    == "{item}.place"
   expect fault_in_ticks(
     `"Soltero": {"row": 1, "column": 1}, "Casado": {"row": 1, "column": 10}`,
     "",
@@ -216,7 +217,7 @@ test "a tick box has a cell to itself, on the page" {
 }
 
 test "each tick box counts toward the 5,000, and so does `other`" {
-  var many = samples.one_page([samples.civil_item])
+  var many = samples.one_page([samples.status_item])
   cell = grid.Position { row: 1, column: 1 }
   many.pages[0].items = List.filled(499, many.pages[0].items[0])
   for (boxes, refused) in [(3_503, "pages[0].items[1].label"), (3_504, "pages")] {
@@ -224,7 +225,7 @@ test "each tick box counts toward the 5,000, and so does `other`" {
     cells = Map.of(List.filled_by(boxes, i => i), i => ("{i}", cell))
     edited.pages[0].items.push(Item {
       label: "9",
-      source: "civil",
+      source: "marital_status",
       place: :ticks(Ticks { at: cells }),
     })
 
@@ -258,7 +259,7 @@ test "every box and column allows the filler, and a tick box needn't" {
   plain_box = samples.box_item(1, "passport", `"width": 9`)
   expect fault_with_filler("-", "-", [plain_box]) is none
   expect fault_with_filler("-", "", [plain_box]) == "filler"
-  expect fault_with_filler("-", "", [samples.civil_item]) is none
+  expect fault_with_filler("-", "", [samples.status_item]) is none
 
   item = each(plain_box.replace("9", "7"), copy samples.homes_item)
   (with_it, without_it) =
@@ -300,7 +301,7 @@ test "references can't differ only by the filler, though they fill their columns
     reference = "*{label}"
     in_rows: List<Text> = [
       one_row(1, "1", "addresses", ["street", "host"], 2),
-      one_row(2, label, "hijos", ["nombre", "sexo"], reference.size),
+      one_row(2, label, "children", ["name", "sex"], reference.size),
     ]
     in_margins = [labeled(1, "1", has_margin: true), labeled(2, label, has_margin: true)].map(
       item => item.replace("job", "given_names")
@@ -320,7 +321,7 @@ test "a label may have the filler in it, if its reference is still its own" {
     is none
 
   // A single date has no reference.
-  born = samples.box_item(1, "nacimiento", `"width": 9, "pattern": "YYYY"`)
+  born = samples.box_item(1, "birth_date", `"width": 9, "pattern": "YYYY"`)
   expect fault_with_filler("-", "-", [born, labeled(2, "1-")]) is none
 }
 

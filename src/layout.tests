@@ -98,9 +98,10 @@ test "a soft hyphen doesn't let half a word be abbreviated" {
 
 test "a choice in an ordinary box prints as text does" {
   for (width, expected) in [(11, "UNION LIBRE"), (5, "UL")] {
-    var paper_form = samples.one_page([samples.box_item(1, "civil", "\"width\": {width}")])
+    var paper_form = samples.one_page([samples.box_item(1, "marital_status", "\"width\": {width}")])
     paper_form.abbreviations["Unión libre"] = "UL"
-    expect printed(samples.laid_out(paper_form, `{"civil":"Unión libre"}`).pages[0]) == expected
+    expect printed(samples.laid_out(paper_form, `{"marital_status":"Unión libre"}`).pages[0])
+      == expected
   }
 }
 

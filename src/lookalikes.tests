@@ -6,13 +6,13 @@ import ./form { Form }
 import ./form_checks
 import ./layout { Layout }
 import ./question { CannotPrint }
-import ./samples { box_item, civil_item, printed }
+import ./samples { box_item, status_item, printed }
 import ./shapes
 
 const statuses = Kind.choice(["Soltero", "Separado", "Casado"])
 const visas = Kind.choice(["M-1", "M1", "V-2"])
 
-// Returns a form that drops the hyphen, and has one item for the field "civil".
+// Returns a form that drops the hyphen, and has one item for the field "marital_status".
 fn form_of(item: Text) -> Form {
   var paper_form = samples.one_page([item])
   paper_form.replacements["-"] = ""
@@ -26,14 +26,15 @@ fn form_of(item: Text) -> Form {
 // Checks the form and the answer first, as the route does.
 fn laid_out(item: Text, holds: Holds, answer: Str) -> Layout {
   var catalog = samples.catalog()
-  catalog.put("civil", Field { title: "Estado civil", holds })
-  (paper_form, application) = (form_of(item), samples.application("\{\"civil\": {answer}}"))
+  catalog.put("marital_status", Field { title: "Estado civil", holds })
+  (paper_form, application) =
+    (form_of(item), samples.application("\{\"marital_status\": {answer}}"))
   form_checks.validate(paper_form, catalog)
   application.validate(catalog)
   layout.lay_out(paper_form, application, catalog)
 }
 
-fn box(width: Int) -> Text { box_item(1, "civil", "\"width\": {width}") }
+fn box(width: Int) -> Text { box_item(1, "marital_status", "\"width\": {width}") }
 
 fn in_box(kind: Kind, answer: Str, width: Int) -> Text {
   printed(laid_out(box(width), :one(kind), json.quote(answer)).pages[0])
@@ -86,15 +87,16 @@ test "an option isn't respelled as another, on a page or on a sheet" {
 }
 
 test "such an option is still ticked, if it has a tick box of its own" {
-  ticks = civil_item.replace("Soltero", "V-2")
+  ticks = status_item.replace("Soltero", "V-2")
   result = laid_out(ticks.replace("Casado", "M-1"), :one(visas), `"M-1"`)
   expect printed(result.pages[0]).trim() == "X"
   expect refused_for(ticks.replace("Casado", "M1"), :one(visas), `"M-1"`) == ["-"]
 }
 
 test "a record's option is compared with those of its own part" {
-  item = `{"label": "1", "source": "civil", "place": {"rows": {"at": [{"row": 1, "column": 1}],`
-    + `"columns": [{"part": "now", "width": 2}, {"part": "was", "across": 3, "width": 2}]}}}`
+  item =
+    `{"label": "1", "source": "marital_status", "place": {"rows": {"at": [{"row": 1, "column": 1}],`
+      + `"columns": [{"part": "now", "width": 2}, {"part": "was", "across": 3, "width": 2}]}}}`
   parts = Holds.records(Map.of_pairs([("now", statuses), ("was", Kind.choice(["Soltero"]))]))
   expect printed(laid_out(item, parts, `[{"now": "Casado", "was": "Soltero"}]`).pages[0]) == "C  S"
   expect printed(laid_out(item, parts, `[{"now": "Soltero", "was": "Soltero"}]`).pages[0]) == "*1"

@@ -111,20 +111,20 @@ test "a choice gains options, but keeps those that it has, and text can't become
     with scenarios {
   with_server(() => {
     (supervisor, clerk) = open_office()
-    civil = clerk.get("/fields").json_at("fields.civil")
-    wider = civil.replace(`"Soltero"`, `"Separado","Soltero"`)
-    expect supervisor.put("/fields/civil", wider).status() == 200
-    expect supervisor.put("/fields/civil", wider.replace(`,"Viudo"`, "")).status() == 409
+    status_field = clerk.get("/fields").json_at("fields.marital_status")
+    wider = status_field.replace(`"Soltero"`, `"Separado","Soltero"`)
+    expect supervisor.put("/fields/marital_status", wider).status() == 200
+    expect supervisor.put("/fields/marital_status", wider.replace(`,"Viudo"`, "")).status() == 409
     expect supervisor.put("/fields/job", `{"title":"A","holds":{"one":"date"}}`).status() == 409
 
-    repeated = supervisor.put("/fields/civil", wider.replace(`"Viudo"`, `"Viudo","VIUDO"`))
+    repeated = supervisor.put("/fields/marital_status", wider.replace(`"Viudo"`, `"Viudo","VIUDO"`))
     expect repeated.status() == 422 and repeated.text_at("error") == "invalid"
     expect repeated.text_at("field") == "holds.one.choice[5]"
 
     kill()
     start([])
-    expect clerk.get("/fields").json_at("fields.civil") == wider
-    expect clerk.get("/fields").json_at("fields.nacimiento.holds") == `{"one":"date"}`
+    expect clerk.get("/fields").json_at("fields.marital_status") == wider
+    expect clerk.get("/fields").json_at("fields.birth_date.holds") == `{"one":"date"}`
   })
 }
 
@@ -154,7 +154,12 @@ test "an answer that would be lost is refused" with scenarios {
     (_, clerk) = open_office()
     misspelled = clerk.post("/applications", application_json(`{"jbo":"a"}`))
     expect misspelled.status() == 422 and misspelled.text_at("field") == "answers.jbo"
-    for blank in [`{"job":" "}`, `{"nacimiento":""}`, `{"civil":""}`, `{"surnames":[""]}`] {
+    for blank in [
+      `{"job":" "}`,
+      `{"birth_date":""}`,
+      `{"marital_status":""}`,
+      `{"surnames":[""]}`,
+    ] {
       refused = clerk.post("/applications", application_json(blank))
       expect refused.status() == 400 and refused.text_at("error") == "bad_request"
     }
@@ -339,17 +344,18 @@ test "one application fills several forms, and follows each correction" with sce
 test "a stored form goes on working when its choice gains an option" with scenarios {
   with_server(() => {
     (supervisor, clerk) = open_office()
-    born = samples.box_item(2, "nacimiento", `"width": 10, "pattern": "DD/MM/YYYY"`)
+    born = samples.box_item(2, "birth_date", `"width": 10, "pattern": "DD/MM/YYYY"`)
     form_id =
-      supervisor.post("/forms", samples.one_page_json([samples.civil_item, born])).text_at("id")
-    application = application_json(`{"civil":"Separado","nacimiento":"1990-03"}`)
+      supervisor.post("/forms", samples.one_page_json([samples.status_item, born])).text_at("id")
+    application = application_json(`{"marital_status":"Separado","birth_date":"1990-03"}`)
     refused = clerk.post("/applications", application)
-    expect refused.status() == 422 and refused.text_at("field") == "answers.civil"
+    expect refused.status() == 422 and refused.text_at("field") == "answers.marital_status"
 
-    civil = clerk.get("/fields").json_at("fields.civil")
-    expect supervisor.put("/fields/civil", civil.replace(`"Soltero"`, `"Separado","Soltero"`))
-        .status()
-      == 200
+    status_field = clerk.get("/fields").json_at("fields.marital_status")
+    expect supervisor.put(
+      "/fields/marital_status",
+      status_field.replace(`"Soltero"`, `"Separado","Soltero"`),
+    ).status() == 200
     id = clerk.post("/applications", application).text_at("id")
 
     kill()
@@ -367,15 +373,16 @@ test "an option stops being abbreviated when its field gains one that would read
     with scenarios {
   with_server(() => {
     (supervisor, clerk) = open_office()
-    narrow = samples.one_page_json([samples.box_item(1, "civil", `"width": 2`)])
+    narrow = samples.one_page_json([samples.box_item(1, "marital_status", `"width": 2`)])
       .replace(`"pages"`, `"abbreviations": {"soltero": "S", "separado": "S"}, "pages"`)
     form_id = supervisor.post("/forms", narrow).text_at("id")
-    id = clerk.post("/applications", application_json(`{"civil":"Soltero"}`)).text_at("id")
+    id = clerk.post("/applications", application_json(`{"marital_status":"Soltero"}`)).text_at("id")
     path = "/applications/{id}/forms/{form_id}"
     expect clerk.get(path).text_at("pages.0.runs.0.text") == "S"
 
-    wider = clerk.get("/fields").json_at("fields.civil").replace(`"Viudo"`, `"Viudo","Separado"`)
-    expect supervisor.put("/fields/civil", wider).status() == 200
+    wider =
+      clerk.get("/fields").json_at("fields.marital_status").replace(`"Viudo"`, `"Viudo","Separado"`)
+    expect supervisor.put("/fields/marital_status", wider).status() == 200
     expect clerk.get(path).text_at("pages.0.runs.0.text") == "*1"
     expect supervisor.post("/forms", narrow).status() == 201
   })
@@ -427,10 +434,10 @@ fn set_up_staff(name: Str) -> Customer {
   _ = clerk.put("/applications/{id}?revision=1", application)
   _ = clerk.get("/applications/{id}/forms/{form_id}")
 
-  born = samples.box_item(2, "nacimiento", `"width": 10, "pattern": "DD/MM/YYYY"`)
-  ticked_form = with_filler(samples.one_page_json([samples.civil_item, born]), "/")
+  born = samples.box_item(2, "birth_date", `"width": 10, "pattern": "DD/MM/YYYY"`)
+  ticked_form = with_filler(samples.one_page_json([samples.status_item, born]), "/")
   ticked_id = supervisor.post("/forms", ticked_form).text_at("id")
-  chosen = application_json(`{"civil":"Viudo","nacimiento":"1990-03-07"}`, "{name}-2")
+  chosen = application_json(`{"marital_status":"Viudo","birth_date":"1990-03-07"}`, "{name}-2")
   chosen_id = clerk.post("/applications", chosen).text_at("id")
   _ = supervisor.put("/forms/{ticked_id}?revision=1", ticked_form)
   _ = clerk.get("/applications/{chosen_id}/forms/{ticked_id}")

@@ -14,18 +14,18 @@ pub const fields: List<(Text, Text)> = [
   ("job", `{"title":"Ocupación","holds":{"one":"text"}}`),
   ("countries", `{"title":"Países visitados","holds":{"list":"text"}}`),
   ("addresses", `{"title":"Direcciones","holds":{"records":{"street":"text","host":"name"}}}`),
-  ("nacimiento", `{"title":"Nacimiento","holds":{"one":"date"}}`),
-  ("viajes", `{"title":"Viajes anteriores","holds":{"list":"date"}}`),
-  ("domicilios", `{"title":"Domicilios","holds":{"records":{"calle":"text","desde":"date"}}}`),
+  ("birth_date", `{"title":"Nacimiento","holds":{"one":"date"}}`),
+  ("trips", `{"title":"Viajes anteriores","holds":{"list":"date"}}`),
+  ("homes", `{"title":"Domicilios","holds":{"records":{"street":"text","since":"date"}}}`),
   (
-    "civil",
+    "marital_status",
     `{"title":"Estado civil","holds":{"one":{"choice":["Soltero","Casado","Unión libre","Viudo"]}}}`,
   ),
   (
-    "motivos",
+    "purposes",
     `{"title":"Motivos","holds":{"list":{"choice":["Turismo","Negocios","Estudio","Salud"]}}}`,
   ),
-  ("hijos", `{"title":"Hijos","holds":{"records":{"nombre":"name","sexo":{"choice":["F","M"]}}}}`),
+  ("children", `{"title":"Hijos","holds":{"records":{"name":"name","sex":{"choice":["F","M"]}}}}`),
 ]
 
 pub fn catalog() -> Catalog {
@@ -94,14 +94,14 @@ pub fn box_item(row: Int, source: Str, members: Str) -> Text {
 }
 
 pub const homes_item = `
-  {"label": "2", "source": "domicilios", "reference_at": {"row": 3, "column": 1}, "place": {"rows": {
+  {"label": "2", "source": "homes", "reference_at": {"row": 3, "column": 1}, "place": {"rows": {
     "at": [{"row": 1, "column": 1}, {"row": 2, "column": 1}],
-    "columns": [{"part": "calle", "width": 10},
-      {"part": "desde", "across": 11, "width": 7, "pattern": "MM/YYYY"}]}}}
+    "columns": [{"part": "street", "width": 10},
+      {"part": "since", "across": 11, "width": 7, "pattern": "MM/YYYY"}]}}}
   `
 
-pub const civil_item = `
-  {"label": "3", "source": "civil", "reference_at": {"row": 1, "column": 25}, "place": {"ticks": {
+pub const status_item = `
+  {"label": "3", "source": "marital_status", "reference_at": {"row": 1, "column": 25}, "place": {"ticks": {
     "at": {"Soltero": {"row": 1, "column": 1}, "Casado": {"row": 1, "column": 10}},
     "other": {"row": 1, "column": 20}}}}
   `

@@ -13,7 +13,7 @@ fn in_lines(
   filler: Text? = none,
 ) -> Layout {
   var members = "\"width\": {width}, \"lines\": {lines}, \"separator\": \"{separator}\""
-  if source == "viajes" { members.add(`, "pattern": "MM/YYYY"`) }
+  if source == "trips" { members.add(`, "pattern": "MM/YYYY"`) }
   var paper_form = samples.one_page([samples.box_item(1, source, members)])
   paper_form.letters = paper_form.letters + "-"
   paper_form.filler = filler
@@ -29,7 +29,7 @@ test "a line ends after a separator, if the rest still fits below" {
     == "GARCIA/---|MARQUEZ---|----------"
   expect page(in_lines("old_passports", ["AB1234567", "CD7654321"], 12, 2))
     == "AB1234567/|CD7654321"
-  expect page(in_lines("viajes", ["2001-02", "2003-04"], 12, 2)) == "02/2001/|04/2003"
+  expect page(in_lines("trips", ["2001-02", "2003-04"], 12, 2)) == "02/2001/|04/2003"
   expect page(in_lines("surnames", ["Garcia", "Marquez"], 10, 2, "--")) == "GARCIA--|MARQUEZ"
 
   overflowing = in_lines("surnames", ["Ruiz", "Lopez", "Santodomingo"], 8, 2)
