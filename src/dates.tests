@@ -1,8 +1,7 @@
-import json
 import ./by_hand
 import ./form { Form }
-import ./layout { Layout }
-import ./samples { box_item, laid_out, one_page, printed }
+import ./grid { Position }
+import ./samples { box_item, changes, laid_out, one_page, printed }
 
 fn days_in(year: Int, month: Int) -> Int {
   is_leap = year % 4 == 0 and year is not (1800 | 1900 | 2100)
@@ -88,10 +87,6 @@ test "every short pattern prints a date as it would be by hand" {
   }
 }
 
-fn changes(result: Layout) -> List<Text> {
-  result.alterations.map(each => json.encode(each.change.value))
-}
-
 fn on_births(patterns: [Str]) -> Form {
   one_page(List.filled_by(patterns.size, index => {
     box_item(index + 1, "birth_date", "\"width\": 12, \"pattern\": \"{patterns[index]}\"")
@@ -145,7 +140,8 @@ test "a shared box may break a date at the end of a line, but repeating rows kee
 }
 
 test "a record's date moves with it, and keeps its pattern" {
-  result = laid_out(one_page([samples.homes_item]), `
+  item = samples.homes_item(reference_at: Position { row: 3, column: 1 })
+  result = laid_out(one_page([item]), `
     {"homes": [{"street": "Calle 1", "since": "2015-06"},
       {"street": "Avenida Circunvalar", "since": "2018-01-31"}, {"street": "Calle 3", "since": "2021"}]}
     `)

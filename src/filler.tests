@@ -1,6 +1,5 @@
 import json
-import ./layout { Layout }
-import ./samples { box_item, laid_out, printed }
+import ./samples { box_item, homes_item, laid_out, printed }
 
 // Returns a form of one page that allows the hyphen, and has it for its filler.
 fn struck_form(items: [Text]) -> Form {
@@ -14,12 +13,10 @@ fn filler_at(paper: Paper) -> List<(Int, Int)> {
   paper.runs.filter(run => run.purpose is :filler).map(run => (run.row, run.column))
 }
 
-fn in_box(source: Str, members: Str, answers: Str) -> Layout {
-  laid_out(struck_form([box_item(1, source, members)]), answers)
-}
+fn struck_box(source: Str, members: Str) -> Form { struck_form([box_item(1, source, members)]) }
 
 test "the rest of a box is struck out, which isn't an alteration" {
-  result = in_box("given_names", `"width": 10`, `{"given_names":"Ana Luz"}`)
+  result = laid_out(struck_box("given_names", `"width": 10`), `{"given_names":"Ana Luz"}`)
   expect printed(result.pages[0]) == "ANA LUZ---" and filler_at(result.pages[0]) == [(1, 8)]
   expect json.encode(result.pages[0]).ends_with(
     `{"row":1,"column":8,"text":"---","purpose":"filler","of":{"item":"1","source":"given_names"}}]}`
@@ -28,18 +25,19 @@ test "the rest of a box is struck out, which isn't an alteration" {
 }
 
 test "a full box has no filler" {
-  page = in_box("given_names", `"width": 7`, `{"given_names":"Ana Luz"}`).pages[0]
+  page = laid_out(struck_box("given_names", `"width": 7`), `{"given_names":"Ana Luz"}`).pages[0]
   expect printed(page) == "ANA LUZ" and filler_at(page) == []
 }
 
 test "each line is struck out, and a space at a line's end stays blank" {
-  page = in_box("job", `"width": 12, "lines": 3`, `{"job":"Avenida Circunvalar"}`).pages[0]
+  page =
+    laid_out(struck_box("job", `"width": 12, "lines": 3`), `{"job":"Avenida Circunvalar"}`).pages[0]
   expect printed(page) == "AVENIDA ----\nCIRCUNVALAR-\n------------"
   expect filler_at(page) == [(1, 9), (2, 12), (3, 1)]
 }
 
 test "the filler follows a reference in a box, and isn't in a margin or on a sheet" {
-  var paper_form = struck_form([box_item(1, "surnames", `"width": 10`)])
+  var paper_form = struck_box("surnames", `"width": 10`)
   both = `{"surnames":["Ruiz","Santodomingo"]}`
   result = laid_out(paper_form, both)
   expect printed(result.pages[0]) == "RUIZ *1---"
@@ -50,16 +48,9 @@ test "the filler follows a reference in a box, and isn't in a margin or on a she
   expect printed(laid_out(paper_form, `{"surnames":["Ruiz"]}`).pages[0]) == "RUIZ------"
 }
 
-const homes_item = `
-  {"label": "2", "source": "homes", "place": {"rows": {
-    "at": [{"row": 1, "column": 1}, {"row": 2, "column": 1}, {"row": 3, "column": 1}],
-    "columns": [{"part": "street", "width": 10},
-      {"part": "since", "across": 11, "width": 7, "pattern": "MM/YYYY"}]}}}
-  `
-
 test "unused rows and unanswered parts are struck out, but not the gaps between columns" {
   result = laid_out(
-    struck_form([homes_item]),
+    struck_form([homes_item(rows: 3)]),
     `{"homes":[{"street":"Calle 1","since":"2015-06"},{"street":"Calle 3"}]}`,
   )
   whole = Origin { item: "2", source: "homes" }
@@ -69,7 +60,7 @@ test "unused rows and unanswered parts are struck out, but not the gaps between 
 }
 
 test "the row of an entry that moved is struck out, apart from any reference" {
-  var paper_form = struck_form([homes_item])
+  var paper_form = struck_form([homes_item(rows: 3)])
   long = `{"homes":[{"street":"Avenida Circunvalar","since":"2015"}]}`
   expect printed(laid_out(paper_form, long).pages[0]).lines()[0] == "*2-------- -------"
 

@@ -181,7 +181,7 @@ test "a single date needs nowhere for a reference, but a list of dates does" {
 }
 
 test "a column has a pattern just if its part is a date" {
-  (item, columns) = (samples.homes_item, "pages[0].items[0].place.rows.columns")
+  (item, columns) = (samples.homes_item(), "pages[0].items[0].place.rows.columns")
   expect fault_in(samples.one_page([item])) is none
   expect fault_in(samples.one_page([item.replace(`, "pattern": "MM/YYYY"`, "")]))
     == "{columns}[1].pattern"
@@ -261,7 +261,7 @@ test "every box and column allows the filler, and a tick box needn't" {
   expect fault_with_filler("-", "", [plain_box]) == "filler"
   expect fault_with_filler("-", "", [samples.status_item]) is none
 
-  item = each(plain_box.replace("9", "7"), copy samples.homes_item)
+  item = each(plain_box.replace("9", "7"), samples.homes_item())
   (with_it, without_it) =
     (`"width": 7, "letters": "0123456789/*-"`, `"width": 7, "letters": "0123456789/*"`)
   expect fault_with_filler("-", "-", [item.replace(`"width": 7`, with_it)]) is none

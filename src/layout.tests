@@ -1,16 +1,12 @@
 import random
 import tasks
 import unicode
-import ./samples { printed }
+import ./samples { laid_out, printed }
 import ./shapes
 import ./grid
 
-fn laid_out(answers: Str) -> Layout {
-  lay_out(samples.form(), samples.application(answers), samples.catalog())
-}
-
 test "answers that fit are printed in full, with no sheet" {
-  layout = laid_out(`
+  layout = laid_out(samples.form(), `
     {"surnames": ["Muñoz", "de la Peña"], "given_names": "María José", "passport": "AB1.234",
      "countries": ["Estados Unidos"],
      "addresses": [{"street": "Avenida 7", "host": "Ana"}, {"host": "Luz"}]}
@@ -21,7 +17,7 @@ test "answers that fit are printed in full, with no sheet" {
 }
 
 test "what doesn't fit is abbreviated if it's text, and otherwise moves" {
-  layout = laid_out(`
+  layout = laid_out(samples.form(), `
     {"surnames": ["García", "Márquez", "Paz"], "given_names": "María Luisa",
      "passport": "AB1234567", "countries": ["Estados Unidos", "Panamá"],
      "addresses": [{"street": "Avenida 7 apartamento 4"}, {"street": "Calle 1"},
@@ -36,7 +32,10 @@ test "what doesn't fit is abbreviated if it's text, and otherwise moves" {
 }
 
 test "an entry that moves for one part's sake isn't abbreviated in another" {
-  layout = laid_out(`{"addresses":[{"street":"AVENIDA 7 APARTAMENTO 4","host":"MARÍA LUZ"}]}`)
+  layout = laid_out(
+    samples.form(),
+    `{"addresses":[{"street":"AVENIDA 7 APARTAMENTO 4","host":"MARÍA LUZ"}]}`,
+  )
   expect printed(layout.sheets[0]).ends_with("street: AVENIDA 7 APARTAMENTO 4\n  host:   MARIA LUZ")
   expect layout.alterations.map(each => json.encode(each)) == [
     `{"change":"replaced","item":"5","source":"addresses","entry":1,"part":"host","from":"Í","to":"I"}`,
@@ -47,7 +46,7 @@ test "an entry that moves for one part's sake isn't abbreviated in another" {
 test "what's unanswered and what isn't asked for are both listed" {
   no_host = samples.form_with(`, {"part": "host", "across": 22, "width": 8}`, "")
   answers = `{"surnames":["A"],"passport":"1","job":"a","countries":[],"addresses":[{"host":"b"}]}`
-  layout = lay_out(no_host, samples.application(answers), samples.catalog())
+  layout = laid_out(no_host, answers)
   expect layout.not_asked == ["job", "addresses.host"]
   expect layout.unanswered == [
     Origin { item: "2", source: "given_names" },
@@ -57,15 +56,15 @@ test "what's unanswered and what isn't asked for are both listed" {
 
 test "a reference isn't broken over two lines, where its start would read as another item's" {
   relabeled = samples.form_with(`"label": "4"`, `"label": "12"`)
-  answers = samples.application(`{"countries":["Ecuador","Nueva Zelanda"]}`)
-  layout = lay_out(relabeled, answers, samples.catalog())
+  answers = `{"countries":["Ecuador","Nueva Zelanda"]}`
+  layout = laid_out(relabeled, answers)
   expect printed(layout.pages[0]).trim() == "ECUADOR-\n*12"
 }
 
 test "a phrase with a dotless i is abbreviated on a form in capitals" {
   turkish = samples.form_with(`"apartamento": "Apto."`, `"Apartmanı": "Apt"`)
-  answers = samples.application(`{"addresses":[{"street":"Papatya Apartmanı No 12"}]}`)
-  expect printed(lay_out(turkish, answers, samples.catalog()).pages[1]) == "PAPATYA APT NO 12"
+  answers = `{"addresses":[{"street":"Papatya Apartmanı No 12"}]}`
+  expect printed(laid_out(turkish, answers).pages[1]) == "PAPATYA APT NO 12"
 }
 
 test "a phrase is found in an answer that's typed just like it, whatever its letters" {
@@ -84,14 +83,14 @@ test "a phrase is found in an answer that's typed just like it, whatever its let
 
 test "the spacing of a phrase and its abbreviation doesn't matter" {
   spaced = samples.form_with(`"Estados Unidos": "EEUU"`, `" Estados  Unidos": "ee  uu "`)
-  answers = samples.application(`{"addresses":[{"street":"Ohio Estados Unidos 12"}]}`)
-  expect printed(lay_out(spaced, answers, samples.catalog()).pages[1]) == "OHIO EE UU 12"
+  answers = `{"addresses":[{"street":"Ohio Estados Unidos 12"}]}`
+  expect printed(laid_out(spaced, answers).pages[1]) == "OHIO EE UU 12"
 }
 
 test "a soft hyphen doesn't let half a word be abbreviated" {
   hyphenating = samples.form_with(`"ß": "SS"`, `"\u00ad": "-"`)
-  answers = samples.application(`{"addresses":[{"street":"Contra\u00adavenida Sur 120"}]}`)
-  layout = lay_out(hyphenating, answers, samples.catalog())
+  answers = `{"addresses":[{"street":"Contra\u00adavenida Sur 120"}]}`
+  layout = laid_out(hyphenating, answers)
   expect printed(layout.pages[1]) == "*5"
   expect printed(layout.sheets[0]).ends_with("street: CONTRA-AVENIDA SUR 120")
 }
@@ -100,8 +99,7 @@ test "a choice in an ordinary box prints as text does" {
   for (width, expected) in [(11, "UNION LIBRE"), (5, "UL")] {
     var paper_form = samples.one_page([samples.box_item(1, "marital_status", "\"width\": {width}")])
     paper_form.abbreviations["Unión libre"] = "UL"
-    expect printed(samples.laid_out(paper_form, `{"marital_status":"Unión libre"}`).pages[0])
-      == expected
+    expect printed(laid_out(paper_form, `{"marital_status":"Unión libre"}`).pages[0]) == expected
   }
 }
 
@@ -129,9 +127,9 @@ test "a layout's memory doesn't grow with the places where its answers could be 
   item = form.Item { label: "1", source: "countries", place }
   paper_form.pages = [form.Page { rows: 300, columns: 300, items: [item] }]
   entries = List.filled(40, json.quote("*".repeat(2_000))).join(",")
-  answers = samples.application("\{\"countries\": [{entries}]}")
+  answers = "\{\"countries\": [{entries}]}"
   result = tasks.isolated(limits: tasks.Limits { memory: 64 << 20 }, () => {
-    lay_out(paper_form, answers, samples.catalog())
+    laid_out(paper_form, answers)
   })
 
   expect result.pages[0].runs != []

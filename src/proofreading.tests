@@ -12,7 +12,7 @@ import ./layout { Layout }
 import ./paper { Paper, Purpose, Run }
 import ./question { CannotPrint, Origin, Unprintable }
 import ./read_back
-import ./samples
+import ./samples { checked_layout }
 import ./shapes { PlainBox }
 
 // An item, and what should become of each of its entries.
@@ -344,7 +344,7 @@ fn unprintable(
 
 fn proofread(form: Form, application: Application, catalog: Catalog = shapes.catalog()) {
   at_fault = unprintable(form, application, catalog)
-  result = layout.lay_out(form, application, catalog) catch CannotPrint(refused) {
+  result = checked_layout(form, application, catalog) catch CannotPrint(refused) {
     expect refused.answers == at_fault and at_fault != []
     return
   }
@@ -367,13 +367,13 @@ test "without the filler's runs, a layout is what it would be with no filler" (s
   var rng = random.new(seed)
   (form, application) = (shapes.draw_form(edit rng), shapes.draw_application(edit rng))
   (struck, plain) = (Form { ..form, filler: each("-", "*") }, Form { ..form, filler: none })
-  var result = layout.lay_out(struck, application, shapes.catalog()) catch CannotPrint(refused) {
+  var result = checked_layout(struck, application, shapes.catalog()) catch CannotPrint(refused) {
     expect refused.answers == unprintable(plain, application)
     return
   }
 
   for edit page in result.pages { page.runs.retain(run => run.purpose is not :filler) }
-  expect json.encode(result) == json.encode(layout.lay_out(plain, application, shapes.catalog()))
+  expect json.encode(result) == json.encode(checked_layout(plain, application, shapes.catalog()))
 }
 
 test "a tight box is spaced and abbreviated as it would be by hand" (seed: u64) {

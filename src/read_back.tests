@@ -4,7 +4,6 @@ import json
 import ./alterations { Change }
 import ./application { Application }
 import ./form { Box, Column, Form, Item, Page, Place, Rows }
-import ./form_checks
 import ./grid { Position }
 import ./layout { Layout }
 import ./paper { Run }
@@ -207,8 +206,7 @@ fn check_entry(case: Case, index: Int, result: Layout) {
 
 test "the paper and the list of alterations account for every answer" (case: Case) {
   paper_form = case.form()
-  form_checks.validate(paper_form, samples.catalog())
-  result = layout.lay_out(paper_form, case.application(), samples.catalog())
+  result = samples.checked_layout(paper_form, case.application())
   for paper in result.pages + result.sheets { _ = samples.printed(paper) }
   for index in 0..case.entries().size { check_entry(case, index, result) }
 

@@ -1,11 +1,13 @@
-// A small visa section, which several modules' tests share.
+// A small visa section, and the ways to lay out its forms and read them, which many tests share.
 import json
 import ./application { Application }
 import ./field { Catalog, Field }
 import ./form { Form }
 import ./form_checks
+import ./grid { Position }
 import ./layout { Layout }
 import ./paper { Paper }
+import ./question { CannotPrint }
 
 pub const fields: List<(Text, Text)> = [
   ("surnames", `{"title":"Apellidos","holds":{"list":"name"}}`),
@@ -93,12 +95,14 @@ pub fn box_item(row: Int, source: Str, members: Str) -> Text {
     + "\"place\": \{\"box\": \{\"row\": {row}, \"column\": 1, {members}}}}"
 }
 
-pub const homes_item = `
-  {"label": "2", "source": "homes", "reference_at": {"row": 3, "column": 1}, "place": {"rows": {
-    "at": [{"row": 1, "column": 1}, {"row": 2, "column": 1}],
-    "columns": [{"part": "street", "width": 10},
-      {"part": "since", "across": 11, "width": 7, "pattern": "MM/YYYY"}]}}}
-  `
+// Returns an item whose `rows` repeating rows are at the top of the page.
+pub fn homes_item(rows: Size = 2, reference_at: Position? = none) -> Text {
+  at = List.filled_by(rows, row => Position { row: row + 1, column: 1 })
+  `{"label": "2", "source": "homes", `
+    + "\"reference_at\": {json.encode(reference_at)}, \"place\": \{\"rows\": \{\"at\": {json.encode(at)},"
+    + `"columns": [{"part": "street", "width": 10},`
+    + `{"part": "since", "across": 11, "width": 7, "pattern": "MM/YYYY"}]}}}`
+}
 
 pub const status_item = `
   {"label": "3", "source": "marital_status", "reference_at": {"row": 1, "column": 25}, "place": {"ticks": {
@@ -106,12 +110,45 @@ pub const status_item = `
     "other": {"row": 1, "column": 20}}}}
   `
 
-// Checks the form and the answers first, as the route does.
-pub fn laid_out(paper_form: Form, answers: Str) -> Layout {
-  (entered, all) = (application(answers), catalog())
+// Returns the answers of an application that has only what the form's first item asks for.
+// `answer` is JSON.
+pub fn only_answer(paper_form: Form, answer: Str) -> Text {
+  "\{\"{paper_form.pages[0].items[0].source}\": {answer}}"
+}
+
+// Checks the form and the application first, as the route does.
+pub fn checked_layout(paper_form: Form, entered: Application, all: Catalog = catalog()) -> Layout {
   form_checks.validate(paper_form, all)
   entered.validate(all)
   layout.lay_out(paper_form, entered, all)
+}
+
+pub fn laid_out(paper_form: Form, answers: Str, all: Catalog = catalog()) -> Layout {
+  checked_layout(paper_form, application(answers), all)
+}
+
+// Returns what's printed for `typed`, with any spaces at its end, on a form whose only item is a
+// box of one line in the top left corner.
+pub fn in_box(paper_form: Form, typed: Str, all: Catalog = catalog()) -> Text {
+  page = laid_out(paper_form, only_answer(paper_form, json.quote(typed)), all).pages[0]
+  text = page.runs.map(run => run.text).join("")
+  expect printed(page) == text.trim_end()
+  text
+}
+
+// Returns the letters that each answer is refused for, on a form that has one item. `answer` is
+// JSON.
+pub fn refused_for(paper_form: Form, answer: Str, all: Catalog = catalog()) -> List<Text> {
+  _ = laid_out(paper_form, only_answer(paper_form, answer), all) catch CannotPrint(refused) {
+    return refused.answers.map(each => each.letters)
+  }
+
+  []
+}
+
+// Returns the JSON of each alteration's change.
+pub fn changes(result: Layout) -> List<Text> {
+  result.alterations.map(each => json.encode(each.change.value))
 }
 
 // Returns a paper's rows as they'd be printed, without the blanks at their ends. It fails the test

@@ -1,48 +1,49 @@
 // Lays out lists that share a box of several lines.
 import json
-import ./layout { Layout }
-import ./samples { printed }
+import ./form { Form }
+import ./samples { laid_out, only_answer, printed }
 import ./shapes
 
-fn in_lines(
+// Returns a form whose only box has these lines, for the entries of `source`.
+fn shared_box(
   source: Str,
-  entries: [Str],
   width: Int,
   lines: Int,
   separator: Str = "/",
   filler: Text? = none,
-) -> Layout {
+) -> Form {
   var members = "\"width\": {width}, \"lines\": {lines}, \"separator\": \"{separator}\""
   if source == "trips" { members.add(`, "pattern": "MM/YYYY"`) }
-  var paper_form = samples.one_page([samples.box_item(1, source, members)])
-  paper_form.letters = paper_form.letters + "-"
-  paper_form.filler = filler
-  answer = entries.map(entry => json.quote(entry)).join(",")
-  application = samples.application("\{\"{source}\": [{answer}]}")
-  layout.lay_out(paper_form, application, shapes.catalog())
+  plain = samples.one_page([samples.box_item(1, source, members)])
+  Form { ..plain, letters: plain.letters + "-", filler }
 }
 
-fn page(result: Layout) -> Text { printed(result.pages[0]).replace("\n", "|") }
+// Returns the box's lines, with a bar between them.
+fn lines_of(paper_form: Form, entries: List<Text>) -> Text {
+  result = laid_out(paper_form, only_answer(paper_form, json.encode(entries)), shapes.catalog())
+  printed(result.pages[0]).replace("\n", "|")
+}
 
 test "a line ends after a separator, if the rest still fits below" {
-  expect page(in_lines("surnames", ["Garcia", "Marquez"], 10, 3, filler: "-"))
+  expect lines_of(shared_box("surnames", 10, 3, filler: "-"), ["Garcia", "Marquez"])
     == "GARCIA/---|MARQUEZ---|----------"
-  expect page(in_lines("old_passports", ["AB1234567", "CD7654321"], 12, 2))
+  expect lines_of(shared_box("old_passports", 12, 2), ["AB1234567", "CD7654321"])
     == "AB1234567/|CD7654321"
-  expect page(in_lines("trips", ["2001-02", "2003-04"], 12, 2)) == "02/2001/|04/2003"
-  expect page(in_lines("surnames", ["Garcia", "Marquez"], 10, 2, "--")) == "GARCIA--|MARQUEZ"
+  expect lines_of(shared_box("trips", 12, 2), ["2001-02", "2003-04"]) == "02/2001/|04/2003"
+  expect lines_of(shared_box("surnames", 10, 2, "--"), ["Garcia", "Marquez"]) == "GARCIA--|MARQUEZ"
 
-  overflowing = in_lines("surnames", ["Ruiz", "Lopez", "Santodomingo"], 8, 2)
-  expect page(overflowing) == "RUIZ/|LOPEZ/*1"
+  overflowing =
+    laid_out(shared_box("surnames", 8, 2), `{"surnames":["Ruiz","Lopez","Santodomingo"]}`)
+  expect printed(overflowing.pages[0]) == "RUIZ/\nLOPEZ/*1"
   expect printed(overflowing.sheets[0]).ends_with("\n  SANTODOMINGO")
 }
 
 test "a line runs on if the rest wouldn't fit, or if an entry ends with it" {
-  expect page(in_lines("surnames", ["Ruiz", "Marquinez"], 7, 2)) == "RUIZ/MA|RQUINEZ"
-  expect page(in_lines("surnames", ["Ruiz", "Lopez", "Diaz"], 10, 2)) == "RUIZ/LOPEZ|/DIAZ"
+  expect lines_of(shared_box("surnames", 7, 2), ["Ruiz", "Marquinez"]) == "RUIZ/MA|RQUINEZ"
+  expect lines_of(shared_box("surnames", 10, 2), ["Ruiz", "Lopez", "Diaz"]) == "RUIZ/LOPEZ|/DIAZ"
 }
 
 test "the same sign inside an answer doesn't count, nor in a separator that has a space" {
-  expect page(in_lines("old_passports", ["123/202045", "6"], 8, 2)) == "123/2020|45/6"
-  expect page(in_lines("surnames", ["Garcia", "Marquez"], 10, 2, " /")) == "GARCIA|/MARQUEZ"
+  expect lines_of(shared_box("old_passports", 8, 2), ["123/202045", "6"]) == "123/2020|45/6"
+  expect lines_of(shared_box("surnames", 10, 2, " /"), ["Garcia", "Marquez"]) == "GARCIA|/MARQUEZ"
 }

@@ -2,15 +2,11 @@
 import json
 import ./layout { Layout }
 import ./question { CannotPrint }
-import ./samples { status_item, laid_out, one_page, printed }
+import ./samples { changes, status_item, laid_out, one_page, printed }
 
 fn runs(result: Layout) -> List<Text> {
   page = json.parse(json.encode(result.pages[0]))
   page.at("runs").items().map(run => copy run.json())
-}
-
-fn changes(result: Layout) -> List<Text> {
-  result.alterations.map(each => json.encode(each.change.value))
 }
 
 test "an option that has a tick box is ticked, and nothing else is" {
