@@ -11,7 +11,7 @@ import ./grid { Position }
 import ./layout { Layout }
 import ./paper { Paper, Purpose, Run }
 import ./question { CannotPrint, Origin, Unprintable }
-import ./read_back
+import ./replay
 import ./samples { checked_layout }
 import ./shapes { PlainBox }
 
@@ -253,15 +253,14 @@ fn check_alterations(result: Layout, sections: [Section], form: Form, all: [Expe
   for expected in all {
     for index, entry in expected.entries {
       for column, given in entry {
-        changes =
-          read_back.changes_of(result, given.origin).filter(change => change is not :moved(_))
+        changes = replay.changes_of(result, given.origin).filter(change => change is not :moved(_))
         printed = if expected.staying[index] is some(texts) {
           texts[column]
         } else {
           given.full(form)
         }
 
-        expect read_back.replayed(given.typed, changes, (from, to) => {
+        expect replay.replayed(given.typed, changes, (from, to) => {
           given.is_text and approved.has((by_hand.in_capitals(from), to))
         }) == printed
 

@@ -1,13 +1,13 @@
 // Lays out generated applications on generated forms, and reads the paper back as an officer would.
 // The expected spellings are written out here, and nothing of the code's is used to work them out.
 import json
-import ./alterations { Change }
 import ./application { Application }
 import ./form { Box, Column, Form, Item, Page, Place, Rows }
 import ./grid { Position }
 import ./layout { Layout }
 import ./paper { Run }
 import ./question { Origin }
+import ./replay { changes_of, replayed }
 import ./samples
 
 table Word   | typed: Str               | full: Str {
@@ -117,42 +117,6 @@ fn Case.application(self) -> Application {
 
 fn text_of(runs: [Run], origin: Origin) -> Text {
   runs.filter(run => run.purpose is :answer and run.of == origin).map(run => run.text).join("")
-}
-
-pub fn changes_of(layout: Layout, origin: Origin) -> List<Change> {
-  layout.alterations.filter(each => each.origin.value == origin).map(each => each.change.value)
-}
-
-// Makes the listed changes to what was typed.
-pub fn replayed(answer: Str, changes: [Change], is_approved: fn(Text, Text) -> Bool) -> Text {
-  var text = copy answer, removed = 0
-  for change in changes {
-    match change {
-      :tidied(rewrite) | :capitalized(rewrite) | :respaced(rewrite) | :ticked(rewrite) => {
-        expect rewrite.from == text and rewrite.to != text
-        text = rewrite.to
-      }
-      :formatted(date) => {
-        expect date.from == text
-        text = date.to
-      }
-      :abbreviated(short) => {
-        expect is_approved(short.from, short.to)
-        (letters, start) = (text.char_list(), short.at - removed)
-        end = start + short.from.char_count()
-        expect Text.from_chars(letters[start..end]) == short.from
-        text = Text.from_chars(letters[..start]) + short.to + Text.from_chars(letters[end..])
-        removed += short.from.char_count() - short.to.char_count()
-      }
-      :replaced(rewrite) => {
-        expect text.contains(rewrite.from)
-        text = text.replace(rewrite.from, rewrite.to)
-      }
-      :moved(_) => {}
-    }
-  }
-
-  text
 }
 
 fn check_entry(case: Case, index: Int, result: Layout) {
