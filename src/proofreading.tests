@@ -407,97 +407,83 @@ fn Expected.keeps(self, holds: fn(Given, Str) -> Bool) -> Bool {
   false
 }
 
-// The test above would still pass if shapes.tests only drew easy forms, or unprintable answers.
+// What's hard to get right in laying out one item.
+type HardCase =
+  | reference_in_margin
+  | abbreviated_in_small_letters
+  | letters_of_its_own
+  | date_that_stays
+  | date_that_moves
+  | date_with_nowhere_for_a_reference
+  | ticks_beside_other
+  | move_with_no_other
+  | filler_after_reference
+  | filler_in_unused_row
+  | part_left_out
+  | column_below_its_row
+  | line_end_with_no_space
+  | long_separator
+
+fn Expected.reaches(self, hard: HardCase, form: Form) -> Bool {
+  (place, has_margin) = (@item.place, @item.reference_at is not none)
+  match hard {
+    :reference_in_margin => @has_moved() and has_margin
+    :abbreviated_in_small_letters => not form.capitals
+      and @keeps((given, text) => not given.is_ticked and text != given.full(form))
+    :letters_of_its_own => @keeps((given, _) => given.box.letters != form.letters)
+    :date_that_stays => @keeps((given, _) => given.box.pattern is not none)
+    :date_that_moves => @has_moved() and @entries[0][0].box.pattern is not none
+    :date_with_nowhere_for_a_reference =>
+      @entries.size > 0 and not has_margin and not @has_a_line_for_reference(form)
+    :ticks_beside_other =>
+      @has_moved() and place is :ticks(ticks) and ticks.other is not none and @keeps((_, _) => true)
+    :move_with_no_other => @has_moved() and place is :ticks(ticks) and ticks.other is none
+    :filler_after_reference => form.filler is not none and @has_moved() and not has_margin
+    :filler_in_unused_row =>
+      form.filler is not none and place is :rows(rows) and @entries.size < rows.at.size
+    :part_left_out => @keeps((given, _) => given.typed == "")
+    :column_below_its_row =>
+      place is :rows(rows) and @keeps((given, _) => given.box.top > rows.at[0].row)
+    :line_end_with_no_space =>
+      place is :box(box) and not box.separator.has(' ') and @keeps_entries_wider_than(box.width)
+    :long_separator =>
+      @has_moved() and place is :box(box) and box.separator.size > 1 and @staying[0] is not none
+  }
+}
+
+fn Expected.has_a_line_for_reference(self, form: Form) -> Bool {
+  @entries[0][0].box.has_a_line_for(form.continuation.marker + @item.label)
+}
+
+// Returns whether several entries stay on the form, and together take more than `width` cells.
+fn Expected.keeps_entries_wider_than(self, width: Int) -> Bool {
+  kept = @staying.filter_map(texts => texts.map(row => row[0].size))
+  kept.size > 1 and kept.sum() > width
+}
+
+// Comparing layouts with those written by hand would show little if shapes.tests only drew easy
+// forms, or unprintable answers.
 test "drawn layouts often reach each of the hard cases" {
-  var reached = Map<Text, Int>()
+  set_time_limit(120s)
+  var reached = Map.of(HardCase.all, hard => (hard, 0)), refused = 0, on_several_pages = 0
   for seed in 0..600 {
     var rng = random.new(u64(seed))
     (form, application) = (shapes.draw_form(edit rng), shapes.draw_application(edit rng))
     proofread(form, application)
-    is_refused = unprintable(form, application) != []
-    all: List<Expected> = if is_refused { [] } else { expectations(form, application) }
+    if unprintable(form, application) != [] {
+      refused += 1
+      continue
+    }
+
+    all = expectations(form, application)
     moving = all.filter(each => each.has_moved())
-    for (name, is_reached) in [
-      ("unprintable", is_refused),
-      ("several pages overflow", moving.any(each => each.page != moving[0].page)),
-      ("a reference in a margin", moving.any(each => each.item.reference_at is not none)),
-      (
-        "abbreviated in small letters",
-        not form.capitals
-          and all.any(
-            each => each.keeps((given, text) => not given.is_ticked and text != given.full(form))
-          ),
-      ),
-      (
-        "a box's own letters",
-        all.any(each => each.keeps((given, _) => given.box.letters != form.letters)),
-      ),
-      (
-        "a date that stays",
-        all.any(each => each.keeps((given, _) => given.box.pattern is not none)),
-      ),
-      ("a date that moves", moving.any(each => each.entries[0][0].box.pattern is not none)),
-      (
-        "ticks beside `other`",
-        moving.any(each => {
-          each.item.place is :ticks(ticks)
-            and ticks.other is not none
-            and each.keeps((_, _) => true)
-        }),
-      ),
-      (
-        "a move with no `other`",
-        moving.any(each => each.item.place is :ticks(ticks) and ticks.other is none),
-      ),
-      (
-        "a filler after a reference",
-        form.filler is not none and moving.any(each => each.item.reference_at is none),
-      ),
-      (
-        "a filler in an unused row",
-        form.filler is not none
-          and all.any(each => each.item.place is :rows(rows) and each.entries.size < rows.at.size),
-      ),
-      (
-        "a single date with nowhere for a reference",
-        all.any(
-          each => each.entries.size > 0
-            and each.item.reference_at is none
-            and not each.entries[0][0].box.has_a_line_for(
-              form.continuation.marker + each.item.label
-            )
-        ),
-      ),
-      ("a part left out", all.any(each => each.keeps((given, _) => given.typed == ""))),
-      (
-        "a column with `down`",
-        all.any(
-          each => each.keeps(
-            (given, _) => each.item.place is :rows(rows) and given.box.top > rows.at[0].row
-          )
-        ),
-      ),
-      (
-        "a separator with no space, in a box of several lines",
-        all.any(
-          each => each.item.place is :box(box)
-            and not box.separator.has(' ')
-            and each.staying.count(texts => texts is not none) > 1
-            and each.staying.sum(texts => texts.map(row => row[0].size) else 0) > box.width
-        ),
-      ),
-      (
-        "a long separator",
-        moving.any(
-          each => each.item.place is :box(box)
-            and box.separator.size > 1
-            and each.staying[0] is not none
-        ),
-      ),
-    ] {
-      reached.get_or_insert(name, 0) += if is_reached { 1 } else { 0 }
+    if moving.any(each => each.page != moving[0].page) { on_several_pages += 1 }
+    for hard in HardCase.all {
+      if all.any(each => each.reaches(hard, form)) { reached.increment(hard) }
     }
   }
 
-  expect reached.filter((_, count) => count < 25).keys() == []
+  often = 25
+  expect refused >= often and on_several_pages >= often
+  expect reached.filter((_, count) => count < often).keys() == []
 }
