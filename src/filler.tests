@@ -68,6 +68,22 @@ test "the row of an entry that moved is struck out, apart from any reference" {
   expect printed(laid_out(paper_form, long).pages[0]).lines()[0] == "---------- ------- *2"
 }
 
+test "a record with none of the parts that are asked for still takes its row, or a heading" {
+  item = `
+    {"label": "1", "source": "addresses", "reference_at": {"row": 1, "column": 20}, "place": {"rows": {
+      "at": [{"row": 1, "column": 1}, {"row": 2, "column": 1}],
+      "columns": [{"part": "street", "width": 8}]}}}
+    `
+  answers = `{"addresses": [{"host": "Cali"}, {"street": "Neiva"}, {"host": "Pasto"}]}`
+  result = laid_out(struck_form([item]), answers)
+  expect printed(result.pages[0]) == "--------           *1\nNEIVA---"
+  expect printed(result.sheets[0]).lines()[4..] == ["*1 (PÁG. 1) #3"]
+
+  street = Origin { item: "1", source: "addresses", part: "street" }
+  expect result.not_asked == ["addresses.host"]
+  expect result.unanswered == [Origin { ..street, entry: 1 }, Origin { ..street, entry: 3 }]
+}
+
 test "an unanswered box is struck out, and a tick box isn't" {
   items = [
     box_item(1, "given_names", `"width": 5`),

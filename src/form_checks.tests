@@ -337,6 +337,22 @@ test "a reference isn't all filler, though the marker may be the filler" {
   expect fault_with_filler("*", "", [labeled(1, "1", has_margin), labeled(2, "2")]) is none
 }
 
+test "a form with several faults is refused for one at a time, in a fixed order" {
+  items = [samples.box_item(1, "job", `"width": 31`), samples.box_item(2, "pets", `"width": 9`)]
+  var edited = Form { ..samples.one_page(items), filler: "A" }
+  edited.abbreviations["sur"] = "Sur."
+  expect fault_in(edited) == "abbreviations.sur"
+
+  edited.abbreviations["sur"] = "S"
+  expect fault_in(edited) == "pages[0].items[1].source"
+
+  edited.pages[0].items[1].source = "passport"
+  expect fault_in(edited) == "pages[0].items[0]"
+
+  edited.pages[0].columns = 31
+  expect fault_in(edited) == "filler"
+}
+
 test "no punctuation mark or symbol is invisible, or a variant of the space" {
   for code in 0..=0x10ffff {
     sign = Char.of(u32(code)) else continue

@@ -103,6 +103,16 @@ test "a choice in an ordinary box prints as text does" {
   }
 }
 
+test "the largest saving goes first, even if two smaller ones would have been enough" {
+  var paper_form = samples.one_page([samples.box_item(1, "job", `"width": 9`)])
+  paper_form.abbreviations["avenida"] = "Av"
+  paper_form.abbreviations["carrera septima"] = "Cra 7"
+  expect samples.in_box(paper_form, "Avenida Carrera Septima") == "AV CRA 7"
+
+  paper_form.abbreviations["avenida carrera"] = "AK"
+  expect samples.in_box(paper_form, "Avenida Carrera Septima") == "*1"
+}
+
 type FewSeeds = u8 where it < 8
 
 // Each star is a word, and each run of them is a phrase, so these 80 KB of answers could be

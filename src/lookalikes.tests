@@ -3,7 +3,7 @@ import json
 import random
 import ./field { Catalog, Field, Holds, Kind }
 import ./form { Form }
-import ./question { CannotPrint }
+import ./question { CannotPrint, Origin, Unprintable }
 import ./samples { box_item, in_box, laid_out, printed, refused_for, status_item }
 import ./shapes
 
@@ -53,6 +53,17 @@ test "it moves if its abbreviation is another in full, or with only some words a
   expect in_box(box(14), "Trabajador industrial", one_of(jobs)) == "TR INDUSTRIAL"
 }
 
+test "abbreviations that differ only in case are alike just if the form is in capitals" {
+  var paper_form = box(2)
+  paper_form.abbreviations["separado"] = "s"
+  expect in_box(paper_form, each("Soltero", "Separado"), one_of(statuses)) == "*1"
+
+  paper_form.capitals = false
+  paper_form.letters = paper_form.letters + "abcdefghijklmnopqrstuvwxyz"
+  expect in_box(paper_form, "Soltero", one_of(statuses)) == "S"
+  expect in_box(paper_form, "Separado", one_of(statuses)) == "s"
+}
+
 test "then no option that shares its box is abbreviated" {
   result = laid_out(box(9), `{"marital_status":["Casado","Separado"]}`, list_of(statuses))
   expect printed(result.pages[0]) == "CASADO *1"
@@ -71,6 +82,26 @@ test "an option isn't respelled as another, on a page or on a sheet" {
 
   both: List<Text> = ["Ó-1 Sur", "O1 Sur-"]
   expect refused_for(box(2), json.encode(both), list_of(both)) == ["Ó-", "-"]
+}
+
+test "one refusal has every answer that can't be printed, in order, whatever the cause" {
+  digits = box_item(2, "job", `"width": 10, "letters": "0123456789*"`)
+  var paper_form = box(20)
+  paper_form.pages[0].items.push(samples.one_page([digits]).pages[0].items[0])
+
+  (catalog, listed) =
+    (list_of(["M-1", "M1", "Ωtro", "V-2"]), Origin { item: "1", source: "marital_status" })
+  answers = `{"marital_status": ["V-2", "M-1", "Ωtro"], "job": "2-34"}`
+  _ = laid_out(paper_form, answers, catalog) catch CannotPrint(refused) {
+    expect refused.answers == [
+      Unprintable { of: Origin { ..listed, entry: 2 }, letters: "-" },
+      Unprintable { of: Origin { ..listed, entry: 3 }, letters: "Ω" },
+      Unprintable { of: Origin { item: "2", source: "job" }, letters: "-" },
+    ]
+    return
+  }
+
+  expect false
 }
 
 test "such an option is still ticked, if it has a tick box of its own" {

@@ -149,6 +149,20 @@ test "an application is entered once, kept as typed, found and deleted" with sce
   })
 }
 
+test "a correction can't take another's file number, and a refused one uses no revision"
+    with scenarios {
+  with_server(() => {
+    (_, clerk) = open_office()
+    expect clerk.post("/applications", application_json(`{}`, "V-1")).status() == 201
+    id = clerk.post("/applications", application_json(`{}`, "V-2")).text_at("id")
+    taken = clerk.put("/applications/{id}?revision=1", application_json(`{}`, "v-1"))
+    expect taken.status() == 409 and taken.text_at("error") == "already_entered"
+
+    own = clerk.put("/applications/{id}?revision=1", application_json(`{}`, "v-2"))
+    expect own.status() == 200 and own.int_at("revision") == 2
+  })
+}
+
 test "an answer that would be lost is refused" with scenarios {
   with_server(() => {
     (_, clerk) = open_office()
@@ -225,6 +239,21 @@ test "supervisors define, revise and delete forms, which clerks can only read" w
     expect clerk.delete("/forms/{id}").status() == 403
     expect supervisor.delete("/forms/{id}").status() == 204
     expect clerk.get("/forms/{id}").status() == 404
+  })
+}
+
+test "forms are listed a page at a time, of 1 to 200" with scenarios {
+  with_server(() => {
+    (supervisor, clerk) = open_office()
+    ids = List.filled_by(3, _ => supervisor.post("/forms", form_json).text_at("id"))
+    first = clerk.get("/forms?limit=2")
+    rest = clerk.get("/forms?limit=2&from={first.text_at("next")}")
+    expect first.int_at("forms.size") == 2 and rest.int_at("forms.size") == 1
+    expect not rest.body.contains(`"next"`)
+
+    listed = [first.text_at("forms.0.id"), first.text_at("forms.1.id"), rest.text_at("forms.0.id")]
+    expect listed.sorted() == ids.sorted()
+    expect [0, 200, 201].map(limit => clerk.get("/forms?limit={limit}").status()) == [400, 200, 400]
   })
 }
 

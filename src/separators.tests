@@ -43,6 +43,10 @@ test "a line runs on if the rest wouldn't fit, or if an entry ends with it" {
   expect lines_of(shared_box("surnames", 10, 2), ["Ruiz", "Lopez", "Diaz"]) == "RUIZ/LOPEZ|/DIAZ"
 }
 
+test "a separator of several characters may be split at the box's edge" {
+  expect lines_of(shared_box("surnames", 7, 2, "--"), ["Garcia", "Ruiz"]) == "GARCIA-|-RUIZ"
+}
+
 test "the same sign inside an answer doesn't count, nor in a separator that has a space" {
   expect lines_of(shared_box("old_passports", 8, 2), ["123/202045", "6"]) == "123/2020|45/6"
   expect lines_of(shared_box("surnames", 10, 2, " /"), ["Garcia", "Marquez"]) == "GARCIA|/MARQUEZ"
