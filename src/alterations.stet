@@ -2,11 +2,11 @@
 import format
 import json { Json }
 import ./dates { Date, Pattern, Unit }
-import ./fitting { Fitted }
 import ./paper
 import ./phrasebook
 import ./question { Origin }
 import ./spelling { Alphabet }
+import ./wording { Fitted }
 
 pub data Rewrite { from: Text, to: Text }
 pub data Shortening { at: Int, from: Text, to: Text }

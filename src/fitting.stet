@@ -1,64 +1,9 @@
-// Decides the wording that goes in one box. This is the only place where anything is abbreviated.
-import ./dates { Pattern }
-import ./lookalikes { Options }
+// Plans the abbreviations that make answers fit their box. Nothing is abbreviated anywhere else.
 import ./phrasebook { Abbreviation, Match, Phrasebook }
+import ./printing { Printer, Slot }
 import ./ruler { Ruler, Span }
-import ./spacing { Mark }
-import ./spelling { Alphabet }
-
-// An answer in full, before and after it was spelled and spaced for its box.
-pub data Wording { plain: List<Char>, full: List<Char> }
-
-// What's printed for an answer, and the abbreviations that were made in its plain wording.
-pub data Fitted { text: List<Char>, abbreviations: List<Abbreviation> }
-
-// How a box prints its answers. Only text, which includes a choice, is abbreviated or respaced.
-pub type Style = exact | text | date(Pattern)
-
-// What one box takes.
-pub data Slot { style: Style, capacity: Size, alphabet: Alphabet, options: Options = Options {} }
-
-// `printed` is `text` as it's spelled, and then spaced if the box is for text.
-pub spec fn Slot.prints(self, text: [Char], printed: [Char]) -> Bool {
-  if @style is :text {
-    spacing.is_spacing_of(printed, text, @alphabet)
-  } else {
-    @alphabet.spells(text, printed)
-  }
-}
-
-// Returns none if the box can't print one of the letters, or a space that's needed.
-pub fn Slot.print(self, text: [Char]) -> List<Char>? {
-  claim if result is some(printed) { @prints(text, printed) }
-
-  if @style is not :text { return @alphabet.spell(text) }
-  printed = spacing.spaced(try spacing.marks_of(text, @alphabet))
-  if @allows_space() or not printed.has(' ') { printed } else { none }
-}
-
-fn Slot.allows_space(self) -> Bool { @alphabet.letters.has(' ') }
-
-// Returns the letters that stop `text` from being printed, each once.
-pub fn Slot.obstacles(self, text: [Char]) -> List<Char> {
-  var at_fault = Set.of(@alphabet.obstacles(text))
-  if @style is :text and not @allows_space() {
-    for piece in text.split_where(letter => @alphabet.spell_letter(letter) is none) {
-      at_fault.extend(spacing.dropped_for_spaces(marks_of(piece, @alphabet)))
-    }
-  }
-
-  if @options.respelled_alike.has(text) {
-    at_fault.extend(text.filter(letter => not @alphabet.letters.has(letter)))
-  }
-
-  Set.of(text).keys().filter(letter => at_fault.has(letter))
-}
-
-pub fn Wording.in_full(self) -> Fitted { Fitted { text: @full, abbreviations: [] } }
-
-pub spec fn is_in_full(fitted: Fitted, wording: Wording) -> Bool {
-  fitted.text == wording.full and fitted.abbreviations.size == 0
-}
+import ./spacing
+import ./wording { Fitted, is_in_full, Wording }
 
 // The text is the whole of the wording, apart from the abbreviations that it lists, and each of
 // those is approved.
@@ -67,7 +12,7 @@ pub spec fn is_whole(fitted: Fitted, wording: Wording, slot: Slot, book: Phraseb
   is_in_full(fitted, wording)
     or (every abbreviation in made { book.approves(abbreviation, plain) })
       and phrasebook.are_in_order(made, plain.size)
-      and slot.prints(phrasebook.substituted(plain, made, plain.size), fitted.text)
+      and slot.printer.prints(phrasebook.substituted(plain, made, plain.size), fitted.text)
 }
 
 // Returns what to print for each of `wordings`, so that together they take at most `room` cells, or
@@ -79,7 +24,7 @@ pub fn fit(wordings: [Wording], room: Int, slot: Slot, book: Phrasebook) -> List
     fitted.size == wordings.size and fitted.sum(each => each.text.size) <= room
   }
 
-  claim if result is some(fitted) and (fits_in_full or slot.style is not :text) {
+  claim if result is some(fitted) and (fits_in_full or slot.printer.style is not :text) {
     every i in 0..wordings.size { is_in_full(fitted[i], wordings[i]) }
   }
 
@@ -89,20 +34,27 @@ pub fn fit(wordings: [Wording], room: Int, slot: Slot, book: Phrasebook) -> List
 
   excess = wordings.sum(wording => wording.full.size) - room
   if excess <= 0 { return wordings.map(wording => wording.in_full()) }
-  if slot.style is not :text { return none }
+  if slot.printer.style is not :text { return none }
 
-  chosen = choose(wordings, excess, slot, book)
-  fitted = List.filled_by(wordings.size, i => shorten(wordings[i], chosen[i], slot))
+  chosen = choose(wordings, excess, slot.printer, book)
+  fitted = List.filled_by(wordings.size, i => shorten(wordings[i], chosen[i], slot.printer))
   if fitted.sum(each => each.text.size) > room { return none }
-  if lookalikes.are_mistakable(wordings, fitted, slot, book) { none } else { fitted }
+  if slot.options.are_mistakable(wordings, fitted, slot.printer.alphabet, book) { return none }
+  fitted
 }
 
 // The span of each phrase's short wording. A phrase may be found thousands of times, so that's only
 // spelled the first.
 type Spans = Map<Size, Span?>
 
-fn span_for(found: Match, text: [Char], edit spans: Spans, slot: Slot, book: Phrasebook) -> Span? {
-  spans.get_or_insert_by(found.phrase, () => span_of(book.abbreviation(found, text).short, slot))
+fn span_for(
+  found: Match,
+  text: [Char],
+  edit spans: Spans,
+  printer: Printer,
+  book: Phrasebook,
+) -> Span? {
+  spans.get_or_insert_by(found.phrase, () => span_of(book.abbreviation(found, text).short, printer))
 }
 
 data Candidate { found: Match, saving: Int }
@@ -113,7 +65,7 @@ fn candidates(
   text: [Char],
   measured: Ruler,
   edit spans: Spans,
-  slot: Slot,
+  printer: Printer,
   book: Phrasebook,
 ) -> List<Candidate> {
   claim every each in result {
@@ -122,7 +74,7 @@ fn candidates(
 
   var useful = List<Candidate>()
   for found in book.find_in(text) {
-    span = span_for(found, text, edit spans, slot, book) else continue
+    span = span_for(found, text, edit spans, printer, book) else continue
     saving = measured.saving(found.start, found.end, span) else continue
     useful.push(Candidate { found, saving })
   }
@@ -131,15 +83,18 @@ fn candidates(
   useful
 }
 
-// Returns none if `short` can't be printed, or would come out blank.
-fn span_of(short: [Char], slot: Slot) -> Span? {
-  if spelling.is_blank(try slot.print(short)) { return none }
-  Span.of(marks_of(short, slot.alphabet))
+// Returns none if `short` can't be printed.
+fn span_of(short: [Char], printer: Printer) -> Span? {
+  _ = printer.print(short) catch _ { return none }
+  measure(short, printer)
 }
 
-fn ruler_for(wording: Wording, slot: Slot) -> Ruler {
-  letters = wording.plain.map(letter => Span.of(marks_of([letter], slot.alphabet)))
-  Ruler(letters, slot.allows_space())
+fn ruler_for(wording: Wording, printer: Printer) -> Ruler {
+  Ruler(wording.plain.map(letter => measure([letter], printer)), printer.alphabet.allows_space())
+}
+
+fn measure(printable: [Char], printer: Printer) -> Span {
+  Span.of(spacing.marks_of(printable, printer.alphabet) else panic("each letter can be spelled"))
 }
 
 spec fn are_apart(abbreviations: [Abbreviation]) -> Bool {
@@ -166,7 +121,7 @@ data Plan { picked: List<Abbreviation>, savings: List<Saving> }
 fn choose(
   wordings: [Wording],
   excess: Int,
-  slot: Slot,
+  printer: Printer,
   book: Phrasebook,
 ) -> List<List<Abbreviation>> {
   claim result.size == wordings.size
@@ -177,7 +132,7 @@ fn choose(
   claim every picked in result { are_apart(picked) }
 
   var spans = Spans()
-  plans = wordings.map(wording => plan(wording, excess, edit spans, slot, book))
+  plans = wordings.map(wording => plan(wording, excess, edit spans, printer, book))
   counts = counts_needed(plans, excess)
   List.filled_by(plans.size, i => copy plans[i].picked[..counts[i]])
 }
@@ -201,19 +156,25 @@ fn counts_needed(plans: [Plan], excess: Int) -> List<Size> {
 
 // Stops once it saves `excess` cells. Each candidate is measured again in its turn, since its
 // neighbors may have changed.
-fn plan(wording: Wording, excess: Int, edit spans: Spans, slot: Slot, book: Phrasebook) -> Plan {
+fn plan(
+  wording: Wording,
+  excess: Int,
+  edit spans: Spans,
+  printer: Printer,
+  book: Phrasebook,
+) -> Plan {
   claim every abbreviation in result.picked { book.approves(abbreviation, wording.plain) }
   claim are_apart(result.picked)
 
   text = wording.plain
   var picked = List<Abbreviation>(), is_taken = List.filled(text.size, false)
   var savings = List<Saving>(), saved = 0
-  var measured = ruler_for(wording, slot)
-  for candidate in candidates(text, measured, edit spans, slot, book) {
+  var measured = ruler_for(wording, printer)
+  for candidate in candidates(text, measured, edit spans, printer, book) {
     if saved >= excess { break }
     Match { start, end, .. } = candidate.found
     if is_taken[start..end].has(true) { continue }
-    span = span_for(candidate.found, text, edit spans, slot, book) else panic("it has a saving")
+    span = span_for(candidate.found, text, edit spans, printer, book) else panic("it has a saving")
     saving = measured.saving(start, end, span) else continue
 
     pick(book.abbreviation(candidate.found, text), edit picked, edit is_taken)
@@ -237,22 +198,20 @@ fn pick(abbreviation: Abbreviation, edit picked: List<Abbreviation>, edit is_tak
   picked.push(abbreviation)
 }
 
-fn shorten(wording: Wording, chosen: [Abbreviation], slot: Slot) -> Fitted {
+fn shorten(wording: Wording, chosen: [Abbreviation], printer: Printer) -> Fitted {
   proved require are_apart(chosen)
   proved require every each in chosen { each.start < each.end <= wording.plain.size }
   claim every each in result.abbreviations { chosen.has(each) }
   claim phrasebook.are_in_order(result.abbreviations, wording.plain.size)
-    and slot.prints(
+    and printer.prints(
       phrasebook.substituted(wording.plain, result.abbreviations, wording.plain.size),
       result.text,
     )
 
   abbreviations = chosen.sorted_by(abbreviation => abbreviation.start)
-  text = slot.print(phrasebook.abbreviated(wording.plain, abbreviations))
-    else panic("only abbreviations that can be printed are chosen")
-  Fitted { text, abbreviations }
-}
+  text = printer.print(phrasebook.abbreviated(wording.plain, abbreviations)) catch _ {
+    panic("only abbreviations that can be printed are chosen")
+  }
 
-fn marks_of(text: [Char], alphabet: Alphabet) -> List<Mark> {
-  spacing.marks_of(text, alphabet) else panic("each of these letters is known to be printable")
+  Fitted { text, abbreviations }
 }

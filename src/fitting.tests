@@ -1,3 +1,6 @@
+import ./printing { Style }
+import ./spelling { Alphabet }
+
 const phrases: List<(Text, Text)> = [
   ("avenida", "AV."),
   ("norte", "N"),
@@ -16,12 +19,8 @@ fn fitted(texts: [Str], room: Size, style: Style = :text) -> Text? {
     replacements: Frozen.of(Map.of_pairs([('.', List<Char>()), ('Ü', "UE".char_list())])),
   }
 
-  slot = Slot { style, capacity: room, alphabet }
-  wordings = texts.map(text => Wording {
-    plain: text.char_list(),
-    full: slot.print(text.char_list()) else panic("it can be printed"),
-  })
-
+  slot = Slot(Printer { style, alphabet }, room)
+  wordings = texts.map(text => slot.wording_for(text.char_list()))
   all = try fit(wordings, room, slot, book)
   all.map(each => Text.from_chars(each.text)).join("|")
 }

@@ -7,13 +7,13 @@ import ./application { Application }
 import ./dates
 import ./field { Catalog }
 import ./filler
-import ./fitting { Fitted, Slot, Wording }
 import ./form { Box, Form, Rows, Ticks }
 import ./form_checks
 import ./omissions
 import ./paper { Paper, Piece, reading, Run, runs_on, text_in, ticks_for, ticks_in }
 import ./phrasebook { Phrasebook }
 import ./placing { Fate }
+import ./printing { Slot }
 import ./promise {
   are_fair, column_of, due_ticks, entry_of, full_text, has_exact_names, has_no_open_cell,
   has_reference, has_true_dates, is_approved_by, kept_text, moved_text, own_tick, pages_show,
@@ -22,6 +22,7 @@ import ./promise {
 import ./question { Origin, Question }
 import ./sheets { Note, NoteValue }
 import ./spelling { Alphabet }
+import ./wording { Fitted, Wording }
 
 pub data Layout {
   pages: List<Paper>,
@@ -398,10 +399,10 @@ fn list_alterations(questions: [Question], fates: [List<Fate>], starts: [Int]) -
         typed = asked.typed[entry][column] else continue
         fitted = if fate is :on_form(row) { row[column] } else { wording.in_full() }
         slot = asked.slots[column]
-        changes: List<Change> = match slot.style {
+        changes: List<Change> = match slot.printer.style {
           _ if fate is :ticked => [alterations.ticking(typed)]
           :date(pattern) => [alterations.formatting(typed, pattern, fitted.text)]
-          :exact | :text => alterations.changes(typed, wording.plain, fitted, slot.alphabet)
+          :exact | :text => alterations.changes(typed, wording.plain, fitted, slot.printer.alphabet)
         }
 
         for change in changes { listed.push(Alteration(asked.origin(entry, column), change)) }

@@ -1,23 +1,18 @@
 // Keeps an option of a choice from being printed as what another of its field's would read as.
-import ./fitting { Fitted, Slot, Wording }
 import ./phrasebook { Phrasebook }
 import ./reader { Reader }
-import ./spelling
+import ./spelling { Alphabet }
+import ./wording { Fitted, Wording }
 
 // The plain wordings of a field's options, as one box sees them. Any other kind of field has none.
-pub data Options {
-  printable: List<List<Char>> = [],
-  // Those that have a letter replaced or dropped, and are then the same as another.
-  respelled_alike: Set<List<Char>> = Set(),
-}
+pub type Options { printable: List<List<Char>> = [], respelled_alike: Set<List<Char>> = Set() }
 
-pub fn Options.new(take plains: List<List<Char>>, slot: Slot) -> Options {
+// Takes the options that the box can print.
+pub fn Options.new(take wordings: List<Wording>) -> Options {
   var options = Options {}, by_print = Map<List<Char>, List<List<Char>>>()
-  for plain in take plains {
-    full = slot.print(plain) else continue
-    if spelling.is_blank(full) { continue }
-    by_print.get_or_insert(full, []).push(plain)
-    options.printable.push(plain)
+  for each in take wordings {
+    by_print.get_or_insert(each.full, []).push(each.plain)
+    options.printable.push(each.plain)
   }
 
   for full, alike in by_print {
@@ -29,22 +24,31 @@ pub fn Options.new(take plains: List<List<Char>>, slot: Slot) -> Options {
   options
 }
 
+// Returns whether this option has a letter replaced or dropped, and is then the same as another.
+pub fn Options.is_respelled_as_another(self, plain: [Char]) -> Bool { @respelled_alike.has(plain) }
+
 // Returns whether any of these options has been abbreviated into what another could read as, in
 // full or with any of its phrases abbreviated. A reader may know the form's abbreviations, but not
 // which of them would have been picked.
-pub fn are_mistakable(wordings: [Wording], fitted: [Fitted], slot: Slot, book: Phrasebook) -> Bool {
-  if slot.options.printable.is_empty() { return false }
+pub fn Options.are_mistakable(
+  self,
+  wordings: [Wording],
+  fitted: [Fitted],
+  alphabet: Alphabet,
+  book: Phrasebook,
+) -> Bool {
+  if @printable.is_empty() { return false }
   var shortened = List<(Size, Reader)>()
   for index, each in fitted {
     if not each.abbreviations.is_empty() { shortened.push((index, Reader(each.text, book))) }
   }
 
   if shortened.is_empty() { return false }
-  for other in slot.options.printable {
+  for other in @printable {
     phrases = book.find_in(other)
     for edit (index, text) in shortened {
       if wordings[index].plain == other { continue }
-      if text.could_be(other, phrases, slot.alphabet, book) { return true }
+      if text.could_be(other, phrases, alphabet, book) { return true }
     }
   }
 

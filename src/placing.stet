@@ -1,7 +1,9 @@
 // Decides which of an item's entries stay on the form, and which move to a continuation sheet.
 // A single answer is treated as a list of one. An entry is never split between the two.
-import ./fitting { Fitted, is_in_full, is_whole, Slot, Wording }
+import ./fitting { is_whole }
 import ./phrasebook { Phrasebook }
+import ./printing { Slot }
+import ./wording { Fitted, is_in_full, Wording }
 
 // What becomes of one entry. On the form, it has a text for each of its item's columns. A moved
 // entry holds nothing, since the sheet always has its full wording.
@@ -27,7 +29,7 @@ pub fn fill_box(
   claim every i in 0..result.size { is_whole(result[i], entries[i], slot, book) }
 
   // Nothing is abbreviated unless it's text, it has to be, and that keeps everything in the box.
-  claim if fits_in_full or slot.style is not :text or result.size < entries.size {
+  claim if fits_in_full or slot.printer.style is not :text or result.size < entries.size {
     every i in 0..result.size { is_in_full(result[i], entries[i]) }
   }
 
@@ -86,7 +88,7 @@ spec fn is_faithful(row: [Fitted], entry: [Wording], slots: [Slot], book: Phrase
     row[i].text.size <= slots[i].capacity
       and is_whole(row[i], entry[i], slots[i], book)
       and (is_in_full(row[i], entry[i])
-        or slots[i].style is :text and entry[i].full.size > slots[i].capacity)
+        or slots[i].printer.style is :text and entry[i].full.size > slots[i].capacity)
   }
 }
 

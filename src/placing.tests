@@ -1,10 +1,11 @@
+import ./printing { Printer }
 import ./spelling { Alphabet }
 
 fn name(text: Str) -> Wording { Wording { plain: text.char_list(), full: text.char_list() } }
 
 fn slot(capacity: Size) -> Slot {
   alphabet = Alphabet { letters: Set(), replacements: Frozen.of(Map<Char, List<Char>>()) }
-  Slot { style: :exact, capacity, alphabet }
+  Slot(Printer { style: :exact, alphabet }, capacity)
 }
 
 fn kept_in_box(capacity: Size, reference: Size?) -> Int {

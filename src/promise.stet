@@ -2,12 +2,14 @@
 import ./application { Application }
 import ./dates
 import ./field { Catalog }
-import ./fitting { Fitted, is_in_full, is_whole, Slot, Wording }
+import ./fitting { is_whole }
 import ./grid { Position }
 import ./paper { is_printed, Paper, reading, Run, runs_on, ticks_for }
 import ./phrasebook { Phrasebook }
 import ./placing { Fate }
+import ./printing { Slot }
 import ./question { Origin, Question }
+import ./wording { Fitted, is_in_full, Wording }
 import ./form
 
 // Each entry has one fate, and there's a reason for it.
@@ -37,7 +39,7 @@ spec fn may_print(
   book: Phrasebook,
 ) -> Bool {
   is_in_full(fitted, wording)
-    or slot.style is :text
+    or slot.printer.style is :text
       and cells_needed(asked, wording.full) > slot.capacity
       and is_whole(fitted, wording, slot, book)
 }

@@ -3,11 +3,11 @@ import json { Json }
 import ./application { Application, Entry }
 import ./dates { Date, Pattern }
 import ./field { Catalog, Kind }
-import ./fitting { Slot, Style, Wording }
 import ./form { Column, Form, Item }
 import ./grid { Position }
-import ./lookalikes { Options }
+import ./printing { Obstacles, Printer, Slot, Style }
 import ./spelling { Alphabet }
+import ./wording { Wording }
 
 // Which answer something is about, and in which item. Entries count from 1.
 pub data Origin { item: Text, source: Text, entry: Int? = none, part: Text? = none }
@@ -91,9 +91,9 @@ spec fn are_approved(replacements: Map<Char, List<Char>>, form: Form) -> Bool {
 // The slot has its box's size and letters, and the form's replacements.
 spec fn describes(slot: Slot, column: Column, form: Form) -> Bool {
   slot.capacity == column.width * column.lines
-    and are_approved(slot.alphabet.replacements, form)
+    and are_approved(slot.printer.alphabet.replacements, form)
     and every letter: Char {
-      slot.alphabet.letters.has(letter)
+      slot.printer.alphabet.letters.has(letter)
         == (column.letters else form.letters).char_list().has(letter)
     }
 }
@@ -120,7 +120,11 @@ pub spec fn Question.has_boxes_of(self, form: Form, catalog: Catalog) -> Bool {
     and (catalog.get(@item.source) is some(source) and @is_list == (source.holds is not :one(_)))
     and every i, column in columns {
       @parts[i] == column.part
-        and is_style_of(@slots[i].style, kind_in(catalog, @item.source, column.part), column)
+        and is_style_of(
+          @slots[i].printer.style,
+          kind_in(catalog, @item.source, column.part),
+          column,
+        )
         and describes(@slots[i], column, form)
     }
 }
@@ -149,8 +153,8 @@ spec fn unless_ticked(typed: Text?, item: Item) -> Text? {
 // The wording is what was typed, once it's been made plain and printed.
 pub spec fn is_wording_of(wording: Wording, typed: Text?, slot: Slot, form: Form) -> Bool {
   opaque
-  is_plain_of(wording.plain, typed, slot.style, form)
-    and slot.prints(wording.plain, wording.full)
+  is_plain_of(wording.plain, typed, slot.printer.style, form)
+    and slot.printer.prints(wording.plain, wording.full)
     and (wording.plain.size == 0 or any letter in wording.full { letter != ' ' })
 }
 
@@ -239,23 +243,36 @@ fn unanswered(
 
     // Each slot has the catalog's kind, which decides whether it may be abbreviated or respaced.
     invariant every i in 0..index {
-      is_style_of(slots[i].style, kind_in(catalog, item.source, columns[i].part), columns[i])
+      is_style_of(
+        slots[i].printer.style,
+        kind_in(catalog, item.source, columns[i].part),
+        columns[i],
+      )
     }
 
     invariant every i in 0..index { describes(slots[i], columns[i], form) }
 
-    alphabet = Alphabet { letters: Set.of(form.letters_in(column).char_list()), replacements }
-    kind = holds.kind_of(column.part)
-    var slot = Slot { style: style_of(kind, column), capacity: column.capacity(), alphabet }
-    if kind is :choice(options) {
-      slot.options = Options(options.map(option => form.plain(option)), slot)
-    }
-
     parts.push(column.part)
-    slots.push(slot)
+    slots.push(slot_for(holds.kind_of(column.part), column, form, replacements))
   }
 
   Question { item, page, is_list: holds is not :one(_), parts, slots, typed: [], wordings: [] }
+}
+
+fn slot_for(
+  kind: Kind,
+  column: Column,
+  form: Form,
+  replacements: Frozen<Map<Char, List<Char>>>,
+) -> Slot {
+  alphabet = Alphabet { letters: Set.of(form.letters_in(column).char_list()), replacements }
+  options: List<List<Char>> = if kind is :choice(all) {
+    all.map(option => form.plain(option))
+  } else {
+    []
+  }
+
+  Slot(Printer { style: style_of(kind, column), alphabet }, column.capacity(), options)
 }
 
 fn style_of(kind: Kind, column: Column) -> Style {
@@ -316,15 +333,14 @@ fn Question.add(edit self, entry: Entry, form: Form, edit unprintable: List<Unpr
   typed: List<Text?> = @parts.map(part => value_in(entry, part))
   var wordings = List<Wording>()
   for column, slot in @slots {
-    plain = plain_in(slot.style, to_write(typed[column], @item), form)
-    if slot.print(plain) is some(full)
-        and (plain.is_empty() or not spelling.is_blank(full))
-        and not slot.options.respelled_alike.has(plain) {
-      wordings.push(Wording { plain, full })
-    } else {
-      letters = Text.from_chars(slot.obstacles(plain))
+    plain = plain_in(slot.printer.style, to_write(typed[column], @item), form)
+    wording = slot.wording_for(plain) catch Obstacles(at_fault) {
+      letters = Text.from_chars(at_fault.letters)
       unprintable.push(Unprintable { of: @origin(@typed.size, column), letters })
+      continue
     }
+
+    wordings.push(wording)
   }
 
   @typed.push(typed)

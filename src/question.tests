@@ -6,7 +6,7 @@ fn questions(answers: Str) -> List<Question> {
 
 test "each column gets its own part, kind and spelling" {
   addresses = questions(`{"addresses":[{"host":"Weiß"},{"street":" Av.  Ñ"}]}`)[4]
-  expect addresses.page == 2 and addresses.slots.map(slot => slot.style) == [:text, :exact]
+  expect addresses.page == 2 and addresses.slots.map(slot => slot.printer.style) == [:text, :exact]
   expect addresses.wordings.map(row => row.map(each => Text.from_chars(each.full)).join("|"))
     == ["|WEISS", "AV N|"]
 }

@@ -1,17 +1,14 @@
 import random { Rng }
-import ./fitting { Slot }
 import ./phrasebook { Abbreviation }
 import ./shapes { pick }
 
 // Ñ takes four cells, so a text soon runs past 64 of them. Ł can't be printed.
-fn slot() -> Slot {
+fn alphabet() -> Alphabet {
   replacements = [('.', ""), (',', " "), ('Ñ', "1A 1"), ('\u{ad}', "")]
-  alphabet = Alphabet {
+  Alphabet {
     letters: Set.of("1A /".char_list()),
     replacements: Frozen.of(Map.of(replacements, ((from, to)) => (from, to.char_list()))),
   }
-
-  Slot { style: :text, capacity: 0, alphabet }
 }
 
 fn draw_text(edit rng: Rng, most: Size) -> List<Char> {
@@ -27,7 +24,8 @@ fn readings(wording: [Char], book: Phrasebook) -> List<List<Char>> {
       .map(made => made + [book.abbreviation(found, wording)])
   }
 
-  sets.filter_map(made => slot().print(phrasebook.abbreviated(wording, made)))
+  texts = sets.map(made => phrasebook.abbreviated(wording, made))
+  texts.filter_map(text => spacing.spaced(try spacing.marks_of(text, alphabet())))
 }
 
 test "a text could be a wording just if some of its abbreviations print so" (seed: u64) {
@@ -50,7 +48,6 @@ test "a text could be a wording just if some of its abbreviations print so" (see
 
   for printed in all + near {
     var reader = Reader(printed, book)
-    expect reader.could_be(wording, book.find_in(wording), slot().alphabet, book)
-      == all.has(printed)
+    expect reader.could_be(wording, book.find_in(wording), alphabet(), book) == all.has(printed)
   }
 }

@@ -52,6 +52,10 @@ pub fn Alphabet.spell_letter(self, letter: Char) -> List<Char>? {
   if replacement.all(other => @letters.has(other)) { replacement } else { none }
 }
 
+pub fn Alphabet.can_spell(self, letter: Char) -> Bool { @spell_letter(letter) is not none }
+
+pub fn Alphabet.allows_space(self) -> Bool { @letters.has(' ') }
+
 // `printed` is `text` with each letter kept if it's allowed, and otherwise replaced as approved.
 pub spec fn Alphabet.spells(self, text: [Char], printed: [Char]) -> Bool {
   (every letter in text { @letters.has(letter) or @replacements.has(letter) })
@@ -81,13 +85,3 @@ pub fn Alphabet.spell(self, text: [Char]) -> List<Char>? {
   for letter in text { spelled.extend(try @spell_letter(letter)) }
   spelled
 }
-
-// Returns the letters that stop `text` from being printed, each once. Replacements mustn't erase a
-// whole answer, so if they'd leave a blank, those are the letters that they'd erase.
-pub fn Alphabet.obstacles(self, text: [Char]) -> List<Char> {
-  distinct = Set.of(text).keys()
-  spelled = @spell(distinct) else return distinct.filter(letter => @spell_letter(letter) is none)
-  if is_blank(spelled) { distinct.filter(letter => letter != ' ') } else { [] }
-}
-
-pub fn is_blank(text: [Char]) -> Bool { text.all(letter => letter == ' ') }

@@ -11,10 +11,6 @@ fn spelled(letters: Str, text: Str) -> Text? {
   Text.from_chars(try alphabet(letters).spell(text.char_list()))
 }
 
-fn obstacles(letters: Str, text: Str) -> Text {
-  Text.from_chars(alphabet(letters).obstacles(text.char_list()))
-}
-
 test "a letter is replaced only where it isn't allowed" {
   expect spelled("ANS", "Ñ.Aß") == "NASS"
   expect spelled("AÑNS.", "Ñ.Aß") == "Ñ.ASS"
@@ -23,9 +19,6 @@ test "a letter is replaced only where it isn't allowed" {
 test "a letter is never guessed at or dropped" {
   expect spelled("AE", "AÉ") is none
   expect spelled("U", "Ü") is none and spelled("UE", "Ǖ") is none
-  expect obstacles("AN", "ÉÑA李É") == "É李"
-  expect obstacles("A ", ". .") == "."
-  expect obstacles("A", "A.") == ""
 }
 
 expect tidied(" Mun\u{303}oz\u{a0}\n Paz ") == "Muñoz Paz"

@@ -181,7 +181,8 @@ proof fn allowed_letters_are_kept(text: [Char], alphabet: Alphabet) {
 // The pages and the sheets together have the full wording of each answer that isn't text.
 spec fn are_unshortened(pages: [Paper], continued: [Paper], asked: Question) -> Bool {
   every of: Origin {
-    if column_of(of, asked) is some(column) and asked.slots.get(column)?.style is not some(:text) {
+    if column_of(of, asked) is some(column)
+        and asked.slots.get(column)?.printer.style is not some(:text) {
       reading(runs_on(pages), :answer, of) + reading(runs_on(continued), :answer, of)
         == full_text(of, asked)
     }
@@ -224,22 +225,25 @@ proof fn names_are_exact(
 
   prove every row in asked.wordings {
     every column, wording in row {
-      if asked.slots[column].style is :exact
-          and every letter in wording.plain { asked.slots[column].alphabet.letters.has(letter) } {
+      if asked.slots[column].printer.style is :exact and every letter in wording.plain {
+        asked.slots[column].printer.alphabet.letters.has(letter)
+      } {
         wording.full == wording.plain
       }
     }
   } by {
-    allowed_letters_are_kept(wording.plain, asked.slots[column].alphabet)
+    allowed_letters_are_kept(wording.plain, asked.slots[column].printer.alphabet)
   }
 }
 
 // A date's box allows all that its pattern prints.
 spec fn takes_its_dates(slot: Slot) -> Bool {
-  :date(pattern) = slot.style else return true
-  (every sign in pattern { sign is 'D' | 'M' | 'Y' or slot.alphabet.letters.has(sign) })
+  :date(pattern) = slot.printer.style else return true
+  (every sign in pattern {
+    sign is 'D' | 'M' | 'Y' or slot.printer.alphabet.letters.has(sign)
+  })
     and every digit: Char {
-      if digit is '0'..='9' { slot.alphabet.letters.has(digit) }
+      if digit is '0'..='9' { slot.printer.alphabet.letters.has(digit) }
     }
 }
 
@@ -250,11 +254,11 @@ proof fn boxes_take_their_dates(asked: Question, form: Form, catalog: Catalog) {
 
 proof fn no_digit_is_replaced(wording: Wording, typed: Text?, slot: Slot, form: Form) {
   require takes_its_dates(slot), question.is_wording_of(wording, typed, slot, form)
-  claim if slot.style is :date(pattern) and typed is some(date) {
+  claim if slot.printer.style is :date(pattern) and typed is some(date) {
     dates.reads_as(wording.full, pattern, date.char_list())
   }
 
-  allowed_letters_are_kept(wording.plain, slot.alphabet)
+  allowed_letters_are_kept(wording.plain, slot.printer.alphabet)
 }
 
 proof fn dates_are_true(
@@ -273,7 +277,8 @@ proof fn dates_are_true(
   boxes_take_their_dates(asked, form, catalog)
   prove every entry, row in asked.wordings {
     every column, wording in row {
-      if asked.slots[column].style is :date(pattern) and asked.typed[entry][column] is some(date) {
+      if asked.slots[column].printer.style is :date(pattern)
+          and asked.typed[entry][column] is some(date) {
         dates.reads_as(wording.full, pattern, date.char_list())
       }
     }
