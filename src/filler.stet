@@ -44,10 +44,10 @@ fn strike_out_page(edit page: Paper, items: [Item], sign: Char) {
 
     invariant every run in added { avoids(run, used) }
     invariant every each in items[..done] {
-      each.place is :ticks(_) or every area in each.areas() { closes(added, area, used) }
+      every area in each.areas() { closes(added, area, used) }
     }
 
-    if item.place is not :ticks(_) { added.append(runs_for_item(item, sign, used)) }
+    added.append(runs_for_item(item, sign, used))
   }
 
   proof filler_is_not_read(page.runs, added)
@@ -73,7 +73,6 @@ fn cells_used(runs: [Run]) -> Used {
 }
 
 fn runs_for_item(item: Item, sign: Char, used: Used) -> List<Run> {
-  proved require item.place is not :ticks(_)
   claim every run in result { is_filler_of(run, item, sign) and avoids(run, used) }
   claim every area in item.areas() { closes(result, area, used) }
 

@@ -110,31 +110,31 @@ pub fn Form.cased(self, text: Str) -> Text {
 // this.
 pub fn Form.plain(self, typed: Str) -> List<Char> { @cased(spelling.tidied(typed)).char_list() }
 
-// Returns the boxes that one entry fills. A lone box is like a row with one column. So is a tick
-// box, and an option that has none is spelled in that column's letters, which are the form's.
+// Returns the boxes that one entry is written in. A lone box is like a row with one column. Nothing
+// is written in a tick box, so an item of those has none.
 pub fn Item.columns(self) -> List<Column> {
   match @place {
     :box(box) => [
       Column { width: box.width, lines: box.lines, letters: box.letters, pattern: box.pattern },
     ]
     :rows(rows) => rows.columns
-    :ticks(_) => [Column { width: 1 }]
+    :ticks(_) => []
   }
 }
 
-// Returns where each of the item's rows begins.
-pub fn Item.origins(self) -> List<Position> {
-  match @place {
-    :box(box) => [Position { row: box.row, column: box.column }]
-    :rows(rows) => rows.at
-    :ticks(ticks) => ticks.at.values() + if ticks.other is some(other) { [other] } else { [] }
-  }
-}
-
-// Returns each box of each of the item's rows.
+// Returns each box that's written in, in each of the item's rows.
 pub fn Item.areas(self) -> List<Area> {
-  columns = @columns()
-  @origins().flat_map(origin => columns.map(column => column.area(origin)))
+  match @place {
+    :box(box) => [box.area()]
+    :rows(rows) => rows.at.flat_map(origin => rows.columns.map(column => column.area(origin)))
+    :ticks(_) => []
+  }
+}
+
+// Returns the cell of each tick box, with that of `other` last.
+pub fn Ticks.areas(self) -> List<Area> {
+  cells = @at.values() + if @other is some(other) { [other] } else { [] }
+  cells.map(cell => Area { row: cell.row, column: cell.column, width: 1, lines: 1 })
 }
 
 // Returns where this answer is ticked, or none if it has to be written out.

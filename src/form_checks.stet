@@ -224,7 +224,13 @@ fn check_abbreviations(form: Form) {
   }
 }
 
-fn box_count(item: Item) -> Int { item.origins().size * item.columns().size }
+fn box_count(item: Item) -> Int {
+  match item.place {
+    :box(_) => 1
+    :rows(rows) => rows.at.size * rows.columns.size
+    :ticks(ticks) => ticks.at.size + if ticks.other is none { 0 } else { 1 }
+  }
+}
 
 fn allows(letters: Letters, text: Str) -> Bool {
   allowed = letters.char_list()
@@ -341,7 +347,6 @@ fn check_filler(form: Form, filler: Str) {
   check_visible(filler, "filler")
   for page_index, page in form.pages {
     for index, item in page.items {
-      if item.place is :ticks(_) { continue }
       if not item.columns().all(column => allows(form.letters_in(column), filler)) {
         fail invalid("filler", "isn't among the letters of pages[{page_index}].items[{index}]")
       }
@@ -379,8 +384,10 @@ fn trimmed(text: [Char], padding: [Char]) -> List<Char> {
   rest
 }
 
+// Returns all the cells that an item takes on its page.
 fn areas_of(form: Form, item: Item) -> List<Area> {
   var areas = item.areas()
+  if item.place is :ticks(ticks) { areas.append(ticks.areas()) }
   if form.margin(item) is some(margin) { areas.push(margin) }
   areas
 }

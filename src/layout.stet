@@ -244,7 +244,7 @@ fn fill_in_box(
     pieces.push(mark)
   }
 
-  page.write(asked.item.columns()[0].area(asked.item.origins()[0]), pieces)
+  page.write(box.area(), pieces)
   fates
 }
 

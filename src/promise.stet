@@ -253,7 +253,7 @@ pub spec fn has_true_dates(
 pub spec fn has_no_open_cell(runs: [Run], items: [form.Item]) -> Bool {
   opaque
   every item in items {
-    item.place is :ticks(_) or every area in item.areas() {
+    every area in item.areas() {
       every row: Int, column: Int {
         if area.covers(row, column) { is_printed(runs, row, column) }
       }

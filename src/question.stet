@@ -88,22 +88,24 @@ spec fn are_approved(replacements: Map<Char, List<Char>>, form: Form) -> Bool {
   }
 }
 
-// The slot has its box's size and letters, and the form's replacements.
-spec fn describes(slot: Slot, column: Column, form: Form) -> Bool {
-  slot.capacity == column.width * column.lines
-    and are_approved(slot.printer.alphabet.replacements, form)
-    and every letter: Char {
-      slot.printer.alphabet.letters.has(letter)
-        == (column.letters else form.letters).char_list().has(letter)
-    }
+// The slot has these letters, and the form's replacements.
+spec fn has_letters(slot: Slot, letters: Text, form: Form) -> Bool {
+  are_approved(slot.printer.alphabet.replacements, form) and every letter: Char {
+    slot.printer.alphabet.letters.has(letter) == letters.char_list().has(letter)
+  }
 }
 
-spec fn is_style_of(style: Style, kind: Kind?, column: Column) -> Bool {
+// The slot has its box's size and letters.
+spec fn describes(slot: Slot, column: Column, form: Form) -> Bool {
+  slot.capacity == column.width * column.lines
+    and has_letters(slot, column.letters else form.letters, form)
+}
+
+spec fn is_style_of(style: Style, kind: Kind?, pattern: Text?) -> Bool {
   match style {
     :exact => kind is some(:name | :document_number)
     :text => kind is some(:text | :choice(_))
-    :date(signs) =>
-      kind is some(:date) and column.pattern is some(pattern) and pattern.char_list() == signs
+    :date(signs) => kind is some(:date) and pattern is some(own) and own.char_list() == signs
   }
 }
 
@@ -111,22 +113,36 @@ pub spec fn Question.is_on(self, form: Form) -> Bool {
   1 <= @page <= form.pages.size and form.pages[@page - 1].items.has(@item)
 }
 
-// There's a slot for each of the item's columns, of the kind that the catalog says.
+// The slots are those that the item calls for, of the kinds that the catalog says.
 pub spec fn Question.has_boxes_of(self, form: Form, catalog: Catalog) -> Bool {
   opaque
-  columns = @item.columns()
-  @parts.size == columns.size
-    and @slots.size == columns.size
-    and (catalog.get(@item.source) is some(source) and @is_list == (source.holds is not :one(_)))
-    and every i, column in columns {
-      @parts[i] == column.part
-        and is_style_of(
-          @slots[i].printer.style,
-          kind_in(catalog, @item.source, column.part),
-          column,
-        )
-        and describes(@slots[i], column, form)
+  (catalog.get(@item.source) is some(source) and @is_list == (source.holds is not :one(_)))
+    and if @item.place is :ticks(_) {
+      @has_slot_for_sheets(form, catalog)
+    } else {
+      @has_slot_for_each_column(form, catalog)
     }
+}
+
+spec fn Question.has_slot_for_each_column(self, form: Form, catalog: Catalog) -> Bool {
+  columns = @item.columns()
+  @parts.size == columns.size and @slots.size == columns.size and every i, column in columns {
+    @parts[i] == column.part
+      and is_style_of(
+        @slots[i].printer.style,
+        kind_in(catalog, @item.source, column.part),
+        column.pattern,
+      )
+      and describes(@slots[i], column, form)
+  }
+}
+
+spec fn Question.has_slot_for_sheets(self, form: Form, catalog: Catalog) -> Bool {
+  @parts.size == 1
+    and @parts[0] is none
+    and @slots.size == 1
+    and is_style_of(@slots[0].printer.style, kind_in(catalog, @item.source, none), none)
+    and has_letters(@slots[0], form.letters, form)
 }
 
 spec fn is_plain_of(plain: [Char], typed: Text?, style: Style, form: Form) -> Bool {
@@ -246,44 +262,49 @@ fn unanswered(
       is_style_of(
         slots[i].printer.style,
         kind_in(catalog, item.source, columns[i].part),
-        columns[i],
+        columns[i].pattern,
       )
     }
 
     invariant every i in 0..index { describes(slots[i], columns[i], form) }
 
     parts.push(column.part)
-    slots.push(slot_for(holds.kind_of(column.part), column, form, replacements))
+    (kind, letters) = (holds.kind_of(column.part), form.letters_in(column))
+    printer = printer_for(kind, column.pattern, letters, replacements)
+    slots.push(Slot(printer, column.capacity(), options_of(kind, form)))
+  }
+
+  // An option with no tick box is spelled in the form's letters, and has no cells on the page.
+  if item.place is :ticks(_) {
+    kind = holds.kind_of(none)
+    parts.push(none)
+    slots.push(Slot(printer_for(kind, none, form.letters, replacements), 0, options_of(kind, form)))
   }
 
   Question { item, page, is_list: holds is not :one(_), parts, slots, typed: [], wordings: [] }
 }
 
-fn slot_for(
+fn printer_for(
   kind: Kind,
-  column: Column,
-  form: Form,
+  pattern: Text?,
+  letters: Str,
   replacements: Frozen<Map<Char, List<Char>>>,
-) -> Slot {
-  alphabet = Alphabet { letters: Set.of(form.letters_in(column).char_list()), replacements }
-  options: List<List<Char>> = if kind is :choice(all) {
-    all.map(option => form.plain(option))
-  } else {
-    []
-  }
-
-  Slot(Printer { style: style_of(kind, column), alphabet }, column.capacity(), options)
-}
-
-fn style_of(kind: Kind, column: Column) -> Style {
-  match kind {
+) -> Printer {
+  style: Style = match kind {
     :name | :document_number => :exact
     :text | :choice(_) => :text
     :date => {
-      signs = (column.pattern else panic("a date's box has a pattern")).char_list()
+      signs = (pattern else panic("a date's box has a pattern")).char_list()
       :date(Pattern.of(signs) else panic("the pattern was checked"))
     }
   }
+
+  Printer { style, alphabet: Alphabet { letters: Set.of(letters.char_list()), replacements } }
+}
+
+fn options_of(kind: Kind, form: Form) -> List<List<Char>> {
+  :choice(options) = kind else return []
+  options.map(option => form.plain(option))
 }
 
 fn entries_of(application: Application, source: Str) -> List<Entry> {
