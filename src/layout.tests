@@ -1,9 +1,10 @@
 import random
 import tasks
 import unicode
+import ./form { Box, Rows }
+import ./grid
 import ./samples { laid_out, printed }
 import ./shapes
-import ./grid
 
 test "answers that fit are printed in full, with no sheet" {
   layout = laid_out(samples.form(), `

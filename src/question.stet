@@ -4,6 +4,7 @@ import ./application { Application, Entry }
 import ./dates { Date, Pattern }
 import ./field { Catalog, Kind }
 import ./form { Column, Form, Item }
+import ./form_checks
 import ./grid { Position }
 import ./printing { Obstacles, Printer, Slot, Style }
 import ./spelling { Alphabet }
@@ -193,6 +194,23 @@ spec fn Question.has_first_answers_of(self, form: Form, application: Application
 
 pub spec fn Question.is_from(self, form: Form, application: Application, catalog: Catalog) -> Bool {
   @is_on(form) and @has_boxes_of(form, catalog) and @has_answers_of(form, application)
+}
+
+// Each of the question's answers has an origin of its own.
+pub spec fn is_regular(asked: Question) -> Bool {
+  asked.parts.size == asked.slots.size
+    and asked.parts.all_distinct(part => part)
+    and (asked.is_list or asked.wordings.size <= 1)
+    and (asked.item.place is :rows(_) or asked.parts.size == 1 and asked.parts[0] is none)
+    and (every row in asked.wordings { row.size == asked.slots.size })
+    and form_checks.has_margin_for_ticks(asked.item)
+    and asked.typed.size == asked.wordings.size
+    and every row in asked.typed { row.size == asked.slots.size }
+}
+
+pub spec fn are_regular(questions: [Question]) -> Bool {
+  questions.all_distinct(asked => asked.item.label)
+    and every asked in questions { is_regular(asked) }
 }
 
 pub data CannotPrint { answers: List<Unprintable> }
