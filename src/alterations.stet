@@ -4,7 +4,8 @@ import json { Json }
 import ./dates { Date, Pattern, Unit }
 import ./paper
 import ./phrasebook
-import ./question { Origin }
+import ./placing { Fate }
+import ./question { Origin, Question }
 import ./spelling { Alphabet }
 import ./wording { Fitted }
 
@@ -29,12 +30,41 @@ pub Change is Json { tag = :member("change") }
 pub data Alteration { origin: format.Flat<Origin>, change: format.Flat<Change> }
 pub Alteration is Json
 
-pub fn Alteration.new(take origin: Origin, take change: Change) -> Alteration {
+fn Alteration.new(take origin: Origin, take change: Change) -> Alteration {
   Alteration { origin: format.Flat(origin), change: format.Flat(change) }
 }
 
+// Returns each answer's changes, in the form's order. `starts` has a sheet's number for each entry
+// that moved, in order.
+pub fn list(questions: [Question], fates: [List<Fate>], starts: [Int]) -> List<Alteration> {
+  var listed = List<Alteration>(), moved = 0
+  for index, asked in questions {
+    for entry, fate in fates[index] {
+      for column, wording in asked.wordings[entry] {
+        typed = asked.typed[entry][column] else continue
+        fitted = if fate is :on_form(row) { row[column] } else { wording.in_full() }
+        slot = asked.slots[column]
+        made: List<Change> = match slot.printer.style {
+          _ if fate is :ticked => [ticking(typed)]
+          :date(pattern) => [formatting(typed, pattern, fitted.text)]
+          :exact | :text => changes(typed, wording.plain, fitted, slot.printer.alphabet)
+        }
+
+        for change in made { listed.push(Alteration(asked.origin(entry, column), change)) }
+      }
+
+      if fate is :moved {
+        listed.push(Alteration(asked.origin(entry), :moved(Move { sheet: starts[moved] })))
+        moved += 1
+      }
+    }
+  }
+
+  listed
+}
+
 // Returns the changes that turned `typed` into `plain`, and that into `fitted`.
-pub fn changes(typed: Str, plain: [Char], fitted: Fitted, alphabet: Alphabet) -> List<Change> {
+fn changes(typed: Str, plain: [Char], fitted: Fitted, alphabet: Alphabet) -> List<Change> {
   var made = List<Change>()
   (tidied, cased) = (spelling.tidied(typed), Text.from_chars(plain))
   if tidied != typed { made.push(:tidied(Rewrite { from: typed, to: tidied })) }
@@ -71,9 +101,9 @@ pub fn changes(typed: Str, plain: [Char], fitted: Fitted, alphabet: Alphabet) ->
   made
 }
 
-pub fn formatting(typed: Text, pattern: Pattern, printed: [Char]) -> Change {
+fn formatting(typed: Text, pattern: Pattern, printed: [Char]) -> Change {
   left_out = dates.left_out(Date.of(typed) else panic("the date was checked"), pattern)
   :formatted(Formatting { from: typed, to: Text.from_chars(printed), left_out })
 }
 
-pub fn ticking(option: Text) -> Change { :ticked(Rewrite { from: option, to: paper.tick_mark }) }
+fn ticking(option: Text) -> Change { :ticked(Rewrite { from: option, to: paper.tick_mark }) }

@@ -2,7 +2,7 @@
 part proofs/layout
 
 import json { Json }
-import ./alterations { Alteration, Change, Move }
+import ./alterations { Alteration }
 import ./application { Application }
 import ./dates
 import ./field { Catalog }
@@ -16,10 +16,11 @@ import ./placing { Fate }
 import ./printing { Slot }
 import ./promise {
   are_fair, column_of, entry_of, full_text, has_exact_names, has_no_open_cell, has_true_dates,
-  is_approved_by, kept_text, moved_text, pages_show, pages_tick, refers_back, sheets_show,
+  is_approved_by, kept_text, pages_show, pages_tick, sheets_show,
 }
-import ./question { are_regular, is_regular, Origin, Question }
-import ./sheets { Note, NoteValue }
+import ./question { is_regular, Origin, Question }
+import ./sheet_notes
+import ./sheets
 import ./spelling { Alphabet }
 import ./wording { Wording }
 import ./writing
@@ -87,7 +88,7 @@ pub fn lay_out(form: Form, application: Application, catalog: Catalog) -> Layout
     striking_keeps_answers(before, pages, asked, fates[i], form)
   }
 
-  notes = all_notes(form, questions, fates)
+  notes = sheet_notes.all_notes(form, questions, fates)
   continued = sheets.lay_out(notes, form, application.file_number)
   prove every i, asked in questions { sheets_show(continued.papers, asked, fates[i], form) }
 
@@ -110,7 +111,7 @@ pub fn lay_out(form: Form, application: Application, catalog: Catalog) -> Layout
   Layout {
     pages,
     sheets: continued.papers,
-    alterations: list_alterations(questions, fates, continued.starts),
+    alterations: alterations.list(questions, fates, continued.starts),
     unanswered: omissions.unanswered(questions, application),
     not_asked: omissions.not_asked(questions, application),
   }
@@ -122,90 +123,4 @@ fn phrasebook_of(form: Form) -> Phrasebook {
   var book = Phrasebook()
   for phrase, short in form.abbreviations { book.add(form.plain(phrase), form.plain(short)) }
   book
-}
-
-fn all_notes(form: Form, questions: [Question], fates: [List<Fate>]) -> List<Note> {
-  proved require are_regular(questions) and fates.size == questions.size
-  proved require every i, asked in questions { fates[i].size == asked.wordings.size }
-  claim every i, asked in questions { notes_show(result, asked, fates[i], form) }
-
-  var notes = List<Note>()
-  for done, asked in questions {
-    // The notes show the questions that are done, and have nothing yet for the rest.
-    invariant every i in 0..done { notes_show(notes, questions[i], fates[i], form) }
-    invariant every i in done..questions.size { notes_show(notes, questions[i], [], form) }
-
-    notes.append(notes_for(form, asked, fates[done]))
-  }
-
-  notes
-}
-
-fn notes_for(form: Form, asked: Question, fates: [Fate]) -> List<Note> {
-  proved require is_regular(asked) and fates.size == asked.wordings.size
-  claim notes_show(result, asked, fates, form) and are_only_for(result, asked)
-
-  var notes = List<Note>()
-  for entry, fate in fates {
-    if fate is :moved { notes.push(note_for(form, asked, entry)) }
-  }
-
-  notes
-}
-
-fn note_for(form: Form, asked: Question, entry: Size) -> Note {
-  proved require is_regular(asked) and entry < asked.wordings.size
-  claim refers_back(result.heading, result.origin, asked, entry, form)
-  claim every of: Origin {
-    result.text_for(of) == if entry_of(of) == entry { full_text(of, asked) } else { [] }
-  }
-
-  origin = asked.origin(entry)
-  var heading = "{form.reference(asked.item)} ({form.continuation.page_word} {asked.page})"
-  if origin.entry is some(number) { heading.add(" #{number}") }
-  var note = Note { origin, heading, values: [] }
-  for column, wording in asked.wordings[entry] {
-    invariant every of: Origin {
-      note.text_for(of)
-        == if entry_of(of) == entry and (column_of(of, asked) else 0) < column {
-          full_text(of, asked)
-        } else {
-          []
-        }
-    }
-
-    if not wording.full.is_empty() {
-      note.values.push(NoteValue { part: asked.parts[column], text: wording.full })
-    }
-  }
-
-  note
-}
-
-// `starts` has a sheet's number for each entry that moved, in order.
-fn list_alterations(questions: [Question], fates: [List<Fate>], starts: [Int]) -> List<Alteration> {
-  var listed = List<Alteration>(), moved = 0
-  for index, asked in questions {
-    for entry, fate in fates[index] {
-      for column, wording in asked.wordings[entry] {
-        typed = asked.typed[entry][column] else continue
-        fitted = if fate is :on_form(row) { row[column] } else { wording.in_full() }
-        slot = asked.slots[column]
-        changes: List<Change> = match slot.printer.style {
-          _ if fate is :ticked => [alterations.ticking(typed)]
-          :date(pattern) => [alterations.formatting(typed, pattern, fitted.text)]
-          :exact | :text => alterations.changes(typed, wording.plain, fitted, slot.printer.alphabet)
-        }
-
-        for change in changes { listed.push(Alteration(asked.origin(entry, column), change)) }
-      }
-
-      if fate is :moved {
-        listed.push(Alteration(asked.origin(entry), :moved(Move { sheet: starts[moved] })))
-        moved += 1
-      }
-    }
-  }
-
-  listed
 }

@@ -14,25 +14,6 @@ proof fn striking_keeps_answers(
   claim if pages_tick(before, asked, fates) { pages_tick(after, asked, fates) }
 }
 
-spec fn noted(notes: [Note], of: Origin) -> [Char] { notes.flat_map(note => note.text_for(of)) }
-
-// The same as `sheets_show`, before the notes are drawn.
-spec fn notes_show(notes: [Note], asked: Question, fates: [Fate], form: Form) -> Bool {
-  has_answers = every of: Origin {
-    if of.item == asked.item.label { noted(notes, of) == moved_text(of, asked, fates) }
-  }
-
-  has_answers and every entry, fate in fates {
-    if fate is :moved {
-      any note in notes { refers_back(note.heading, note.origin, asked, entry, form) }
-    }
-  }
-}
-
-spec fn are_only_for(notes: [Note], asked: Question) -> Bool {
-  every of: Origin { of.item == asked.item.label or noted(notes, of).size == 0 }
-}
-
 proof fn reading_one_page(pages: [Paper], own: Int, of: Origin, text: [Char]) {
   require every index, page in pages {
     reading(page.runs, :answer, of) == if index == own { text } else { [] }
