@@ -1,6 +1,6 @@
 // Keeps an option of a choice from being printed as what another of its field's would read as.
 import ./phrasebook { Phrasebook }
-import ./reader { Reader }
+import ./misreading { Printout }
 import ./spelling { Alphabet }
 import ./wording { Fitted, Wording }
 
@@ -38,9 +38,9 @@ pub fn Options.are_mistakable(
   book: Phrasebook,
 ) -> Bool {
   if @printable.is_empty() { return false }
-  var shortened = List<(Size, Reader)>()
+  var shortened = List<(Size, Printout)>()
   for index, each in fitted {
-    if not each.abbreviations.is_empty() { shortened.push((index, Reader(each.text, book))) }
+    if not each.abbreviations.is_empty() { shortened.push((index, Printout(each.text, book))) }
   }
 
   if shortened.is_empty() { return false }

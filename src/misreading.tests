@@ -47,7 +47,7 @@ test "a text could be a wording just if some of its abbreviations print so" (see
   })
 
   for printed in all + near {
-    var reader = Reader(printed, book)
-    expect reader.could_be(wording, book.find_in(wording), alphabet(), book) == all.has(printed)
+    var printout = Printout(printed, book)
+    expect printout.could_be(wording, book.find_in(wording), alphabet(), book) == all.has(printed)
   }
 }
