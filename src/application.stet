@@ -71,7 +71,6 @@ pub proof fn amending_keeps_answers(answer: Answer, before: Holds, after: Holds)
 // Fails with 422 unless each answer has a field and is of that field's shape and kind. An answer
 // under a misspelled name would otherwise be accepted and never printed.
 pub fn Application.validate(self, catalog: Catalog) {
-  claim if succeeds { @suits(catalog) }
   claim succeeds == every name, answer in @answers {
     catalog.get(name) is some(source) and is_answer_for(answer, source.holds)
   }

@@ -236,7 +236,7 @@ pub fn gather(form: Form, application: Application, catalog: Catalog) -> List<Qu
         every asked in questions { asked.has_answers_of(form, application) }
       }
 
-      var question = unanswered(form, item, index + 1, catalog, replacements)
+      var question = empty_question(form, item, index + 1, catalog, replacements)
       question.answer(application, form, edit unprintable)
       questions.push(question)
     }
@@ -257,7 +257,8 @@ fn replacements_of(form: Form) -> Map<Char, List<Char>> {
   replacements
 }
 
-fn unanswered(
+// Returns the item's question, with its slots but no answers yet.
+fn empty_question(
   form: Form,
   item: Item,
   page: Int,

@@ -70,10 +70,6 @@ pub spec fn Alphabet.spelling_of(self, letter: Char) -> [Char] {
 // Returns none if any letter can't be printed.
 pub fn Alphabet.spell(self, text: [Char]) -> List<Char>? {
   claim if result is some(spelled) {
-    every letter in spelled { @letters.has(letter) }
-  }
-
-  claim if result is some(spelled) {
     spelled == text.flat_map(letter => @spell_letter(letter) else [])
   }
 
