@@ -39,11 +39,13 @@ pub fn Printout.could_be(
 
     @stretches_for_letter(letter, alphabet).follow(here, edit reached[start + 1])
     for found in starting {
-      if @shorts[found.phrase] is none {
-        @shorts[found.phrase] = @stretches_for(book.abbreviation(found, wording).short, alphabet)
+      if @shorts[found.phrase] is some(known) {
+        known.follow(here, edit reached[found.end])
+      } else {
+        short = @stretches_for(book.abbreviation(found, wording).short, alphabet)
+        short.follow(here, edit reached[found.end])
+        @shorts[found.phrase] = short
       }
-
-      if @shorts[found.phrase] is some(short) { short.follow(here, edit reached[found.end]) }
     }
   }
 
