@@ -1,10 +1,10 @@
 // Times the layouts that take longest to abbreviate. Those of text have to leave half of a
 // request's 30 s to spare. The build that the gate's scripts get is too slow for that, so README.md
 // says how to run this.
-import exec
 import random
-import /test/costliest
-import /test/largest
+import /test/support/office { sign_in, start_server, stop_server }
+import /test/support/requests { max_boxes, max_entries }
+import /test/support/stars
 
 const time_allowed = 15s
 
@@ -22,20 +22,18 @@ fn Shortening.size_for(self, run: Int) -> Int {
 }
 
 fn main() {
-  server = largest.start()
-  api = largest.open_office()
-  largest.define(api, "stories", `{"list":"text"}`)
-  application = costliest.enter_most_text(api)
-  for place in [costliest.most_rows(), `{"box":{"row":1,"column":100,"width":20}}`] {
+  server = start_server()
+  office = sign_in()
+  application = stars.enter_most_text(office)
+  for place in [stars.list_in_rows(), stars.list_in_one_box()] {
     for way in Shortening.all {
       began = Clock.monotonic()
-      costliest.try_most_text(api, application, place, run => way.size_for(run))
+      stars.try_most_text(office, application, place, run => way.size_for(run))
       took = Clock.monotonic() - began
       if took > time_allowed { panic("abbreviating {way.name} took {took}") }
     }
   }
 
-  costliest.try_options(api, 25)
-
-  if exec.stop(server, :term, 10s) is not :exited(0) { panic("the server didn't stop cleanly") }
+  stars.try_options(office, lists: max_boxes / max_entries)
+  stop_server(server)
 }

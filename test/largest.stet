@@ -2,45 +2,8 @@
 // see that they're really on the disk.
 import exec
 import json
-import settings
-import web
-
-const password = "a long password"
-pub const story = "a_story_whose_name_is_32_letters"
-
-// Starts the server, and waits until it says that it's ready.
-pub fn start() -> exec.Child {
-  program = settings.program("PROGRAM") else panic("PROGRAM isn't set")
-  options = exec.Start {
-    output: :pipe,
-    error: :inherit,
-    env: [
-      exec.Variable { name: "ADMIN_NAME", value: "head" },
-      exec.Variable { name: "ADMIN_PASSWORD", value: password },
-    ],
-    overrides: exec.any_environment(),
-  }
-
-  :started(server) = exec.start(program, options) else panic("the server didn't start")
-  if Exec.stream(server, :output)?.next() is none { panic("the server didn't start") }
-  server
-}
-
-fn call(api: web.Client, method: Str, path: Url, body: Str = "") -> json.Doc {
-  began = Clock.monotonic()
-  sent: web.Body = if body.is_empty() { :empty } else { :bytes("application/json", body) }
-  reply = api.request(path, web.Request { method, body: sent, max_body: 1 << 30, timeout: 60s })
-  took = Clock.monotonic() - began
-  if took > 50ms {
-    Console.print("{method}: sent {body.size} bytes, got {reply.body.size}, in {took}")
-  }
-
-  json.parse(reply.body)
-}
-
-pub fn list_of(count: Size, item: fn(Int) -> Text) -> Text {
-  "[{List.filled_by(count, item).join(",")}]"
-}
+import ./support/office { Office, sign_in, start_server, stop_server }
+import ./support/requests { list_of, story, story_item }
 
 // Each of these takes four bytes.
 fn han(index: Int) -> Char { Char.of(u32(0x20000 + index)) else panic("it's a character") }
@@ -62,15 +25,6 @@ fn form_with(items: Str) -> Text {
   `{"code":"L","title":"L","letters":"AB *0123456789","continuation":{"rows":10,"columns":50},`
     + "\"replacements\":\{{replacements}},\"abbreviations\":\{{abbreviations}},"
     + "\"pages\":[\{\"rows\":300,\"columns\":300,\"items\":{items}}]}"
-}
-
-pub fn story_item(index: Int) -> Text {
-  box = json.object().put("row", 1 + index / 2).put("column", 1 + index % 2 * 10).put("width", 10)
-  json.object()
-    .put("label", "{index + 1}")
-    .put("source", story)
-    .object("place", json.object().object("box", box))
-    .finish()
 }
 
 // 500 small boxes, which all ask for the same answer.
@@ -144,24 +98,18 @@ fn heaviest_form(items: Str) -> Text {
     + "\"pages\":[\{\"rows\":300,\"columns\":300,\"items\":{items}}]}"
 }
 
-fn try_heaviest(api: web.Client) {
+fn try_heaviest(office: Office) {
   parts = List.filled_by(20, i => "\"{part(i)}\":\"text\"").join(",")
   entries = list_of(200, _ => `{"a":"b"}`)
   var answers = "\"{story}\":\"{ragged_story()}\""
   for i in 0..sparse_lists {
-    _ = call(
-      api,
-      "PUT",
-      "/fields/{sparse_list(i)}",
-      "\{\"title\":\"A\",\"holds\":\{\"records\":\{{parts}}}}",
-    )
+    office.define("{sparse_list(i)}", "\{\"records\":\{{parts}}}")
     answers.add(",\"{sparse_list(i)}\":{entries}")
   }
 
   (application, form) =
-    (enter(api, "5", answers), create(api, "/forms", heaviest_form(list_of(500, heaviest_item))))
-  expect_printed(
-    api,
+    (enter(office, "5", answers), office.add_form(heaviest_form(list_of(500, heaviest_item))))
+  office.expect_printed(
     application,
     form,
     "sheets",
@@ -208,21 +156,26 @@ fn story_below_dates(index: Int) -> Text {
     .finish()
 }
 
-fn try_dates(api: web.Client) {
+fn try_dates(office: Office) {
   parts = List.filled_by(20, i => "\"{dated_part(i)}\":\"date\"").join(",")
   entries = list_of(200, _ => "\{{parts.replace(`"date"`, `"1990"`)}}")
   var answers = "\"{story}\":\"{ragged_story()}\""
   for i in 0..dated_lists {
     name = "dated_{i.zero_pad(26)}"
-    _ = call(api, "PUT", "/fields/{name}", "\{\"title\":\"A\",\"holds\":\{\"records\":\{{parts}}}}")
+    office.define("{name}", "\{\"records\":\{{parts}}}")
     answers.add(",\"{name}\":{entries}")
   }
 
   items = list_of(500, i => if i < dated_lists { dated_item(i) } else { story_below_dates(i) })
-  (application, form) = (enter(api, "7", answers), create(api, "/forms", heaviest_form(items)))
+  (application, form) = (enter(office, "7", answers), office.add_form(heaviest_form(items)))
   dates = dated_lists * 199 * 20 * ragged_pattern().char_count()
-  expect_printed(api, application, form, "sheets", (500 - dated_lists) * (ragged_cells - 1) + dates)
-  try_filler(api, application)
+  office.expect_printed(
+    application,
+    form,
+    "sheets",
+    (500 - dated_lists) * (ragged_cells - 1) + dates,
+  )
+  try_filler(office, application)
 }
 
 // A filler has a run for each line of each box, so it adds most if the boxes are tall and thin. An
@@ -261,22 +214,18 @@ fn tall_story(index: Int) -> Text {
 }
 
 // Has nearly all of the largest layout of dates, and nearly the most runs of filler too.
-fn try_filler(api: web.Client, application: Str) {
+fn try_filler(office: Office, application: Str) {
   stories = List.filled_by(2, page => list_of(tall_stories / 2, i => tall_story(page * 240 + i)))
   pages = [list_of(dated_lists, dated_item)]
     + stories
     + List.filled_by(tall_lists, i => "[{tall_list(i)}]")
   items = pages.join(`},{"rows":300,"columns":300,"items":`)
-  form = create(
-    api,
-    "/forms",
-    heaviest_form(items).replace(`"pages"`, "\"filler\":\"{sign}\",\"pages\""),
-  )
+  form = office.add_form(heaviest_form(items).replace(`"pages"`, "\"filler\":\"{sign}\",\"pages\""))
 
   cells = dated_lists * 20 * (300 - ragged_pattern().char_count())
     + tall_stories * 300
     + (tall_lists * 15 - 4) * 20 * 299
-  expect_printed(api, application, form, "pages", cells, purpose: "filler")
+  office.expect_printed(application, form, "pages", cells, purpose: "filler")
 }
 
 // Each letter is sent as two escapes, which is the most bytes that it can take.
@@ -284,25 +233,15 @@ fn option(index: Int) -> Text { "\"{`\ud840\udc00`.repeat(59)}\\ud840\\udc{index
 
 // Defines the largest field, and then fills a form of 5,000 tick boxes. Each of its items has 9
 // options and `other`.
-fn try_choices(api: web.Client) {
+fn try_choices(office: Office) {
   choice = "\{\"choice\":{list_of(100, option)}}"
   parts = List.filled_by(20, i => "\"{part(i)}\":{choice}").join(",")
-  _ = call(
-    api,
-    "PUT",
-    "/fields/most_options",
-    "\{\"title\":\"A\",\"holds\":\{\"records\":\{{parts}}}}",
-  )
+  office.define("most_options", "\{\"records\":\{{parts}}}")
 
   options = list_of(100, i => "\"{i}\"")
   var answers = List<Text>()
   for i in 0..500 {
-    _ = call(
-      api,
-      "PUT",
-      "/fields/c{i}",
-      "\{\"title\":\"A\",\"holds\":\{\"list\":\{\"choice\":{options}}}}",
-    )
+    office.define("c{i}", "\{\"list\":\{\"choice\":{options}}}")
     answers.push("\"c{i}\":{options}")
   }
 
@@ -317,79 +256,41 @@ fn try_choices(api: web.Client) {
   })
 
   // Option 9 and the 90 of two digits move.
-  (application, form) =
-    (enter(api, "8", answers.join(",")), create(api, "/forms", form_with(items)))
-  expect_printed(api, application, form, "sheets", 500 * (1 + 90 * 2))
+  (application, form) = (enter(office, "8", answers.join(",")), office.add_form(form_with(items)))
+  office.expect_printed(application, form, "sheets", 500 * (1 + 90 * 2))
 }
 
-pub fn define(api: web.Client, name: Str, holds: Str) {
-  _ = call(api, "PUT", "/fields/{name}", "\{\"title\":\"A\",\"holds\":{holds}}")
-}
-
-pub fn create(api: web.Client, path: Url, body: Str) -> Text {
-  call(api, "POST", path, body).at("id").text()
-}
-
-pub fn enter(api: web.Client, file_number: Str, answers: Str) -> Text {
-  create(api, "/applications", "\{\"file_number\":\"{file_number}\",\"answers\":\{{answers}}}")
-}
-
-pub fn expect_printed(
-  api: web.Client,
-  application: Str,
-  form: Str,
-  papers: Str,
-  characters: Int,
-  purpose: Str = "answer",
-) {
-  layout = call(api, "GET", "/applications/{application}/forms/{form}")
-  var printed = 0
-  for paper in layout.at(papers).items() {
-    for run in paper.at("runs").items() {
-      if run.at("purpose").text() == purpose { printed += run.at("text").text().char_count() }
-    }
-  }
-
-  if printed != characters {
-    panic("{printed} characters were printed, and not {characters}")
-  }
-}
-
-// Signs in to a server that has started, and defines the story's field.
-pub fn open_office() -> web.Client {
-  url = settings.url("URL") else panic("URL isn't set")
-  var api = web.Client { site: web.site(url) }
-  login = json.object().put("name", "head").put("password", password).finish()
-  api.auth = web.bearer_from_secret(call(api, "POST", "/login", login).at("token").text(), url)
-  _ = call(api, "PUT", "/fields/{story}", `{"title":"A","holds":{"one":"text"}}`)
-  api
+fn enter(office: Office, file_number: Str, members: Str) -> Text {
+  office.enter(file_number, "\{{members}}")
 }
 
 fn main() {
-  var server = start()
-  api = open_office()
-  for i in 0..25 {
-    _ = call(api, "PUT", "/fields/list_{i}", `{"title":"A","holds":{"list":"text"}}`)
-  }
+  var server = start_server()
+  office = sign_in()
+  office.define(story, `{"one":"text"}`)
+  for i in 0..25 { office.define("list_{i}", `{"list":"text"}`) }
 
-  items = create(api, "/forms", form_with(most_items()))
-  boxes = create(api, "/forms", form_with(most_boxes()))
-  replaced =
-    enter(api, "1", "\"{story}\":\"{Text.from_chars(List.filled_by(2_000, i => han(i % 1_000)))}\"")
-  ragged = enter(api, "4", "\"{story}\":\"{ragged_story()}\"")
-  wordy = enter(api, "2", "\"{story}\":\"{"A ".repeat(999)}AB\"")
+  items = office.add_form(form_with(most_items()))
+  boxes = office.add_form(form_with(most_boxes()))
+  replaced = enter(
+    office,
+    "1",
+    "\"{story}\":\"{Text.from_chars(List.filled_by(2_000, i => han(i % 1_000)))}\"",
+  )
+  ragged = enter(office, "4", "\"{story}\":\"{ragged_story()}\"")
+  wordy = enter(office, "2", "\"{story}\":\"{"A ".repeat(999)}AB\"")
   entries = list_of(200, _ => "\"{"A ".repeat(23)}A\"")
-  lists = enter(api, "3", List.filled_by(25, i => "\"list_{i}\":{entries}").join(","))
+  lists = enter(office, "3", List.filled_by(25, i => "\"list_{i}\":{entries}").join(","))
 
   _ = exec.stop(server, :kill, 0s)
-  server = start()
-  expect_printed(api, lists, boxes, "pages", 5_000)
-  expect_printed(api, replaced, items, "sheets", 500 * 8_000)
-  expect_printed(api, ragged, items, "sheets", 500 * ragged_cells)
-  expect_printed(api, wordy, items, "sheets", 500 * 2_000)
-  try_heaviest(api)
-  try_dates(api)
-  try_choices(api)
+  server = start_server()
+  office.expect_printed(lists, boxes, "pages", 5_000)
+  office.expect_printed(replaced, items, "sheets", 500 * 8_000)
+  office.expect_printed(ragged, items, "sheets", 500 * ragged_cells)
+  office.expect_printed(wordy, items, "sheets", 500 * 2_000)
+  try_heaviest(office)
+  try_dates(office)
+  try_choices(office)
 
-  if exec.stop(server, :term, 10s) is not :exited(0) { panic("the server didn't stop cleanly") }
+  stop_server(server)
 }
