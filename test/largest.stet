@@ -1,91 +1,121 @@
-// Runs the built server on the largest and costliest forms that its limits allow, and kills it to
-// see that they're really on the disk.
+// Runs the built server on the largest forms and layouts that its limits allow, and kills it to see
+// that they're really on the disk.
 import exec
 import json
 import ./support/office { Office, sign_in, start_server, stop_server }
-import ./support/requests { list_of, story, story_item }
+import ./support/requests {
+  box, item, list_of, max_answer_size, max_boxes, max_cells, max_entries, max_items, max_options,
+  max_parts, most_rows, object_of, object_with, page, Position, rows, story, story_item,
+}
 
-// Each of these takes four bytes.
+const max_replacements = 1_000
+const max_abbreviations = 1_000
+const replacement_size = 4
+
+// Each of these takes four bytes. The forms replace the first `max_replacements` of them.
 fn han(index: Int) -> Char { Char.of(u32(0x20000 + index)) else panic("it's a character") }
 
-// A form with the most replacements and abbreviations, and the smallest continuation sheets. Every
-// run of up to 30 of the word "A" has an abbreviation.
-fn form_with(items: Str) -> Text {
-  replacements = List.filled_by(1_000, i => "\"{han(i)}\":\"ABAB\"").join(",")
-  abbreviations = List
-    .filled_by(1_000, i => {
-      if i < 29 {
-        "\"A{" A".repeat(i + 1)}\":\"B\""
-      } else {
-        "\"{"B".repeat(56)}{i.zero_pad(4)}\":\"B\""
-      }
-    })
-    .join(",")
+// Returns a text of four-byte letters that aren't replaced.
+fn widest(index: Int, letters: Size) -> Text { "{han(max_replacements + index)}".repeat(letters) }
 
-  `{"code":"L","title":"L","letters":"AB *0123456789","continuation":{"rows":10,"columns":50},`
-    + "\"replacements\":\{{replacements}},\"abbreviations\":\{{abbreviations}},"
-    + "\"pages\":[\{\"rows\":300,\"columns\":300,\"items\":{items}}]}"
+fn replaced_letters(first: Int, count: Size) -> Text {
+  Text.from_chars(List.filled_by(count, i => han((first + i) % max_replacements)))
 }
 
-// 500 small boxes, which all ask for the same answer.
-fn most_items() -> Text { list_of(500, story_item) }
-
-// 25 lists of 200 rows each.
-fn most_boxes() -> Text {
-  list_of(25, i => {
-    at = list_of(200, row => json.object().put("row", row + 1).put("column", 1 + i * 12).finish())
-    "\{\"label\":\"{i}\",\"source\":\"list_{i}\",\"place\":\{\"rows\":\{\"at\":{at},\"columns\":[\{\"width\":12}]}}}"
-  })
+fn replacements(replacement_for: fn(Int) -> Text) -> Text {
+  object_of(List.filled_by(max_replacements, i => ("{han(i)}", json.quote(replacement_for(i)))))
 }
 
-// It's tidied and has every replaced letter, and a line of a sheet takes only one of its words.
-fn ragged_story() -> Text {
-  List
-    .filled_by(
-      285,
-      word => " " + Text.from_chars(List.filled_by(6, i => han((word * 6 + i) % 1_000))),
-    )
-    .join("")
-}
-
-const ragged_cells = 285 * 25 - 1
-
-// A layout grows with its texts' bytes, and with how many runs, alterations and omissions it lists.
-// An entry that leaves out 19 parts gives the most for its size, so those fill the application, and
-// the rest of the form's items have the story.
-const sparse_lists = 120
-
-fn sparse_list(index: Int) -> Text { "sparse_{index.zero_pad(25)}" }
-
+// Every part but the first has the longest name.
 fn part(index: Int) -> Text {
   if index == 0 { "a" } else { index.zero_pad(32) }
 }
 
-fn widest(index: Int, letters: Size) -> Text { "{han(1_000 + index)}".repeat(letters) }
+// Returns an object with the most parts, which each have this value.
+fn each_part(name_for: fn(Int) -> Text, value: Str) -> Text {
+  object_of(List.filled_by(max_parts, i => (name_for(i), copy value)))
+}
 
-fn heaviest_item(index: Int) -> Text {
-  (row, column) = (1 + index / 2, 1 + index % 2 * 40)
-  at = "\"row\":{row},\"column\":{column}"
-  (source, place) = if index < sparse_lists {
-    columns =
-      list_of(20, i => json.object().put("part", part(i)).put("across", i).put("width", 1).finish())
-    (sparse_list(index), "\"rows\":\{\"at\":[\{{at}}],\"columns\":{columns}}")
-  } else {
-    ("{story}", "\"box\":\{{at},\"width\":20}")
+// The ragged story is tidied and has every replaced letter. Once they're replaced, a word takes 24
+// cells, so a line of the narrowest sheet has only one. A space comes before each.
+const ragged_word_size = 6
+const ragged_words = max_answer_size / (1 + ragged_word_size)
+
+// Tidying takes away the first space.
+const ragged_cells = ragged_words * (1 + ragged_word_size * replacement_size) - 1
+
+fn ragged_story() -> Text {
+  words = List.filled_by(
+    ragged_words,
+    i => " " + replaced_letters(i * ragged_word_size, ragged_word_size),
+  )
+  json.quote(words.join(""))
+}
+
+// A form with the most replacements and abbreviations, and the smallest continuation sheets. Each
+// run of 2 to 30 of the word "A" has an abbreviation, and the longest phrases make up the rest.
+fn fullest_form(items: Str) -> Text {
+  runs = List.filled_by(29, i => "A{" A".repeat(i + 1)}")
+  phrases =
+    List.filled_by(max_abbreviations, i => runs.get(i) else i.zero_pad(4).pad_start(60, 'B'))
+  json.object()
+    .put("code", "L")
+    .put("title", "L")
+    .put("letters", "AB *0123456789")
+    .raw("continuation", `{"rows":10,"columns":50}`)
+    .raw("replacements", replacements(_ => "ABAB"))
+    .put("abbreviations", Map.of(phrases, phrase => (phrase, "B")))
+    .raw_list("pages", [page(items)])
+    .finish()
+}
+
+// An application, a form, and how many characters of answers its "pages" or its "sheets" have.
+data Stored { application: Text, form: Text, papers: Text, characters: Int }
+
+// Every item asks for the same story, which is too long for its box.
+fn store_most_items(office: Office) -> List<Stored> {
+  office.define(story, `{"one":"text"}`)
+  form = office.add_form(fullest_form(list_of(max_items, story_item)))
+  stories: List<(Text, Int)> = [
+    (json.quote(replaced_letters(0, max_answer_size)), max_answer_size * replacement_size),
+    (ragged_story(), ragged_cells),
+    (json.quote("A ".repeat(max_answer_size / 2 - 1) + "AB"), max_answer_size),
+  ]
+
+  List.filled_by(stories.size, i => Stored {
+    application: office.enter("story-{i}", object_with(story, stories[i].0)),
+    form,
+    papers: "sheets",
+    characters: max_items * stories[i].1,
+  })
+}
+
+// Each box has an entry of 24 words, which is abbreviated to one letter. Together they nearly fill
+// an application.
+fn store_most_boxes(office: Office) -> Stored {
+  lists = max_boxes / max_entries
+  for i in 0..lists { office.define("list_{i}", `{"list":"text"}`) }
+
+  items = list_of(lists, i => item("{i}", "list_{i}", most_rows(1 + i * 12, `[{"width":12}]`)))
+  entries = list_of(max_entries, _ => json.quote(List.filled(24, "A").join(" ")))
+  Stored {
+    application: office.enter(
+      "lists",
+      object_of(List.filled_by(lists, i => ("list_{i}", entries))),
+    ),
+    form: office.add_form(fullest_form(items)),
+    papers: "pages",
+    characters: max_boxes,
   }
-
-  "\{\"label\":\"{widest(index, 10)}\",\"source\":\"{source}\",\"place\":\{{place}},"
-    + "\"reference_at\":\{\"row\":{row},\"column\":{column + 20}}}"
 }
 
-// The story then starts with a space, so it's respaced, which lists all of it twice more.
-fn heaviest_replacement(index: Int) -> Text {
-  if index == 0 { " {widest(0, 3)}" } else { widest(0, 4) }
-}
+// A symbol of four bytes, for dates' patterns and for the filler.
+const sign = "\u{1d100}"
 
-// It has the sign that `ragged_pattern` needs, and the digits.
-fn heaviest_form(items: Str) -> Text {
-  replacements = List.filled_by(1_000, i => "\"{han(i)}\":\"{heaviest_replacement(i)}\"").join(",")
+// A form that prints everything in four-byte letters, on the smallest continuation sheets. The
+// story's first letter is replaced by a space and three letters. So the story is respaced, which
+// lists all of it twice more.
+fn widest_form(pages: [Text], filler: Text? = none) -> Text {
   continuation = json.object()
     .put("rows", 10)
     .put("columns", 50)
@@ -93,204 +123,232 @@ fn heaviest_form(items: Str) -> Text {
     .put("marker", widest(0, 10))
     .put("page_word", widest(0, 10))
 
-  "\{\"code\":\"{widest(0, 30)}\",\"title\":\"L\",\"letters\":\"B 0123456789{sign}{widest(0, 1)}\",\"capitals\":true,"
-    + "\"continuation\":{continuation.finish()},\"replacements\":\{{replacements}},"
-    + "\"pages\":[\{\"rows\":300,\"columns\":300,\"items\":{items}}]}"
+  json.object()
+    .put("code", widest(0, 30))
+    .put("title", "L")
+    .put("letters", "B 0123456789{sign}{widest(0, 1)}")
+    .put("capitals", true)
+    .object("continuation", continuation)
+    .raw("replacements", replacements(i => if i == 0 { " {widest(0, 3)}" } else { widest(0, 4) }))
+    .put("filler", filler)
+    .raw_list("pages", pages)
+    .finish()
 }
 
-fn try_heaviest(office: Office) {
-  parts = List.filled_by(20, i => "\"{part(i)}\":\"text\"").join(",")
-  entries = list_of(200, _ => `{"a":"b"}`)
-  var answers = "\"{story}\":\"{ragged_story()}\""
+// Respacing takes away that first space.
+const respaced_cells = ragged_cells - 1
+
+fn widest_label(index: Int) -> Text { widest(index, 10) }
+
+// An item on the widest form takes 40 cells of a row: 20 for its place, and 20 for its reference.
+fn slim_item(index: Int, source: Str, place: Str, at: Position) -> Text {
+  item(widest_label(index), source, place, reference_at: Position { ..at, column: at.column + 20 })
+}
+
+// A column of one cell's width for each part.
+fn thin_columns(lines: Int) -> Text {
+  list_of(max_parts, i => {
+    json.object().put("part", part(i)).put("across", i).put("width", 1).put("lines", lines).finish()
+  })
+}
+
+// The lists below have one row each, so all their entries move but the first.
+const moving_entries = max_entries - 1
+
+// A layout grows with its texts' bytes, and with how many runs, alterations and omissions it lists.
+// A record with one letter in one part gives the most omissions for its size, and this many
+// lists of them nearly fill an application.
+const sparse_lists = 120
+
+fn sparse_list(index: Int) -> Text { "sparse_{index.zero_pad(25)}" }
+
+// The largest layout that has no dates. The items that aren't for lists ask for the story.
+fn try_sparse_records(office: Office) {
+  office.define(story, `{"one":"text"}`)
+  var answers: List<(Text, Text)> = [(story, ragged_story())]
   for i in 0..sparse_lists {
-    office.define("{sparse_list(i)}", "\{\"records\":\{{parts}}}")
-    answers.add(",\"{sparse_list(i)}\":{entries}")
+    office.define(sparse_list(i), object_with("records", each_part(part, `"text"`)))
+    answers.push((sparse_list(i), list_of(max_entries, _ => `{"a":"b"}`)))
   }
 
-  (application, form) =
-    (enter(office, "5", answers), office.add_form(heaviest_form(list_of(500, heaviest_item))))
+  items = list_of(max_items, i => {
+    at = Position { row: 1 + i / 2, column: 1 + i % 2 * 40 }
+    if i < sparse_lists {
+      slim_item(i, sparse_list(i), rows([at], thin_columns(lines: 1)), at)
+    } else {
+      slim_item(i, story, box(at, 20), at)
+    }
+  })
+
+  application = office.enter("sparse", object_of(answers))
+  characters = (max_items - sparse_lists) * respaced_cells + sparse_lists * moving_entries
   office.expect_printed(
     application,
-    form,
+    office.add_form(widest_form([page(items)])),
     "sheets",
-    (500 - sparse_lists) * (ragged_cells - 1) + sparse_lists * 199,
+    characters,
   )
 }
 
-// A date of 4 characters can print as 300, which makes the largest layout of all. One part of each
-// record has a long name, so that its caption leaves little of a sheet's width.
+// A date of 4 characters can print as nearly 300, which makes the largest layout of all. An
+// application has room for this many lists of records that are all dates.
 const dated_lists = 5
-const sign = "\u{1d100}"
 
+fn dated_list(index: Int) -> Text { "dated_{index.zero_pad(26)}" }
+
+// One part has a long name, so that its caption leaves little of a sheet's width.
 fn dated_part(index: Int) -> Text {
   if index == 0 { story } else { "abcdefghijklmnopqrst"[index..index + 1] }
 }
 
-// It takes 38 lines of a sheet, and each sign takes four bytes.
+// It nearly fills a row of the page. Beside that caption, each of its 38 words takes a line.
 fn ragged_pattern() -> Text { "{sign.repeat(7)} ".repeat(37) + "YY" }
 
+// A list's one record takes a row for each part, and its reference takes another.
+const dated_item_height = max_parts + 1
+
 fn dated_item(index: Int) -> Text {
-  row = 1 + index * 21
-  columns = list_of(20, i => {
+  at = Position { row: 1 + index * dated_item_height, column: 1 }
+  columns = list_of(max_parts, i => {
     json.object()
       .put("part", dated_part(i))
       .put("down", i)
-      .put("width", 300)
+      .put("width", max_cells)
       .put("pattern", ragged_pattern())
       .finish()
   })
 
-  "\{\"label\":\"{widest(index, 10)}\",\"source\":\"dated_{index.zero_pad(26)}\","
-    + "\"place\":\{\"rows\":\{\"at\":[\{\"row\":{row},\"column\":1}],\"columns\":{columns}}},"
-    + "\"reference_at\":\{\"row\":{row + 20},\"column\":1}}"
+  reference_at = Position { ..at, row: at.row + max_parts }
+  item(widest_label(index), dated_list(index), rows([at], columns), reference_at)
 }
 
-fn story_below_dates(index: Int) -> Text {
-  (row, column) = (110 + index / 5, 1 + index % 5 * 40)
-  box = json.object().put("row", row).put("column", column).put("width", 20)
-  json.object()
-    .put("label", widest(index, 10))
-    .put("source", story)
-    .object("place", json.object().object("box", box))
-    .object("reference_at", json.object().put("row", row).put("column", column + 20))
-    .finish()
-}
-
-fn try_dates(office: Office) {
-  parts = List.filled_by(20, i => "\"{dated_part(i)}\":\"date\"").join(",")
-  entries = list_of(200, _ => "\{{parts.replace(`"date"`, `"1990"`)}}")
-  var answers = "\"{story}\":\"{ragged_story()}\""
+// Defines the story and the lists of dates, and returns an application that answers them.
+fn enter_dates(office: Office) -> Text {
+  office.define(story, `{"one":"text"}`)
+  var answers: List<(Text, Text)> = [(story, ragged_story())]
   for i in 0..dated_lists {
-    name = "dated_{i.zero_pad(26)}"
-    office.define("{name}", "\{\"records\":\{{parts}}}")
-    answers.add(",\"{name}\":{entries}")
+    office.define(dated_list(i), object_with("records", each_part(dated_part, `"date"`)))
+    answers.push((dated_list(i), list_of(max_entries, _ => each_part(dated_part, `"1990"`))))
   }
 
-  items = list_of(500, i => if i < dated_lists { dated_item(i) } else { story_below_dates(i) })
-  (application, form) = (enter(office, "7", answers), office.add_form(heaviest_form(items)))
-  dates = dated_lists * 199 * 20 * ragged_pattern().char_count()
-  office.expect_printed(
-    application,
-    form,
-    "sheets",
-    (500 - dated_lists) * (ragged_cells - 1) + dates,
-  )
-  try_filler(office, application)
+  office.enter("dates", object_of(answers))
+}
+
+// Below the dates, the rest of the items ask for the story.
+fn try_dates(office: Office, dates: Str) {
+  items = list_of(max_items, i => {
+    if i < dated_lists { return dated_item(i) }
+    at = Position { row: dated_lists * dated_item_height + i / 5, column: 1 + i % 5 * 40 }
+    slim_item(i, story, box(at, 20), at)
+  })
+
+  characters = (max_items - dated_lists) * respaced_cells
+    + dated_lists * moving_entries * max_parts * ragged_pattern().char_count()
+  office.expect_printed(dates, office.add_form(widest_form([page(items)])), "sheets", characters)
 }
 
 // A filler has a run for each line of each box, so it adds most if the boxes are tall and thin. An
-// item is on one page, so it takes 15 unanswered lists to come near the 5,000 boxes.
+// item is on one page, so it takes 15 unanswered lists to reach the most boxes. The items that are
+// left ask for the story, and the lists' rows have the boxes that are left.
 const tall_lists = 15
-const tall_stories = 480
+const tall_stories = max_items - dated_lists - tall_lists
+const tall_rows = (max_boxes - dated_lists * max_parts - tall_stories) / max_parts
+const tall_rows_per_page = max_cells / max_parts
+const tall_stories_per_page = tall_stories / 2
 
-fn tall_list(index: Int) -> Text {
-  at = list_of(
-    if index == 0 { 11 } else { 15 },
-    i => json.object().put("row", 1).put("column", 1 + i * 20).finish(),
-  )
-  columns = list_of(
-    20,
-    i => json.object()
-      .put("part", part(i))
-      .put("across", i)
-      .put("width", 1)
-      .put("lines", 299)
-      .finish(),
-  )
-  "\{\"label\":\"{widest(500 + index, 10)}\",\"source\":\"{sparse_list(index)}\","
-    + "\"place\":\{\"rows\":\{\"at\":{at},\"columns\":{columns}}},"
-    + `"reference_at":{"row":300,"column":1}}`
+// A list's boxes leave the page's last row for its reference.
+const tall_row_lines = max_cells - 1
+
+fn tall_list(index: Int) -> Text { "tall_{index.zero_pad(27)}" }
+
+// Each list's rows fill its page, but the last list has only those that are left.
+fn tall_list_item(index: Int) -> Text {
+  count = min(tall_rows - index * tall_rows_per_page, tall_rows_per_page)
+  at = List.filled_by(count, i => Position { row: 1, column: 1 + i * max_parts })
+  label = widest_label(dated_lists + tall_stories + index)
+  place = rows(at, thin_columns(tall_row_lines))
+  item(label, tall_list(index), place, reference_at: Position { row: max_cells, column: 1 })
 }
 
-fn tall_story(index: Int) -> Text {
-  on_page = 1 + index % 240
-  box = json.object().put("row", 1).put("column", on_page).put("width", 1).put("lines", 300)
-  json.object()
-    .put("label", widest(dated_lists + index, 10))
-    .put("source", story)
-    .object("place", json.object().object("box", box))
-    .object("reference_at", json.object().put("row", on_page).put("column", 250))
-    .finish()
+// The boxes are side by side, with their references to the right of them all.
+fn tall_story_item(index: Int) -> Text {
+  on_page = 1 + index % tall_stories_per_page
+  place = box(Position { row: 1, column: on_page }, width: 1, lines: max_cells)
+  reference_at = Position { row: on_page, column: tall_stories_per_page + 1 }
+  item(widest_label(dated_lists + index), story, place, reference_at)
 }
 
 // Has nearly all of the largest layout of dates, and nearly the most runs of filler too.
-fn try_filler(office: Office, application: Str) {
-  stories = List.filled_by(2, page => list_of(tall_stories / 2, i => tall_story(page * 240 + i)))
-  pages = [list_of(dated_lists, dated_item)]
-    + stories
-    + List.filled_by(tall_lists, i => "[{tall_list(i)}]")
-  items = pages.join(`},{"rows":300,"columns":300,"items":`)
-  form = office.add_form(heaviest_form(items).replace(`"pages"`, "\"filler\":\"{sign}\",\"pages\""))
-
-  cells = dated_lists * 20 * (300 - ragged_pattern().char_count())
-    + tall_stories * 300
-    + (tall_lists * 15 - 4) * 20 * 299
-  office.expect_printed(application, form, "pages", cells, purpose: "filler")
-}
-
-// Each letter is sent as two escapes, which is the most bytes that it can take.
-fn option(index: Int) -> Text { "\"{`\ud840\udc00`.repeat(59)}\\ud840\\udc{index.hex(2)}\"" }
-
-// Defines the largest field, and then fills a form of 5,000 tick boxes. Each of its items has 9
-// options and `other`.
-fn try_choices(office: Office) {
-  choice = "\{\"choice\":{list_of(100, option)}}"
-  parts = List.filled_by(20, i => "\"{part(i)}\":{choice}").join(",")
-  office.define("most_options", "\{\"records\":\{{parts}}}")
-
-  options = list_of(100, i => "\"{i}\"")
-  var answers = List<Text>()
-  for i in 0..500 {
-    office.define("c{i}", "\{\"list\":\{\"choice\":{options}}}")
-    answers.push("\"c{i}\":{options}")
+fn try_filler(office: Office, dates: Str) {
+  var pages: List<Text> = [page(list_of(dated_lists, dated_item))]
+  for first in 0..tall_stories by tall_stories_per_page {
+    pages.push(page(list_of(tall_stories_per_page, i => tall_story_item(first + i))))
   }
 
-  items = list_of(500, i => {
-    cells = List.filled_by(
-      11,
-      at => json.object().put("row", 1 + i / 2).put("column", 1 + i % 2 * 20 + at).finish(),
-    )
-    at = List.filled_by(9, index => "\"{index}\":{cells[index]}").join(",")
-    "\{\"label\":\"{i}\",\"source\":\"c{i}\",\"reference_at\":{cells[10]},"
-      + "\"place\":\{\"ticks\":\{\"at\":\{{at}},\"other\":{cells[9]}}}}"
-  })
+  for i in 0..tall_lists {
+    office.define(tall_list(i), object_with("records", each_part(part, `"text"`)))
+    pages.push(page("[{tall_list_item(i)}]"))
+  }
 
-  // Option 9 and the 90 of two digits move.
-  (application, form) = (enter(office, "8", answers.join(",")), office.add_form(form_with(items)))
-  office.expect_printed(application, form, "sheets", 500 * (1 + 90 * 2))
+  cells = dated_lists * max_parts * (max_cells - ragged_pattern().char_count())
+    + tall_stories * max_cells
+    + tall_rows * max_parts * tall_row_lines
+  form = office.add_form(widest_form(pages, filler: sign))
+  office.expect_printed(dates, form, "pages", cells, purpose: "filler")
 }
 
-fn enter(office: Office, file_number: Str, members: Str) -> Text {
-  office.enter(file_number, "\{{members}}")
+// Each of its 60 letters is sent as two escapes, which is the most bytes that one can take.
+fn longest_option(index: Int) -> Text {
+  "\"{`\ud840\udc00`.repeat(59)}\\ud840\\udc{index.hex(2)}\""
+}
+
+fn try_largest_field(office: Office) {
+  choice = object_with("choice", list_of(max_options, longest_option))
+  office.define("most_options", object_with("records", each_part(part, choice)))
+}
+
+// The most items have the most boxes if each has this many tick boxes, and one for `other`.
+const ticked_options = max_boxes / max_items - 1
+
+// Two items share a row. After an item's own tick boxes come `other` and its reference.
+fn ticked_item(index: Int) -> Text {
+  cells = List.filled_by(ticked_options + 2, at => {
+    Position { row: 1 + index / 2, column: 1 + index % 2 * 20 + at }
+  })
+
+  at = object_of(List.filled_by(ticked_options, option => ("{option}", json.encode(cells[option]))))
+  ticks = json.object().raw("at", at).put("other", cells[ticked_options]).finish()
+  item("{index}", "c{index}", object_with("ticks", ticks), reference_at: cells[ticked_options + 1])
+}
+
+// Every option of every item is chosen, and those with no tick box move.
+fn try_ticks(office: Office) {
+  options = List.filled_by(max_options, i => "{i}")
+  holds = object_with("list", object_with("choice", json.encode(options)))
+  for i in 0..max_items { office.define("c{i}", holds) }
+
+  answers = object_of(List.filled_by(max_items, i => ("c{i}", json.encode(options))))
+  form = office.add_form(fullest_form(list_of(max_items, ticked_item)))
+  characters = max_items * options[ticked_options..].sum(option => option.size)
+  office.expect_printed(office.enter("ticks", answers), form, "sheets", characters)
 }
 
 fn main() {
   var server = start_server()
   office = sign_in()
-  office.define(story, `{"one":"text"}`)
-  for i in 0..25 { office.define("list_{i}", `{"list":"text"}`) }
-
-  items = office.add_form(form_with(most_items()))
-  boxes = office.add_form(form_with(most_boxes()))
-  replaced = enter(
-    office,
-    "1",
-    "\"{story}\":\"{Text.from_chars(List.filled_by(2_000, i => han(i % 1_000)))}\"",
-  )
-  ragged = enter(office, "4", "\"{story}\":\"{ragged_story()}\"")
-  wordy = enter(office, "2", "\"{story}\":\"{"A ".repeat(999)}AB\"")
-  entries = list_of(200, _ => "\"{"A ".repeat(23)}A\"")
-  lists = enter(office, "3", List.filled_by(25, i => "\"list_{i}\":{entries}").join(","))
+  stored = store_most_items(office) + [store_most_boxes(office)]
 
   _ = exec.stop(server, :kill, 0s)
   server = start_server()
-  office.expect_printed(lists, boxes, "pages", 5_000)
-  office.expect_printed(replaced, items, "sheets", 500 * 8_000)
-  office.expect_printed(ragged, items, "sheets", 500 * ragged_cells)
-  office.expect_printed(wordy, items, "sheets", 500 * 2_000)
-  try_heaviest(office)
-  try_dates(office)
-  try_choices(office)
+  for each in stored {
+    office.expect_printed(each.application, each.form, each.papers, each.characters)
+  }
 
+  try_sparse_records(office)
+  dates = enter_dates(office)
+  try_dates(office, dates)
+  try_filler(office, dates)
+  try_largest_field(office)
+  try_ticks(office)
   stop_server(server)
 }
