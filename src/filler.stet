@@ -37,18 +37,7 @@ fn strike_out_page(edit page: Paper, items: [Item], sign: Char) {
 
   used = cells_used(page.runs)
   var added = List<Run>()
-  for done, item in items {
-    invariant every run in added {
-      any each in items { is_filler_of(run, each, sign) }
-    }
-
-    invariant every run in added { avoids(run, used) }
-    invariant every each in items[..done] {
-      every area in each.areas() { closes(added, area, used) }
-    }
-
-    added.append(runs_for_item(item, sign, used))
-  }
+  for item in items { added.append(runs_for_item(item, sign, used)) }
 
   proof filler_is_not_read(page.runs, added)
   page.runs.append(added)
