@@ -1,6 +1,6 @@
 // Keeps an option of a choice from being printed as what another of its field's would read as.
-import ./phrasebook { Phrasebook }
 import ./misreading { Printout }
+import ./phrasebook { Phrasebook }
 import ./spelling { Alphabet }
 import ./wording { Fitted, Wording }
 
